@@ -1,0 +1,29 @@
+# Notes
+
+## Open questions for the owner
+- **Is one server one office?** We assume so. It has one list of questions, and every preparer sees every client.
+- **What happens next tax year?** The brief doesn't say. Each client has one set of answers, and nothing resets or erases it.
+- **May anyone create a client's account?** For now they may, so that the office can hand out one address. Set `anyone_may_join` in share/joining.stet to false to need an invitation.
+- **Should rewording a question clear its checks?** We take a rewording to be a correction, so answers and checks stay. To ask something different, add a new question.
+
+## Rules that must always hold
+Who may see and do what:
+- A visitor can only sign in, create an account or reset a password.
+- A client sees their own answers and files, and only the questions that apply to them. They learn nothing about another client.
+- Only a client can change their answers. A preparer can't answer for them.
+- Only a preparer can write questions, see the list of clients, check an answer or send it back. Nobody checks their own answer.
+- An admin is a preparer who also gives out roles.
+
+Questions and answers:
+- A follow-up depends on an earlier question, so no question depends on itself.
+- A follow-up applies only while the question above it applies, and has an answer that opens it.
+- Changing an answer clears the check on it and on every question beneath it, however deep.
+- Changing an answer clears no other check, and changes no other answer.
+- An answer on a retired branch is kept. It's never counted, and can't be changed or checked until its branch opens again.
+- A preparer can't check an answer that the client has changed since the screen was loaded, even if they changed it back.
+- An answer that's sent back has a note, and is owed until the client changes it or replies, or a preparer takes it back.
+- A client is ready to start when at least one question applies to them, and every one that does is answered and checked.
+- No edit to the questions loses an answer, or leaves one that doesn't fit its question.
+
+## Other rules that a user would notice
+- Saving the same answer again isn't a change, and clears nothing.
