@@ -1,13 +1,135 @@
-import server/scenarios { anonymous }
+import server/scenarios { TestClient, anonymous }
+import ../share/question { Condition, Kind, Prompt }
 import ./account { joined, signed_in }
+import ./checklist { after }
 import ./main { play }
 
 with scenarios
 
-test "only a preparer can list the questions" {
+// A preparer, and the ids of the questions that they've written.
+pub data Office {
+  pat: TestClient,
+  rental: Text,
+  let_out: Text,
+  rent: Text,
+  lease: Text,
+  gifts: Text,
+}
+
+// Own a rental?
+//   Yes: Let it out?
+//     Yes: Rent received?
+//     Yes: The lease
+// Any gifts?
+pub fn open_office() -> Office {
+  pat = signed_in("admin")
+  rental = pat.send(Server.questions.add(Details { prompt: "Own a rental?", topic: :property }))
+  gifts = pat.send(Server.questions.add(Details { prompt: "Any gifts?", topic: :deductions }))
+  let_out = add_follow_up(pat, rental, "Let it out?", :yes_no)
+  rent = add_follow_up(pat, let_out, "Rent received?", :amount)
+  lease = add_follow_up(pat, let_out, "The lease", :document)
+  Office { pat, rental, let_out, rent, lease, gifts }
+}
+
+fn add_follow_up(preparer: TestClient, parent_id: Str, prompt: Prompt, kind: Kind) -> Text {
+  preparer.send(Server.questions.add(Details { prompt, kind, parent_id, opens_on: ["Yes"] }))
+}
+
+fn Office.listed(self, id: Str) -> Listed {
+  @pat.send(Server.questions.list()).first_where(it => it.question.id == id)
+    else panic("not listed")
+}
+
+pub fn Office.question(self, id: Str) -> Seen<Question> { Seen.of(@listed(id).question) }
+
+pub fn Office.rewrite(self, id: Str, change: fn(edit Details)) {
+  saved = @listed(id).details
+  var edited = copy saved
+  change(edit edited)
+  _ = @pat.send(Server.questions.update(id, Edit.of(saved, edited)))
+}
+
+pub fn Office.prompts(self) -> Text {
+  @pat.send(Server.questions.list()).map(it => Text(it.question.prompt)).join(" ")
+}
+
+test "only a preparer can list or change the questions" {
   play(() => {
-    expect signed_in("admin").send(Server.questions.list()).is_empty()
-    expect joined("ann").send(Server.questions.list()) fails e and e.kind is :forbidden
+    (office, ann) = (open_office(), joined("ann"))
+    gifts = office.question(office.gifts)
     expect anonymous().send(Server.questions.list()) fails e and e.kind is :signed_out
+    expect ann.send(Server.questions.list()) fails e and e.kind is :forbidden
+    expect ann.send(Server.questions.add(Details { prompt: "Why?" })) fails e
+      and e.kind is :forbidden
+    expect ann.send(Server.questions.set_paused(gifts, true)) fails e and e.kind is :forbidden
+    expect ann.send(Server.questions.delete(gifts)) fails e and e.kind is :forbidden
+  })
+}
+
+test "follow-ups come straight after their parent, and move with it" {
+  play(() => {
+    office = open_office()
+    expect office.prompts() == "Own a rental? Let it out? Rent received? The lease Any gifts?"
+    office.pat.send(Server.questions.move(office.question(office.rental), :topic(:other), none))
+    office.pat.send(
+      Server.questions.move(office.question(office.lease), after(office.let_out), office.rent)
+    )
+    expect office.prompts() == "Any gifts? Own a rental? Let it out? The lease Rent received?"
+  })
+}
+
+test "a question can depend on one that was written later, but not on its own branch" {
+  play(() => {
+    office = open_office()
+    rental = office.question(office.rental)
+    for parent_id in [office.rental, office.let_out] {
+      expect office.pat.send(Server.questions.move(rental, after(parent_id), none)) fails e
+        and e.message.contains("can't depend on itself")
+    }
+
+    office.pat.send(Server.questions.move(rental, after(office.gifts), none))
+    expect office.prompts() == "Any gifts? Own a rental? Let it out? Rent received? The lease"
+  })
+}
+
+test "no edit leaves a follow-up that nothing can open" {
+  play(() => {
+    office = open_office()
+    expect office.rewrite(office.lease, it => { it.opens_on = [] }) fails e
+      and e.message.contains("Tick at least one")
+    expect office.rewrite(office.lease, it => { it.parent_id = office.rent }) fails e
+      and e.message.contains("picked from a list")
+    expect office.rewrite(office.lease, it => { it.parent_id = "gone" }) fails e
+      and e.message.contains("has been deleted")
+    expect office.rewrite(office.rental, it => {
+      (it.kind, it.choices) = (:choice, "One\nTwo")
+    }) fails e and e.message == "“Let it out?” is asked after “Yes”, so that has to be a choice."
+
+    expect office.pat.send(Server.questions.delete(office.question(office.rental))) fails e
+      and e.message.contains("has follow-ups")
+  })
+}
+
+test "choices are trimmed, and there have to be two different ones" {
+  play(() => {
+    office = open_office()
+    office.rewrite(office.gifts, it => { (it.kind, it.choices) = (:choice, " Cash \r\n\nGoods") })
+    expect office.question(office.gifts).value.options == ["Cash", "Goods"]
+    for choices in ["Cash", "Cash\ncash"] {
+      expect office.rewrite(office.gifts, it => { it.choices = Text(choices) }) fails e
+        and e.field == "choices"
+    }
+  })
+}
+
+test "a question isn't deleted from a screen that's behind" {
+  play(() => {
+    office = open_office()
+    as_it_was = office.question(office.gifts)
+    office.rewrite(office.gifts, it => { it.prompt = "Any tips?" })
+    expect office.pat.send(Server.questions.delete(as_it_was)) fails e
+      and e.code == "changed_elsewhere"
+    office.pat.send(Server.questions.delete(office.question(office.gifts)))
+    expect office.prompts() == "Own a rental? Let it out? Rent received? The lease"
   })
 }
