@@ -1,0 +1,49 @@
+// A client's answer to one question, and what has become of it.
+import time
+
+pub type Dollars = Decimal(2)
+
+pub type Note = Text
+  where not it.is_blank() and it.char_count() <= 1_000, "Write a note of up to 1,000 characters."
+
+pub data Attachment { key id: Text, name: Text, size: Int }
+
+pub type Value = option(Text) | text(Text) | amount(Dollars) | date(time.Date) | files(List<Attachment>)
+
+pub type Review = waiting | checked | sent_back(Note)
+
+pub type Happening =
+  | answered(Value?)
+  | replied(Note)
+  | reviewed(preparer: Text, review: Review)
+  | reopened(changed_prompt: Text)
+
+pub data Event { at: Moment, what: Happening }
+
+pub data Answer {
+  // This is none before the first answer, and once the last file has been removed.
+  value: Value? = none,
+
+  // This goes up when the client changes this answer or one above it, or replies. So an answer that
+  // was changed and changed back isn't taken for the one that a preparer read.
+  revision: Int = 0,
+  review: Review = :waiting,
+
+  // The latest events, oldest first.
+  history: List<Event> = [],
+}
+
+pub type Status = unanswered | sent_back | to_check | checked
+
+pub fn Answer.status(self) -> Status {
+  claim (result == :checked) == (@value is not none and @review is :checked)
+
+  if @value is none { return :unanswered }
+  match @review {
+    :waiting => :to_check
+    :checked => :checked
+    :sent_back(_) => :sent_back
+  }
+}
+
+pub fn Status.is_owed(self) -> Bool { self is :unanswered | :sent_back }

@@ -1,0 +1,178 @@
+// One client's answers: which questions they open, and what a change or a review does to them.
+import calls
+import ../share/answer { Answer, Event, Note, Review, Value }
+import ../share/question { Condition, Question }
+import ./checklist { Checklist }
+
+const history_size = 30
+
+// The answers are by question id, and include those on retired branches.
+pub data Folder { answers: Map<Text, Answer> = Map() }
+
+// A question that was never answered has a blank Answer.
+pub fn Folder.answer(self, id: Str) -> Answer { @answers.get(id) else Answer {} }
+
+// ## What applies
+
+// Returns the ids of the questions that apply to this client.
+pub fn Folder.applying(self, checklist: Checklist) -> Set<Text> {
+  claim every question in checklist.questions {
+    result.has(question.id)
+      == (not question.is_paused and match question.place {
+        :topic(_) => true
+        :follow_up(condition) => result.has(condition.parent_id) and @meets(condition)
+      })
+  }
+
+  var found = Set<Text>()
+  for question in checklist.questions {
+    if question.is_paused { continue }
+    if question.place is :follow_up(condition) {
+      if not found.has(condition.parent_id) or not @meets(condition) { continue }
+    }
+
+    found.add(question.id)
+  }
+
+  found
+}
+
+fn Folder.meets(self, condition: Condition) -> Bool {
+  claim result
+    == (@answer(condition.parent_id).value is some(:option(given)) and condition.answers.has(given))
+
+  parent = @answers.get(condition.parent_id) else return false
+  parent.value is some(:option(picked)) and condition.answers.has(picked)
+}
+
+// ## What the client does
+
+pub fn Folder.set_value(
+  edit self,
+  checklist: Checklist,
+  question: Question,
+  value: Value?,
+  now: Moment,
+) {
+  spec was = old self
+  spec is_change = succeeds and was.answer(question.id).value != value
+  claim succeeds == was.applying(checklist).has(question.id)
+  claim if succeeds { @answer(question.id).value == value }
+
+  // A change leaves no check on the question or beneath it, and outdates what a preparer has read.
+  claim every id: Text {
+    if is_change and checklist.branch(question.id).has(id) {
+      @answer(id).review is not :checked
+        and (if was.answers.has(id) { @answer(id).revision > was.answer(id).revision })
+    } else {
+      identical(@answer(id), was.answer(id))
+    }
+  }
+
+  // No other answer is lost or altered, even if its branch retires.
+  claim every id: Text {
+    id == question.id or @answer(id).value == was.answer(id).value
+  }
+
+  @check_applies(checklist, question.id)
+  if @answer(question.id).value == value { return }
+
+  branch = checklist.branch(question.id)
+  for id, edit answer in @answers {
+    invariant every other: Text {
+      if other != question.id
+          and branch.has(other)
+          and was.answers.has(other)
+          and not _rest.has(other) {
+        @answer(other).review is not :checked
+          and @answer(other).revision > was.answer(other).revision
+      } else {
+        identical(@answer(other), was.answer(other))
+      }
+    }
+
+    if id != question.id and branch.has(id) { reopen(edit answer, question.prompt, now) }
+  }
+
+  var changed = @answer(question.id)
+  changed.value = value
+  resubmit(edit changed, Event { at: now, what: :answered(value) })
+  @answers[question.id] = changed
+}
+
+// Returns an answer that was sent back, with a reply in place of a change.
+pub fn Folder.reply(edit self, checklist: Checklist, id: Str, reply: Note, now: Moment) {
+  @check_applies(checklist, id)
+  var answer = @answer(id)
+  if answer.review is not :sent_back(..) {
+    fail calls.invalid("That answer no longer needs a reply.")
+  }
+
+  resubmit(edit answer, Event { at: now, what: :replied(reply) })
+  @answers[id] = answer
+}
+
+fn resubmit(edit answer: Answer, event: Event) {
+  answer.revision += 1
+  answer.review = :waiting
+  record(edit answer.history, event)
+}
+
+// An answer that was sent back stays so, since its note hasn't been dealt with.
+fn reopen(edit answer: Answer, changed_prompt: Str, now: Moment) {
+  answer.revision += 1
+  if answer.review is :checked {
+    answer.review = :waiting
+    record(edit answer.history, Event { at: now, what: :reopened(changed_prompt) })
+  }
+}
+
+// ## What the preparer does
+
+// `revision` is that of the answer which the preparer read.
+pub data Verdict { review: Review, revision: Int, preparer: Text, at: Moment }
+
+pub fn Folder.review(edit self, checklist: Checklist, id: Str, verdict: Verdict) {
+  spec was = old self
+  claim succeeds
+    == (was.applying(checklist).has(id)
+      and was.answer(id).value is not none
+      and was.answer(id).revision == verdict.revision)
+  claim if fails { identical(self, was) } else { @answer(id).review == verdict.review }
+  claim @answer(id).value == was.answer(id).value
+    and @answer(id).revision == was.answer(id).revision
+  claim every other: Text { other == id or identical(@answer(other), was.answer(other)) }
+
+  @check_applies(checklist, id)
+  var answer = @answer(id)
+  if answer.revision != verdict.revision {
+    fail calls.invalid(
+      "The client has changed this answer, or one above it, since you saw it. Please read it again."
+    ).with_code("changed_elsewhere")
+  }
+
+  if answer.value is none {
+    fail calls.invalid("That question hasn't been answered yet.")
+  }
+
+  answer.review = verdict.review
+  record(edit answer.history, Event {
+    at: verdict.at,
+    what: :reviewed(verdict.preparer, verdict.review),
+  })
+
+  @answers[id] = answer
+}
+
+// ## Helpers
+
+fn Folder.check_applies(self, checklist: Checklist, id: Str) {
+  if not @applying(checklist).has(id) {
+    fail calls.invalid("That question no longer applies, so nothing was saved.")
+  }
+}
+
+fn record(edit history: List<Event>, event: Event) {
+  history.push(event)
+  if history.size > history_size { _ = history.remove(0) }
+}
