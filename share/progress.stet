@@ -1,0 +1,21 @@
+// How far a client has got. Only the questions that apply to them are counted.
+
+pub data Progress { unanswered: Size = 0, sent_back: Size = 0, to_check: Size = 0, checked: Size = 0 }
+
+// The preparer's list has its clients in this order.
+pub table Stage | title: Str | tone: Literal {
+  ready | "Ready to start" | "success"
+  to_check | "Answers to check" | "primary"
+  waiting | "Waiting on client" | "warning"
+  not_started | "Not started" | "muted"
+}
+
+pub fn Progress.owed(self) -> Int { @unanswered + @sent_back }
+
+pub fn Progress.total(self) -> Int { @owed() + @to_check + @checked }
+
+pub fn Progress.stage(self) -> Stage {
+  if @unanswered == @total() { return :not_started }
+  if @to_check > 0 { return :to_check }
+  if @owed() > 0 { :waiting } else { :ready }
+}
