@@ -8,7 +8,12 @@ pub type Note = Text
 
 pub data Attachment { key id: Text, name: Text, size: Int }
 
-pub type Value = option(Text) | text(Text) | amount(Dollars) | date(time.Date) | files(List<Attachment>)
+pub type Value =
+  | option(Text)
+  | text(Text)
+  | amount(Dollars)
+  | date(time.Date)
+  | files(List<Attachment>)
 
 pub type Review = waiting | checked | sent_back(Note)
 

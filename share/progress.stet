@@ -1,13 +1,18 @@
 // How far a client has got. Only the questions that apply to them are counted.
 
-pub data Progress { unanswered: Size = 0, sent_back: Size = 0, to_check: Size = 0, checked: Size = 0 }
+pub data Progress {
+  unanswered: Size = 0,
+  sent_back: Size = 0,
+  to_check: Size = 0,
+  checked: Size = 0,
+}
 
 // The preparer's list has its clients in this order.
-pub table Stage | title: Str | tone: Literal {
-  ready | "Ready to start" | "success"
-  to_check | "Answers to check" | "primary"
-  waiting | "Waiting on client" | "warning"
-  not_started | "Not started" | "muted"
+pub table Stage | title: Str          | tone: Literal {
+  ready         | "Ready to start"    | "success"
+  to_check      | "Answers to check"  | "primary"
+  waiting       | "Waiting on client" | "warning"
+  not_started   | "Not started"       | "muted"
 }
 
 pub fn Progress.owed(self) -> Int { @unanswered + @sent_back }

@@ -1,9 +1,12 @@
 // What the server saves, and the rules that it follows. Rows are held in memory, and each change is
 // synced to a log on disk before the reply is sent.
 import server/members
+import server/private_rows { Private }
 import server/saved_state
 import server/store
 import ./checklist { Checklist }
+import ./folder { Folder }
+import ./folder_rules
 import ./roles { Role }
 
 // A form shows the message that follows each `where`.
@@ -14,6 +17,9 @@ pub type State {
   // By user id. Show these to others, and not email addresses.
   pub names: store.Table<Text, UserName> = store.Table(),
   pub checklist: Checklist = Checklist {},
+
+  // By client id. A client has no row until their first answer.
+  pub folders: store.Table<Text, Private<Folder>> = store.Table(),
 }
 
 pub State is store.Tables
@@ -39,7 +45,7 @@ pub State is saved_state.Stored {
   // This runs after every change, whichever mutation, job or sign-up made it. If a rule is broken,
   // nothing is saved.
   fn rules(before: State, after: State, edit tx: saved_state.Tx) {
-    State { names, checklist } = after
+    State { names, checklist, folders } = after
     is_preparer = tx.role >= Role.preparer.rank()
 
     only_own_name = names.all_changes(before.names, (member_id, _, _) => member_id == tx.user_id)
@@ -50,5 +56,31 @@ pub State is saved_state.Stored {
       is_preparer or checklist == before.checklist,
     )
     proved require kept_questions
+
+    stay_with_owners = folders.all_changes(before.folders, (client_id, old_row, new_row) => {
+      reader = private_rows.read_as(client_id)
+      new_folder = new_row?.read(reader) else return false
+      old_folder = old_row?.read(reader) else Folder {}
+      folder_rules.guard_change(edit tx, checklist, client_id, old_folder, new_folder)
+      true
+    })
+
+    tx.guard_rule("a client's answers stay theirs", stay_with_owners)
+  }
+
+  fn invariants(before: State, after: State, edit checks: saved_state.Checks) {
+    // An edit to the questions bears on every client's answers, so all of them then count as new.
+    already_fit = if after.checklist == before.checklist {
+      before.folders
+    } else {
+      State {}.folders
+    }
+
+    answers_fit = after.folders.all_changes(already_fit, (client_id, _, row) => {
+      folder = row?.read(private_rows.read_as(client_id)) else return true
+      folder_rules.all_fit(after.checklist, folder)
+    })
+
+    checks.guard_rule("every answer fits its question", answers_fit)
   }
 }
