@@ -1,1 +1,37 @@
-// Who may see and do what. An export that takes `Staff` is only for preparers.
+// Who may see and do what. Every export gets a client's rows from here, and one that takes `Staff`
+// is only for preparers.
+import calls
+import server/backend { Staff, User }
+import server/private_rows { Private }
+import ./folder { Folder }
+import ./roles { Role }
+import ./state { State }
+
+// Returns none if the row is another client's.
+pub fn open<T>(user: User, stored: Private<T>) -> read T? {
+  from stored
+
+  claim (result is not none) == (stored.owner == user.id or user.role >= Role.preparer.rank())
+
+  is_preparer = user.role >= Role.preparer.rank()
+  stored.read(private_rows.read_as(if is_preparer { stored.owner } else { user.id }))
+}
+
+// A preparer may read any client's answers.
+pub fn folder_of(db: State, _: Staff, client_id: Str) -> Folder {
+  stored = db.folders.get(client_id) else return Folder {}
+  stored.read(private_rows.read_as(client_id)) else panic("a folder is kept under its owner's id")
+}
+
+pub fn all_folders(db: State, staff: Staff) -> List<Folder> {
+  db.folders.all().keys().map(client_id => folder_of(db, staff, client_id))
+}
+
+pub fn own_folder(db: State, user: User) -> Folder {
+  if user.role >= Role.preparer.rank() {
+    fail calls.forbidden("Only clients have a checklist to answer.")
+  }
+
+  stored = db.folders.get(user.id) else return Folder {}
+  open(user, stored) else panic("a folder is kept under its owner's id")
+}

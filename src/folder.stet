@@ -166,7 +166,7 @@ pub fn Folder.review(edit self, checklist: Checklist, id: Str, verdict: Verdict)
 
 // ## Helpers
 
-fn Folder.check_applies(self, checklist: Checklist, id: Str) {
+pub fn Folder.check_applies(self, checklist: Checklist, id: Str) {
   if not @applying(checklist).has(id) {
     fail calls.invalid("That question no longer applies, so nothing was saved.")
   }

@@ -1,19 +1,25 @@
 // What preparers do to the office's questions.
 import calls { Edit, Seen }
 import server/backend { Staff, Tx }
+import ../share/answer { Value }
 import ../share/question { Place, Question }
+import ./access
 import ./arranging
+import ./folder { Folder }
+import ./folder_rules
 import ./question_details { Details }
 import ./state { State }
 
 // A question, with the rest of what its editor shows.
-pub data Listed { question: Question, details: Details, branch: List<Text> }
+pub data Listed { question: Question, details: Details, branch: List<Text>, answer_count: Int }
 
-export query list(_: Staff, db: State) -> List<Listed> {
+export query list(staff: Staff, db: State) -> List<Listed> {
+  folders = access.all_folders(db, staff)
   db.checklist.questions.map(question => Listed {
     question,
     details: Details(question),
     branch: db.checklist.branch(question.id).keys(),
+    answer_count: answers_to(question.id, folders).size,
   })
 }
 
@@ -23,10 +29,11 @@ export mutation add(_: Staff, edit db: State, edit tx: Tx, details: Details) -> 
   id
 }
 
-export mutation update(_: Staff, edit db: State, id: Text, change: Edit<Details>) -> Details {
+export mutation update(staff: Staff, edit db: State, id: Text, change: Edit<Details>) -> Details {
   saved = existing(db, id)
   var edited = change.over(Details(saved)).to_question(id)
   edited.is_paused = saved.is_paused
+  check_answers_fit(edited, access.all_folders(db, staff))
   db.checklist = arranging.with_question(db.checklist, edited)
   Details(edited)
 }
@@ -42,8 +49,14 @@ export mutation set_paused(_: Staff, edit db: State, seen: Seen<Question>, is_pa
     arranging.with_question(db.checklist, Question { ..unchanged(db, seen), is_paused })
 }
 
-export mutation delete(_: Staff, edit db: State, seen: Seen<Question>) {
+export mutation delete(staff: Staff, edit db: State, seen: Seen<Question>) {
   question = unchanged(db, seen)
+  if not answers_to(question.id, access.all_folders(db, staff)).is_empty() {
+    fail calls.invalid(
+      "A client has answered that question. Pause it instead, to keep their answer."
+    )
+  }
+
   db.checklist = arranging.without_question(db.checklist, question.id)
 }
 
@@ -55,4 +68,25 @@ fn unchanged(db: State, seen: Seen<Question>) -> Question {
   saved = existing(db, seen.value.id)
   seen.check_unchanged(saved)
   saved
+}
+
+// These include the answers on retired branches.
+fn answers_to(id: Str, folders: [Folder]) -> List<Value> {
+  folders.filter_map(folder => folder.answers.get(id)?.value)
+}
+
+fn check_answers_fit(edited: Question, folders: [Folder]) {
+  given = answers_to(edited.id, folders)
+  misfit = given.first_where(value => not folder_rules.fits(value, edited)) else return
+  if misfit is :option(picked) and edited.kind is :choice {
+    fail calls.invalid(
+      "A client has answered “{picked}”, so that has to stay a choice.",
+      field: "choices",
+    )
+  }
+
+  fail calls.invalid(
+    "A client has already answered this another way. Add a new question instead.",
+    field: "kind",
+  )
 }

@@ -24,6 +24,10 @@ pub type State {
 
 pub State is store.Tables
 
+pub fn State.put_folder(edit self, client_id: Str, take folder: Folder) {
+  @folders.put(client_id, Private(client_id, folder))
+}
+
 pub const database = saved_state.Database<State>.new()
 
 // Users sign in with an email address that they've shown is theirs. Their session is in a cookie.

@@ -1,0 +1,55 @@
+// A client's own checklist, and their answers to it.
+import calls { Edit, Seen }
+import server/backend { Tx, User }
+import ../share/entry { Entry, entry_for }
+import ../share/progress { Progress }
+import ../share/question { Question }
+import ./access
+import ./folder { Folder }
+import ./parsing
+import ./sheet { Item, Sheet }
+import ./state { State }
+import ./tally
+
+pub data OwnChecklist { items: List<Item>, progress: Progress, retired_count: Int }
+
+export query mine(user: User, db: State) -> OwnChecklist {
+  folder = access.own_folder(db, user)
+  Sheet { applying, retired } = Sheet(db.checklist, folder)
+  OwnChecklist {
+    items: applying,
+    progress: tally.progress(db.checklist, folder),
+    retired_count: retired.size,
+  }
+}
+
+export mutation save(
+  user: User,
+  edit db: State,
+  edit tx: Tx,
+  seen: Seen<Question>,
+  entry: Edit<Entry>,
+) -> Entry {
+  var folder = access.own_folder(db, user)
+  question = question_as_seen(db, folder, seen)
+  saved = folder.answer(question.id).value
+  if saved is some(:files(_)) {
+    fail calls.invalid("You've added a file here. Remove it if you'd rather answer in words.")
+  }
+
+  value = parsing.read_value(question, entry.over(entry_for(saved)))
+  folder.set_value(db.checklist, question, value, tx.now)
+  db.put_folder(user.id, folder)
+  entry_for(value)
+}
+
+// Refuses an answer to a question that has retired, or been reworded, since the client read it.
+pub fn question_as_seen(db: State, folder: Folder, seen: Seen<Question>) -> Question {
+  folder.check_applies(db.checklist, seen.value.id)
+  question = db.checklist.get(seen.value.id) else panic("a question that applies exists")
+  seen.check_unchanged(
+    question,
+    "Your preparer has just changed that question. Please read it again.",
+  )
+  question
+}

@@ -1,0 +1,110 @@
+import server/scenarios { TestClient, kill, start }
+import ./account { joined }
+import ./main { play }
+import ./questions { open_office }
+
+with scenarios
+
+pub fn own_item(client: TestClient, id: Str) -> Item {
+  client.send(Server.answers.mine()).items.first_where(it => it.question.id == id)
+    else panic("it doesn't apply")
+}
+
+// The call that a screen which shows `item` would make.
+pub fn answering(item: Item, entry: Entry) -> calls.ExportCall<Entry> {
+  Server.answers.save(Seen.of(item.question), Edit<Entry>.of(entry_for(item.answer.value), entry))
+}
+
+pub fn give(client: TestClient, id: Str, entry: Entry) {
+  _ = client.send(answering(own_item(client, id), entry))
+}
+
+fn asked(client: TestClient) -> Text {
+  client.send(Server.answers.mine()).items.map(it => "{it.depth}:{it.question.prompt}").join(" ")
+}
+
+test "each client is sent only the questions that apply to them" {
+  play(() => {
+    (office, ann, bo) = (open_office(), joined("ann"), joined("bo"))
+    give(ann, office.rental, "Yes")
+    give(ann, office.let_out, "Yes")
+    expect asked(ann) == "0:Own a rental? 1:Let it out? 2:Rent received? 2:The lease 0:Any gifts?"
+    expect asked(bo) == "0:Own a rental? 0:Any gifts?"
+  })
+}
+
+test "a retired answer is kept through a restart, and can't be changed from an old screen" {
+  play(() => {
+    (office, ann) = (open_office(), joined("ann"))
+    for id in [office.rental, office.let_out] { give(ann, id, "Yes") }
+    give(ann, office.rent, "$18400")
+    old_screen = own_item(ann, office.rent)
+    give(ann, office.rental, "No")
+    expect ann.send(answering(old_screen, "1")) fails e and e.message.contains("no longer applies")
+    checklist = ann.send(Server.answers.mine())
+    expect checklist.retired_count == 2
+      and checklist.progress == Progress { unanswered: 1, to_check: 1 }
+
+    kill()
+    start([])
+    give(ann, office.rental, "Yes")
+    expect entry_for(own_item(ann, office.rent).answer.value) == "18,400.00"
+  })
+}
+
+test "an answer from an old screen doesn't replace a newer one, or answer a reworded question" {
+  play(() => {
+    (office, ann) = (open_office(), joined("ann"))
+    (rental, gifts) = (own_item(ann, office.rental), own_item(ann, office.gifts))
+    give(ann, office.rental, "Yes")
+    expect ann.send(answering(rental, "No")) fails e and e.code == "changed_elsewhere"
+    office.rewrite(office.gifts, it => { it.prompt = "Any tips?" })
+    expect ann.send(answering(gifts, "No")) fails e and e.message.contains("changed that question")
+  })
+}
+
+test "a preparer can't answer" {
+  play(() => {
+    (office, ann) = (open_office(), joined("ann"))
+    expect office.pat.send(answering(own_item(ann, office.gifts), "No")) fails e
+      and e.kind is :forbidden
+  })
+}
+
+test "an answer is saved once, even if the server crashes or its disk fails" {
+  play(() => {
+    (office, ann) = (open_office(), joined("ann"))
+    (same_key, call) =
+      (ann.with_header("idempotency-key", "k1"), answering(own_item(ann, office.gifts), "No"))
+    _ = simulate(() => same_key.post_call(call))
+    _ = same_key.send(call)
+    expect own_item(ann, office.gifts).answer.history.size == 1
+  })
+}
+
+test "no edit to a question strands an answer" {
+  play(() => {
+    (office, ann) = (open_office(), joined("ann"))
+    give(ann, office.gifts, "No")
+    expect office.rewrite(office.gifts, it => { it.kind = :amount }) fails e and e.field == "kind"
+    expect office.rewrite(office.gifts, it => {
+      (it.kind, it.choices) = (:choice, "Yes\nMaybe")
+    }) fails e and e.message == "A client has answered “No”, so that has to stay a choice."
+
+    expect office.pat.send(Server.questions.delete(office.question(office.gifts))) fails e
+      and e.message.contains("Pause it instead")
+    office.rewrite(office.gifts, it => { (it.kind, it.choices) = (:choice, "Yes\nNo\nMaybe") })
+  })
+}
+
+test "pausing a question retires its whole branch, until it's asked again" {
+  play(() => {
+    (office, ann) = (open_office(), joined("ann"))
+    give(ann, office.rental, "Yes")
+    office.pat.send(Server.questions.set_paused(office.question(office.rental), true))
+    office.rewrite(office.rental, it => { it.help = "A room counts." })
+    expect asked(ann) == "0:Any gifts?"
+    office.pat.send(Server.questions.set_paused(office.question(office.rental), false))
+    expect asked(ann) == "0:Own a rental? 1:Let it out? 0:Any gifts?"
+  })
+}

@@ -1,0 +1,40 @@
+// Reads what a client has entered as an answer to a question.
+import calls
+import time
+import unicode
+import ../share/answer { Dollars, Value }
+import ../share/question { Question }
+import ./folder_rules
+
+pub fn read_value(question: Question, entry: Str) -> Value {
+  claim if succeeds { folder_rules.fits(result, question) }
+
+  text = unicode.trim(entry)
+  match question.kind {
+    :yes_no | :choice if question.options.has(text) => :option(text)
+    :yes_no | :choice => fail calls.invalid("Pick one of the choices.")
+    :text | :document if not text.is_empty() => :text(text)
+    :text | :document => fail calls.invalid("Write an answer first.")
+    :amount => :amount(
+      read_amount(text) else fail calls.invalid("Enter dollars and cents, such as 1,250.00.")
+    )
+    :date => :date(time.Date.parse(text) else fail calls.invalid("Enter a whole date."))
+  }
+}
+
+// Reads an amount such as "1250", "$1,250.5" or, for a loss, "-$80".
+fn read_amount(text: Str) -> Dollars? {
+  sign = if text.starts_with("-") { "-" } else { "" }
+  unsigned = text.strip_prefix("-") else text
+  number = unsigned.strip_prefix("$") else unsigned
+  (dollars, cents) = number.cut('.')
+  if not is_grouped_in_threes(dollars) { return none }
+  Dollars.read("{sign}{dollars.replace(",", "")}.{cents else "00"}")
+}
+
+// Someone who writes "12,50" doesn't mean 1,250.
+fn is_grouped_in_threes(dollars: Str) -> Bool {
+  groups = dollars.split(',').list()
+  groups.all(group => group.parse_digits(10) is not none)
+    and (groups.size == 1 or (groups[0].size <= 3 and groups[1..].all(group => group.size == 3)))
+}
