@@ -52,3 +52,10 @@ pub fn Answer.status(self) -> Status {
 }
 
 pub fn Status.is_owed(self) -> Bool { self is :unanswered | :sent_back }
+
+// What someone saw of an answer when they reviewed it, or replied.
+pub data Version { question_id: Text, revision: Int, review: Review }
+
+pub fn Answer.version(self, question_id: Str) -> Version {
+  Version { question_id, revision: @revision, review: @review }
+}

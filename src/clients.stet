@@ -1,0 +1,55 @@
+// What preparers see of their clients.
+import calls
+import server/backend { Staff }
+import server/members { Member }
+import ../share/progress { Progress }
+import ./access
+import ./account
+import ./folder { Folder }
+import ./roles
+import ./sheet { Sheet }
+import ./state { database, State }
+import ./tally
+
+pub data Client {
+  key id: Text,
+  name: Text,
+  email: Text,
+  is_invited: Bool,
+  progress: Progress,
+  last_heard: Moment?,
+}
+
+pub data ClientFile { client: Client, sheet: Sheet }
+
+// A client whose account is disabled has left, and isn't listed.
+export query list(staff: Staff) -> List<Client> {
+  db = database.state()
+  current = database.members().list().items.filter(it => is_client(it) and not it.disabled)
+  current.map(member => describe(db, member, access.folder_of(db, staff, member.id)))
+}
+
+export query file(staff: Staff, id: Text) -> ClientFile {
+  (db, member) = (database.state(), as_client(database.members().get(id)))
+  folder = access.folder_of(db, staff, id)
+  ClientFile { client: describe(db, member, folder), sheet: Sheet(db.checklist, folder) }
+}
+
+pub fn as_client(found: Member?) -> Member {
+  if found is some(member) and is_client(member) { return member }
+  fail calls.not_found("There's no such client.")
+}
+
+fn is_client(member: Member) -> Bool { roles.with_rank(member.role) is :client }
+
+fn describe(db: State, member: Member, folder: Folder) -> Client {
+  events = folder.answers.values().flat_map(answer => answer.history)
+  Client {
+    id: member.id,
+    name: account.name_of(db, member.id),
+    email: member.name,
+    is_invited: member.invited,
+    progress: tally.progress(db.checklist, folder),
+    last_heard: events.filter(it => it.what is :answered(_) | :replied(_)).map(it => it.at).max(),
+  }
+}

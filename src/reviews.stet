@@ -1,0 +1,38 @@
+// Checking an answer, sending it back, and the client's reply to that.
+import calls { Seen }
+import server/backend { Staff, Tx, User }
+import ../share/answer { Note, Review, Version }
+import ./access
+import ./account
+import ./clients
+import ./folder { Verdict }
+import ./state { State }
+
+// With `:waiting`, this takes back a check or a note.
+export mutation decide(
+  staff: Staff,
+  edit db: State,
+  edit tx: Tx,
+  client_id: Text,
+  seen: Seen<Version>,
+  review: Review,
+) {
+  client = clients.as_client(tx.members.get(client_id))
+  var folder = access.folder_of(db, staff, client.id)
+  Version { question_id, revision, .. } = seen.value
+  current = folder.answer(question_id).version(question_id)
+  verdict = Verdict { review, revision, preparer: account.name_of(db, staff.id), at: tx.now }
+  folder.review(db.checklist, question_id, verdict)
+
+  // That has refused any change of the client's, so what differs now is a preparer's doing.
+  seen.check_unchanged(current, "Someone has reviewed that answer since you saw it.")
+  db.put_folder(client.id, folder)
+}
+
+export mutation reply(user: User, edit db: State, edit tx: Tx, seen: Seen<Version>, text: Note) {
+  var folder = access.own_folder(db, user)
+  id = seen.value.question_id
+  seen.check_unchanged(folder.answer(id).version(id))
+  folder.reply(db.checklist, id, text, tx.now)
+  db.put_folder(user.id, folder)
+}

@@ -1,0 +1,124 @@
+import calls { ExportCall }
+import tasks
+import server/scenarios { TestClient }
+import ../share/progress { Progress }
+import ./answers { answering, give, own_item }
+import ./main { play }
+import ./people { invited }
+import ./question_details { Details }
+import ./questions { open_office }
+
+with scenarios
+
+// The call that a preparer's screen would make, if it were loaded now.
+pub fn deciding(preparer: TestClient, client_id: Str, id: Str, review: Review) -> ExportCall<()> {
+  items = preparer.send(Server.clients.file(client_id)).sheet.applying
+  item = items.first_where(it => it.question.id == id) else panic("it doesn't apply")
+  Server.reviews.decide(client_id, Seen.of(item.answer.version(id)), review)
+}
+
+pub fn judge(preparer: TestClient, client_id: Str, id: Str, review: Review) {
+  preparer.send(deciding(preparer, client_id, id, review))
+}
+
+fn only_progress(preparer: TestClient) -> Progress {
+  [client] = preparer.send(Server.clients.list()) else panic("there should be one client")
+  client.progress
+}
+
+test "a client is ready once all is checked, and until there's a new question" {
+  play(() => {
+    (office, (ann, ann_id)) = (open_office(), invited("ann"))
+    for id in [office.rental, office.gifts] {
+      give(ann, id, "No")
+      expect only_progress(office.pat).stage() == :to_check
+      judge(office.pat, ann_id, id, :checked)
+    }
+
+    expect only_progress(office.pat).stage() == :ready
+    _ = office.pat.send(Server.questions.add(Details { prompt: "Did you move?" }))
+    expect only_progress(office.pat) == Progress { unanswered: 1, checked: 2 }
+  })
+}
+
+test "a check from an old screen is refused, even if the answer was changed back" {
+  play(() => {
+    (office, (ann, ann_id)) = (open_office(), invited("ann"))
+    ids = [office.rental, office.let_out, office.gifts]
+    for id in ids { give(ann, id, "Yes") }
+    checks = ids.map(id => deciding(office.pat, ann_id, id, :checked))
+    give(ann, office.rental, "No")
+    give(ann, office.rental, "Yes")
+    for check in checks[..2] {
+      expect office.pat.send(check) fails e and e.message.contains("The client has changed this")
+    }
+
+    office.pat.send(checks[2])
+  })
+}
+
+test "whichever of a check and a change comes first, the new answer isn't checked" {
+  play(() => {
+    (office, (ann, ann_id)) = (open_office(), invited("ann"))
+    give(ann, office.gifts, "No")
+    check = deciding(office.pat, ann_id, office.gifts, :checked)
+    change = answering(own_item(ann, office.gifts), "Yes")
+    simulate(only: [], () => {
+      _ = tasks.map_index(2, i => if i == 0 {
+        office.pat.post_call(check)
+      } else {
+        ann.post_call(change)
+      })
+    })
+
+    answer = own_item(ann, office.gifts).answer
+    expect answer.value is some(:option("Yes")) and answer.review is :waiting
+  })
+}
+
+test "a check doesn't undo a colleague's note unseen" {
+  play(() => {
+    (office, (ann, ann_id), (sam, _)) = (open_office(), invited("ann"), invited("sam", :preparer))
+    give(ann, office.gifts, "No")
+    check = deciding(office.pat, ann_id, office.gifts, :checked)
+    judge(sam, ann_id, office.gifts, :sent_back("You had some last year."))
+    expect office.pat.send(check) fails e and e.message.contains("Someone has reviewed")
+  })
+}
+
+test "an answer that's sent back is owed until the client replies to the latest note" {
+  play(() => {
+    (office, (ann, ann_id)) = (open_office(), invited("ann"))
+    give(ann, office.gifts, "No")
+    judge(office.pat, ann_id, office.gifts, :sent_back("Sure?"))
+    first = Seen.of(own_item(ann, office.gifts).answer.version(office.gifts))
+    judge(office.pat, ann_id, office.gifts, :sent_back("Not even clothes?"))
+    expect ann.send(Server.reviews.reply(first, "Yes.")) fails e and e.code == "changed_elsewhere"
+    expect only_progress(office.pat) == Progress { unanswered: 1, sent_back: 1 }
+
+    latest = Seen.of(own_item(ann, office.gifts).answer.version(office.gifts))
+    ann.send(Server.reviews.reply(latest, "None at all."))
+    expect only_progress(office.pat) == Progress { unanswered: 1, to_check: 1 }
+  })
+}
+
+test "nobody checks a blank, or their own answer, even once they're a preparer" {
+  play(() => {
+    (office, (ann, ann_id)) = (open_office(), invited("ann"))
+    expect judge(office.pat, ann_id, office.gifts, :checked) fails e
+      and e.message.contains("hasn't been answered")
+    give(ann, office.gifts, "No")
+    check = deciding(office.pat, ann_id, office.gifts, :checked)
+    expect ann.send(check) fails e and e.kind is :forbidden
+    office.pat.send(Server.people.set_role(ann_id, :preparer))
+    expect ann.send(check) fails e and e.message == "There's no such client."
+  })
+}
+
+test "the list leaves out preparers, and clients who have left" {
+  play(() => {
+    (office, _, (_, bo_id)) = (open_office(), invited("ann"), invited("bo"))
+    office.pat.send(Server.people.set_disabled(bo_id, true))
+    expect office.pat.send(Server.clients.list()).map(it => it.name) == ["ann"]
+  })
+}
