@@ -38,6 +38,10 @@ pub data Answer {
   history: List<Event> = [],
 }
 
+pub fn Answer.files(self) -> List<Attachment> {
+  if @value is some(:files(files)) { files } else { [] }
+}
+
 pub type Status = unanswered | sent_back | to_check | checked
 
 pub fn Answer.status(self) -> Status {

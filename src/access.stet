@@ -2,6 +2,7 @@
 // is only for preparers.
 import calls
 import server/backend { Staff, User }
+import server/backend_uploads { SavedFile }
 import server/private_rows { Private }
 import ./folder { Folder }
 import ./roles { Role }
@@ -34,4 +35,10 @@ pub fn own_folder(db: State, user: User) -> Folder {
 
   stored = db.folders.get(user.id) else return Folder {}
   open(user, stored) else panic("a folder is kept under its owner's id")
+}
+
+// Another client can't tell whether the file exists.
+pub fn file(db: State, user: User, client_id: Str, id: Str) -> SavedFile {
+  stored = db.files.get((client_id, id)) else fail calls.not_found()
+  open(user, stored) else fail calls.not_found()
 }

@@ -1,15 +1,22 @@
+import calls { Seen }
 import server/access_test { Customer }
-import server/scenarios { anonymous }
+import server/scenarios { TestClient, anonymous }
 import server/two_worlds
 import ./account { joined, signed_in }
+import ./answers { answering, give, own_item }
+import ./checklist { after }
+import ./documents { landlord, upload }
 import ./main { play }
-import ./people { invited }
+import ./people { id_of, invited }
+import ./question_details { Details }
+import ./questions { open_office }
+import ./reviews { judge }
 
 // This fails if a user can see or change what's another's, or use what's only for staff. It finds
 // each export by itself.
 test "each route keeps users apart" with scenarios {
   set_time_limit(5m)
-  access_test.run(play, set_up_users, [
+  access_test.run(play_with_questions, set_up_users, [
     :shared("/_calls/account/join"),
     :shared("/_calls/reset/*"),
   ])
@@ -30,6 +37,23 @@ test "only staff can tell what a member's email address is" with scenarios {
   })
 }
 
+test "a client can't tell how another has answered" with scenarios {
+  set_time_limit(5m)
+  two_worlds.run(play, worlds => {
+    office = open_office()
+    ((ann, _), (bo, bo_id)) = (landlord(office, "ann"), invited("bo"))
+    rent = own_item(ann, office.rent)
+    _ = worlds.secretly_either(
+      owner: ann,
+      outsiders: [bo, anonymous()],
+      () => ann.post_call(answering(rent, "18400")),
+      () => ann.post_call(answering(rent, "7")),
+    )
+
+    use_every_feature(office.pat, bo, bo_id, "bo")
+  })
+}
+
 // List what a lower role may use after `except`, so that a route that's added later is refused too.
 const only_for_admins = """
   /_calls/people/* except /_calls/people/list /_calls/people/invite /_calls/people/withdraw
@@ -43,6 +67,8 @@ fn set_up_users(name: Str) -> Customer {
   expect signed_out.post("/_calls/sign_out", "").status() == 204
   ((clerk, _), (leaver, leaver_id)) =
     (invited("clerk-{name}", :preparer), invited("left-{name}", :preparer))
+  try_out_a_question(admin)
+  use_every_feature(admin, user, id_of(admin, name), name)
   Customer {
     people: [user],
     staff: [copy admin, copy clerk],  // They may see every user's data.
@@ -52,4 +78,44 @@ fn set_up_users(name: Str) -> Customer {
     refused: [(signed_out, "/_calls/account/my_name"), (clerk, only_for_admins)],
     leavers: [(leaver, admin.new_call(Server.people.set_disabled(leaver_id, true)))],
   }
+}
+
+// Sends an example of each call, and leaves the client with an answer, a note and a file that have
+// their name in them.
+fn use_every_feature(preparer: TestClient, client: TestClient, client_id: Str, name: Str) {
+  [rental, let_out, _, id, ..] = preparer.send(Server.questions.list()).map(it => it.question.id)
+    else panic("open_office writes those")
+  for parent_id in [rental, let_out] { give(client, parent_id, "Yes") }
+  question = Seen.of(own_item(client, id).question)
+
+  give(client, id, "{name} has lost it")
+  judge(preparer, client_id, id, :checked)
+  judge(preparer, client_id, id, :sent_back("Look again, {name}"))
+  client.send(Server.reviews.reply(Seen.of(own_item(client, id).answer.version(id)), "{name} will"))
+  for page in 1..=2 { upload(client, id, "{name}-{page}.pdf") }
+  client.send(Server.documents.remove(question, own_item(client, id).answer.files()[0].id))
+}
+
+fn try_out_a_question(preparer: TestClient) {
+  parent_id = copy preparer.send(Server.questions.list())[0].question.id
+  details = Details {
+    prompt: "Which?",
+    kind: :choice,
+    choices: "A\nB",
+    parent_id,
+    opens_on: ["Yes"],
+  }
+
+  id = preparer.send(Server.questions.add(details))
+  listed = preparer.send(Server.questions.list()).first_where(it => it.question.id == id) else never
+  preparer.send(Server.questions.move(Seen.of(listed.question), after(parent_id), none))
+  preparer.send(Server.questions.delete(Seen.of(listed.question)))
+}
+
+// All clients share the questions, so those are written just once.
+fn play_with_questions(scene: fn()) {
+  play(() => {
+    _ = open_office()
+    scene()
+  })
 }

@@ -1,5 +1,7 @@
 // What the server saves, and the rules that it follows. Rows are held in memory, and each change is
 // synced to a log on disk before the reply is sent.
+import server/attachments
+import server/backend_uploads { SavedFile }
 import server/members
 import server/private_rows { Private }
 import server/saved_state
@@ -20,6 +22,9 @@ pub type State {
 
   // By client id. A client has no row until their first answer.
   pub folders: store.Table<Text, Private<Folder>> = store.Table(),
+
+  // By client id and the id of an answer's Attachment.
+  pub files: store.Table<(Text, Text), Private<SavedFile>> = store.Table(),
 }
 
 pub State is store.Tables
@@ -36,20 +41,22 @@ pub const store_options: saved_state.Options = saved_state.Options {
     token_transport: :cookie,
     names: :confirmed_emails,
     // So that an admin who leaves can be removed by another. Any admin can then demote or disable
-    // the rest, so say that in your README.
+    // the rest.
     top_role: Role.admin.rank(),
   },
+  files: attachments.Options { max_bytes_per_owner: 500_000_000, max_files_per_owner: 300 },
 }
 
 pub State is saved_state.Stored {
   keeps_members = true
   keeps_jobs = true
+  keeps_files = true
   staff_role = Role.preparer.rank()  // The lowest rank for an export that takes `Staff`.
 
   // This runs after every change, whichever mutation, job or sign-up made it. If a rule is broken,
   // nothing is saved.
   fn rules(before: State, after: State, edit tx: saved_state.Tx) {
-    State { names, checklist, folders } = after
+    State { names, checklist, folders, files } = after
     is_preparer = tx.role >= Role.preparer.rank()
 
     only_own_name = names.all_changes(before.names, (member_id, _, _) => member_id == tx.user_id)
@@ -70,6 +77,12 @@ pub State is saved_state.Stored {
     })
 
     tx.guard_rule("a client's answers stay theirs", stay_with_owners)
+
+    only_own_files = files.all_changes(before.files, ((client_id, _), _, new_row) => {
+      client_id == tx.user_id and (new_row is none or new_row?.owner == client_id)
+    })
+
+    tx.guard_rule("only a client can add or remove their files", only_own_files)
   }
 
   fn invariants(before: State, after: State, edit checks: saved_state.Checks) {

@@ -1,0 +1,76 @@
+// The files that answer a question. Adding or removing one changes that answer.
+import calls { Seen }
+import server/backend { After, Request, Tx, User }
+import server/backend_uploads { SavedFile }
+import server/http
+import server/private_rows { Private }
+import ../share/answer { Attachment, Value }
+import ../share/question { Question }
+import ./access
+import ./answers
+import ./state { database, State }
+
+data NewDocument { question: Question, upload: calls.Upload<20_000_000> }
+
+export mutation add(
+  _user: User,
+  question: Question,
+  upload: calls.Upload<20_000_000>,
+) -> After<NewDocument, ()> {
+  run in background
+
+  if upload.bytes.is_empty() { fail calls.invalid("That file is empty.") }
+  After(NewDocument { question, upload })
+}
+
+NewDocument is backend_uploads.Change {
+  fn save(self, user: User, edit db: State, edit tx: Tx, saved: SavedFile) {
+    var folder = access.own_folder(db, user)
+    question = answers.question_as_seen(db, folder, Seen.of(@question))
+    if question.kind is not :document { fail calls.invalid("That question doesn't take a file.") }
+
+    added = Attachment { id: tx.new_id(), name: saved.name, size: saved.file.blob.size }
+    files = folder.answer(question.id).files() + [added]
+    folder.set_value(db.checklist, question, Value.files(files), tx.now)
+    db.put_folder(user.id, folder)
+    db.files.insert((user.id, added.id), Private(user.id, saved))
+  }
+}
+
+export mutation remove(
+  user: User,
+  edit db: State,
+  edit tx: Tx,
+  seen: Seen<Question>,
+  file_id: Text,
+) {
+  var folder = access.own_folder(db, user)
+  question = answers.question_as_seen(db, folder, seen)
+  files = folder.answer(question.id).files()
+  if not files.any(file => file.id == file_id) {
+    fail calls.not_found("That file has already been removed.")
+  }
+
+  left = files.filter(file => file.id != file_id)
+  value = if left.is_empty() { none } else { some(Value.files(left)) }
+  folder.set_value(db.checklist, question, value, tx.now)
+  db.put_folder(user.id, folder)
+  db.files.remove((user.id, file_id))
+}
+
+pub fn send(
+  caller: http.SignedIn<Text>,
+  edit out: http.Stream,
+  request: Request,
+  client_id: Str,
+  id: Str,
+) {
+  backend_uploads.send(
+    request,
+    caller,
+    database.state(),
+    database.upload_folder(),
+    edit out,
+    (db, user) => { access.file(db, user, client_id, id) },
+  )
+}

@@ -1,0 +1,75 @@
+import server/scenarios { TestClient, anonymous, kill, start }
+import ./answers { give, own_item }
+import ./main { play }
+import ./people { invited }
+import ./questions { Office, open_office }
+import ./reviews { judge }
+
+with scenarios
+
+pub fn upload(client: TestClient, id: Str, name: Str) {
+  bytes = concat(["%PDF-1.7 {name}"])
+  file = calls.Upload<20_000_000> {
+    client_file_name: name,
+    client_content_type: "application/pdf",
+    bytes,
+  }
+
+  client.send(Server.documents.add(own_item(client, id).question, file))
+}
+
+// Returns a client to whom every question applies, and their id.
+pub fn landlord(office: Office, name: Str) -> (TestClient, Text) {
+  (client, id) = invited(name)
+  for question_id in [office.rental, office.let_out] { give(client, question_id, "Yes") }
+  (client, id)
+}
+
+test "a file outlasts a restart, and only its owner and preparers can open it" {
+  play(() => {
+    office = open_office()
+    ((ann, ann_id), (bo, _)) = (landlord(office, "ann"), landlord(office, "bo"))
+    upload(ann, office.lease, "lease.pdf")
+    kill()
+    start([])
+
+    item = own_item(ann, office.lease)
+    file_id = item.answer.files()[0].id
+    path: Text = "/files/{ann_id}/{file_id}"
+    expect ann.get(path).contains("%PDF-1.7 lease.pdf") and office.pat.get(path).status() == 200
+    expect bo.get(path).status() == 404 and anonymous().get(path).status() == 401
+
+    removing = Server.documents.remove(Seen.of(item.question), file_id)
+    expect bo.send(removing) fails e and e.kind is :not_found
+    expect office.pat.send(removing) fails e and e.kind is :forbidden
+    ann.send(removing)
+    expect ann.get(path).status() == 404
+    expect own_item(ann, office.lease).answer.status() == :unanswered
+  })
+}
+
+test "another file clears the check" {
+  play(() => {
+    office = open_office()
+    (ann, ann_id) = landlord(office, "ann")
+    upload(ann, office.lease, "one.pdf")
+    judge(office.pat, ann_id, office.lease, :checked)
+    upload(ann, office.lease, "two.pdf")
+    answer = own_item(ann, office.lease).answer
+    expect answer.status() == :to_check
+      and answer.files().map(it => it.name) == ["one.pdf", "two.pdf"]
+  })
+}
+
+test "words can stand in for a file, but can't replace one" {
+  play(() => {
+    office = open_office()
+    (ann, _) = landlord(office, "ann")
+    give(ann, office.lease, "I'll bring it in.")
+    upload(ann, office.lease, "lease.pdf")
+    expect give(ann, office.lease, "Never mind.") fails e
+      and e.message.contains("You've added a file")
+    expect upload(ann, office.rent, "rent.pdf") fails e
+      and e.message.contains("doesn't take a file")
+  })
+}
