@@ -8,6 +8,7 @@ import ./arranging
 import ./folder { Folder }
 import ./folder_rules
 import ./question_details { Details }
+import ./standard_questions
 import ./state { State }
 
 // A question, with the rest of what its editor shows.
@@ -27,6 +28,14 @@ export mutation add(_: Staff, edit db: State, edit tx: Tx, details: Details) -> 
   id = tx.new_id()
   db.checklist = arranging.with_question(db.checklist, details.to_question(id))
   id
+}
+
+export mutation add_standard(_: Staff, edit db: State) {
+  if not db.checklist.questions.is_empty() {
+    fail calls.invalid("The standard questions can only be added to an empty checklist.")
+  }
+
+  db.checklist = arranging.arranged(standard_questions.all())
 }
 
 export mutation update(staff: Staff, edit db: State, id: Text, change: Edit<Details>) -> Details {

@@ -133,3 +133,13 @@ test "a question isn't deleted from a screen that's behind" {
     expect office.prompts() == "Own a rental? Let it out? Rent received? The lease"
   })
 }
+
+test "the standard questions never replace any that are there" {
+  play(() => {
+    pat = signed_in("admin")
+    pat.send(Server.questions.add_standard())
+    expect pat.send(Server.questions.list()).size == 26
+    expect pat.send(Server.questions.add_standard()) fails e
+      and e.message.contains("empty checklist")
+  })
+}
