@@ -14,3 +14,17 @@
 .sign-in-again > .row { order: -1 }
 .sign-in-again::backdrop { background: var(--background) }
 fieldset[name=code] { display: contents }
+
+/* The question editor */
+.workbench { display: grid; gap: 1.5rem; grid-template-columns: minmax(0, 1fr); align-items: start }
+.outline [role=tree] { max-height: 50dvh }
+.outline .badge, .outline svg { flex: none }
+.outline-prompt { overflow: hidden; text-overflow: ellipsis }
+.editor-title { --gap: .25rem }
+.editor-title h2 { margin-inline-end: auto }
+#editor fieldset .row { --gap: .5rem 1.25rem }
+
+@media (min-width: 60rem) {
+  .workbench { grid-template-columns: repeat(2, minmax(0, 1fr)) }
+  .outline [role=tree] { max-height: calc(100dvh - 15rem) }
+}

@@ -48,6 +48,9 @@ view OfficeLinks() {
   live section = router.segments().first() else "clients"
 
   <nav>
+    <a href="/questions" aria-current={if @section == "questions" { "page" }}>
+      <Icon name={icons.list_tree}/>"Questions"
+    </a>
     <a href="/people" aria-current={if @section == "people" { "page" }}>
       <Icon name={icons.key_round}/>"People"
     </a>

@@ -1,0 +1,69 @@
+// The Questions screen.
+import test_tabs { BrowserTab, css }
+import server/scenarios
+import ./account { joined, signed_in }
+import ./answers { give }
+import ./main { play }
+import ./questions { open_office }
+
+with scenarios, test_tabs
+
+fn select(tab: BrowserTab, prompt: Str) { tab.click(css(".outline-prompt", text: prompt)) }
+
+test "a preparer writes a question, and a follow-up for two of its answers" {
+  play(() => {
+    tab = signed_in("admin").open_tab("/questions")
+    expect tab.is_visible("No questions yet")
+    tab.click("New question")
+    tab.type("Question", "How do you work?")
+    tab.type("Kind of answer", "One of several")
+    tab.type("Choices, one on each line", "Employed")
+    tab.click("Add question")
+    expect tab.is_visible("Give at least two choices, one on each line.")
+    tab.type("Choices, one on each line", "Employed\nFreelance\nBoth")
+    tab.type("Topic", "Income")
+    tab.click("Add question")
+
+    tab.click("Add follow-up")
+    tab.type("Question", "Your W-2")
+    tab.click("Both")
+    tab.click("Add question")
+    expect tab.texts(css(".outline strong")) == ["Income"]
+    expect tab.texts(css(".outline-prompt")) == ["How do you work?", "Your W-2"]
+    expect tab.texts(css(".outline .badge")) == ["If Employed or Both"]
+
+    tab.click("Delete")
+    tab.click("Delete it")
+    expect tab.texts(css(".outline-prompt")) == ["How do you work?"]
+  })
+}
+
+test "a question that has been answered can be reworded or paused, but not deleted" {
+  play(() => {
+    office = open_office()
+    for name in ["ann", "bo"] { give(joined(name), office.gifts, "No") }
+    give(joined("cy"), office.rental, "No")
+    tab = office.pat.open_tab("/questions")
+    select(tab, "Any gifts?")
+    expect tab.has_text(css("#editor"), "Answered by 2 clients.") and not tab.is_visible("Delete")
+    tab.type("Question", "Any donations?")
+    tab.click("Save question")
+    tab.click("Pause")
+    saved = office.question(office.gifts).value
+    expect saved.prompt == "Any donations?" and saved.is_paused and tab.is_visible("Paused")
+  })
+}
+
+test "a move in the outline asks first if it would change who is asked" {
+  play(() => {
+    office = open_office()
+    tab = office.pat.open_tab("/questions")
+    select(tab, "The lease")
+    tab.press_in(css("[role=tree]"), "alt+shift+up")
+    expect office.prompts() == "Own a rental? Let it out? The lease Rent received? Any gifts?"
+    tab.press_in(css("[role=tree]"), "alt+shift+left")
+    expect office.question(office.lease).value.parent_id() == office.let_out
+    tab.click("Move it")
+    expect office.question(office.lease).value.parent_id() == office.rental
+  })
+}
