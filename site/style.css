@@ -28,3 +28,57 @@ fieldset[name=code] { display: contents }
   .workbench { grid-template-columns: repeat(2, minmax(0, 1fr)) }
   .outline [role=tree] { max-height: calc(100dvh - 15rem) }
 }
+
+/* A checklist, for its client or their preparer */
+.sheet-layout { display: grid; gap: 2rem; grid-template-columns: minmax(0, 1fr); align-items: start }
+.sheet-layout aside .card { --gap: .75rem }
+.topics { display: grid; gap: 1.75rem; grid-template-columns: minmax(0, 1fr) }
+.topic > h2 { display: flex; align-items: center; gap: .5rem; margin-block-end: .625rem }
+.topic > h2 svg { color: var(--primary-text) }
+
+.items { margin: 0; padding: 0; list-style: none; background: var(--card); border: 1px solid var(--border); border-radius: var(--radius); overflow: clip }
+.item { display: flex; padding-inline: 1.25rem; scroll-margin-block: 6rem; outline: none }
+.item:not(:first-child, .follow-up) { border-block-start: 1px solid var(--border) }
+.item:target { background: color-mix(in srgb, var(--primary) 6%, transparent) }
+.item-body { flex: 1; min-width: 0; display: flex; flex-direction: column; gap: .625rem; padding-block: 1rem }
+.follow-up .item-body { padding-block: .625rem }
+.follow-up:not(:has(+ .follow-up)) { padding-block-end: .75rem }
+.rail { flex: none; width: 1.25rem; border-inline-start: 2px solid color-mix(in srgb, var(--primary) 25%, transparent) }
+.item-heading { display: flex; gap: 1rem; align-items: start; justify-content: space-between }
+.item-heading h3 { font-size: 1.05em; overflow-wrap: anywhere }
+.item-heading .badge { flex: none }
+.written { white-space: pre-line; overflow-wrap: anywhere }
+.remark { display: flex; gap: .5rem }
+.remark svg, .owed svg { flex: none; margin-block-start: .15em }
+.note { display: grid; gap: .5rem; padding: .625rem .75rem; border-radius: var(--radius); background: color-mix(in srgb, var(--destructive) 8%, transparent) }
+.file { display: inline-flex; align-items: center; gap: .375rem; overflow-wrap: anywhere; text-decoration: none }
+
+.options button { min-width: 4.5rem; height: auto; white-space: normal }
+.options button[aria-pressed=true] { background: var(--primary); color: var(--primary-foreground) }
+.entry { display: flex; flex-flow: row wrap; align-items: start; gap: .5rem }
+.entry > div { flex: 1 1 10rem; min-width: 0 }
+.entry > div:has(.short) { flex: 0 1 11rem }
+.entry textarea { min-height: 0 }
+.entry :is(input, textarea) { width: 100% }
+.entry .form-error { flex-basis: 100% }
+.item .drop-zone { padding: .625rem .75rem; border: 1px dashed var(--input); border-radius: var(--radius) }
+.item .uploads:empty { display: none }
+
+.bar { display: flex; height: .5rem; border-radius: 1rem; overflow: hidden; background: var(--border) }
+.fill-checked { background: var(--success) }
+.fill-to-check { background: color-mix(in srgb, var(--primary) 65%, var(--card)) }
+.fill-sent-back { background: var(--destructive) }
+.fill-unanswered { background: var(--border) }
+.legend { display: grid; grid-template-columns: 1fr; gap: .25rem }
+.legend > div { display: flex; justify-content: space-between }
+.legend i { display: inline-block; width: .6rem; height: .6rem; margin-inline-end: .5rem; border-radius: 50% }
+.owed { display: grid; gap: .5rem; margin: 0; padding: 0; list-style: none; max-height: 11rem; overflow-y: auto }
+.owed li { margin: 0 }
+.owed a { display: flex; gap: .5rem; color: inherit; text-decoration: none }
+.owed a:hover { color: var(--primary-text) }
+
+@media (min-width: 60rem) {
+  .sheet-layout { grid-template-columns: minmax(0, 1fr) 21rem }
+  .sheet-layout > aside { order: 1; position: sticky; top: 4.5rem }
+  .owed { max-height: max(8rem, 100dvh - 30rem) }
+}

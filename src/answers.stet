@@ -11,12 +11,13 @@ import ./sheet { Item, Sheet }
 import ./state { State }
 import ./tally
 
-pub data OwnChecklist { items: List<Item>, progress: Progress, retired_count: Int }
+pub data OwnChecklist { client_id: Text, items: List<Item>, progress: Progress, retired_count: Int }
 
 export query mine(user: User, db: State) -> OwnChecklist {
   folder = access.own_folder(db, user)
   Sheet { applying, retired } = Sheet(db.checklist, folder)
   OwnChecklist {
+    client_id: user.id,
     items: applying,
     progress: tally.progress(db.checklist, folder),
     retired_count: retired.size,

@@ -1,6 +1,14 @@
-// The first screen after signing in.
+// Sends each person to their own first screen.
+import router
+import ../../src/account
 import ./layout { Shell }
 
 view Home() at "/" in Shell {
-  <main class="flow"><h1>"What we still need"</h1></main>
+  live is_preparer = await Server.account.is_preparer()
+
+  task go_on {
+    router.replace(if @is_preparer { "/questions" } else { "/checklist" })
+  }
+
+  <main></main>
 }

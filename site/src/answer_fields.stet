@@ -1,0 +1,138 @@
+// The controls that a client answers with, one for each kind of question.
+import calls { Edit }
+import editing { Draft }
+import icons { Icon }
+import uploads
+import widgets/dialog
+import ../../share/entry { Entry, entry_for }
+import ../../share/question { Question }
+import ../../src/answers
+import ../../src/documents
+import ../../src/reviews
+import ../../src/sheet { Item }
+import ./sheet_parts { FileLink }
+
+pub view AnswerField(client_id: Str, item: Item) {
+  match item.question.kind {
+    :yes_no | :choice => <Options item={item}/>
+    :text | :amount | :date => <EntryForm item={item}/>
+    :document => <Documents client_id={client_id} item={item}/>
+  }
+  if item.answer.review is :sent_back(note) { <SentBack item={item} note={note}/> }
+}
+
+view Options(item: Item) {
+  live reading = calls.deciding_on(item.question)
+  live picked = entry_for(item.answer.value)
+
+  fn pick(option: Text) {
+    if option == @picked { return }
+    change = Edit<Entry>.of(@picked, option)
+    if await may_clear_checks(item) { _ = await Server.answers.save(@reading.seen, change) }
+  }
+
+  <div class="row options" role="group" aria-label={item.question.prompt}>
+    for option in item.question.options {
+      <button aria-pressed={option == @picked} on.click={await pick(option)}>{option}</button>
+    }
+  </div>
+}
+
+// A stray tap shouldn't undo the preparer's work, since changing back doesn't restore a check.
+fn may_clear_checks(item: Item) -> Bool {
+  count = item.checks_beneath + if item.answer.review is :checked { 1 } else { 0 }
+  if count == 0 { return true }
+  detail = "This clears your preparer's check on {count.with_noun("answer", "answers")}. Your other answers are kept."
+  await dialog.confirm("Change this answer?", detail, accept: "Change it")
+}
+
+view EntryForm(item: Item) {
+  live reading = calls.deciding_on(item.question)
+  live saved: Entry = entry_for(item.answer.value)
+  live prompt = item.question.prompt
+  var draft = Draft.of(@saved)
+
+  <form
+    class="entry"
+    edits={edit @draft}
+    key={item.question.id}
+    on.submit={await Server.answers.save(@reading.seen, form)}
+  >
+    <div>
+      match item.question.kind {
+        :amount => <div class="input short">
+          "$" <input aria-label={@prompt} inputmode="decimal" value={edit @draft}/>
+        </div>
+        :date => <input class="short" aria-label={@prompt} type="date" value={edit @draft}/>
+        else => <textarea aria-label={@prompt} rows="1" value={edit @draft}></textarea>
+      }
+    </div>
+    is_edited = @draft.text() != @saved
+    <button class.primary={is_edited} class.ghost={not is_edited and not @saved.is_empty()}>
+      if is_edited or @saved.is_empty() { "Save" } else { "Saved" }
+    </button>
+  </form>
+}
+
+action attach(question: Question, file: File) {
+  overlap if running
+
+  _ = await uploads.send(file, () => await Server.documents.add(question, file), group: question.id)
+}
+
+view Documents(client_id: Str, item: Item) {
+  live reading = calls.deciding_on(item.question)
+  live files = item.answer.files()
+  var wants_words = false
+  live is_in_words = @files.is_empty() and (@wants_words or item.answer.value is not none)
+
+  for file in @files {
+    <div class="row">
+      <FileLink client_id={client_id} file={file}/>
+      <button
+        class="ghost icon small"
+        aria-label="Remove {file.name}"
+        on.click={
+          if await dialog.confirm("Remove {file.name}?", accept: "Remove", is_destructive: true) {
+            await Server.documents.remove(@reading.seen, file.id)
+          }
+        }
+      >
+        <Icon name={icons.x}/>
+      </button>
+    </div>
+  }
+  <uploads.DropZone class="row" on.files={for file in value { attach(item.question, file) }}>
+    <uploads.FileButton on.files={for file in value { attach(item.question, file) }}>
+      <Icon name={icons.upload}/>"Add files"
+    </uploads.FileButton>
+    <small class="muted wide-only">"or drop them here, up to 20 MB each"</small>
+    if @files.is_empty() and not @is_in_words {
+      <button class="link end" on.click={@wants_words = true}>"I can't upload this"</button>
+    }
+  </uploads.DropZone>
+  <uploads.UploadList group={item.question.id}/>
+  if @is_in_words {
+    <p class="muted">"Tell us why, or how you'll get it to us."</p>
+    <EntryForm item={item}/>
+  }
+}
+
+view SentBack(item: Item, note: Str) {
+  live decision = calls.deciding_on(item.answer.version(item.question.id))
+
+  <div class="note">
+    <p class="written"><strong>"Your preparer: "</strong>{note}</p>
+    <form class="entry" on.submit={await Server.reviews.reply(@decision.seen, form)}>
+      <div>
+        <input
+          name="text"
+          aria-label="Your reply"
+          placeholder="Change your answer, or reply here"
+          required
+        />
+      </div>
+      <button>"Reply"</button>
+    </form>
+  </div>
+}

@@ -1,0 +1,115 @@
+// A client's screen.
+import test_tabs { BrowserTab, css }
+import server/scenarios { wait }
+import ./account { joined }
+import ./answers { give, own_item }
+import ./documents { landlord }
+import ./main { play }
+import ./questions { open_office }
+import ./reviews { judge }
+
+with scenarios, test_tabs
+
+// Presses a button in one question's row.
+pub fn press(tab: BrowserTab, id: Str, label: Str) { tab.click(css("#q-{id} button", text: label)) }
+
+// How many are checked, to be checked, sent back and not answered.
+pub fn figures(tab: BrowserTab) -> Text { tab.texts(css(".legend dd")).join(" ") }
+
+pub fn badges(tab: BrowserTab) -> Text { tab.texts(css(".item .badge")).join(", ") }
+
+test "a client who comes before any questions isn't told that they're done" {
+  play(() => {
+    expect joined("ann").open_tab("/").texts(css("h1")) == ["Nothing to answer yet"]
+  })
+}
+
+test "answers open follow-ups and retire them, and what's owed follows" {
+  play(() => {
+    (office, tab) = (open_office(), joined("ann").open_tab("/"))
+    expect tab.texts(css(".item h3")) == ["Own a rental?", "Any gifts?"]
+    press(tab, office.rental, "Yes")
+    press(tab, office.let_out, "Yes")
+    expect tab.is_visible("We still need 3 answers from you") and figures(tab) == "0 2 0 3"
+    expect tab.texts(css(".owed a")) == ["Rent received?", "The lease", "Any gifts?"]
+
+    press(tab, office.rental, "No")
+    press(tab, office.gifts, "Yes")
+    expect tab.texts(css("[aria-pressed=true]")) == ["No", "Yes"]
+    expect tab.is_visible("That's everything for now") and figures(tab) == "0 2 0 0"
+    expect tab.has_text(css("aside"), "We've kept 1 answer that no longer applies")
+  })
+}
+
+test "a mistyped amount is explained, and a good one is saved once though its reply is lost" {
+  play(() => {
+    office = open_office()
+    (ann, _) = landlord(office, "ann")
+    (tab, field) = (ann.open_tab("/"), css("#q-{office.rent} input"))
+    tab.type(field, "12,50")
+    press(tab, office.rent, "Save")
+    expect tab.is_visible("Enter dollars and cents, such as 1,250.00.")
+    tab.type(field, "18400")
+    tab.set_network(:lost_reply(1))
+    press(tab, office.rent, "Save")
+    wait(45s)
+    expect tab.value(field) == "18,400.00" and own_item(ann, office.rent).answer.history.size == 1
+  })
+}
+
+test "a client is asked before a change clears checks, and it clears only those" {
+  play(() => {
+    office = open_office()
+    (ann, ann_id) = landlord(office, "ann")
+    give(ann, office.let_out, "No")
+    give(ann, office.gifts, "No")
+    for id in [office.rental, office.let_out, office.gifts] {
+      judge(office.pat, ann_id, id, :checked)
+    }
+
+    tab = ann.open_tab("/")
+    expect tab.is_visible("You're all set") and tab.is_visible("3 of 3 checked")
+    press(tab, office.rental, "No")
+    expect tab.has_text(css("dialog"), "check on 2 answers")
+    tab.click("Cancel")
+    expect badges(tab) == "Checked, Checked, Checked"
+
+    press(tab, office.rental, "No")
+    tab.click("Change it")
+    press(tab, office.rental, "Yes")
+    expect badges(tab) == "Received, Received, Checked" and tab.is_visible("1 of 3 checked")
+  })
+}
+
+test "a client reads a note, and replies" {
+  play(() => {
+    office = open_office()
+    (ann, ann_id) = landlord(office, "ann")
+    give(ann, office.gifts, "No")
+    judge(office.pat, ann_id, office.gifts, :sent_back("Not even clothes?"))
+    tab = ann.open_tab("/")
+    expect tab.is_visible("Your preparer: Not even clothes?") and figures(tab) == "0 2 1 2"
+    expect tab.texts(css(".owed a")) == ["Any gifts?", "Rent received?", "The lease"]
+    expect tab.is_visible("We still need 3 answers from you")
+    tab.type("Your reply", "None at all.")
+    tab.click("Reply")
+    expect figures(tab) == "0 3 0 2"
+  })
+}
+
+test "a client explains a missing file, then adds it, then removes it" {
+  play(() => {
+    office = open_office()
+    tab = landlord(office, "ann").0.open_tab("/")
+    tab.click("I can't upload this")
+    tab.type(css("#q-{office.lease} textarea"), "It's at the flat.")
+    press(tab, office.lease, "Save")
+    expect figures(tab) == "0 3 0 2"
+    tab.add_file("lease.pdf", "application/pdf", "%PDF-1.7")
+    tab.type(css("input[type=file]"), "lease.pdf")
+    expect tab.has_text(css(".file"), "lease.pdf")
+    tab.click("Remove lease.pdf")
+    tab.click("Remove")
+    expect figures(tab) == "0 2 0 3"
+  })
+}
