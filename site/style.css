@@ -39,7 +39,7 @@ fieldset[name=code] { display: contents }
 .items { margin: 0; padding: 0; list-style: none; background: var(--card); border: 1px solid var(--border); border-radius: var(--radius); overflow: clip }
 .item { display: flex; padding-inline: 1.25rem; scroll-margin-block: 6rem; outline: none }
 .item:not(:first-child, .follow-up) { border-block-start: 1px solid var(--border) }
-.item:target { background: color-mix(in srgb, var(--primary) 6%, transparent) }
+.item:focus { background: color-mix(in srgb, var(--primary) 6%, transparent) }
 .item-body { flex: 1; min-width: 0; display: flex; flex-direction: column; gap: .625rem; padding-block: 1rem }
 .follow-up .item-body { padding-block: .625rem }
 .follow-up:not(:has(+ .follow-up)) { padding-block-end: .75rem }
@@ -82,3 +82,16 @@ fieldset[name=code] { display: contents }
   .sheet-layout > aside { order: 1; position: sticky; top: 4.5rem }
   .owed { max-height: max(8rem, 100dvh - 30rem) }
 }
+
+/* The preparer's review */
+.answer { font-size: 1.15em; font-weight: 500; color: var(--primary-text) }
+.files { --gap: .25rem 1.25rem }
+.review-line { display: flex; flex-wrap: wrap; gap: .5rem 1rem; align-items: baseline }
+.review-line:empty { display: none }
+.review-line > .history { flex: 1 1 12rem }
+.review-line > :is(form, .changed) { flex-basis: 100% }
+.changed { display: flex; flex-wrap: wrap; gap: .5rem; align-items: center }
+.history { margin: 0; padding: 0; border: 0; font-size: .93em; color: var(--muted-foreground) }
+.history summary { width: fit-content; min-height: 0; padding: 0; font-weight: inherit }
+.history p { margin-block: .25rem 0 }
+.history .said { color: var(--foreground) }

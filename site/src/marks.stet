@@ -1,5 +1,6 @@
 // The icons and badges that several screens use.
 import icons { Icon }
+import ../../share/progress { Stage }
 import ../../share/question { Kind, Topic }
 
 pub view TopicIcon(topic: Topic) {
@@ -23,4 +24,8 @@ pub view KindIcon(kind: Kind) {
     :date => <Icon name={icons.calendar} class="muted"/>
     :document => <Icon name={icons.paperclip} class="muted"/>
   }
+}
+
+pub view StageBadge(stage: Stage) {
+  <span class="badge stage {stage.tone}">{stage.title}</span>
 }

@@ -78,7 +78,7 @@ pub view ProgressCard(progress: Progress) {
 }
 
 // What was sent back comes first, since it's the easiest to overlook.
-pub view OwedCard(title: Str, items: List<Item>, children: view()) {
+pub view OwedCard(title: Str, items: List<Item>, on.jump, children: view()) {
   live owed = items
     .filter(it => it.answer.status().is_owed())
     .sorted_by(it => it.answer.status() is :unanswered)
@@ -89,7 +89,13 @@ pub view OwedCard(title: Str, items: List<Item>, children: view()) {
       <ul class="owed">
         for item in @owed key item.question.id {
           <li>
-            <a href="#q-{item.question.id}">
+            <a
+              href="#q-{item.question.id}"
+              on.click.prevent={
+                on.jump()
+                Window.focus("q-{item.question.id}")
+              }
+            >
               if item.answer.status() is :sent_back {
                 <Icon name={icons.undo_2} class="danger"/>
               } else {

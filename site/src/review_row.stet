@@ -1,0 +1,149 @@
+// One answer, as a preparer sees it.
+import calls
+import icons { Icon }
+import locale
+import widgets/relative_time { RelativeTime }
+import ../../share/answer { Event, Happening, Note, Review, Status, Value }
+import ../../share/entry { amount_text }
+import ../../src/reviews
+import ../../src/sheet { Item }
+import ./sheet_parts { FileLink, ItemHeading }
+
+table label(status: Status) -> Str {
+  :unanswered => "Not answered"
+  :sent_back  => "Sent back"
+  :to_check   => "To check"
+  :checked    => "Checked"
+}
+
+pub view ReviewRow(client_id: Text, item: Item, revision_read: Int, on.read) {
+  <ItemHeading item={item} status_label={label(item.answer.status())}/>
+  <AnswerValue client_id={client_id} value={item.answer.value}/>
+  <div class="review-line">
+    <History events={item.answer.history}/>
+    if item.answer.value is not none {
+      if item.answer.revision == revision_read {
+        <Decisions client_id={client_id} item={item}/>
+      } else {
+        <div class="alert warning changed" role="status">
+          <span>"This answer, or one above it, has changed since you opened the page."</span>
+          <button class="small" on.click={on.read()}>"I've read it"</button>
+        </div>
+      }
+    }
+  </div>
+}
+
+pub view RetiredRow(client_id: Str, item: Item) {
+  <div class="item-heading">
+    <h3>{item.question.prompt}</h3><span class="badge">"Not counted"</span>
+  </div>
+  <AnswerValue client_id={client_id} value={item.answer.value}/>
+  <History events={item.answer.history}/>
+}
+
+view Decisions(client_id: Text, item: Item) {
+  live decision = calls.deciding_on(item.answer.version(item.question.id))
+  var is_writing = false
+
+  fn decide(review: Review) {
+    await Server.reviews.decide(client_id, @decision.seen, review)
+    @is_writing = false
+  }
+
+  fn send_back(note: Note) { await decide(:sent_back(note)) }
+
+  if @is_writing {
+    <form class="entry" on.submit={await send_back(form)}>
+      <div>
+        <textarea
+          name="note"
+          rows="1"
+          aria-label="Note for the client"
+          placeholder="What do you need from them?"
+          required
+          autofocus
+        ></textarea>
+      </div>
+      <button class="primary">"Send note"</button>
+      <button type="button" class="ghost" on.click={@is_writing = false}>"Cancel"</button>
+    </form>
+  } else {
+    <div class="row decisions">
+      if item.answer.review is :waiting {
+        <button class="ghost small" on.click={@is_writing = true}>
+          <Icon name={icons.undo_2}/>"Send back"
+        </button>
+        <button class="small" on.click={await decide(:checked)}>
+          <Icon name={icons.check}/>"Mark checked"
+        </button>
+      } else {
+        <button class="ghost small muted" on.click={await decide(:waiting)}>
+          if item.answer.review is :checked { "Uncheck" } else { "Take back note" }
+        </button>
+      }
+    </div>
+  }
+}
+
+view AnswerValue(client_id: Str, value: Value?) {
+  given = value else return
+
+  if given is :files(files) {
+    <div class="row files">
+      for file in files { <FileLink client_id={client_id} file={file}/> }
+    </div>
+  } else {
+    <p class="answer written">{describe(given)}</p>
+  }
+}
+
+// The latest event always shows, and opens the earlier ones.
+view History(events: List<Event>) {
+  latest = events.last() else return
+
+  if events.size == 1 {
+    <p class="history"><EventLine event={latest}/></p>
+  } else {
+    <details class="history">
+      <summary><EventLine event={latest}/></summary>
+      for at, event in events[..events.size - 1].reversed() key at {
+        <p><EventLine event={event} shows_value={true}/></p>
+      }
+    </details>
+  }
+}
+
+view EventLine(event: Event, shows_value: Bool = false) {
+  <span>
+    <span
+      class="happening written"
+      class.said={event.what is :replied(_) | :reviewed(_, :sent_back(_))}
+    >
+      {tell(event.what, shows_value)}
+    </span>
+    " · "
+    <RelativeTime at={event.at} is_past={true}/>
+  </span>
+}
+
+fn tell(what: Happening, shows_value: Bool) -> Text {
+  match what {
+    :answered(some(value)) => if shows_value { "Answered “{describe(value)}”" } else { "Answered" }
+    :answered(none) => "Removed their last file"
+    :replied(reply) => "Replied “{reply}”"
+    :reviewed(preparer, :checked) => "Checked by {preparer}"
+    :reviewed(preparer, :sent_back(note)) => "{preparer} wrote “{note}”"
+    :reviewed(preparer, :waiting) => "Reopened by {preparer}"
+    :reopened(prompt) => "Reopened by a new answer to “{prompt}”"
+  }
+}
+
+fn describe(value: Value) -> Text {
+  match value {
+    :option(text) | :text(text) => text
+    :amount(amount) => amount_text(amount, "$")
+    :date(day) => locale.date(day)
+    :files(files) => files.map(file => file.name).join(", ")
+  }
+}

@@ -1,0 +1,85 @@
+// One client's answers, for a preparer to check or send back.
+import icons { Icon }
+import widgets/tabs
+import ../../src/clients
+import ../../src/sheet { Item, Sheet }
+import ./layout { Shell }
+import ./marks { StageBadge }
+import ./review_row { RetiredRow, ReviewRow }
+import ./sheet_parts { OwedCard, ProgressCard, Topics }
+
+table Showing | title: Str | if_empty: Str {
+  everything  | "All"      | "No questions apply to this client."
+  to_check    | "To check" | "Nothing is waiting for you."
+  owed        | "Owed"     | "This client owes nothing."
+  retired     | "Retired"  | "None of this client's answers has been retired."
+}
+
+fn Showing.items(self, sheet: Sheet) -> List<Item> {
+  match self {
+    :everything => sheet.applying
+    :to_check => sheet.applying.filter(item => item.answer.status() is :to_check)
+    :owed => sheet.applying.filter(item => item.answer.status().is_owed())
+    :retired => sheet.retired
+  }
+}
+
+view ReviewScreen(id: Text, edit show: Showing = :everything) at "/clients/{id}" in Shell {
+  live file = await Server.clients.file(id)
+  live client = @file.client
+  live items = @show.items(@file.sheet)
+
+  // The screen follows the client's changes, which the preparer may not notice. So it remembers
+  // each answer's revision from when it was loaded, until they say that they've read a later one.
+  var revisions_read =
+    Map.of(@file.sheet.applying, item => (item.question.id, item.answer.revision))
+
+  <title>{@client.name}</title>
+  <main class="flow">
+    <header>
+      <hgroup><h1>{@client.name}</h1><p>{@client.email}</p></hgroup>
+      <StageBadge stage={@client.progress.stage()}/>
+    </header>
+    <div class="sheet-layout">
+      <aside class="stack">
+        <ProgressCard progress={@client.progress}/>
+        <OwedCard title="Still owed" items={@file.sheet.applying} on.jump={@show = :everything}/>
+      </aside>
+      <div class="stack">
+        <tabs.Tabs
+          id="answers"
+          aria-label="Answers"
+          items={Showing.all}
+          selected={@show}
+          on.select={@show = value}
+        >
+          view label(tab) { "{tab.title} ({tab.items(@file.sheet).size})" }
+        </tabs.Tabs>
+        <tabs.Panel id="answers" class="topics">
+          if @items.is_empty() {
+            <p class="empty">{@show.if_empty}</p>
+          } else if @show is :retired {
+            <p class="muted remark">
+              <Icon name={icons.archive}/>
+              "These questions no longer apply. Their answers are kept, and never counted."
+            </p>
+          }
+          <Topics items={@items}>
+            view row(item) {
+              if @show is :retired {
+                <RetiredRow client_id={id} item={item}/>
+              } else {
+                <ReviewRow
+                  client_id={id}
+                  item={item}
+                  revision_read={@revisions_read.get(item.question.id) else 0}
+                  on.read={@revisions_read[item.question.id] = item.answer.revision}
+                />
+              }
+            }
+          </Topics>
+        </tabs.Panel>
+      </div>
+    </div>
+  </main>
+}
