@@ -95,3 +95,10 @@ fieldset[name=code] { display: contents }
 .history summary { width: fit-content; min-height: 0; padding: 0; font-weight: inherit }
 .history p { margin-block: .25rem 0 }
 .history .said { color: var(--foreground) }
+
+/* The list of clients */
+.client { display: flex; align-items: center; gap: .75rem; padding-block: .25rem }
+.client small { display: block; font-weight: normal }
+.progress-cell { display: inline-flex; align-items: center; gap: .5rem }
+.progress-cell .bar { width: 7rem }
+.progress-cell > span { min-width: 4em }

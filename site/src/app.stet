@@ -5,6 +5,7 @@ import site
 import ./layout { Layout }
 import ./account_screen
 import ./checklist_screen
+import ./clients_screen
 import ./home_screen
 import ./people_screen
 import ./questions_screen

@@ -7,7 +7,7 @@ view Home() at "/" in Shell {
   live is_preparer = await Server.account.is_preparer()
 
   task go_on {
-    router.replace(if @is_preparer { "/questions" } else { "/checklist" })
+    router.replace(if @is_preparer { "/clients" } else { "/checklist" })
   }
 
   <main></main>

@@ -48,6 +48,9 @@ view OfficeLinks() {
   live section = router.segments().first() else "clients"
 
   <nav>
+    <a href="/clients" aria-current={if @section == "clients" { "page" }}>
+      <Icon name={icons.users_round}/>"Clients"
+    </a>
     <a href="/questions" aria-current={if @section == "questions" { "page" }}>
       <Icon name={icons.list_tree}/>"Questions"
     </a>
