@@ -33,6 +33,7 @@ fieldset[name=code] { display: contents }
 .sheet-layout { display: grid; gap: 2rem; grid-template-columns: minmax(0, 1fr); align-items: start }
 .sheet-layout aside .card { --gap: .75rem }
 .topics { display: grid; gap: 1.75rem; grid-template-columns: minmax(0, 1fr) }
+.topic { margin: 0; padding: 0; border: 0 }
 .topic > h2 { display: flex; align-items: center; gap: .5rem; margin-block-end: .625rem }
 .topic > h2 svg { color: var(--primary-text) }
 
@@ -45,7 +46,7 @@ fieldset[name=code] { display: contents }
 .follow-up:not(:has(+ .follow-up)) { padding-block-end: .75rem }
 .rail { flex: none; width: 1.25rem; border-inline-start: 2px solid color-mix(in srgb, var(--primary) 25%, transparent) }
 .item-heading { display: flex; gap: 1rem; align-items: start; justify-content: space-between }
-.item-heading h3 { font-size: 1.05em; overflow-wrap: anywhere }
+.item-heading h3 { font-size: 1.05em; text-wrap: pretty; overflow-wrap: anywhere }
 .item-heading .badge { flex: none }
 .written { white-space: pre-line; overflow-wrap: anywhere }
 .remark { display: flex; gap: .5rem }
@@ -55,7 +56,7 @@ fieldset[name=code] { display: contents }
 
 .options button { min-width: 4.5rem; height: auto; white-space: normal }
 .options button[aria-pressed=true] { background: var(--primary); color: var(--primary-foreground) }
-.entry { display: flex; flex-flow: row wrap; align-items: start; gap: .5rem }
+.entry { margin: 0; display: flex; flex-flow: row wrap; align-items: start; gap: .5rem }
 .entry > div { flex: 1 1 10rem; min-width: 0 }
 .entry > div:has(.short) { flex: 0 1 11rem }
 .entry textarea { min-height: 0 }
@@ -70,7 +71,8 @@ fieldset[name=code] { display: contents }
 .fill-sent-back { background: var(--destructive) }
 .fill-unanswered { background: var(--border) }
 .legend { display: grid; grid-template-columns: 1fr; gap: .25rem }
-.legend > div { display: flex; justify-content: space-between }
+.legend > div { display: flex; align-items: baseline; justify-content: space-between }
+.legend dd { margin: 0 }
 .legend i { display: inline-block; width: .6rem; height: .6rem; margin-inline-end: .5rem; border-radius: 50% }
 .owed { display: grid; gap: .5rem; margin: 0; padding: 0; list-style: none; max-height: 11rem; overflow-y: auto }
 .owed li { margin: 0 }
@@ -84,11 +86,10 @@ fieldset[name=code] { display: contents }
 }
 
 /* The preparer's review */
-.answer { font-size: 1.15em; font-weight: 500; color: var(--primary-text) }
+.answer { font-size: 1.2em }
 .files { --gap: .25rem 1.25rem }
-.review-line { display: flex; flex-wrap: wrap; gap: .5rem 1rem; align-items: baseline }
-.review-line:empty { display: none }
-.review-line > .history { flex: 1 1 12rem }
+.review-line { display: flex; flex-wrap: wrap; gap: .5rem 1rem; align-items: start }
+.given { flex: 1 1 14rem; min-width: 0; display: grid; gap: .125rem }
 .review-line > :is(form, .changed) { flex-basis: 100% }
 .changed { display: flex; flex-wrap: wrap; gap: .5rem; align-items: center }
 .history { margin: 0; padding: 0; border: 0; font-size: .93em; color: var(--muted-foreground) }
@@ -97,6 +98,7 @@ fieldset[name=code] { display: contents }
 .history .said { color: var(--foreground) }
 
 /* The list of clients */
+.stats { margin-block-end: .75rem }
 .client { display: flex; align-items: center; gap: .75rem; padding-block: .25rem }
 .client small { display: block; font-weight: normal }
 .progress-cell { display: inline-flex; align-items: center; gap: .5rem }

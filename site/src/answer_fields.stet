@@ -61,7 +61,7 @@ view EntryForm(item: Item) {
     <div>
       match item.question.kind {
         :amount => <div class="input short">
-          "$" <input aria-label={@prompt} inputmode="decimal" value={edit @draft}/>
+          <span>"$"</span> <input aria-label={@prompt} inputmode="decimal" value={edit @draft}/>
         </div>
         :date => <input class="short" aria-label={@prompt} type="date" value={edit @draft}/>
         else => <textarea aria-label={@prompt} rows="1" value={edit @draft}></textarea>
@@ -123,14 +123,10 @@ view SentBack(item: Item, note: Str) {
 
   <div class="note">
     <p class="written"><strong>"Your preparer: "</strong>{note}</p>
+    <small>"Change your answer above, or reply if it's right as it is."</small>
     <form class="entry" on.submit={await Server.reviews.reply(@decision.seen, form)}>
       <div>
-        <input
-          name="text"
-          aria-label="Your reply"
-          placeholder="Change your answer, or reply here"
-          required
-        />
+        <input name="text" aria-label="Your reply" placeholder="Your reply" required/>
       </div>
       <button>"Reply"</button>
     </form>

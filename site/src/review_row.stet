@@ -3,7 +3,7 @@ import calls
 import icons { Icon }
 import locale
 import widgets/relative_time { RelativeTime }
-import ../../share/answer { Event, Happening, Note, Review, Status, Value }
+import ../../share/answer { Answer, Event, Happening, Note, Review, Status, Value }
 import ../../share/entry { amount_text }
 import ../../src/reviews
 import ../../src/sheet { Item }
@@ -18,9 +18,9 @@ table label(status: Status) -> Str {
 
 pub view ReviewRow(client_id: Text, item: Item, revision_read: Int, on.read) {
   <ItemHeading item={item} status_label={label(item.answer.status())}/>
-  <AnswerValue client_id={client_id} value={item.answer.value}/>
+  if item.answer.history.is_empty() { return }
   <div class="review-line">
-    <History events={item.answer.history}/>
+    <GivenAnswer client_id={client_id} answer={item.answer}/>
     if item.answer.value is not none {
       if item.answer.revision == revision_read {
         <Decisions client_id={client_id} item={item}/>
@@ -38,8 +38,7 @@ pub view RetiredRow(client_id: Str, item: Item) {
   <div class="item-heading">
     <h3>{item.question.prompt}</h3><span class="badge">"Not counted"</span>
   </div>
-  <AnswerValue client_id={client_id} value={item.answer.value}/>
-  <History events={item.answer.history}/>
+  <GivenAnswer client_id={client_id} answer={item.answer}/>
 }
 
 view Decisions(client_id: Text, item: Item) {
@@ -84,6 +83,13 @@ view Decisions(client_id: Text, item: Item) {
       }
     </div>
   }
+}
+
+view GivenAnswer(client_id: Str, answer: Answer) {
+  <div class="given">
+    <AnswerValue client_id={client_id} value={answer.value}/>
+    <History events={answer.history}/>
+  </div>
 }
 
 view AnswerValue(client_id: Str, value: Value?) {
