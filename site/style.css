@@ -82,7 +82,7 @@ fieldset[name=code] { display: contents }
 @media (min-width: 60rem) {
   .sheet-layout { grid-template-columns: minmax(0, 1fr) 21rem }
   .sheet-layout > aside { order: 1; position: sticky; top: 4.5rem }
-  .owed { max-height: max(8rem, 100dvh - 30rem) }
+  .owed { max-height: max(8rem, 100dvh - 32rem) }
 }
 
 /* The preparer's review */

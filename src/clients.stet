@@ -18,6 +18,7 @@ pub data Client {
   is_invited: Bool,
   progress: Progress,
   last_heard: Moment?,
+  last_reminded: Moment?,
 }
 
 pub data ClientFile { client: Client, sheet: Sheet }
@@ -51,5 +52,6 @@ fn describe(db: State, member: Member, folder: Folder) -> Client {
     is_invited: member.invited,
     progress: tally.progress(db.checklist, folder),
     last_heard: events.filter(it => it.what is :answered(_) | :replied(_)).map(it => it.at).max(),
+    last_reminded: db.reminded.get(member.id),
   }
 }

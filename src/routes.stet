@@ -9,6 +9,7 @@ import ./clients
 import ./documents
 import ./people
 import ./questions
+import ./reminders
 import ./reset
 import ./reviews
 import ./state { database }
@@ -28,12 +29,14 @@ pub fn add(edit router: backend.Router) {
   documents.add_routes(edit router)
   people.add_routes(edit router)
   questions.add_routes(edit router)
+  reminders.add_routes(edit router)
   reset.add_routes(edit router)
   reviews.add_routes(edit router)
   router.stream("GET /files/:client_id/:id", documents.send)
   backend.add_sign_out(edit router, database)
   router.background(() => account_mail.send_codes(database))
   router.background(() => account_mail.send_links(database))
+  router.background(() => reminders.deliver())
 }
 
 // Says who sent each request.

@@ -25,6 +25,9 @@ pub type State {
 
   // By client id and the id of an answer's Attachment.
   pub files: store.Table<(Text, Text), Private<SavedFile>> = store.Table(),
+
+  // When each client was last sent a reminder.
+  pub reminded: store.Table<Text, Moment> = store.Table(),
 }
 
 pub State is store.Tables
@@ -56,7 +59,7 @@ pub State is saved_state.Stored {
   // This runs after every change, whichever mutation, job or sign-up made it. If a rule is broken,
   // nothing is saved.
   fn rules(before: State, after: State, edit tx: saved_state.Tx) {
-    State { names, checklist, folders, files } = after
+    State { names, checklist, folders, files, reminded: _ } = after
     is_preparer = tx.role >= Role.preparer.rank()
 
     only_own_name = names.all_changes(before.names, (member_id, _, _) => member_id == tx.user_id)

@@ -1,7 +1,10 @@
 // One client's answers, for a preparer to check or send back.
 import icons { Icon }
+import widgets/relative_time { RelativeTime }
 import widgets/tabs
-import ../../src/clients
+import widgets/toasts
+import ../../src/clients { Client }
+import ../../src/reminders
 import ../../src/sheet { Item, Sheet }
 import ./layout { Shell }
 import ./marks { StageBadge }
@@ -43,7 +46,9 @@ view ReviewScreen(id: Text, edit show: Showing = :everything) at "/clients/{id}"
     <div class="sheet-layout">
       <aside class="stack">
         <ProgressCard progress={@client.progress}/>
-        <OwedCard title="Still owed" items={@file.sheet.applying} on.jump={@show = :everything}/>
+        <OwedCard title="Still owed" items={@file.sheet.applying} on.jump={@show = :everything}>
+          <RemindButton client={@client}/>
+        </OwedCard>
       </aside>
       <div class="stack">
         <tabs.Tabs
@@ -82,4 +87,18 @@ view ReviewScreen(id: Text, edit show: Showing = :everything) at "/clients/{id}"
       </div>
     </div>
   </main>
+}
+
+view RemindButton(client: Client) {
+  <button
+    on.click={
+      await Server.reminders.send(client.id)
+      toasts.show("A reminder is on its way to {client.email}.", kind: :success)
+    }
+  >
+    <Icon name={icons.mail}/>"Email a reminder"
+  </button>
+  if client.last_reminded is some(at) {
+    <small class="muted">"Reminded " <RelativeTime at={at} is_past={true}/></small>
+  }
 }

@@ -1,0 +1,42 @@
+import test_tabs { css }
+import server/scenarios { checkpoint, last_as_reply, wait }
+import ./answers { give }
+import ./main { play }
+import ./people { id_of, invited }
+import ./questions { open_office }
+
+with scenarios
+
+test "a reminder is mailed at most once an hour, and names no question" with test_tabs {
+  play(() => {
+    (office, (_, ann_id)) = (open_office(), invited("ann"))
+    (tab, since) = (office.pat.open_tab("/clients/{ann_id}"), checkpoint())
+    tab.click("Email a reminder")
+    wait(50m)
+    expect tab.has_text(css("aside"), "Reminded 50 minutes ago")
+    tab.click("Email a reminder")
+    expect tab.has_text(css("body"), "They were reminded less than an hour ago.")
+    tab.close()
+
+    wait(11m)
+    office.pat.send(Server.reminders.send(ann_id))
+    wait(1m)
+    mails = since.outgoing_calls("MAIL ann@example.com")
+    expect mails.size == 2 and last_as_reply(mails).contains("https://app.example/checklist")
+    expect not last_as_reply(mails).contains("rental")
+  })
+}
+
+test "nobody is reminded who owes nothing, or couldn't sign in" {
+  play(() => {
+    (office, (ann, ann_id)) = (open_office(), invited("ann"))
+    for id in [office.rental, office.gifts] { give(ann, id, "No") }
+    expect office.pat.send(Server.reminders.send(ann_id)) fails e
+      and e.message.contains("doesn't owe")
+    office.pat.send(Server.people.set_disabled(ann_id, true))
+    expect office.pat.send(Server.reminders.send(ann_id)) fails e and e.message.contains("disabled")
+    office.pat.send(Server.people.invite("Bo", "bo@example.com", :client))
+    expect office.pat.send(Server.reminders.send(id_of(office.pat, "bo"))) fails e
+      and e.message.contains("invite them again")
+  })
+}
