@@ -7,6 +7,13 @@
 
 .account-link { display: flex; align-items: center; gap: .5rem; color: inherit; text-decoration: none }
 
+/* Signing in */
+.welcome { display: grid; grid-template-columns: repeat(auto-fit, minmax(min(100%, 21rem), 1fr)); gap: 2rem; place-content: center; align-items: center; max-width: 60rem; min-height: 90dvh; margin-inline: auto; padding: 1.5rem }
+.welcome > :first-child { font-size: 1.15em }
+.welcome-title { font: bold clamp(2rem, 6vw, 3rem)/1.1 var(--font-heading); color: var(--primary-text) }
+.welcome ul { display: grid; gap: .5rem; padding: 0; list-style: none }
+.welcome li { display: flex; align-items: center; gap: .75rem }
+.welcome li svg { flex: none; color: var(--primary-text) }
 .sign-in { width: 100%; max-width: 24rem; margin-inline: auto }
 .signed-out { visibility: hidden }
 .sign-in-again { width: 26rem; border: 0; background: none; box-shadow: none }
