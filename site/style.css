@@ -26,7 +26,7 @@ fieldset[name=code] { display: contents }
 .workbench { display: grid; gap: 1.5rem; grid-template-columns: minmax(0, 1fr); align-items: start }
 .outline [role=tree] { max-height: 50dvh }
 .outline .badge, .outline svg { flex: none }
-.outline-prompt { overflow: hidden; text-overflow: ellipsis }
+.outline-prompt { overflow: hidden; text-overflow: ellipsis; white-space: nowrap }
 .editor-title { --gap: .25rem }
 .editor-title h2 { margin-inline-end: auto }
 #editor fieldset .row { --gap: .5rem 1.25rem }
@@ -55,6 +55,7 @@ fieldset[name=code] { display: contents }
 .item-heading { display: flex; gap: 1rem; align-items: start; justify-content: space-between }
 .item-heading h3 { font-size: 1.05em; text-wrap: pretty; overflow-wrap: anywhere }
 .item-heading .badge { flex: none }
+.note p { margin: 0 }
 .written { white-space: pre-line; overflow-wrap: anywhere }
 .remark { display: flex; gap: .5rem }
 .remark svg, .owed svg { flex: none; margin-block-start: .15em }
@@ -93,7 +94,7 @@ fieldset[name=code] { display: contents }
 }
 
 /* The preparer's review */
-.answer { font-size: 1.2em }
+.answer { margin: 0; font-size: 1.2em }
 .files { --gap: .25rem 1.25rem }
 .review-line { display: flex; flex-wrap: wrap; gap: .5rem 1rem; align-items: start }
 .given { flex: 1 1 14rem; min-width: 0; display: grid; gap: .125rem }
