@@ -58,3 +58,13 @@ test "an admin can disable another, even the first, but not themselves" with sce
     expect ann.send(Server.people.set_disabled(ann_id, true)) fails e and e.kind is :forbidden
   })
 }
+
+test "an admin is asked before a client is let into the office" with scenarios, test_tabs {
+  play(() => {
+    ((ann, _), office) = (invited("ann"), signed_in("admin").open_tab("/people"))
+    office.click("Make ann@example.com preparer")
+    expect ann.send(Server.people.list()) fails e and e.kind is :forbidden
+    office.click("Add them")
+    expect ann.send(Server.people.list()).size == 2
+  })
+}

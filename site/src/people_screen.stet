@@ -1,4 +1,5 @@
-// The staff's list of accounts. For anyone else the query is refused, and they get the error page.
+// The office's list of accounts. For a client the query is refused, and they get the error page.
+import widgets/dialog
 import ../../src/account
 import ../../src/people { Person }
 import ../../src/roles { Role }
@@ -52,8 +53,9 @@ view PersonRow(person: Person, is_admin: Bool) {
     if person.may_change {
       for role in Role.all.filter(it => is_admin and it != person.role) key role {
         <button
+          class="ghost"
           aria-label="Make {person.email} {role.name}"
-          on.click={await Server.people.set_role(person.id, role)}
+          on.click={await give_role(person, role)}
         >
           "Make {role.name}"
         </button>
@@ -75,4 +77,16 @@ view PersonRow(person: Person, is_admin: Bool) {
       }
     }
   </li>
+}
+
+// Without the question, one stray click would show a client everyone else's tax details.
+fn give_role(person: Person, role: Role) {
+  if person.role is :client {
+    detail = "They'll be able to read every client's answers and files."
+    if not await dialog.confirm("Add {person.name} to the office?", detail, accept: "Add them") {
+      return
+    }
+  }
+
+  await Server.people.set_role(person.id, role)
 }
