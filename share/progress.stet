@@ -20,6 +20,11 @@ pub fn Progress.owed(self) -> Int { @unanswered + @sent_back }
 pub fn Progress.total(self) -> Int { @owed() + @to_check + @checked }
 
 pub fn Progress.stage(self) -> Stage {
+  // A preparer never starts a return while the client owes something, or an answer is unread.
+  claim if result == :ready {
+    @unanswered == 0 and @sent_back == 0 and @to_check == 0 and @checked > 0
+  }
+
   if @unanswered == @total() { return :not_started }
   if @to_check > 0 { return :to_check }
   if @owed() > 0 { :waiting } else { :ready }

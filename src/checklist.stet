@@ -22,6 +22,7 @@ pub fn Checklist.get(self, id: Str) -> Question? {
 // Returns `id`, and the id of every question beneath it.
 pub fn Checklist.branch(self, id: Str) -> Set<Text> {
   claim result.has(id)
+  claim every other in result { other == id or @questions.any(it => it.id == other) }
   claim every question in @questions {
     result.has(question.id) == (question.id == id or follows_one_of(question, result))
   }

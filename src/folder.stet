@@ -16,6 +16,7 @@ pub fn Folder.answer(self, id: Str) -> Answer { @answers.get(id) else Answer {} 
 
 // Returns the ids of the questions that apply to this client.
 pub fn Folder.applying(self, checklist: Checklist) -> Set<Text> {
+  claim every id in result { checklist.questions.any(it => it.id == id) }
   claim every question in checklist.questions {
     result.has(question.id)
       == (not question.is_paused and match question.place {
@@ -63,7 +64,9 @@ pub fn Folder.set_value(
   claim every id: Text {
     if is_change and checklist.branch(question.id).has(id) {
       @answer(id).review is not :checked
-        and (if was.answers.has(id) { @answer(id).revision > was.answer(id).revision })
+        and (if id == question.id or was.answers.has(id) {
+          @answer(id).revision > was.answer(id).revision
+        })
     } else {
       identical(@answer(id), was.answer(id))
     }
@@ -102,6 +105,13 @@ pub fn Folder.set_value(
 
 // Returns an answer that was sent back, with a reply in place of a change.
 pub fn Folder.reply(edit self, checklist: Checklist, id: Str, reply: Note, now: Moment) {
+  spec was = old self
+  claim every any_id: Text {
+    @answer(any_id).value == was.answer(any_id).value
+      and @answer(any_id).revision >= was.answer(any_id).revision
+      and (@answer(any_id).review is :checked) == (was.answer(any_id).review is :checked)
+  }
+
   @check_applies(checklist, id)
   var answer = @answer(id)
   if answer.review is not :sent_back(..) {
