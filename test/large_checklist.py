@@ -1,0 +1,99 @@
+#!/usr/bin/env python3
+"""Runs the built server on a chain of 300 follow-ups, and on the largest file that it takes."""
+import json
+import os
+import re
+import subprocess
+import time
+import urllib.error
+import urllib.request
+
+URL = os.environ["URL"]
+DEPTH = 300
+LARGEST_FILE = 20_000_000
+
+
+class Person:
+    def __init__(self):
+        self.browser = urllib.request.build_opener(urllib.request.HTTPCookieProcessor())
+
+    def send(self, path, body=None, content_type="application/json"):
+        headers = {"content-type": content_type, "origin": URL}
+        try:
+            return self.browser.open(urllib.request.Request(URL + path, body, headers), timeout=30).read()
+        except urllib.error.HTTPError as refusal:
+            raise AssertionError(f"{path}: {refusal.code} {refusal.read()}") from None
+
+    def call(self, export, **arguments):
+        return json.loads(self.send(f"/_calls/{export}", json.dumps(arguments).encode()))
+
+
+def wait_for(find):
+    for _ in range(200):
+        try:
+            return find()
+        except (OSError, IndexError):
+            time.sleep(0.1)
+    raise TimeoutError(open("server.log").read())
+
+
+def join():
+    client = Person()
+    details = {"name": "Ann", "email": "ann@example.com", "password": "a-long-password"}
+    client.call("account/join", code=None, **details)
+    code = wait_for(lambda: re.findall(r"code to join.*\n.* (\S+)\n", open("server.log").read())[0])
+    client.call("account/join", code=code, **details)
+    return client
+
+
+def check_a_deep_branch(preparer, client):
+    parent_id = ""
+    for level in range(DEPTH):
+        details = {"prompt": f"Level {level}?", "parent_id": parent_id, "opens_on": ["Yes"]}
+        parent_id = preparer.call("questions/add", details=details)
+
+    questions = [listed["question"] for listed in preparer.call("questions/list")]
+    client_id = client.call("answers/mine")["client_id"]
+    for question in questions:
+        client.call("answers/save", seen=question, entry={"was": "", "now": "Yes"})
+        seen = {"question_id": question["id"], "revision": 1, "review": "waiting"}
+        preparer.call("reviews/decide", client_id=client_id, seen=seen, review="checked")
+
+    client.call("answers/save", seen=questions[100], entry={"was": "Yes", "now": "No"})
+    assert client.call("answers/mine")["retired_count"] == 199
+    client.call("answers/save", seen=questions[100], entry={"was": "No", "now": "Yes"})
+    progress = preparer.call("clients/list")[0]["progress"]
+    assert progress == {"unanswered": 0, "sent_back": 0, "to_check": 200, "checked": 100}
+
+
+def check_the_largest_file(preparer, client):
+    preparer.call("questions/add", details={"prompt": "Scans", "kind": "document", "topic": "other"})
+    question = client.call("answers/mine")["items"][-1]["question"]
+    arguments = json.dumps({"question": question, "upload": 1}).encode()
+    content = b"%PDF-".ljust(LARGEST_FILE, b"x")
+    part = b"--edge\r\nContent-Disposition: form-data; name=%s\r\n\r\n%s\r\n"
+    body = part % (b'"arguments"', arguments) + part % (b'"upload"; filename="a.pdf"', content)
+    client.send("/_calls/documents/add", body + b"--edge--\r\n", "multipart/form-data; boundary=edge")
+
+    checklist = client.call("answers/mine")
+    [file] = checklist["items"][-1]["answer"]["value"]["files"]
+    assert preparer.send(f"/files/{checklist['client_id']}/{file['id']}") == content
+
+
+def main():
+    settings = {"ADMIN_EMAIL": "pat@example.com", "ADMIN_PASSWORD": "a-long-password", "SMTP": "log"}
+    with open("server.log", "w") as log:
+        server = subprocess.Popen([os.environ["PROGRAM"]], env=os.environ | settings, stdout=log, stderr=log)
+    try:
+        preparer = Person()
+        wait_for(lambda: preparer.send("/healthz"))
+        preparer.call("account/sign_in", email="pat@example.com", password="a-long-password")
+        client = join()
+        check_a_deep_branch(preparer, client)
+        check_the_largest_file(preparer, client)
+    finally:
+        server.terminate()
+        server.wait()
+
+
+main()
