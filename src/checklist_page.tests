@@ -1,7 +1,7 @@
 // A client's screen.
-import test_tabs { BrowserTab, css }
+import test_tabs { BrowserTab, css, open_tab }
 import server/scenarios { wait }
-import ./account { joined }
+import ./account { join_by_form, joined }
 import ./answers { give, own_item }
 import ./documents { landlord }
 import ./main { play }
@@ -20,7 +20,9 @@ pub fn badges(tab: BrowserTab) -> Text { tab.texts(css(".item .badge")).join(", 
 
 test "a client who comes before any questions isn't told that they're done" {
   play(() => {
-    expect joined("ann").open_tab("/").texts(css("h1")) == ["Nothing to answer yet"]
+    tab = open_tab("/")
+    join_by_form(tab, "ann")
+    expect tab.texts(css("h1")) == ["Nothing to answer yet"]
   })
 }
 
@@ -91,6 +93,13 @@ test "a client reads a note, and replies" {
     expect tab.is_visible("Your preparer: Not even clothes?") and figures(tab) == "0 2 1 2"
     expect tab.texts(css(".owed a")) == ["Any gifts?", "Rent received?", "The lease"]
     expect tab.is_visible("We still need 3 answers from you")
+    for (part, share) in [("checked", 0), ("to-check", 2), ("sent-back", 1), ("unanswered", 2)] {
+      style = tab.attribute(css(".bar .fill-{part}"), "style") else ""
+      expect style.contains("flex-grow: {share}")
+    }
+
+    tab.click(css(".owed a", text: "Any gifts?"))
+    expect tab.is_focused(css("#q-{office.gifts}"))
     tab.type("Your reply", "None at all.")
     tab.click("Reply")
     expect figures(tab) == "0 3 0 2"
@@ -102,7 +111,7 @@ test "a client explains a missing file, then adds it, then removes it" {
     office = open_office()
     tab = landlord(office, "ann").0.open_tab("/")
     tab.click("I can't upload this")
-    tab.type(css("#q-{office.lease} textarea"), "It's at the flat.")
+    tab.type(css("#q-{office.lease} textarea"), "I'll bring it in.")
     press(tab, office.lease, "Save")
     expect figures(tab) == "0 3 0 2"
     tab.add_file("lease.pdf", "application/pdf", "%PDF-1.7")
