@@ -46,6 +46,7 @@ pub type Status = unanswered | sent_back | to_check | checked
 
 pub fn Answer.status(self) -> Status {
   claim (result == :checked) == (@value is not none and @review is :checked)
+  claim result.is_owed() == (@value is none or @review is :sent_back(_))
 
   if @value is none { return :unanswered }
   match @review {

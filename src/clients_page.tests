@@ -67,7 +67,7 @@ test "the list puts those who are ready first, and follows a change" {
     expect becomes_true(15s, () => tab.texts(css(".stats dd")) == ["0", "2", "1", "1"])
     tab.type("Search", "wal")
     wait(1s)
-    expect column(tab, 3) == ["9 of 12"]
+    expect column(tab, 3) == ["9 of 12"] and column(tab, 6) == ["now"]
     tab.click(css(".client"))
     expect tab.texts(css("h1")) == ["walter"]
   })
