@@ -27,3 +27,17 @@ Questions and answers:
 
 ## Other rules that a user would notice
 - Saving the same answer again isn't a change, and clears nothing.
+- A client is asked to confirm before they pick another choice that would clear a check. Changing back doesn't restore it.
+- A client is told how many of their answers are retired, and only a preparer can read those.
+- If an answer changes while a preparer has it on screen, they press "I've read it" before they can check it or send it back.
+- A reply to a note isn't a change, so the checks beneath that answer stay. A note stays if only an answer above it changes.
+- Sending an answer back sends no mail. A preparer can email a reminder to a client who owes something, at most once an hour. It names no question or answer.
+- Only a yes-or-no question, or one with choices, can have follow-ups. A follow-up has one parent, and any of several answers can open it.
+- A new question goes to every client that it applies to, so those who were ready no longer are. Moving a question keeps its answers and checks.
+- A question can be deleted only while it has no answers and no follow-ups. Otherwise it can be paused, which retires its branch until it's resumed.
+- A choice can't be removed or renamed while it's some client's answer, or opens a follow-up.
+- The seven topics and their order are fixed. Amounts are in US dollars, and may be negative.
+- Adding or removing a file changes that answer, and a removed file is deleted. A file may have 20 MB, and a client may keep 300 files or 500 MB.
+- A client who can't upload a document can say so in words, which a file later replaces.
+- Each answer keeps its last 30 events, such as earlier answers and notes.
+- A client whose account is disabled leaves the preparer's list, and their answers are kept.
