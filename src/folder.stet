@@ -59,6 +59,7 @@ pub fn Folder.set_value(
   spec is_change = succeeds and was.answer(question.id).value != value
   claim succeeds == was.applying(checklist).has(question.id)
   claim if succeeds { @answer(question.id).value == value }
+  claim if not is_change { identical(self, was) }
 
   // A change leaves no check on the question or beneath it, and outdates what a preparer has read.
   claim every id: Text {
@@ -72,9 +73,19 @@ pub fn Folder.set_value(
     }
   }
 
+  // The changed answer goes back to the preparer, even if it was sent back. Beneath it, a check
+  // becomes one to do again, and a note stays word for word.
+  claim if is_change { @answer(question.id).review is :waiting }
+  claim every id: Text {
+    if is_change and id != question.id and checklist.branch(question.id).has(id) {
+      @answer(id).review == without_check(was.answer(id).review)
+    }
+  }
+
   // No other answer is lost or altered, even if its branch retires.
   claim every id: Text {
-    id == question.id or @answer(id).value == was.answer(id).value
+    id == question.id
+      or (@answer(id).value == was.answer(id).value and @answers.has(id) == was.answers.has(id))
   }
 
   @check_applies(checklist, question.id)
@@ -87,7 +98,7 @@ pub fn Folder.set_value(
           and branch.has(other)
           and was.answers.has(other)
           and not _rest.has(other) {
-        @answer(other).review is not :checked
+        @answer(other).review == without_check(was.answer(other).review)
           and @answer(other).revision > was.answer(other).revision
       } else {
         identical(@answer(other), was.answer(other))
@@ -103,14 +114,26 @@ pub fn Folder.set_value(
   @answers[question.id] = changed
 }
 
+spec fn without_check(review: Review) -> Review {
+  if review is :checked { :waiting } else { review }
+}
+
 // Returns an answer that was sent back, with a reply in place of a change.
 pub fn Folder.reply(edit self, checklist: Checklist, id: Str, reply: Note, now: Moment) {
   spec was = old self
-  claim every any_id: Text {
-    @answer(any_id).value == was.answer(any_id).value
-      and @answer(any_id).revision >= was.answer(any_id).revision
-      and (@answer(any_id).review is :checked) == (was.answer(any_id).review is :checked)
+  claim succeeds == (was.applying(checklist).has(id) and was.answer(id).review is :sent_back(_))
+
+  // The preparer gets the same answer back with the reply, and can't decide until they've read it.
+  claim if fails {
+    identical(self, was)
+  } else {
+    @answer(id).review is :waiting
+      and @answer(id).revision > was.answer(id).revision
+      and @answer(id).history.last() == Event { at: now, what: :replied(reply) }
   }
+
+  claim @answer(id).value == was.answer(id).value
+  claim every other: Text { other == id or identical(@answer(other), was.answer(other)) }
 
   @check_applies(checklist, id)
   var answer = @answer(id)

@@ -92,6 +92,20 @@ test "a reply returns an answer to the preparer, and leaves the checks beneath i
   expect folder.ids_with(:checked) == "rental agent fees gifts"
 }
 
+test "a change or a reply deals with its own note, and no other" {
+  var folder = checked_folder()
+  for id in ["rental", "let", "agent", "gifts"] { mark(edit folder, id, :sent_back("Sure?")) }
+  seen = folder.answer("let").revision
+  if each(true, false) {
+    pick(edit folder, "let", "No")
+  } else {
+    folder.reply(rental_checklist(), "let", "Quite sure.", Moment.epoch())
+  }
+
+  expect folder.ids_with(:sent_back) == "rental agent gifts"
+  expect mark(edit folder, "let", :checked, seen) fails e and e.code == "changed_elsewhere"
+}
+
 test "a history keeps its last 30 events" {
   var folder = Folder {}
   for number in 1..=35 { pick(edit folder, "gifts", "{number}") }
