@@ -27,7 +27,7 @@ Questions and answers:
 
 ## Other rules that a user would notice
 - Saving the same answer again isn't a change, and clears nothing.
-- A client is asked to confirm before they pick another choice that would clear a check. Changing back doesn't restore it.
+- A client is asked to confirm before they pick another choice that would clear a check. They're told how many it would clear, including those on paused questions. Changing back doesn't restore them.
 - A client is told how many of their answers are retired, and only a preparer can read those.
 - If an answer changes while a preparer has it on screen, they press "I've read it" before they can check it or send it back.
 - A reply to a note isn't a change, so the checks beneath that answer stay. A note stays if only an answer above it changes.

@@ -7,6 +7,7 @@ import ../share/question { Question }
 import ./access
 import ./folder { Folder }
 import ./parsing
+import ./roles { Role }
 import ./sheet { Item, Sheet }
 import ./state { State }
 import ./tally
@@ -14,6 +15,15 @@ import ./tally
 pub data OwnChecklist { client_id: Text, items: List<Item>, progress: Progress, retired_count: Int }
 
 export query mine(user: User, db: State) -> OwnChecklist {
+  // A client is sent the questions that apply, with their own answers, and only a count of the rest.
+  spec saved = db.saved_folder(user.id)
+  claim succeeds == (user.role < Role.preparer.rank())
+  claim if succeeds {
+    sheet.lists(result.items, sheet.asked(db.checklist, saved), db.checklist, saved)
+      and result.retired_count == sheet.set_aside(db.checklist, saved).size
+      and result.progress == tally.progress(db.checklist, saved)
+  }
+
   folder = access.own_folder(db, user)
   Sheet { applying, retired } = Sheet(db.checklist, folder)
   OwnChecklist {

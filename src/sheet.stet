@@ -1,5 +1,5 @@
 // A client's checklist as a screen shows it.
-import ../share/answer { Answer }
+import ../share/answer { Answer, Value }
 import ../share/question { Question, Topic }
 import ./checklist { Checklist }
 import ./folder { Folder }
@@ -20,14 +20,19 @@ pub data Item {
 pub data Sheet { applying: List<Item> = [], retired: List<Item> = [] }
 
 pub fn Sheet.new(checklist: Checklist, folder: Folder) -> Sheet {
+  claim lists(result.applying, asked(checklist, folder), checklist, folder)
+  claim lists(result.retired, set_aside(checklist, folder), checklist, folder)
+
   applying = folder.applying(checklist)
   var sheet = Sheet {}, positions = Map<Text, (Topic, Int)>()
   for question in checklist.questions {
+    invariant every item in sheet.applying { is_true_to(item, checklist, folder) }
+    invariant every item in sheet.retired { is_true_to(item, checklist, folder) }
+
     (topic, depth) = position(question, positions)
     positions[question.id] = (topic, depth)
     answer = folder.answer(question.id)
-    checks_beneath = checklist.branch(question.id)
-      .count(id => id != question.id and folder.answer(id).review is :checked)
+    checks_beneath = count_checks_beneath(question.id, checklist, folder)
     item = Item { question, answer, topic, depth, checks_beneath }
     if applying.has(question.id) {
       sheet.applying.push(item)
@@ -39,6 +44,16 @@ pub fn Sheet.new(checklist: Checklist, folder: Folder) -> Sheet {
   sheet
 }
 
+fn count_checks_beneath(top: Str, checklist: Checklist, folder: Folder) -> Int {
+  claim result == checked_beneath(top, checklist, folder).size
+
+  branch = checklist.branch(top)
+  spec counted = branch.keys().filter(id => id != top and folder.answer(id).review is :checked)
+  proof pigeonhole(counted, id => id, checked_beneath(top, checklist, folder))
+  proof pigeonhole(checked_beneath(top, checklist, folder), id => id, counted)
+  branch.count(id => id != top and folder.answer(id).review is :checked)
+}
+
 fn position(question: Question, earlier: Map<Text, (Topic, Int)>) -> (Topic, Int) {
   match question.place {
     :topic(topic) => (topic, 0)
@@ -47,4 +62,62 @@ fn position(question: Question, earlier: Map<Text, (Topic, Int)>) -> (Topic, Int
       (topic, depth + 1)
     }
   }
+}
+
+// ## What a sheet should have
+
+pub spec fn asked(checklist: Checklist, folder: Folder) -> [Question] {
+  applying = folder.applying(checklist)
+  checklist.questions.filter(it => applying.has(it.id))
+}
+
+pub spec fn set_aside(checklist: Checklist, folder: Folder) -> [Question] {
+  applying = folder.applying(checklist)
+  checklist.questions.filter(
+    it => not applying.has(it.id) and folder.answer(it.id).value is not none
+  )
+}
+
+// Whether `items` has just these questions, in order, each with this folder's answer to it.
+pub spec fn lists(
+  items: [Item],
+  questions: [Question],
+  checklist: Checklist,
+  folder: Folder,
+) -> Bool {
+  items.map(item => item.question) == questions
+    and every item in items { is_true_to(item, checklist, folder) }
+}
+
+spec fn is_true_to(item: Item, checklist: Checklist, folder: Folder) -> Bool {
+  item.answer == folder.answer(item.question.id)
+    and item.checks_beneath == count_checks_beneath(item.question.id, checklist, folder)
+}
+
+spec fn checked_beneath(top: Str, checklist: Checklist, folder: Folder) -> [Text] {
+  branch = checklist.branch(top)
+  folder.answers.keys()
+    .filter(id => id != top and branch.has(id) and folder.answer(id).review is :checked)
+}
+
+// The count that a client is warned of is the number of other checks that their change then clears.
+pub fn warning_comes_true(
+  checklist: Checklist,
+  before: Folder,
+  question: Question,
+  value: Value?,
+  now: Moment,
+) -> Bool {
+  claim if succeeds { result }
+
+  warned_of = count_checks_beneath(question.id, checklist, before)
+  var after = copy before
+  after.set_value(checklist, question, value, now)
+  cleared = before.answers.keys().filter(id => {
+    id != question.id
+      and before.answer(id).review is :checked
+      and after.answer(id).review is not :checked
+  })
+
+  before.answer(question.id).value == value or cleared.size == warned_of
 }

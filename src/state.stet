@@ -36,6 +36,11 @@ pub fn State.put_folder(edit self, client_id: Str, take folder: Folder) {
   @folders.put(client_id, Private(client_id, folder))
 }
 
+// A client's answers, for claims. Code gets them from src/access.stet.
+pub spec fn State.saved_folder(self, client_id: Str) -> Folder {
+  @folders.row(client_id)?.read(private_rows.read_as(client_id)) else Folder {}
+}
+
 pub const database = saved_state.Database<State>.new()
 
 // Users sign in with an email address that they've shown is theirs. Their session is in a cookie.

@@ -1,0 +1,33 @@
+import ./checklist { after, rental_checklist, yes_no }
+import ./folder { checked_folder, mark, pick }
+
+fn ids(items: [Item]) -> Text { items.map(item => item.question.id).join(" ") }
+
+test "only a question that has an answer is listed as retired" {
+  var folder = checked_folder()
+  pick(edit folder, "let", "No")
+  sheet = Sheet(rental_checklist(), folder)
+  expect ids(sheet.applying) == "rental let gifts" and ids(sheet.retired) == "agent fees"
+}
+
+test "the checks beneath an answer include one on a paused question, but not a note" {
+  var folder = checked_folder()
+  mark(edit folder, "let", :sent_back("Sure?"))
+  questions = rental_checklist().questions.map(it => Question { ..it, is_paused: it.id == "fees" })
+  sheet = Sheet(Checklist { questions }, folder)
+  expect ids(sheet.applying) == "rental let agent gifts" and ids(sheet.retired) == "fees"
+  expect sheet.applying.map(item => item.checks_beneath) == [2, 2, 1, 0]
+}
+
+test "a follow-up is in its parent's topic, and one level deeper" {
+  questions: List<Question> = [
+    yes_no("rental"),
+    yes_no("gifts", :topic(:deductions)),
+    yes_no("let", after("rental")),
+    yes_no("agent", after("let")),
+  ]
+
+  sheet = Sheet(Checklist { questions }, checked_folder())
+  expect sheet.applying.map(item => "{item.topic.name} {item.depth}")
+    == ["property 0", "deductions 0", "property 1", "property 2"]
+}
