@@ -46,6 +46,20 @@ pub fn guard_change(
     is_preparer
       or touched.all(id => on_changed_branches.has(id) or before.answer(id).review is not :checked),
   )
+  tx.guard_rule(
+    "a changed answer goes back to the preparer",
+    changed.all(id => after.answer(id).review is :waiting),
+  )
+  tx.guard_rule(
+    "a client can only deal with a note by changing that answer or replying",
+    is_preparer or not touched.any(id => drops_note(before.answer(id), after.answer(id))),
+  )
+
+  // Otherwise an answer could come back to a revision that an old screen names.
+  tx.guard_rule(
+    "a revision never goes down",
+    touched.all(id => after.answer(id).revision >= before.answer(id).revision),
+  )
 }
 
 fn is_decided(before: Answer, after: Answer) -> Bool {
@@ -54,6 +68,14 @@ fn is_decided(before: Answer, after: Answer) -> Bool {
 
 fn is_reopened(before: Answer, after: Answer) -> Bool {
   after.review is not :checked and after.revision > before.revision
+}
+
+fn drops_note(before: Answer, after: Answer) -> Bool {
+  is_reply = after.history.last()?.what is some(:replied(_)) and after.revision > before.revision
+  before.review is :sent_back(_)
+    and after.review != before.review
+    and after.value == before.value
+    and not is_reply
 }
 
 // Whether each answer has a question, which could have been answered that way.

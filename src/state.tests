@@ -4,10 +4,11 @@ import ../share/answer { Answer, Value }
 import ./checklist { rental_checklist }
 import ./folder { checked_folder, mark, pick }
 
-// All of Ann's answers are checked but "gifts".
+// All of Ann's answers are checked but "gifts", which is waiting, and "fees", which was sent back.
 fn anns_folder() -> Folder {
   var folder = checked_folder()
   mark(edit folder, "gifts", :waiting)
+  mark(edit folder, "fees", :sent_back("How much?"))
   folder
 }
 
@@ -26,6 +27,12 @@ fn folder_refusal(user_id: Str, make_edit: fn(edit Folder)) -> Text? {
   var folder = anns_folder()
   make_edit(edit folder)
   refusal(user_id, db => db.folders.put("ann", Private("ann", folder)))
+}
+
+fn tamper(edit folder: Folder, id: Str, make_edit: fn(edit Answer)) {
+  var answer = folder.answer(id)
+  make_edit(edit answer)
+  folder.answers[id] = answer
 }
 
 fn answer_of(option: Str) -> Answer { Answer { value: Value.option(option), revision: 9 } }
@@ -74,6 +81,48 @@ test "a change clears every check beneath it, and no other" {
     == "a change clears every check on it and beneath it"
   expect folder_refusal("ann", it => { it.answers["agent"] = answer_of("Yes") })
     == "a change clears no other check"
+}
+
+test "no change lowers a revision, even that of an answer with no check" {
+  (user_id, id) = (each("ann", "pat"), each("gifts", "fees"))
+  expect folder_refusal(user_id, folder => tamper(edit folder, id, it => { it.revision -= 1 }))
+    == "a revision never goes down"
+}
+
+const note_rule = "a client can only deal with a note by changing that answer or replying"
+
+test "a client's change drops no note on another answer, beneath it or elsewhere" {
+  id = each("gifts", "agent")
+  expect folder_refusal("ann", it => pick(edit it, id, "No")) is none
+  expect folder_refusal("ann", folder => {
+    pick(edit folder, id, "No")
+    tamper(edit folder, "fees", it => { it.review = :waiting })
+  }) == note_rule
+}
+
+test "a note goes with a new answer, with a reply that raises the revision, or if it's taken back" {
+  expect folder_refusal("ann", it => pick(edit it, "fees", "No")) is none
+  expect folder_refusal("pat", it => mark(edit it, "fees", :waiting)) is none
+  var replied = anns_folder()
+  replied.reply(rental_checklist(), "fees", "Not much.", Moment.epoch())
+  expect refusal("ann", db => db.put_folder("ann", replied)) is none
+  tamper(edit replied, "fees", it => { it.revision -= 1 })
+  expect refusal("ann", db => db.put_folder("ann", replied)) == note_rule
+}
+
+test "a changed answer doesn't stay sent back" {
+  expect folder_refusal("ann", folder => {
+    pick(edit folder, "fees", "No")
+    tamper(edit folder, "fees", it => { it.review = :sent_back("How much?") })
+  }) == "a changed answer goes back to the preparer"
+}
+
+test "a change raises the revision of every answer on its branch, checked or not" {
+  id = each("let", "agent", "fees")
+  expect folder_refusal("ann", folder => {
+    pick(edit folder, "let", "No")
+    tamper(edit folder, id, it => { it.revision -= 1 })
+  }) == "a change clears every check on it and beneath it"
 }
 
 test "every answer fits its question" {
