@@ -91,6 +91,11 @@ pub State is saved_state.Stored {
     })
 
     tx.guard_rule("only a client can add or remove their files", only_own_files)
+
+    // That would change what a preparer has checked, and leave the check.
+    none_replaced =
+      files.all_changes(before.files, (_, old_row, new_row) => old_row is none or new_row is none)
+    tx.guard_rule("a saved file is never replaced", none_replaced)
   }
 
   fn invariants(before: State, after: State, edit checks: saved_state.Checks) {

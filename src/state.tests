@@ -12,10 +12,16 @@ fn anns_folder() -> Folder {
   folder
 }
 
+fn file_of(owner: Str, contents: Str = "") -> Private<SavedFile> {
+  file = attachments.fake_file(contents)
+  Private(owner, SavedFile { file, name: "lease.pdf", media_type: "application/pdf" })
+}
+
 // Returns the rule that stops `user_id` from making this edit, if any. Pat is the only preparer.
 fn refusal(user_id: Str, make_edit: fn(edit State)) -> Text? {
   var before = State { checklist: rental_checklist() }
   before.folders.put("ann", Private("ann", anns_folder()))
+  before.files.put(("ann", "lease"), file_of("ann"))
   role = if user_id == "pat" { Role.preparer } else { Role.client }
   var after = copy before, tx = saved_state.fake_tx(user_id, Moment.epoch(), role.rank())
   make_edit(edit after)
@@ -123,6 +129,21 @@ test "a change raises the revision of every answer on its branch, checked or not
     pick(edit folder, "let", "No")
     tamper(edit folder, id, it => { it.revision -= 1 })
   }) == "a change clears every check on it and beneath it"
+}
+
+test "only a client can add or remove their files" {
+  (rule, other) = ("only a client can add or remove their files", each("bo", "pat", ""))
+  expect refusal("ann", db => db.files.put(("ann", "new"), file_of("ann"))) is none
+  expect refusal("ann", db => db.files.remove(("ann", "lease"))) is none
+  expect refusal(other, db => db.files.put(("ann", "new"), file_of("ann"))) == rule
+  expect refusal(other, db => db.files.put(("ann", "new"), file_of(other))) == rule
+  expect refusal(other, db => db.files.remove(("ann", "lease"))) == rule
+  expect refusal("ann", db => db.files.put(("ann", "new"), file_of(other))) == rule
+}
+
+test "a saved file is never replaced" {
+  expect refusal("ann", db => db.files.put(("ann", "lease"), file_of("ann", "another lease")))
+    == "a saved file is never replaced"
 }
 
 test "every answer fits its question" {
