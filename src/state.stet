@@ -68,7 +68,9 @@ pub State is saved_state.Stored {
     is_preparer = tx.role >= Role.preparer.rank()
 
     only_own_name = names.all_changes(before.names, (member_id, _, _) => member_id == tx.user_id)
-    tx.guard_rule("only a preparer can set someone else's name", only_own_name or is_preparer)
+    kept_names =
+      tx.keeps_rule("only a preparer can set someone else's name", only_own_name or is_preparer)
+    proved require kept_names
 
     kept_questions = tx.keeps_rule(
       "only a preparer can change the questions",
@@ -84,18 +86,21 @@ pub State is saved_state.Stored {
       true
     })
 
-    tx.guard_rule("a client's answers stay theirs", stay_with_owners)
+    kept_owners = tx.keeps_rule("a client's answers stay theirs", stay_with_owners)
+    proved require kept_owners
 
     only_own_files = files.all_changes(before.files, ((client_id, _), _, new_row) => {
       client_id == tx.user_id and (new_row is none or new_row?.owner == client_id)
     })
 
-    tx.guard_rule("only a client can add or remove their files", only_own_files)
+    kept_own_files = tx.keeps_rule("only a client can add or remove their files", only_own_files)
+    proved require kept_own_files
 
     // That would change what a preparer has checked, and leave the check.
     none_replaced =
       files.all_changes(before.files, (_, old_row, new_row) => old_row is none or new_row is none)
-    tx.guard_rule("a saved file is never replaced", none_replaced)
+    kept_saved_files = tx.keeps_rule("a saved file is never replaced", none_replaced)
+    proved require kept_saved_files
   }
 
   fn invariants(before: State, after: State, edit checks: saved_state.Checks) {
