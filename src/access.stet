@@ -1,7 +1,7 @@
 // Who may see and do what. Every export gets a client's rows from here, and one that takes `Staff`
 // is only for preparers.
 import calls
-import server/backend { Staff, User }
+import server/backend { Staff, Tx, User }
 import server/backend_uploads { SavedFile }
 import server/private_rows { Private }
 import ./folder { Folder }
@@ -20,8 +20,15 @@ pub fn open<T>(user: User, stored: Private<T>) -> read T? {
 
 // A preparer may read any client's answers.
 pub fn folder_of(db: State, _: Staff, client_id: Str) -> Folder {
+  claim identical(result, db.saved_folder(client_id))
+
   stored = db.folders.get(client_id) else return Folder {}
   stored.read(private_rows.read_as(client_id)) else panic("a folder is kept under its owner's id")
+}
+
+// A preparer isn't found as a client either, but this holds however the roles are given out.
+pub fn check_not_own(tx: Tx, client_id: Str) {
+  if tx.user_id == client_id { fail calls.forbidden("Nobody can check their own answer.") }
 }
 
 pub fn all_folders(db: State, staff: Staff) -> List<Folder> {
@@ -29,6 +36,9 @@ pub fn all_folders(db: State, staff: Staff) -> List<Folder> {
 }
 
 pub fn own_folder(db: State, user: User) -> Folder {
+  claim succeeds == (user.role < Role.preparer.rank())
+  claim if succeeds { identical(result, db.saved_folder(user.id)) }
+
   if user.role >= Role.preparer.rank() {
     fail calls.forbidden("Only clients have a checklist to answer.")
   }

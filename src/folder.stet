@@ -3,6 +3,7 @@ import calls
 import ../share/answer { Answer, Event, Note, Review, Value }
 import ../share/question { Condition, Question }
 import ./checklist { Checklist }
+import ./folder_rules
 
 const history_size = 30
 
@@ -60,6 +61,7 @@ pub fn Folder.set_value(
   claim succeeds == was.applying(checklist).has(question.id)
   claim if succeeds { @answer(question.id).value == value }
   claim if not is_change { identical(self, was) }
+  claim folder_rules.is_allowed(checklist, :client, was, self)
 
   // A change leaves no check on the question or beneath it, and outdates what a preparer has read.
   claim every id: Text {
@@ -122,6 +124,7 @@ spec fn without_check(review: Review) -> Review {
 pub fn Folder.reply(edit self, checklist: Checklist, id: Str, reply: Note, now: Moment) {
   spec was = old self
   claim succeeds == (was.applying(checklist).has(id) and was.answer(id).review is :sent_back(_))
+  claim folder_rules.is_allowed(checklist, :client, was, self)
 
   // The preparer gets the same answer back with the reply, and can't decide until they've read it.
   claim if fails {
@@ -171,6 +174,7 @@ pub fn Folder.review(edit self, checklist: Checklist, id: Str, verdict: Verdict)
     == (was.applying(checklist).has(id)
       and was.answer(id).value is not none
       and was.answer(id).revision == verdict.revision)
+  claim folder_rules.is_allowed(checklist, :preparer, was, self)
   claim if fails { identical(self, was) } else { @answer(id).review == verdict.review }
   claim @answer(id).value == was.answer(id).value
     and @answer(id).revision == was.answer(id).revision

@@ -6,64 +6,106 @@ import ./checklist { Checklist }
 import ./folder { Folder }
 import ./roles { Role }
 
-pub fn guard_change(
-  edit tx: Tx,
-  checklist: Checklist,
-  client_id: Str,
-  before: Folder,
-  after: Folder,
-) {
-  ids = after.answers.keys()
-  touched = ids.filter(id => after.answer(id) != before.answer(id))
-  changed = touched.filter(id => after.answer(id).value != before.answer(id).value)
-  decided = touched.filter(id => is_decided(before.answer(id), after.answer(id)))
-  on_changed_branches = Set.of(changed.flat_map(id => checklist.branch(id).keys()))
-  applying = before.applying(checklist)
-  is_client = tx.user_id == client_id
-  is_preparer = tx.role >= Role.preparer.rank() and not is_client
+// Who makes a change. A preparer who has answers of their own is the client for those.
+pub type Author = client | preparer | stranger
 
-  tx.guard_rule("no answer is thrown away", before.answers.all((id, _) => after.answers.has(id)))
-  tx.guard_rule(
-    "only a client can change their answers",
-    is_client or (is_preparer and changed.is_empty()),
-  )
-  tx.guard_rule(
-    "only a preparer can check or send back, and never their own answer",
-    is_preparer or decided.is_empty(),
-  )
-  tx.guard_rule(
-    "a retired answer can't be changed or checked",
-    (changed + decided).all(id => applying.has(id)),
-  )
-  tx.guard_rule(
-    "a change clears every check on it and beneath it",
-    ids.all(
-      id => not on_changed_branches.has(id) or is_reopened(before.answer(id), after.answer(id))
-    ),
-  )
-  tx.guard_rule(
-    "a change clears no other check",
-    is_preparer
-      or touched.all(id => on_changed_branches.has(id) or before.answer(id).review is not :checked),
-  )
-  tx.guard_rule(
-    "a changed answer goes back to the preparer",
-    changed.all(id => after.answer(id).review is :waiting),
-  )
-  tx.guard_rule(
-    "a client can only deal with a note by changing that answer or replying",
-    is_preparer or not touched.any(id => drops_note(before.answer(id), after.answer(id))),
-  )
-
-  // Otherwise an answer could come back to a revision that an old screen names.
-  tx.guard_rule(
-    "a revision never goes down",
-    touched.all(id => after.answer(id).revision >= before.answer(id).revision),
-  )
+pub fn author_of(tx: Tx, client_id: Str) -> Author {
+  if tx.user_id == client_id { return :client }
+  if tx.role >= Role.preparer.rank() { :preparer } else { :stranger }
 }
 
-fn is_decided(before: Answer, after: Answer) -> Bool {
-  after.review != before.review and after.review is not :waiting
+// Returns a rule that the change breaks, or none if it may be saved.
+pub fn broken_rule(
+  checklist: Checklist,
+  author: Author,
+  before: Folder,
+  after: Folder,
+) -> Literal? {
+  claim (result is none) == is_allowed(checklist, author, before, after)
+
+  if not before.answers.all((id, _) => after.answers.has(id)) { return "no answer is thrown away" }
+  if author is :stranger { return "only a client can change their answers" }
+
+  applying = before.applying(checklist)
+  reopened = changed_branches(checklist, before, after)
+  for id, answer in after.answers {
+    standing = Standing { applies: applying.has(id), is_on_changed_branch: reopened.has(id) }
+    if broken_by_answer(author, standing, before.answer(id), answer) is some(rule) { return rule }
+  }
+
+  none
+}
+
+pub spec fn is_allowed(
+  checklist: Checklist,
+  author: Author,
+  before: Folder,
+  after: Folder,
+) -> Bool {
+  opaque
+
+  author is not :stranger
+    and (every id, _ in before.answers { after.answers.has(id) })
+    and every id, answer in after.answers {
+      standing = Standing {
+        applies: before.applying(checklist).has(id),
+        is_on_changed_branch: is_on_changed_branch(id, checklist, before, after),
+      }
+
+      broken_by_answer(author, standing, before.answer(id), answer) is none
+    }
+}
+
+spec fn is_on_changed_branch(id: Str, checklist: Checklist, before: Folder, after: Folder) -> Bool {
+  any top, answer in after.answers {
+    answer.value != before.answer(top).value and checklist.branch(top).has(id)
+  }
+}
+
+fn changed_branches(checklist: Checklist, before: Folder, after: Folder) -> Set<Text> {
+  claim every id: Text {
+    result.has(id) == is_on_changed_branch(id, checklist, before, after)
+  }
+
+  var found = Set<Text>()
+  for top, answer in after.answers {
+    if answer.value != before.answer(top).value { found.add_all(checklist.branch(top)) }
+  }
+
+  found
+}
+
+// ## The rules for each answer
+
+// Whether its question applied before the change, and whether it or one above it got a new value.
+data Standing { applies: Bool, is_on_changed_branch: Bool }
+
+fn broken_by_answer(author: Author, standing: Standing, before: Answer, after: Answer) -> Literal? {
+  is_changed = after.value != before.value
+  is_decided = after.review != before.review and after.review is not :waiting
+  is_client = author is :client
+  touches_check = before.review is :checked and after != before
+
+  if is_changed and not is_client {
+    "only a client can change their answers"
+  } else if is_decided and is_client {
+    "only a preparer can check or send back, and never their own answer"
+  } else if (is_changed or is_decided) and not standing.applies {
+    "a retired answer can't be changed or checked"
+  } else if standing.is_on_changed_branch and not is_reopened(before, after) {
+    "a change clears every check on it and beneath it"
+  } else if is_client and touches_check and not standing.is_on_changed_branch {
+    "a change clears no other check"
+  } else if is_changed and after.review is not :waiting {
+    "a changed answer goes back to the preparer"
+  } else if is_client and drops_note(before, after) {
+    "a client can only deal with a note by changing that answer or replying"
+  } else if after.revision < before.revision {
+    // Otherwise an answer could come back to a revision that an old screen names.
+    "a revision never goes down"
+  } else {
+    none
+  }
 }
 
 fn is_reopened(before: Answer, after: Answer) -> Bool {

@@ -18,6 +18,7 @@ export mutation decide(
   review: Review,
 ) {
   client = clients.as_client(tx.members.get(client_id))
+  access.check_not_own(tx, client.id)
   var folder = access.folder_of(db, staff, client.id)
   Version { question_id, revision, .. } = seen.value
   current = folder.answer(question_id).version(question_id)

@@ -78,16 +78,23 @@ pub State is saved_state.Stored {
     )
     proved require kept_questions
 
-    stay_with_owners = folders.all_changes(before.folders, (client_id, old_row, new_row) => {
-      reader = private_rows.read_as(client_id)
-      new_folder = new_row?.read(reader) else return false
-      old_folder = old_row?.read(reader) else Folder {}
-      folder_rules.guard_change(edit tx, checklist, client_id, old_folder, new_folder)
-      true
-    })
-
+    stay_with_owners =
+      folders.all_changes(before.folders, (client_id, _, new_row) => new_row?.owner == client_id)
     kept_owners = tx.keeps_rule("a client's answers stay theirs", stay_with_owners)
     proved require kept_owners
+
+    all_allowed = folders.all_changes(before.folders, (client_id, old_row, new_row) => {
+      reader = private_rows.read_as(client_id)
+      old_folder = old_row?.read(reader) else Folder {}
+      new_folder = new_row?.read(reader) else Folder {}
+      author = folder_rules.author_of(tx, client_id)
+      rule = folder_rules.broken_rule(checklist, author, old_folder, new_folder) else return true
+      tx.guard_rule(rule, false)  // so that the log says which one
+      false
+    })
+
+    kept_answers = tx.keeps_rule("answers change only as their rules allow", all_allowed)
+    proved require kept_answers
 
     only_own_files = files.all_changes(before.files, ((client_id, _), _, new_row) => {
       client_id == tx.user_id and (new_row is none or new_row?.owner == client_id)

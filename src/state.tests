@@ -1,6 +1,6 @@
 // These tests break each rule in `State.rules` on purpose. The mutations never do, so nothing else
 // would notice if a rule were weakened or removed.
-import ../share/answer { Answer, Value }
+import ../share/answer { Answer, Review, Value }
 import ./checklist { rental_checklist }
 import ./folder { checked_folder, mark, pick }
 
@@ -79,6 +79,16 @@ test "only a preparer can check or send back, and never their own answer" {
 
 test "a retired answer can't be changed" {
   expect folder_refusal("ann", it => { it.answers["sold"] = answer_of("No") })
+    == "a retired answer can't be changed or checked"
+}
+
+test "a retired answer can't be checked or sent back" {
+  var before = anns_folder()
+  pick(edit before, "rental", "No")
+  review: Review = each(:checked, :sent_back("Sure?"))
+  var after = copy before
+  tamper(edit after, "agent", it => { it.review = review })
+  expect folder_rules.broken_rule(rental_checklist(), :preparer, before, after)
     == "a retired answer can't be changed or checked"
 }
 
