@@ -5,6 +5,10 @@ import ./checklist { Checklist, is_in_order }
 
 // Adds a question after the others in its place, or replaces the one that has its id.
 pub fn with_question(checklist: Checklist, question: Question) -> Checklist {
+  claim if succeeds {
+    result.questions.has(question) and differ_only_in(question.id, checklist, result)
+  }
+
   var questions = copy checklist.questions
   if questions.find_where(it => it.id == question.id) is some(at) {
     questions[at] = question
@@ -17,6 +21,10 @@ pub fn with_question(checklist: Checklist, question: Question) -> Checklist {
 
 // Puts a question just before another in the same place, or else last there.
 pub fn with_question_before(checklist: Checklist, question: Question, next_id: Text?) -> Checklist {
+  claim if succeeds {
+    result.questions.has(question) and differ_only_in(question.id, checklist, result)
+  }
+
   var questions = checklist.questions.filter(it => it.id != question.id)
   at = questions.find_where(it => it.id == next_id) else questions.size
   questions.insert(at, question)
@@ -24,6 +32,10 @@ pub fn with_question_before(checklist: Checklist, question: Question, next_id: T
 }
 
 pub fn without_question(checklist: Checklist, id: Str) -> Checklist {
+  claim if succeeds {
+    result.get(id) is none and differ_only_in(id, checklist, result)
+  }
+
   if checklist.branch(id).size > 1 {
     fail calls.invalid("That question has follow-ups. Move or delete those first.")
   }
@@ -31,8 +43,19 @@ pub fn without_question(checklist: Checklist, id: Str) -> Checklist {
   arranged(checklist.questions.filter(it => it.id != id))
 }
 
+// Whether every other question is just as it was, with none added and none lost.
+pub spec fn differ_only_in(id: Str, before: Checklist, after: Checklist) -> Bool {
+  (every question in before.questions { question.id == id or after.questions.has(question) })
+    and every question in after.questions { question.id == id or before.questions.has(question) }
+}
+
 // Puts questions in the order in which they're read. Those that share a place keep their order.
 pub fn arranged(questions: [Question]) -> Checklist {
+  claim if succeeds {
+    (every question in questions { result.questions.has(question) })
+      and every question in result.questions { questions.has(question) }
+  }
+
   for question in questions { check_condition(questions, question) }
 
   var ordered = List<Question>()
@@ -48,6 +71,8 @@ pub fn arranged(questions: [Question]) -> Checklist {
     fail calls.invalid("A question can't depend on itself, or on one of its own follow-ups.")
   }
 
+  // There are as many as there were, and no two are the same, so none can be missing.
+  proof pigeonhole(ordered, question => question, questions)
   Checklist { questions: ordered }
 }
 

@@ -25,6 +25,8 @@ export query list(staff: Staff, db: State) -> List<Listed> {
 }
 
 export mutation add(_: Staff, edit db: State, edit tx: Tx, details: Details) -> Text {
+  claim if succeeds { edits_only(result, old db, db) }
+
   id = tx.new_id()
   db.checklist = arranging.with_question(db.checklist, details.to_question(id))
   id
@@ -39,6 +41,8 @@ export mutation add_standard(_: Staff, edit db: State) {
 }
 
 export mutation update(staff: Staff, edit db: State, id: Text, change: Edit<Details>) -> Details {
+  claim if succeeds { edits_only(id, old db, db) }
+
   saved = existing(db, id)
   var edited = change.over(Details(saved)).to_question(id)
   edited.is_paused = saved.is_paused
@@ -49,16 +53,30 @@ export mutation update(staff: Staff, edit db: State, id: Text, change: Edit<Deta
 
 // The question's follow-ups go with it.
 export mutation move(_: Staff, edit db: State, seen: Seen<Question>, place: Place, next_id: Text?) {
+  claim if succeeds {
+    edits_only(seen.value.id, old db, db)
+      and db.checklist.questions.has(Question { ..seen.value, place })
+  }
+
   moved = Question { ..unchanged(db, seen), place }
   db.checklist = arranging.with_question_before(db.checklist, moved, next_id)
 }
 
 export mutation set_paused(_: Staff, edit db: State, seen: Seen<Question>, is_paused: Bool) {
+  claim if succeeds {
+    edits_only(seen.value.id, old db, db)
+      and db.checklist.questions.has(Question { ..seen.value, is_paused })
+  }
+
   db.checklist =
     arranging.with_question(db.checklist, Question { ..unchanged(db, seen), is_paused })
 }
 
 export mutation delete(staff: Staff, edit db: State, seen: Seen<Question>) {
+  claim if succeeds {
+    edits_only(seen.value.id, old db, db) and db.checklist.get(seen.value.id) is none
+  }
+
   question = unchanged(db, seen)
   if not answers_to(question.id, access.all_folders(db, staff)).is_empty() {
     fail calls.invalid(
@@ -67,6 +85,12 @@ export mutation delete(staff: Staff, edit db: State, seen: Seen<Question>) {
   }
 
   db.checklist = arranging.without_question(db.checklist, question.id)
+}
+
+// Whether every other question is just as it was, and so is every answer, check and note.
+spec fn edits_only(id: Str, before: State, after: State) -> Bool {
+  arranging.differ_only_in(id, before.checklist, after.checklist)
+    and identical(after.folders, before.folders)
 }
 
 fn existing(db: State, id: Str) -> Question {
