@@ -1,4 +1,4 @@
-import calls { Seen }
+import calls { Edit, Seen }
 import server/access_test { Customer }
 import server/scenarios { TestClient, anonymous }
 import server/two_worlds
@@ -11,6 +11,7 @@ import ./people { id_of, invited }
 import ./question_details { Details }
 import ./questions { open_office }
 import ./reviews { judge }
+import ./state { UserName }
 
 // This fails if a user can see or change what's another's, or use what's only for staff. It finds
 // each export by itself.
@@ -83,7 +84,7 @@ fn set_up_users(name: Str) -> Customer {
 
 // Sends an example of each call, and leaves the client with an answer, a note and a file that have
 // their name in them.
-fn use_every_feature(preparer: TestClient, client: TestClient, client_id: Str, name: Str) {
+pub fn use_every_feature(preparer: TestClient, client: TestClient, client_id: Str, name: Str) {
   [rental, let_out, _, id, ..] = preparer.send(Server.questions.list()).map(it => it.question.id)
     else panic("open_office writes those")
   for parent_id in [rental, let_out] { give(client, parent_id, "Yes") }
@@ -95,6 +96,8 @@ fn use_every_feature(preparer: TestClient, client: TestClient, client_id: Str, n
   client.send(Server.reviews.reply(Seen.of(own_item(client, id).answer.version(id)), "{name} will"))
   for page in 1..=2 { upload(client, id, "{name}-{page}.pdf") }
   client.send(Server.documents.remove(question, own_item(client, id).answer.files()[0].id))
+  new_name = UserName.of("{name} Lee") else panic("that's short enough")
+  _ = client.send(Server.account.rename(Edit.of(client.send(Server.account.my_name()), new_name)))
 }
 
 fn try_out_a_question(preparer: TestClient) {

@@ -7,15 +7,16 @@ import ./reviews { judge }
 
 with scenarios
 
-pub fn upload(client: TestClient, id: Str, name: Str) {
-  bytes = concat(["%PDF-1.7 {name}"])
-  file = calls.Upload<20_000_000> {
+pub fn pdf(name: Str) -> calls.Upload<20_000_000> {
+  calls.Upload<20_000_000> {
     client_file_name: name,
     client_content_type: "application/pdf",
-    bytes,
+    bytes: concat(["%PDF-1.7 {name}"]),
   }
+}
 
-  client.send(Server.documents.add(own_item(client, id).question, file))
+pub fn upload(client: TestClient, id: Str, name: Str) {
+  client.send(Server.documents.add(own_item(client, id).question, pdf(name)))
 }
 
 // Returns a client to whom every question applies, and their id.

@@ -33,6 +33,9 @@ export mutation decide(
 export mutation reply(user: User, edit db: State, edit tx: Tx, seen: Seen<Version>, text: Note) {
   var folder = access.own_folder(db, user)
   id = seen.value.question_id
+
+  // This comes first, or the refusal would tell a client how a retired answer was judged.
+  folder.check_applies(db.checklist, id)
   seen.check_unchanged(folder.answer(id).version(id))
   folder.reply(db.checklist, id, text, tx.now)
   db.put_folder(user.id, folder)

@@ -1,0 +1,125 @@
+// Each test plays a scene twice, changing only a secret, and fails if any route then sends an
+// outsider something different.
+import calls { Edit, Seen }
+import server/scenarios { Reply, TestClient, anonymous }
+import server/two_worlds
+import ../share/answer { Review, Version }
+import ../share/entry { Entry }
+import ../share/question { Prompt, Question }
+import ./access { use_every_feature }
+import ./answers { answering, give, own_item }
+import ./documents { landlord, pdf, upload }
+import ./main { play }
+import ./people { invited }
+import ./question_details { Details }
+import ./questions { Office, open_office }
+import ./reviews { deciding, judge }
+
+with scenarios
+
+test "a client can't tell which of another's branches are open" {
+  set_time_limit(5m)
+  two_worlds.run(play, worlds => {
+    office = open_office()
+    ((ann, _), (bo, bo_id)) = (landlord(office, "ann"), invited("bo"))
+    retiring = answering(own_item(ann, office.rental), "No")
+    _ = worlds.secretly(owner: ann, outsiders: [bo, anonymous()], () => ann.post_call(retiring))
+    use_every_feature(office.pat, bo, bo_id, "bo")
+  })
+}
+
+test "a client can't tell that another has a file, even by asking for it" {
+  set_time_limit(5m)
+  two_worlds.run(play, worlds => {
+    office = open_office()
+    ((ann, ann_id), (bo, bo_id)) = (landlord(office, "ann"), invited("bo"))
+
+    // A server's first upload ever takes a few milliseconds longer, which shows in that file's id.
+    upload(landlord(office, "cy").0, office.lease, "first.pdf")
+    anns = worlds.secretly(owner: ann, outsiders: [bo, anonymous()], () => {
+      upload(ann, office.lease, "lease.pdf")
+      ann.post_call(Server.answers.mine())
+    })
+
+    use_every_feature(office.pat, bo, bo_id, "bo")
+    file_id = anns.text_at("items.3.answer.value.files.0.id")
+    _ = bo.get("/files/{ann_id}/{file_id}")
+    _ = bo.post_call(Server.documents.remove(office.question(office.lease), file_id))
+    upload(bo, office.lease, "lease.pdf")
+  })
+}
+
+test "a client can't tell whether another's answer was checked or sent back" {
+  set_time_limit(5m)
+  two_worlds.run(play, worlds => {
+    office = open_office()
+    ((ann, ann_id), (bo, bo_id)) = (landlord(office, "ann"), invited("bo"))
+    check = deciding(office.pat, ann_id, office.let_out, :checked)
+    note = deciding(office.pat, ann_id, office.let_out, :sent_back("To your brother?"))
+    _ = worlds.secretly_either(
+      owner: ann,
+      outsiders: [bo, anonymous()],
+      () => office.pat.post_call(note),
+      () => office.pat.post_call(check),
+    )
+
+    use_every_feature(office.pat, bo, bo_id, "bo")
+  })
+}
+
+test "a client can't tell that there's a question which doesn't apply to them" {
+  set_time_limit(5m)
+  two_worlds.run(play, worlds => {
+    (office, (bo, bo_id)) = (open_office(), invited("bo"))
+    details = Details {
+      prompt: "The receipts",
+      kind: :document,
+      parent_id: office.gifts,
+      opens_on: ["Yes"],
+    }
+
+    added = worlds.secretly(
+      owner: office.pat,
+      outsiders: [bo, anonymous()],
+      () => office.pat.post_call(Server.questions.add(details)),
+    )
+
+    use_every_feature(office.pat, bo, bo_id, "bo")
+    pry(bo, details.to_question(added.text_at("")), 0, :waiting)
+  })
+}
+
+test "a client can't tell how a retired question is worded now, or how their answer was judged" {
+  set_time_limit(5m)
+  two_worlds.run(play, worlds => {
+    (office, (bo, bo_id)) = (open_office(), invited("bo"))
+    give(bo, office.gifts, "No")
+    gifts = Question { ..office.question(office.gifts).value, is_paused: true }
+    _ = worlds.secretly_either(
+      owner: office.pat,
+      outsiders: [bo, anonymous()],
+      () => retire_gifts(office, bo_id, :checked, "Any gifts?"),
+      () => retire_gifts(office, bo_id, :sent_back("I doubt it."), "Any tips?"),
+    )
+
+    use_every_feature(office.pat, bo, bo_id, "bo")
+    pry(bo, gifts, 1, :checked)
+  })
+}
+
+fn retire_gifts(office: Office, client_id: Str, review: Review, prompt: Prompt) -> Reply {
+  judge(office.pat, client_id, office.gifts, review)
+  office.rewrite(office.gifts, it => { it.prompt = prompt })
+  office.pat.post_call(Server.questions.set_paused(office.question(office.gifts), true))
+}
+
+// Sends the calls that could give a question away, with guesses that are right in the first world.
+fn pry(client: TestClient, question: Question, revision: Int, review: Review) {
+  version = Version { question_id: question.id, revision, review }
+  _ = client.post_call(Server.answers.save(Seen.of(question), Edit<Entry>.of("", "Yes")))
+  _ = client.post_call(Server.reviews.reply(Seen.of(version), "Why?"))
+  _ = client.post_call(Server.documents.add(question, pdf("guess.pdf")))
+  _ = client.post_call(Server.documents.remove(Seen.of(question), "guess"))
+  _ = client.post_call(Server.questions.delete(Seen.of(question)))
+  _ = client.post_call(Server.questions.add_standard())
+}
