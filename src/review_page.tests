@@ -1,11 +1,12 @@
 // A preparer's screen for one client.
-import test_tabs { css }
-import server/scenarios { becomes_true }
+import calls { Seen }
+import test_tabs { BrowserTab, css }
+import server/scenarios { TestClient, becomes_true, wait }
 import ./answers { give, own_item }
 import ./checklist_page { badges, figures, press }
 import ./documents { landlord, upload }
 import ./main { play }
-import ./questions { open_office }
+import ./questions { Office, open_office }
 import ./reviews { judge }
 
 with scenarios, test_tabs
@@ -91,5 +92,118 @@ test "a client can't open the preparer's screen, even for themselves" {
     (ann, ann_id) = landlord(open_office(), "ann")
     expect ann.open_tab("/clients/{ann_id}").texts(css("h1"))
       == ["You don't have permission to do that."]
+  })
+}
+
+// ## Each way that an answer can change under a preparer's eyes
+
+type Change = amount | changed_back | above | new_file | removed_file | reply
+
+// `id` is the question whose answer the change outdates.
+data Case { office: Office, ann: TestClient, ann_id: Text, id: Text, change: Change }
+
+// Ann has four answers, and each is waiting to be checked.
+fn Case.new(change: Change) -> Case {
+  office = open_office()
+  (ann, ann_id) = landlord(office, "ann")
+  give(ann, office.rent, "80")
+  for name in ["one.pdf", "two.pdf"] { upload(ann, office.lease, name) }
+  id = if change is :new_file | :removed_file { office.lease } else { office.rent }
+  Case { office, ann, ann_id, id, change }
+}
+
+fn Case.make_change(self) {
+  match @change {
+    :amount => give(@ann, @id, "8000")
+    :changed_back => for entry in ["8000", "80"] { give(@ann, @id, entry) }
+    :above => for entry in ["No", "Yes"] { give(@ann, @office.rental, entry) }
+    :new_file => upload(@ann, @id, "three.pdf")
+    :removed_file => {
+      item = own_item(@ann, @id)
+      @ann.send(Server.documents.remove(Seen.of(item.question), item.answer.files()[0].id))
+    }
+    :reply => {
+      judge(@office.pat, @ann_id, @id, :sent_back("Only 80?"))
+      @ann.send(Server.reviews.reply(Seen.of(own_item(@ann, @id).answer.version(@id)), "Yes."))
+    }
+  }
+}
+
+fn Case.is_checked(self) -> Bool { own_item(@ann, @id).answer.review is :checked }
+
+fn buttons(tab: BrowserTab, id: Str) -> Text { tab.texts(css("#q-{id} button")).join(", ") }
+
+test "each kind of change has to be read before a check, whichever tabs the preparer goes through" {
+  set_time_limit(2m)
+  (change, first_tab) = (each(Change.all), each("everything", "to_check", "owed"))
+  play(() => {
+    case = Case(change)
+    tab = case.office.pat.open_tab("/clients/{case.ann_id}?show={first_tab}")
+    case.make_change()
+    wait(15s)
+    expect buttons(tab, case.id) == if first_tab == "owed" { "" } else { "I've read it" }
+    for label in ["All (5)", "To check (4)"] {
+      tab.click("Retired (0)")
+      tab.click(label)
+      expect buttons(tab, case.id) == "I've read it"
+    }
+
+    press(tab, case.id, "I've read it")
+    tab.click("All (5)")
+    press(tab, case.id, "Mark checked")
+    expect case.is_checked()
+  })
+}
+
+test "each kind of change stops a check that it overtakes" {
+  change = each(Change.all)
+  play(() => {
+    case = Case(change)
+    tab = case.office.pat.open_tab("/clients/{case.ann_id}")
+    tab.set_network(:late_request(2s))
+    press(tab, case.id, "Mark checked")
+    case.make_change()
+    expect becomes_true(15s, () => tab.has_text(css("body"), "The client has changed this answer"))
+    expect not case.is_checked()
+  })
+}
+
+test "reading one answer doesn't count for another, or for its next change" {
+  play(() => {
+    case = Case(:above)
+    Case { office, ann, ann_id, .. } = case
+    tab = office.pat.open_tab("/clients/{ann_id}")
+    case.make_change()
+    expect becomes_true(15s, () => tab.count(css(".changed")) == 4)
+    press(tab, office.rent, "I've read it")
+    expect buttons(tab, office.rent) == "Send back, Mark checked"
+      and tab.count(css(".changed")) == 3
+
+    give(ann, office.rent, "8000")
+    expect becomes_true(15s, () => tab.is_visible("$8,000.00"))
+    expect buttons(tab, office.rent) == "I've read it"
+  })
+}
+
+test "an answer that was blank or retired when the screen loaded has to be read too" {
+  play(() => {
+    Case { office, ann, ann_id, .. } = Case(:above)
+    give(ann, office.let_out, "No")
+    tab = office.pat.open_tab("/clients/{ann_id}")
+    for id in [office.let_out, office.gifts] { give(ann, id, "Yes") }
+    expect becomes_true(15s, () => tab.is_visible("To check (5)"))
+    for id in [office.rent, office.gifts] { expect buttons(tab, id) == "I've read it" }
+    expect buttons(tab, office.rental) == "Send back, Mark checked"
+  })
+}
+
+test "a note that was begun before a change can't be sent until that's been read" {
+  play(() => {
+    case = Case(:changed_back)
+    tab = case.office.pat.open_tab("/clients/{case.ann_id}")
+    press(tab, case.id, "Send back")
+    tab.type("Note for the client", "Only 80?")
+    case.make_change()
+    expect becomes_true(15s, () => buttons(tab, case.id) == "I've read it")
   })
 }
