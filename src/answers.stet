@@ -42,6 +42,10 @@ export mutation save(
   seen: Seen<Question>,
   entry: Edit<Entry>,
 ) -> Entry {
+  claim if succeeds {
+    db.saved_folder(user.id).answer(seen.value.id).value is some(kept) and entry_for(kept) == result
+  }
+
   var folder = access.own_folder(db, user)
   question = question_as_seen(db, folder, seen)
   saved = folder.answer(question.id).value

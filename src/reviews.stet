@@ -17,9 +17,17 @@ export mutation decide(
   seen: Seen<Version>,
   review: Review,
 ) {
-  client = clients.as_client(tx.members.get(client_id))
-  access.check_not_own(tx, client.id)
-  var folder = access.folder_of(db, staff, client.id)
+  // A decision is saved only on the very answer that the preparer names, as it's saved now.
+  spec id = seen.value.question_id
+  claim if succeeds {
+    (old db).saved_folder(client_id).answer(id).revision == seen.value.revision
+      and (old db).saved_folder(client_id).answer(id).review == seen.value.review
+      and db.saved_folder(client_id).answer(id).review == review
+  }
+
+  _ = clients.as_client(tx.members.get(client_id))
+  access.check_not_own(tx, client_id)
+  var folder = access.folder_of(db, staff, client_id)
   Version { question_id, revision, .. } = seen.value
   current = folder.answer(question_id).version(question_id)
   verdict = Verdict { review, revision, preparer: account.name_of(db, staff.id), at: tx.now }
@@ -27,10 +35,16 @@ export mutation decide(
 
   // That has refused any change of the client's, so what differs now is a preparer's doing.
   seen.check_unchanged(current, "Someone has reviewed that answer since you saw it.")
-  db.put_folder(client.id, folder)
+  db.put_folder(client_id, folder)
 }
 
 export mutation reply(user: User, edit db: State, edit tx: Tx, seen: Seen<Version>, text: Note) {
+  claim if succeeds {
+    (old db).saved_folder(user.id).answer(seen.value.question_id).review == seen.value.review
+      and db.saved_folder(user.id).answer(seen.value.question_id).history.last()?.what
+        == :replied(text)
+  }
+
   var folder = access.own_folder(db, user)
   id = seen.value.question_id
 
