@@ -1,5 +1,5 @@
 #!/usr/bin/env python3
-"""Runs the built server on a chain of 300 follow-ups, and on the largest file that it takes."""
+"""Runs the built server on a chain of 300 follow-ups, the largest file, and the most files."""
 import json
 import os
 import re
@@ -11,6 +11,7 @@ import urllib.request
 URL = os.environ["URL"]
 DEPTH = 300
 LARGEST_FILE = 20_000_000
+MOST_FILES = 300
 
 
 class Person:
@@ -66,18 +67,43 @@ def check_a_deep_branch(preparer, client):
     assert progress == {"unanswered": 0, "sent_back": 0, "to_check": 200, "checked": 100}
 
 
-def check_the_largest_file(preparer, client):
-    preparer.call("questions/add", details={"prompt": "Scans", "kind": "document", "topic": "other"})
-    question = client.call("answers/mine")["items"][-1]["question"]
+def upload(client, question, content):
     arguments = json.dumps({"question": question, "upload": 1}).encode()
-    content = b"%PDF-".ljust(LARGEST_FILE, b"x")
     part = b"--edge\r\nContent-Disposition: form-data; name=%s\r\n\r\n%s\r\n"
     body = part % (b'"arguments"', arguments) + part % (b'"upload"; filename="a.pdf"', content)
     client.send("/_calls/documents/add", body + b"--edge--\r\n", "multipart/form-data; boundary=edge")
 
+
+def refusal_of_upload(client, question, content):
+    try:
+        upload(client, question, content)
+    except AssertionError as refusal:
+        return str(refusal)
+    raise AssertionError("the file was accepted")
+
+
+def check_the_largest_file(preparer, client):
+    preparer.call("questions/add", details={"prompt": "Scans", "kind": "document", "topic": "other"})
+    question = client.call("answers/mine")["items"][-1]["question"]
+    content = b"%PDF-".ljust(LARGEST_FILE, b"x")
+    upload(client, question, content)
+
     checklist = client.call("answers/mine")
     [file] = checklist["items"][-1]["answer"]["value"]["files"]
     assert preparer.send(f"/files/{checklist['client_id']}/{file['id']}") == content
+
+
+def check_the_most_files(client):
+    item = client.call("answers/mine")["items"][-1]
+    question, [first] = item["question"], item["answer"]["value"]["files"]
+    assert "That file is empty." in refusal_of_upload(client, question, b"")
+    for page in range(1, MOST_FILES):
+        upload(client, question, b"%%PDF-%d" % page)
+
+    assert "no room" in refusal_of_upload(client, question, b"%PDF-extra")
+    client.call("documents/remove", seen=question, file_id=first["id"])
+    upload(client, question, b"%PDF-extra")
+    assert len(client.call("answers/mine")["items"][-1]["answer"]["value"]["files"]) == MOST_FILES
 
 
 def main():
@@ -91,6 +117,7 @@ def main():
         client = join()
         check_a_deep_branch(preparer, client)
         check_the_largest_file(preparer, client)
+        check_the_most_files(client)
     finally:
         server.terminate()
         server.wait()
