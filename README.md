@@ -9,20 +9,48 @@ Open http://127.0.0.1:8081, sign in with those, and go to Questions. Then invite
 An admin adds other preparers at People. Admins can demote or disable each other.
 
 ## What's proved
-Each of these is proved of the function that decides it, for every checklist and every set of answers. That the server calls those functions with the right client's answers, and saves or sends the result, is only tested.
+The proofs cover every checklist and every set of answers, for calls that return. They trust Stet's store, and that sign-in finds the right user. None is about the page.
 
+**Of the functions that decide them** (src/checklist.stet, folder.stet, tally.stet and sheet.stet):
 - A question applies exactly when it isn't paused, and is either for everyone or opened by the answer to a question that applies.
-- Changing an answer leaves no check on it or beneath it. It alters no other answer, and no other check.
-- A check or a note is accepted exactly when the question applies, has an answer, and is at the revision that the preparer names. A change to an answer, or to one above it, raises that revision. That the page names the revision which the preparer read is only tested.
+- Changing an answer returns it to the preparer, even if it was sent back, and clears every check beneath it. It alters no other answer, check or note.
+- A reply is accepted exactly when the question applies and its answer was sent back. It returns that same answer to the preparer, with the reply, and touches no other.
+- A check or a note is accepted exactly when the question applies, has an answer, and is at the revision that the preparer names. A change to an answer, a change above it and a reply each raise that revision.
 - The counts take in just the questions that apply. A client is ready exactly when there's at least one, and all are answered and checked.
+- A sheet lists just the questions that apply, in order, and as retired just the others that have an answer. Its count of the checks beneath an answer is how many others a change then clears. That a preparer's screens get the right client's sheet and counts is only tested.
 
-Two things hold for the whole server. No call changes the questions unless it's a preparer's or an admin's. And only src/access.stet and the store's rules can look inside saved answers and files, though that doesn't cover what's done with a copy.
+**Of the calls themselves** (src/answers.stet, reviews.stet, questions.stet and privacy.stet):
+- The checklist that a client is sent has just the questions that apply to them, with their own saved answers and counts.
+- An answer, a reply or a decision that's accepted is saved for the right client and question. A decision is accepted only if the saved answer has the revision, and the check or note, that the call names. That the page names the revision which the preparer read is only tested.
+- Adding, editing, moving, pausing or deleting one question leaves every other question as it was, and every answer, check and note. The order that they end up in is only tested.
+- What a client is told when they read their checklist, answer, reply or remove a file doesn't depend on anyone else's answers or files. Nor does which files they may open. That covers refusals. It leaves out adding a file and the calls for accounts, which are only tested, and how long a reply takes.
 
-## What's checked on every save
-The store refuses a change, whichever call makes it, that alters someone else's answers or files, throws an answer away, changes or checks a retired one, or leaves one that doesn't fit its question. It also refuses a check that isn't a preparer's, and a changed answer that clears too few checks or too many.
+That these calls accept a valid answer, reply, decision or edit is only tested.
+
+**Of every call and job, including any that's added later** (src/state.stet and folder_rules.stet). The store checks these again on every save.
+- Only a preparer or an admin changes the questions, or someone else's name.
+- Only a client changes their answers, or adds or removes their files. No answer is thrown away, and no saved file is replaced.
+- Only a preparer checks an answer or sends it back, and never their own. A retired answer isn't changed, checked or sent back.
+- A changed answer goes back to the preparer, and clears every check beneath it and no other.
+- A client's change drops a note only with a new answer to that question, or a reply to it.
+- A change raises the revision of each answer on its branch, and no revision ever goes down.
+
+The compiler also checks that only src/access.stet and the store's rules can look inside saved answers and files, though that doesn't cover what's done with a copy.
+
+## What's checked as it runs
+These aren't proved of the code that makes the change.
+- The store refuses any change that leaves an answer which doesn't fit its question.
+- Each edit to the questions is refused unless the new order has as many as it should, each once, with each follow-up after its parent. The proof that no question is lost rests on that check.
 
 ## What's only tested
-The screens and their figures, that one client can't learn another's answers, arranging the questions, reading amounts, files, reminders and accounts. The tests also cover screens that are out of date, a check that races a change, lost replies and crashes. Moving a question is tested by the keys, and not by dragging.
+- The screens and their figures, reading amounts, reminders and accounts.
+- That a preparer has to read a change before they check it: a new amount, a change and a change back, a change above, a file added or removed, and a reply, whichever tabs they go through.
+- That no route tells a client of a question that doesn't apply, or how a retired answer was judged. The exception is in NOTES.md: the warning before a change counts checks on paused follow-ups. The same kind of test hides another client's amount, branches, file and note from every route.
+- Which edits to the questions are accepted, and their order, against a plain model. On the page, moving a question is tested by the keys, and not by dragging.
+- That the files which an answer lists are the ones that are saved, and the limit of 300.
+- A check that races a change, lost replies and crashes.
+
+Nothing tests the limit of 500 MB, or what timing gives away. A file's id holds the time that it was saved, and a server's first upload is a little slower than the rest.
 
     stet prove --thorough
     stet test --thorough --scripts

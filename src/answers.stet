@@ -15,8 +15,7 @@ import ./tally
 pub data OwnChecklist { client_id: Text, items: List<Item>, progress: Progress, retired_count: Int }
 
 export query mine(user: User, db: State) -> OwnChecklist {
-  // A client is sent the questions that apply, with their own answers, and only a count of the
-  // rest.
+  // A client is sent the questions that apply, with their answers, and a count of what's retired.
   spec saved = db.saved_folder(user.id)
   claim succeeds == (user.role < Role.preparer.rank())
   claim if succeeds {

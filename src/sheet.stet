@@ -48,6 +48,8 @@ fn count_checks_beneath(top: Str, checklist: Checklist, folder: Folder) -> Int {
   claim result == checked_beneath(top, checklist, folder).size
 
   branch = checklist.branch(top)
+
+  // The two lists have the same ids, each once, so neither is longer.
   spec counted = branch.keys().filter(id => id != top and folder.answer(id).review is :checked)
   proof pigeonhole(counted, id => id, checked_beneath(top, checklist, folder))
   proof pigeonhole(checked_beneath(top, checklist, folder), id => id, counted)
