@@ -24,3 +24,7 @@ test "every amount reads back as it's shown" (cents: Int) {
   amount = Dollars.units(cents)
   expect read_amount(amount_text(amount, each("", "$"))) == amount
 }
+
+test "an amount that's written with points and commas the other way round is refused" {
+  expect read_amount(each("18.400", "1.000", "0,250")) is none
+}
