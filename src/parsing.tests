@@ -28,3 +28,31 @@ test "every amount reads back as it's shown" (cents: Int) {
 test "an amount that's written with points and commas the other way round is refused" {
   expect read_amount(each("18.400", "1.000", "0,250")) is none
 }
+
+// The ways in which someone in the US might write this many cents.
+fn spellings(cents: Int) -> List<Text> {
+  (dollars, rest) = (cents / 100, cents % 100)
+  var endings: List<Text> = [".{rest.zero_pad(2)}"]
+  if rest % 10 == 0 { endings.push(".{rest / 10}") }
+  if rest == 0 { endings.append(["", "."]) }
+
+  wholes = List.filled_by(13, width => dollars.zero_pad(width)) + [dollars.with_commas()]
+  wholes.flat_map(whole => endings.map(ending => whole + ending))
+}
+
+test "every way of writing an amount is read as that amount" (cents: u32) {
+  for text in spellings(cents) { expect read_amount(text) == Dollars.units(cents) }
+}
+
+test "nothing else is read as that amount" {
+  digits: [Str] = ["", "0", "5", "00", "18", "50", "000", "005", "400", "1250"]
+  marks: [Str] = ["", ".", ",", "e", "-", " "]
+  parts = marks.flat_map(mark => digits.map(run => Text("{mark}{run}")))
+  first = each(digits[1..])
+  for second in parts {
+    for third in parts {
+      text: Text = "{first}{second}{third}"
+      if read_amount(text) is some(amount) { expect spellings(amount.units).has(text) }
+    }
+  }
+}
