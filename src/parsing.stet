@@ -27,14 +27,19 @@ fn read_amount(text: Str) -> Dollars? {
   sign = if text.starts_with("-") { "-" } else { "" }
   unsigned = text.strip_prefix("-") else text
   number = unsigned.strip_prefix("$") else unsigned
-  (dollars, cents) = number.cut('.')
-  if not is_grouped_in_threes(dollars) { return none }
-  Dollars.read("{sign}{dollars.replace(",", "")}.{cents else "00"}")
+  (dollars, after_point) = number.cut('.')
+  cents = after_point else ""
+  if not is_grouped_in_threes(dollars) or not is_cents(cents) { return none }
+  Dollars.read("{sign}{dollars.replace(",", "")}.{cents}")
 }
 
-// Someone who writes "12,50" doesn't mean 1,250.
+// Someone who writes "18.400" doesn't mean 18.40.
+fn is_cents(text: Str) -> Bool { text.size <= 2 and text.bytes.all(byte => byte.is_digit()) }
+
+// Someone who writes "12,50" doesn't mean 1,250, and "0,250" isn't 250.
 fn is_grouped_in_threes(dollars: Str) -> Bool {
   groups = dollars.split(',').list()
-  groups.all(group => group.parse_digits(10) is not none)
-    and (groups.size == 1 or (groups[0].size <= 3 and groups[1..].all(group => group.size == 3)))
+  if groups.any(group => group.parse_digits(10) is none) { return false }
+  if groups.size == 1 { return true }
+  groups[0].size <= 3 and not dollars.starts_with("0") and groups[1..].all(group => group.size == 3)
 }
