@@ -122,3 +122,15 @@ test "a client explains a missing file, then adds it, then removes it" {
     expect figures(tab) == "0 2 0 3"
   })
 }
+
+test "a stray tap can be taken back before it has been saved" {
+  play(() => {
+    (office, ann) = (open_office(), joined("ann"))
+    give(ann, office.gifts, "Yes")
+    tab = ann.open_tab("/")
+    tab.set_network(:late_request(2s))
+    for option in ["No", "Yes"] { press(tab, office.gifts, option) }
+    wait(20s)
+    expect own_item(ann, office.gifts).answer.value is some(:option("Yes"))
+  })
+}
