@@ -134,3 +134,24 @@ test "a stray tap can be taken back before it has been saved" {
     expect own_item(ann, office.gifts).answer.value is some(:option("Yes"))
   })
 }
+
+test "the last choice that's tapped is the answer, however slow the connection" {
+  set_time_limit(2m)
+  (saved, gap) = (each("", "Yes"), each(0s, 1.5s))
+  taps = [each("Yes", "No"), each("Yes", "No"), each("Yes", "No")]
+  play(() => {
+    (office, ann) = (open_office(), joined("ann"))
+    if saved != "" { give(ann, office.gifts, saved) }
+    tab = ann.open_tab("/")
+    for option in taps {
+      // Tapping the same choice again sends nothing.
+      tab.set_network(:late_request(2s), optional: true)
+      press(tab, office.gifts, option)
+      wait(gap)
+    }
+
+    wait(20s)
+    expect own_item(ann, office.gifts).answer.value is some(:option(kept)) and kept == taps[2]
+    expect tab.texts(css("[aria-pressed=true]")) == [taps[2]]
+  })
+}
