@@ -28,6 +28,7 @@ Questions and answers:
 - No edit to the questions loses an answer, or leaves one that doesn't fit its question.
 
 ## Other rules that a user would notice
+- A choice shows as picked as soon as it's tapped. If it can't be saved, it goes back, and the client is told.
 - Saving the same answer again isn't a change, and clears nothing.
 - A client is asked to confirm before they pick another choice that would clear a check. They're told how many it would clear, including those on paused questions. Changing back doesn't restore them.
 - A client is told how many of their answers are retired, and only a preparer can read those, or the notes on them.

@@ -155,3 +155,16 @@ test "the last choice that's tapped is the answer, however slow the connection" 
     expect tab.texts(css("[aria-pressed=true]")) == [taps[2]]
   })
 }
+
+test "a choice that isn't saved doesn't stay picked, and the client is told" {
+  play(() => {
+    (office, tab) = (open_office(), joined("ann").open_tab("/"))
+    tab.set_network(:late_request(2s))
+    press(tab, office.gifts, "Yes")
+    expect tab.texts(css("[aria-pressed=true]")) == ["Yes"] and badges(tab) == "Needed, Needed"
+    office.rewrite(office.gifts, it => { it.prompt = "Any tips?" })
+    wait(5s)
+    expect tab.count(css("[aria-pressed=true]")) == 0
+    expect tab.has_text(css("body"), "Your preparer has just changed that question.")
+  })
+}

@@ -1,6 +1,7 @@
 // The controls that a client answers with, one for each kind of question.
 import calls { Edit }
 import editing { Draft }
+import form_state
 import icons { Icon }
 import uploads
 import widgets/dialog
@@ -23,12 +24,17 @@ pub view AnswerField(client_id: Str, item: Item) {
 
 view Options(item: Item) {
   live reading = calls.deciding_on(item.question)
-  live picked = entry_for(item.answer.value)
+
+  // A tab's saves are made in order, so a tap changes the choice that's still on its way, if any.
+  live unsaved =
+    Server.answers.save.pending.last_where(it => it.args.seen.value.id == item.question.id)
+  live picked =
+    @unsaved.map(it => Text(form_state.typed(it.args.entry))) else entry_for(item.answer.value)
 
   fn pick(option: Text) {
     if option == @picked { return }
     change = Edit<Entry>.of(@picked, option)
-    if await may_clear_checks(item) { _ = await Server.answers.save(@reading.seen, change) }
+    if await may_clear_checks(item) { Server.answers.save(@reading.seen, change) }
   }
 
   <div class="row options" role="group" aria-label={item.question.prompt}>
