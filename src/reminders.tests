@@ -1,5 +1,5 @@
 import test_tabs { css }
-import server/scenarios { checkpoint, last_as_reply, wait }
+import server/scenarios { checkpoint, last_as_reply, set_peer, wait }
 import ./answers { give }
 import ./main { play }
 import ./people { id_of, invited }
@@ -39,4 +39,22 @@ test "nobody is reminded who owes nothing, or couldn't sign in" {
     expect office.pat.send(Server.reminders.send(id_of(office.pat, "bo"))) fails e
       and e.message.contains("invite them again")
   })
+}
+
+test "a reminder that was held up isn't sent to a client who has finished since" {
+  play(() => {
+    (office, (ann, ann_id)) = (open_office(), invited("ann"))
+    set_peer("smtp", :down)
+    office.pat.send(Server.reminders.send(ann_id))
+    wait(1m)
+    for id in [office.rental, office.gifts] { give(ann, id, "No") }
+    expect mails_once_the_relay_is_back() == 0
+  })
+}
+
+fn mails_once_the_relay_is_back() -> Int {
+  since = checkpoint()
+  set_peer("smtp", :ok)
+  wait(30m)
+  since.outgoing_calls("MAIL ann@example.com").size
 }
