@@ -52,6 +52,31 @@ test "a reminder that was held up isn't sent to a client who has finished since"
   })
 }
 
+type Meanwhile = nothing | answered_one | paused_all | disabled | promoted | reminded_again
+
+test "after an outage, whoever is still a client who owes gets one reminder, and nobody else" {
+  meanwhile = each(Meanwhile.all)
+  play(() => {
+    (office, (ann, ann_id)) = (open_office(), invited("ann"))
+    set_peer("smtp", :down)
+    office.pat.send(Server.reminders.send(ann_id))
+    wait(61m)
+    match meanwhile {
+      :nothing => {}
+      :answered_one => give(ann, office.gifts, "No")
+      :paused_all => for id in [office.rental, office.gifts] {
+        office.pat.send(Server.questions.set_paused(office.question(id), true))
+      }
+      :disabled => office.pat.send(Server.people.set_disabled(ann_id, true))
+      :promoted => office.pat.send(Server.people.set_role(ann_id, :preparer))
+      :reminded_again => office.pat.send(Server.reminders.send(ann_id))
+    }
+
+    owing = office.pat.send(Server.clients.list()).count(it => it.progress.owed() > 0)
+    expect mails_once_the_relay_is_back() == owing
+  })
+}
+
 fn mails_once_the_relay_is_back() -> Int {
   since = checkpoint()
   set_peer("smtp", :ok)
