@@ -7,6 +7,7 @@ import server/private_rows { Private }
 import ./folder { Folder }
 import ./roles { Role }
 import ./state { State }
+import ./tally
 
 // Returns none if the row is another client's.
 pub fn open<T>(user: User, stored: Private<T>) -> read T? {
@@ -24,6 +25,15 @@ pub fn folder_of(db: State, _: Staff, client_id: Str) -> Folder {
 
   stored = db.folders.get(client_id) else return Folder {}
   stored.read(private_rows.read_as(client_id)) else panic("a folder is kept under its owner's id")
+}
+
+// This is for reminders alone, since the job that mails them runs with nobody signed in.
+pub fn owes_anything(db: State, client_id: Str) -> Bool {
+  claim result == (tally.progress(db.checklist, db.saved_folder(client_id)).owed() > 0)
+
+  stored = db.folders.get(client_id)
+  folder = stored?.read(private_rows.read_as(client_id)) else Folder {}
+  tally.progress(db.checklist, folder).owed() > 0
 }
 
 // A preparer isn't found as a client either, but this holds however the roles are given out.

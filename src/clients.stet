@@ -23,10 +23,9 @@ pub data Client {
 
 pub data ClientFile { client: Client, sheet: Sheet }
 
-// A client whose account is disabled has left, and isn't listed.
 export query list(staff: Staff) -> List<Client> {
   db = database.state()
-  current = database.members().list().items.filter(it => is_client(it) and not it.disabled)
+  current = database.members().list().items.filter(is_current)
   current.map(member => describe(db, member, access.folder_of(db, staff, member.id)))
 }
 
@@ -40,6 +39,9 @@ pub fn as_client(found: Member?) -> Member {
   if found is some(member) and is_client(member) { return member }
   fail calls.not_found("There's no such client.")
 }
+
+// A client whose account is disabled has left.
+pub fn is_current(member: Member) -> Bool { is_client(member) and not member.disabled }
 
 fn is_client(member: Member) -> Bool { roles.with_rank(member.role) is :client }
 

@@ -15,6 +15,7 @@ import server/saved_state
 import ./access
 import ./people
 import ./privacy
+import ./reminders
 import ./routes
 import ./state { database }
 
@@ -22,9 +23,12 @@ import ./state { database }
 claim never uses private_rows.read_as except [
   access.open,
   access.folder_of,
+  access.owes_anything,
   state.State.rules,
   state.State.invariants,
 ]
+
+claim never uses access.owes_anything except [reminders.Reminder.save, reminders.deliver]
 
 fn main() {
   system.private_file_modes()  // so that this machine's other users can't read what it saves

@@ -11,7 +11,6 @@ import ./account_mail
 import ./clients
 import ./mail_settings
 import ./state { database, State }
-import ./tally
 
 const least_gap = 1h
 
@@ -28,14 +27,14 @@ export mutation send(_: Staff, client_id: Text) -> After<Reminder, ()> {
 }
 
 Reminder is backend.Change {
-  fn save(self, staff: Staff, edit db: State, edit tx: Tx) {
+  fn save(self, _: Staff, edit db: State, edit tx: Tx) {
     client = clients.as_client(tx.members.get(@client_id))
     if client.disabled { fail calls.invalid("That client's account is disabled.") }
     if client.invited {
       fail calls.invalid("They haven't chosen a password yet, so invite them again instead.")
     }
 
-    if tally.progress(db.checklist, access.folder_of(db, staff, client.id)).owed() == 0 {
+    if not access.owes_anything(db, client.id) {
       fail calls.invalid("That client doesn't owe anything now.")
     }
 
@@ -44,6 +43,7 @@ Reminder is backend.Change {
     }
 
     db.reminded.put(client.id, tx.now)
+    Reminders {}.remove_for(edit tx, client.id)  // One that's held up would arrive with this one.
     Reminders {}.add(edit tx, client.id, client.id)
   }
 }
@@ -53,9 +53,13 @@ pub fn deliver() {
   Reminders {}.run_calls(database, :one_peer, job => mail_to(job.value, job.idempotency_key))
 }
 
-// If this fails, it's called again later.
+// If this fails, it's called again for days, so the reminder may no longer be wanted.
 fn mail_to(client_id: Str, key: Str) {
   client = database.members().get(client_id) else return
+  if not clients.is_current(client) or not access.owes_anything(database.state(), client_id) {
+    return
+  }
+
   address =
     smtp.Address.parse_international(client.name) else fail jobs.give_up(error.other("bad address"))
   mailer = mail_settings.mailer()
