@@ -83,6 +83,21 @@ test "a client is asked before a change clears checks, and it clears only those"
   })
 }
 
+test "the warning before a change doesn't count a retired answer" {
+  play(() => {
+    office = open_office()
+    (ann, ann_id) = landlord(office, "ann")
+    for id in [office.rental, office.let_out] { judge(office.pat, ann_id, id, :checked) }
+    office.rewrite(office.let_out, it => { it.opens_on = ["No"] })
+    tab = ann.open_tab("/")
+    expect tab.is_visible("1 of 2 checked")
+    press(tab, office.rental, "No")
+    expect tab.has_text(css("dialog"), "check on 1 answer.")
+    tab.click("Change it")
+    expect badges(tab) == "Received, Received, Needed, Needed, Needed"
+  })
+}
+
 test "a client reads a note, and replies" {
   play(() => {
     office = open_office()
