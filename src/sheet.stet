@@ -97,9 +97,10 @@ spec fn is_true_to(item: Item, checklist: Checklist, folder: Folder) -> Bool {
 }
 
 spec fn checked_beneath(top: Str, checklist: Checklist, folder: Folder) -> [Text] {
-  branch = checklist.branch(top)
-  folder.answers.keys()
-    .filter(id => id != top and branch.has(id) and folder.answer(id).review is :checked)
+  (branch, applying) = (checklist.branch(top), folder.applying(checklist))
+  folder.answers.keys().filter(id => {
+    id != top and branch.has(id) and applying.has(id) and folder.answer(id).review is :checked
+  })
 }
 
 // The count that a client is warned of is the number of other checks that their change then clears.

@@ -1,3 +1,4 @@
+import ../share/answer { Review }
 import ./checklist { after, rental_checklist, yes_no }
 import ./folder { checked_folder, mark, pick }
 
@@ -17,6 +18,22 @@ test "the checks beneath an answer include one on a paused question, but not a n
   sheet = Sheet(Checklist { questions }, folder)
   expect ids(sheet.applying) == "rental let agent gifts" and ids(sheet.retired) == "fees"
   expect sheet.applying.map(item => item.checks_beneath) == [2, 2, 1, 0]
+}
+
+data Row { is_paused: Bool, is_yes: Bool, review: Review }
+
+test "what's listed as applying is the same without the retired answers" (rows: [Row; 6]) {
+  var questions = List<Question>(), folder = Folder {}
+  for at, question in rental_checklist().questions {
+    Row { is_paused, is_yes, review } = rows[at]
+    questions.push(Question { ..question, is_paused })
+    value = Value.option(if is_yes { "Yes" } else { "No" })
+    folder.answers[question.id] = Answer { value, review }
+  }
+
+  sheet = Sheet(Checklist { questions }, folder)
+  for item in sheet.retired { _ = folder.answers.swap_remove(item.question.id) }
+  expect Sheet(Checklist { questions }, folder).applying == sheet.applying
 }
 
 test "a follow-up is in its parent's topic, and one level deeper" {
