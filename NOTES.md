@@ -5,7 +5,6 @@
 - **What happens next tax year?** The brief doesn't say. Each client has one set of answers, and nothing resets or erases it.
 - **May anyone create a client's account?** For now they may, so that the office can hand out one address. Set `anyone_may_join` in share/joining.stet to false to need an invitation.
 - **Should rewording a question clear its checks?** We take a rewording to be a correction, so answers and checks stay. To ask something different, add a new question.
-- **Should the warning before a change count checks on paused follow-ups?** The brief says that a retired answer is never counted, which we take to be about progress. The change does clear those checks, so the warning counts them, and a client can tell from it that they're there.
 
 ## Rules that must always hold
 Who may see and do what:
@@ -30,7 +29,7 @@ Questions and answers:
 ## Other rules that a user would notice
 - A choice shows as picked as soon as it's tapped. If it can't be saved, it goes back, and the client is told.
 - Saving the same answer again isn't a change, and clears nothing.
-- A client is asked to confirm before they pick another choice that would clear a check. They're told how many it would clear, including those on paused questions. Changing back doesn't restore them.
+- A client is asked to confirm before they pick another choice that would clear a check. They're told how many it would clear on the questions that they can see. Those on retired answers are cleared with no warning. Changing back doesn't restore them.
 - A client is told how many of their answers are retired, and only a preparer can read those, or the notes on them.
 - If an answer changes while a preparer has it on screen, they press "I've read it" before they can check it or send it back.
 - A reply to a note isn't a change, so the checks beneath that answer stay. A note stays if only an answer above it changes.

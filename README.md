@@ -17,7 +17,7 @@ The proofs cover every checklist and every set of answers, for calls that return
 - A reply is accepted exactly when the question applies and its answer was sent back. It returns that same answer to the preparer, with the reply, and touches no other.
 - A check or a note is accepted exactly when the question applies, has an answer, and is at the revision that the preparer names. A change to an answer, a change above it and a reply each raise that revision.
 - The counts take in just the questions that apply. A client is ready exactly when there's at least one, and all are answered and checked.
-- A sheet lists just the questions that apply, in order, and as retired just the others that have an answer. Its count of the checks beneath an answer is how many others a change then clears. That a preparer's screens get the right client's sheet and counts is only tested.
+- A sheet lists just the questions that apply, in order, and as retired just the others that have an answer. Its count of the checks beneath an answer is how many others a change then clears on the questions that apply. That a preparer's screens get the right client's sheet and counts is only tested.
 
 **Of the calls themselves** (src/answers.stet, reviews.stet, questions.stet and privacy.stet):
 - The checklist that a client is sent has just the questions that apply to them, with their own saved answers and counts.
@@ -45,7 +45,7 @@ These aren't proved of the code that makes the change.
 ## What's only tested
 - The screens and their figures, reading amounts, reminders and accounts.
 - That a preparer has to read a change before they check it: a new amount, a change and a change back, a change above, a file added or removed, and a reply, whichever tabs they go through.
-- That no route tells a client of a question that doesn't apply, or how a retired answer was judged. The exception is in NOTES.md: the warning before a change counts checks on paused follow-ups. The same kind of test hides another client's amount, branches, file and note from every route.
+- That no route tells a client of a question that doesn't apply, or how a retired answer was judged. The same kind of test hides another client's amount, branches, file and note from every route.
 - Which edits to the questions are accepted, and their order, against a plain model. On the page, moving a question is tested by the keys, and not by dragging.
 - That the files which an answer lists are the ones that are saved, and the limit of 300.
 - A check that races a change, lost replies and crashes.

@@ -12,7 +12,7 @@ pub data Item {
   topic: Topic,
   depth: Int,
 
-  // How many checks on other questions a change to this answer would clear.
+  // How many checks a change to this answer would clear on other questions that apply.
   checks_beneath: Int,
 }
 
@@ -32,7 +32,7 @@ pub fn Sheet.new(checklist: Checklist, folder: Folder) -> Sheet {
     (topic, depth) = position(question, positions)
     positions[question.id] = (topic, depth)
     answer = folder.answer(question.id)
-    checks_beneath = count_checks_beneath(question.id, checklist, folder)
+    checks_beneath = count_checks_beneath(question.id, checklist, folder, applying)
     item = Item { question, answer, topic, depth, checks_beneath }
     if applying.has(question.id) {
       sheet.applying.push(item)
@@ -44,16 +44,22 @@ pub fn Sheet.new(checklist: Checklist, folder: Folder) -> Sheet {
   sheet
 }
 
-fn count_checks_beneath(top: Str, checklist: Checklist, folder: Folder) -> Int {
-  claim result == checked_beneath(top, checklist, folder).size
+fn count_checks_beneath(
+  top: Str,
+  checklist: Checklist,
+  folder: Folder,
+  applying: Set<Text>,
+) -> Int {
+  claim result == checked_beneath(top, checklist, folder, applying).size
 
   branch = checklist.branch(top)
 
   // The two lists have the same ids, each once, so neither is longer.
-  spec counted = branch.keys().filter(id => id != top and folder.answer(id).review is :checked)
-  proof pigeonhole(counted, id => id, checked_beneath(top, checklist, folder))
-  proof pigeonhole(checked_beneath(top, checklist, folder), id => id, counted)
-  branch.count(id => id != top and folder.answer(id).review is :checked)
+  spec counted = branch.keys()
+    .filter(id => id != top and applying.has(id) and folder.answer(id).review is :checked)
+  proof pigeonhole(counted, id => id, checked_beneath(top, checklist, folder, applying))
+  proof pigeonhole(checked_beneath(top, checklist, folder, applying), id => id, counted)
+  branch.count(id => id != top and applying.has(id) and folder.answer(id).review is :checked)
 }
 
 fn position(question: Question, earlier: Map<Text, (Topic, Int)>) -> (Topic, Int) {
@@ -93,17 +99,23 @@ pub spec fn lists(
 
 spec fn is_true_to(item: Item, checklist: Checklist, folder: Folder) -> Bool {
   item.answer == folder.answer(item.question.id)
-    and item.checks_beneath == count_checks_beneath(item.question.id, checklist, folder)
+    and item.checks_beneath
+      == count_checks_beneath(item.question.id, checklist, folder, folder.applying(checklist))
 }
 
-spec fn checked_beneath(top: Str, checklist: Checklist, folder: Folder) -> [Text] {
-  (branch, applying) = (checklist.branch(top), folder.applying(checklist))
+spec fn checked_beneath(
+  top: Str,
+  checklist: Checklist,
+  folder: Folder,
+  applying: Set<Text>,
+) -> [Text] {
+  branch = checklist.branch(top)
   folder.answers.keys().filter(id => {
     id != top and branch.has(id) and applying.has(id) and folder.answer(id).review is :checked
   })
 }
 
-// The count that a client is warned of is the number of other checks that their change then clears.
+// The count that a client is warned of is how many other checks on their screen the change clears.
 pub fn warning_comes_true(
   checklist: Checklist,
   before: Folder,
@@ -113,11 +125,13 @@ pub fn warning_comes_true(
 ) -> Bool {
   claim if succeeds { result }
 
-  warned_of = count_checks_beneath(question.id, checklist, before)
+  applying = before.applying(checklist)
+  warned_of = count_checks_beneath(question.id, checklist, before, applying)
   var after = copy before
   after.set_value(checklist, question, value, now)
   cleared = before.answers.keys().filter(id => {
     id != question.id
+      and applying.has(id)
       and before.answer(id).review is :checked
       and after.answer(id).review is not :checked
   })

@@ -11,13 +11,13 @@ test "only a question that has an answer is listed as retired" {
   expect ids(sheet.applying) == "rental let gifts" and ids(sheet.retired) == "agent fees"
 }
 
-test "the checks beneath an answer include one on a paused question, but not a note" {
+test "the checks beneath an answer leave out one on a paused question, and a note" {
   var folder = checked_folder()
   mark(edit folder, "let", :sent_back("Sure?"))
   questions = rental_checklist().questions.map(it => Question { ..it, is_paused: it.id == "fees" })
   sheet = Sheet(Checklist { questions }, folder)
   expect ids(sheet.applying) == "rental let agent gifts" and ids(sheet.retired) == "fees"
-  expect sheet.applying.map(item => item.checks_beneath) == [2, 2, 1, 0]
+  expect sheet.applying.map(item => item.checks_beneath) == [1, 1, 0, 0]
 }
 
 data Row { is_paused: Bool, is_yes: Bool, review: Review }
