@@ -102,6 +102,18 @@ test "an answer that's sent back is owed until the client replies to the latest 
   })
 }
 
+test "a note that's taken back is no longer sent to the client" {
+  play(() => {
+    (office, (ann, ann_id)) = (open_office(), invited("ann"))
+    give(ann, office.gifts, "No")
+    judge(office.pat, ann_id, office.gifts, :sent_back("Bo, you gave $9,000 last year."))
+    expect ann.post_call(Server.answers.mine()).contains("$9,000")
+    judge(office.pat, ann_id, office.gifts, :waiting)
+    expect not ann.post_call(Server.answers.mine()).contains("$9,000")
+    expect office.pat.post_call(Server.clients.file(ann_id)).contains("$9,000")
+  })
+}
+
 test "nobody checks a blank, or their own answer, even once they're a preparer" {
   play(() => {
     (office, (ann, ann_id)) = (open_office(), invited("ann"))
