@@ -3,7 +3,7 @@
 import calls { Edit, Seen }
 import server/scenarios { Reply, TestClient, anonymous }
 import server/two_worlds
-import ../share/answer { Review, Version }
+import ../share/answer { Note, Review, Version }
 import ../share/entry { Entry }
 import ../share/question { Prompt, Question }
 import ./access { use_every_feature }
@@ -105,6 +105,28 @@ test "a client can't tell how a retired question is worded now, or how their ans
     use_every_feature(office.pat, bo, bo_id, "bo")
     pry(bo, gifts, 1, :checked)
   })
+}
+
+test "a client can't tell what a note said once it has been taken back" {
+  set_time_limit(5m)
+  two_worlds.run(play, worlds => {
+    (office, (bo, bo_id)) = (open_office(), invited("bo"))
+    give(bo, office.gifts, "No")
+    _ = worlds.secretly_either(
+      owner: office.pat,
+      outsiders: [bo, anonymous()],
+      () => write_and_take_back(office, bo_id, "Ann gave more than that."),
+      () => write_and_take_back(office, bo_id, "Sure?"),
+    )
+
+    use_every_feature(office.pat, bo, bo_id, "bo")
+    pry(bo, office.question(office.gifts).value, 1, :sent_back("Ann gave more than that."))
+  })
+}
+
+fn write_and_take_back(office: Office, client_id: Str, note: Note) -> Reply {
+  judge(office.pat, client_id, office.gifts, :sent_back(note))
+  office.pat.post_call(deciding(office.pat, client_id, office.gifts, :waiting))
 }
 
 fn retire_gifts(office: Office, client_id: Str, review: Review, prompt: Prompt) -> Reply {
