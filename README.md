@@ -20,7 +20,7 @@ The proofs cover every checklist and every set of answers, for calls that return
 - A sheet lists just the questions that apply, in order, and as retired just the others that have an answer. Its count of the checks beneath an answer is how many others a change then clears on the questions that apply. That a preparer's screens get the right client's sheet and counts is only tested.
 
 **Of the calls themselves** (src/answers.stet, reviews.stet, questions.stet and privacy.stet):
-- The checklist that a client is sent has just the questions that apply to them, with their own saved answers and counts.
+- The checklist that a client is sent has just the questions that apply to them, with their own saved answers and counts, and none of an answer's history.
 - An answer, a reply or a decision that's accepted is saved for the right client and question. A decision is accepted only if the saved answer has the revision, and the check or note, that the call names. That the page names the revision which the preparer read is only tested.
 - Adding, editing, moving, pausing or deleting one question leaves every other question as it was, and every answer, check and note. The order that they end up in is only tested.
 - What a client is told when they read their checklist, answer, reply or remove a file doesn't depend on anyone else's answers or files. Nor does which files they may open. That covers refusals. It leaves out adding a file and the calls for accounts, which are only tested, and how long a reply takes.
@@ -45,7 +45,7 @@ These aren't proved of the code that makes the change.
 ## What's only tested
 - The screens and their figures, reading amounts, reminders and accounts.
 - That a preparer has to read a change before they check it: a new amount, a change and a change back, a change above, a file added or removed, and a reply, whichever tabs they go through.
-- That no route tells a client of a question that doesn't apply, or how a retired answer was judged. The same kind of test hides another client's amount, branches, file and note from every route.
+- That no route tells a client of a question that doesn't apply, how a retired answer was judged, or what a note said once it has been taken back. The same kind of test hides another client's amount, branches, file and note from every route.
 - Which edits to the questions are accepted, and their order, against a plain model. On the page, moving a question is tested by the keys, and not by dragging.
 - That the files which an answer lists are the ones that are saved, and the limit of 300.
 - A check that races a change, lost replies and crashes.

@@ -1,6 +1,7 @@
 // A client's own checklist, and their answers to it.
 import calls { Edit, Seen }
 import server/backend { Tx, User }
+import ../share/answer { Answer }
 import ../share/entry { Entry, entry_for }
 import ../share/progress { Progress }
 import ../share/question { Question }
@@ -19,16 +20,25 @@ export query mine(user: User, db: State) -> OwnChecklist {
   spec saved = db.saved_folder(user.id)
   claim succeeds == (user.role < Role.preparer.rank())
   claim if succeeds {
-    sheet.lists(result.items, sheet.asked(db.checklist, saved), db.checklist, saved)
+    result.items.map(item => item.question) == sheet.asked(db.checklist, saved)
       and result.retired_count == sheet.set_aside(db.checklist, saved).size
       and result.progress == tally.progress(db.checklist, saved)
+  }
+
+  // Each answer is as it's saved, but for its history, which has any notes that were taken back.
+  claim if succeeds {
+    every item in result.items {
+      whole = saved.answer(item.question.id)
+      item.answer == Answer { ..whole, history: [] }
+        and sheet.is_true_to(Item { ..item, answer: whole }, db.checklist, saved)
+    }
   }
 
   folder = access.own_folder(db, user)
   Sheet { applying, retired } = Sheet(db.checklist, folder)
   OwnChecklist {
     client_id: user.id,
-    items: applying,
+    items: applying.map(item => Item { ..item, answer: Answer { ..item.answer, history: [] } }),
     progress: tally.progress(db.checklist, folder),
     retired_count: retired.size,
   }

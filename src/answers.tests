@@ -1,7 +1,9 @@
 import server/scenarios { TestClient, kill, start }
 import ./account { joined }
 import ./main { play }
+import ./people { id_of }
 import ./questions { open_office }
+import ./clients
 
 with scenarios
 
@@ -17,6 +19,11 @@ pub fn answering(item: Item, entry: Entry) -> calls.ExportCall<Entry> {
 
 pub fn give(client: TestClient, id: Str, entry: Entry) {
   _ = client.send(answering(own_item(client, id), entry))
+}
+
+pub fn event_count(preparer: TestClient, client_name: Str, id: Str) -> Int {
+  items = preparer.send(Server.clients.file(id_of(preparer, client_name))).sheet.applying
+  items.first_where(it => it.question.id == id)?.answer.history.size else panic("it doesn't apply")
 }
 
 fn asked(client: TestClient) -> Text {
@@ -78,7 +85,7 @@ test "an answer is saved once, even if the server crashes or its disk fails" {
       (ann.with_header("idempotency-key", "k1"), answering(own_item(ann, office.gifts), "No"))
     _ = simulate(() => same_key.post_call(call))
     _ = same_key.send(call)
-    expect own_item(ann, office.gifts).answer.history.size == 1
+    expect event_count(office.pat, "ann", office.gifts) == 1
   })
 }
 

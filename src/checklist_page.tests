@@ -2,7 +2,7 @@
 import test_tabs { BrowserTab, css, open_tab }
 import server/scenarios { wait }
 import ./account { join_by_form, joined }
-import ./answers { give, own_item }
+import ./answers { event_count, give, own_item }
 import ./documents { landlord }
 import ./main { play }
 import ./questions { open_office }
@@ -55,7 +55,7 @@ test "a mistyped amount is explained, and a good one is saved once though its re
     tab.set_network(:lost_reply(1))
     press(tab, office.rent, "Save")
     wait(45s)
-    expect tab.value(field) == "18,400.00" and own_item(ann, office.rent).answer.history.size == 1
+    expect tab.value(field) == "18,400.00" and event_count(office.pat, "ann", office.rent) == 1
   })
 }
 

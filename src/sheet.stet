@@ -87,17 +87,12 @@ pub spec fn set_aside(checklist: Checklist, folder: Folder) -> [Question] {
 }
 
 // Whether `items` has just these questions, in order, each with this folder's answer to it.
-pub spec fn lists(
-  items: [Item],
-  questions: [Question],
-  checklist: Checklist,
-  folder: Folder,
-) -> Bool {
+spec fn lists(items: [Item], questions: [Question], checklist: Checklist, folder: Folder) -> Bool {
   items.map(item => item.question) == questions
     and every item in items { is_true_to(item, checklist, folder) }
 }
 
-spec fn is_true_to(item: Item, checklist: Checklist, folder: Folder) -> Bool {
+pub spec fn is_true_to(item: Item, checklist: Checklist, folder: Folder) -> Bool {
   item.answer == folder.answer(item.question.id)
     and item.checks_beneath
       == count_checks_beneath(item.question.id, checklist, folder, folder.applying(checklist))
