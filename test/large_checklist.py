@@ -100,7 +100,8 @@ def check_the_most_files(client):
     for page in range(1, MOST_FILES):
         upload(client, question, b"%%PDF-%d" % page)
 
-    assert "no room" in refusal_of_upload(client, question, b"%PDF-extra")
+    refusal = refusal_of_upload(client, question, b"%PDF-extra")
+    assert "You can keep up to 300 files." in refusal, refusal
     client.call("documents/remove", seen=question, file_id=first["id"])
     upload(client, question, b"%PDF-extra")
     assert len(client.call("answers/mine")["items"][-1]["answer"]["value"]["files"]) == MOST_FILES
