@@ -39,7 +39,7 @@ Questions and answers:
 - A question can be deleted only while it has no answers and no follow-ups. Otherwise it can be paused, which retires its branch until it's resumed.
 - A choice can't be removed or renamed while it's some client's answer, or opens a follow-up.
 - The seven topics and their order are fixed. Amounts are in US dollars, and may be negative. One that could be misread, such as 18.400 or 12,50, is refused.
-- Adding or removing a file changes that answer, and a removed file is deleted. A file may have 20 MB, and a client may keep 300 files or 500 MB.
+- Adding or removing a file changes that answer, and a removed file is deleted. A file may have 20 MB, and a client may keep 300 files or 500 MB, including those on retired answers.
 - A client who can't upload a document can say so in words, which a file later replaces.
 - Each answer keeps its last 30 events, such as earlier answers and notes. Only a preparer can read those.
 - A client whose account is disabled leaves the preparer's list, and their answers are kept.

@@ -8,7 +8,7 @@ import ../share/answer { Attachment, Value }
 import ../share/question { Question }
 import ./access
 import ./answers
-import ./state { database, State }
+import ./state { database, max_files, State }
 
 data NewDocument { question: Question, upload: calls.Upload<20_000_000> }
 
@@ -28,6 +28,11 @@ NewDocument is backend_uploads.Change {
     var folder = access.own_folder(db, user)
     question = answers.question_as_seen(db, folder, Seen.of(@question))
     if question.kind is not :document { fail calls.invalid("That question doesn't take a file.") }
+
+    // The store would refuse this too, but it tells them to try again later.
+    if db.files.all().under(user.id).count() >= max_files {
+      fail calls.invalid("You can keep up to {max_files} files. Remove one to make room.")
+    }
 
     added = Attachment { id: tx.new_id(), name: saved.name, size: saved.file.blob.size }
     files = folder.answer(question.id).files() + [added]

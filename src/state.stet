@@ -43,6 +43,8 @@ pub spec fn State.saved_folder(self, client_id: Str) -> Folder {
 
 pub const database = saved_state.Database<State>.new()
 
+pub const max_files = 300  // for each client
+
 // Users sign in with an email address that they've shown is theirs. Their session is in a cookie.
 pub const store_options: saved_state.Options = saved_state.Options {
   members: members.Options {
@@ -52,7 +54,7 @@ pub const store_options: saved_state.Options = saved_state.Options {
     // the rest.
     top_role: Role.admin.rank(),
   },
-  files: attachments.Options { max_bytes_per_owner: 500_000_000, max_files_per_owner: 300 },
+  files: attachments.Options { max_bytes_per_owner: 500_000_000, max_files_per_owner: max_files },
 }
 
 pub State is saved_state.Stored {
