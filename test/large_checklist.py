@@ -93,7 +93,7 @@ def check_the_largest_file(preparer, client):
     assert preparer.send(f"/files/{checklist['client_id']}/{file['id']}") == content
 
 
-def check_the_most_files(client):
+def check_the_most_files(preparer, client):
     item = client.call("answers/mine")["items"][-1]
     question, [first] = item["question"], item["answer"]["value"]["files"]
     assert "That file is empty." in refusal_of_upload(client, question, b"")
@@ -105,6 +105,11 @@ def check_the_most_files(client):
     client.call("documents/remove", seen=question, file_id=first["id"])
     upload(client, question, b"%PDF-extra")
     assert len(client.call("answers/mine")["items"][-1]["answer"]["value"]["files"]) == MOST_FILES
+
+    # Each of this client's saves writes their history again.
+    sheet = preparer.call("clients/file", id=client.call("answers/mine")["client_id"])["sheet"]
+    history_size = len(json.dumps(sheet["applying"][-1]["answer"]["history"]))
+    assert history_size < 5_000, history_size
 
 
 def main():
@@ -118,7 +123,7 @@ def main():
         client = join()
         check_a_deep_branch(preparer, client)
         check_the_largest_file(preparer, client)
-        check_the_most_files(client)
+        check_the_most_files(preparer, client)
     finally:
         server.terminate()
         server.wait()
