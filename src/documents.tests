@@ -1,4 +1,4 @@
-import server/scenarios { TestClient, anonymous, kill, start }
+import server/scenarios { TestClient, anonymous, kill, start, stored_rows }
 import ./answers { give, own_item }
 import ./main { play }
 import ./people { invited }
@@ -73,4 +73,26 @@ test "words can stand in for a file, but can't replace one" {
     expect upload(ann, office.rent, "rent.pdf") fails e
       and e.message.contains("doesn't take a file")
   })
+}
+
+test "no small change adds much to what's saved, however many files there are" {
+  file_count = each(2, 25)
+  play(() => {
+    office = open_office()
+    (ann, ann_id) = landlord(office, "ann")
+    for page in 0..file_count { upload(ann, office.lease, "{page}.pdf") }
+    item = own_item(ann, office.lease)
+    removing = Server.documents.remove(Seen.of(item.question), item.answer.files()[0].id)
+
+    expect bytes_added(() => upload(ann, office.lease, "last.pdf")) < 500
+    expect bytes_added(() => ann.send(removing)) < 500
+    expect bytes_added(() => judge(office.pat, ann_id, office.lease, :checked)) < 500
+    expect bytes_added(() => give(ann, office.rental, "No")) < 500
+  })
+}
+
+fn bytes_added(change: fn()) -> Int {
+  before = stored_rows("folders")[0].value.size
+  change()
+  stored_rows("folders")[0].value.size - before
 }
