@@ -22,6 +22,15 @@ pub type Happening =
   | replied(Note)
   | reviewed(preparer: Text, review: Review)
   | reopened(changed_prompt: Text)
+  | added_file(name: Text)
+  | removed_file(name: Text)
+
+pub fn Happening.is_by_client(self) -> Bool {
+  match self {
+    :answered(_) | :replied(_) | :added_file(_) | :removed_file(_) => true
+    :reviewed(_, _) | :reopened(_) => false
+  }
+}
 
 pub data Event { at: Moment, what: Happening }
 

@@ -53,7 +53,7 @@ fn describe(db: State, member: Member, folder: Folder) -> Client {
     email: member.name,
     is_invited: member.invited,
     progress: tally.progress(db.checklist, folder),
-    last_heard: events.filter(it => it.what is :answered(_) | :replied(_)).map(it => it.at).max(),
+    last_heard: events.filter(it => it.what.is_by_client()).map(it => it.at).max(),
     last_reminded: db.reminded.get(member.id),
   }
 }

@@ -1,6 +1,6 @@
 // One client's answers: which questions they open, and what a change or a review does to them.
 import calls
-import ../share/answer { Answer, Event, Note, Review, Value }
+import ../share/answer { Answer, Event, Happening, Note, Review, Value }
 import ../share/question { Condition, Question }
 import ./checklist { Checklist }
 import ./folder_rules
@@ -112,8 +112,16 @@ pub fn Folder.set_value(
 
   var changed = @answer(question.id)
   changed.value = value
-  resubmit(edit changed, Event { at: now, what: :answered(value) })
+  resubmit(edit changed, Event { at: now, what: what_changed(@answer(question.id), changed) })
   @answers[question.id] = changed
+}
+
+// An event names just the one file, or a history would hold the whole list many times over.
+fn what_changed(before: Answer, after: Answer) -> Happening {
+  (had, kept) = (before.files(), after.files())
+  if kept.first_where(it => not had.has(it)) is some(file) { return :added_file(file.name) }
+  if had.first_where(it => not kept.has(it)) is some(file) { return :removed_file(file.name) }
+  :answered(after.value)
 }
 
 spec fn without_check(review: Review) -> Review {

@@ -8,6 +8,7 @@ import ./documents { landlord, upload }
 import ./main { play }
 import ./questions { Office, open_office }
 import ./reviews { judge }
+import ./clients
 
 with scenarios, test_tabs
 
@@ -84,6 +85,23 @@ test "retired answers are listed apart, and a reopened one says why" {
     expect tab.texts(css(".answer")) == ["Yes", "$80.00"]
     expect tab.is_visible("Reopened by a new answer to “Own a rental?”")
       and not tab.is_visible("Mark checked")
+  })
+}
+
+test "a history names each file that came or went, and that counts as hearing from the client" {
+  play(() => {
+    office = open_office()
+    (ann, ann_id) = landlord(office, "ann")
+    last_heard = office.pat.send(Server.clients.list())[0].last_heard
+    for name in ["one.pdf", "two.pdf"] { upload(ann, office.lease, name) }
+    expect office.pat.send(Server.clients.list())[0].last_heard != last_heard
+
+    item = own_item(ann, office.lease)
+    ann.send(Server.documents.remove(Seen.of(item.question), item.answer.files()[0].id))
+    tab = office.pat.open_tab("/clients/{ann_id}")
+    tab.click(css("#q-{office.lease} summary"))
+    expect tab.texts(css("#q-{office.lease} .happening"))
+      == ["Removed one.pdf", "Added two.pdf", "Added one.pdf"]
   })
 }
 

@@ -137,6 +137,8 @@ fn tell(what: Happening, shows_value: Bool) -> Text {
   match what {
     :answered(some(value)) => if shows_value { "Answered “{describe(value)}”" } else { "Answered" }
     :answered(none) => "Removed their last file"
+    :added_file(name) => "Added {name}"
+    :removed_file(name) => "Removed {name}"
     :replied(reply) => "Replied “{reply}”"
     :reviewed(preparer, :checked) => "Checked by {preparer}"
     :reviewed(preparer, :sent_back(note)) => "{preparer} wrote “{note}”"
