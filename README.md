@@ -21,19 +21,21 @@ The proofs cover every checklist and every set of answers, for calls that return
 
 **Of the calls themselves** (src/answers.stet, reviews.stet, questions.stet and privacy.stet):
 - The checklist that a client is sent has just the questions that apply to them, with their own saved answers and counts, and none of an answer's history.
-- An answer, a reply or a decision that's accepted is saved for the right client and question. A decision is accepted only if the saved answer has the revision, and the check or note, that the call names. That the page names the revision which the preparer read is only tested.
+- An answer, a reply or a decision that's accepted is saved for the right client and question. The answer is what was read from the client's entry, though that reading is only tested. A decision touches no other answer of any client's, and is accepted only if the saved answer has the revision, and the check or note, that the call names. That the page names the revision which the preparer read is only tested.
 - Adding, editing, moving, pausing or deleting one question leaves every other question as it was, and every answer, check and note. The order that they end up in is only tested.
 - What a client is told when they read their checklist, answer, reply or remove a file doesn't depend on anyone else's answers or files. Nor does which files they may open. That covers refusals. It leaves out adding a file and the calls for accounts, which are only tested, and how long a reply takes.
 
 That these calls accept a valid answer, reply, decision or edit is only tested.
 
-**Of every call and job, including any that's added later** (src/state.stet and folder_rules.stet). The store checks these again on every save.
+**Of every call and job, including any that's added later** (src/state.stet and folder_rules.stet). The store checks these again on every save. The proof and the store share one statement of the rules for an answer, `broken_by_answer`, and that it says what's below is only tested.
 - Only a preparer or an admin changes the questions, or someone else's name.
 - Only a client changes their answers, or adds or removes their files. No answer is thrown away, and no saved file is replaced.
 - Only a preparer checks an answer or sends it back, and never their own. A retired answer isn't changed, checked or sent back.
 - A changed answer goes back to the preparer, and clears every check beneath it and no other.
-- A client's change drops a note only with a new answer to that question, or a reply to it.
+- A client's change drops a note only if it changes that answer, even by removing a file, or replies to it.
 - A change raises the revision of each answer on its branch, and no revision ever goes down.
+
+The store can't tell which revision a preparer read. So a new call that checks answers has to go through `Folder.review`, as `reviews.decide` does, and nothing enforces that.
 
 The compiler also checks that only src/access.stet and the store's rules can look inside saved answers and files, though that doesn't cover what's done with a copy.
 

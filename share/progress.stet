@@ -21,9 +21,11 @@ pub fn Progress.total(self) -> Int { @owed() + @to_check + @checked }
 
 pub fn Progress.stage(self) -> Stage {
   // A preparer never starts a return while the client owes something, or an answer is unread.
-  claim if result == :ready {
-    @unanswered == 0 and @sent_back == 0 and @to_check == 0 and @checked > 0
-  }
+  claim (result == :ready)
+    == (@unanswered == 0 and @sent_back == 0 and @to_check == 0 and @checked > 0)
+
+  // An answer that waits for a preparer is never hidden behind another stage.
+  claim (result == :to_check) == (@to_check > 0)
 
   if @unanswered == @total() { return :not_started }
   if @to_check > 0 { return :to_check }

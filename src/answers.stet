@@ -51,8 +51,16 @@ export mutation save(
   seen: Seen<Question>,
   entry: Edit<Entry>,
 ) -> Entry {
+  // What's saved is what the client entered, as it's read for the question that they saw.
   claim if succeeds {
-    db.saved_folder(user.id).answer(seen.value.id).value is some(kept) and entry_for(kept) == result
+    any Edit<Entry>.over returned typed {
+      any parsing.read_value(asked, text) returned kept {
+        asked == seen.value
+          and text == typed
+          and db.saved_folder(user.id).answer(seen.value.id).value == kept
+          and entry_for(kept) == result
+      }
+    }
   }
 
   var folder = access.own_folder(db, user)

@@ -25,7 +25,10 @@ export query list(staff: Staff, db: State) -> List<Listed> {
 }
 
 export mutation add(_: Staff, edit db: State, edit tx: Tx, details: Details) -> Text {
-  claim if succeeds { edits_only(result, old db, db) }
+  claim if succeeds {
+    edits_only(result, old db, db)
+      and db.checklist.questions.any(it => it.id == result and it.prompt == details.prompt)
+  }
 
   id = tx.new_id()
   db.checklist = arranging.with_question(db.checklist, details.to_question(id))

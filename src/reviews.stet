@@ -25,6 +25,17 @@ export mutation decide(
       and db.saved_folder(client_id).answer(id).review == review
   }
 
+  // Nothing that the preparer didn't name is checked along with it, for this client or another.
+  claim every owner: Text {
+    every other: Text {
+      (owner == client_id and other == id)
+        or identical(
+          db.saved_folder(owner).answer(other),
+          (old db).saved_folder(owner).answer(other),
+        )
+    }
+  }
+
   _ = clients.as_client(tx.members.get(client_id))
   access.check_not_own(tx, client_id)
   var folder = access.folder_of(db, staff, client_id)
