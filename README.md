@@ -48,11 +48,11 @@ These aren't proved of the code that makes the change.
 - The screens and their figures, reading amounts, reminders and accounts.
 - That a preparer has to read a change before they check it: a new amount, a change and a change back, a change above, a file added or removed, and a reply, whichever tabs they go through.
 - That no route tells a client of a question that doesn't apply, how a retired answer was judged, or what a note said once it has been taken back. The same kind of test hides another client's amount, branches, file and note from every route.
-- Which edits to the questions are accepted, and their order, against a plain model. On the page, moving a question is tested by the keys, and not by dragging.
-- That the files which an answer lists are the ones that are saved, and the limit of 300.
+- Which edits to the questions are accepted, and their order, against a plain model.
+- That the files which an answer lists are the ones that are saved, and the limit of 300. The limit of 500 MB is tested by slow/full_quota.py, which is run by hand.
 - A check that races a change, lost replies and crashes.
 
-Nothing tests the limit of 500 MB, or what timing gives away. A file's id holds the time that it was saved, and a server's first upload is a little slower than the rest.
+Nothing tests what timing gives away. A file's id holds the time that it was saved, and a server's first upload is a little slower than the rest.
 
     stet prove --thorough
     stet test --thorough --scripts

@@ -67,3 +67,23 @@ test "a move in the outline asks first if it would change who is asked" {
     expect office.question(office.lease).value.parent_id() == office.rental
   })
 }
+
+test "a question that's dragged while it's being reworded keeps both changes" {
+  play(() => {
+    office = open_office()
+    tab = office.pat.open_tab("/questions?selected={office.gifts}")
+    tab.type("Question", "Any tips?")
+    tab.drag(
+      css(".outline-prompt", text: "Any gifts?"),
+      css(".outline-prompt", text: "Let it out?"),
+    )
+    tab.click("Move it")
+
+    // The form stops the first press, to point out the move.
+    tab.click("Save question")
+    expect tab.has_text(css("#editor"), "This changed while you were editing.")
+    tab.click("Save question")
+    saved = office.question(office.gifts).value
+    expect saved.prompt == "Any tips?" and saved.parent_id() == office.let_out
+  })
+}

@@ -23,7 +23,7 @@ class Person:
         try:
             return self.browser.open(urllib.request.Request(URL + path, body, headers), timeout=30).read()
         except urllib.error.HTTPError as refusal:
-            raise AssertionError(f"{path}: {refusal.code} {refusal.read()}") from None
+            raise AssertionError(f"{path}: {refusal.code} {refusal.read().decode()}") from None
 
     def call(self, export, **arguments):
         return json.loads(self.send(f"/_calls/{export}", json.dumps(arguments).encode()))
@@ -112,7 +112,7 @@ def check_the_most_files(preparer, client):
     assert history_size < 5_000, history_size
 
 
-def main():
+def run(*checks):
     settings = {"ADMIN_EMAIL": "pat@example.com", "ADMIN_PASSWORD": "a-long-password", "SMTP": "log"}
     with open("server.log", "w") as log:
         server = subprocess.Popen([os.environ["PROGRAM"]], env=os.environ | settings, stdout=log, stderr=log)
@@ -121,12 +121,12 @@ def main():
         wait_for(lambda: preparer.send("/healthz"))
         preparer.call("account/sign_in", email="pat@example.com", password="a-long-password")
         client = join()
-        check_a_deep_branch(preparer, client)
-        check_the_largest_file(preparer, client)
-        check_the_most_files(preparer, client)
+        for check in checks:
+            check(preparer, client)
     finally:
         server.terminate()
         server.wait()
 
 
-main()
+if __name__ == "__main__":
+    run(check_a_deep_branch, check_the_largest_file, check_the_most_files)

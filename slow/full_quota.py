@@ -1,0 +1,32 @@
+#!/usr/bin/env python3
+"""Runs the built server up to a client's 500 MB. It needs too much disk for the gate.
+
+Run it in an empty folder, with PROGRAM, PORT and URL set as for a script in test/.
+"""
+import pathlib
+import sys
+
+sys.path.insert(0, str(pathlib.Path(__file__).resolve().parent.parent / "test"))
+from large_checklist import LARGEST_FILE, refusal_of_upload, run, upload
+
+MOST_BYTES = 500_000_000
+
+
+def scan(page):
+    return (b"%%PDF-%d" % page).ljust(LARGEST_FILE, b"x")
+
+
+def check_the_most_bytes(preparer, client):
+    preparer.call("questions/add", details={"prompt": "Scans", "kind": "document"})
+    question = client.call("answers/mine")["items"][0]["question"]
+    for page in range(MOST_BYTES // LARGEST_FILE):
+        upload(client, question, scan(page))
+
+    assert "You don't have enough storage left" in refusal_of_upload(client, question, b"x")
+    files = client.call("answers/mine")["items"][0]["answer"]["value"]["files"]
+    assert sum(file["size"] for file in files) == MOST_BYTES
+    client.call("documents/remove", seen=question, file_id=files[0]["id"])
+    upload(client, question, scan(len(files)))
+
+
+run(check_the_most_bytes)
