@@ -3,8 +3,10 @@
 ## Open questions for the owner
 - **Is one server one office?** We assume so. It has one list of questions, and every preparer sees every client.
 - **What happens next tax year?** The brief doesn't say. Each client has one set of answers, and nothing resets or erases it.
-- **May anyone create a client's account?** For now they may, so that the office can hand out one address. Set `anyone_may_join` in share/joining.stet to false to need an invitation.
-- **Should rewording a question clear its checks?** We take a rewording to be a correction, so answers and checks stay. To ask something different, add a new question.
+- **May anyone create a client's account?** For now they may, so that the office can hand out one address. But a stranger can then fill the disk, since each account may keep 500 MB and nothing limits the total. One account can also build up 2 MB of long answers, all of which is written again at each of its saves. Please decide before the app goes online. Set `anyone_may_join` in share/joining.stet to false to need an invitation.
+- **Should rewording a question clear its checks?** We take a rewording to be a correction, so answers and checks stay. To ask something different, add a new question. Checks also stay if a text question becomes a document, so a client can be ready with no file for it.
+- **Should removing a file deal with a note?** For now it does, as any change does. A client who is told "Wrong year" and removes that file no longer sees the note, and if another file is left, the answer is no longer owed. It could instead stay sent back until they add a file or reply.
+- **Should an unlikely date be refused?** Any year from 0 to 9999 is accepted. A client who types 26 for the year saves the year 26, which a preparer sees as "Mar 4, 26".
 
 ## Rules that must always hold
 Who may see and do what:
@@ -33,7 +35,7 @@ Questions and answers:
 - A client is told how many of their answers are retired, and only a preparer can read those, or the notes on them.
 - If an answer changes while a preparer has it on screen, they press "I've read it" before they can check it or send it back.
 - A reply to a note isn't a change, so the checks beneath that answer stay. A note stays if only an answer above it changes.
-- Sending an answer back sends no mail. A preparer can email a reminder to a client who owes something, at most once an hour. It names no question or answer.
+- Sending an answer back sends no mail. A preparer can email a reminder to a client who owes something, at most once an hour. It names no question or answer. If mail is held up, they get just one, and none if they've finished or left by then.
 - Only a yes-or-no question, or one with choices, can have follow-ups. A follow-up has one parent, and any of several answers can open it.
 - A new question goes to every client that it applies to, so those who were ready no longer are. Moving a question keeps its answers and checks.
 - A question can be deleted only while it has no answers and no follow-ups. Otherwise it can be paused, which retires its branch until it's resumed.

@@ -50,7 +50,7 @@ These aren't proved of the code that makes the change.
 - That no route tells a client of a question that doesn't apply, how a retired answer was judged, or what a note said once it has been taken back. The same kind of test hides another client's amount, branches, file and note from every route.
 - Which edits to the questions are accepted, and their order, against a plain model.
 - That the files which an answer lists are the ones that are saved, and the limit of 300. The limit of 500 MB is tested by slow/full_quota.py, which is run by hand.
-- A check that races a change, lost replies and crashes.
+- A check that races a change, quick taps on a slow connection, lost replies, an outage of mail, and crashes.
 
 Nothing tests what timing gives away. A file's id holds the time that it was saved, and a server's first upload is a little slower than the rest.
 
