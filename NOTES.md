@@ -1,10 +1,8 @@
 # Notes
 
 ## Open questions for the owner
-- **Is one server one office?** We assume so. It has one list of questions, and every preparer sees every client.
-- **What happens next tax year?** The brief doesn't say. Each client has one set of answers, and nothing resets or erases it.
-- **May anyone create a client's account?** For now they may, so that the office can hand out one address. But a stranger can then fill the disk, since each account may keep 500 MB and nothing limits the total. One account can also build up 2 MB of long answers, all of which is written again at each of its saves. Please decide before the app goes online. Set `anyone_may_join` in share/joining.stet to false to need an invitation.
-- **Should rewording a question clear its checks?** We take a rewording to be a correction, so answers and checks stay. To ask something different, add a new question. Checks also stay if a text question becomes a document, so a client can be ready with no file for it.
+- **May anyone create a client's account?** For now they may, so a stranger can fill the disk.
+- **May an answered text question become a document?** For now it may, and its checks stay, so a client can be ready with no file for it.
 - **Should removing a file deal with a note?** For now it does, as any change does. A client who is told "Wrong year" and removes that file no longer sees the note, and if another file is left, the answer is no longer owed. It could instead stay sent back until they add a file or reply.
 - **Should an unlikely date be refused?** Any year from 0 to 9999 is accepted. A client who types 26 for the year saves the year 26, which a preparer sees as "Mar 4, 26".
 
@@ -29,6 +27,9 @@ Questions and answers:
 - No edit to the questions loses an answer, or leaves one that doesn't fit its question.
 
 ## Other rules that a user would notice
+- One server is one office. It has one list of questions, and every preparer sees every client.
+- For now, a client has one set of answers, with no tax years. Nothing resets or erases it.
+- Rewording a question keeps its answers and checks. To ask something different, add a new question.
 - A choice shows as picked as soon as it's tapped. If it can't be saved, it goes back, and the client is told.
 - Saving the same answer again isn't a change, and clears nothing.
 - A client is asked to confirm before they pick another choice that would clear a check. They're told how many it would clear on the questions that they can see. Those on retired answers are cleared with no warning. Changing back doesn't restore them.
@@ -42,6 +43,9 @@ Questions and answers:
 - A choice can't be removed or renamed while it's some client's answer, or opens a follow-up.
 - The seven topics and their order are fixed. Amounts are in US dollars, and may be negative. One that could be misread, such as 18.400 or 12,50, is refused.
 - Adding or removing a file changes that answer, and a removed file is deleted. A file may have 20 MB, and a client may keep 300 files or 500 MB, including those on retired answers.
+- There's no total quota, and no limit on text beyond that on each field, since an office invites its clients.
+- Timing may show a client that theirs was the server's first upload. The owner accepts that.
 - A client who can't upload a document can say so in words, which a file later replaces.
 - Each answer keeps its last 30 events, such as earlier answers and notes. Only a preparer can read those.
+- A client who has replied sees the note and their reply, until that answer is changed or a preparer decides on it. A change to an answer above it doesn't hide them.
 - A client whose account is disabled leaves the preparer's list, and their answers are kept.
