@@ -19,6 +19,12 @@ pub fn upload(client: TestClient, id: Str, name: Str) {
   client.send(Server.documents.add(own_item(client, id).question, pdf(name)))
 }
 
+pub fn remove_file(client: TestClient, id: Str, name: Str) {
+  item = own_item(client, id)
+  file = item.answer.files().first_where(it => it.name == name) else panic("no such file")
+  client.send(Server.documents.remove(Seen.of(item.question), file.id))
+}
+
 // Returns a client to whom every question applies, and their id.
 pub fn landlord(office: Office, name: Str) -> (TestClient, Text) {
   (client, id) = invited(name)

@@ -1,0 +1,78 @@
+// What a client and their preparer each see of a note.
+import calls { Seen }
+import test_tabs { css }
+import server/scenarios { TestClient }
+import ../share/answer { Review }
+import ./account { signed_in }
+import ./answers { own_item }
+import ./checklist_page { badges, figures, press }
+import ./documents { remove_file, upload }
+import ./main { play }
+import ./people { invited }
+import ./question_details { Details }
+import ./reviews { deciding, judge }
+import ./questions
+import ./reminders
+
+with scenarios, test_tabs
+
+data WrongYear { pat: TestClient, ann: TestClient, ann_id: Text, id: Text }
+
+// The only question is a document. Ann has added two files, and Pat has sent them back.
+fn WrongYear.new() -> WrongYear {
+  (pat, (ann, ann_id)) = (signed_in("admin"), invited("ann"))
+  id = pat.send(Server.questions.add(Details { prompt: "Your W-2s", kind: :document }))
+  for name in ["acme.pdf", "old.pdf"] { upload(ann, id, name) }
+  judge(pat, ann_id, id, :sent_back("Wrong year"))
+  WrongYear { pat, ann, ann_id, id }
+}
+
+test "an answer stays sent back when one of its files is removed, until another is added" {
+  play(() => {
+    WrongYear { pat, ann, ann_id, id } = WrongYear()
+    old_check = deciding(pat, ann_id, id, :checked)
+    remove_file(ann, id, "old.pdf")
+    tabs = [ann.open_tab("/"), pat.open_tab("/clients/{ann_id}")]
+    for tab in tabs {
+      expect figures(tab) == "0 0 1 0" and tab.texts(css(".owed a")) == ["Your W-2s"]
+      expect tab.has_text(css(".note"), "Wrong year")
+    }
+
+    pat.send(Server.reminders.send(ann_id))
+    expect pat.send(old_check) fails e and e.message.contains("The client has changed this")
+
+    upload(ann, id, "new.pdf")
+    for tab in tabs {
+      tab.reload()
+      expect figures(tab) == "0 1 0 0" and not tab.screen().contains("Wrong year")
+    }
+  })
+}
+
+test "a note outlasts the last file, and takes no reply or decision until there's a new answer" {
+  play(() => {
+    WrongYear { pat, ann, ann_id, id } = WrongYear()
+    for name in ["old.pdf", "acme.pdf"] { remove_file(ann, id, name) }
+    (anns, pats) = (ann.open_tab("/"), pat.open_tab("/clients/{ann_id}"))
+    for tab in [anns, pats] {
+      expect figures(tab) == "0 0 0 1" and tab.has_text(css(".note"), "Wrong year")
+    }
+
+    expect badges(anns) == "Needed" and not anns.is_visible("Reply")
+    expect badges(pats) == "Not answered" and pats.count(css("#q-{id} button")) == 0
+    seen = Seen.of(own_item(ann, id).answer.version(id))
+    expect ann.send(Server.reviews.reply(seen, "It's the right one.")) fails e
+      and e.message.contains("hasn't been answered")
+    for review in [Review.checked, :waiting, :sent_back("Hello?")] {
+      expect judge(pat, ann_id, id, review) fails e and e.message.contains("hasn't been answered")
+    }
+
+    anns.click("I can't upload this")
+    anns.type(css("#q-{id} textarea"), "Sending it by post")
+    press(anns, id, "Save")
+    pats.reload()
+    for tab in [anns, pats] {
+      expect figures(tab) == "0 1 0 0" and not tab.screen().contains("Wrong year")
+    }
+  })
+}
