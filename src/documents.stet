@@ -49,6 +49,21 @@ export mutation remove(
   seen: Seen<Question>,
   file_id: Text,
 ) {
+  spec was = (old db).saved_folder(user.id)
+
+  // No note is hidden, and no answer stops being owed.
+  claim every id: Text {
+    (before, after) = (was.answer(id), db.saved_folder(user.id).answer(id))
+    (if before.review is :sent_back(_) { after.review == before.review })
+      and (if before.status().is_owed() { after.status().is_owed() })
+  }
+
+  // It's still a change, so it leaves no check, and outdates what a preparer has read.
+  claim if succeeds {
+    after = db.saved_folder(user.id).answer(seen.value.id)
+    after.review is not :checked and after.revision > was.answer(seen.value.id).revision
+  }
+
   var folder = access.own_folder(db, user)
   question = answers.question_as_seen(db, folder, seen)
   files = folder.answer(question.id).files()

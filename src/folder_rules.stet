@@ -85,6 +85,7 @@ fn broken_by_answer(author: Author, standing: Standing, before: Answer, after: A
   is_decided = after.review != before.review and after.review is not :waiting
   is_client = author is :client
   touches_check = before.review is :checked and after != before
+  keeps_note = is_changed and before.review is :sent_back(_) and is_removal(before, after.value)
 
   if is_changed and not is_client {
     "only a client can change their answers"
@@ -96,7 +97,9 @@ fn broken_by_answer(author: Author, standing: Standing, before: Answer, after: A
     "a change clears every check on it and beneath it"
   } else if is_client and touches_check and not standing.is_on_changed_branch {
     "a change clears no other check"
-  } else if is_changed and after.review is not :waiting {
+  } else if keeps_note and after.review != before.review {
+    "removing a file never deals with a note"
+  } else if is_changed and not keeps_note and after.review is not :waiting {
     "a changed answer goes back to the preparer"
   } else if is_client and drops_note(before, after) {
     "a client can only deal with a note by changing that answer or replying"
@@ -112,8 +115,16 @@ fn is_reopened(before: Answer, after: Answer) -> Bool {
   after.review is not :checked and after.revision > before.revision
 }
 
+// Whether `value` gives the preparer nothing that `answer` didn't have.
+pub fn is_removal(answer: Answer, value: Value?) -> Bool {
+  had = answer.files()
+  value is none or (value is some(:files(left)) and left.all(file => had.has(file)))
+}
+
 fn drops_note(before: Answer, after: Answer) -> Bool {
-  is_reply = after.history.last()?.what is some(:replied(_)) and after.revision > before.revision
+  is_reply = after.history.last()?.what is some(:replied(_))
+    and after.revision > before.revision
+    and after.value is not none
   before.review is :sent_back(_)
     and after.review != before.review
     and after.value == before.value

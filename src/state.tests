@@ -1,7 +1,8 @@
 // These tests break each rule in `State.rules` on purpose. The mutations never do, so nothing else
 // would notice if a rule were weakened or removed.
-import ../share/answer { Answer, Review, Value }
-import ./checklist { rental_checklist }
+import ../share/answer { Answer, Attachment, Event, Review, Value }
+import ../share/question { Question }
+import ./checklist { rental_checklist, yes_no }
 import ./folder { checked_folder, mark, pick }
 
 // All of Ann's answers are checked but "gifts", which is waiting, and "fees", which was sent back.
@@ -124,6 +125,29 @@ test "a note goes with a new answer, with a reply that raises the revision, or i
   expect refusal("ann", db => db.put_folder("ann", replied)) is none
   tamper(edit replied, "fees", it => { it.revision -= 1 })
   expect refusal("ann", db => db.put_folder("ann", replied)) == note_rule
+}
+
+test "a note stays word for word when files are removed, and a blank takes no reply" {
+  checklist = Checklist { questions: [Question { ..yes_no("w2"), kind: :document }] }
+  files = ["acme", "old"].map(id => Attachment { id, name: id, size: 1 })
+  sent_back = Answer { value: Value.files(files), review: :sent_back("Wrong year") }
+  left = each(some(Value.files([files[0]])), none)
+  removed = Answer { ..sent_back, value: left, revision: 1 }
+  expect clients_refusal(checklist, sent_back, removed) is none
+
+  review: Review = each(:waiting, :sent_back("Fine"))
+  expect clients_refusal(checklist, sent_back, Answer { ..removed, review }) is not none
+
+  reply = Event { at: Moment.epoch(), what: :replied("It's right.") }
+  replied = Answer { value: left, revision: 2, history: [reply] }
+  expect (clients_refusal(checklist, removed, replied) == note_rule) == (left is none)
+}
+
+fn clients_refusal(checklist: Checklist, before: Answer, after: Answer) -> Literal? {
+  var was = Folder {}, now = Folder {}
+  was.answers["w2"] = before
+  now.answers["w2"] = after
+  folder_rules.broken_rule(checklist, :client, was, now)
 }
 
 test "a changed answer doesn't stay sent back" {
