@@ -3,7 +3,6 @@
 ## Open questions for the owner
 - **May anyone create a client's account?** For now they may, so a stranger can fill the disk.
 - **May an answered text question become a document?** For now it may, and its checks stay, so a client can be ready with no file for it.
-- **Should removing a file deal with a note?** For now it does, as any change does. A client who is told "Wrong year" and removes that file no longer sees the note, and if another file is left, the answer is no longer owed. It could instead stay sent back until they add a file or reply.
 - **Should an unlikely date be refused?** Any year from 0 to 9999 is accepted. A client who types 26 for the year saves the year 26, which a preparer sees as "Mar 4, 26".
 
 ## Rules that must always hold
@@ -22,7 +21,8 @@ Questions and answers:
 - An answer on a retired branch is kept. It's never counted, and can't be changed or checked until its branch opens again.
 - A preparer can't check an answer that the client has changed since the screen was loaded, even if they changed it back.
 - An answer's revision never goes down, and a saved file is never replaced.
-- An answer that's sent back has a note, and is owed until the client changes it or replies, or a preparer takes it back.
+- An answer that's sent back has a note, and is owed until the client gives a new answer, adds a file or replies, or a preparer decides otherwise.
+- Removing a file never makes a client owe less, and never hides a note that they still have to deal with.
 - A client is ready to start when at least one question applies to them, and every one that does is answered and checked.
 - No edit to the questions loses an answer, or leaves one that doesn't fit its question.
 
@@ -43,6 +43,7 @@ Questions and answers:
 - A choice can't be removed or renamed while it's some client's answer, or opens a follow-up.
 - The seven topics and their order are fixed. Amounts are in US dollars, and may be negative. One that could be misread, such as 18.400 or 12,50, is refused.
 - Adding or removing a file changes that answer, and a removed file is deleted. A file may have 20 MB, and a client may keep 300 files or 500 MB, including those on retired answers.
+- With no file left, a question counts as not answered, and takes no reply or decision. Both sides see any note on it until the client answers again.
 - There's no total quota, and no limit on text beyond that on each field, since an office invites its clients.
 - Timing may show a client that theirs was the server's first upload. The owner accepts that.
 - A client who can't upload a document can say so in words, which a file later replaces.

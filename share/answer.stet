@@ -41,6 +41,8 @@ pub data Answer {
   // This goes up when the client changes this answer or one above it, or replies. So an answer that
   // was changed and changed back isn't taken for the one that a preparer read.
   revision: Int = 0,
+
+  // A note outlasts the removal of files, even the last one.
   review: Review = :waiting,
 
   // The latest events, oldest first.

@@ -51,7 +51,12 @@ export mutation remove(
 ) {
   spec was = (old db).saved_folder(user.id)
 
-  // No note is hidden, and no answer stops being owed.
+  // The client is asked the same questions, no note is hidden, and no answer stops being owed.
+  claim every question in db.checklist.questions {
+    db.saved_folder(user.id).applying(db.checklist).has(question.id)
+      == was.applying(db.checklist).has(question.id)
+  }
+
   claim every id: Text {
     (before, after) = (was.answer(id), db.saved_folder(user.id).answer(id))
     (if before.review is :sent_back(_) { after.review == before.review })
@@ -74,6 +79,7 @@ export mutation remove(
   left = files.filter(file => file.id != file_id)
   value = if left.is_empty() { none } else { some(Value.files(left)) }
   folder.set_value(db.checklist, question, value, tx.now)
+  proof was.same_ones_apply(folder, db.checklist, db.checklist.questions.size)
   db.put_folder(user.id, folder)
   db.files.remove((user.id, file_id))
 }

@@ -68,6 +68,17 @@ test "another file clears the check" {
   })
 }
 
+test "a checked answer that loses one of its files is to be checked again" {
+  play(() => {
+    office = open_office()
+    (ann, ann_id) = landlord(office, "ann")
+    for name in ["one.pdf", "two.pdf"] { upload(ann, office.lease, name) }
+    judge(office.pat, ann_id, office.lease, :checked)
+    remove_file(ann, office.lease, "two.pdf")
+    expect own_item(ann, office.lease).answer.status() == :to_check
+  })
+}
+
 test "words can stand in for a file, but can't replace one" {
   play(() => {
     office = open_office()

@@ -47,6 +47,23 @@ fn Folder.meets(self, condition: Condition) -> Bool {
   parent.value is some(:option(picked)) and condition.answers.has(picked)
 }
 
+// Only a choice opens or retires a question, so any other change leaves the same ones applying.
+pub proof fn Folder.same_ones_apply(self, other: Folder, checklist: Checklist, count: Size) {
+  require count <= checklist.questions.size and have_same_choices(self, other)
+  claim every question in checklist.questions[..count] {
+    @applying(checklist).has(question.id) == other.applying(checklist).has(question.id)
+  }
+
+  if count > 0 { @same_ones_apply(other, checklist, count - 1) }
+}
+
+spec fn have_same_choices(one: Folder, other: Folder) -> Bool {
+  every id: Text {
+    (first, second) = (one.answer(id).value, other.answer(id).value)
+    if first is some(:option(_)) or second is some(:option(_)) { first == second }
+  }
+}
+
 // ## What the client does
 
 pub fn Folder.set_value(
@@ -75,9 +92,18 @@ pub fn Folder.set_value(
     }
   }
 
-  // The changed answer goes back to the preparer, even if it was sent back. Beneath it, a check
-  // becomes one to do again, and a note stays word for word.
-  claim if is_change { @answer(question.id).review is :waiting }
+  // The changed answer goes back to the preparer, unless it was sent back and has only lost files.
+  claim if is_change {
+    before = was.answer(question.id)
+    @answer(question.id).review
+      == if folder_rules.is_removal(before, value) {
+        without_check(before.review)
+      } else {
+        :waiting
+      }
+  }
+
+  // Beneath it, a check becomes one to do again, and a note stays word for word.
   claim every id: Text {
     if is_change and id != question.id and checklist.branch(question.id).has(id) {
       @answer(id).review == without_check(was.answer(id).review)
@@ -110,9 +136,13 @@ pub fn Folder.set_value(
     if id != question.id and branch.has(id) { reopen(edit answer, question.prompt, now) }
   }
 
-  var changed = @answer(question.id)
-  changed.value = value
-  resubmit(edit changed, Event { at: now, what: what_changed(@answer(question.id), changed) })
+  saved = @answer(question.id)
+  var changed = Answer { ..saved, value }
+  resubmit(edit changed, Event { at: now, what: what_changed(saved, changed) })
+  if saved.review is :sent_back(_) and folder_rules.is_removal(saved, value) {
+    changed.review = saved.review
+  }
+
   @answers[question.id] = changed
 }
 
@@ -131,7 +161,10 @@ spec fn without_check(review: Review) -> Review {
 // Returns an answer that was sent back, with a reply in place of a change.
 pub fn Folder.reply(edit self, checklist: Checklist, id: Str, reply: Note, now: Moment) {
   spec was = old self
-  claim succeeds == (was.applying(checklist).has(id) and was.answer(id).review is :sent_back(_))
+  claim succeeds
+    == (was.applying(checklist).has(id)
+      and was.answer(id).value is not none
+      and was.answer(id).review is :sent_back(_))
   claim folder_rules.is_allowed(checklist, :client, was, self)
 
   // The preparer gets the same answer back with the reply, and can't decide until they've read it.
@@ -152,6 +185,7 @@ pub fn Folder.reply(edit self, checklist: Checklist, id: Str, reply: Note, now: 
     fail calls.invalid("That answer no longer needs a reply.")
   }
 
+  check_answered(answer)
   resubmit(edit answer, Event { at: now, what: :replied(reply) })
   @answers[id] = answer
 }
@@ -196,10 +230,7 @@ pub fn Folder.review(edit self, checklist: Checklist, id: Str, verdict: Verdict)
     ).with_code("changed_elsewhere")
   }
 
-  if answer.value is none {
-    fail calls.invalid("That question hasn't been answered yet.")
-  }
-
+  check_answered(answer)
   answer.review = verdict.review
   record(edit answer.history, Event {
     at: verdict.at,
@@ -214,6 +245,12 @@ pub fn Folder.review(edit self, checklist: Checklist, id: Str, verdict: Verdict)
 pub fn Folder.check_applies(self, checklist: Checklist, id: Str) {
   if not @applying(checklist).has(id) {
     fail calls.invalid("That question no longer applies, so nothing was saved.")
+  }
+}
+
+fn check_answered(answer: Answer) {
+  if answer.value is none {
+    fail calls.invalid("That question hasn't been answered yet.")
   }
 }
 

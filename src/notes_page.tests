@@ -76,3 +76,21 @@ test "a note outlasts the last file, and takes no reply or decision until there'
     }
   })
 }
+
+test "after a removal, a reply deals with the note, and so does a preparer's decision" {
+  is_reply = each(true, false)
+  play(() => {
+    WrongYear { pat, ann, ann_id, id } = WrongYear()
+    tab = ann.open_tab("/")
+    tab.click("Remove old.pdf")
+    tab.click("Remove")
+    if is_reply {
+      tab.type("Your reply", "Acme was my only job.")
+      tab.click("Reply")
+    } else {
+      press(pat.open_tab("/clients/{ann_id}"), id, "Take back note")
+    }
+
+    expect own_item(ann, id).answer.status() == :to_check
+  })
+}

@@ -5,6 +5,7 @@ import form_state
 import icons { Icon }
 import uploads
 import widgets/dialog
+import ../../share/answer { Value }
 import ../../share/entry { Entry, entry_for }
 import ../../share/question { Question }
 import ../../src/answers
@@ -129,12 +130,20 @@ view SentBack(item: Item, note: Str) {
 
   <div class="note">
     <p class="written"><strong>"Your preparer: "</strong>{note}</p>
-    <small>"Change your answer above, or reply if it's right as it is."</small>
-    <form class="entry" on.submit={await Server.reviews.reply(@decision.seen, form)}>
-      <div>
-        <input name="text" aria-label="Your reply" placeholder="Your reply" required/>
-      </div>
-      <button>"Reply"</button>
-    </form>
+    <small>{next_step(item.answer.value)}</small>
+    if item.answer.value is not none {
+      <form class="entry" on.submit={await Server.reviews.reply(@decision.seen, form)}>
+        <div>
+          <input name="text" aria-label="Your reply" placeholder="Your reply" required/>
+        </div>
+        <button>"Reply"</button>
+      </form>
+    }
   </div>
+}
+
+table next_step(value: Value?) -> Str {
+  none            => "Answer again above."
+  some(:files(_)) => "Add a file above, or reply if nothing more is needed."
+  else            => "Change your answer above, or reply if it's right as it is."
 }

@@ -89,6 +89,12 @@ view GivenAnswer(client_id: Str, answer: Answer) {
   <div class="given">
     <AnswerValue client_id={client_id} value={answer.value}/>
     <History events={answer.history}/>
+
+    // Once a file has been removed, the note is no longer the event that shows.
+    if answer.review is :sent_back(note)
+        and answer.history.last()?.what is not some(:reviewed(_, _)) {
+      <div class="note"><p class="written"><strong>"Note for the client: "</strong>{note}</p></div>
+    }
   </div>
 }
 
