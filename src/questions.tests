@@ -1,8 +1,12 @@
 import server/scenarios { TestClient, anonymous }
 import ../share/question { Condition, Kind, Prompt }
 import ./account { joined, signed_in }
+import ./answers { give }
 import ./checklist { after }
 import ./main { play }
+import ./people { invited }
+import ./reviews { judge }
+import ./clients
 
 with scenarios
 
@@ -141,5 +145,22 @@ test "the standard questions never replace any that are there" {
     expect pat.send(Server.questions.list()).size == 26
     expect pat.send(Server.questions.add_standard()) fails e
       and e.message.contains("empty checklist")
+  })
+}
+
+test "a text question can't become a document once it has an answer, even while it's paused" {
+  is_paused = each(false, true)
+  play(() => {
+    (office, (ann, ann_id)) = (open_office(), invited("ann"))
+    id = office.pat.send(Server.questions.add(Details { prompt: "Your wages?", kind: :text }))
+    give(ann, id, "About 9,000")
+    judge(office.pat, ann_id, id, :checked)
+    office.pat.send(Server.questions.set_paused(office.question(id), is_paused))
+
+    before = office.pat.send(Server.clients.file(ann_id))
+    expect office.rewrite(id, it => { (it.prompt, it.kind) = ("Your W-2", :document) }) fails e
+      and e.field == "kind"
+      and e.message.contains("Add a new question")
+    expect office.pat.send(Server.clients.file(ann_id)) == before
   })
 }
