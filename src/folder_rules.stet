@@ -149,3 +149,13 @@ pub fn fits(value: Value, question: Question) -> Bool {
     :files(_) => question.kind is :document
   }
 }
+
+// Returns the questions that now ask for another kind of thing. Yes or no is a kind of choice.
+pub fn recast_ids(before: Checklist, after: Checklist) -> List<Text> {
+  if after == before { return [] }
+  after.questions.filter_map(question => {
+    was = try before.get(question.id)
+    are_choices = was.kind is :yes_no | :choice and question.kind is :yes_no | :choice
+    if was.kind == question.kind or are_choices { none } else { some(question.id) }
+  })
+}

@@ -1,4 +1,5 @@
 import server/scenarios { TestClient, anonymous }
+import ../share/entry { Entry }
 import ../share/question { Condition, Kind, Prompt }
 import ./account { joined, signed_in }
 import ./answers { give }
@@ -162,5 +163,44 @@ test "a text question can't become a document once it has an answer, even while 
       and e.field == "kind"
       and e.message.contains("Add a new question")
     expect office.pat.send(Server.clients.file(ann_id)) == before
+  })
+}
+
+table entry_of(kind: Kind) -> Entry {
+  :yes_no or :choice => "Yes"
+  :text or :document => "About 9,000"
+  :amount            => "9000"
+  :date              => "2026-06-01"
+}
+
+type Use = unanswered | answered | retired
+
+test "any kind can become any other until it's answered, and then only one list another" {
+  (first, use) = (each(Kind.all), each(Use.all))
+  play(() => {
+    (office, ann, bo) = (open_office(), joined("ann"), joined("bo"))
+    give(ann, office.gifts, "Yes")
+    for second in Kind.all {
+      details = Details {
+        prompt: "Well?",
+        kind: first,
+        choices: "Yes\nNo",
+        parent_id: office.gifts,
+        opens_on: ["Yes"],
+      }
+
+      id = office.pat.send(Server.questions.add(details))
+      give(bo, office.gifts, "Yes")
+      if use is not :unanswered { give(bo, id, entry_of(first)) }
+      if use is :retired { give(bo, office.gifts, "No") }
+
+      office.rewrite(id, it => { (it.kind, it.choices) = (second, "Yes\nNo\nNot sure") }) catch e {
+        expect e.field == "kind" and e.message.contains("Add a new question")
+      }
+
+      are_lists = first is :yes_no | :choice and second is :yes_no | :choice
+      expect office.question(id).value.kind
+        == if use is :unanswered or are_lists { second } else { first }
+    }
   })
 }

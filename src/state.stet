@@ -80,6 +80,14 @@ pub State is saved_state.Stored {
     )
     proved require kept_questions
 
+    recast_ids = folder_rules.recast_ids(before.checklist, checklist)
+    none_is_answered = recast_ids.is_empty() or folders.all().values().all(row => {
+      folder = row.read(private_rows.read_as(row.owner)) else return true
+      recast_ids.all(id => folder.answer(id).value is none)
+    })
+
+    tx.guard_rule("an answered question asks for the same kind of thing", none_is_answered)
+
     stay_with_owners =
       folders.all_changes(before.folders, (client_id, _, new_row) => new_row?.owner == client_id)
     kept_owners = tx.keeps_rule("a client's answers stay theirs", stay_with_owners)

@@ -1,7 +1,7 @@
 // These tests break each rule in `State.rules` on purpose. The mutations never do, so nothing else
 // would notice if a rule were weakened or removed.
 import ../share/answer { Answer, Attachment, Event, Review, Value }
-import ../share/question { Question }
+import ../share/question { Kind, Question }
 import ./checklist { rental_checklist, yes_no }
 import ./folder { checked_folder, mark, pick }
 
@@ -40,6 +40,10 @@ fn tamper(edit folder: Folder, id: Str, make_edit: fn(edit Answer)) {
   var answer = folder.answer(id)
   make_edit(edit answer)
   folder.answers[id] = answer
+}
+
+fn only_question(kind: Kind) -> Checklist {
+  Checklist { questions: [Question { ..yes_no("w2"), kind }] }
 }
 
 fn answer_of(option: Str) -> Answer { Answer { value: Value.option(option), revision: 9 } }
@@ -128,7 +132,7 @@ test "a note goes with a new answer, with a reply that raises the revision, or i
 }
 
 test "a note stays word for word when files are removed, and a blank takes no reply" {
-  checklist = Checklist { questions: [Question { ..yes_no("w2"), kind: :document }] }
+  checklist = only_question(:document)
   files = ["acme", "old"].map(id => Attachment { id, name: id, size: 1 })
   sent_back = Answer { value: Value.files(files), review: :sent_back("Wrong year") }
   left = each(some(Value.files([files[0]])), none)
@@ -185,4 +189,18 @@ test "every answer fits its question" {
   shorter = Checklist { questions: rental_checklist().questions.filter(it => it.id != "gifts") }
   expect refusal("pat", db => { db.checklist = shorter }) == rule
   expect folder_refusal("ann", it => pick(edit it, "gifts", "Maybe")) == rule
+}
+
+test "an answered question asks for the same kind of thing" {
+  (first, second) = each((Kind.text, Kind.document), (Kind.document, Kind.text))
+  value = each(some(Value.text("About 9,000")), none)
+  var folder = Folder {}
+  folder.answers["w2"] = Answer { value }
+  var before = State { checklist: only_question(first) }
+  before.folders.put("ann", Private("ann", folder))
+
+  var after = copy before, tx = saved_state.fake_tx("pat", Moment.epoch(), Role.preparer.rank())
+  after.checklist = only_question(second)
+  saved_state.run_rules(before, after, edit tx)
+  expect (tx.broken_rule is none) == (value is none)
 }
