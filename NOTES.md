@@ -2,7 +2,6 @@
 
 ## Open questions for the owner
 - **May anyone create a client's account?** For now they may, so a stranger can fill the disk.
-- **May an answered text question become a document?** For now it may, and its checks stay, so a client can be ready with no file for it.
 - **Should an unlikely date be refused?** Any year from 0 to 9999 is accepted. A client who types 26 for the year saves the year 26, which a preparer sees as "Mar 4, 26".
 
 ## Rules that must always hold
@@ -25,6 +24,7 @@ Questions and answers:
 - Removing a file never makes a client owe less, and never hides a note that they still have to deal with.
 - A client is ready to start when at least one question applies to them, and every one that does is answered and checked.
 - No edit to the questions loses an answer, or leaves one that doesn't fit its question.
+- A question can't change from text to a document, or back, once any client has an answer to it, even a retired one.
 
 ## Other rules that a user would notice
 - One server is one office. It has one list of questions, and every preparer sees every client.

@@ -49,7 +49,17 @@ export mutation update(staff: Staff, edit db: State, id: Text, change: Edit<Deta
   saved = existing(db, id)
   var edited = change.over(Details(saved)).to_question(id)
   edited.is_paused = saved.is_paused
-  check_answers_fit(edited, access.all_folders(db, staff))
+  given = answers_to(id, access.all_folders(db, staff))
+  check_answers_fit(edited, given)
+
+  // Words fit both of these kinds, but an answer to one isn't an answer to the other.
+  if not given.is_empty() and (saved.kind, edited.kind) is (:text, :document) | (:document, :text) {
+    fail calls.invalid(
+      "A client has already answered this, so it can't change between text and a document. Add a new question instead.",
+      field: "kind",
+    )
+  }
+
   db.checklist = arranging.with_question(db.checklist, edited)
   Details(edited)
 }
@@ -111,8 +121,7 @@ fn answers_to(id: Str, folders: [Folder]) -> List<Value> {
   folders.filter_map(folder => folder.answers.get(id)?.value)
 }
 
-fn check_answers_fit(edited: Question, folders: [Folder]) {
-  given = answers_to(edited.id, folders)
+fn check_answers_fit(edited: Question, given: [Value]) {
   misfit = given.first_where(value => not folder_rules.fits(value, edited)) else return
   if misfit is :option(picked) and edited.kind is :choice {
     fail calls.invalid(

@@ -87,3 +87,15 @@ test "a question that's dragged while it's being reworded keeps both changes" {
     expect saved.prompt == "Any tips?" and saved.parent_id() == office.let_out
   })
 }
+
+test "a preparer is told to add a new question, in place of making an answered one a document" {
+  play(() => {
+    office = open_office()
+    office.rewrite(office.gifts, it => { it.kind = :text })
+    give(joined("ann"), office.gifts, "About 9,000")
+    tab = office.pat.open_tab("/questions?selected={office.gifts}")
+    tab.type("Kind of answer", "Document")
+    tab.click("Save question")
+    expect tab.has_text(css("#editor form"), "Add a new question instead.")
+  })
+}
