@@ -1,8 +1,10 @@
 import server/scenarios { TestClient, kill, start }
 import ./account { joined }
 import ./main { play }
-import ./people { id_of }
+import ./people { id_of, invited }
+import ./question_details { Details }
 import ./questions { open_office }
+import ./reviews { judge }
 import ./clients
 
 with scenarios
@@ -113,5 +115,26 @@ test "pausing a question retires its whole branch, until it's asked again" {
     expect asked(ann) == "0:Any gifts?"
     office.pat.send(Server.questions.set_paused(office.question(office.rental), false))
     expect asked(ann) == "0:Own a rental? 1:Let it out? 0:Any gifts?"
+  })
+}
+
+test "a date outside the years 1900 to 2100 is refused, and the earlier one stays checked" {
+  play(() => {
+    (office, (ann, ann_id)) = (open_office(), invited("ann"))
+    id = office.pat.send(Server.questions.add(Details { prompt: "When?", kind: :date }))
+    give(ann, id, "2026-06-01")
+    judge(office.pat, ann_id, id, :checked)
+    checked = own_item(ann, id)
+    refused: [Entry] = ["0026-06-01", "1899-12-31", "2101-01-01", "20266-06-01"]
+    for day in refused {
+      expect give(ann, id, day) fails e and e.message.contains("1900 to 2100")
+      expect own_item(ann, id) == checked
+    }
+
+    accepted: [Entry] = ["1900-01-01", "2100-12-31"]
+    for day in accepted {
+      give(ann, id, day)
+      expect entry_for(own_item(ann, id).answer.value) == day
+    }
   })
 }
