@@ -131,6 +131,14 @@ fn drops_note(before: Answer, after: Answer) -> Bool {
     and not is_reply
 }
 
+// An earlier release saved any year, so a date that hasn't changed is let be.
+pub fn new_years_are_likely(before: Folder, after: Folder) -> Bool {
+  after.answers.all((id, answer) => {
+    some(:date(day)) = answer.value else return true
+    1900 <= day.year <= 2100 or answer.value == before.answer(id).value
+  })
+}
+
 // Whether each answer has a question, which could have been answered that way.
 pub fn all_fit(checklist: Checklist, folder: Folder) -> Bool {
   folder.answers.all((id, answer) => {

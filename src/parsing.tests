@@ -56,3 +56,16 @@ test "nothing else is read as that amount" {
     }
   }
 }
+
+test "a date is read exactly when its year is from 1900 to 2100" {
+  for year in 0..=10_000 {
+    for day in ["01-01", "12-31"] {
+      text: Text = "{year.zero_pad(4)}-{day}"
+      if 1900 <= year <= 2100 {
+        expect read_as(:date, text) == text
+      } else {
+        expect read_as(:date, text) fails e and e.message.contains("1900 to 2100")
+      }
+    }
+  }
+}

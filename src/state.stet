@@ -106,6 +106,17 @@ pub State is saved_state.Stored {
     kept_answers = tx.keeps_rule("answers change only as their rules allow", all_allowed)
     proved require kept_answers
 
+    years_are_likely = folders.all_changes(before.folders, (client_id, old_row, new_row) => {
+      reader = private_rows.read_as(client_id)
+      folder_rules.new_years_are_likely(
+        old_row?.read(reader) else Folder {},
+        new_row?.read(reader) else Folder {},
+      )
+    })
+
+    kept_years = tx.keeps_rule("a new date is in the years 1900 to 2100", years_are_likely)
+    proved require kept_years
+
     only_own_files = files.all_changes(before.files, ((client_id, _), _, new_row) => {
       client_id == tx.user_id and (new_row is none or new_row?.owner == client_id)
     })

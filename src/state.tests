@@ -1,5 +1,6 @@
 // These tests break each rule in `State.rules` on purpose. The mutations never do, so nothing else
 // would notice if a rule were weakened or removed.
+import time
 import ../share/answer { Answer, Attachment, Event, Review, Value }
 import ../share/question { Kind, Question }
 import ./checklist { rental_checklist, yes_no }
@@ -203,4 +204,26 @@ test "an answered question asks for the same kind of thing" {
   after.checklist = only_question(second)
   saved_state.run_rules(before, after, edit tx)
   expect (tx.broken_rule is none) == (value is none)
+}
+
+test "a new date is in the years 1900 to 2100, and one that's already saved blocks nothing" {
+  (user_id, year) =
+    each(("pat", 26), ("ann", 27), ("ann", 1899), ("ann", 1900), ("ann", 2100), ("ann", 2101))
+  role = if user_id == "pat" { Role.preparer } else { Role.client }
+  review = if user_id == "pat" { Review.checked } else { Review.waiting }
+  var tx = saved_state.fake_tx(user_id, Moment.epoch(), role.rank())
+  saved_state.run_rules(
+    with_date(26, Answer {}),
+    with_date(year, Answer { revision: 1, review }),
+    edit tx,
+  )
+  expect (tx.broken_rule is none) == (year is 26 | 1900 | 2100)
+}
+
+fn with_date(year: Int, answer: Answer) -> State {
+  day = time.Date.parse("{year.zero_pad(4)}-06-01") else panic("that's a date")
+  var folder = Folder {}, db = State { checklist: only_question(:date) }
+  folder.answers["w2"] = Answer { ..answer, value: Value.date(day) }
+  db.folders.put("ann", Private("ann", folder))
+  db
 }
