@@ -2,7 +2,6 @@
 
 ## Open questions for the owner
 - **May anyone create a client's account?** For now they may, so a stranger can fill the disk.
-- **Should an unlikely date be refused?** Any year from 0 to 9999 is accepted. A client who types 26 for the year saves the year 26, which a preparer sees as "Mar 4, 26".
 
 ## Rules that must always hold
 Who may see and do what:

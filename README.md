@@ -1,6 +1,6 @@
 # What We Still Need
 
-A tax preparer's branching checklist, written in Stet. The office writes its questions once, or starts from a standard set. Each client sees only those that apply to them, and answers with a choice, text, an amount, a date or files. A preparer checks each answer or sends it back with a note, and their list shows who is ready to start. NOTES.md has the rules, and the open questions.
+A tax preparer's branching checklist, written in Stet. The office writes its questions once, or starts from a standard set. Each client sees only those that apply to them, and answers with a choice, text, an amount, a date or files. A date has to be in the years 1900 to 2100, though one that an earlier release saved stays as it is. A preparer checks each answer or sends it back with a note, and their list shows who is ready to start. NOTES.md has the rules, and the open questions.
 
     ADMIN_EMAIL=you@example.com ADMIN_PASSWORD=a-long-password stet run --watch
 

@@ -8,6 +8,7 @@ import ../share/answer { Attachment, Value }
 import ../share/question { Question }
 import ./access
 import ./answers
+import ./folder_rules
 import ./state { database, max_files, State }
 
 data NewDocument { question: Question, upload: calls.Upload<20_000_000> }
@@ -67,6 +68,13 @@ export mutation remove(
   claim if succeeds {
     after = db.saved_folder(user.id).answer(seen.value.id)
     after.review is not :checked and after.revision > was.answer(seen.value.id).revision
+  }
+
+  // The proofs of the store's rules need this.
+  claim if succeeds {
+    db.folders.differs_only_at(old db.folders, user.id)
+      and folder_rules.is_allowed(db.checklist, :client, was, db.saved_folder(user.id))
+      and folder_rules.new_years_are_likely(was, db.saved_folder(user.id))
   }
 
   var folder = access.own_folder(db, user)

@@ -18,8 +18,20 @@ pub fn read_value(question: Question, entry: Str) -> Value {
     :amount => :amount(
       read_amount(text) else fail calls.invalid("Enter dollars and cents, such as 1,250.00.")
     )
-    :date => :date(time.Date.parse(text) else fail calls.invalid("Enter a whole date."))
+    :date => :date(read_date(text))
   }
+}
+
+fn read_date(text: Str) -> time.Date {
+  claim if succeeds { 1900 <= result.year <= 2100 }
+
+  parsed = time.Date.parse(text)
+  if parsed is some(day) and 1900 <= day.year <= 2100 { return day }
+
+  // A browser's date field takes a year of five or six digits, which doesn't parse.
+  has_long_year = text.find('-') is some(5 | 6)
+  if parsed is none and not has_long_year { fail calls.invalid("Enter a whole date.") }
+  fail calls.invalid("Enter a date in the years 1900 to 2100.")
 }
 
 // Reads an amount such as "1250", "$1,250.5" or, for a loss, "-$80".

@@ -10,7 +10,7 @@ expect read_as(:amount, " $18400 ") == "18,400.00"
 expect read_as(:amount, "1,250.5") == "1,250.50"
 expect read_as(:amount, "-$0.07") == "-0.07"
 expect read_as(:date, "2026-02-28") == "2026-02-28"
-expect read_as(:date, "2026-02-29") fails _
+expect read_as(:date, each("2026-02-29", "")) fails e and e.message == "Enter a whole date."
 expect read_as(:text, "\u{a0} ") fails _
 expect read_as(:yes_no, "Maybe") fails _
 
