@@ -1,8 +1,9 @@
 import test_tabs { open_tab }
-import server/scenarios { TestClient, anonymous, checkpoint }
-import ./account { mailed_code, signed_in }
+import server/scenarios { TestClient, anonymous, checkpoint, last_as_reply }
+import ./account { mailed_code, sign_in_by_form, signed_in }
 import ./main { play }
 import ./people
+import ./questions { open_office }
 import ./reset
 import ./roles { Role }
 
@@ -17,6 +18,25 @@ pub fn invited(name: Str, role: Role = :client) -> (TestClient, Text) {
 pub fn id_of(staff: TestClient, name: Str) -> Text {
   everyone = staff.send(Server.people.list())
   copy (everyone.first_where(it => it.email == "{name}@example.com") else panic("not listed")).id
+}
+
+test "an invitation says where it's from, and its link leads a client to their checklist"
+    with scenarios, test_tabs {
+  play(() => {
+    (office, since) = (open_office(), checkpoint())
+    office.pat.send(Server.people.invite("Ann", "ann@example.com", :client))
+    tab = open_tab("/reset#{mailed_code("ann", since)}")
+    mail = last_as_reply(since.outgoing_calls("MAIL ann@example.com"))
+    expect mail.header("subject") == "You're invited to What We Still Need"
+    expect mail.body.contains("What We Still Need")
+      and mail.body.contains("a tax preparer's office")
+
+    tab.type("Password", "a-password")
+    tab.click("Set password")
+    tab.click("Sign in with it")
+    sign_in_by_form(tab, "ann", "a-password")
+    expect tab.is_visible("We still need 2 answers from you")
+  })
 }
 
 test "an admin invites someone as a preparer, demotes them, and disables them"
