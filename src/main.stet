@@ -10,6 +10,8 @@ import server/compression
 import server/config
 import server/earlier_pages
 import server/http
+import server/members
+import server/password_reset
 import server/private_rows
 import server/saved_state
 import ./access
@@ -18,6 +20,7 @@ import ./privacy
 import ./reminders
 import ./routes
 import ./state { database }
+import ./account
 
 // Only these can look inside a client's saved rows. This doesn't cover what's done with a copy.
 claim never uses private_rows.read_as except [
@@ -29,6 +32,12 @@ claim never uses private_rows.read_as except [
 ]
 
 claim never uses access.owes_anything except [reminders.Reminder.save, reminders.deliver]
+
+// Nobody gets a new account without an invitation, apart from an admin named in the settings.
+// package.stet rules out the other ways to add one.
+claim never uses backend.sign_up_with_code except [account.join]
+claim never uses password_reset.invite except [people.Invitation.save]
+claim never uses members.add_admin_from_env_with except [people.add_first_admin]
 
 fn main() {
   system.private_file_modes()  // so that this machine's other users can't read what it saves
