@@ -1,11 +1,12 @@
 # Notes
 
 ## Open questions for the owner
-- **May anyone create a client's account?** For now they may, so a stranger can fill the disk.
+None.
 
 ## Rules that must always hold
 Who may see and do what:
-- A visitor can only sign in, create an account or reset a password.
+- A visitor can only sign in, accept an invitation or reset a password.
+- Nobody gets a new account without an invitation, apart from an admin named in the server's settings.
 - A client sees their own answers and files, and only the questions that apply to them. They learn nothing about another client.
 - Only a client can change their answers. A preparer can't answer for them.
 - Only a preparer can write questions, see the list of clients, check an answer or send it back. Nobody checks their own answer.

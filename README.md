@@ -4,7 +4,7 @@ A tax preparer's branching checklist, written in Stet. The office writes its que
 
     ADMIN_EMAIL=you@example.com ADMIN_PASSWORD=a-long-password stet run --watch
 
-Open http://127.0.0.1:8081, sign in with those, and go to Questions. Then invite a client, or create an account in another browser. Mail is printed in the terminal. It needs Node 22.15 or later, and some tests need Chromium.
+Open http://127.0.0.1:8081, sign in with those, and go to Questions. Then invite a client, since joining takes an invitation. Mail is printed in the terminal, so open its link in another browser. It needs Node 22.15 or later, and some tests need Chromium.
 
 An admin adds other preparers at People. Admins can demote or disable each other.
 

@@ -38,12 +38,12 @@ def wait_for(find):
     raise TimeoutError(open("server.log").read())
 
 
-def join():
+def invite(preparer):
+    preparer.call("people/invite", name="Ann", email="ann@example.com", role="client")
+    code = wait_for(lambda: re.findall(r"/reset#(\w+)", open("server.log").read())[0])
     client = Person()
-    details = {"name": "Ann", "email": "ann@example.com", "password": "a-long-password"}
-    client.call("account/join", code=None, **details)
-    code = wait_for(lambda: re.findall(r"code to join.*\n.* (\S+)\n", open("server.log").read())[0])
-    client.call("account/join", code=code, **details)
+    client.call("reset/set_password", code=code, password="a-long-password")
+    client.call("account/sign_in", email="ann@example.com", password="a-long-password")
     return client
 
 
@@ -120,7 +120,7 @@ def run(*checks):
         preparer = Person()
         wait_for(lambda: preparer.send("/healthz"))
         preparer.call("account/sign_in", email="pat@example.com", password="a-long-password")
-        client = join()
+        client = invite(preparer)
         for check in checks:
             check(preparer, client)
     finally:
