@@ -18,7 +18,7 @@ Questions and answers:
 - Changing an answer clears the check on it and on every question beneath it, however deep.
 - Changing an answer clears no other check, and changes no other answer.
 - An answer on a retired branch is kept. It's never counted, and can't be changed or checked until its branch opens again.
-- A preparer can't check an answer that the client has changed since the screen was loaded, even if they changed it back.
+- A preparer can't check an answer that the client has changed since the screen was loaded, even if they changed it back. No call does so, including any that's added later.
 - An answer's revision never goes down, and a saved file is never replaced.
 - An answer that's sent back has a note, and is owed until the client gives a new answer, adds a file or replies, or a preparer decides otherwise.
 - Removing a file never makes a client owe less, and never hides a note that they still have to deal with.

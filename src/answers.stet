@@ -72,7 +72,7 @@ export mutation save(
 
   value = parsing.read_value(question, entry.over(entry_for(saved)))
   folder.set_value(db.checklist, question, value, tx.now)
-  db.put_folder(user.id, folder)
+  db.put_own_folder(user, folder)
   entry_for(value)
 }
 

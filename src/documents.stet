@@ -3,7 +3,6 @@ import calls { Seen }
 import server/backend { After, Request, Tx, User }
 import server/backend_uploads { SavedFile }
 import server/http
-import server/private_rows { Private }
 import ../share/answer { Attachment, Value }
 import ../share/question { Question }
 import ./access
@@ -38,8 +37,8 @@ NewDocument is backend_uploads.Change {
     added = Attachment { id: tx.new_id(), name: saved.name, size: saved.file.blob.size }
     files = folder.answer(question.id).files() + [added]
     folder.set_value(db.checklist, question, Value.files(files), tx.now)
-    db.put_folder(user.id, folder)
-    db.files.insert((user.id, added.id), Private(user.id, saved))
+    db.put_own_folder(user, folder)
+    db.add_own_file(user, added.id, saved)
   }
 }
 
@@ -88,7 +87,7 @@ export mutation remove(
   value = if left.is_empty() { none } else { some(Value.files(left)) }
   folder.set_value(db.checklist, question, value, tx.now)
   proof was.same_ones_apply(folder, db.checklist, db.checklist.questions.size)
-  db.put_folder(user.id, folder)
+  db.put_own_folder(user, folder)
   db.files.remove((user.id, file_id))
 }
 

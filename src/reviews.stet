@@ -63,5 +63,5 @@ export mutation reply(user: User, edit db: State, edit tx: Tx, seen: Seen<Versio
   folder.check_applies(db.checklist, id)
   seen.check_unchanged(folder.answer(id).version(id))
   folder.reply(db.checklist, id, text, tx.now)
-  db.put_folder(user.id, folder)
+  db.put_own_folder(user, folder)
 }

@@ -1,6 +1,7 @@
 // What the server saves, and the rules that it follows. Rows are held in memory, and each change is
 // synced to a log on disk before the reply is sent.
 import server/attachments
+import server/backend { User }
 import server/backend_uploads { SavedFile }
 import server/members
 import server/private_rows { Private }
@@ -32,8 +33,17 @@ pub type State {
 
 pub State is store.Tables
 
+// Only `reviews.decide` may save someone else's answers, as src/main.stet claims.
 pub fn State.put_folder(edit self, client_id: Str, take folder: Folder) {
   @folders.put(client_id, Private(client_id, folder))
+}
+
+pub fn State.put_own_folder(edit self, user: User, take folder: Folder) {
+  @put_folder(user.id, folder)
+}
+
+pub fn State.add_own_file(edit self, user: User, id: Str, take file: SavedFile) {
+  @files.insert((user.id, id), Private(user.id, file))
 }
 
 // A client's answers, for claims. Code gets them from src/access.stet.
