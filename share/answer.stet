@@ -47,10 +47,26 @@ pub data Answer {
 
   // The latest events, oldest first.
   history: List<Event> = [],
+
+  // The note that the latest reply was to. Removals in between can push it out of the history.
+  replied_to: Note? = none,
 }
 
 pub fn Answer.files(self) -> List<Attachment> {
   if @value is some(:files(files)) { files } else { [] }
+}
+
+pub data Exchange { note: Note, reply: Note }
+
+// A reply awaits a preparer until the answer is changed or decided on, and each of those is an
+// event.
+pub fn Answer.awaiting(self) -> Exchange? {
+  some(:replied(reply)) = @history.last()?.what else return none
+  if @replied_to is some(note) { return Exchange { note, reply } }
+
+  // Before `replied_to` was saved, a reply always came straight after its note.
+  some(:reviewed(_, :sent_back(note))) = @history.get(@history.size - 2)?.what else return none
+  Exchange { note, reply }
 }
 
 pub type Status = unanswered | sent_back | to_check | checked

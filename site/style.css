@@ -60,6 +60,7 @@ fieldset[name=code] { display: contents }
 .remark { display: flex; gap: .5rem }
 .remark svg, .owed svg { flex: none; margin-block-start: .15em }
 .note { display: grid; gap: .5rem; padding: .625rem .75rem; border-radius: var(--radius); background: color-mix(in srgb, var(--destructive) 8%, transparent) }
+.note.replied { background: color-mix(in srgb, var(--primary) 8%, transparent) }
 .file { display: inline-flex; align-items: center; gap: .375rem; overflow-wrap: anywhere; text-decoration: none }
 
 .options button { min-width: 4.5rem; height: auto; white-space: normal }

@@ -25,11 +25,11 @@ export query mine(user: User, db: State) -> OwnChecklist {
       and result.progress == tally.progress(db.checklist, saved)
   }
 
-  // Each answer is as it's saved, but for its history, which has any notes that were taken back.
+  // Each answer is as it's saved, but for its past, which has any notes that were taken back.
   claim if succeeds {
     every item in result.items {
       whole = saved.answer(item.question.id)
-      item.answer == Answer { ..whole, history: [] }
+      item.answer == Answer { ..whole, history: [], replied_to: none }
         and sheet.is_true_to(Item { ..item, answer: whole }, db.checklist, saved)
     }
   }
@@ -38,7 +38,10 @@ export query mine(user: User, db: State) -> OwnChecklist {
   Sheet { applying, retired } = Sheet(db.checklist, folder)
   OwnChecklist {
     client_id: user.id,
-    items: applying.map(item => Item { ..item, answer: Answer { ..item.answer, history: [] } }),
+    items: applying.map(item => Item {
+      ..item,
+      answer: Answer { ..item.answer, history: [], replied_to: none },
+    }),
     progress: tally.progress(db.checklist, folder),
     retired_count: retired.size,
   }

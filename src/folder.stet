@@ -1,6 +1,6 @@
 // One client's answers: which questions they open, and what a change or a review does to them.
 import calls
-import ../share/answer { Answer, Event, Happening, Note, Review, Value }
+import ../share/answer { Answer, Event, Exchange, Happening, Note, Review, Value }
 import ../share/question { Condition, Question }
 import ./checklist { Checklist }
 import ./folder_rules
@@ -103,6 +103,8 @@ pub fn Folder.set_value(
       }
   }
 
+  claim if is_change { @answer(question.id).awaiting() is none }
+
   // Beneath it, a check becomes one to do again, and a note stays word for word.
   claim every id: Text {
     if is_change and id != question.id and checklist.branch(question.id).has(id) {
@@ -176,16 +178,18 @@ pub fn Folder.reply(edit self, checklist: Checklist, id: Str, reply: Note, now: 
       and @answer(id).history.last() == Event { at: now, what: :replied(reply) }
   }
 
+  claim if succeeds and was.answer(id).review is :sent_back(note) {
+    @answer(id).awaiting() == Exchange { note, reply }
+  }
+
   claim @answer(id).value == was.answer(id).value
   claim every other: Text { other == id or identical(@answer(other), was.answer(other)) }
 
   @check_applies(checklist, id)
   var answer = @answer(id)
-  if answer.review is not :sent_back(..) {
-    fail calls.invalid("That answer no longer needs a reply.")
-  }
-
+  :sent_back(note) = answer.review else fail calls.invalid("That answer no longer needs a reply.")
   check_answered(answer)
+  answer.replied_to = note
   resubmit(edit answer, Event { at: now, what: :replied(reply) })
   @answers[id] = answer
 }
@@ -218,6 +222,7 @@ pub fn Folder.review(edit self, checklist: Checklist, id: Str, verdict: Verdict)
       and was.answer(id).revision == verdict.revision)
   claim folder_rules.is_allowed(checklist, :preparer, was, self)
   claim if fails { identical(self, was) } else { @answer(id).review == verdict.review }
+  claim if succeeds { @answer(id).awaiting() is none }
   claim @answer(id).value == was.answer(id).value
     and @answer(id).revision == was.answer(id).revision
   claim every other: Text { other == id or identical(@answer(other), was.answer(other)) }

@@ -1,17 +1,16 @@
 // What a client and their preparer each see of a note.
-import calls { Seen }
 import test_tabs { css }
 import server/scenarios { TestClient }
 import ../share/answer { Review }
 import ./account { signed_in }
-import ./answers { own_item }
+import ./answers { give, own_item }
 import ./checklist_page { badges, figures, press }
-import ./documents { remove_file, upload }
+import ./documents { landlord, remove_file, upload }
 import ./main { play }
 import ./people { invited }
 import ./question_details { Details }
-import ./reviews { deciding, judge }
-import ./questions
+import ./questions { open_office }
+import ./reviews { deciding, judge, send_reply }
 import ./reminders
 
 with scenarios, test_tabs
@@ -60,8 +59,7 @@ test "a note outlasts the last file, and takes no reply or decision until there'
 
     expect badges(anns) == "Needed" and not anns.is_visible("Reply")
     expect badges(pats) == "Not answered" and pats.count(css("#q-{id} button")) == 0
-    seen = Seen.of(own_item(ann, id).answer.version(id))
-    expect ann.send(Server.reviews.reply(seen, "It's the right one.")) fails e
+    expect send_reply(ann, id, "It's the right one.") fails e
       and e.message.contains("hasn't been answered")
     for review in [Review.checked, :waiting, :sent_back("Hello?")] {
       expect judge(pat, ann_id, id, review) fails e and e.message.contains("hasn't been answered")
@@ -92,5 +90,60 @@ test "after a removal, a reply deals with the note, and so does a preparer's dec
     }
 
     expect own_item(ann, id).answer.status() == :to_check
+  })
+}
+
+type Next = same_answer | change_above | change | check | check_undone | new_note
+
+test "a client sees their reply and its note, until the answer is changed or decided on" {
+  next = each(Next.all)
+  play(() => {
+    office = open_office()
+    ((ann, ann_id), id) = (landlord(office, "ann"), office.rent)
+    give(ann, id, "18400")
+    judge(office.pat, ann_id, id, :sent_back("Does this include the deposit?"))
+    tab = ann.open_tab("/")
+    tab.type("Your reply", "No, it doesn't")
+    tab.click("Reply")
+    tab.reload()
+    both: List<Text> = [
+      "Your preparer: Does this include the deposit?",
+      "You replied: No, it doesn't",
+    ]
+    expect tab.texts(css(".note p")) == both and not tab.is_visible("Reply")
+    expect tab.texts(css(".owed a")) == ["The lease", "Any gifts?"]
+
+    match next {
+      :same_answer => give(ann, id, "18400")
+      :change_above => for entry in ["No", "Yes"] { give(ann, office.rental, entry) }
+      :change => give(ann, id, "1840")
+      :check => judge(office.pat, ann_id, id, :checked)
+      :check_undone => for review in [Review.checked, :waiting] {
+        judge(office.pat, ann_id, id, review)
+      }
+      :new_note => judge(office.pat, ann_id, id, :sent_back("Please add it."))
+    }
+
+    tab.reload()
+    if next is :same_answer | :change_above {
+      expect tab.texts(css(".note p")) == both
+    } else {
+      sent = ann.post_call(Server.answers.mine())
+      expect tab.count(css(".replied")) == 0
+      expect not sent.contains("deposit") and not sent.contains("No, it")
+    }
+  })
+}
+
+test "a note shows however many files were removed since, and then with its reply" {
+  play(() => {
+    WrongYear { pat, ann, ann_id, id } = WrongYear()
+    for page in 0..31 { upload(ann, id, "{page}.pdf") }
+    judge(pat, ann_id, id, :sent_back("Too many"))
+    for page in 0..31 { remove_file(ann, id, "{page}.pdf") }
+    expect pat.open_tab("/clients/{ann_id}").is_visible("Note for the client: Too many")
+    send_reply(ann, id, "Better?")
+    expect ann.open_tab("/").texts(css(".note p"))
+      == ["Your preparer: Too many", "You replied: Better?"]
   })
 }

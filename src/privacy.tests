@@ -13,7 +13,7 @@ import ./main { play }
 import ./people { invited }
 import ./question_details { Details }
 import ./questions { Office, open_office }
-import ./reviews { deciding, judge }
+import ./reviews { deciding, judge, send_reply }
 
 with scenarios
 
@@ -109,6 +109,7 @@ test "a client can't tell how a retired question is worded now, or how their ans
 
 test "a client can't tell what a note said once it has been taken back" {
   set_time_limit(5m)
+  replies_later = each(false, true)
   two_worlds.run(play, worlds => {
     (office, (bo, bo_id)) = (open_office(), invited("bo"))
     give(bo, office.gifts, "No")
@@ -118,6 +119,12 @@ test "a client can't tell what a note said once it has been taken back" {
       () => write_and_take_back(office, bo_id, "Ann gave more than that."),
       () => write_and_take_back(office, bo_id, "Sure?"),
     )
+
+    // Nor does it come along with a later note, and their reply to that.
+    if replies_later {
+      judge(office.pat, bo_id, office.gifts, :sent_back("No clothes?"))
+      send_reply(bo, office.gifts, "None.")
+    }
 
     use_every_feature(office.pat, bo, bo_id, "bo")
     pry(bo, office.question(office.gifts).value, 1, :sent_back("Ann gave more than that."))

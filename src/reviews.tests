@@ -21,6 +21,10 @@ pub fn judge(preparer: TestClient, client_id: Str, id: Str, review: Review) {
   preparer.send(deciding(preparer, client_id, id, review))
 }
 
+pub fn send_reply(client: TestClient, id: Str, text: Note) {
+  client.send(Server.reviews.reply(Seen.of(own_item(client, id).answer.version(id)), text))
+}
+
 fn only_progress(preparer: TestClient) -> Progress {
   [client] = preparer.send(Server.clients.list()) else panic("there should be one client")
   client.progress

@@ -1,5 +1,5 @@
 // A client's checklist as a screen shows it.
-import ../share/answer { Answer, Value }
+import ../share/answer { Answer, Exchange, Value }
 import ../share/question { Question, Topic }
 import ./checklist { Checklist }
 import ./folder { Folder }
@@ -7,6 +7,9 @@ import ./folder { Folder }
 pub data Item {
   question: Question,
   answer: Answer,
+
+  // A reply that awaits a preparer, with its note. A client gets no more of the history than this.
+  awaiting: Exchange?,
 
   // A follow-up is in its parent's topic, and one level deeper.
   topic: Topic,
@@ -33,7 +36,7 @@ pub fn Sheet.new(checklist: Checklist, folder: Folder) -> Sheet {
     positions[question.id] = (topic, depth)
     answer = folder.answer(question.id)
     checks_beneath = count_checks_beneath(question.id, checklist, folder, applying)
-    item = Item { question, answer, topic, depth, checks_beneath }
+    item = Item { question, answer, awaiting: answer.awaiting(), topic, depth, checks_beneath }
     if applying.has(question.id) {
       sheet.applying.push(item)
     } else if answer.value is not none {
@@ -94,6 +97,7 @@ spec fn lists(items: [Item], questions: [Question], checklist: Checklist, folder
 
 pub spec fn is_true_to(item: Item, checklist: Checklist, folder: Folder) -> Bool {
   item.answer == folder.answer(item.question.id)
+    and item.awaiting == item.answer.awaiting()
     and item.checks_beneath
       == count_checks_beneath(item.question.id, checklist, folder, folder.applying(checklist))
 }

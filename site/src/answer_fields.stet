@@ -5,7 +5,7 @@ import form_state
 import icons { Icon }
 import uploads
 import widgets/dialog
-import ../../share/answer { Value }
+import ../../share/answer { Exchange, Value }
 import ../../share/entry { Entry, entry_for }
 import ../../share/question { Question }
 import ../../src/answers
@@ -21,6 +21,7 @@ pub view AnswerField(client_id: Str, item: Item) {
     :document => <Documents client_id={client_id} item={item}/>
   }
   if item.answer.review is :sent_back(note) { <SentBack item={item} note={note}/> }
+  if item.awaiting is some(exchange) { <Replied exchange={exchange}/> }
 }
 
 view Options(item: Item) {
@@ -146,4 +147,11 @@ table next_step(value: Value?) -> Str {
   none            => "Answer again above."
   some(:files(_)) => "Add a file above, or reply if nothing more is needed."
   else            => "Change your answer above, or reply if it's right as it is."
+}
+
+view Replied(exchange: Exchange) {
+  <div class="note replied">
+    <p class="written"><strong>"Your preparer: "</strong>{exchange.note}</p>
+    <p class="written"><strong>"You replied: "</strong>{exchange.reply}</p>
+  </div>
 }
