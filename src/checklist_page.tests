@@ -121,6 +121,21 @@ test "a client reads a note, and replies" {
   })
 }
 
+test "a client's legend has the words of their badges" {
+  play(() => {
+    office = open_office()
+    (ann, ann_id) = landlord(office, "ann")
+    give(ann, office.rent, "80")
+    judge(office.pat, ann_id, office.rental, :checked)
+    judge(office.pat, ann_id, office.rent, :sent_back("Only 80?"))
+    tab = ann.open_tab("/")
+    expect badges(tab) == "Checked, Received, Sent back, Needed, Needed"
+    expect tab.texts(css(".legend dt")) == ["Checked", "Received", "Sent back", "Needed"]
+    expect office.pat.open_tab("/clients/{ann_id}").texts(css(".legend dt"))
+      == ["Checked", "To be checked", "Sent back", "Not answered"]
+  })
+}
+
 test "a client explains a missing file, then adds it, then removes it" {
   play(() => {
     office = open_office()
