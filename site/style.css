@@ -24,7 +24,8 @@ fieldset[name=code] { display: contents }
 
 /* The question editor */
 .workbench { display: grid; gap: 1.5rem; grid-template-columns: minmax(0, 1fr); align-items: start }
-.outline [role=tree] { max-height: 50dvh }
+.outline [role=tree] { max-height: 50dvh; border-block-end: 1px solid var(--border) }
+.more-below { display: flex; align-items: center; justify-content: center; gap: .375rem; height: 2.25rem; margin: 0; color: var(--primary-text); font-weight: 600 }
 .outline .badge, .outline svg { flex: none }
 .outline-prompt { overflow: hidden; text-overflow: ellipsis; white-space: nowrap }
 .editor-title { --gap: .25rem }
@@ -33,7 +34,7 @@ fieldset[name=code] { display: contents }
 
 @media (min-width: 60rem) {
   .workbench { grid-template-columns: repeat(2, minmax(0, 1fr)) }
-  .outline [role=tree] { max-height: calc(100dvh - 15rem) }
+  .outline [role=tree] { max-height: calc(100dvh - 14rem) }
 }
 
 /* A checklist, for its client or their preparer */

@@ -99,3 +99,20 @@ test "a preparer is told to add a new question, in place of making an answered o
     expect tab.has_text(css("#editor form"), "Add a new question instead.")
   })
 }
+
+test "the outline says that more follows, for just as long as some does" {
+  play(() => {
+    tab = signed_in("admin").open_tab("/questions")
+    tab.resize(1280, 800)
+    tab.click("Use the standard questions")
+    hint = "Scroll for more questions"
+    box = tab.bounding_box(css(".more-below"))
+    expect tab.is_visible(hint) and box.y + box.height <= 800.0
+    tab.scroll_by(css("[role=tree]"), 0.0, 2000.0)
+    expect not tab.is_visible(hint)
+    tab.scroll_by(css("[role=tree]"), 0.0, -100.0)
+    expect tab.is_visible(hint)
+    tab.resize(1280, 1400)
+    expect not tab.is_visible(hint)
+  })
+}

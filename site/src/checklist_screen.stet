@@ -17,7 +17,11 @@ view ChecklistScreen() at "/checklist" in Shell {
     if not @checklist.items.is_empty() {
       <div class="sheet-layout">
         <aside class="stack">
-          <ProgressCard progress={@checklist.progress} to_check_label={label(:to_check)} unanswered_label={label(:unanswered)}/>
+          <ProgressCard
+            progress={@checklist.progress}
+            to_check_label={label(:to_check)}
+            unanswered_label={label(:unanswered)}
+          />
           <OwedCard title="What we still need" items={@checklist.items}/>
           if @checklist.retired_count > 0 {
             <p class="muted remark">

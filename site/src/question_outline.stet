@@ -1,5 +1,7 @@
 // The questions as a tree under their topics, which can be rearranged by dragging or by the keys.
+import browser
 import calls { Seen }
+import icons { Icon }
 import extra/tree_view
 import extra/tree_view/movable { Movable, Move }
 import extra/viewers/trees
@@ -23,8 +25,24 @@ pub view QuestionOutline(all: List<Listed>, selected: Str, on.select: Text) {
     on.open: @closed = @branches.filter(id => not value.has(id)),
   )
 
-  <div class="outline stack">
-    <Movable tree={@tree} label="Questions" into_leaves on.move={await move(all, value)}>
+  var has_more_below = false
+
+  // Many browsers hide the scrollbar, so an outline that's cut off between rows looks complete.
+  fn watch_overflow(rows: HTMLElement) {
+    ResizeObserver(_ => @has_more_below = is_cut_off(rows)).observe(rows)
+    MutationObserver(_ => @has_more_below = is_cut_off(rows))
+      .observe(rows, child_list: true, subtree: true)
+    rows.on_scroll(_ => @has_more_below = is_cut_off(rows))
+  }
+
+  <div class="outline">
+    <Movable
+      tree={@tree}
+      label="Questions"
+      into_leaves
+      on.mount={watch_overflow(element)}
+      on.move={await move(all, value)}
+    >
       view text(row) {
         if find(all, row.id) is some(question) {
           <QuestionLabel question={question}/>
@@ -34,8 +52,15 @@ pub view QuestionOutline(all: List<Listed>, selected: Str, on.select: Text) {
         }
       }
     </Movable>
+    <p class="more-below">
+      if @has_more_below { <Icon name={icons.arrow_down}/>"Scroll for more questions" }
+    </p>
     <small class="muted">"Drag a question to move it, or press Alt, Shift and an arrow."</small>
   </div>
+}
+
+fn is_cut_off(rows: HTMLElement) -> Bool {
+  F64(rows.scroll_height - rows.client_height) - rows.scroll_top > 1.0
 }
 
 view QuestionLabel(question: Question) {

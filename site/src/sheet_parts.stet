@@ -62,13 +62,19 @@ pub view ProgressBar(progress: Progress) {
   </div>
 }
 
-pub view ProgressCard(progress: Progress, to_check_label: Str = "To be checked", unanswered_label: Str = "Not answered") {
+pub view ProgressCard(
+  progress: Progress,
+  to_check_label: Str = "To be checked",
+  unanswered_label: Str = "Not answered",
+) {
   <div class="card stack">
     <h2>"{progress.checked} of {progress.total()} checked"</h2>
     <ProgressBar progress={progress}/>
     <dl class="legend">
       <div><dt><i class="fill-checked"></i>"Checked"</dt><dd>"{progress.checked}"</dd></div>
-      <div><dt><i class="fill-to-check"></i>{to_check_label}</dt><dd>"{progress.to_check}"</dd></div>
+      <div>
+        <dt><i class="fill-to-check"></i>{to_check_label}</dt><dd>"{progress.to_check}"</dd>
+      </div>
       <div><dt><i class="fill-sent-back"></i>"Sent back"</dt><dd>"{progress.sent_back}"</dd></div>
       <div>
         <dt><i class="fill-unanswered"></i>{unanswered_label}</dt><dd>"{progress.unanswered}"</dd>
