@@ -112,7 +112,21 @@ def check_the_most_files(preparer, client):
     assert history_size < 5_000, history_size
 
 
-def run(*checks):
+def check_a_note_outlasts_the_most_files(preparer, client):
+    checklist = client.call("answers/mine")
+    question, answer = checklist["items"][-1]["question"], checklist["items"][-1]["answer"]
+    seen = {"question_id": question["id"], "revision": answer["revision"], "review": "waiting"}
+    longest_note = {"sent_back": "𝄞" * 1_000}
+    preparer.call("reviews/decide", client_id=checklist["client_id"], seen=seen, review=longest_note)
+    for file in answer["value"]["files"]:
+        client.call("documents/remove", seen=question, file_id=file["id"])
+
+    checklist = client.call("answers/mine")
+    assert checklist["items"][-1]["answer"]["review"] == longest_note
+    assert checklist["progress"] == {"unanswered": 1, "sent_back": 0, "to_check": 200, "checked": 100}
+
+
+def run(*checks, get_client=invite):
     settings = {"ADMIN_EMAIL": "pat@example.com", "ADMIN_PASSWORD": "a-long-password", "SMTP": "log"}
     with open("server.log", "w") as log:
         server = subprocess.Popen([os.environ["PROGRAM"]], env=os.environ | settings, stdout=log, stderr=log)
@@ -120,7 +134,7 @@ def run(*checks):
         preparer = Person()
         wait_for(lambda: preparer.send("/healthz"))
         preparer.call("account/sign_in", email="pat@example.com", password="a-long-password")
-        client = invite(preparer)
+        client = get_client(preparer)
         for check in checks:
             check(preparer, client)
     finally:
@@ -129,4 +143,4 @@ def run(*checks):
 
 
 if __name__ == "__main__":
-    run(check_a_deep_branch, check_the_largest_file, check_the_most_files)
+    run(check_a_deep_branch, check_the_largest_file, check_the_most_files, check_a_note_outlasts_the_most_files)
