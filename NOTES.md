@@ -43,10 +43,9 @@ Questions and answers:
 - A choice can't be removed or renamed while it's some client's answer, or opens a follow-up.
 - The seven topics and their order are fixed. Amounts are in US dollars, and may be negative. One that could be misread, such as 18.400 or 12,50, is refused.
 - Adding or removing a file changes that answer, and a removed file is deleted. A file may have 20 MB, and a client may keep 300 files or 500 MB, including those on retired answers.
-- With no file left, a question counts as not answered, and takes no reply or decision. Both sides see any note on it until the client answers again.
+- With no file left, a question counts as not answered, and takes no reply or decision. Both sides see any note on it until the client answers again. Such a note doesn't stop a preparer from deleting the question, or changing its kind.
 - There's no total quota, and no limit on text beyond that on each field, since an office invites its clients.
 - Timing may show a client that theirs was the server's first upload. The owner accepts that.
 - A client who can't upload a document can say so in words, which a file later replaces.
-- Each answer keeps its last 30 events, such as earlier answers and notes. Only a preparer can read those.
-- A client who has replied sees the note and their reply, until that answer is changed or a preparer decides on it. A change to an answer above it doesn't hide them.
+- Each answer keeps its last 30 events, such as earlier answers and notes. Only a preparer can read those. But a client who has replied sees the note and their reply, until that answer is changed or a preparer decides on it. A change to an answer above it doesn't hide them.
 - A client whose account is disabled leaves the preparer's list, and their answers are kept.

@@ -1,6 +1,6 @@
 # What We Still Need
 
-A tax preparer's branching checklist, written in Stet. The office writes its questions once, or starts from a standard set. Each client sees only those that apply to them, and answers with a choice, text, an amount, a date or files. A date has to be in the years 1900 to 2100, though one that an earlier release saved stays as it is. A preparer checks each answer or sends it back with a note, and their list shows who is ready to start. NOTES.md has the rules, and the open questions.
+A tax preparer's branching checklist, written in Stet. The office writes its questions once, or starts from a standard set. Each client sees only those that apply to them, and answers with a choice, text, an amount, a date or files. A date has to be in the years 1900 to 2100, though one that an earlier release saved stays as it is. A preparer checks each answer or sends it back with a note, and their list shows who is ready to start. NOTES.md has the rules.
 
     ADMIN_EMAIL=you@example.com ADMIN_PASSWORD=a-long-password stet run --watch
 
@@ -13,39 +13,45 @@ The proofs cover every checklist and every set of answers, for calls that return
 
 **Of the functions that decide them** (src/checklist.stet, folder.stet, tally.stet and sheet.stet):
 - A question applies exactly when it isn't paused, and is either for everyone or opened by the answer to a question that applies.
-- Changing an answer returns it to the preparer, even if it was sent back, and clears every check beneath it. It alters no other answer, check or note.
-- A reply is accepted exactly when the question applies and its answer was sent back. It returns that same answer to the preparer, with the reply, and touches no other.
+- Changing an answer returns it to the preparer, unless it was sent back and has only lost files, when it keeps its note. A change clears every check beneath it, and alters no other answer, check or note.
+- A reply is accepted exactly when the question applies, and has an answer that was sent back. It returns that same answer to the preparer, and touches no other. The reply and its note then count as awaiting a preparer, and no longer do after a change to that answer or a decision on it.
 - A check or a note is accepted exactly when the question applies, has an answer, and is at the revision that the preparer names. A change to an answer, a change above it and a reply each raise that revision.
 - The counts take in just the questions that apply. A client is ready exactly when there's at least one, and all are answered and checked.
 - A sheet lists just the questions that apply, in order, and as retired just the others that have an answer. Its count of the checks beneath an answer is how many others a change then clears on the questions that apply. That a preparer's screens get the right client's sheet and counts is only tested.
 
-**Of the calls themselves** (src/answers.stet, reviews.stet, questions.stet and privacy.stet):
-- The checklist that a client is sent has just the questions that apply to them, with their own saved answers and counts, and none of an answer's history.
+**Of the calls themselves** (src/answers.stet, documents.stet, reviews.stet, questions.stet and privacy.stet):
+- The checklist that a client is sent has just the questions that apply to them, with their own saved answers and counts, and of an answer's history, just a reply that awaits a preparer and its note. Finding the note for a reply that an earlier release saved is only tested.
+- Removing a file leaves the same questions applying, keeps every note word for word, and leaves every answer owed that was. It leaves no check on that answer, and raises its revision.
 - An answer, a reply or a decision that's accepted is saved for the right client and question. The answer is what was read from the client's entry, though that reading is only tested. A decision touches no other answer of any client's, and is accepted only if the saved answer has the revision, and the check or note, that the call names. That the page names the revision which the preparer read is only tested.
 - Adding, editing, moving, pausing or deleting one question leaves every other question as it was, and every answer, check and note. The order that they end up in is only tested.
 - What a client is told when they read their checklist, answer, reply or remove a file doesn't depend on anyone else's answers or files. Nor does which files they may open. That covers refusals. It leaves out adding a file and the calls for accounts, which are only tested, and how long a reply takes.
 
-That these calls accept a valid answer, reply, decision or edit is only tested.
+That these calls accept a valid answer, removal, reply, decision or edit is only tested.
 
 **Of every call and job, including any that's added later** (src/state.stet and folder_rules.stet). The store checks these again on every save. The proof and the store share one statement of the rules for an answer, `broken_by_answer`, and that it says what's below is only tested.
 - Only a preparer or an admin changes the questions, or someone else's name.
 - Only a client changes their answers, or adds or removes their files. No answer is thrown away, and no saved file is replaced.
 - Only a preparer checks an answer or sends it back, and never their own. A retired answer isn't changed, checked or sent back.
-- A changed answer goes back to the preparer, and clears every check beneath it and no other.
-- A client's change drops a note only if it changes that answer, even by removing a file, or replies to it.
+- A changed answer goes back to the preparer, unless it keeps its note, and clears every check beneath it and no other.
+- A client's change drops a note only if it gives a new answer, adds a file, or replies while there's an answer. Removing a file never does.
+- A date that's new is in the years 1900 to 2100.
 - A change raises the revision of each answer on its branch, and no revision ever goes down.
 
-The store can't tell which revision a preparer read. So a new call that checks answers has to go through `Folder.review`, as `reviews.decide` does, and nothing enforces that.
+**Of the whole server,** by a proof about one call, and the compiler's check that there's no way round it (src/main.stet and package.stet):
+- No call checks an answer that has changed since the preparer read it. `reviews.decide` is proved to compare revisions. No other call can save someone else's answers, and no code on the server can call that one, so the revision comes from the preparer's browser. test/stale_checks.py adds such calls, to see that they don't compile.
+- Nobody gets a new account without an invitation, apart from the admin named in the settings. The call to join is proved to refuse everyone before it mails a code. The library's other ways to add an account are ruled out by name, so look for new ones after upgrading Stet.
 
 The compiler also checks that only src/access.stet and the store's rules can look inside saved answers and files, though that doesn't cover what's done with a copy.
 
 ## What's checked as it runs
 These aren't proved of the code that makes the change.
 - The store refuses any change that leaves an answer which doesn't fit its question.
+- It also refuses a new kind for a question that any client has answered, other than between yes-or-no and a choice.
 - Each edit to the questions is refused unless the new order has as many as it should, each once, with each follow-up after its parent. The proof that no question is lost rests on that check.
 
 ## What's only tested
-- The screens and their figures, reading amounts, reminders and accounts.
+- The screens and their figures, reading amounts and dates, reminders, invitations and signing in.
+- That an earlier release's data still works, with an account that its owner created and a date in the year 26.
 - That a preparer has to read a change before they check it: a new amount, a change and a change back, a change above, a file added or removed, and a reply, whichever tabs they go through.
 - That no route tells a client of a question that doesn't apply, how a retired answer was judged, or what a note said once it has been taken back. The same kind of test hides another client's amount, branches, file and note from every route.
 - Which edits to the questions are accepted, and their order, against a plain model.
@@ -74,4 +80,4 @@ For a hosting service, run `stet release --verify --target x86_64-linux-gnu` and
 - STET_BEHIND_PROXY=https says that a proxy in front of it handles TLS. With no proxy, as on a local network, set it to `none`. Passwords and cookies then travel unencrypted.
 - DATA is the folder that it saves in, which has to be on a disk that lasts. After the first start, set DATA_THERE=1, so that it won't start empty if that disk is missing. Back it up with `out/backup --from FOLDER --to NEW_FOLDER`, and never with cp.
 - ADMIN_EMAIL and ADMIN_PASSWORD add an admin. Use an address that's yours, since its mail can reset the password. If no admin can sign in, a new address adds another.
-- SMTP is the mail relay's HOST:PORT, and SMTP_LOGIN is user:password@HOST if it needs a login. MAIL_FROM is the sender's address, and SITE_URL is where a mail's links lead.
+- Nobody can be invited without mail. SMTP is the mail relay's HOST:PORT, and SMTP_LOGIN is user:password@HOST if it needs a login. MAIL_FROM is the sender's address, and SITE_URL is where a mail's links lead.
