@@ -1,5 +1,6 @@
 #!/usr/bin/env python3
 """Runs the built server on a chain of 300 follow-ups, the largest file, and the most files."""
+import fcntl
 import json
 import os
 import re
@@ -126,7 +127,13 @@ def check_a_note_outlasts_the_most_files(preparer, client):
     assert checklist["progress"] == {"unanswered": 1, "sent_back": 0, "to_check": 200, "checked": 100}
 
 
+def keep_clear_of_chromium():
+    """Takes a share of the lock that play.sh explains, until this script ends."""
+    fcntl.flock(os.open(os.path.dirname(__file__), os.O_RDONLY), fcntl.LOCK_SH)
+
+
 def run(*checks, get_client=invite):
+    keep_clear_of_chromium()
     settings = {"ADMIN_EMAIL": "pat@example.com", "ADMIN_PASSWORD": "a-long-password", "SMTP": "log"}
     with open("server.log", "w") as log:
         server = subprocess.Popen([os.environ["PROGRAM"]], env=os.environ | settings, stdout=log, stderr=log)

@@ -4,6 +4,8 @@ import pathlib
 import shutil
 import subprocess
 
+from large_checklist import keep_clear_of_chromium
+
 PROJECT = pathlib.Path(__file__).resolve().parent.parent
 COPY = pathlib.Path("copy")
 
@@ -43,6 +45,7 @@ def expect_refusal(reason, file, body, imports=""):
     assert code != 0 and reason in report, f"{body}\n{report}"
 
 
+keep_clear_of_chromium()
 shutil.copytree(PROJECT, COPY, ignore=shutil.ignore_patterns(".*", "data", "out", "run", "tmp"))
 code, report = check()
 assert code == 0, report
