@@ -13,7 +13,7 @@ The proofs cover every checklist and every set of answers, for calls that return
 
 **Of the functions that decide them** (src/checklist.stet, folder.stet, tally.stet and sheet.stet):
 - A question applies exactly when it isn't paused, and is either for everyone or opened by the answer to a question that applies.
-- Changing an answer returns it to the preparer, unless it was sent back and has only lost files, when it keeps its note. A change clears every check beneath it, and alters no other answer, check or note.
+- Changing an answer returns it to the preparer, unless it was sent back and has only lost files, when it keeps its note. That adding a file never counts as a loss is only tested. A change clears every check beneath it, and alters no other answer, check or note.
 - A reply is accepted exactly when the question applies, and has an answer that was sent back. It returns that same answer to the preparer, and touches no other. The reply and its note then count as awaiting a preparer, and no longer do after a change to that answer or a decision on it.
 - A check or a note is accepted exactly when the question applies, has an answer, and is at the revision that the preparer names. A change to an answer, a change above it and a reply each raise that revision.
 - The counts take in just the questions that apply. A client is ready exactly when there's at least one, and all are answered and checked.
