@@ -9,7 +9,7 @@ Who may see and do what:
 - Nobody gets a new account without an invitation, apart from an admin named in the server's settings.
 - A client sees their own answers and files, and only the questions that apply to them. They learn nothing about another client.
 - Only a client can change their answers. A preparer can't answer for them.
-- Only a preparer can write questions, see the list of clients, check an answer or send it back. Nobody checks their own answer.
+- Only a preparer can write questions, see the list of clients, check an answer or send it back, or close, reopen or start a year. Nobody checks their own answer.
 - An admin is a preparer who also gives out roles.
 
 Questions and answers:
@@ -22,13 +22,29 @@ Questions and answers:
 - An answer's revision never goes down, and a saved file is never replaced.
 - An answer that's sent back has a note, and is owed until the client gives a new answer, adds a file or replies, or a preparer decides otherwise.
 - Removing a file never makes a client owe less, and never hides a note that they still have to deal with.
-- A client is ready to start when at least one question applies to them, and every one that does is answered and checked.
-- No edit to the questions loses an answer, or leaves one that doesn't fit its question.
-- A question can't change from text to a document, or back, once any client has an answer to it, even a retired one.
+- A client is ready to start when their year is open, at least one question applies to them, and every one that does is answered and checked.
+- No edit to the questions loses an answer, or leaves one that doesn't fit its question. A past year's answers fit the questions that it was closed with.
+- A question can't change from text to a document, or back, while any client has an answer to it in their current year, even a retired or closed one.
+
+Tax years:
+- A client works on one year at a time, from 2000 to 2100. They leave it only for the next, and only once it's closed. It's then a past year.
+- A closed year never changes unless a preparer reopens it, and a past year never changes at all. That covers its questions, answers, checks, notes, history and files.
+- A client sees no more of a closed or past year than they could while it was open.
+- Closing is refused if an answer, a check, or which questions apply has changed since the preparer saw them.
+- A client whose year is closed owes nothing, and gets no reminder.
+- Nothing from one year counts as answered or checked in another, and nothing done on one year's screen is saved to another.
+- Closing, reopening and starting a year never answer for a client or check an answer.
+- Last year's answer is shown only if its question applied and it was checked at closing, and the question is still of the same kind. Yes-or-no and a choice are one kind.
 
 ## Other rules that a user would notice
 - One server is one office. It has one list of questions, and every preparer sees every client.
-- For now, a client has one set of answers, with no tax years. Nothing resets or erases it.
+- An account's first invitation sets its year, by default last calendar year. Inviting them again keeps it, whatever the form says, so to mend a wrong year, delete the invitation at People and send another. An account from before there were years is in 2026.
+- A year that's closed before its client is ready is "Closed unfinished". The list has closed clients last, with one count for both kinds, and nothing owed or to check.
+- Closing is also refused if a note, a reply or a retired answer has changed, or a check was taken back and made again. Rewording or moving a question doesn't stop it.
+- A client is told when their year was closed, but not by whom, since they see no preparer's name while it's open.
+- Until the next year is started, a closed one can be reopened, under today's questions. So its answers block the same edits as an open year's. A past year's block none.
+- Starting a year can't be undone, and sends no mail. Starting it for everyone leaves out disabled accounts, and is refused if those clients are no longer the ones that the preparer was told of. A disabled client's year can still be started from their own page.
+- A closed or past year also shows the answers from the year before it. "Same as last year" is only for a text question that's unanswered, and not for a document that was answered in words.
 - Rewording a question keeps its answers and checks. To ask something different, add a new question.
 - A choice shows as picked as soon as it's tapped. If it can't be saved, it goes back, and the client is told.
 - Saving the same answer again isn't a change, and clears nothing.
@@ -36,13 +52,13 @@ Questions and answers:
 - A client is told how many of their answers are retired, and only a preparer can read those, or the notes on them.
 - If an answer changes while a preparer has it on screen, they press "I've read it" before they can check it or send it back.
 - A reply to a note isn't a change, so the checks beneath that answer stay. A note stays if only an answer above it changes.
-- Sending an answer back sends no mail. A preparer can email a reminder to a client who owes something, at most once an hour. It names no question or answer. If mail is held up, they get just one, and none if they've finished or left by then.
+- Sending an answer back sends no mail. A preparer can email a reminder to a client who owes something, at most once an hour. It names the year, and no question or answer. If mail is held up, they get just one, and none if they've finished or left by then. Closing their year cancels it, even if that's then reopened. The hour between reminders runs on into a new year.
 - Only a yes-or-no question, or one with choices, can have follow-ups. A follow-up has one parent, and any of several answers can open it.
 - A new question goes to every client that it applies to, so those who were ready no longer are. Moving a question keeps its answers and checks.
-- A question can be deleted only while it has no answers and no follow-ups. Otherwise it can be paused, which retires its branch until it's resumed.
-- A choice can't be removed or renamed while it's some client's answer, or opens a follow-up.
+- A question can be deleted only while it has no follow-ups, and no answers but in past years. Otherwise it can be paused, which retires its branch until it's resumed.
+- A choice can't be removed or renamed while it's some client's answer in their current year, or opens a follow-up.
 - The seven topics and their order are fixed. Amounts are in US dollars, and may be negative. One that could be misread, such as 18.400 or 12,50, is refused.
-- Adding or removing a file changes that answer, and a removed file is deleted. A file may have 20 MB, and a client may keep 300 files or 500 MB, including those on retired answers.
+- Adding or removing a file changes that answer, and a removed file is deleted. A file may have 20 MB, and a client may keep 300 files or 500 MB for each year, including those on retired answers.
 - With no file left, a question counts as not answered, and takes no reply or decision. Both sides see any note on it until the client answers again. Such a note doesn't stop a preparer from deleting the question, or changing its kind.
 - There's no total quota, and no limit on text beyond that on each field, since an office invites its clients.
 - Timing may show a client that theirs was the server's first upload. The owner accepts that.
