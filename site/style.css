@@ -38,6 +38,7 @@ fieldset[name=code] { display: contents }
 }
 
 /* A checklist, for its client or their preparer */
+hgroup > .year { color: var(--primary-text); font-weight: 600 }
 .sheet-layout { display: grid; gap: 2rem; grid-template-columns: minmax(0, 1fr); align-items: start }
 .sheet-layout aside .card { --gap: .75rem }
 .topics { display: grid; gap: 1.75rem; grid-template-columns: minmax(0, 1fr) }

@@ -5,6 +5,7 @@ import ../share/answer { Answer }
 import ../share/entry { Entry, entry_for }
 import ../share/progress { Progress }
 import ../share/question { Question }
+import ../share/year { Year }
 import ./access
 import ./folder { Folder }
 import ./parsing
@@ -13,7 +14,7 @@ import ./sheet { Item, Sheet }
 import ./state { State }
 import ./tally
 
-pub data OwnChecklist { client_id: Text, items: List<Item>, progress: Progress, retired_count: Int }
+pub data OwnChecklist { client_id: Text, year: Year, items: List<Item>, progress: Progress, retired_count: Int }
 
 export query mine(user: User, db: State) -> OwnChecklist {
   // A client is sent the questions that apply, with their answers, and a count of what's retired.
@@ -38,6 +39,7 @@ export query mine(user: User, db: State) -> OwnChecklist {
   Sheet { applying, retired } = Sheet(db.checklist, folder)
   OwnChecklist {
     client_id: user.id,
+    year: db.year_of(user.id),
     items: applying.map(item => Item {
       ..item,
       answer: Answer { ..item.answer, history: [], replied_to: none },

@@ -3,6 +3,7 @@ import calls
 import server/backend { Staff }
 import server/members { Member }
 import ../share/progress { Progress }
+import ../share/year { Year }
 import ./access
 import ./account
 import ./folder { Folder }
@@ -16,6 +17,7 @@ pub data Client {
   name: Text,
   email: Text,
   is_invited: Bool,
+  year: Year,
   progress: Progress,
   last_heard: Moment?,
   last_reminded: Moment?,
@@ -52,6 +54,7 @@ fn describe(db: State, member: Member, folder: Folder) -> Client {
     name: account.name_of(db, member.id),
     email: member.name,
     is_invited: member.invited,
+    year: db.year_of(member.id),
     progress: tally.progress(db.checklist, folder),
     last_heard: events.filter(it => it.what.is_by_client()).map(it => it.at).max(),
     last_reminded: db.reminded.get(member.id),

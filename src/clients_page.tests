@@ -57,17 +57,17 @@ test "the list puts those who are ready first, and follows a change" {
     expect tab.texts(css(".client strong")) == ["walter", "maria", "dev", "amara"]
     expect tab.texts(css(".stage"))
       == ["Ready to start", "Answers to check", "Waiting on client", "Not started"]
-    expect column(tab, 3) == ["10 of 10", "3 of 15", "1 of 12", "0 of 10"]
-    expect column(tab, 4) == ["0", "3", "0", "0"]
-    expect column(tab, 5) == ["0", "9", "11", "10"]
-    expect column(tab, 6) == ["2 hours ago", "now", "2 hours ago", "Not yet"]
+    expect column(tab, 4) == ["10 of 10", "3 of 15", "1 of 12", "0 of 10"]
+    expect column(tab, 5) == ["0", "3", "0", "0"]
+    expect column(tab, 6) == ["0", "9", "11", "10"]
+    expect column(tab, 7) == ["2 hours ago", "now", "2 hours ago", "Not yet"]
     expect tab.texts(css(".stats dd")) == ["1", "1", "1", "1"]
 
     give(signed_in("walter"), "rental", "Yes")
     expect becomes_true(15s, () => tab.texts(css(".stats dd")) == ["0", "2", "1", "1"])
     tab.type("Search", "wal")
     wait(1s)
-    expect column(tab, 3) == ["9 of 12"] and column(tab, 6) == ["now"]
+    expect column(tab, 4) == ["9 of 12"] and column(tab, 7) == ["now"]
     tab.click(css(".client"))
     expect tab.texts(css("h1")) == ["walter"]
   })
@@ -81,6 +81,6 @@ test "a preparer invites a client, who is listed at once" {
     tab.type("Their name", "Ann Lee")
     tab.type("Their email", "ann@example.com")
     tab.click("Send invitation")
-    expect tab.texts(css(".client strong")) == ["Ann Lee"] and column(tab, 6) == ["Invited"]
+    expect tab.texts(css(".client strong")) == ["Ann Lee"] and column(tab, 7) == ["Invited"]
   })
 }

@@ -4,9 +4,12 @@
 //
 // Nothing here sets a password or an address, since whoever can do that can sign in as anyone, and
 // read what's private to them. People choose their own passwords, by a link that's mailed to them.
+import calls
+import time
 import server/backend { After, Staff, Tx }
 import server/members
 import server/password_reset
+import ../share/year { Year, Years }
 import ./account
 import ./account { UserName }
 import ./account_mail
@@ -52,20 +55,37 @@ export query list(staff: Staff) -> List<Person> {
 // Adds a member, and mails them a link. Until they've used it, inviting them again sends a new one.
 // Checking the mail settings needs a port, which a transaction can't use. So this returns `After`,
 // and Invitation's `save` is the transaction.
-export mutation invite(_: Staff, name: UserName, email: Text, role: Role) -> After<Invitation, ()> {
+export mutation invite(
+  _: Staff,
+  name: UserName,
+  email: Text,
+  role: Role,
+  year: Year? = none,
+) -> After<Invitation, ()> {
   account_mail.check_can_send()
-  After(Invitation { name, email, role })
+  After(Invitation { name, email, role, year })
 }
 
-data Invitation { name: UserName, email: Text, role: Role }
+data Invitation { name: UserName, email: Text, role: Role, year: Year? }
 
 Invitation is backend.Change {
   fn save(self, staff: Staff, edit db: State, edit tx: Tx) {
     if @role is not :client { roles.check_at_least(staff.role, :admin) }
     member = password_reset.invite(edit tx, @email, members.as_staff(staff), database)
     members.set_role(edit tx, member.id, @role.rank(), members.as_staff(staff), database)
+
+    // Inviting someone again keeps their year.
+    if db.is_newcomer(member.id) {
+      year = @year else last_calendar_year(tx.now)
+      db.years.put(member.id, Years { first: year, current: year })
+    }
+
     db.names.put(member.id, @name)
   }
+}
+
+fn last_calendar_year(now: Moment) -> Year {
+  Year.of(time.date(now).year - 1) else fail calls.invalid("Enter a tax year.", field: "year")
 }
 
 // Removes someone who hasn't accepted, which ends their link and frees their address.

@@ -1,6 +1,7 @@
-import test_tabs { open_tab }
-import server/scenarios { TestClient, anonymous, checkpoint, last_as_reply }
+import test_tabs { css, open_tab }
+import server/scenarios { TestClient, anonymous, checkpoint, last_as_reply, wait }
 import ./account { mailed_code, sign_in_by_form, signed_in }
+import ./clients
 import ./main { play }
 import ./people
 import ./questions { open_office }
@@ -8,9 +9,9 @@ import ./reset
 import ./roles { Role }
 
 // Returns someone whom the admin has invited, and their account's id.
-pub fn invited(name: Str, role: Role = :client) -> (TestClient, Text) {
+pub fn invited(name: Str, role: Role = :client, year: Year? = none) -> (TestClient, Text) {
   (admin, since) = (signed_in("admin"), checkpoint())
-  admin.send(Server.people.invite(name, "{name}@example.com", role))
+  admin.send(Server.people.invite(name, "{name}@example.com", role, year))
   anonymous().send(Server.reset.set_password(mailed_code(name, since), "a-password"))
   (signed_in(name), id_of(admin, name))
 }
@@ -86,5 +87,75 @@ test "an admin is asked before a client is let into the office" with scenarios, 
     expect ann.send(Server.people.list()) fails e and e.kind is :forbidden
     office.click("Add them")
     expect ann.send(Server.people.list()).size == 2
+  })
+}
+
+fn listed_years(preparer: TestClient) -> Text {
+  preparer.send(Server.clients.list()).map(it => "{it.name} {it.year}").join(", ")
+}
+
+test "an invitation offers last calendar year, and takes any from 2000 to 2100"
+    with scenarios, test_tabs {
+  (path, label, button) = each(
+    ("/clients", "Their first tax year", "Send invitation"),
+    ("/people", "Their first tax year, as a client", "Invite"),
+  )
+
+  play(() => {
+    pat = signed_in("admin")
+    tab = pat.open_tab(if path == "/people" { "/people" } else { "/clients" })
+    if path == "/clients" { tab.click("Invite a client") }
+    expect tab.value(label) == "2026"
+    tab.type("Their name", "Ann")
+    tab.type("Their email", "ann@example.com")
+    for year in ["1999", "2101"] {
+      tab.type(label, year)
+      tab.click(button)
+      expect tab.is_visible("Enter a year from 2000 to 2100.") and listed_years(pat) == ""
+    }
+
+    tab.type(label, "2027")
+    tab.click(button)
+    _ = (invited("bo"), invited("cy", year: 2000), invited("di", year: 2100))
+    expect listed_years(pat) == "Ann 2027, bo 2026, cy 2000, di 2100"
+  })
+}
+
+test "a direct call can't invite someone for 1999 or 2101" with scenarios {
+  play(() => {
+    pat = signed_in("admin")
+    for (year, status) in [(1999, 400), (2101, 400), (2100, 200)] {
+      body = `{"name": "Ann", "email": "ann@example.com", "role": "client", "year": ` + "{year}}"
+      expect pat.post("/_calls/people/invite", body).status() == status
+    }
+  })
+}
+
+test "inviting someone again keeps their year, unless the first invitation was deleted"
+    with scenarios {
+  play(() => {
+    pat = signed_in("admin")
+    for year in [some(Year(2024)), none, some(Year(2027))] {
+      pat.send(Server.people.invite("Ann", "ann@example.com", :client, year))
+      expect listed_years(pat) == "Ann 2024"
+    }
+
+    pat.send(Server.people.withdraw(id_of(pat, "ann")))
+    pat.send(Server.people.invite("Ann", "ann@example.com", :client, 2027))
+    expect listed_years(pat) == "Ann 2027"
+  })
+}
+
+test "both pages and a reminder name the client's year" with scenarios, test_tabs {
+  play(() => {
+    (office, (ann, ann_id)) = (open_office(), invited("ann", year: 2024))
+    (tab, since) = (office.pat.open_tab("/clients/{ann_id}"), checkpoint())
+    expect tab.is_visible("Tax year 2024") and ann.open_tab("/").is_visible("Tax year 2024")
+    tab.click("Email a reminder")
+    wait(1m)
+    expect last_as_reply(since.outgoing_calls("MAIL ann@example.com")).header("subject")
+      == "What we still need for your 2024 tax return"
+    tab.visit("/clients")
+    expect tab.texts(css("tbody tr > :nth-child(2)")) == ["2024"]
   })
 }

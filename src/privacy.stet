@@ -44,6 +44,7 @@ pub fn others_change_no_reply(
 
 spec fn agree_for(client_id: Str, one: State, other: State) -> Bool {
   identical(one.checklist, other.checklist)
+    and identical(one.years_of(client_id), other.years_of(client_id))
     and identical(one.saved_folder(client_id), other.saved_folder(client_id))
     and every key: (Text, Text) {
       if one.files.row(key)?.owner == client_id or other.files.row(key)?.owner == client_id {

@@ -56,10 +56,10 @@ pub fn deliver() {
 // If this fails, it's called again for days, so the reminder may no longer be wanted.
 fn mail_to(client_id: Str, key: Str) {
   client = database.members().get(client_id) else return
-  if not clients.is_current(client) or not access.owes_anything(database.state(), client_id) {
-    return
-  }
+  db = database.state()
+  if not clients.is_current(client) or not access.owes_anything(db, client_id) { return }
 
+  year = db.year_of(client_id)
   address =
     smtp.Address.parse_international(client.name) else fail jobs.give_up(error.other("bad address"))
   mailer = mail_settings.mailer()
@@ -67,8 +67,8 @@ fn mail_to(client_id: Str, key: Str) {
   message = smtp.Mail {
     sender: smtp.Mailbox { name: "", address: mailer.sender },
     to: [smtp.Mailbox { name: "", address }],
-    subject: "What we still need for your tax return",
-    text: "Your preparer still needs something from you. Your checklist shows what's left:\n\n{link}\n",
+    subject: "What we still need for your {year} tax return",
+    text: "Your preparer still needs something from you for {year}. Your checklist shows what's left:\n\n{link}\n",
   }
 
   with mail.Transport = mailer.relay { jobs.require_sent(mail.try_send(key, message)) }

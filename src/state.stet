@@ -7,6 +7,7 @@ import server/members
 import server/private_rows { Private }
 import server/saved_state
 import server/store
+import ../share/year { Year, Years }
 import ./checklist { Checklist }
 import ./folder { Folder }
 import ./folder_rules
@@ -21,6 +22,9 @@ pub type State {
   pub names: store.Table<Text, UserName> = store.Table(),
   pub checklist: Checklist = Checklist {},
 
+  // By client id. Read this with `years_of`.
+  pub years: store.Table<Text, Years> = store.Table(),
+
   // By client id. A client has no row until their first answer.
   pub folders: store.Table<Text, Private<Folder>> = store.Table(),
 
@@ -32,6 +36,20 @@ pub type State {
 }
 
 pub State is store.Tables
+
+// All that was saved before there were years is for this one.
+const original_year: Year = 2026
+
+pub fn State.years_of(self, client_id: Str) -> Years {
+  @years.get(client_id) else Years { first: original_year, current: original_year }
+}
+
+pub fn State.year_of(self, client_id: Str) -> Year { @years_of(client_id).current }
+
+// Whether nothing is saved about this account yet, so that it can be put in any year.
+pub fn State.is_newcomer(self, id: Str) -> Bool {
+  not @names.has(id) and not @years.has(id) and not @folders.has(id)
+}
 
 // Only `reviews.decide` may save someone else's answers, as src/main.stet claims.
 pub fn State.put_folder(edit self, client_id: Str, take folder: Folder) {
@@ -76,7 +94,7 @@ pub State is saved_state.Stored {
   // This runs after every change, whichever mutation, job or sign-up made it. If a rule is broken,
   // nothing is saved.
   fn rules(before: State, after: State, edit tx: saved_state.Tx) {
-    State { names, checklist, folders, files, reminded: _ } = after
+    State { names, checklist, years, folders, files, reminded: _ } = after
     is_preparer = tx.role >= Role.preparer.rank()
 
     only_own_name = names.all_changes(before.names, (member_id, _, _) => member_id == tx.user_id)
@@ -89,6 +107,15 @@ pub State is saved_state.Stored {
       is_preparer or checklist == before.checklist,
     )
     proved require kept_questions
+
+    years_in_order = years.all_changes(before.years, (client_id, _, _) => {
+      now = after.years_of(client_id)
+      is_preparer and before.is_newcomer(client_id) and now.first == now.current
+    })
+
+    kept_order =
+      tx.keeps_rule("only a preparer sets a client's year, and only once", years_in_order)
+    proved require kept_order
 
     recast_ids = folder_rules.recast_ids(before.checklist, checklist)
     none_is_answered = recast_ids.is_empty() or folders.all().values().all(row => {

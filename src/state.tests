@@ -60,6 +60,13 @@ test "only a preparer can change the questions" {
   expect refusal("ann", db => { db.checklist = shorter }) is not none
 }
 
+test "only a preparer sets a client's year, and only once" {
+  years = Years { first: 2027, current: 2027 }
+  expect refusal("pat", db => db.years.put("bo", years)) is none
+  expect refusal("bo", db => db.years.put("bo", years)) is not none
+  expect refusal("pat", db => db.years.put("ann", years)) is not none
+}
+
 test "a client's answers stay theirs, and none is thrown away" {
   user_id = each("ann", "pat")
   expect refusal(user_id, db => db.folders.remove("ann")) == "a client's answers stay theirs"

@@ -10,10 +10,10 @@ import ./sheet_parts { ItemHeading, OwedCard, ProgressCard, Topics }
 view ChecklistScreen() at "/checklist" in Shell {
   live checklist = await Server.answers.mine()
 
-  <title>"Your checklist"</title>
+  <title>"Your {@checklist.year} checklist"</title>
   <main class="flow">
     (headline, advice) = summary(@checklist.progress)
-    <header><hgroup><h1>{headline}</h1><p>{advice}</p></hgroup></header>
+    <header><hgroup><p class="year">"Tax year {@checklist.year}"</p><h1>{headline}</h1><p>{advice}</p></hgroup></header>
     if not @checklist.items.is_empty() {
       <div class="sheet-layout">
         <aside class="stack">

@@ -9,7 +9,7 @@ import widgets/toasts
 import ../../share/progress { Stage }
 import ../../src/clients { Client }
 import ../../src/people
-import ./layout { Field, Shell }
+import ./layout { Field, Shell, YearField }
 import ./marks { StageBadge }
 import ./sheet_parts { ProgressBar }
 
@@ -24,6 +24,7 @@ fn Row.new(client: Client) -> Row {
 
 const columns = [
   column("client.name", "Client", also_shows: ["client.email"]),
+  column("client.year", "Year"),
   column("stage", "Status", options: Stage.all.map(it => FilterOption {
     value: it.name,
     label: it.title,
@@ -94,6 +95,7 @@ view Cell(row: Row, field: Text) {
       <Avatar name={client.name}/>
       <span><strong>{client.name}</strong><small class="muted">{client.email}</small></span>
     </a>
+    "client.year" => "{client.year}"
     "stage" => <StageBadge stage={row.stage}/>
     "client.progress.checked" => <div class="progress-cell">
       <ProgressBar progress={client.progress}/>
@@ -139,6 +141,7 @@ view InviteDialog(on.close) {
       </hgroup>
       <Field label="Their name" name="name" required autocomplete="off"/>
       <Field label="Their email" name="email" type="email" required autocomplete="off"/>
+      <YearField label="Their first tax year"/>
       <input type="hidden" name="role" value="client"/>
       <footer>
         <button type="button" on.click={on.close()}>"Cancel"</button>

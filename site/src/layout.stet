@@ -1,6 +1,7 @@
 // What the screens share.
 import avatar { Avatar }
 import icons { Icon }
+import locale
 import router
 import widgets/dialog
 import widgets/toasts
@@ -68,3 +69,10 @@ pub view VisitorLayout(children: view()) in Layout {
 // An input and its label. If what's typed is refused, Stet puts the reason after the label, inside
 // the div.
 pub view Field(label: Str, ...input) {<div><label>{label} <input .../></label></div>}
+
+// A tax year, which is last calendar year until another is entered.
+pub view YearField(label: Str) {
+  var last_year = locale.local_date(Clock.now()).map(today => today.year - 1)
+
+  <Field label={label} name="year" inputmode="numeric" value={@last_year} required/>
+}

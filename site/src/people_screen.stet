@@ -3,7 +3,7 @@ import widgets/dialog
 import ../../src/account
 import ../../src/people { Person }
 import ../../src/roles { Role }
-import ./layout { Field, Shell }
+import ./layout { Field, Shell, YearField }
 
 view PeopleScreen() at "/people" in Shell {
   live everyone = await Server.people.list()
@@ -36,6 +36,7 @@ view PeopleScreen() at "/people" in Shell {
       if @is_admin {
         <p class="muted">"An admin can demote or disable any other admin, including you."</p>
       }
+      <YearField label="Their first tax year, as a client"/>
       <button class="primary">"Invite"</button>
     </form>
   </main>

@@ -37,10 +37,10 @@ view ReviewScreen(id: Text, edit show: Showing = :everything) at "/clients/{id}"
   var revisions_read =
     Map.of(@file.sheet.applying, item => (item.question.id, item.answer.revision))
 
-  <title>{@client.name}</title>
+  <title>"{@client.name}, {@client.year}"</title>
   <main class="flow">
     <header>
-      <hgroup><h1>{@client.name}</h1><p>{@client.email}</p></hgroup>
+      <hgroup><p class="year">"Tax year {@client.year}"</p><h1>{@client.name}</h1><p>{@client.email}</p></hgroup>
       <StageBadge stage={@client.progress.stage()}/>
     </header>
     <div class="sheet-layout">

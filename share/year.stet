@@ -1,0 +1,6 @@
+// The tax years that a client works on, one at a time.
+
+pub type Year = Int where 2000 <= it <= 2100, "Enter a year from 2000 to 2100."
+
+// A client's invitation sets `first`. Their years before `current` are past.
+pub data Years { first: Year, current: Year }
