@@ -7,7 +7,7 @@ import pathlib
 import sys
 
 sys.path.insert(0, str(pathlib.Path(__file__).resolve().parent.parent / "test"))
-from large_checklist import LARGEST_FILE, refusal_of_upload, run, upload
+from large_checklist import LARGEST_FILE, YEAR, refusal_of_upload, run, upload
 
 MOST_BYTES = 500_000_000
 
@@ -25,7 +25,7 @@ def check_the_most_bytes(preparer, client):
     assert "You don't have enough storage left" in refusal_of_upload(client, question, b"x")
     files = client.call("answers/mine")["items"][0]["answer"]["value"]["files"]
     assert sum(file["size"] for file in files) == MOST_BYTES
-    client.call("documents/remove", seen=question, file_id=files[0]["id"])
+    client.call("documents/remove", year=YEAR, seen=question, file_id=files[0]["id"])
     upload(client, question, scan(len(files)))
 
 

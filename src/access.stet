@@ -4,6 +4,7 @@ import calls
 import server/backend { Staff, Tx, User }
 import server/backend_uploads { SavedFile }
 import server/private_rows { Private }
+import ../share/year { Year }
 import ./folder { Folder }
 import ./roles { Role }
 import ./state { State }
@@ -20,18 +21,19 @@ pub fn open<T>(user: User, stored: Private<T>) -> read T? {
 }
 
 // A preparer may read any client's answers.
-pub fn folder_of(db: State, _: Staff, client_id: Str) -> Folder {
-  claim identical(result, db.saved_folder(client_id))
+pub fn folder_of(db: State, _: Staff, client_id: Str, year: Year) -> Folder {
+  claim identical(result, db.saved_folder(client_id, year))
 
-  stored = db.folders.get(client_id) else return Folder {}
+  stored = db.folders.get((client_id, year)) else return Folder {}
   stored.read(private_rows.read_as(client_id)) else panic("a folder is kept under its owner's id")
 }
 
 // This is for reminders alone, since the job that mails them runs with nobody signed in.
 pub fn owes_anything(db: State, client_id: Str) -> Bool {
-  claim result == (tally.progress(db.checklist, db.saved_folder(client_id)).owed() > 0)
+  claim result
+    == (tally.progress(db.checklist, db.saved_folder(client_id, db.year_of(client_id))).owed() > 0)
 
-  stored = db.folders.get(client_id)
+  stored = db.folders.get((client_id, db.year_of(client_id)))
   folder = stored?.read(private_rows.read_as(client_id)) else Folder {}
   tally.progress(db.checklist, folder).owed() > 0
 }
@@ -41,24 +43,39 @@ pub fn check_not_own(tx: Tx, client_id: Str) {
   if tx.user_id == client_id { fail calls.forbidden("Nobody can check their own answer.") }
 }
 
-pub fn all_folders(db: State, staff: Staff) -> List<Folder> {
-  db.folders.all().keys().map(client_id => folder_of(db, staff, client_id))
+// Leaves out past years.
+pub fn current_folders(db: State, staff: Staff) -> List<Folder> {
+  db.current_keys().map(((client_id, year)) => folder_of(db, staff, client_id, year))
 }
 
-pub fn own_folder(db: State, user: User) -> Folder {
+pub fn own_folder(db: State, user: User, year: Year) -> Folder {
   claim succeeds == (user.role < Role.preparer.rank())
-  claim if succeeds { identical(result, db.saved_folder(user.id)) }
+  claim if succeeds { identical(result, db.saved_folder(user.id, year)) }
 
   if user.role >= Role.preparer.rank() {
     fail calls.forbidden("Only clients have a checklist to answer.")
   }
 
-  stored = db.folders.get(user.id) else return Folder {}
+  stored = db.folders.get((user.id, year)) else return Folder {}
   open(user, stored) else panic("a folder is kept under its owner's id")
+}
+
+pub fn own_open_folder(db: State, user: User, year: Year) -> Folder {
+  claim succeeds == (user.role < Role.preparer.rank() and db.is_open(user.id, year))
+  claim if succeeds { identical(result, db.saved_folder(user.id, year)) }
+
+  folder = own_folder(db, user, year)
+  db.check_open(user.id, year)
+  folder
 }
 
 // Another client can't tell whether the file exists.
 pub fn file(db: State, user: User, client_id: Str, id: Str) -> SavedFile {
-  stored = db.files.get((client_id, id)) else fail calls.not_found()
-  open(user, stored) else fail calls.not_found()
+  years = db.years_of(client_id)
+  for year in years.first..=years.current {
+    stored = db.files.get((client_id, year, id)) else continue
+    return open(user, stored) else fail calls.not_found()
+  }
+
+  fail calls.not_found()
 }

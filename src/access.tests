@@ -95,9 +95,11 @@ pub fn use_every_feature(preparer: TestClient, client: TestClient, client_id: St
   give(client, id, "{name} has lost it")
   judge(preparer, client_id, id, :checked)
   judge(preparer, client_id, id, :sent_back("Look again, {name}"))
-  client.send(Server.reviews.reply(Seen.of(own_item(client, id).answer.version(id)), "{name} will"))
+  client.send(
+    Server.reviews.reply(2026, Seen.of(own_item(client, id).answer.version(id)), "{name} will")
+  )
   for page in 1..=2 { upload(client, id, "{name}-{page}.pdf") }
-  client.send(Server.documents.remove(question, own_item(client, id).answer.files()[0].id))
+  client.send(Server.documents.remove(2026, question, own_item(client, id).answer.files()[0].id))
   new_name = UserName.of("{name} Lee") else panic("that's short enough")
   _ = client.send(Server.account.rename(Edit.of(client.send(Server.account.my_name()), new_name)))
 }

@@ -14,11 +14,17 @@ import ./sheet { Item, Sheet }
 import ./state { State }
 import ./tally
 
-pub data OwnChecklist { client_id: Text, year: Year, items: List<Item>, progress: Progress, retired_count: Int }
+pub data OwnChecklist {
+  client_id: Text,
+  year: Year,
+  items: List<Item>,
+  progress: Progress,
+  retired_count: Int,
+}
 
 export query mine(user: User, db: State) -> OwnChecklist {
   // A client is sent the questions that apply, with their answers, and a count of what's retired.
-  spec saved = db.saved_folder(user.id)
+  spec saved = db.saved_folder(user.id, db.year_of(user.id))
   claim succeeds == (user.role < Role.preparer.rank())
   claim if succeeds {
     result.items.map(item => item.question) == sheet.asked(db.checklist, saved)
@@ -35,11 +41,12 @@ export query mine(user: User, db: State) -> OwnChecklist {
     }
   }
 
-  folder = access.own_folder(db, user)
+  year = db.year_of(user.id)
+  folder = access.own_folder(db, user, year)
   Sheet { applying, retired } = Sheet(db.checklist, folder)
   OwnChecklist {
     client_id: user.id,
-    year: db.year_of(user.id),
+    year,
     items: applying.map(item => Item {
       ..item,
       answer: Answer { ..item.answer, history: [], replied_to: none },
@@ -53,6 +60,7 @@ export mutation save(
   user: User,
   edit db: State,
   edit tx: Tx,
+  year: Year,
   seen: Seen<Question>,
   entry: Edit<Entry>,
 ) -> Entry {
@@ -62,13 +70,13 @@ export mutation save(
       any parsing.read_value(asked, text) returned kept {
         asked == seen.value
           and text == typed
-          and db.saved_folder(user.id).answer(seen.value.id).value == kept
+          and db.saved_folder(user.id, year).answer(seen.value.id).value == kept
           and entry_for(kept) == result
       }
     }
   }
 
-  var folder = access.own_folder(db, user)
+  var folder = access.own_open_folder(db, user, year)
   question = question_as_seen(db, folder, seen)
   saved = folder.answer(question.id).value
   if saved is some(:files(_)) {
@@ -77,7 +85,7 @@ export mutation save(
 
   value = parsing.read_value(question, entry.over(entry_for(saved)))
   folder.set_value(db.checklist, question, value, tx.now)
-  db.put_own_folder(user, folder)
+  db.put_own_folder(user, year, folder)
   entry_for(value)
 }
 

@@ -14,13 +14,19 @@ pub fn own_item(client: TestClient, id: Str) -> Item {
     else panic("it doesn't apply")
 }
 
+pub fn own_year(client: TestClient) -> Year { client.send(Server.answers.mine()).year }
+
 // The call that a screen which shows `item` would make.
-pub fn answering(item: Item, entry: Entry) -> calls.ExportCall<Entry> {
-  Server.answers.save(Seen.of(item.question), Edit<Entry>.of(entry_for(item.answer.value), entry))
+pub fn answering(item: Item, entry: Entry, year: Year = 2026) -> calls.ExportCall<Entry> {
+  Server.answers.save(
+    year,
+    Seen.of(item.question),
+    Edit<Entry>.of(entry_for(item.answer.value), entry),
+  )
 }
 
 pub fn give(client: TestClient, id: Str, entry: Entry) {
-  _ = client.send(answering(own_item(client, id), entry))
+  _ = client.send(answering(own_item(client, id), entry, own_year(client)))
 }
 
 pub fn event_count(preparer: TestClient, client_name: Str, id: Str) -> Int {

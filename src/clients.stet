@@ -28,12 +28,14 @@ pub data ClientFile { client: Client, sheet: Sheet }
 export query list(staff: Staff) -> List<Client> {
   db = database.state()
   current = database.members().list().items.filter(is_current)
-  current.map(member => describe(db, member, access.folder_of(db, staff, member.id)))
+  current.map(
+    member => describe(db, member, access.folder_of(db, staff, member.id, db.year_of(member.id)))
+  )
 }
 
 export query file(staff: Staff, id: Text) -> ClientFile {
   (db, member) = (database.state(), as_client(database.members().get(id)))
-  folder = access.folder_of(db, staff, id)
+  folder = access.folder_of(db, staff, id, db.year_of(id))
   ClientFile { client: describe(db, member, folder), sheet: Sheet(db.checklist, folder) }
 }
 

@@ -1,5 +1,5 @@
 import server/scenarios { TestClient, anonymous, kill, start, stored_rows }
-import ./answers { give, own_item }
+import ./answers { give, own_item, own_year }
 import ./main { play }
 import ./people { invited }
 import ./questions { Office, open_office }
@@ -16,13 +16,13 @@ pub fn pdf(name: Str) -> calls.Upload<20_000_000> {
 }
 
 pub fn upload(client: TestClient, id: Str, name: Str) {
-  client.send(Server.documents.add(own_item(client, id).question, pdf(name)))
+  client.send(Server.documents.add(own_year(client), own_item(client, id).question, pdf(name)))
 }
 
 pub fn remove_file(client: TestClient, id: Str, name: Str) {
   item = own_item(client, id)
   file = item.answer.files().first_where(it => it.name == name) else panic("no such file")
-  client.send(Server.documents.remove(Seen.of(item.question), file.id))
+  client.send(Server.documents.remove(own_year(client), Seen.of(item.question), file.id))
 }
 
 // Returns a client to whom every question applies, and their id.
@@ -46,7 +46,7 @@ test "a file outlasts a restart, and only its owner and preparers can open it" {
     expect ann.get(path).contains("%PDF-1.7 lease.pdf") and office.pat.get(path).status() == 200
     expect bo.get(path).status() == 404 and anonymous().get(path).status() == 401
 
-    removing = Server.documents.remove(Seen.of(item.question), file_id)
+    removing = Server.documents.remove(2026, Seen.of(item.question), file_id)
     expect bo.send(removing) fails e and e.kind is :not_found
     expect office.pat.send(removing) fails e and e.kind is :forbidden
     ann.send(removing)
@@ -99,7 +99,7 @@ test "no small change adds much to what's saved, however many files there are" {
     (ann, ann_id) = landlord(office, "ann")
     for page in 0..file_count { upload(ann, office.lease, "{page}.pdf") }
     item = own_item(ann, office.lease)
-    removing = Server.documents.remove(Seen.of(item.question), item.answer.files()[0].id)
+    removing = Server.documents.remove(2026, Seen.of(item.question), item.answer.files()[0].id)
 
     expect bytes_added(() => upload(ann, office.lease, "last.pdf")) < 500
     expect bytes_added(() => ann.send(removing)) < 500

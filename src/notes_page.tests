@@ -37,7 +37,7 @@ test "an answer stays sent back when one of its files is removed, until another 
       expect tab.has_text(css(".note"), "Wrong year")
     }
 
-    pat.send(Server.reminders.send(ann_id))
+    pat.send(Server.reminders.send(ann_id, 2026))
     expect pat.send(old_check) fails e and e.message.contains("The client has changed this")
 
     upload(ann, id, "new.pdf")

@@ -7,6 +7,7 @@ import server/backend_uploads { SavedFile }
 import ../share/answer { Note, Version }
 import ../share/entry { Entry }
 import ../share/question { Question }
+import ../share/year { Year }
 import ./access
 import ./answers { OwnChecklist }
 import ./documents
@@ -18,9 +19,9 @@ import ./state { State }
 pub type Request =
   | read_checklist
   | open_file(client_id: Text, id: Text)
-  | answer(Seen<Question>, Edit<Entry>)
-  | reply(Seen<Version>, Note)
-  | remove_file(Seen<Question>, id: Text)
+  | answer(Year, Seen<Question>, Edit<Entry>)
+  | reply(Year, Seen<Version>, Note)
+  | remove_file(Year, Seen<Question>, id: Text)
 
 type Reply = checklist(OwnChecklist) | file(SavedFile) | saved(Entry) | done
 type Outcome = replied(Reply) | refused(CallError) | failed(error.Error)
@@ -45,8 +46,10 @@ pub fn others_change_no_reply(
 spec fn agree_for(client_id: Str, one: State, other: State) -> Bool {
   identical(one.checklist, other.checklist)
     and identical(one.years_of(client_id), other.years_of(client_id))
-    and identical(one.saved_folder(client_id), other.saved_folder(client_id))
-    and every key: (Text, Text) {
+    and (every year: Year {
+      identical(one.saved_folder(client_id, year), other.saved_folder(client_id, year))
+    })
+    and every key: (Text, Year, Text) {
       if one.files.row(key)?.owner == client_id or other.files.row(key)?.owner == client_id {
         identical(one.files.row(key), other.files.row(key))
       }
@@ -68,9 +71,10 @@ fn serve(edit db: State, edit tx: Tx, user: User, request: Request) -> Reply {
   match request {
     :read_checklist => return :checklist(answers.mine(user, db))
     :open_file(client_id, id) => return :file(access.file(db, user, client_id, id))
-    :answer(seen, entry) => return :saved(answers.save(user, edit db, edit tx, seen, entry))
-    :reply(seen, text) => reviews.reply(user, edit db, edit tx, seen, text)
-    :remove_file(seen, id) => documents.remove(user, edit db, edit tx, seen, id)
+    :answer(year, seen, entry) =>
+      return :saved(answers.save(user, edit db, edit tx, year, seen, entry))
+    :reply(year, seen, text) => reviews.reply(user, edit db, edit tx, year, seen, text)
+    :remove_file(year, seen, id) => documents.remove(user, edit db, edit tx, year, seen, id)
   }
 
   :done

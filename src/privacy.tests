@@ -44,7 +44,7 @@ test "a client can't tell that another has a file, even by asking for it" {
     use_every_feature(office.pat, bo, bo_id, "bo")
     file_id = anns.text_at("items.3.answer.value.files.0.id")
     _ = bo.get("/files/{ann_id}/{file_id}")
-    _ = bo.post_call(Server.documents.remove(office.question(office.lease), file_id))
+    _ = bo.post_call(Server.documents.remove(2026, office.question(office.lease), file_id))
     upload(bo, office.lease, "lease.pdf")
   })
 }
@@ -145,10 +145,10 @@ fn retire_gifts(office: Office, client_id: Str, review: Review, prompt: Prompt) 
 // Sends the calls that could give a question away, with guesses that are right in the first world.
 fn pry(client: TestClient, question: Question, revision: Int, review: Review) {
   version = Version { question_id: question.id, revision, review }
-  _ = client.post_call(Server.answers.save(Seen.of(question), Edit<Entry>.of("", "Yes")))
-  _ = client.post_call(Server.reviews.reply(Seen.of(version), "Why?"))
-  _ = client.post_call(Server.documents.add(question, pdf("guess.pdf")))
-  _ = client.post_call(Server.documents.remove(Seen.of(question), "guess"))
+  _ = client.post_call(Server.answers.save(2026, Seen.of(question), Edit<Entry>.of("", "Yes")))
+  _ = client.post_call(Server.reviews.reply(2026, Seen.of(version), "Why?"))
+  _ = client.post_call(Server.documents.add(2026, question, pdf("guess.pdf")))
+  _ = client.post_call(Server.documents.remove(2026, Seen.of(question), "guess"))
   _ = client.post_call(Server.questions.delete(Seen.of(question)))
   _ = client.post_call(Server.questions.add_standard())
 }

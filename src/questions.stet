@@ -15,7 +15,7 @@ import ./state { State }
 pub data Listed { question: Question, details: Details, branch: List<Text>, answer_count: Int }
 
 export query list(staff: Staff, db: State) -> List<Listed> {
-  folders = access.all_folders(db, staff)
+  folders = access.current_folders(db, staff)
   db.checklist.questions.map(question => Listed {
     question,
     details: Details(question),
@@ -49,7 +49,7 @@ export mutation update(staff: Staff, edit db: State, id: Text, change: Edit<Deta
   saved = existing(db, id)
   var edited = change.over(Details(saved)).to_question(id)
   edited.is_paused = saved.is_paused
-  given = answers_to(id, access.all_folders(db, staff))
+  given = answers_to(id, access.current_folders(db, staff))
   check_answers_fit(edited, given)
 
   // Words fit both of these kinds, but an answer to one isn't an answer to the other.
@@ -91,7 +91,7 @@ export mutation delete(staff: Staff, edit db: State, seen: Seen<Question>) {
   }
 
   question = unchanged(db, seen)
-  if not answers_to(question.id, access.all_folders(db, staff)).is_empty() {
+  if not answers_to(question.id, access.current_folders(db, staff)).is_empty() {
     fail calls.invalid(
       "A client has answered that question. Pause it instead, to keep their answer."
     )

@@ -6,6 +6,7 @@ import smtp
 import server/backend { After, Staff, Tx }
 import server/jobs
 import server/mail
+import ../share/year { Year }
 import ./access
 import ./account_mail
 import ./clients
@@ -19,11 +20,11 @@ data Reminders {}
 
 Reminders is jobs.Queue { name = "reminders" }
 
-data Reminder { client_id: Text }
+data Reminder { client_id: Text, year: Year }
 
-export mutation send(_: Staff, client_id: Text) -> After<Reminder, ()> {
+export mutation send(_: Staff, client_id: Text, year: Year) -> After<Reminder, ()> {
   account_mail.check_can_send()
-  After(Reminder { client_id })
+  After(Reminder { client_id, year })
 }
 
 Reminder is backend.Change {
@@ -34,6 +35,7 @@ Reminder is backend.Change {
       fail calls.invalid("They haven't chosen a password yet, so invite them again instead.")
     }
 
+    db.check_open(client.id, @year)
     if not access.owes_anything(db, client.id) {
       fail calls.invalid("That client doesn't owe anything now.")
     }

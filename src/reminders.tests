@@ -19,7 +19,7 @@ test "a reminder is mailed at most once an hour, and names no question" with tes
     tab.close()
 
     wait(11m)
-    office.pat.send(Server.reminders.send(ann_id))
+    office.pat.send(Server.reminders.send(ann_id, 2026))
     wait(1m)
     mails = since.outgoing_calls("MAIL ann@example.com")
     expect mails.size == 2 and last_as_reply(mails).contains("https://app.example/checklist")
@@ -31,12 +31,13 @@ test "nobody is reminded who owes nothing, or couldn't sign in" {
   play(() => {
     (office, (ann, ann_id)) = (open_office(), invited("ann"))
     for id in [office.rental, office.gifts] { give(ann, id, "No") }
-    expect office.pat.send(Server.reminders.send(ann_id)) fails e
+    expect office.pat.send(Server.reminders.send(ann_id, 2026)) fails e
       and e.message.contains("doesn't owe")
     office.pat.send(Server.people.set_disabled(ann_id, true))
-    expect office.pat.send(Server.reminders.send(ann_id)) fails e and e.message.contains("disabled")
+    expect office.pat.send(Server.reminders.send(ann_id, 2026)) fails e
+      and e.message.contains("disabled")
     office.pat.send(Server.people.invite("Bo", "bo@example.com", :client))
-    expect office.pat.send(Server.reminders.send(id_of(office.pat, "bo"))) fails e
+    expect office.pat.send(Server.reminders.send(id_of(office.pat, "bo"), 2026)) fails e
       and e.message.contains("invite them again")
   })
 }
@@ -45,7 +46,7 @@ test "a reminder that was held up isn't sent to a client who has finished since"
   play(() => {
     (office, (ann, ann_id)) = (open_office(), invited("ann"))
     set_peer("smtp", :down)
-    office.pat.send(Server.reminders.send(ann_id))
+    office.pat.send(Server.reminders.send(ann_id, 2026))
     wait(1m)
     for id in [office.rental, office.gifts] { give(ann, id, "No") }
     expect mails_once_the_relay_is_back() == 0
@@ -59,7 +60,7 @@ test "after an outage, whoever is still a client who owes gets one reminder, and
   play(() => {
     (office, (ann, ann_id)) = (open_office(), invited("ann"))
     set_peer("smtp", :down)
-    office.pat.send(Server.reminders.send(ann_id))
+    office.pat.send(Server.reminders.send(ann_id, 2026))
     wait(61m)
     match meanwhile {
       :nothing => {}
@@ -69,7 +70,7 @@ test "after an outage, whoever is still a client who owes gets one reminder, and
       }
       :disabled => office.pat.send(Server.people.set_disabled(ann_id, true))
       :promoted => office.pat.send(Server.people.set_role(ann_id, :preparer))
-      :reminded_again => office.pat.send(Server.reminders.send(ann_id))
+      :reminded_again => office.pat.send(Server.reminders.send(ann_id, 2026))
     }
 
     owing = office.pat.send(Server.clients.list()).count(it => it.progress.owed() > 0)

@@ -97,7 +97,7 @@ test "a history names each file that came or went, and that counts as hearing fr
     expect office.pat.send(Server.clients.list())[0].last_heard != last_heard
 
     item = own_item(ann, office.lease)
-    ann.send(Server.documents.remove(Seen.of(item.question), item.answer.files()[0].id))
+    ann.send(Server.documents.remove(2026, Seen.of(item.question), item.answer.files()[0].id))
     tab = office.pat.open_tab("/clients/{ann_id}")
     tab.click(css("#q-{office.lease} summary"))
     expect tab.texts(css("#q-{office.lease} .happening"))
@@ -138,11 +138,13 @@ fn Case.make_change(self) {
     :new_file => upload(@ann, @id, "three.pdf")
     :removed_file => {
       item = own_item(@ann, @id)
-      @ann.send(Server.documents.remove(Seen.of(item.question), item.answer.files()[0].id))
+      @ann.send(Server.documents.remove(2026, Seen.of(item.question), item.answer.files()[0].id))
     }
     :reply => {
       judge(@office.pat, @ann_id, @id, :sent_back("Only 80?"))
-      @ann.send(Server.reviews.reply(Seen.of(own_item(@ann, @id).answer.version(@id)), "Yes."))
+      @ann.send(
+        Server.reviews.reply(2026, Seen.of(own_item(@ann, @id).answer.version(@id)), "Yes.")
+      )
     }
   }
 }

@@ -2,6 +2,7 @@
 import calls { Seen }
 import server/backend { Staff, Tx, User }
 import ../share/answer { Note, Review, Version }
+import ../share/year { Year }
 import ./access
 import ./account
 import ./clients
@@ -14,31 +15,33 @@ export mutation decide(
   edit db: State,
   edit tx: Tx,
   client_id: Text,
+  year: Year,
   seen: Seen<Version>,
   review: Review,
 ) {
   // A decision is saved only on the very answer that the preparer names, as it's saved now.
   spec id = seen.value.question_id
   claim if succeeds {
-    (old db).saved_folder(client_id).answer(id).revision == seen.value.revision
-      and (old db).saved_folder(client_id).answer(id).review == seen.value.review
-      and db.saved_folder(client_id).answer(id).review == review
+    (old db).saved_folder(client_id, year).answer(id).revision == seen.value.revision
+      and (old db).saved_folder(client_id, year).answer(id).review == seen.value.review
+      and db.saved_folder(client_id, year).answer(id).review == review
   }
 
-  // Nothing that the preparer didn't name is checked along with it, for this client or another.
-  claim every owner: Text {
+  // Nothing that the preparer didn't name is checked along with it, for any client or year.
+  claim every key: (Text, Year) {
     every other: Text {
-      (owner == client_id and other == id)
+      (key.0 == client_id and key.1 == year and other == id)
         or identical(
-          db.saved_folder(owner).answer(other),
-          (old db).saved_folder(owner).answer(other),
+          db.saved_folder(key.0, key.1).answer(other),
+          (old db).saved_folder(key.0, key.1).answer(other),
         )
     }
   }
 
   _ = clients.as_client(tx.members.get(client_id))
   access.check_not_own(tx, client_id)
-  var folder = access.folder_of(db, staff, client_id)
+  db.check_open(client_id, year)
+  var folder = access.folder_of(db, staff, client_id, year)
   Version { question_id, revision, .. } = seen.value
   current = folder.answer(question_id).version(question_id)
   verdict = Verdict { review, revision, preparer: account.name_of(db, staff.id), at: tx.now }
@@ -46,22 +49,29 @@ export mutation decide(
 
   // That has refused any change of the client's, so what differs now is a preparer's doing.
   seen.check_unchanged(current, "Someone has reviewed that answer since you saw it.")
-  db.put_folder(client_id, folder)
+  db.put_folder(client_id, year, folder)
 }
 
-export mutation reply(user: User, edit db: State, edit tx: Tx, seen: Seen<Version>, text: Note) {
+export mutation reply(
+  user: User,
+  edit db: State,
+  edit tx: Tx,
+  year: Year,
+  seen: Seen<Version>,
+  text: Note,
+) {
   claim if succeeds {
-    (old db).saved_folder(user.id).answer(seen.value.question_id).review == seen.value.review
-      and db.saved_folder(user.id).answer(seen.value.question_id).history.last()?.what
+    (old db).saved_folder(user.id, year).answer(seen.value.question_id).review == seen.value.review
+      and db.saved_folder(user.id, year).answer(seen.value.question_id).history.last()?.what
         == :replied(text)
   }
 
-  var folder = access.own_folder(db, user)
+  var folder = access.own_open_folder(db, user, year)
   id = seen.value.question_id
 
   // This comes first, or the refusal would tell a client how a retired answer was judged.
   folder.check_applies(db.checklist, id)
   seen.check_unchanged(folder.answer(id).version(id))
   folder.reply(db.checklist, id, text, tx.now)
-  db.put_own_folder(user, folder)
+  db.put_own_folder(user, year, folder)
 }

@@ -2,7 +2,7 @@ import calls { ExportCall }
 import tasks
 import server/scenarios { TestClient }
 import ../share/progress { Progress }
-import ./answers { answering, give, own_item }
+import ./answers { answering, give, own_item, own_year }
 import ./main { play }
 import ./people { invited }
 import ./question_details { Details }
@@ -12,9 +12,9 @@ with scenarios
 
 // The call that a preparer's screen would make, if it were loaded now.
 pub fn deciding(preparer: TestClient, client_id: Str, id: Str, review: Review) -> ExportCall<()> {
-  items = preparer.send(Server.clients.file(client_id)).sheet.applying
-  item = items.first_where(it => it.question.id == id) else panic("it doesn't apply")
-  Server.reviews.decide(client_id, Seen.of(item.answer.version(id)), review)
+  file = preparer.send(Server.clients.file(client_id))
+  item = file.sheet.applying.first_where(it => it.question.id == id) else panic("it doesn't apply")
+  Server.reviews.decide(client_id, file.client.year, Seen.of(item.answer.version(id)), review)
 }
 
 pub fn judge(preparer: TestClient, client_id: Str, id: Str, review: Review) {
@@ -22,7 +22,9 @@ pub fn judge(preparer: TestClient, client_id: Str, id: Str, review: Review) {
 }
 
 pub fn send_reply(client: TestClient, id: Str, text: Note) {
-  client.send(Server.reviews.reply(Seen.of(own_item(client, id).answer.version(id)), text))
+  client.send(
+    Server.reviews.reply(own_year(client), Seen.of(own_item(client, id).answer.version(id)), text)
+  )
 }
 
 fn only_progress(preparer: TestClient) -> Progress {
@@ -97,11 +99,12 @@ test "an answer that's sent back is owed until the client replies to the latest 
     judge(office.pat, ann_id, office.gifts, :sent_back("Sure?"))
     first = Seen.of(own_item(ann, office.gifts).answer.version(office.gifts))
     judge(office.pat, ann_id, office.gifts, :sent_back("Not even clothes?"))
-    expect ann.send(Server.reviews.reply(first, "Yes.")) fails e and e.code == "changed_elsewhere"
+    expect ann.send(Server.reviews.reply(2026, first, "Yes.")) fails e
+      and e.code == "changed_elsewhere"
     expect only_progress(office.pat) == Progress { unanswered: 1, sent_back: 1 }
 
     latest = Seen.of(own_item(ann, office.gifts).answer.version(office.gifts))
-    ann.send(Server.reviews.reply(latest, "None at all."))
+    ann.send(Server.reviews.reply(2026, latest, "None at all."))
     expect only_progress(office.pat) == Progress { unanswered: 1, to_check: 1 }
   })
 }

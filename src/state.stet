@@ -1,5 +1,6 @@
 // What the server saves, and the rules that it follows. Rows are held in memory, and each change is
 // synced to a log on disk before the reply is sent.
+import calls
 import server/attachments
 import server/backend { User }
 import server/backend_uploads { SavedFile }
@@ -25,20 +26,27 @@ pub type State {
   // By client id. Read this with `years_of`.
   pub years: store.Table<Text, Years> = store.Table(),
 
-  // By client id. A client has no row until their first answer.
-  pub folders: store.Table<Text, Private<Folder>> = store.Table(),
+  // By client id and year. There's no row until that year's first answer.
+  pub folders: store.Table<(Text, Year), Private<Folder>> = store.Table(),
 
-  // By client id and the id of an answer's Attachment.
-  pub files: store.Table<(Text, Text), Private<SavedFile>> = store.Table(),
+  // By client id, year and the id of an answer's Attachment.
+  pub files: store.Table<(Text, Year, Text), Private<SavedFile>> = store.Table(),
 
   // When each client was last sent a reminder.
   pub reminded: store.Table<Text, Moment> = store.Table(),
 }
 
-pub State is store.Tables
+pub State is store.Tables {
+  folders as store.key_version(2, by: folder_key_with_year)
+  files as store.key_version(2, by: file_key_with_year)
+}
 
 // All that was saved before there were years is for this one.
 const original_year: Year = 2026
+
+fn folder_key_with_year(client_id: Text) -> (Text, Year)? { (client_id, original_year) }
+
+fn file_key_with_year(key: (Text, Text)) -> (Text, Year, Text)? { (key.0, original_year, key.1) }
 
 pub fn State.years_of(self, client_id: Str) -> Years {
   @years.get(client_id) else Years { first: original_year, current: original_year }
@@ -46,27 +54,42 @@ pub fn State.years_of(self, client_id: Str) -> Years {
 
 pub fn State.year_of(self, client_id: Str) -> Year { @years_of(client_id).current }
 
+// The keys of the folders that an edit to the questions bears on.
+pub fn State.current_keys(self) -> List<(Text, Year)> {
+  @folders.all().keys().filter(((client_id, year)) => year == @year_of(client_id))
+}
+
 // Whether nothing is saved about this account yet, so that it can be put in any year.
 pub fn State.is_newcomer(self, id: Str) -> Bool {
-  not @names.has(id) and not @years.has(id) and not @folders.has(id)
+  not @names.has(id) and not @years.has(id) and not @folders.has((id, original_year))
+}
+
+pub fn State.is_open(self, client_id: Str, year: Year) -> Bool { year == @year_of(client_id) }
+
+// Each call names the year on its screen, so that nothing from an old screen is saved to a new
+// year.
+pub fn State.check_open(self, client_id: Str, year: Year) {
+  if not @is_open(client_id, year) {
+    fail calls.invalid("The tax year {year} isn't open, so nothing was saved.")
+  }
 }
 
 // Only `reviews.decide` may save someone else's answers, as src/main.stet claims.
-pub fn State.put_folder(edit self, client_id: Str, take folder: Folder) {
-  @folders.put(client_id, Private(client_id, folder))
+pub fn State.put_folder(edit self, client_id: Str, year: Year, take folder: Folder) {
+  @folders.put((client_id, year), Private(client_id, folder))
 }
 
-pub fn State.put_own_folder(edit self, user: User, take folder: Folder) {
-  @put_folder(user.id, folder)
+pub fn State.put_own_folder(edit self, user: User, year: Year, take folder: Folder) {
+  @put_folder(user.id, year, folder)
 }
 
-pub fn State.add_own_file(edit self, user: User, id: Str, take file: SavedFile) {
-  @files.insert((user.id, id), Private(user.id, file))
+pub fn State.add_own_file(edit self, user: User, year: Year, id: Str, take file: SavedFile) {
+  @files.insert((user.id, year, id), Private(user.id, file))
 }
 
 // A client's answers, for claims. Code gets them from src/access.stet.
-pub spec fn State.saved_folder(self, client_id: Str) -> Folder {
-  @folders.row(client_id)?.read(private_rows.read_as(client_id)) else Folder {}
+pub spec fn State.saved_folder(self, client_id: Str, year: Year) -> Folder {
+  @folders.row((client_id, year))?.read(private_rows.read_as(client_id)) else Folder {}
 }
 
 pub const database = saved_state.Database<State>.new()
@@ -117,20 +140,36 @@ pub State is saved_state.Stored {
       tx.keeps_rule("only a preparer sets a client's year, and only once", years_in_order)
     proved require kept_order
 
+    answers_in_open_years = folders.all_changes(before.folders, ((client_id, year), _, _) => {
+      before.is_open(client_id, year) and after.is_open(client_id, year)
+    })
+
+    kept_other_answers = tx.keeps_rule("only an open year's answers change", answers_in_open_years)
+    proved require kept_other_answers
+
+    files_in_open_years = files.all_changes(before.files, ((client_id, year, _), _, _) => {
+      before.is_open(client_id, year) and after.is_open(client_id, year)
+    })
+
+    kept_other_files = tx.keeps_rule("only an open year's files change", files_in_open_years)
+    proved require kept_other_files
+
     recast_ids = folder_rules.recast_ids(before.checklist, checklist)
-    none_is_answered = recast_ids.is_empty() or folders.all().values().all(row => {
-      folder = row.read(private_rows.read_as(row.owner)) else return true
+    none_is_answered = recast_ids.is_empty() or after.current_keys().all(key => {
+      folder = folders.get(key)?.read(private_rows.read_as(key.0)) else return true
       recast_ids.all(id => folder.answer(id).value is none)
     })
 
     tx.guard_rule("an answered question asks for the same kind of thing", none_is_answered)
 
-    stay_with_owners =
-      folders.all_changes(before.folders, (client_id, _, new_row) => new_row?.owner == client_id)
+    stay_with_owners = folders.all_changes(
+      before.folders,
+      ((client_id, _), _, new_row) => new_row?.owner == client_id,
+    )
     kept_owners = tx.keeps_rule("a client's answers stay theirs", stay_with_owners)
     proved require kept_owners
 
-    all_allowed = folders.all_changes(before.folders, (client_id, old_row, new_row) => {
+    all_allowed = folders.all_changes(before.folders, ((client_id, _), old_row, new_row) => {
       reader = private_rows.read_as(client_id)
       old_folder = old_row?.read(reader) else Folder {}
       new_folder = new_row?.read(reader) else Folder {}
@@ -143,7 +182,7 @@ pub State is saved_state.Stored {
     kept_answers = tx.keeps_rule("answers change only as their rules allow", all_allowed)
     proved require kept_answers
 
-    years_are_likely = folders.all_changes(before.folders, (client_id, old_row, new_row) => {
+    years_are_likely = folders.all_changes(before.folders, ((client_id, _), old_row, new_row) => {
       reader = private_rows.read_as(client_id)
       folder_rules.new_years_are_likely(
         old_row?.read(reader) else Folder {},
@@ -154,7 +193,7 @@ pub State is saved_state.Stored {
     kept_years = tx.keeps_rule("a new date is in the years 1900 to 2100", years_are_likely)
     proved require kept_years
 
-    only_own_files = files.all_changes(before.files, ((client_id, _), _, new_row) => {
+    only_own_files = files.all_changes(before.files, ((client_id, _, _), _, new_row) => {
       client_id == tx.user_id and (new_row is none or new_row?.owner == client_id)
     })
 
@@ -176,7 +215,8 @@ pub State is saved_state.Stored {
       State {}.folders
     }
 
-    answers_fit = after.folders.all_changes(already_fit, (client_id, _, row) => {
+    answers_fit = after.folders.all_changes(already_fit, ((client_id, year), _, row) => {
+      if year != after.year_of(client_id) { return true }
       folder = row?.read(private_rows.read_as(client_id)) else return true
       folder_rules.all_fit(after.checklist, folder)
     })

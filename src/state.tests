@@ -22,8 +22,8 @@ fn file_of(owner: Str, contents: Str = "") -> Private<SavedFile> {
 // Returns the rule that stops `user_id` from making this edit, if any. Pat is the only preparer.
 fn refusal(user_id: Str, make_edit: fn(edit State)) -> Text? {
   var before = State { checklist: rental_checklist() }
-  before.folders.put("ann", Private("ann", anns_folder()))
-  before.files.put(("ann", "lease"), file_of("ann"))
+  before.folders.put(("ann", 2026), Private("ann", anns_folder()))
+  before.files.put(("ann", 2026, "lease"), file_of("ann"))
   role = if user_id == "pat" { Role.preparer } else { Role.client }
   var after = copy before, tx = saved_state.fake_tx(user_id, Moment.epoch(), role.rank())
   make_edit(edit after)
@@ -34,7 +34,7 @@ fn refusal(user_id: Str, make_edit: fn(edit State)) -> Text? {
 fn folder_refusal(user_id: Str, make_edit: fn(edit Folder)) -> Text? {
   var folder = anns_folder()
   make_edit(edit folder)
-  refusal(user_id, db => db.folders.put("ann", Private("ann", folder)))
+  refusal(user_id, db => db.folders.put(("ann", 2026), Private("ann", folder)))
 }
 
 fn tamper(edit folder: Folder, id: Str, make_edit: fn(edit Answer)) {
@@ -67,10 +67,21 @@ test "only a preparer sets a client's year, and only once" {
   expect refusal("pat", db => db.years.put("ann", years)) is not none
 }
 
+test "nothing is saved for a year that the client isn't in" {
+  var folder = Folder {}
+  pick(edit folder, "gifts", "No")
+  year = Year(each(2025, 2027))
+  expect refusal("ann", db => db.put_folder("ann", year, folder))
+    == "only an open year's answers change"
+  expect refusal("ann", db => db.files.put(("ann", year, "new"), file_of("ann")))
+    == "only an open year's files change"
+}
+
 test "a client's answers stay theirs, and none is thrown away" {
   user_id = each("ann", "pat")
-  expect refusal(user_id, db => db.folders.remove("ann")) == "a client's answers stay theirs"
-  expect refusal(user_id, db => db.folders.put("ann", Private("bo", anns_folder())))
+  expect refusal(user_id, db => db.folders.remove(("ann", 2026)))
+    == "a client's answers stay theirs"
+  expect refusal(user_id, db => db.folders.put(("ann", 2026), Private("bo", anns_folder())))
     == "a client's answers stay theirs"
   expect folder_refusal(user_id, it => it.answers.retain((id, _) => id != "fees"))
     == "no answer is thrown away"
@@ -87,7 +98,8 @@ test "only a preparer can check or send back, and never their own answer" {
   rule = "only a preparer can check or send back, and never their own answer"
   expect folder_refusal("pat", it => mark(edit it, "gifts", :checked)) is none
   expect folder_refusal("ann", it => mark(edit it, "gifts", :checked)) == rule
-  expect refusal("pat", db => db.folders.put("pat", Private("pat", checked_folder()))) == rule
+  expect refusal("pat", db => db.folders.put(("pat", 2026), Private("pat", checked_folder())))
+    == rule
 }
 
 test "a retired answer can't be changed" {
@@ -134,9 +146,9 @@ test "a note goes with a new answer, with a reply that raises the revision, or i
   expect folder_refusal("pat", it => mark(edit it, "fees", :waiting)) is none
   var replied = anns_folder()
   replied.reply(rental_checklist(), "fees", "Not much.", Moment.epoch())
-  expect refusal("ann", db => db.put_folder("ann", replied)) is none
+  expect refusal("ann", db => db.put_folder("ann", 2026, replied)) is none
   tamper(edit replied, "fees", it => { it.revision -= 1 })
-  expect refusal("ann", db => db.put_folder("ann", replied)) == note_rule
+  expect refusal("ann", db => db.put_folder("ann", 2026, replied)) == note_rule
 }
 
 test "a note stays word for word when files are removed, and a blank takes no reply" {
@@ -179,16 +191,16 @@ test "a change raises the revision of every answer on its branch, checked or not
 
 test "only a client can add or remove their files" {
   (rule, other) = ("only a client can add or remove their files", each("bo", "pat", ""))
-  expect refusal("ann", db => db.files.put(("ann", "new"), file_of("ann"))) is none
-  expect refusal("ann", db => db.files.remove(("ann", "lease"))) is none
-  expect refusal(other, db => db.files.put(("ann", "new"), file_of("ann"))) == rule
-  expect refusal(other, db => db.files.put(("ann", "new"), file_of(other))) == rule
-  expect refusal(other, db => db.files.remove(("ann", "lease"))) == rule
-  expect refusal("ann", db => db.files.put(("ann", "new"), file_of(other))) == rule
+  expect refusal("ann", db => db.files.put(("ann", 2026, "new"), file_of("ann"))) is none
+  expect refusal("ann", db => db.files.remove(("ann", 2026, "lease"))) is none
+  expect refusal(other, db => db.files.put(("ann", 2026, "new"), file_of("ann"))) == rule
+  expect refusal(other, db => db.files.put(("ann", 2026, "new"), file_of(other))) == rule
+  expect refusal(other, db => db.files.remove(("ann", 2026, "lease"))) == rule
+  expect refusal("ann", db => db.files.put(("ann", 2026, "new"), file_of(other))) == rule
 }
 
 test "a saved file is never replaced" {
-  expect refusal("ann", db => db.files.put(("ann", "lease"), file_of("ann", "another lease")))
+  expect refusal("ann", db => db.files.put(("ann", 2026, "lease"), file_of("ann", "another lease")))
     == "a saved file is never replaced"
 }
 
@@ -205,7 +217,7 @@ test "an answered question asks for the same kind of thing" {
   var folder = Folder {}
   folder.answers["w2"] = Answer { value }
   var before = State { checklist: only_question(first) }
-  before.folders.put("ann", Private("ann", folder))
+  before.folders.put(("ann", 2026), Private("ann", folder))
 
   var after = copy before, tx = saved_state.fake_tx("pat", Moment.epoch(), Role.preparer.rank())
   after.checklist = only_question(second)
@@ -231,6 +243,6 @@ fn with_date(year: Int, answer: Answer) -> State {
   day = time.Date.parse("{year.zero_pad(4)}-06-01") else panic("that's a date")
   var folder = Folder {}, db = State { checklist: only_question(:date) }
   folder.answers["w2"] = Answer { ..answer, value: Value.date(day) }
-  db.folders.put("ann", Private("ann", folder))
+  db.folders.put(("ann", 2026), Private("ann", folder))
   db
 }

@@ -8,7 +8,7 @@ import os
 import pathlib
 import zipfile
 
-from large_checklist import Person, run
+from large_checklist import YEAR, Person, run
 
 
 def sign_in(_preparer):
@@ -25,13 +25,13 @@ def check_the_reply_shows(_preparer, client):
 def check_the_date_blocks_nothing(preparer, client):
     checklist = client.call("answers/mine")
     moved, _, gifts = [item["question"] for item in checklist["items"]]
-    client.call("answers/save", seen=gifts, entry={"was": "", "now": "No"})
+    client.call("answers/save", year=YEAR, seen=gifts, entry={"was": "", "now": "No"})
     preparer.call("questions/add", details={"prompt": "Anything else?"})
     seen = {"question_id": moved["id"], "revision": 1, "review": "waiting"}
-    preparer.call("reviews/decide", client_id=checklist["client_id"], seen=seen, review="checked")
+    preparer.call("reviews/decide", year=YEAR, client_id=checklist["client_id"], seen=seen, review="checked")
     assert client.call("answers/mine")["items"][0]["answer"]["value"] == {"date": "0026-06-01"}
 
-    client.call("answers/save", seen=moved, entry={"was": "0026-06-01", "now": "2026-06-01"})
+    client.call("answers/save", year=YEAR, seen=moved, entry={"was": "0026-06-01", "now": "2026-06-01"})
     assert client.call("answers/mine")["items"][0]["answer"]["value"] == {"date": "2026-06-01"}
 
 

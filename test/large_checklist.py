@@ -10,6 +10,7 @@ import urllib.error
 import urllib.request
 
 URL = os.environ["URL"]
+YEAR = 2026
 DEPTH = 300
 LARGEST_FILE = 20_000_000
 MOST_FILES = 300
@@ -40,7 +41,7 @@ def wait_for(find):
 
 
 def invite(preparer):
-    preparer.call("people/invite", name="Ann", email="ann@example.com", role="client")
+    preparer.call("people/invite", name="Ann", email="ann@example.com", role="client", year=YEAR)
     code = wait_for(lambda: re.findall(r"/reset#(\w+)", open("server.log").read())[0])
     client = Person()
     client.call("reset/set_password", code=code, password="a-long-password")
@@ -57,19 +58,19 @@ def check_a_deep_branch(preparer, client):
     questions = [listed["question"] for listed in preparer.call("questions/list")]
     client_id = client.call("answers/mine")["client_id"]
     for question in questions:
-        client.call("answers/save", seen=question, entry={"was": "", "now": "Yes"})
+        client.call("answers/save", year=YEAR, seen=question, entry={"was": "", "now": "Yes"})
         seen = {"question_id": question["id"], "revision": 1, "review": "waiting"}
-        preparer.call("reviews/decide", client_id=client_id, seen=seen, review="checked")
+        preparer.call("reviews/decide", year=YEAR, client_id=client_id, seen=seen, review="checked")
 
-    client.call("answers/save", seen=questions[100], entry={"was": "Yes", "now": "No"})
+    client.call("answers/save", year=YEAR, seen=questions[100], entry={"was": "Yes", "now": "No"})
     assert client.call("answers/mine")["retired_count"] == 199
-    client.call("answers/save", seen=questions[100], entry={"was": "No", "now": "Yes"})
+    client.call("answers/save", year=YEAR, seen=questions[100], entry={"was": "No", "now": "Yes"})
     progress = preparer.call("clients/list")[0]["progress"]
     assert progress == {"unanswered": 0, "sent_back": 0, "to_check": 200, "checked": 100}
 
 
 def upload(client, question, content):
-    arguments = json.dumps({"question": question, "upload": 1}).encode()
+    arguments = json.dumps({"year": YEAR, "question": question, "upload": 1}).encode()
     part = b"--edge\r\nContent-Disposition: form-data; name=%s\r\n\r\n%s\r\n"
     body = part % (b'"arguments"', arguments) + part % (b'"upload"; filename="a.pdf"', content)
     client.send("/_calls/documents/add", body + b"--edge--\r\n", "multipart/form-data; boundary=edge")
@@ -103,7 +104,7 @@ def check_the_most_files(preparer, client):
 
     refusal = refusal_of_upload(client, question, b"%PDF-extra")
     assert "You can keep up to 300 files." in refusal, refusal
-    client.call("documents/remove", seen=question, file_id=first["id"])
+    client.call("documents/remove", year=YEAR, seen=question, file_id=first["id"])
     upload(client, question, b"%PDF-extra")
     assert len(client.call("answers/mine")["items"][-1]["answer"]["value"]["files"]) == MOST_FILES
 
@@ -118,9 +119,9 @@ def check_a_note_outlasts_the_most_files(preparer, client):
     question, answer = checklist["items"][-1]["question"], checklist["items"][-1]["answer"]
     seen = {"question_id": question["id"], "revision": answer["revision"], "review": "waiting"}
     longest_note = {"sent_back": "𝄞" * 1_000}
-    preparer.call("reviews/decide", client_id=checklist["client_id"], seen=seen, review=longest_note)
+    preparer.call("reviews/decide", year=YEAR, client_id=checklist["client_id"], seen=seen, review=longest_note)
     for file in answer["value"]["files"]:
-        client.call("documents/remove", seen=question, file_id=file["id"])
+        client.call("documents/remove", year=YEAR, seen=question, file_id=file["id"])
 
     checklist = client.call("answers/mine")
     assert checklist["items"][-1]["answer"]["review"] == longest_note

@@ -11,25 +11,26 @@ COPY = pathlib.Path("copy")
 
 CALL = """
 export mutation check_now(staff: Staff, edit db: State, edit tx: Tx, client_id: Text, id: Text) {
-  access.check_not_own(tx, client_id)%s
+  access.check_not_own(tx, client_id)
+  year = db.year_of(client_id)%s
 }
 """
 
 BY_REVIEW = """
-  var theirs = access.folder_of(db, staff, client_id)
+  var theirs = access.folder_of(db, staff, client_id, year)
   revision = theirs.answer(id).revision
   theirs.review(db.checklist, id, Verdict { review: :checked, revision, preparer: "", at: tx.now })
-  db.put_folder(client_id, theirs)"""
+  db.put_folder(client_id, year, theirs)"""
 
 BY_HAND = """
-  var theirs = access.folder_of(db, staff, client_id)
+  var theirs = access.folder_of(db, staff, client_id, year)
   theirs.check_applies(db.checklist, id)
   if edit theirs.answers.get(id) is some(saved) { saved.review = :checked }
   """
 
 BY_DECIDE = """
-  saved = access.folder_of(db, staff, client_id).answer(id).version(id)
-  decide(staff, edit db, edit tx, client_id, Seen.of(saved), :checked)"""
+  saved = access.folder_of(db, staff, client_id, year).answer(id).version(id)
+  decide(staff, edit db, edit tx, client_id, year, Seen.of(saved), :checked)"""
 
 
 def check():
@@ -51,11 +52,11 @@ code, report = check()
 assert code == 0, report
 
 expect_refusal("other-route", "src/reviews.stet", BY_REVIEW)
-expect_refusal("other-route", "src/questions.stet", BY_HAND + "db.put_folder(client_id, theirs)")
+expect_refusal("other-route", "src/questions.stet", BY_HAND + "db.put_folder(client_id, year, theirs)")
 expect_refusal(
     "other-route",
     "src/questions.stet",
-    BY_HAND + "db.folders.put(client_id, Private(client_id, theirs))",
+    BY_HAND + "db.folders.put((client_id, year), Private(client_id, theirs))",
     imports="import server/private_rows { Private }\n",
 )
 expect_refusal("which nobody may use", "src/reviews.stet", BY_DECIDE)

@@ -8,35 +8,37 @@ import widgets/dialog
 import ../../share/answer { Exchange, Value }
 import ../../share/entry { Entry, entry_for }
 import ../../share/question { Question }
+import ../../share/year { Year }
 import ../../src/answers
 import ../../src/documents
 import ../../src/reviews
 import ../../src/sheet { Item }
 import ./sheet_parts { FileLink }
 
-pub view AnswerField(client_id: Str, item: Item) {
+pub view AnswerField(client_id: Str, year: Year, item: Item) {
   match item.question.kind {
-    :yes_no | :choice => <Options item={item}/>
-    :text | :amount | :date => <EntryForm item={item}/>
-    :document => <Documents client_id={client_id} item={item}/>
+    :yes_no | :choice => <Options year={year} item={item}/>
+    :text | :amount | :date => <EntryForm year={year} item={item}/>
+    :document => <Documents client_id={client_id} year={year} item={item}/>
   }
-  if item.answer.review is :sent_back(note) { <SentBack item={item} note={note}/> }
+  if item.answer.review is :sent_back(note) { <SentBack year={year} item={item} note={note}/> }
   if item.awaiting is some(exchange) { <Replied exchange={exchange}/> }
 }
 
-view Options(item: Item) {
+view Options(year: Year, item: Item) {
   live reading = calls.deciding_on(item.question)
 
   // A tab's saves are made in order, so a tap changes the choice that's still on its way, if any.
-  live unsaved =
-    Server.answers.save.pending.last_where(it => it.args.seen.value.id == item.question.id)
+  live unsaved = Server.answers.save.pending.last_where(
+    it => it.args.year == year and it.args.seen.value.id == item.question.id
+  )
   live picked =
     @unsaved.map(it => Text(form_state.typed(it.args.entry))) else entry_for(item.answer.value)
 
   fn pick(option: Text) {
     if option == @picked { return }
     change = Edit<Entry>.of(@picked, option)
-    if await may_clear_checks(item) { Server.answers.save(@reading.seen, change) }
+    if await may_clear_checks(item) { Server.answers.save(year, @reading.seen, change) }
   }
 
   <div class="row options" role="group" aria-label={item.question.prompt}>
@@ -54,7 +56,7 @@ fn may_clear_checks(item: Item) -> Bool {
   await dialog.confirm("Change this answer?", detail, accept: "Change it")
 }
 
-view EntryForm(item: Item) {
+view EntryForm(year: Year, item: Item) {
   live reading = calls.deciding_on(item.question)
   live saved: Entry = entry_for(item.answer.value)
   live prompt = item.question.prompt
@@ -63,8 +65,8 @@ view EntryForm(item: Item) {
   <form
     class="entry"
     edits={edit @draft}
-    key={item.question.id}
-    on.submit={await Server.answers.save(@reading.seen, form)}
+    key="{year} {item.question.id}"
+    on.submit={await Server.answers.save(year, @reading.seen, form)}
   >
     <div>
       match item.question.kind {
@@ -82,13 +84,17 @@ view EntryForm(item: Item) {
   </form>
 }
 
-action attach(question: Question, file: File) {
+action attach(year: Year, question: Question, file: File) {
   overlap if running
 
-  _ = await uploads.send(file, () => await Server.documents.add(question, file), group: question.id)
+  _ = await uploads.send(
+    file,
+    () => await Server.documents.add(year, question, file),
+    group: question.id,
+  )
 }
 
-view Documents(client_id: Str, item: Item) {
+view Documents(client_id: Str, year: Year, item: Item) {
   live reading = calls.deciding_on(item.question)
   live files = item.answer.files()
   var wants_words = false
@@ -102,7 +108,7 @@ view Documents(client_id: Str, item: Item) {
         aria-label="Remove {file.name}"
         on.click={
           if await dialog.confirm("Remove {file.name}?", accept: "Remove", is_destructive: true) {
-            await Server.documents.remove(@reading.seen, file.id)
+            await Server.documents.remove(year, @reading.seen, file.id)
           }
         }
       >
@@ -110,8 +116,8 @@ view Documents(client_id: Str, item: Item) {
       </button>
     </div>
   }
-  <uploads.DropZone class="row" on.files={for file in value { attach(item.question, file) }}>
-    <uploads.FileButton on.files={for file in value { attach(item.question, file) }}>
+  <uploads.DropZone class="row" on.files={for file in value { attach(year, item.question, file) }}>
+    <uploads.FileButton on.files={for file in value { attach(year, item.question, file) }}>
       <Icon name={icons.upload}/>"Add files"
     </uploads.FileButton>
     <small class="muted wide-only">"or drop them here, up to 20 MB each"</small>
@@ -122,18 +128,18 @@ view Documents(client_id: Str, item: Item) {
   <uploads.UploadList group={item.question.id}/>
   if @is_in_words {
     <p class="muted">"Tell us why, or how you'll get it to us."</p>
-    <EntryForm item={item}/>
+    <EntryForm year={year} item={item}/>
   }
 }
 
-view SentBack(item: Item, note: Str) {
+view SentBack(year: Year, item: Item, note: Str) {
   live decision = calls.deciding_on(item.answer.version(item.question.id))
 
   <div class="note">
     <p class="written"><strong>"Your preparer: "</strong>{note}</p>
     <small>{next_step(item.answer.value)}</small>
     if item.answer.value is not none {
-      <form class="entry" on.submit={await Server.reviews.reply(@decision.seen, form)}>
+      <form class="entry" on.submit={await Server.reviews.reply(year, @decision.seen, form)}>
         <div>
           <input name="text" aria-label="Your reply" placeholder="Your reply" required/>
         </div>

@@ -13,7 +13,11 @@ view ChecklistScreen() at "/checklist" in Shell {
   <title>"Your {@checklist.year} checklist"</title>
   <main class="flow">
     (headline, advice) = summary(@checklist.progress)
-    <header><hgroup><p class="year">"Tax year {@checklist.year}"</p><h1>{headline}</h1><p>{advice}</p></hgroup></header>
+    <header>
+      <hgroup>
+        <p class="year">"Tax year {@checklist.year}"</p><h1>{headline}</h1><p>{advice}</p>
+      </hgroup>
+    </header>
     if not @checklist.items.is_empty() {
       <div class="sheet-layout">
         <aside class="stack">
@@ -30,11 +34,12 @@ view ChecklistScreen() at "/checklist" in Shell {
             </p>
           }
         </aside>
-        <div class="topics">
+        // With the key, nothing that was typed or begun for one year is left for the next.
+        <div class="topics" key={@checklist.year}>
           <Topics items={@checklist.items}>
             view row(item) {
               <ItemHeading item={item} status_label={label(item.answer.status())}/>
-              <AnswerField client_id={@checklist.client_id} item={item}/>
+              <AnswerField client_id={@checklist.client_id} year={@checklist.year} item={item}/>
             }
           </Topics>
         </div>

@@ -5,6 +5,7 @@ import locale
 import widgets/relative_time { RelativeTime }
 import ../../share/answer { Answer, Event, Happening, Note, Review, Status, Value }
 import ../../share/entry { amount_text }
+import ../../share/year { Year }
 import ../../src/reviews
 import ../../src/sheet { Item }
 import ./sheet_parts { FileLink, ItemHeading }
@@ -16,14 +17,14 @@ table label(status: Status) -> Str {
   :checked    => "Checked"
 }
 
-pub view ReviewRow(client_id: Text, item: Item, revision_read: Int, on.read) {
+pub view ReviewRow(client_id: Text, year: Year, item: Item, revision_read: Int, on.read) {
   <ItemHeading item={item} status_label={label(item.answer.status())}/>
   if item.answer.history.is_empty() { return }
   <div class="review-line">
     <GivenAnswer client_id={client_id} answer={item.answer}/>
     if item.answer.value is not none {
       if item.answer.revision == revision_read {
-        <Decisions client_id={client_id} item={item}/>
+        <Decisions key={year} client_id={client_id} year={year} item={item}/>
       } else {
         <div class="alert warning changed" role="status">
           <span>"This answer, or one above it, has changed since you opened the page."</span>
@@ -41,12 +42,12 @@ pub view RetiredRow(client_id: Str, item: Item) {
   <GivenAnswer client_id={client_id} answer={item.answer}/>
 }
 
-view Decisions(client_id: Text, item: Item) {
+view Decisions(client_id: Text, year: Year, item: Item) {
   live decision = calls.deciding_on(item.answer.version(item.question.id))
   var is_writing = false
 
   fn decide(review: Review) {
-    await Server.reviews.decide(client_id, @decision.seen, review)
+    await Server.reviews.decide(client_id, year, @decision.seen, review)
     @is_writing = false
   }
 

@@ -34,13 +34,16 @@ view ReviewScreen(id: Text, edit show: Showing = :everything) at "/clients/{id}"
 
   // The screen follows the client's changes, which the preparer may not notice. So it remembers
   // each answer's revision from when it was loaded, until they say that they've read a later one.
+  // Revisions start again each year.
   var revisions_read =
-    Map.of(@file.sheet.applying, item => (item.question.id, item.answer.revision))
+    Map.of(@file.sheet.applying, item => ((@client.year, item.question.id), item.answer.revision))
 
   <title>"{@client.name}, {@client.year}"</title>
   <main class="flow">
     <header>
-      <hgroup><p class="year">"Tax year {@client.year}"</p><h1>{@client.name}</h1><p>{@client.email}</p></hgroup>
+      <hgroup>
+        <p class="year">"Tax year {@client.year}"</p><h1>{@client.name}</h1><p>{@client.email}</p>
+      </hgroup>
       <StageBadge stage={@client.progress.stage()}/>
     </header>
     <div class="sheet-layout">
@@ -76,9 +79,10 @@ view ReviewScreen(id: Text, edit show: Showing = :everything) at "/clients/{id}"
               } else {
                 <ReviewRow
                   client_id={id}
+                  year={@client.year}
                   item={item}
-                  revision_read={@revisions_read.get(item.question.id) else 0}
-                  on.read={@revisions_read[item.question.id] = item.answer.revision}
+                  revision_read={@revisions_read.get((@client.year, item.question.id)) else 0}
+                  on.read={@revisions_read[(@client.year, item.question.id)] = item.answer.revision}
                 />
               }
             }
@@ -92,7 +96,7 @@ view ReviewScreen(id: Text, edit show: Showing = :everything) at "/clients/{id}"
 view RemindButton(client: Client) {
   <button
     on.click={
-      await Server.reminders.send(client.id)
+      await Server.reminders.send(client.id, client.year)
       toasts.show("A reminder is on its way to {client.email}.", kind: :success)
     }
   >

@@ -1,0 +1,44 @@
+#!/usr/bin/env python3
+"""Runs the built server on data from the last release that had no tax years.
+
+In before_years.zip, Ann has 13 answers checked, one of them acme.pdf, a note on her rent, and a
+retired gift. sheet.json is what that release showed her preparer. Bo has only been invited.
+"""
+import json
+import os
+import pathlib
+import zipfile
+
+from large_checklist import Person, run
+
+
+def sign_in(_preparer):
+    client = Person()
+    client.call("account/sign_in", email="ann@example.com", password="a-long-password")
+    return client
+
+
+def check_everyone_is_in_2026(preparer, _client):
+    preparer.call("people/invite", name="Bo", email="bo@example.com", role="client", year=2027)
+    clients = preparer.call("clients/list")
+    assert [(it["name"], it["year"]) for it in clients] == [("Ann", 2026), ("Bo", 2026)], clients
+
+
+def check_nothing_has_changed(preparer, client):
+    client_id = client.call("answers/mine")["client_id"]
+    sheet = preparer.call("clients/file", id=client_id)["sheet"]
+    assert sheet == json.load(open("earlier/sheet.json")), sheet
+
+    [w2] = [item for item in sheet["applying"] if item["question"]["id"] == "w2"]
+    [file] = w2["answer"]["value"]["files"]
+    for person in preparer, client:
+        assert person.send(f"/files/{client_id}/{file['id']}") == b"%PDF-acme"
+
+
+os.umask(0o077)
+zipfile.ZipFile(pathlib.Path(__file__).with_suffix(".zip")).extractall("earlier")
+os.environ |= {"DATA": "earlier/data", "DATA_THERE": "1"}
+
+# The first start converts the data, and the second reads what that wrote.
+for _ in range(2):
+    run(check_everyone_is_in_2026, check_nothing_has_changed, get_client=sign_in)
