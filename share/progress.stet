@@ -13,7 +13,11 @@ pub table Stage | title: Str          | tone: Literal {
   to_check      | "Answers to check"  | "primary"
   waiting       | "Waiting on client" | "warning"
   not_started   | "Not started"       | "muted"
+  closed | "Closed" | "muted"
+  closed_unfinished | "Closed unfinished" | "muted"
 }
+
+pub fn Stage.is_closed(self) -> Bool { self is :closed | :closed_unfinished }
 
 pub fn Progress.owed(self) -> Int { @unanswered + @sent_back }
 
@@ -30,4 +34,9 @@ pub fn Progress.stage(self) -> Stage {
   if @unanswered == @total() { return :not_started }
   if @to_check > 0 { return :to_check }
   if @owed() > 0 { :waiting } else { :ready }
+}
+
+// The stage of a year that was closed with this much done.
+pub fn Progress.closed_stage(self) -> Stage {
+  if @stage() is :ready { :closed } else { :closed_unfinished }
 }

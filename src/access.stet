@@ -30,10 +30,13 @@ pub fn folder_of(db: State, _: Staff, client_id: Str, year: Year) -> Folder {
 
 // This is for reminders alone, since the job that mails them runs with nobody signed in.
 pub fn owes_anything(db: State, client_id: Str) -> Bool {
+  spec saved = db.saved_folder(client_id, db.year_of(client_id))
   claim result
-    == (tally.progress(db.checklist, db.saved_folder(client_id, db.year_of(client_id))).owed() > 0)
+    == (db.is_open(client_id, db.year_of(client_id)) and tally.progress(db.checklist, saved).owed() > 0)
 
-  stored = db.folders.get((client_id, db.year_of(client_id)))
+  year = db.year_of(client_id)
+  if not db.is_open(client_id, year) { return false }
+  stored = db.folders.get((client_id, year))
   folder = stored?.read(private_rows.read_as(client_id)) else Folder {}
   tally.progress(db.checklist, folder).owed() > 0
 }

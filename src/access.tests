@@ -77,7 +77,7 @@ fn set_up_users(name: Str) -> Customer {
     staff: [copy admin, copy clerk],  // They may see every user's data.
     staff_only: [
       "/_calls/people/*", "/_calls/questions/*", "/_calls/clients/*", "/_calls/reviews/decide",
-      "/_calls/reminders/*",
+      "/_calls/reminders/*", "/_calls/tax_years/*",
     ],
     refused: [(signed_out, "/_calls/account/my_name"), (clerk, only_for_admins)],
     leavers: [(leaver, admin.new_call(Server.people.set_disabled(leaver_id, true)))],

@@ -17,6 +17,7 @@ import ./tally
 pub data OwnChecklist {
   client_id: Text,
   year: Year,
+  closed_at: Moment?,
   items: List<Item>,
   progress: Progress,
   retired_count: Int,
@@ -25,11 +26,12 @@ pub data OwnChecklist {
 export query mine(user: User, db: State) -> OwnChecklist {
   // A client is sent the questions that apply, with their answers, and a count of what's retired.
   spec saved = db.saved_folder(user.id, db.year_of(user.id))
+  spec questions = db.checklist_of(user.id, db.year_of(user.id))
   claim succeeds == (user.role < Role.preparer.rank())
   claim if succeeds {
-    result.items.map(item => item.question) == sheet.asked(db.checklist, saved)
-      and result.retired_count == sheet.set_aside(db.checklist, saved).size
-      and result.progress == tally.progress(db.checklist, saved)
+    result.items.map(item => item.question) == sheet.asked(questions, saved)
+      and result.retired_count == sheet.set_aside(questions, saved).size
+      and result.progress == tally.progress(questions, saved)
   }
 
   // Each answer is as it's saved, but for its past, which has any notes that were taken back.
@@ -37,21 +39,23 @@ export query mine(user: User, db: State) -> OwnChecklist {
     every item in result.items {
       whole = saved.answer(item.question.id)
       item.answer == Answer { ..whole, history: [], replied_to: none }
-        and sheet.is_true_to(Item { ..item, answer: whole }, db.checklist, saved)
+        and sheet.is_true_to(Item { ..item, answer: whole }, questions, saved)
     }
   }
 
   year = db.year_of(user.id)
   folder = access.own_folder(db, user, year)
-  Sheet { applying, retired } = Sheet(db.checklist, folder)
+  checklist = db.checklist_of(user.id, year)
+  Sheet { applying, retired } = Sheet(checklist, folder)
   OwnChecklist {
     client_id: user.id,
     year,
+    closed_at: db.closings.get((user.id, year))?.stamp.at,
     items: applying.map(item => Item {
       ..item,
       answer: Answer { ..item.answer, history: [], replied_to: none },
     }),
-    progress: tally.progress(db.checklist, folder),
+    progress: tally.progress(checklist, folder),
     retired_count: retired.size,
   }
 }

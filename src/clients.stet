@@ -2,10 +2,11 @@
 import calls
 import server/backend { Staff }
 import server/members { Member }
-import ../share/progress { Progress }
+import ../share/progress { Progress, Stage }
 import ../share/year { Year }
 import ./access
 import ./account
+import ./closing { Mark, Stamp }
 import ./folder { Folder }
 import ./roles
 import ./sheet { Sheet }
@@ -18,25 +19,33 @@ pub data Client {
   email: Text,
   is_invited: Bool,
   year: Year,
+  closed: Stamp?,
+  stage: Stage,
   progress: Progress,
   last_heard: Moment?,
   last_reminded: Moment?,
 }
 
-pub data ClientFile { client: Client, sheet: Sheet }
+// `marks` is what the year is closed on.
+pub data ClientFile { client: Client, sheet: Sheet, marks: Map<Text, Mark> }
 
 export query list(staff: Staff) -> List<Client> {
   db = database.state()
-  current = database.members().list().items.filter(is_current)
-  current.map(
-    member => describe(db, member, access.folder_of(db, staff, member.id, db.year_of(member.id)))
-  )
+  database.members().list().items.filter(is_current).map(member => {
+    year = db.year_of(member.id)
+    describe(db, member, year, access.folder_of(db, staff, member.id, year))
+  })
 }
 
 export query file(staff: Staff, id: Text) -> ClientFile {
   (db, member) = (database.state(), as_client(database.members().get(id)))
-  folder = access.folder_of(db, staff, id, db.year_of(id))
-  ClientFile { client: describe(db, member, folder), sheet: Sheet(db.checklist, folder) }
+  year = db.year_of(id)
+  (checklist, folder) = (db.checklist_of(id, year), access.folder_of(db, staff, id, year))
+  ClientFile {
+    client: describe(db, member, year, folder),
+    sheet: Sheet(checklist, folder),
+    marks: closing.marks(checklist, folder),
+  }
 }
 
 pub fn as_client(found: Member?) -> Member {
@@ -49,15 +58,19 @@ pub fn is_current(member: Member) -> Bool { is_client(member) and not member.dis
 
 fn is_client(member: Member) -> Bool { roles.with_rank(member.role) is :client }
 
-fn describe(db: State, member: Member, folder: Folder) -> Client {
+fn describe(db: State, member: Member, year: Year, folder: Folder) -> Client {
+  closed = db.closings.get((member.id, year))?.stamp
+  progress = tally.progress(db.checklist_of(member.id, year), folder)
   events = folder.answers.values().flat_map(answer => answer.history)
   Client {
     id: member.id,
     name: account.name_of(db, member.id),
     email: member.name,
     is_invited: member.invited,
-    year: db.year_of(member.id),
-    progress: tally.progress(db.checklist, folder),
+    year,
+    closed,
+    stage: if closed is none { progress.stage() } else { progress.closed_stage() },
+    progress,
     last_heard: events.filter(it => it.what.is_by_client()).map(it => it.at).max(),
     last_reminded: db.reminded.get(member.id),
   }

@@ -61,10 +61,10 @@ test "the list puts those who are ready first, and follows a change" {
     expect column(tab, 5) == ["0", "3", "0", "0"]
     expect column(tab, 6) == ["0", "9", "11", "10"]
     expect column(tab, 7) == ["2 hours ago", "now", "2 hours ago", "Not yet"]
-    expect tab.texts(css(".stats dd")) == ["1", "1", "1", "1"]
+    expect tab.texts(css(".stats dd")) == ["1", "1", "1", "1", "0"]
 
     give(signed_in("walter"), "rental", "Yes")
-    expect becomes_true(15s, () => tab.texts(css(".stats dd")) == ["0", "2", "1", "1"])
+    expect becomes_true(15s, () => tab.texts(css(".stats dd")) == ["0", "2", "1", "1", "0"])
     tab.type("Search", "wal")
     wait(1s)
     expect column(tab, 4) == ["9 of 12"] and column(tab, 7) == ["now"]

@@ -40,18 +40,26 @@ fn add_follow_up(preparer: TestClient, parent_id: Str, prompt: Prompt, kind: Kin
   preparer.send(Server.questions.add(Details { prompt, kind, parent_id, opens_on: ["Yes"] }))
 }
 
-fn Office.listed(self, id: Str) -> Listed {
-  @pat.send(Server.questions.list()).first_where(it => it.question.id == id)
+fn listed_question(preparer: TestClient, id: Str) -> Listed {
+  preparer.send(Server.questions.list()).first_where(it => it.question.id == id)
     else panic("not listed")
 }
 
-pub fn Office.question(self, id: Str) -> Seen<Question> { Seen.of(@listed(id).question) }
+pub fn seen_question(preparer: TestClient, id: Str) -> Seen<Question> {
+  Seen.of(listed_question(preparer, id).question)
+}
 
-pub fn Office.rewrite(self, id: Str, change: fn(edit Details)) {
-  saved = @listed(id).details
+pub fn rewrite_question(preparer: TestClient, id: Str, change: fn(edit Details)) {
+  saved = listed_question(preparer, id).details
   var edited = copy saved
   change(edit edited)
-  _ = @pat.send(Server.questions.update(id, Edit.of(saved, edited)))
+  _ = preparer.send(Server.questions.update(id, Edit.of(saved, edited)))
+}
+
+pub fn Office.question(self, id: Str) -> Seen<Question> { seen_question(@pat, id) }
+
+pub fn Office.rewrite(self, id: Str, change: fn(edit Details)) {
+  rewrite_question(@pat, id, change)
 }
 
 pub fn Office.prompts(self) -> Text {

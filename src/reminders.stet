@@ -45,10 +45,13 @@ Reminder is backend.Change {
     }
 
     db.reminded.put(client.id, tx.now)
-    Reminders {}.remove_for(edit tx, client.id)  // One that's held up would arrive with this one.
+    cancel(edit tx, client.id)  // One that's held up would arrive with this one.
     Reminders {}.add(edit tx, client.id, client.id)
   }
 }
+
+// Drops any reminder that hasn't gone yet.
+pub fn cancel(edit tx: Tx, client_id: Str) { Reminders {}.remove_for(edit tx, client_id) }
 
 // Sends the reminders that are waiting, until the server stops.
 pub fn deliver() {

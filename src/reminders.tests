@@ -4,6 +4,7 @@ import ./answers { give }
 import ./main { play }
 import ./people { id_of, invited }
 import ./questions { open_office }
+import ./tax_years { close_year }
 
 with scenarios
 
@@ -49,6 +50,17 @@ test "a reminder that was held up isn't sent to a client who has finished since"
     office.pat.send(Server.reminders.send(ann_id, 2026))
     wait(1m)
     for id in [office.rental, office.gifts] { give(ann, id, "No") }
+    expect mails_once_the_relay_is_back() == 0
+  })
+}
+
+test "a reminder that was held up isn't sent once the year is closed" {
+  play(() => {
+    (office, (_, ann_id)) = (open_office(), invited("ann"))
+    set_peer("smtp", :down)
+    office.pat.send(Server.reminders.send(ann_id, 2026))
+    wait(1m)
+    close_year(office.pat, ann_id)
     expect mails_once_the_relay_is_back() == 0
   })
 }

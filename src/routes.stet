@@ -13,6 +13,7 @@ import ./reminders
 import ./reset
 import ./reviews
 import ./state { database }
+import ./tax_years
 
 // To keep one user from filling the server, add `calls_per_tenant` (`stet doc OVERLOAD`).
 pub fn config() -> http.Config {
@@ -32,6 +33,7 @@ pub fn add(edit router: backend.Router) {
   reminders.add_routes(edit router)
   reset.add_routes(edit router)
   reviews.add_routes(edit router)
+  tax_years.add_routes(edit router)
   router.stream("GET /files/:client_id/:id", documents.send)
   backend.add_sign_out(edit router, database)
   router.background(() => account_mail.send_codes(database))

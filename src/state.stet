@@ -10,6 +10,7 @@ import server/saved_state
 import server/store
 import ../share/year { Year, Years }
 import ./checklist { Checklist }
+import ./closing { Closing }
 import ./folder { Folder }
 import ./folder_rules
 import ./roles { Role }
@@ -31,6 +32,9 @@ pub type State {
 
   // By client id, year and the id of an answer's Attachment.
   pub files: store.Table<(Text, Year, Text), Private<SavedFile>> = store.Table(),
+
+  // By client id and year. A year is closed while it has a row here.
+  pub closings: store.Table<(Text, Year), Closing> = store.Table(),
 
   // When each client was last sent a reminder.
   pub reminded: store.Table<Text, Moment> = store.Table(),
@@ -61,16 +65,26 @@ pub fn State.current_keys(self) -> List<(Text, Year)> {
 
 // Whether nothing is saved about this account yet, so that it can be put in any year.
 pub fn State.is_newcomer(self, id: Str) -> Bool {
-  not @names.has(id) and not @years.has(id) and not @folders.has((id, original_year))
+  not @names.has(id)
+    and not @years.has(id)
+    and not @folders.has((id, original_year))
+    and not @closings.has((id, original_year))
 }
 
-pub fn State.is_open(self, client_id: Str, year: Year) -> Bool { year == @year_of(client_id) }
+pub fn State.is_open(self, client_id: Str, year: Year) -> Bool {
+  year == @year_of(client_id) and not @closings.has((client_id, year))
+}
+
+// A closed year has the questions that it was closed with.
+pub fn State.checklist_of(self, client_id: Str, year: Year) -> Checklist {
+  @closings.get((client_id, year))?.checklist else @checklist
+}
 
 // Each call names the year on its screen, so that nothing from an old screen is saved to a new
 // year.
 pub fn State.check_open(self, client_id: Str, year: Year) {
   if not @is_open(client_id, year) {
-    fail calls.invalid("The tax year {year} isn't open, so nothing was saved.")
+    fail calls.invalid("The tax year {year} is closed, so nothing was saved.")
   }
 }
 
@@ -117,7 +131,7 @@ pub State is saved_state.Stored {
   // This runs after every change, whichever mutation, job or sign-up made it. If a rule is broken,
   // nothing is saved.
   fn rules(before: State, after: State, edit tx: saved_state.Tx) {
-    State { names, checklist, years, folders, files, reminded: _ } = after
+    State { names, checklist, years, folders, files, closings, reminded: _ } = after
     is_preparer = tx.role >= Role.preparer.rank()
 
     only_own_name = names.all_changes(before.names, (member_id, _, _) => member_id == tx.user_id)
@@ -139,6 +153,24 @@ pub State is saved_state.Stored {
     kept_order =
       tx.keeps_rule("only a preparer sets a client's year, and only once", years_in_order)
     proved require kept_order
+
+    closed_by_preparers = closings.all_changes(before.closings, ((client_id, year), _, _) => {
+      is_preparer and year == before.year_of(client_id) and year == after.year_of(client_id)
+    })
+
+    kept_past_years = tx.keeps_rule(
+      "only a preparer closes or reopens a year, and only the current one",
+      closed_by_preparers,
+    )
+    proved require kept_past_years
+
+    closed_as_they_stand = closings.all_changes(before.closings, (_, old_row, new_row) => {
+      new_row is none or (old_row is none and new_row?.checklist == before.checklist)
+    })
+
+    kept_records =
+      tx.keeps_rule("a closed year keeps the questions that it had", closed_as_they_stand)
+    proved require kept_records
 
     answers_in_open_years = folders.all_changes(before.folders, ((client_id, year), _, _) => {
       before.is_open(client_id, year) and after.is_open(client_id, year)

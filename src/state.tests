@@ -4,6 +4,7 @@ import time
 import ../share/answer { Answer, Attachment, Event, Review, Value }
 import ../share/question { Kind, Question }
 import ./checklist { rental_checklist, yes_no }
+import ./closing { Stamp }
 import ./folder { checked_folder, mark, pick }
 
 // All of Ann's answers are checked but "gifts", which is waiting, and "fees", which was sent back.
@@ -21,9 +22,27 @@ fn file_of(owner: Str, contents: Str = "") -> Private<SavedFile> {
 
 // Returns the rule that stops `user_id` from making this edit, if any. Pat is the only preparer.
 fn refusal(user_id: Str, make_edit: fn(edit State)) -> Text? {
-  var before = State { checklist: rental_checklist() }
-  before.folders.put(("ann", 2026), Private("ann", anns_folder()))
-  before.files.put(("ann", 2026, "lease"), file_of("ann"))
+  refusal_from(open_year(), user_id, make_edit)
+}
+
+fn open_year() -> State {
+  var db = State { checklist: rental_checklist() }
+  db.folders.put(("ann", 2026), Private("ann", anns_folder()))
+  db.files.put(("ann", 2026, "lease"), file_of("ann"))
+  db
+}
+
+fn closed_year() -> State {
+  var db = open_year()
+  db.closings.put(("ann", 2026), closing_with(db.checklist))
+  db
+}
+
+fn closing_with(checklist: Checklist, id: Str = "first") -> Closing {
+  Closing { stamp: Stamp { id, preparer: "Pat", at: Moment.epoch() }, checklist }
+}
+
+fn refusal_from(before: State, user_id: Str, make_edit: fn(edit State)) -> Text? {
   role = if user_id == "pat" { Role.preparer } else { Role.client }
   var after = copy before, tx = saved_state.fake_tx(user_id, Moment.epoch(), role.rank())
   make_edit(edit after)
@@ -75,6 +94,42 @@ test "nothing is saved for a year that the client isn't in" {
     == "only an open year's answers change"
   expect refusal("ann", db => db.files.put(("ann", year, "new"), file_of("ann")))
     == "only an open year's files change"
+}
+
+const closing_rule = "only a preparer closes or reopens a year, and only the current one"
+
+test "only a preparer closes or reopens a year, and only the current one" {
+  record = closing_with(rental_checklist())
+  expect refusal("pat", db => db.closings.put(("ann", 2026), record)) is none
+  expect refusal("ann", db => db.closings.put(("ann", 2026), record)) == closing_rule
+  expect refusal("pat", db => db.closings.put(("ann", 2027), record)) == closing_rule
+  expect refusal_from(closed_year(), "pat", db => db.closings.remove(("ann", 2026))) is none
+  expect refusal_from(closed_year(), "ann", db => db.closings.remove(("ann", 2026))) == closing_rule
+}
+
+test "a closed year keeps the questions that it had, and who closed it" {
+  rule = "a closed year keeps the questions that it had"
+  expect refusal("pat", db => db.closings.put(("ann", 2026), closing_with(Checklist {}))) == rule
+  other = closing_with(rental_checklist(), "second")
+  expect refusal_from(closed_year(), "pat", db => db.closings.put(("ann", 2026), other)) == rule
+}
+
+test "a closed year's answers and files don't change, even as it's closed or reopened" {
+  var answered = anns_folder(), checked = anns_folder()
+  pick(edit answered, "gifts", "No")
+  mark(edit checked, "gifts", :checked)
+  rule = "only an open year's answers change"
+  expect refusal_from(closed_year(), "ann", db => db.put_folder("ann", 2026, answered)) == rule
+  expect refusal_from(closed_year(), "pat", db => db.put_folder("ann", 2026, checked)) == rule
+  expect refusal_from(closed_year(), "ann", db => db.files.remove(("ann", 2026, "lease")))
+    == "only an open year's files change"
+
+  for (before, after) in [(open_year(), closed_year()), (closed_year(), open_year())] {
+    expect refusal_from(before, "pat", db => {
+      db.closings = copy after.closings
+      db.put_folder("ann", 2026, checked)
+    }) == rule
+  }
 }
 
 test "a client's answers stay theirs, and none is thrown away" {

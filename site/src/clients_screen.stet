@@ -14,12 +14,14 @@ import ./marks { StageBadge }
 import ./sheet_parts { ProgressBar }
 
 // The table sorts and filters by fields, so this has one for each column.
-data Row { client: Client, stage: Stage, owed: Int }
+data Row { client: Client, stage: Stage, to_check: Int, owed: Int }
 
 Row is fields.Fields
 
 fn Row.new(client: Client) -> Row {
-  Row { client, stage: client.progress.stage(), owed: client.progress.owed() }
+  Client { stage, progress, .. } = client
+  if stage.is_closed() { return Row { client, stage, to_check: 0, owed: 0 } }
+  Row { client, stage, to_check: progress.to_check, owed: progress.owed() }
 }
 
 const columns = [
@@ -30,7 +32,7 @@ const columns = [
     label: it.title,
   })),
   column("client.progress.checked", "Checked", searchable: false),
-  column("client.progress.to_check", "To check", searchable: false),
+  column("to_check", "To check", searchable: false),
   column("owed", "Still owed", searchable: false),
   column("client.last_heard", "Last heard", searchable: false),
 ]
@@ -77,9 +79,10 @@ view ClientsScreen(
       <NoClients/>
     } else {
       <dl class="stats">
-        for stage in Stage.all {
+        for stage in Stage.all if not stage.is_closed() {
           <div><dt>{stage.title}</dt><dd>"{@rows.count(row => row.stage == stage)}"</dd></div>
         }
+        <div><dt>"Closed"</dt><dd>"{@rows.count(row => row.stage.is_closed())}"</dd></div>
       </dl>
       <DataTable table={@table} label="Clients" cell={Cell}/>
     }
@@ -101,7 +104,7 @@ view Cell(row: Row, field: Text) {
       <ProgressBar progress={client.progress}/>
       <span>"{client.progress.checked} of {client.progress.total()}"</span>
     </div>
-    "client.progress.to_check" => "{client.progress.to_check}"
+    "to_check" => "{row.to_check}"
     "owed" => "{row.owed}"
     else => <LastHeard client={client}/>
   }

@@ -44,7 +44,7 @@ view ReviewScreen(id: Text, edit show: Showing = :everything) at "/clients/{id}"
       <hgroup>
         <p class="year">"Tax year {@client.year}"</p><h1>{@client.name}</h1><p>{@client.email}</p>
       </hgroup>
-      <StageBadge stage={@client.progress.stage()}/>
+      <StageBadge stage={@client.stage}/>
     </header>
     <div class="sheet-layout">
       <aside class="stack">

@@ -1,0 +1,51 @@
+// Closing a client's year.
+import calls { Seen }
+import server/backend { Staff, Tx }
+import ../share/year { Year }
+import ./access
+import ./account
+import ./clients
+import ./closing { Closing, Mark, Stamp }
+import ./reminders
+import ./state { State }
+
+export mutation close(
+  staff: Staff,
+  edit db: State,
+  edit tx: Tx,
+  client_id: Text,
+  year: Year,
+  seen: Seen<Map<Text, Mark>>,
+) {
+  claim keeps_answers(old db, db)
+  claim if succeeds {
+    db.closings.row((client_id, year))?.checklist == (old db).checklist
+  }
+
+  // The same questions apply as the preparer saw, and no answer or check differs from theirs.
+  spec saved = (old db).saved_folder(client_id, year)
+  spec applying = saved.applying((old db).checklist)
+  claim if succeeds {
+    (every id in applying { seen.value.has(id) }) and every id, mark in seen.value {
+      mark.applies == applying.has(id)
+        and mark.revision == saved.answer(id).revision
+        and mark.status == saved.answer(id).status()
+    }
+  }
+
+  _ = clients.as_client(tx.members.get(client_id))
+  db.check_open(client_id, year)
+  seen.check_unchanged(
+    closing.marks(db.checklist, access.folder_of(db, staff, client_id, year)),
+    "An answer, a check or the questions have changed since you saw them. Please look again.",
+  )
+
+  stamp = Stamp { id: tx.new_id(), preparer: account.name_of(db, staff.id), at: tx.now }
+  db.closings.insert((client_id, year), Closing { stamp, checklist: db.checklist })
+  reminders.cancel(edit tx, client_id)
+}
+
+// Whether every answer, check, note and file is just as it was, for every client and year.
+spec fn keeps_answers(before: State, after: State) -> Bool {
+  identical(after.folders, before.folders) and identical(after.files, before.files)
+}
