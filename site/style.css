@@ -108,6 +108,8 @@ hgroup > .year { color: var(--primary-text); font-weight: 600 }
 .history p { margin-block: .25rem 0 }
 .history .said { color: var(--foreground) }
 
+.closed-notice p { margin: 0; margin-inline-end: auto }
+
 /* The list of clients */
 .stats { margin-block-end: .75rem }
 .client { display: flex; align-items: center; gap: .75rem; padding-block: .25rem }

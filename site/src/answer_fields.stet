@@ -13,7 +13,7 @@ import ../../src/answers
 import ../../src/documents
 import ../../src/reviews
 import ../../src/sheet { Item }
-import ./sheet_parts { FileLink }
+import ./sheet_parts { AnswerValue, FileLink }
 
 pub view AnswerField(client_id: Str, year: Year, item: Item) {
   match item.question.kind {
@@ -22,6 +22,15 @@ pub view AnswerField(client_id: Str, year: Year, item: Item) {
     :document => <Documents client_id={client_id} year={year} item={item}/>
   }
   if item.answer.review is :sent_back(note) { <SentBack year={year} item={item} note={note}/> }
+  if item.awaiting is some(exchange) { <Replied exchange={exchange}/> }
+}
+
+// In a closed year, a client reads what they could before, and has no controls.
+pub view ClosedAnswer(client_id: Str, item: Item) {
+  <AnswerValue client_id={client_id} value={item.answer.value}/>
+  if item.answer.review is :sent_back(note) {
+    <div class="note"><p class="written"><strong>"Your preparer: "</strong>{note}</p></div>
+  }
   if item.awaiting is some(exchange) { <Replied exchange={exchange}/> }
 }
 

@@ -1,18 +1,23 @@
 // A client's own checklist.
 import icons { Icon }
+import locale
 import ../../share/answer { Status }
 import ../../share/progress { Progress }
 import ../../src/answers
-import ./answer_fields { AnswerField }
+import ./answer_fields { AnswerField, ClosedAnswer }
 import ./layout { Shell }
 import ./sheet_parts { ItemHeading, OwedCard, ProgressCard, Topics }
 
 view ChecklistScreen() at "/checklist" in Shell {
   live checklist = await Server.answers.mine()
+  live is_open = @checklist.closed_at is none
 
   <title>"Your {@checklist.year} checklist"</title>
   <main class="flow">
-    (headline, advice) = summary(@checklist.progress)
+    (headline, advice) = match @checklist.closed_at {
+      none => summary(@checklist.progress)
+      some(at) => closed_summary(at)
+    }
     <header>
       <hgroup>
         <p class="year">"Tax year {@checklist.year}"</p><h1>{headline}</h1><p>{advice}</p>
@@ -23,14 +28,15 @@ view ChecklistScreen() at "/checklist" in Shell {
         <aside class="stack">
           <ProgressCard
             progress={@checklist.progress}
-            to_check_label={label(:to_check)}
-            unanswered_label={label(:unanswered)}
+            to_check_label={label(:to_check, @is_open)}
+            unanswered_label={label(:unanswered, @is_open)}
           />
-          <OwedCard title="What we still need" items={@checklist.items}/>
+          if @is_open { <OwedCard title="What we still need" items={@checklist.items}/> }
           if @checklist.retired_count > 0 {
             <p class="muted remark">
               <Icon name={icons.archive}/>
-              "We've kept {@checklist.retired_count.with_noun("answer that no longer applies", "answers that no longer apply")}, in case things change."
+              reason = if @is_open { ", in case things change" } else { "" }
+              "We've kept {@checklist.retired_count.with_noun("answer that no longer applies", "answers that no longer apply")}{reason}."
             </p>
           }
         </aside>
@@ -38,8 +44,12 @@ view ChecklistScreen() at "/checklist" in Shell {
         <div class="topics" key={@checklist.year}>
           <Topics items={@checklist.items}>
             view row(item) {
-              <ItemHeading item={item} status_label={label(item.answer.status())}/>
-              <AnswerField client_id={@checklist.client_id} year={@checklist.year} item={item}/>
+              <ItemHeading item={item} status_label={label(item.answer.status(), @is_open)}/>
+              if @is_open {
+                <AnswerField client_id={@checklist.client_id} year={@checklist.year} item={item}/>
+              } else {
+                <ClosedAnswer client_id={@checklist.client_id} item={item}/>
+              }
             }
           </Topics>
         </div>
@@ -48,11 +58,19 @@ view ChecklistScreen() at "/checklist" in Shell {
   </main>
 }
 
-table label(status: Status) -> Str {
-  :unanswered => "Needed"
-  :sent_back  => "Sent back"
-  :to_check   => "Received"
-  :checked    => "Checked"
+table label(status: Status, is_open: Bool) -> Str {
+  :unanswered | true => "Needed"
+  :unanswered | false => "Not answered"
+  :sent_back  | _ => "Sent back"
+  :to_check   | _ => "Received"
+  :checked    | _ => "Checked"
+}
+
+fn closed_summary(at: Moment) -> (Text, Text) {
+  (
+    "This year is closed",
+    "Your preparer closed it on {locale.date_time(at)}. Nothing more is needed for it, and you can still read your answers and open your files.",
+  )
 }
 
 fn summary(progress: Progress) -> (Text, Text) {

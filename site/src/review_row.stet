@@ -1,14 +1,12 @@
 // One answer, as a preparer sees it.
 import calls
 import icons { Icon }
-import locale
 import widgets/relative_time { RelativeTime }
-import ../../share/answer { Answer, Event, Happening, Note, Review, Status, Value }
-import ../../share/entry { amount_text }
+import ../../share/answer { Answer, Event, Happening, Note, Review, Status }
 import ../../share/year { Year }
 import ../../src/reviews
 import ../../src/sheet { Item }
-import ./sheet_parts { FileLink, ItemHeading }
+import ./sheet_parts { AnswerValue, ItemHeading, describe }
 
 table label(status: Status) -> Str {
   :unanswered => "Not answered"
@@ -33,6 +31,13 @@ pub view ReviewRow(client_id: Text, year: Year, item: Item, revision_read: Int, 
       }
     }
   </div>
+}
+
+pub view ClosedRow(client_id: Str, item: Item) {
+  status = item.answer.status()
+
+  <ItemHeading item={item} status_label={if status is :to_check { "Not checked" } else { label(status) }}/>
+  if not item.answer.history.is_empty() { <GivenAnswer client_id={client_id} answer={item.answer}/> }
 }
 
 pub view RetiredRow(client_id: Str, item: Item) {
@@ -99,18 +104,6 @@ view GivenAnswer(client_id: Str, answer: Answer) {
   </div>
 }
 
-view AnswerValue(client_id: Str, value: Value?) {
-  given = value else return
-
-  if given is :files(files) {
-    <div class="row files">
-      for file in files { <FileLink client_id={client_id} file={file}/> }
-    </div>
-  } else {
-    <p class="answer written">{describe(given)}</p>
-  }
-}
-
 // The latest event always shows, and opens the earlier ones.
 view History(events: List<Event>) {
   latest = events.last() else return
@@ -151,14 +144,5 @@ fn tell(what: Happening, shows_value: Bool) -> Text {
     :reviewed(preparer, :sent_back(note)) => "{preparer} wrote “{note}”"
     :reviewed(preparer, :waiting) => "Reopened by {preparer}"
     :reopened(prompt) => "Reopened by a new answer to “{prompt}”"
-  }
-}
-
-fn describe(value: Value) -> Text {
-  match value {
-    :option(text) | :text(text) => text
-    :amount(amount) => amount_text(amount, "$")
-    :date(day) => locale.date(day)
-    :files(files) => files.map(file => file.name).join(", ")
   }
 }

@@ -8,8 +8,9 @@ import ../../src/reminders
 import ../../src/sheet { Item, Sheet }
 import ./layout { Shell }
 import ./marks { StageBadge }
-import ./review_row { RetiredRow, ReviewRow }
+import ./review_row { ClosedRow, RetiredRow, ReviewRow }
 import ./sheet_parts { OwedCard, ProgressCard, Topics }
+import ./year_controls { CloseButton, ClosedNotice }
 
 table Showing | title: Str | if_empty: Str {
   everything  | "All"      | "No questions apply to this client."
@@ -30,7 +31,12 @@ fn Showing.items(self, sheet: Sheet) -> List<Item> {
 view ReviewScreen(id: Text, edit show: Showing = :everything) at "/clients/{id}" in Shell {
   live file = await Server.clients.file(id)
   live client = @file.client
-  live items = @show.items(@file.sheet)
+  live is_open = @client.closed is none
+
+  // In a closed year, nothing is owed or waiting to be checked.
+  live offered = Showing.all.filter(it => @is_open or it is :everything | :retired)
+  live showing = if @offered.has(@show) { @show } else { Showing.everything }
+  live items = @showing.items(@file.sheet)
 
   // The screen follows the client's changes, which the preparer may not notice. So it remembers
   // each answer's revision from when it was loaded, until they say that they've read a later one.
@@ -44,29 +50,37 @@ view ReviewScreen(id: Text, edit show: Showing = :everything) at "/clients/{id}"
       <hgroup>
         <p class="year">"Tax year {@client.year}"</p><h1>{@client.name}</h1><p>{@client.email}</p>
       </hgroup>
-      <StageBadge stage={@client.stage}/>
+      <div class="row">
+        <StageBadge stage={@client.stage}/>
+        if @is_open { <CloseButton key={@client.year} client={@client} marks={@file.marks}/> }
+      </div>
     </header>
+    if @client.closed is some(stamp) { <ClosedNotice stamp={stamp}/> }
     <div class="sheet-layout">
       <aside class="stack">
-        <ProgressCard progress={@client.progress}/>
-        <OwedCard title="Still owed" items={@file.sheet.applying} on.jump={@show = :everything}>
-          <RemindButton client={@client}/>
-        </OwedCard>
+        if @is_open {
+          <ProgressCard progress={@client.progress}/>
+          <OwedCard title="Still owed" items={@file.sheet.applying} on.jump={@show = :everything}>
+            <RemindButton client={@client}/>
+          </OwedCard>
+        } else {
+          <ProgressCard progress={@client.progress} to_check_label="Not checked"/>
+        }
       </aside>
       <div class="stack">
         <tabs.Tabs
           id="answers"
           aria-label="Answers"
-          items={Showing.all}
-          selected={@show}
+          items={@offered}
+          selected={@showing}
           on.select={@show = value}
         >
           view label(tab) { "{tab.title} ({tab.items(@file.sheet).size})" }
         </tabs.Tabs>
         <tabs.Panel id="answers" class="topics">
           if @items.is_empty() {
-            <p class="empty">{@show.if_empty}</p>
-          } else if @show is :retired {
+            <p class="empty">{@showing.if_empty}</p>
+          } else if @showing is :retired {
             <p class="muted remark">
               <Icon name={icons.archive}/>
               "These questions no longer apply. Their answers are kept, and never counted."
@@ -74,8 +88,10 @@ view ReviewScreen(id: Text, edit show: Showing = :everything) at "/clients/{id}"
           }
           <Topics items={@items}>
             view row(item) {
-              if @show is :retired {
+              if @showing is :retired {
                 <RetiredRow client_id={id} item={item}/>
+              } else if not @is_open {
+                <ClosedRow client_id={id} item={item}/>
               } else {
                 <ReviewRow
                   client_id={id}

@@ -1,7 +1,8 @@
 // The parts of a checklist that its client and their preparer both see.
 import icons { Icon }
 import locale
-import ../../share/answer { Attachment, Status }
+import ../../share/answer { Attachment, Status, Value }
+import ../../share/entry { amount_text }
 import ../../share/progress { Progress }
 import ../../share/question { Topic }
 import ../../src/sheet { Item }
@@ -43,6 +44,27 @@ table tone(status: Status) -> Literal {
   :sent_back  => "danger"
   :to_check   => "primary"
   :checked    => "success"
+}
+
+pub view AnswerValue(client_id: Str, value: Value?) {
+  given = value else return
+
+  if given is :files(files) {
+    <div class="row files">
+      for file in files { <FileLink client_id={client_id} file={file}/> }
+    </div>
+  } else {
+    <p class="answer written">{describe(given)}</p>
+  }
+}
+
+pub fn describe(value: Value) -> Text {
+  match value {
+    :option(text) | :text(text) => text
+    :amount(amount) => amount_text(amount, "$")
+    :date(day) => locale.date(day)
+    :files(files) => files.map(file => file.name).join(", ")
+  }
 }
 
 pub view FileLink(client_id: Str, file: Attachment) {

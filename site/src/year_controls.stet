@@ -1,0 +1,41 @@
+// What a preparer does to a client's year as a whole.
+import calls
+import icons { Icon }
+import locale
+import widgets/dialog
+import ../../share/progress { Progress }
+import ../../src/clients { Client }
+import ../../src/closing { Mark, Stamp }
+import ../../src/tax_years
+
+pub view CloseButton(client: Client, marks: Map<Text, Mark>) {
+  live decision = calls.deciding_on(marks)
+
+  fn close() {
+    // The figures in the question stay as they are, so it's about the answers as they are now.
+    (year, seen) = (client.year, @decision.seen)
+    title = "Close {year} for {client.name}?"
+    if await dialog.confirm(title, closing_detail(client.progress), accept: "Close the year") {
+      await Server.tax_years.close(client.id, year, seen)
+    }
+  }
+
+  <button on.click={await close()}><Icon name={icons.lock}/>"Close {client.year}"</button>
+}
+
+fn closing_detail(progress: Progress) -> Text {
+  effect = "Nothing in it can change unless a preparer reopens it."
+  if progress.stage() is :ready { return "Every answer is checked. {effect}" }
+  (owed, unchecked) = (how_many(progress.owed()), how_many(progress.to_check))
+  "Of its answers, {owed} owed and {unchecked} unchecked, so the year will be marked unfinished. {effect}"
+}
+
+fn how_many(count: Int) -> Text { if count == 0 { "none is" } else { count.with_noun("is", "are") } }
+
+pub view ClosedNotice(stamp: Stamp) {
+  <div class="card row closed-notice">
+    <p class="remark">
+      <Icon name={icons.lock}/>"Closed by {stamp.preparer} on {locale.date_time(stamp.at)}."
+    </p>
+  </div>
+}

@@ -1,0 +1,105 @@
+// The screens for closing a year and starting the next.
+import test_tabs { BrowserTab, css }
+import server/scenarios { becomes_true, wait }
+import ./answers { give }
+import ./checklist_page { badges, figures, press }
+import ./main { play }
+import ./people { invited }
+import ./reviews { judge, send_reply }
+import ./tax_years { Season, close_year, ready_season }
+
+with scenarios, test_tabs
+
+fn Season.review_tab(self) -> BrowserTab { @pat.open_tab("/clients/{@ann_id}") }
+
+fn row_text(tab: BrowserTab, id: Str) -> Text { tab.texts(css("#q-{id}")).join(" ") }
+
+test "a preparer closes a year after confirming, and both sides can then only read it" {
+  play(() => {
+    season = ready_season()
+    _ = invited("zoe")
+    (tab, anns) = (season.review_tab(), season.ann.open_tab("/"))
+    tab.click("Close 2026")
+    expect tab.has_text(css("dialog"), "Every answer is checked.")
+    tab.click("Cancel")
+    expect season.file().client.closed is none
+    tab.click("Close 2026")
+    tab.click("Close the year")
+    expect tab.texts(css(".stage")) == ["Closed"] and tab.is_visible("14 of 14 checked")
+    expect tab.has_text(css(".closed-notice"), "Closed by Admin on Mar 1, 2027")
+    expect tab.count(css(".item button")) == 0 and row_text(tab, "w2").contains("acme.pdf")
+    tab.click("Retired (1)")
+    expect tab.texts(css(".answer")) == ["$50.00"]
+
+    expect becomes_true(15s, () => anns.is_visible("This year is closed"))
+    expect anns.count(css(".item button, .item input, .item textarea")) == 0
+    expect row_text(anns, "rent").contains("$18,400.00") and not anns.screen().contains("$50")
+    expect anns.is_visible("We've kept 1 answer that no longer applies.")
+    expect season.ann.get(anns.attribute(css(".file"), "href") else "").contains("acme.pdf")
+
+    tab.visit("/clients")
+    expect tab.texts(css(".client strong")) == ["zoe", "ann"]
+    expect tab.texts(css(".stage")) == ["Not started", "Closed"]
+    expect tab.texts(css(".stats dd")) == ["0", "0", "0", "1", "1"]
+  })
+}
+
+test "a change that comes while the screen or the question is open stops a closing" {
+  is_asking = each(false, true)
+  play(() => {
+    season = ready_season()
+    tab = season.review_tab()
+    if is_asking { tab.click("Close 2026") }
+    give(season.ann, "rent", "1840")
+    wait(15s)
+    if not is_asking { tab.click("Close 2026") }
+    tab.click("Close the year")
+    expect season.file().client.closed is none and tab.has_text(css("#notices"), "changed")
+
+    tab.click("Close 2026")
+    expect tab.has_text(css("dialog"), "none is owed and 1 is unchecked")
+    tab.click("Close the year")
+    expect tab.texts(css(".stage")) == ["Closed unfinished"]
+    expect row_text(tab, "rent").contains("Not checked")
+  })
+}
+
+test "a preparer's own check doesn't stop them from closing" {
+  play(() => {
+    season = ready_season()
+    give(season.ann, "rent", "1840")
+    tab = season.review_tab()
+    press(tab, "rent", "Mark checked")
+    tab.click("Close 2026")
+    tab.click("Close the year")
+    expect tab.texts(css(".stage")) == ["Closed"]
+  })
+}
+
+test "a year that's closed unfinished keeps its notes, and nothing in it is owed" {
+  play(() => {
+    season = ready_season()
+    Season { pat, ann, ann_id } = season
+    give(ann, "moved", "Yes")
+    judge(pat, ann_id, "rent", :sent_back("With the deposit?"))
+    judge(pat, ann_id, "spouse", :sent_back("Not Samuel?"))
+    send_reply(ann, "spouse", "Just Sam.")
+    tab = pat.open_tab("/clients/{ann_id}?show=owed")
+    tab.click("Close 2026")
+    expect tab.has_text(css("dialog"), "3 are owed and 2 are unchecked")
+    tab.click("Close the year")
+    expect tab.texts(css("[role=tab]")) == ["All (16)", "Retired (1)"]
+      and figures(tab) == "11 2 1 2"
+    expect tab.count(css(".item")) == 16 and not tab.is_visible("Email a reminder")
+
+    anns = ann.open_tab("/")
+    expect anns.is_visible("Your preparer: With the deposit?")
+    expect anns.is_visible("You replied: Just Sam.")
+    expect anns.count(css(".owed")) == 0 and not badges(anns).contains("Needed")
+
+    tab.visit("/clients")
+    expect tab.texts(css("tbody tr > *"))[1..6]
+      == ["2026", "Closed unfinished", "11 of 16", "0", "0"]
+    expect tab.texts(css(".stats dd")) == ["0", "0", "0", "0", "1"]
+  })
+}
