@@ -1,4 +1,4 @@
-// Closing a client's year.
+// Closing a client's year, and reopening it.
 import calls { Seen }
 import server/backend { Staff, Tx }
 import ../share/year { Year }
@@ -43,6 +43,36 @@ export mutation close(
   stamp = Stamp { id: tx.new_id(), preparer: account.name_of(db, staff.id), at: tx.now }
   db.closings.insert((client_id, year), Closing { stamp, checklist: db.checklist })
   reminders.cancel(edit tx, client_id)
+}
+
+// The year's answers never left their rows, so they're now read under today's questions.
+export mutation reopen(
+  _: Staff,
+  edit db: State,
+  edit tx: Tx,
+  client_id: Text,
+  year: Year,
+  seen: Seen<Stamp>,
+) {
+  claim keeps_answers(old db, db)
+  claim if succeeds { db.is_open(client_id, year) }
+
+  _ = clients.as_client(tx.members.get(client_id))
+  check_closed_as_seen(db, client_id, year, seen)
+  db.closings.remove((client_id, year))
+}
+
+fn check_closed_as_seen(db: State, client_id: Str, year: Year, seen: Seen<Stamp>) {
+  saved =
+    db.closings.get((client_id, year)) else fail calls.invalid("The tax year {year} isn't closed.")
+  if year != db.year_of(client_id) {
+    fail calls.invalid("The year after {year} has already been started.")
+  }
+
+  seen.check_unchanged(
+    saved.stamp,
+    "That year has been reopened and closed again since you saw it.",
+  )
 }
 
 // Whether every answer, check, note and file is just as it was, for every client and year.

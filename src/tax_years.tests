@@ -64,6 +64,16 @@ pub fn close_year(preparer: TestClient, client_id: Str) {
   preparer.send(closing_now(preparer, client_id))
 }
 
+fn stamp_of(preparer: TestClient, client_id: Str) -> (Year, Seen<Stamp>) {
+  client = preparer.send(Server.clients.file(client_id)).client
+  (client.year, Seen.of(client.closed else panic("it isn't closed")))
+}
+
+pub fn reopening(preparer: TestClient, client_id: Str) -> ExportCall<()> {
+  (year, seen) = stamp_of(preparer, client_id)
+  Server.tax_years.reopen(client_id, year, seen)
+}
+
 test "a closed year takes no answer, file, removal, decision or reminder, and can still be read" {
   play(() => {
     season = ready_season()
@@ -180,7 +190,7 @@ test "of a closing and a change at the same time, exactly one is saved" {
   })
 }
 
-test "edits to the questions don't alter a closed year, whose answers still block some" {
+test "edits to the questions don't alter a closed year, until it's reopened under them" {
   play(() => {
     season = ready_season()
     Season { pat, ann, ann_id } = season
@@ -197,5 +207,30 @@ test "edits to the questions don't alter a closed year, whose answers still bloc
       and e.message.contains("Pause it instead")
     expect rewrite_question(pat, "spouse", it => { it.kind = :document }) fails e
       and e.field == "kind"
+
+    pat.send(reopening(pat, ann_id))
+    reopened = season.file()
+    expect reopened.client.progress == Progress { checked: 12, unanswered: 1 }
+    expect reopened.sheet.retired.map(it => it.question.id) == ["employed", "w2", "given"]
+    expect own_item(ann, "rent").question.prompt == "Rent received?"
+  })
+}
+
+test "a reopened year is as it was, and an old screen can't reopen it once it's closed again" {
+  play(() => {
+    season = ready_season()
+    Season { pat, ann, ann_id } = season
+    judge(pat, ann_id, "rent", :sent_back("With the deposit?"))
+    open = season.file()
+    close_year(pat, ann_id)
+    first = reopening(pat, ann_id)
+    expect ann.send(first) fails e and e.kind is :forbidden
+    pat.send(first)
+    expect season.file() == open
+    expect pat.send(first) fails e and e.message == "The tax year 2026 isn't closed."
+
+    give(ann, "rent", "19000")
+    close_year(pat, ann_id)
+    expect pat.send(first) fails e and e.code == "changed_elsewhere"
   })
 }

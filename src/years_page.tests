@@ -103,3 +103,16 @@ test "a year that's closed unfinished keeps its notes, and nothing in it is owed
     expect tab.texts(css(".stats dd")) == ["0", "0", "0", "0", "1"]
   })
 }
+
+test "a preparer reopens a year, and both sides can work on it again" {
+  play(() => {
+    season = ready_season()
+    close_year(season.pat, season.ann_id)
+    (tab, anns) = (season.review_tab(), season.ann.open_tab("/"))
+    tab.click("Reopen 2026")
+    expect tab.texts(css(".stage")) == ["Ready to start"]
+    press(tab, "rent", "Uncheck")
+    expect becomes_true(15s, () => anns.is_visible("13 of 14 checked"))
+    expect anns.value(css("#q-rent input")) == "18,400.00"
+  })
+}

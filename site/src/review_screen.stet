@@ -55,7 +55,7 @@ view ReviewScreen(id: Text, edit show: Showing = :everything) at "/clients/{id}"
         if @is_open { <CloseButton key={@client.year} client={@client} marks={@file.marks}/> }
       </div>
     </header>
-    if @client.closed is some(stamp) { <ClosedNotice stamp={stamp}/> }
+    if @client.closed is some(stamp) { <ClosedNotice key={@client.year} client={@client} stamp={stamp}/> }
     <div class="sheet-layout">
       <aside class="stack">
         if @is_open {

@@ -32,10 +32,15 @@ fn closing_detail(progress: Progress) -> Text {
 
 fn how_many(count: Int) -> Text { if count == 0 { "none is" } else { count.with_noun("is", "are") } }
 
-pub view ClosedNotice(stamp: Stamp) {
+pub view ClosedNotice(client: Client, stamp: Stamp) {
+  live decision = calls.deciding_on(stamp)
+
   <div class="card row closed-notice">
     <p class="remark">
       <Icon name={icons.lock}/>"Closed by {stamp.preparer} on {locale.date_time(stamp.at)}."
     </p>
+    <button on.click={await Server.tax_years.reopen(client.id, client.year, @decision.seen)}>
+      <Icon name={icons.lock_open}/>"Reopen {client.year}"
+    </button>
   </div>
 }
