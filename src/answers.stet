@@ -16,6 +16,7 @@ import ./tally
 
 pub data OwnChecklist {
   client_id: Text,
+  years: List<Year>,
   year: Year,
   closed_at: Moment?,
   items: List<Item>,
@@ -23,13 +24,16 @@ pub data OwnChecklist {
   retired_count: Int,
 }
 
-export query mine(user: User, db: State) -> OwnChecklist {
+export query mine(user: User, db: State, year: Year? = none) -> OwnChecklist {
   // A client is sent the questions that apply, with their answers, and a count of what's retired.
-  spec saved = db.saved_folder(user.id, db.year_of(user.id))
-  spec questions = db.checklist_of(user.id, db.year_of(user.id))
-  claim succeeds == (user.role < Role.preparer.rank())
+  spec years = db.years_of(user.id)
+  spec wanted = year else years.current
+  spec saved = db.saved_folder(user.id, wanted)
+  spec questions = db.checklist_of(user.id, wanted)
+  claim succeeds == (user.role < Role.preparer.rank() and years.first <= wanted <= years.current)
   claim if succeeds {
-    result.items.map(item => item.question) == sheet.asked(questions, saved)
+    result.year == wanted
+      and result.items.map(item => item.question) == sheet.asked(questions, saved)
       and result.retired_count == sheet.set_aside(questions, saved).size
       and result.progress == tally.progress(questions, saved)
   }
@@ -43,14 +47,15 @@ export query mine(user: User, db: State) -> OwnChecklist {
     }
   }
 
-  year = db.year_of(user.id)
-  folder = access.own_folder(db, user, year)
-  checklist = db.checklist_of(user.id, year)
+  shown = db.year_to_show(user.id, year)
+  folder = access.own_folder(db, user, shown)
+  checklist = db.checklist_of(user.id, shown)
   Sheet { applying, retired } = Sheet(checklist, folder)
   OwnChecklist {
     client_id: user.id,
-    year,
-    closed_at: db.closings.get((user.id, year))?.stamp.at,
+    years: db.years_of(user.id).all(),
+    year: shown,
+    closed_at: db.closings.get((user.id, shown))?.stamp.at,
     items: applying.map(item => Item {
       ..item,
       answer: Answer { ..item.answer, history: [], replied_to: none },

@@ -13,6 +13,7 @@ import ./sheet { Sheet }
 import ./state { database, State }
 import ./tally
 
+// A client, and how one of their years stands.
 pub data Client {
   key id: Text,
   name: Text,
@@ -27,7 +28,7 @@ pub data Client {
 }
 
 // `marks` is what the year is closed on.
-pub data ClientFile { client: Client, sheet: Sheet, marks: Map<Text, Mark> }
+pub data ClientFile { client: Client, years: List<Year>, sheet: Sheet, marks: Map<Text, Mark> }
 
 export query list(staff: Staff) -> List<Client> {
   db = database.state()
@@ -37,12 +38,13 @@ export query list(staff: Staff) -> List<Client> {
   })
 }
 
-export query file(staff: Staff, id: Text) -> ClientFile {
+export query file(staff: Staff, id: Text, year: Year? = none) -> ClientFile {
   (db, member) = (database.state(), as_client(database.members().get(id)))
-  year = db.year_of(id)
-  (checklist, folder) = (db.checklist_of(id, year), access.folder_of(db, staff, id, year))
+  shown = db.year_to_show(id, year)
+  (checklist, folder) = (db.checklist_of(id, shown), access.folder_of(db, staff, id, shown))
   ClientFile {
-    client: describe(db, member, year, folder),
+    client: describe(db, member, shown, folder),
+    years: db.years_of(id).all(),
     sheet: Sheet(checklist, folder),
     marks: closing.marks(checklist, folder),
   }

@@ -17,7 +17,7 @@ import ./state { State }
 
 // Add a case for each new call of a client's that reads answers or files.
 pub type Request =
-  | read_checklist
+  | read_checklist(Year?)
   | open_file(client_id: Text, id: Text)
   | answer(Year, Seen<Question>, Edit<Entry>)
   | reply(Year, Seen<Version>, Note)
@@ -69,7 +69,7 @@ fn outcome_of(edit db: State, edit tx: Tx, user: User, request: Request) -> Outc
 
 fn serve(edit db: State, edit tx: Tx, user: User, request: Request) -> Reply {
   match request {
-    :read_checklist => return :checklist(answers.mine(user, db))
+    :read_checklist(year) => return :checklist(answers.mine(user, db, year))
     :open_file(client_id, id) => return :file(access.file(db, user, client_id, id))
     :answer(year, seen, entry) =>
       return :saved(answers.save(user, edit db, edit tx, year, seen, entry))

@@ -4,7 +4,7 @@ import ./answers { give }
 import ./main { play }
 import ./people { id_of, invited }
 import ./questions { open_office }
-import ./tax_years { close_year }
+import ./tax_years { close_year, reopening, starting_next }
 
 with scenarios
 
@@ -54,13 +54,16 @@ test "a reminder that was held up isn't sent to a client who has finished since"
   })
 }
 
-test "a reminder that was held up isn't sent once the year is closed" {
+test "a reminder that was held up isn't sent once the year is closed, whatever comes next" {
+  next = each("nothing", "reopen", "start")
   play(() => {
     (office, (_, ann_id)) = (open_office(), invited("ann"))
     set_peer("smtp", :down)
     office.pat.send(Server.reminders.send(ann_id, 2026))
     wait(1m)
     close_year(office.pat, ann_id)
+    if next == "reopen" { office.pat.send(reopening(office.pat, ann_id)) }
+    if next == "start" { office.pat.send(starting_next(office.pat, ann_id)) }
     expect mails_once_the_relay_is_back() == 0
   })
 }

@@ -58,6 +58,17 @@ pub fn State.years_of(self, client_id: Str) -> Years {
 
 pub fn State.year_of(self, client_id: Str) -> Year { @years_of(client_id).current }
 
+// The year that a screen asks for, or else the current one.
+pub fn State.year_to_show(self, client_id: Str, asked: Year?) -> Year {
+  years = @years_of(client_id)
+  year = asked else years.current
+  if not (years.first <= year <= years.current) {
+    fail calls.not_found("There's no checklist for {year}.")
+  }
+
+  year
+}
+
 // The keys of the folders that an edit to the questions bears on.
 pub fn State.current_keys(self) -> List<(Text, Year)> {
   @folders.all().keys().filter(((client_id, year)) => year == @year_of(client_id))
@@ -146,12 +157,18 @@ pub State is saved_state.Stored {
     proved require kept_questions
 
     years_in_order = years.all_changes(before.years, (client_id, _, _) => {
-      now = after.years_of(client_id)
-      is_preparer and before.is_newcomer(client_id) and now.first == now.current
+      (was, now) = (before.years_of(client_id), after.years_of(client_id))
+      is_first = before.is_newcomer(client_id) and now.first == now.current
+      is_next = before.closings.has((client_id, was.current))
+        and now.first == was.first
+        and now.current == was.current + 1
+      is_preparer and (is_first or is_next)
     })
 
-    kept_order =
-      tx.keeps_rule("only a preparer sets a client's year, and only once", years_in_order)
+    kept_order = tx.keeps_rule(
+      "a preparer sets a client's first year, and starts the next once that's closed",
+      years_in_order,
+    )
     proved require kept_order
 
     closed_by_preparers = closings.all_changes(before.closings, ((client_id, year), _, _) => {

@@ -79,7 +79,7 @@ test "only a preparer can change the questions" {
   expect refusal("ann", db => { db.checklist = shorter }) is not none
 }
 
-test "only a preparer sets a client's year, and only once" {
+test "only a preparer sets a client's first year, and only once" {
   years = Years { first: 2027, current: 2027 }
   expect refusal("pat", db => db.years.put("bo", years)) is none
   expect refusal("bo", db => db.years.put("bo", years)) is not none
@@ -105,6 +105,44 @@ test "only a preparer closes or reopens a year, and only the current one" {
   expect refusal("pat", db => db.closings.put(("ann", 2027), record)) == closing_rule
   expect refusal_from(closed_year(), "pat", db => db.closings.remove(("ann", 2026))) is none
   expect refusal_from(closed_year(), "ann", db => db.closings.remove(("ann", 2026))) == closing_rule
+}
+
+fn move_ann_to(edit db: State, current: Year) {
+  db.years.put("ann", Years { first: 2026, current })
+}
+
+test "a client leaves a year only once it's closed, and only for the next" {
+  expect refusal_from(closed_year(), "pat", db => move_ann_to(edit db, 2027)) is none
+  expect refusal_from(closed_year(), "ann", db => move_ann_to(edit db, 2027)) is not none
+  expect refusal_from(closed_year(), "pat", db => move_ann_to(edit db, 2028)) is not none
+  expect refusal_from(closed_year(), "pat", db => db.years.put("ann", Years {
+    first: 2025,
+    current: 2025,
+  })) is not none
+
+  expect refusal("pat", db => move_ann_to(edit db, 2027)) is not none
+}
+
+test "a past year never changes, and blocks no edit to the questions" {
+  var past = closed_year(), answered = anns_folder()
+  move_ann_to(edit past, 2027)
+  pick(edit answered, "gifts", "No")
+  expect refusal_from(past, "pat", db => db.closings.remove(("ann", 2026))) == closing_rule
+  expect refusal_from(past, "pat", db => move_ann_to(edit db, 2026)) is not none
+  expect refusal_from(past, "pat", db => db.years.remove("ann")) is not none
+  expect refusal_from(past, "ann", db => db.put_folder("ann", 2026, answered)) is not none
+  expect refusal_from(past, "ann", db => db.files.remove(("ann", 2026, "lease"))) is not none
+
+  recast = Checklist { questions: [Question { ..yes_no("gifts"), kind: :amount, options: [] }] }
+  expect refusal_from(past, "pat", db => { db.checklist = recast }) is none
+  expect refusal_from(closed_year(), "pat", db => { db.checklist = recast }) is not none
+}
+
+test "no check is carried into a new year" {
+  var past = closed_year()
+  move_ann_to(edit past, 2027)
+  expect refusal_from(past, each("ann", "pat"), db => db.put_folder("ann", 2027, anns_folder()))
+    is not none
 }
 
 test "a closed year keeps the questions that it had, and who closed it" {

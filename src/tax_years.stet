@@ -1,7 +1,7 @@
-// Closing a client's year, and reopening it.
+// Closing a client's year, reopening it, and starting the next.
 import calls { Seen }
 import server/backend { Staff, Tx }
-import ../share/year { Year }
+import ../share/year { Year, Years }
 import ./access
 import ./account
 import ./clients
@@ -60,6 +60,26 @@ export mutation reopen(
   _ = clients.as_client(tx.members.get(client_id))
   check_closed_as_seen(db, client_id, year, seen)
   db.closings.remove((client_id, year))
+}
+
+// `year` is the closed one, which becomes a past year.
+export mutation start_next(
+  _: Staff,
+  edit db: State,
+  edit tx: Tx,
+  client_id: Text,
+  year: Year,
+  seen: Seen<Stamp>,
+) {
+  claim keeps_answers(old db, db)
+  claim if succeeds {
+    (old db).year_of(client_id) == year and db.year_of(client_id) == year + 1
+  }
+
+  _ = clients.as_client(tx.members.get(client_id))
+  check_closed_as_seen(db, client_id, year, seen)
+  next = Year.of(year + 1) else fail calls.invalid("{year} is the last year that can be started.")
+  db.years.put(client_id, Years { ..db.years_of(client_id), current: next })
 }
 
 fn check_closed_as_seen(db: State, client_id: Str, year: Year, seen: Seen<Stamp>) {

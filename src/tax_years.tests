@@ -1,6 +1,6 @@
 import calls { ExportCall }
 import tasks
-import server/scenarios { TestClient, kill, start }
+import server/scenarios { TestClient, checkpoint, kill, start, wait }
 import ../share/answer { Review }
 import ../share/entry { Entry }
 import ../share/progress { Progress }
@@ -8,7 +8,7 @@ import ../share/question { Question }
 import ./account { signed_in }
 import ./answers { answering, give, own_item }
 import ./clients { ClientFile }
-import ./documents { remove_file, upload }
+import ./documents { pdf, remove_file, upload }
 import ./main { play }
 import ./people { invited }
 import ./question_details { Details }
@@ -72,6 +72,16 @@ fn stamp_of(preparer: TestClient, client_id: Str) -> (Year, Seen<Stamp>) {
 pub fn reopening(preparer: TestClient, client_id: Str) -> ExportCall<()> {
   (year, seen) = stamp_of(preparer, client_id)
   Server.tax_years.reopen(client_id, year, seen)
+}
+
+pub fn starting_next(preparer: TestClient, client_id: Str) -> ExportCall<()> {
+  (year, seen) = stamp_of(preparer, client_id)
+  Server.tax_years.start_next(client_id, year, seen)
+}
+
+pub fn move_on(preparer: TestClient, client_id: Str) {
+  close_year(preparer, client_id)
+  preparer.send(starting_next(preparer, client_id))
 }
 
 test "a closed year takes no answer, file, removal, decision or reminder, and can still be read" {
@@ -232,5 +242,123 @@ test "a reopened year is as it was, and an old screen can't reopen it once it's 
     give(ann, "rent", "19000")
     close_year(pat, ann_id)
     expect pat.send(first) fails e and e.code == "changed_elsewhere"
+  })
+}
+
+test "the next year starts blank and sends no mail, and the past one can't be reopened" {
+  play(() => {
+    season = ready_season()
+    Season { pat, ann, ann_id } = season
+    close_year(pat, ann_id)
+    (reopen_it, start_it) = (reopening(pat, ann_id), starting_next(pat, ann_id))
+    expect ann.send(start_it) fails e and e.kind is :forbidden
+    since = checkpoint()
+    pat.send(start_it)
+    wait(10m)
+    expect since.outgoing_calls("MAIL").is_empty()
+    for call in [reopen_it, start_it] {
+      expect pat.send(call) fails e and e.message == "The year after 2026 has already been started."
+    }
+
+    file = season.file()
+    expect file.years == [2026, 2027] and file.sheet.retired.is_empty()
+    expect file.client.stage == :not_started and file.client.progress == Progress { unanswered: 10 }
+    for year in [Year(2025), Year(2028)] {
+      expect ann.send(Server.answers.mine(year)) fails e and e.kind is :not_found
+      expect pat.send(Server.clients.file(ann_id, year)) fails e and e.kind is :not_found
+    }
+  })
+}
+
+test "no year is started after one that's open, or after 2100" {
+  play(() => {
+    (pat, (_, id)) = (signed_in("admin"), invited("ann", year: 2099))
+    close_year(pat, id)
+    start_it = starting_next(pat, id)
+    pat.send(reopening(pat, id))
+    expect pat.send(start_it) fails e and e.message == "The tax year 2099 isn't closed."
+    move_on(pat, id)
+    expect move_on(pat, id) fails e and e.message == "2100 is the last year that can be started."
+  })
+}
+
+test "of a reopening and a start at the same time, exactly one is saved" {
+  play(() => {
+    (pat, (_, id)) = (signed_in("admin"), invited("ann"))
+    close_year(pat, id)
+    both = [reopening(pat, id), starting_next(pat, id)]
+    simulate(only: [], () => { _ = tasks.map_index(2, i => pat.post_call(both[i])) })
+    file = pat.send(Server.clients.file(id, 2026))
+    expect (file.client.closed is none) == (file.years == [2026])
+  })
+}
+
+test "nothing from last year's screens is saved, though the answers look the same this year" {
+  play(() => {
+    (pat, (ann, ann_id)) = (signed_in("admin"), invited("ann"))
+    pat.send(Server.questions.add_standard())
+    answer_alike(pat, ann, ann_id)
+    w2 = own_item(ann, "w2").question
+    pats = [deciding(pat, ann_id, "status", :checked), Server.reminders.send(ann_id, 2026)]
+    answer = answering(own_item(ann, "spouse"), "Sam Lee")
+    employed = Seen.of(own_item(ann, "employed").answer.version("employed"))
+    upload(ann, "w2", "acme.pdf")
+    anns = [
+      Server.documents.add(2026, w2, pdf("late.pdf")),
+      Server.documents.remove(2026, Seen.of(w2), own_item(ann, "w2").answer.files()[0].id),
+      Server.reviews.reply(2026, employed, "Yes."),
+    ]
+
+    close_it = closing_now(pat, ann_id)
+    move_on(pat, ann_id)
+    answer_alike(pat, ann, ann_id)
+    before = both_years(pat, ann_id)
+    for call in pats[..] + [close_it] {
+      expect pat.send(call) fails e and e.message.contains("2026 is closed")
+    }
+
+    for call in anns {
+      expect ann.send(call) fails e and e.message.contains("2026 is closed")
+    }
+
+    expect ann.send(answer) fails e and e.message.contains("2026 is closed")
+
+    // Nor does a past year's file go with a call that names this year.
+    file_id = before[0].sheet.applying.flat_map(it => it.answer.files())[0].id
+    expect ann.send(Server.documents.remove(2027, Seen.of(w2), file_id)) fails e
+      and e.kind is :not_found
+    expect both_years(pat, ann_id) == before
+  })
+}
+
+fn answer_alike(preparer: TestClient, client: TestClient, client_id: Str) {
+  give(client, "status", "Married")
+  give(client, "employed", "Yes")
+  judge(preparer, client_id, "employed", :sent_back("Still?"))
+}
+
+fn both_years(preparer: TestClient, client_id: Str) -> List<ClientFile> {
+  [Year(2026), Year(2027)].map(year => preparer.send(Server.clients.file(client_id, year)))
+}
+
+test "a past year blocks no edit, reads the same after a restart, and is hidden from others" {
+  play(() => {
+    season = ready_season()
+    (Season { pat, ann, ann_id }, (bo, _), w2_path) = (season, invited("bo"), season.w2_path())
+    close_year(pat, ann_id)
+    (closed, own) = (season.file(), ann.send(Server.answers.mine()))
+    pat.send(starting_next(pat, ann_id))
+    pat.send(Server.questions.delete(seen_question(pat, "rent")))
+    rewrite_question(pat, "spouse", it => { it.kind = :document })
+
+    kill()
+    start([])
+    years: List<Year> = [2026, 2027]
+    expect pat.send(Server.clients.file(ann_id, 2026)) == ClientFile { ..closed, years }
+    expect ann.send(Server.answers.mine(2026)) == answers.OwnChecklist { ..own, years }
+    for reader in [ann, pat] { expect reader.get(w2_path).contains("%PDF-1.7 acme.pdf") }
+    expect bo.get(w2_path).status() == 404
+    expect bo.send(Server.clients.file(ann_id, 2026)) fails e and e.kind is :forbidden
+    expect bo.send(Server.answers.mine(2026)).progress == Progress { unanswered: 10 }
   })
 }
