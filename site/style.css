@@ -108,6 +108,8 @@ hgroup > .year { color: var(--primary-text); font-weight: 600 }
 .history p { margin-block: .25rem 0 }
 .history .said { color: var(--foreground) }
 
+.year-links { --gap: .5rem }
+.year-links [aria-current] { background: var(--primary); color: var(--primary-foreground) }
 .closed-notice p { margin: 0; margin-inline-end: auto }
 
 /* The list of clients */

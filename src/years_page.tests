@@ -1,12 +1,14 @@
 // The screens for closing a year and starting the next.
 import test_tabs { BrowserTab, css }
 import server/scenarios { becomes_true, wait }
-import ./answers { give }
+import ./account { signed_in }
+import ./answers { give, own_item }
 import ./checklist_page { badges, figures, press }
 import ./main { play }
 import ./people { invited }
 import ./reviews { judge, send_reply }
-import ./tax_years { Season, close_year, ready_season }
+import ./tax_years { Season, close_year, move_on, ready_season }
+import ./questions
 
 with scenarios, test_tabs
 
@@ -114,5 +116,88 @@ test "a preparer reopens a year, and both sides can work on it again" {
     press(tab, "rent", "Uncheck")
     expect becomes_true(15s, () => anns.is_visible("13 of 14 checked"))
     expect anns.value(css("#q-rent input")) == "18,400.00"
+  })
+}
+
+test "a preparer starts the next year after confirming, and both sides can read the past one" {
+  play(() => {
+    season = ready_season()
+    close_year(season.pat, season.ann_id)
+    tab = season.review_tab()
+    tab.click("Start 2027")
+    expect tab.has_text(css("dialog"), "This can't be undone.")
+    tab.click("Cancel")
+    expect season.file().client.year == 2026
+    tab.click("Start 2027")
+    tab.click("Start the year")
+    expect tab.texts(css(".stage")) == ["Not started"]
+
+    for (reader, page) in [(season.pat, tab), (season.ann, season.ann.open_tab("/"))] {
+      expect page.is_visible("Tax year 2027") and page.is_visible("0 of 10 checked")
+      page.click("2026")
+      expect page.is_visible("Tax year 2026") and page.is_visible("14 of 14 checked")
+      expect page.count(css("main button:not([role=tab])")) == 0
+      expect reader.get(page.attribute(css(".file"), "href") else "").contains("acme.pdf")
+      page.click("2027")
+      expect page.is_visible("Tax year 2027")
+    }
+  })
+}
+
+// Returns a client who is married in 2026.
+fn early_season() -> Season {
+  (pat, (ann, ann_id)) = (signed_in("admin"), invited("ann"))
+  pat.send(Server.questions.add_standard())
+  give(ann, "status", "Married")
+  Season { pat, ann, ann_id }
+}
+
+fn Season.marry_again_in_2027(self) {
+  move_on(@pat, @ann_id)
+  give(@ann, "status", "Married")
+}
+
+test "a preparer who read last year's answer has to read this year's, and their note isn't kept" {
+  play(() => {
+    season = early_season()
+    tab = season.review_tab()
+    press(tab, "status", "Send back")
+    tab.type("Note for the client", "All of 2026?")
+    tab.set_network(:offline)
+    season.marry_again_in_2027()
+    tab.set_network(:ok)
+    expect becomes_true(60s, () => tab.is_visible("Tax year 2027"))
+    expect tab.texts(css("#q-status button")) == ["I've read it"]
+    tab.click("I've read it")
+    press(tab, "status", "Mark checked")
+    expect own_item(season.ann, "status").answer.review is :checked
+  })
+}
+
+test "what a client typed for one year isn't in next year's field" {
+  comes_back_by_reload = each(false, true)
+  play(() => {
+    season = early_season()
+    (tab, field) = (season.ann.open_tab("/"), css("#q-spouse textarea"))
+    tab.type(field, "Sam Lee")
+    tab.set_network(:offline)
+    season.marry_again_in_2027()
+    tab.set_network(:ok)
+    if comes_back_by_reload { tab.reload() }
+    expect becomes_true(60s, () => tab.is_visible("Tax year 2027"))
+    expect tab.value(field) == ""
+  })
+}
+
+test "a tap that arrives after the next year has started isn't saved to it" {
+  play(() => {
+    season = early_season()
+    tab = season.ann.open_tab("/")
+    tab.set_network(:late_request(2s))
+    press(tab, "moved", "Yes")
+    move_on(season.pat, season.ann_id)
+    wait(15s)
+    expect tab.has_text(css("body"), "The tax year 2026 is closed, so nothing was saved.")
+    expect tab.is_visible("Tax year 2027") and figures(tab) == "0 0 0 10"
   })
 }

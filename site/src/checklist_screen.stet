@@ -3,52 +3,65 @@ import icons { Icon }
 import locale
 import ../../share/answer { Status }
 import ../../share/progress { Progress }
-import ../../src/answers
+import ../../share/year { Year }
+import ../../src/answers { OwnChecklist }
 import ./answer_fields { AnswerField, ClosedAnswer }
 import ./layout { Shell }
-import ./sheet_parts { ItemHeading, OwedCard, ProgressCard, Topics }
+import ./sheet_parts { ItemHeading, OwedCard, ProgressCard, Topics, YearLinks }
 
 view ChecklistScreen() at "/checklist" in Shell {
   live checklist = await Server.answers.mine()
-  live is_open = @checklist.closed_at is none
 
-  <title>"Your {@checklist.year} checklist"</title>
+  <YearChecklist checklist={@checklist}/>
+}
+
+view PastChecklistScreen(year: Year) at "/checklist/{year}" in Shell {
+  live checklist = await Server.answers.mine(year)
+
+  <YearChecklist checklist={@checklist}/>
+}
+
+view YearChecklist(checklist: OwnChecklist) {
+  live is_open = checklist.closed_at is none
+
+  <title>"Your {checklist.year} checklist"</title>
   <main class="flow">
-    (headline, advice) = match @checklist.closed_at {
-      none => summary(@checklist.progress)
+    (headline, advice) = match checklist.closed_at {
+      none => summary(checklist.progress)
       some(at) => closed_summary(at)
     }
     <header>
       <hgroup>
-        <p class="year">"Tax year {@checklist.year}"</p><h1>{headline}</h1><p>{advice}</p>
+        <p class="year">"Tax year {checklist.year}"</p><h1>{headline}</h1><p>{advice}</p>
       </hgroup>
     </header>
-    if not @checklist.items.is_empty() {
+    <YearLinks years={checklist.years} shown={checklist.year} path="/checklist"/>
+    if not checklist.items.is_empty() {
       <div class="sheet-layout">
         <aside class="stack">
           <ProgressCard
-            progress={@checklist.progress}
+            progress={checklist.progress}
             to_check_label={label(:to_check, @is_open)}
             unanswered_label={label(:unanswered, @is_open)}
           />
-          if @is_open { <OwedCard title="What we still need" items={@checklist.items}/> }
-          if @checklist.retired_count > 0 {
+          if @is_open { <OwedCard title="What we still need" items={checklist.items}/> }
+          if checklist.retired_count > 0 {
             <p class="muted remark">
               <Icon name={icons.archive}/>
               reason = if @is_open { ", in case things change" } else { "" }
-              "We've kept {@checklist.retired_count.with_noun("answer that no longer applies", "answers that no longer apply")}{reason}."
+              "We've kept {checklist.retired_count.with_noun("answer that no longer applies", "answers that no longer apply")}{reason}."
             </p>
           }
         </aside>
         // With the key, nothing that was typed or begun for one year is left for the next.
-        <div class="topics" key={@checklist.year}>
-          <Topics items={@checklist.items}>
+        <div class="topics" key={checklist.year}>
+          <Topics items={checklist.items}>
             view row(item) {
               <ItemHeading item={item} status_label={label(item.answer.status(), @is_open)}/>
               if @is_open {
-                <AnswerField client_id={@checklist.client_id} year={@checklist.year} item={item}/>
+                <AnswerField client_id={checklist.client_id} year={checklist.year} item={item}/>
               } else {
-                <ClosedAnswer client_id={@checklist.client_id} item={item}/>
+                <ClosedAnswer client_id={checklist.client_id} item={item}/>
               }
             }
           </Topics>

@@ -3,13 +3,14 @@ import icons { Icon }
 import widgets/relative_time { RelativeTime }
 import widgets/tabs
 import widgets/toasts
-import ../../src/clients { Client }
+import ../../share/year { Year }
+import ../../src/clients { Client, ClientFile }
 import ../../src/reminders
 import ../../src/sheet { Item, Sheet }
 import ./layout { Shell }
 import ./marks { StageBadge }
 import ./review_row { ClosedRow, RetiredRow, ReviewRow }
-import ./sheet_parts { OwedCard, ProgressCard, Topics }
+import ./sheet_parts { OwedCard, ProgressCard, Topics, YearLinks }
 import ./year_controls { CloseButton, ClosedNotice }
 
 table Showing | title: Str | if_empty: Str {
@@ -30,19 +31,30 @@ fn Showing.items(self, sheet: Sheet) -> List<Item> {
 
 view ReviewScreen(id: Text, edit show: Showing = :everything) at "/clients/{id}" in Shell {
   live file = await Server.clients.file(id)
-  live client = @file.client
+
+  <ClientYear file={@file} show={edit @show}/>
+}
+
+view PastYearScreen(id: Text, year: Year, edit show: Showing = :everything) at "/clients/{id}/{year}" in Shell {
+  live file = await Server.clients.file(id, year)
+
+  <ClientYear file={@file} show={edit @show}/>
+}
+
+view ClientYear(file: ClientFile, edit show: Showing) {
+  live client = file.client
   live is_open = @client.closed is none
 
   // In a closed year, nothing is owed or waiting to be checked.
   live offered = Showing.all.filter(it => @is_open or it is :everything | :retired)
   live showing = if @offered.has(@show) { @show } else { Showing.everything }
-  live items = @showing.items(@file.sheet)
+  live items = @showing.items(file.sheet)
 
   // The screen follows the client's changes, which the preparer may not notice. So it remembers
   // each answer's revision from when it was loaded, until they say that they've read a later one.
   // Revisions start again each year.
   var revisions_read =
-    Map.of(@file.sheet.applying, item => ((@client.year, item.question.id), item.answer.revision))
+    Map.of(file.sheet.applying, item => ((@client.year, item.question.id), item.answer.revision))
 
   <title>"{@client.name}, {@client.year}"</title>
   <main class="flow">
@@ -52,15 +64,16 @@ view ReviewScreen(id: Text, edit show: Showing = :everything) at "/clients/{id}"
       </hgroup>
       <div class="row">
         <StageBadge stage={@client.stage}/>
-        if @is_open { <CloseButton key={@client.year} client={@client} marks={@file.marks}/> }
+        if @is_open { <CloseButton key={@client.year} client={@client} marks={file.marks}/> }
       </div>
     </header>
-    if @client.closed is some(stamp) { <ClosedNotice key={@client.year} client={@client} stamp={stamp}/> }
+    <YearLinks years={file.years} shown={@client.year} path="/clients/{@client.id}"/>
+    if @client.closed is some(stamp) { <ClosedNotice key={@client.year} client={@client} stamp={stamp} is_past={@client.year != file.years.last()}/> }
     <div class="sheet-layout">
       <aside class="stack">
         if @is_open {
           <ProgressCard progress={@client.progress}/>
-          <OwedCard title="Still owed" items={@file.sheet.applying} on.jump={@show = :everything}>
+          <OwedCard title="Still owed" items={file.sheet.applying} on.jump={@show = :everything}>
             <RemindButton client={@client}/>
           </OwedCard>
         } else {
@@ -75,7 +88,7 @@ view ReviewScreen(id: Text, edit show: Showing = :everything) at "/clients/{id}"
           selected={@showing}
           on.select={@show = value}
         >
-          view label(tab) { "{tab.title} ({tab.items(@file.sheet).size})" }
+          view label(tab) { "{tab.title} ({tab.items(file.sheet).size})" }
         </tabs.Tabs>
         <tabs.Panel id="answers" class="topics">
           if @items.is_empty() {
@@ -89,12 +102,12 @@ view ReviewScreen(id: Text, edit show: Showing = :everything) at "/clients/{id}"
           <Topics items={@items}>
             view row(item) {
               if @showing is :retired {
-                <RetiredRow client_id={id} item={item}/>
+                <RetiredRow client_id={@client.id} item={item}/>
               } else if not @is_open {
-                <ClosedRow client_id={id} item={item}/>
+                <ClosedRow client_id={@client.id} item={item}/>
               } else {
                 <ReviewRow
-                  client_id={id}
+                  client_id={@client.id}
                   year={@client.year}
                   item={item}
                   revision_read={@revisions_read.get((@client.year, item.question.id)) else 0}

@@ -5,8 +5,20 @@ import ../../share/answer { Attachment, Status, Value }
 import ../../share/entry { amount_text }
 import ../../share/progress { Progress }
 import ../../share/question { Topic }
+import ../../share/year { Year }
 import ../../src/sheet { Item }
 import ./marks { TopicIcon }
+
+// Links to each of a client's years. The current one, which is last in `years`, is at `path`.
+pub view YearLinks(years: List<Year>, shown: Year, path: Href) {
+  if years.size < 2 { return }
+  <nav class="row year-links" aria-label="Tax years">
+    for year in years.reversed() key year {
+      href: Href = if year == years.last() { path } else { "{path}/{year}" }
+      <a class="button small" href={href} aria-current={if year == shown { "page" }}>"{year}"</a>
+    }
+  </nav>
+}
 
 // Draws items under their topics, with each follow-up set in from its parent.
 pub view Topics(items: List<Item>, row: view(Item)) {

@@ -4,6 +4,7 @@ import icons { Icon }
 import locale
 import widgets/dialog
 import ../../share/progress { Progress }
+import ../../share/year { Year }
 import ../../src/clients { Client }
 import ../../src/closing { Mark, Stamp }
 import ../../src/tax_years
@@ -32,15 +33,32 @@ fn closing_detail(progress: Progress) -> Text {
 
 fn how_many(count: Int) -> Text { if count == 0 { "none is" } else { count.with_noun("is", "are") } }
 
-pub view ClosedNotice(client: Client, stamp: Stamp) {
+pub view ClosedNotice(client: Client, stamp: Stamp, is_past: Bool) {
   live decision = calls.deciding_on(stamp)
+
+  fn start(next: Year) {
+    (id, year) = (client.id, client.year)
+    if await dialog.confirm("Start {next} for {client.name}?", starting_detail(next), accept: "Start the year") {
+      await Server.tax_years.start_next(id, year, @decision.seen)
+    }
+  }
 
   <div class="card row closed-notice">
     <p class="remark">
       <Icon name={icons.lock}/>"Closed by {stamp.preparer} on {locale.date_time(stamp.at)}."
+      if is_past { " It's a past year, so it can't be reopened." }
     </p>
-    <button on.click={await Server.tax_years.reopen(client.id, client.year, @decision.seen)}>
-      <Icon name={icons.lock_open}/>"Reopen {client.year}"
-    </button>
+    if not is_past {
+      <button on.click={await Server.tax_years.reopen(client.id, client.year, @decision.seen)}>
+        <Icon name={icons.lock_open}/>"Reopen {client.year}"
+      </button>
+      if Year.of(client.year + 1) is some(next) {
+        <button on.click={await start(next)}><Icon name={icons.calendar_plus}/>"Start {next}"</button>
+      }
+    }
   </div>
+}
+
+fn starting_detail(year: Year) -> Text {
+  "This can't be undone. {year} starts blank, and {year - 1} can then be read but never reopened. No mail is sent."
 }
