@@ -1,13 +1,14 @@
 // Closing a client's year, reopening it, and starting the next.
 import calls { Seen }
 import server/backend { Staff, Tx }
+import server/members { Members }
 import ../share/year { Year, Years }
 import ./access
 import ./account
 import ./clients
 import ./closing { Closing, Mark, Stamp }
 import ./reminders
-import ./state { State }
+import ./state { database, State }
 
 export mutation close(
   staff: Staff,
@@ -80,6 +81,52 @@ export mutation start_next(
   check_closed_as_seen(db, client_id, year, seen)
   next = Year.of(year + 1) else fail calls.invalid("{year} is the last year that can be started.")
   db.years.put(client_id, Years { ..db.years_of(client_id), current: next })
+}
+
+// The ids of the clients for whom `start_for_all` would start this year.
+export query due_to_start(_: Staff, year: Year) -> List<Text> {
+  due_ids(database.state(), database.members(), year)
+}
+
+// This can't be undone, so it's only for the clients that the preparer was told of.
+export mutation start_for_all(
+  _: Staff,
+  edit db: State,
+  edit tx: Tx,
+  year: Year,
+  seen: Seen<List<Text>>,
+) {
+  claim keeps_answers(old db, db)
+  claim if succeeds {
+    every id: Text {
+      if seen.value.has(id) {
+        is_due(old db, id, year) and db.year_of(id) == year
+      } else {
+        db.years_of(id) == (old db).years_of(id)
+      }
+    }
+  }
+
+  ids = due_ids(db, tx.members, year)
+  seen.check_unchanged(
+    ids,
+    "The clients whose {year - 1} is closed have changed since you were told. Please try again.",
+  )
+  for id in ids { db.years.put(id, Years { ..db.years_of(id), current: year }) }
+}
+
+fn due_ids(db: State, everyone: Members, year: Year) -> List<Text> {
+  claim every id in result { is_due(db, id, year) }
+
+  everyone.list().items
+    .filter(clients.is_current)
+    .map(member => member.id)
+    .filter(id => is_due(db, id, year))
+}
+
+fn is_due(db: State, client_id: Str, year: Year) -> Bool {
+  current = db.year_of(client_id)
+  current + 1 == year and not db.is_open(client_id, current)
 }
 
 fn check_closed_as_seen(db: State, client_id: Str, year: Year, seen: Seen<Stamp>) {

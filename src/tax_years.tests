@@ -1,6 +1,6 @@
 import calls { ExportCall }
 import tasks
-import server/scenarios { TestClient, checkpoint, kill, start, wait }
+import server/scenarios { TestClient, checkpoint, kill, last_as_reply, start, wait }
 import ../share/answer { Review }
 import ../share/entry { Entry }
 import ../share/progress { Progress }
@@ -10,7 +10,7 @@ import ./answers { answering, give, own_item }
 import ./clients { ClientFile }
 import ./documents { pdf, remove_file, upload }
 import ./main { play }
-import ./people { invited }
+import ./people { id_of, invited }
 import ./question_details { Details }
 import ./questions { rewrite_question, seen_question }
 import ./reviews { deciding, judge, send_reply }
@@ -360,5 +360,71 @@ test "a past year blocks no edit, reads the same after a restart, and is hidden 
     expect bo.get(w2_path).status() == 404
     expect bo.send(Server.clients.file(ann_id, 2026)) fails e and e.kind is :forbidden
     expect bo.send(Server.answers.mine(2026)).progress == Progress { unanswered: 10 }
+  })
+}
+
+// For 2026, Ann is closed, Bo is closed unfinished, Cy is open, and Di is closed and disabled.
+pub fn late_season() -> Season {
+  season = ready_season()
+  ((_, bo_id), (cy, _), (_, di_id)) = (invited("bo"), invited("cy"), invited("di"))
+  give(cy, "moved", "No")
+  for id in [season.ann_id, bo_id, di_id] { close_year(season.pat, id) }
+  season.pat.send(Server.people.set_disabled(di_id, true))
+  season
+}
+
+fn starting_for_all(preparer: TestClient, year: Year) -> ExportCall<()> {
+  Server.tax_years.start_for_all(year, Seen.of(preparer.send(Server.tax_years.due_to_start(year))))
+}
+
+fn files_of(preparer: TestClient, names: [Str]) -> List<ClientFile> {
+  names.map(name => preparer.send(Server.clients.file(id_of(preparer, name))))
+}
+
+test "a year starts for everyone whose year before it is closed, and only once" {
+  play(() => {
+    Season { pat, ann, ann_id } = late_season()
+    close_year(pat, invited("ed", year: 2025).1)
+    close_year(pat, invited("flo", year: 2027).1)
+    others = files_of(pat, ["cy", "di", "ed", "flo"])
+    (start_it, since) = (starting_for_all(pat, 2027), checkpoint())
+    expect ann.send(start_it) fails e and e.kind is :forbidden
+    pat.send(start_it)
+    started = files_of(pat, ["ann", "bo"])
+    for file in started {
+      expect file.client.year == 2027 and file.client.progress == Progress { unanswered: 10 }
+    }
+
+    expect pat.send(start_it) fails e and e.code == "changed_elsewhere"
+    expect files_of(pat, ["ann", "bo"]) == started
+    expect files_of(pat, ["cy", "di", "ed", "flo"]) == others
+
+    pat.send(Server.reminders.send(ann_id, 2027))
+    wait(10m)
+    mails = since.outgoing_calls("MAIL")
+    expect mails.size == 1 and last_as_reply(mails).body.contains("for 2027")
+  })
+}
+
+test "a year isn't started for more clients than the preparer was told of, or for others" {
+  reopens_ann = each(false, true)
+  play(() => {
+    Season { pat, ann_id, .. } = late_season()
+    start_it = starting_for_all(pat, 2027)
+    close_year(pat, id_of(pat, "cy"))
+    if reopens_ann { pat.send(reopening(pat, ann_id)) }
+    expect pat.send(start_it) fails e and e.code == "changed_elsewhere"
+    expect pat.send(Server.clients.list()).all(it => it.year == 2026)
+  })
+}
+
+test "a year starts for all or for none, even if the server crashes or its disk fails" {
+  play(() => {
+    pat = signed_in("admin")
+    for name in ["ann", "bo"] { close_year(pat, invited(name).1) }
+    start_it = starting_for_all(pat, 2027)
+    _ = simulate(() => pat.post_call(start_it))
+    years = pat.send(Server.clients.list()).map(it => it.year)
+    expect years == [2026, 2026] or years == [2027, 2027]
   })
 }

@@ -7,7 +7,7 @@ import ./checklist_page { badges, figures, press }
 import ./main { play }
 import ./people { invited }
 import ./reviews { judge, send_reply }
-import ./tax_years { Season, close_year, move_on, ready_season }
+import ./tax_years { Season, close_year, late_season, move_on, ready_season }
 import ./questions
 
 with scenarios, test_tabs
@@ -199,5 +199,29 @@ test "a tap that arrives after the next year has started isn't saved to it" {
     wait(15s)
     expect tab.has_text(css("body"), "The tax year 2026 is closed, so nothing was saved.")
     expect tab.is_visible("Tax year 2027") and figures(tab) == "0 0 0 10"
+  })
+}
+
+test "a preparer starts a year for everyone from the list, once they're told how many that is" {
+  play(() => {
+    tab = late_season().pat.open_tab("/clients")
+    expect tab.texts(css(".stage")) == ["Answers to check", "Closed", "Closed unfinished"]
+    expect tab.texts(css(".stats dd")) == ["0", "1", "0", "0", "2"]
+    tab.click("Start a year")
+    tab.click("Continue")
+    expect tab.is_visible("No client is waiting for 2026 with 2025 closed.")
+    tab.type("Tax year to start", "2027")
+    tab.click("Continue")
+    expect tab.is_visible("Start 2027 for 2 clients?")
+    expect tab.has_text(css("dialog.confirm"), "This can't be undone.")
+    tab.click(css("dialog.confirm button", text: "Cancel"))
+    expect tab.texts(css("tbody tr > :nth-child(2)")) == ["2026", "2026", "2026"]
+
+    tab.click("Continue")
+    tab.click("Start the year")
+    expect tab.count(css("dialog")) == 0 and tab.texts(css(".client strong")) == ["cy", "ann", "bo"]
+    expect tab.texts(css("tbody tr > :nth-child(2)")) == ["2026", "2027", "2027"]
+    expect tab.texts(css(".stage")) == ["Answers to check", "Not started", "Not started"]
+    expect tab.texts(css(".progress-cell > span")) == ["0 of 10", "0 of 10", "0 of 10"]
   })
 }

@@ -12,6 +12,7 @@ import ../../src/people
 import ./layout { Field, Shell, YearField }
 import ./marks { StageBadge }
 import ./sheet_parts { ProgressBar }
+import ./year_controls { StartYearDialog }
 
 // The table sorts and filters by fields, so this has one for each column.
 data Row { client: Client, stage: Stage, to_check: Int, owed: Int }
@@ -63,6 +64,7 @@ view ClientsScreen(
     on.query: (@search, @filter, @sort, @page, @page_size) = value.parts(),
   )
   var is_inviting = false
+  var is_starting = false
 
   <title>"Clients"</title>
   <main class="flow">
@@ -71,9 +73,12 @@ view ClientsScreen(
         <h1>"Clients"</h1>
         <p>"A client is ready once every question that applies to them is checked."</p>
       </hgroup>
-      <button class="primary" on.click={@is_inviting = true}>
-        <Icon name={icons.user_round_plus}/>"Invite a client"
-      </button>
+      <div class="row">
+        <button on.click={@is_starting = true}><Icon name={icons.calendar_plus}/>"Start a year"</button>
+        <button class="primary" on.click={@is_inviting = true}>
+          <Icon name={icons.user_round_plus}/>"Invite a client"
+        </button>
+      </div>
     </header>
     if @rows.is_empty() {
       <NoClients/>
@@ -87,6 +92,7 @@ view ClientsScreen(
       <DataTable table={@table} label="Clients" cell={Cell}/>
     }
     if @is_inviting { <InviteDialog on.close={@is_inviting = false}/> }
+    if @is_starting { <StartYearDialog on.close={@is_starting = false}/> }
   </main>
 }
 

@@ -1,13 +1,15 @@
-// What a preparer does to a client's year as a whole.
+// What a preparer does to a year as a whole.
 import calls
 import icons { Icon }
 import locale
 import widgets/dialog
+import widgets/toasts
 import ../../share/progress { Progress }
 import ../../share/year { Year }
 import ../../src/clients { Client }
 import ../../src/closing { Mark, Stamp }
 import ../../src/tax_years
+import ./layout { YearField }
 
 pub view CloseButton(client: Client, marks: Map<Text, Mark>) {
   live decision = calls.deciding_on(marks)
@@ -57,6 +59,36 @@ pub view ClosedNotice(client: Client, stamp: Stamp, is_past: Bool) {
       }
     }
   </div>
+}
+
+pub view StartYearDialog(on.close) {
+  fn start(year: Year) {
+    ids = await Server.tax_years.due_to_start(year)
+    if ids.is_empty() {
+      fail calls.invalid("No client is waiting for {year} with {year - 1} closed.", field: "year")
+    }
+
+    whom = "{year} for {ids.size.with_noun("client", "clients")}"
+    if await dialog.confirm("Start {whom}?", starting_detail(year), accept: "Start the year") {
+      await Server.tax_years.start_for_all(year, calls.Seen.of(ids))
+      toasts.show("You've started {whom}.", kind: :success)
+      await on.close()
+    }
+  }
+
+  <dialog.Dialog aria-label="Start a year" on.close={on.close()}>
+    <form on.submit={await start(form)}>
+      <hgroup>
+        <h2>"Start a year"</h2>
+        <p>"It starts for every client whose year before it is closed, unless their account is disabled."</p>
+      </hgroup>
+      <YearField label="Tax year to start"/>
+      <footer>
+        <button type="button" on.click={on.close()}>"Cancel"</button>
+        <button class="primary">"Continue"</button>
+      </footer>
+    </form>
+  </dialog.Dialog>
 }
 
 fn starting_detail(year: Year) -> Text {
