@@ -1,5 +1,5 @@
 #!/usr/bin/env python3
-"""Runs the built server up to a client's 500 MB. It needs too much disk for the gate.
+"""Runs the built server up to a client's 500 MB, in two years. It needs too much disk for the gate.
 
 Run it in an empty folder, with PROGRAM, PORT and URL set as for a script in test/.
 """
@@ -7,7 +7,7 @@ import pathlib
 import sys
 
 sys.path.insert(0, str(pathlib.Path(__file__).resolve().parent.parent / "test"))
-from large_checklist import LARGEST_FILE, YEAR, refusal_of_upload, run, upload
+from large_checklist import LARGEST_FILE, YEAR, move_on, refusal_of_upload, run, upload
 
 MOST_BYTES = 500_000_000
 
@@ -29,4 +29,14 @@ def check_the_most_bytes(preparer, client):
     upload(client, question, scan(len(files)))
 
 
-run(check_the_most_bytes)
+def check_the_next_year_has_as_much(preparer, client):
+    checklist = client.call("answers/mine")
+    move_on(preparer, checklist["client_id"])
+    question = checklist["items"][0]["question"]
+    for page in range(MOST_BYTES // LARGEST_FILE):
+        upload(client, question, scan(100 + page), YEAR + 1)
+
+    assert "You don't have enough storage left" in refusal_of_upload(client, question, b"x", YEAR + 1)
+
+
+run(check_the_most_bytes, check_the_next_year_has_as_much)

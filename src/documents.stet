@@ -8,8 +8,9 @@ import ../share/question { Question }
 import ../share/year { Year }
 import ./access
 import ./answers
+import ./folder { Folder }
 import ./folder_rules
-import ./state { database, max_files, State }
+import ./state { database, max_file_bytes, max_files, State }
 
 data NewDocument { year: Year, question: Question, upload: calls.Upload<20_000_000> }
 
@@ -31,16 +32,28 @@ NewDocument is backend_uploads.Change {
     question = answers.question_as_seen(db, folder, Seen.of(@question))
     if question.kind is not :document { fail calls.invalid("That question doesn't take a file.") }
 
-    // The store would refuse this too, but it tells them to try again later.
-    if db.files.all().under(user.id).count() >= max_files {
-      fail calls.invalid("You can keep up to {max_files} files. Remove one to make room.")
-    }
-
     added = Attachment { id: tx.new_id(), name: saved.name, size: saved.file.blob.size }
+    check_room_for(added, folder)
     files = folder.answer(question.id).files() + [added]
     folder.set_value(db.checklist, question, Value.files(files), tx.now)
     db.put_own_folder(user, @year, folder)
     db.add_own_file(user, @year, added.id, saved)
+  }
+}
+
+// The files on retired answers count too.
+fn check_room_for(added: Attachment, folder: Folder) {
+  kept = folder.answers.values().flat_map(answer => answer.files())
+  if kept.size >= max_files {
+    fail calls.invalid(
+      "You can keep up to {max_files} files for each year. Remove one to make room."
+    )
+  }
+
+  if kept.sum(file => file.size) + added.size > max_file_bytes {
+    fail calls.invalid(
+      "You don't have enough storage left for this year. Remove a file to make room."
+    )
   }
 }
 

@@ -1,7 +1,6 @@
 // What the server saves, and the rules that it follows. Rows are held in memory, and each change is
 // synced to a log on disk before the reply is sent.
 import calls
-import server/attachments
 import server/backend { User }
 import server/backend_uploads { SavedFile }
 import server/members
@@ -119,7 +118,9 @@ pub spec fn State.saved_folder(self, client_id: Str, year: Year) -> Folder {
 
 pub const database = saved_state.Database<State>.new()
 
-pub const max_files = 300  // for each client
+// What a client may keep for each year.
+pub const max_files = 300
+pub const max_file_bytes = 500_000_000
 
 // Users sign in with an email address that they've shown is theirs. Their session is in a cookie.
 pub const store_options: saved_state.Options = saved_state.Options {
@@ -130,7 +131,6 @@ pub const store_options: saved_state.Options = saved_state.Options {
     // the rest.
     top_role: Role.admin.rank(),
   },
-  files: attachments.Options { max_bytes_per_owner: 500_000_000, max_files_per_owner: max_files },
 }
 
 pub State is saved_state.Stored {
@@ -248,6 +248,16 @@ pub State is saved_state.Stored {
 
     kept_own_files = tx.keeps_rule("only a client can add or remove their files", only_own_files)
     proved require kept_own_files
+
+    within_limits = files.all_changes(before.files, ((client_id, year, _), _, new_row) => {
+      if new_row is none { return true }
+      reader = private_rows.read_as(client_id)
+      kept = files.all().under((client_id, year)).values()
+      kept.size <= max_files
+        and kept.sum(row => i128(row.read(reader)?.file.blob.size else 0)) <= max_file_bytes
+    })
+
+    tx.guard_rule("a year's files stay within their limits", within_limits)
 
     // That would change what a preparer has checked, and leave the check.
     none_replaced =

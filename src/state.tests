@@ -1,6 +1,7 @@
 // These tests break each rule in `State.rules` on purpose. The mutations never do, so nothing else
 // would notice if a rule were weakened or removed.
 import time
+import server/attachments
 import ../share/answer { Answer, Attachment, Event, Review, Value }
 import ../share/question { Kind, Question }
 import ./checklist { rental_checklist, yes_no }
@@ -290,6 +291,16 @@ test "only a client can add or remove their files" {
   expect refusal(other, db => db.files.put(("ann", 2026, "new"), file_of(other))) == rule
   expect refusal(other, db => db.files.remove(("ann", 2026, "lease"))) == rule
   expect refusal("ann", db => db.files.put(("ann", 2026, "new"), file_of(other))) == rule
+}
+
+test "a year has at most 300 files, whatever a past year has" {
+  var db = closed_year()
+  move_ann_to(edit db, 2027)
+  for page in 1..max_files { db.files.put(("ann", 2027, "{page}"), file_of("ann")) }
+  expect refusal_from(db, "ann", it => it.files.put(("ann", 2027, "last"), file_of("ann"))) is none
+  db.files.put(("ann", 2027, "last"), file_of("ann"))
+  expect refusal_from(db, "ann", it => it.files.put(("ann", 2027, "extra"), file_of("ann")))
+    == "a year's files stay within their limits"
 }
 
 test "a saved file is never replaced" {

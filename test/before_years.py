@@ -9,7 +9,7 @@ import os
 import pathlib
 import zipfile
 
-from large_checklist import Person, run
+from large_checklist import Person, move_on, run
 
 
 def sign_in(_preparer):
@@ -21,12 +21,13 @@ def sign_in(_preparer):
 def check_everyone_is_in_2026(preparer, _client):
     preparer.call("people/invite", name="Bo", email="bo@example.com", role="client", year=2027)
     clients = preparer.call("clients/list")
+    assert not any(it.get("closed") for it in clients), clients
     assert [(it["name"], it["year"]) for it in clients] == [("Ann", 2026), ("Bo", 2026)], clients
 
 
 def check_nothing_has_changed(preparer, client):
     client_id = client.call("answers/mine")["client_id"]
-    sheet = preparer.call("clients/file", id=client_id)["sheet"]
+    sheet = preparer.call("clients/file", id=client_id, year=2026)["sheet"]
     assert sheet == json.load(open("earlier/sheet.json")), sheet
 
     [w2] = [item for item in sheet["applying"] if item["question"]["id"] == "w2"]
@@ -35,10 +36,15 @@ def check_nothing_has_changed(preparer, client):
         assert person.send(f"/files/{client_id}/{file['id']}") == b"%PDF-acme"
 
 
+def check_it_becomes_a_past_year(preparer, client):
+    move_on(preparer, client.call("answers/mine")["client_id"])
+    check_nothing_has_changed(preparer, client)
+
+
 os.umask(0o077)
 zipfile.ZipFile(pathlib.Path(__file__).with_suffix(".zip")).extractall("earlier")
 os.environ |= {"DATA": "earlier/data", "DATA_THERE": "1"}
 
 # The first start converts the data, and the second reads what that wrote.
-for _ in range(2):
-    run(check_everyone_is_in_2026, check_nothing_has_changed, get_client=sign_in)
+run(check_everyone_is_in_2026, check_nothing_has_changed, get_client=sign_in)
+run(check_nothing_has_changed, check_it_becomes_a_past_year, get_client=sign_in)

@@ -69,16 +69,16 @@ def check_a_deep_branch(preparer, client):
     assert progress == {"unanswered": 0, "sent_back": 0, "to_check": 200, "checked": 100}
 
 
-def upload(client, question, content):
-    arguments = json.dumps({"year": YEAR, "question": question, "upload": 1}).encode()
+def upload(client, question, content, year=YEAR):
+    arguments = json.dumps({"year": year, "question": question, "upload": 1}).encode()
     part = b"--edge\r\nContent-Disposition: form-data; name=%s\r\n\r\n%s\r\n"
     body = part % (b'"arguments"', arguments) + part % (b'"upload"; filename="a.pdf"', content)
     client.send("/_calls/documents/add", body + b"--edge--\r\n", "multipart/form-data; boundary=edge")
 
 
-def refusal_of_upload(client, question, content):
+def refusal_of_upload(client, question, content, year=YEAR):
     try:
-        upload(client, question, content)
+        upload(client, question, content, year)
     except AssertionError as refusal:
         return str(refusal)
     raise AssertionError("the file was accepted")
@@ -103,7 +103,7 @@ def check_the_most_files(preparer, client):
         upload(client, question, b"%%PDF-%d" % page)
 
     refusal = refusal_of_upload(client, question, b"%PDF-extra")
-    assert "You can keep up to 300 files." in refusal, refusal
+    assert "You can keep up to 300 files for each year." in refusal, refusal
     client.call("documents/remove", year=YEAR, seen=question, file_id=first["id"])
     upload(client, question, b"%PDF-extra")
     assert len(client.call("answers/mine")["items"][-1]["answer"]["value"]["files"]) == MOST_FILES
@@ -126,6 +126,30 @@ def check_a_note_outlasts_the_most_files(preparer, client):
     checklist = client.call("answers/mine")
     assert checklist["items"][-1]["answer"]["review"] == longest_note
     assert checklist["progress"] == {"unanswered": 1, "sent_back": 0, "to_check": 200, "checked": 100}
+
+
+def move_on(preparer, client_id):
+    file = preparer.call("clients/file", id=client_id)
+    year = file["client"]["year"]
+    preparer.call("tax_years/close", client_id=client_id, year=year, seen=file["marks"])
+    stamp = preparer.call("clients/file", id=client_id)["client"]["closed"]
+    preparer.call("tax_years/start_next", client_id=client_id, year=year, seen=stamp)
+
+
+def check_the_most_files_each_year(preparer, client):
+    checklist = client.call("answers/mine")
+    client_id, question = checklist["client_id"], checklist["items"][-1]["question"]
+    for year in YEAR, YEAR + 1:
+        for page in range(MOST_FILES):
+            upload(client, question, b"%%PDF-%d-%d" % (year, page), year)
+
+        assert "You can keep up to 300 files" in refusal_of_upload(client, question, b"%PDF-extra", year)
+        move_on(preparer, client_id)
+
+    past = client.call("answers/mine", year=YEAR)
+    assert past["progress"] == {"unanswered": 0, "sent_back": 0, "to_check": 201, "checked": 100}
+    file = past["items"][-1]["answer"]["value"]["files"][0]
+    assert client.send(f"/files/{client_id}/{file['id']}") == b"%PDF-2026-0"
 
 
 def keep_clear_of_chromium():
@@ -151,4 +175,10 @@ def run(*checks, get_client=invite):
 
 
 if __name__ == "__main__":
-    run(check_a_deep_branch, check_the_largest_file, check_the_most_files, check_a_note_outlasts_the_most_files)
+    run(
+        check_a_deep_branch,
+        check_the_largest_file,
+        check_the_most_files,
+        check_a_note_outlasts_the_most_files,
+        check_the_most_files_each_year,
+    )
