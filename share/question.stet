@@ -26,6 +26,11 @@ pub table Kind | title: Str {
   document     | "Document"
 }
 
+// Yes or no is a kind of choice.
+pub fn Kind.is_like(self, other: Kind) -> Bool {
+  self == other or (self is :yes_no | :choice and other is :yes_no | :choice)
+}
+
 // A follow-up is asked when the question `parent_id` has any of these answers.
 pub data Condition { parent_id: Text, answers: List<Text> }
 

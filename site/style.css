@@ -65,6 +65,10 @@ hgroup > .year { color: var(--primary-text); font-weight: 600 }
 .note.replied { background: color-mix(in srgb, var(--primary) 8%, transparent) }
 .file { display: inline-flex; align-items: center; gap: .375rem; overflow-wrap: anywhere; text-decoration: none }
 
+.earlier { display: flex; align-items: baseline; gap: .375rem; color: var(--muted-foreground) }
+.earlier-year { flex: none }
+.earlier .answer { font-size: 1em }
+
 .options button { min-width: 4.5rem; height: auto; white-space: normal }
 .options button[aria-pressed=true] { background: var(--primary); color: var(--primary-foreground) }
 .entry { margin: 0; display: flex; flex-flow: row wrap; align-items: start; gap: .5rem }

@@ -1,13 +1,14 @@
 // A client's own checklist, and their answers to it.
 import calls { Edit, Seen }
 import server/backend { Tx, User }
-import ../share/answer { Answer }
+import ../share/answer { Answer, Value }
 import ../share/entry { Entry, entry_for }
 import ../share/progress { Progress }
 import ../share/question { Question }
 import ../share/year { Year }
 import ./access
 import ./folder { Folder }
+import ./last_year
 import ./parsing
 import ./roles { Role }
 import ./sheet { Item, Sheet }
@@ -22,6 +23,9 @@ pub data OwnChecklist {
   items: List<Item>,
   progress: Progress,
   retired_count: Int,
+
+  // The answers from the year before, by question id.
+  earlier: Map<Text, Value>,
 }
 
 export query mine(user: User, db: State, year: Year? = none) -> OwnChecklist {
@@ -47,6 +51,18 @@ export query mine(user: User, db: State, year: Year? = none) -> OwnChecklist {
     }
   }
 
+  // An earlier answer is their own, from the year before, and is for a question that they're asked.
+  claim if succeeds {
+    every id, value in result.earlier {
+      Year.of(wanted - 1) is some(last)
+        and db.saved_folder(user.id, last).answer(id).value == value
+        and sheet.asked(questions, saved).any(question => {
+          question.id == id
+            and last_year.may_show(question, db.checklist_of(user.id, last), db.saved_folder(user.id, last))
+        })
+    }
+  }
+
   shown = db.year_to_show(user.id, year)
   folder = access.own_folder(db, user, shown)
   checklist = db.checklist_of(user.id, shown)
@@ -62,6 +78,10 @@ export query mine(user: User, db: State, year: Year? = none) -> OwnChecklist {
     }),
     progress: tally.progress(checklist, folder),
     retired_count: retired.size,
+    earlier: match Year.of(shown - 1) {
+      none => Map()
+      some(last) => last_year.answers(db.checklist_of(user.id, last), access.own_folder(db, user, last), applying)
+    },
   }
 }
 

@@ -2,12 +2,14 @@
 import calls
 import server/backend { Staff }
 import server/members { Member }
+import ../share/answer { Value }
 import ../share/progress { Progress, Stage }
 import ../share/year { Year }
 import ./access
 import ./account
 import ./closing { Mark, Stamp }
 import ./folder { Folder }
+import ./last_year
 import ./roles
 import ./sheet { Sheet }
 import ./state { database, State }
@@ -27,8 +29,15 @@ pub data Client {
   last_reminded: Moment?,
 }
 
-// `marks` is what the year is closed on.
-pub data ClientFile { client: Client, years: List<Year>, sheet: Sheet, marks: Map<Text, Mark> }
+pub data ClientFile {
+  client: Client,
+  years: List<Year>,
+  sheet: Sheet,
+
+  // What the year is closed on, and the answers from the year before. Both are by question id.
+  marks: Map<Text, Mark>,
+  earlier: Map<Text, Value>,
+}
 
 export query list(staff: Staff) -> List<Client> {
   db = database.state()
@@ -42,11 +51,16 @@ export query file(staff: Staff, id: Text, year: Year? = none) -> ClientFile {
   (db, member) = (database.state(), as_client(database.members().get(id)))
   shown = db.year_to_show(id, year)
   (checklist, folder) = (db.checklist_of(id, shown), access.folder_of(db, staff, id, shown))
+  whole = Sheet(checklist, folder)
   ClientFile {
     client: describe(db, member, shown, folder),
     years: db.years_of(id).all(),
-    sheet: Sheet(checklist, folder),
+    sheet: whole,
     marks: closing.marks(checklist, folder),
+    earlier: match Year.of(shown - 1) {
+      none => Map()
+      some(last) => last_year.answers(db.checklist_of(id, last), access.folder_of(db, staff, id, last), whole.applying)
+    },
   }
 }
 

@@ -158,12 +158,11 @@ pub fn fits(value: Value, question: Question) -> Bool {
   }
 }
 
-// Returns the questions that now ask for another kind of thing. Yes or no is a kind of choice.
+// Returns the questions that now ask for another kind of thing.
 pub fn recast_ids(before: Checklist, after: Checklist) -> List<Text> {
   if after == before { return [] }
   after.questions.filter_map(question => {
     was = try before.get(question.id)
-    are_choices = was.kind is :yes_no | :choice and question.kind is :yes_no | :choice
-    if was.kind == question.kind or are_choices { none } else { some(question.id) }
+    if was.kind.is_like(question.kind) { none } else { some(question.id) }
   })
 }

@@ -15,10 +15,10 @@ import ../../src/reviews
 import ../../src/sheet { Item }
 import ./sheet_parts { AnswerValue, FileLink }
 
-pub view AnswerField(client_id: Str, year: Year, item: Item) {
+pub view AnswerField(client_id: Str, year: Year, item: Item, earlier: Value?) {
   match item.question.kind {
     :yes_no | :choice => <Options year={year} item={item}/>
-    :text | :amount | :date => <EntryForm year={year} item={item}/>
+    :text | :amount | :date => <EntryForm year={year} item={item} earlier={earlier}/>
     :document => <Documents client_id={client_id} year={year} item={item}/>
   }
   if item.answer.review is :sent_back(note) { <SentBack year={year} item={item} note={note}/> }
@@ -65,7 +65,7 @@ fn may_clear_checks(item: Item) -> Bool {
   await dialog.confirm("Change this answer?", detail, accept: "Change it")
 }
 
-view EntryForm(year: Year, item: Item) {
+view EntryForm(year: Year, item: Item, earlier: Value? = none) {
   live reading = calls.deciding_on(item.question)
   live saved: Entry = entry_for(item.answer.value)
   live prompt = item.question.prompt
@@ -90,6 +90,11 @@ view EntryForm(year: Year, item: Item) {
     <button class.primary={is_edited} class.ghost={not is_edited and not @saved.is_empty()}>
       if is_edited or @saved.is_empty() { "Save" } else { "Saved" }
     </button>
+
+    // This fills in the field and sends the form, so it's saved as if it had been typed.
+    if item.answer.value is none and earlier is some(:text(text)) {
+      <button on.click={@draft.set(text)}>"Same as last year"</button>
+    }
   </form>
 }
 

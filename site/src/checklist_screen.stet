@@ -7,7 +7,7 @@ import ../../share/year { Year }
 import ../../src/answers { OwnChecklist }
 import ./answer_fields { AnswerField, ClosedAnswer }
 import ./layout { Shell }
-import ./sheet_parts { ItemHeading, OwedCard, ProgressCard, Topics, YearLinks }
+import ./sheet_parts { ItemHeading, LastYearsAnswer, OwedCard, ProgressCard, Topics, YearLinks }
 
 view ChecklistScreen() at "/checklist" in Shell {
   live checklist = await Server.answers.mine()
@@ -58,8 +58,10 @@ view YearChecklist(checklist: OwnChecklist) {
           <Topics items={checklist.items}>
             view row(item) {
               <ItemHeading item={item} status_label={label(item.answer.status(), @is_open)}/>
+              earlier = checklist.earlier.get(item.question.id)
+              <LastYearsAnswer client_id={checklist.client_id} year={checklist.year} value={earlier}/>
               if @is_open {
-                <AnswerField client_id={checklist.client_id} year={checklist.year} item={item}/>
+                <AnswerField client_id={checklist.client_id} year={checklist.year} item={item} earlier={earlier}/>
               } else {
                 <ClosedAnswer client_id={checklist.client_id} item={item}/>
               }

@@ -10,7 +10,7 @@ import ../../src/sheet { Item, Sheet }
 import ./layout { Shell }
 import ./marks { StageBadge }
 import ./review_row { ClosedRow, RetiredRow, ReviewRow }
-import ./sheet_parts { OwedCard, ProgressCard, Topics, YearLinks }
+import ./sheet_parts { LastYearsAnswer, OwedCard, ProgressCard, Topics, YearLinks }
 import ./year_controls { CloseButton, ClosedNotice }
 
 table Showing | title: Str | if_empty: Str {
@@ -114,6 +114,7 @@ view ClientYear(file: ClientFile, edit show: Showing) {
                   on.read={@revisions_read[(@client.year, item.question.id)] = item.answer.revision}
                 />
               }
+              <LastYearsAnswer client_id={@client.id} year={@client.year} value={file.earlier.get(item.question.id)}/>
             }
           </Topics>
         </tabs.Panel>

@@ -58,6 +58,15 @@ table tone(status: Status) -> Literal {
   :checked    => "success"
 }
 
+// `year` is the one on the screen.
+pub view LastYearsAnswer(client_id: Str, year: Year, value: Value?) {
+  if value is none { return }
+  <div class="earlier">
+    <span class="earlier-year">"In {year - 1}:"</span>
+    <AnswerValue client_id={client_id} value={value}/>
+  </div>
+}
+
 pub view AnswerValue(client_id: Str, value: Value?) {
   given = value else return
 
