@@ -67,6 +67,8 @@ hgroup > .year { color: var(--primary-text); font-weight: 600 }
 
 .earlier { display: flex; align-items: baseline; gap: .375rem; color: var(--muted-foreground) }
 .earlier-year { flex: none }
+.earlier .file { align-items: baseline }
+.earlier .file svg { align-self: center }
 .earlier .answer { font-size: 1em }
 
 .options button { min-width: 4.5rem; height: auto; white-space: normal }
@@ -104,7 +106,8 @@ hgroup > .year { color: var(--primary-text); font-weight: 600 }
 .answer { margin: 0; font-size: 1.2em }
 .files { --gap: .25rem 1.25rem }
 .review-line { display: flex; flex-wrap: wrap; gap: .5rem 1rem; align-items: start }
-.given { flex: 1 1 14rem; min-width: 0; display: grid; gap: .125rem }
+.review-line > .given { flex: 1 1 14rem }
+.given { min-width: 0; display: grid; gap: .125rem }
 .review-line > :is(form, .changed) { flex-basis: 100% }
 .changed { display: flex; flex-wrap: wrap; gap: .5rem; align-items: center }
 .history { margin: 0; padding: 0; border: 0; font-size: .93em; color: var(--muted-foreground) }

@@ -32,7 +32,8 @@ pub fn folder_of(db: State, _: Staff, client_id: Str, year: Year) -> Folder {
 pub fn owes_anything(db: State, client_id: Str) -> Bool {
   spec saved = db.saved_folder(client_id, db.year_of(client_id))
   claim result
-    == (db.is_open(client_id, db.year_of(client_id)) and tally.progress(db.checklist, saved).owed() > 0)
+    == (db.is_open(client_id, db.year_of(client_id))
+      and tally.progress(db.checklist, saved).owed() > 0)
 
   year = db.year_of(client_id)
   if not db.is_open(client_id, year) { return false }
