@@ -3,7 +3,7 @@ import server/access_test { Customer }
 import server/scenarios { TestClient, anonymous }
 import server/two_worlds
 import ./account { joined, signed_in }
-import ./answers { answering, give, own_item }
+import ./answers { answering, give, own_item, own_year }
 import ./checklist { after }
 import ./documents { landlord, upload }
 import ./main { play }
@@ -12,6 +12,7 @@ import ./question_details { Details }
 import ./questions { open_office }
 import ./reviews { judge }
 import ./state { UserName }
+import ./tax_years { close_year, move_on, reopening, starting_for_all }
 
 // This fails if a user can see or change what's another's, or use what's only for staff. It finds
 // each export by itself.
@@ -69,8 +70,10 @@ fn set_up_users(name: Str) -> Customer {
   (user, signed_out, admin) = (joined(name), joined("old-{name}"), signed_in("admin"))
   expect signed_out.post("/_calls/sign_out", "").status() == 204
   ((clerk, _), (leaver, leaver_id)) =
-    (invited("clerk-{name}", :preparer), invited("left-{name}", :preparer))
+    (invited("clerk-{name}", :preparer, 2026), invited("left-{name}", :preparer))
   try_out_a_question(admin)
+  use_every_feature(admin, user, id_of(admin, name), name)
+  go_through_two_years(admin, id_of(admin, name))
   use_every_feature(admin, user, id_of(admin, name), name)
   Customer {
     people: [user],
@@ -96,12 +99,26 @@ pub fn use_every_feature(preparer: TestClient, client: TestClient, client_id: St
   judge(preparer, client_id, id, :checked)
   judge(preparer, client_id, id, :sent_back("Look again, {name}"))
   client.send(
-    Server.reviews.reply(2026, Seen.of(own_item(client, id).answer.version(id)), "{name} will")
+    Server.reviews.reply(
+      own_year(client),
+      Seen.of(own_item(client, id).answer.version(id)),
+      "{name} will",
+    )
   )
   for page in 1..=2 { upload(client, id, "{name}-{page}.pdf") }
-  client.send(Server.documents.remove(2026, question, own_item(client, id).answer.files()[0].id))
+  client.send(
+    Server.documents.remove(own_year(client), question, own_item(client, id).answer.files()[0].id)
+  )
   new_name = UserName.of("{name} Lee") else panic("that's short enough")
   _ = client.send(Server.account.rename(Edit.of(client.send(Server.account.my_name()), new_name)))
+}
+
+fn go_through_two_years(preparer: TestClient, client_id: Str) {
+  close_year(preparer, client_id)
+  preparer.send(reopening(preparer, client_id))
+  move_on(preparer, client_id)
+  close_year(preparer, client_id)
+  preparer.send(starting_for_all(preparer, 2028))
 }
 
 fn try_out_a_question(preparer: TestClient) {

@@ -47,7 +47,8 @@ spec fn agree_for(client_id: Str, one: State, other: State) -> Bool {
   identical(one.checklist, other.checklist)
     and identical(one.years_of(client_id), other.years_of(client_id))
     and (every year: Year {
-      identical(one.saved_folder(client_id, year), other.saved_folder(client_id, year)) and identical(one.closings.row((client_id, year)), other.closings.row((client_id, year)))
+      identical(one.saved_folder(client_id, year), other.saved_folder(client_id, year))
+        and identical(one.closings.row((client_id, year)), other.closings.row((client_id, year)))
     })
     and every key: (Text, Year, Text) {
       if one.files.row(key)?.owner == client_id or other.files.row(key)?.owner == client_id {

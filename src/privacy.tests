@@ -14,6 +14,7 @@ import ./people { invited }
 import ./question_details { Details }
 import ./questions { Office, open_office }
 import ./reviews { deciding, judge, send_reply }
+import ./tax_years { closing_now, starting_next }
 
 with scenarios
 
@@ -129,6 +130,38 @@ test "a client can't tell what a note said once it has been taken back" {
     use_every_feature(office.pat, bo, bo_id, "bo")
     pry(bo, office.question(office.gifts).value, 1, :sent_back("Ann gave more than that."))
   })
+}
+
+test "a client can't tell from a past year how a retired answer was judged, or who closed it" {
+  set_time_limit(5m)
+  two_worlds.run(play, worlds => {
+    (office, (bo, bo_id), (sam, _)) = (open_office(), invited("bo"), invited("sam", :preparer))
+    give(bo, office.gifts, "No")
+    _ = worlds.secretly_either(
+      owner: office.pat,
+      outsiders: [bo, anonymous()],
+      () => retire_and_close(office, office.pat, bo_id, :checked, "Any gifts?"),
+      () => retire_and_close(office, sam, bo_id, :sent_back("I doubt it."), "Any tips?"),
+    )
+
+    _ = bo.send(Server.answers.mine())
+    office.pat.send(starting_next(office.pat, bo_id))
+    office.pat.send(Server.questions.set_paused(office.question(office.gifts), false))
+    office.rewrite(office.gifts, it => { it.prompt = "Any presents?" })
+    _ = bo.send(Server.answers.mine(2026))
+    use_every_feature(office.pat, bo, bo_id, "bo")
+  })
+}
+
+fn retire_and_close(
+  office: Office,
+  closer: TestClient,
+  client_id: Str,
+  review: Review,
+  prompt: Prompt,
+) -> Reply {
+  _ = retire_gifts(office, client_id, review, prompt)
+  closer.post_call(closing_now(closer, client_id))
 }
 
 fn write_and_take_back(office: Office, client_id: Str, note: Note) -> Reply {

@@ -373,7 +373,7 @@ pub fn late_season() -> Season {
   season
 }
 
-fn starting_for_all(preparer: TestClient, year: Year) -> ExportCall<()> {
+pub fn starting_for_all(preparer: TestClient, year: Year) -> ExportCall<()> {
   Server.tax_years.start_for_all(year, Seen.of(preparer.send(Server.tax_years.due_to_start(year))))
 }
 
