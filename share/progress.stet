@@ -8,12 +8,12 @@ pub data Progress {
 }
 
 // The preparer's list has its clients in this order.
-pub table Stage | title: Str          | tone: Literal {
-  ready         | "Ready to start"    | "success"
-  to_check      | "Answers to check"  | "primary"
-  waiting       | "Waiting on client" | "warning"
-  not_started   | "Not started"       | "muted"
-  closed | "Closed" | "muted"
+pub table Stage     | title: Str          | tone: Literal {
+  ready             | "Ready to start"    | "success"
+  to_check          | "Answers to check"  | "primary"
+  waiting           | "Waiting on client" | "warning"
+  not_started       | "Not started"       | "muted"
+  closed            | "Closed"            | "muted"
   closed_unfinished | "Closed unfinished" | "muted"
 }
 

@@ -6,4 +6,6 @@ pub type Year = Int where 2000 <= it <= 2100, "Enter a year from 2000 to 2100."
 pub data Years { first: Year, current: Year } where first <= current
 
 // Oldest first.
-pub fn Years.all(self) -> List<Year> { List.filled_by(@current - @first + 1, at => Year(@first + at)) }
+pub fn Years.all(self) -> List<Year> {
+  List.filled_by(@current - @first + 1, at => Year(@first + at))
+}

@@ -75,11 +75,29 @@ pub fn own_open_folder(db: State, user: User, year: Year) -> Folder {
 
 // Another client can't tell whether the file exists.
 pub fn file(db: State, user: User, client_id: Str, id: Str) -> SavedFile {
-  years = db.years_of(client_id)
-  for year in years.first..=years.current {
-    stored = db.files.get((client_id, year, id)) else continue
-    return open(user, stored) else fail calls.not_found()
+  year = year_of_file(db, client_id, id) else fail calls.not_found()
+  stored = db.files.get((client_id, year, id)) else panic("it has just been found")
+  open(user, stored) else fail calls.not_found()
+}
+
+// A file's address has no year in it.
+fn year_of_file(db: State, client_id: Str, id: Str) -> Year? {
+  spec span = db.years_of(client_id)
+  claim if result is some(found) {
+    span.first <= found <= span.current and db.files.row((client_id, found, id))?.owner == client_id
   }
 
-  fail calls.not_found()
+  claim every year: Year {
+    if span.first <= year <= span.current
+        and db.files.row((client_id, year, id))?.owner == client_id {
+      result is some(found) and found <= year
+    }
+  }
+
+  years = db.years_of(client_id)
+  for year in years.first..=years.current {
+    if db.files.get((client_id, year, id))?.owner == client_id { return year }
+  }
+
+  none
 }

@@ -58,7 +58,11 @@ export query mine(user: User, db: State, year: Year? = none) -> OwnChecklist {
         and db.saved_folder(user.id, last).answer(id).value == value
         and sheet.asked(questions, saved).any(question => {
           question.id == id
-            and last_year.may_show(question, db.checklist_of(user.id, last), db.saved_folder(user.id, last))
+            and last_year.may_show(
+              question,
+              db.checklist_of(user.id, last),
+              db.saved_folder(user.id, last),
+            )
         })
     }
   }
@@ -80,7 +84,11 @@ export query mine(user: User, db: State, year: Year? = none) -> OwnChecklist {
     retired_count: retired.size,
     earlier: match Year.of(shown - 1) {
       none => Map()
-      some(last) => last_year.answers(db.checklist_of(user.id, last), access.own_folder(db, user, last), applying)
+      some(last) => last_year.answers(
+        db.checklist_of(user.id, last),
+        access.own_folder(db, user, last),
+        applying,
+      )
     },
   }
 }

@@ -59,7 +59,11 @@ export query file(staff: Staff, id: Text, year: Year? = none) -> ClientFile {
     marks: closing.marks(checklist, folder),
     earlier: match Year.of(shown - 1) {
       none => Map()
-      some(last) => last_year.answers(db.checklist_of(id, last), access.folder_of(db, staff, id, last), whole.applying)
+      some(last) => last_year.answers(
+        db.checklist_of(id, last),
+        access.folder_of(db, staff, id, last),
+        whole.applying,
+      )
     },
   }
 }

@@ -9,7 +9,8 @@ pub data Stamp { id: Text, preparer: Text, at: Moment }
 // The year's answers and files stay in their own rows, which the store then refuses to change.
 pub data Closing { stamp: Stamp, checklist: Checklist }
 
-// Where one answer stands. The time shows a check that was taken back and made again, or a new note.
+// Where one answer stands. The time shows a check that was taken back and made again, or a new
+// note.
 pub data Mark { applies: Bool, revision: Int, status: Status, last_event_at: Moment? }
 
 // Returns a mark for each question that applies or has a retired answer, by its id.
@@ -20,7 +21,8 @@ pub fn marks(checklist: Checklist, folder: Folder) -> Map<Text, Mark> {
 
   claim every question in checklist.questions {
     result.has(question.id)
-      == (folder.applying(checklist).has(question.id) or folder.answer(question.id).value is not none)
+      == (folder.applying(checklist).has(question.id)
+        or folder.answer(question.id).value is not none)
   }
 
   applying = folder.applying(checklist)

@@ -4,7 +4,6 @@ import server/scenarios { TestClient, checkpoint, kill, last_as_reply, start, wa
 import ../share/answer { Review }
 import ../share/entry { Entry }
 import ../share/progress { Progress }
-import ../share/question { Question }
 import ./account { signed_in }
 import ./answers { answering, give, own_item }
 import ./clients { ClientFile }

@@ -44,7 +44,9 @@ view YearChecklist(checklist: OwnChecklist) {
             to_check_label={label(:to_check, @is_open)}
             unanswered_label={label(:unanswered, @is_open)}
           />
-          if @is_open { <OwedCard title="What we still need" items={checklist.items}/> }
+          if @is_open {
+            <OwedCard title="What we still need" items={checklist.items}/>
+          }
           if checklist.retired_count > 0 {
             <p class="muted remark">
               <Icon name={icons.archive}/>
@@ -58,10 +60,19 @@ view YearChecklist(checklist: OwnChecklist) {
           <Topics items={checklist.items}>
             view row(item) {
               <ItemHeading item={item} status_label={label(item.answer.status(), @is_open)}/>
-              earlier = checklist.earlier.get(item.question.id)
-              <LastYearsAnswer client_id={checklist.client_id} year={checklist.year} value={earlier}/>
+              earlier = copy checklist.earlier.get(item.question.id)
+              <LastYearsAnswer
+                client_id={checklist.client_id}
+                year={checklist.year}
+                value={earlier}
+              />
               if @is_open {
-                <AnswerField client_id={checklist.client_id} year={checklist.year} item={item} earlier={earlier}/>
+                <AnswerField
+                  client_id={checklist.client_id}
+                  year={checklist.year}
+                  item={item}
+                  earlier={earlier}
+                />
               } else {
                 <ClosedAnswer client_id={checklist.client_id} item={item}/>
               }
@@ -74,11 +85,11 @@ view YearChecklist(checklist: OwnChecklist) {
 }
 
 table label(status: Status, is_open: Bool) -> Str {
-  :unanswered | true => "Needed"
+  :unanswered | true  => "Needed"
   :unanswered | false => "Not answered"
-  :sent_back  | _ => "Sent back"
-  :to_check   | _ => "Received"
-  :checked    | _ => "Checked"
+  :sent_back  | _     => "Sent back"
+  :to_check   | _     => "Received"
+  :checked    | _     => "Checked"
 }
 
 fn closed_summary(at: Moment) -> (Text, Text) {

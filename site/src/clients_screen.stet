@@ -74,7 +74,9 @@ view ClientsScreen(
         <p>"A client is ready once every question that applies to them is checked."</p>
       </hgroup>
       <div class="row">
-        <button on.click={@is_starting = true}><Icon name={icons.calendar_plus}/>"Start a year"</button>
+        <button on.click={@is_starting = true}>
+          <Icon name={icons.calendar_plus}/>"Start a year"
+        </button>
         <button class="primary" on.click={@is_inviting = true}>
           <Icon name={icons.user_round_plus}/>"Invite a client"
         </button>

@@ -36,8 +36,13 @@ pub view ReviewRow(client_id: Text, year: Year, item: Item, revision_read: Int, 
 pub view ClosedRow(client_id: Str, item: Item) {
   status = item.answer.status()
 
-  <ItemHeading item={item} status_label={if status is :to_check { "Not checked" } else { label(status) }}/>
-  if not item.answer.history.is_empty() { <GivenAnswer client_id={client_id} answer={item.answer}/> }
+  <ItemHeading
+    item={item}
+    status_label={if status is :to_check { "Not checked" } else { label(status) }}
+  />
+  if not item.answer.history.is_empty() {
+    <GivenAnswer client_id={client_id} answer={item.answer}/>
+  }
 }
 
 pub view RetiredRow(client_id: Str, item: Item) {

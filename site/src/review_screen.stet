@@ -35,7 +35,11 @@ view ReviewScreen(id: Text, edit show: Showing = :everything) at "/clients/{id}"
   <ClientYear file={@file} show={edit @show}/>
 }
 
-view PastYearScreen(id: Text, year: Year, edit show: Showing = :everything) at "/clients/{id}/{year}" in Shell {
+view PastYearScreen(
+  id: Text,
+  year: Year,
+  edit show: Showing = :everything,
+) at "/clients/{id}/{year}" in Shell {
   live file = await Server.clients.file(id, year)
 
   <ClientYear file={@file} show={edit @show}/>
@@ -64,11 +68,20 @@ view ClientYear(file: ClientFile, edit show: Showing) {
       </hgroup>
       <div class="row">
         <StageBadge stage={@client.stage}/>
-        if @is_open { <CloseButton key={@client.year} client={@client} marks={file.marks}/> }
+        if @is_open {
+          <CloseButton key={@client.year} client={@client} marks={file.marks}/>
+        }
       </div>
     </header>
     <YearLinks years={file.years} shown={@client.year} path="/clients/{@client.id}"/>
-    if @client.closed is some(stamp) { <ClosedNotice key={@client.year} client={@client} stamp={stamp} is_past={@client.year != file.years.last()}/> }
+    if @client.closed is some(stamp) {
+      <ClosedNotice
+        key={@client.year}
+        client={@client}
+        stamp={stamp}
+        is_past={@client.year != file.years.last()}
+      />
+    }
     <div class="sheet-layout">
       <aside class="stack">
         if @is_open {
@@ -114,7 +127,11 @@ view ClientYear(file: ClientFile, edit show: Showing) {
                   on.read={@revisions_read[(@client.year, item.question.id)] = item.answer.revision}
                 />
               }
-              <LastYearsAnswer client_id={@client.id} year={@client.year} value={file.earlier.get(item.question.id)}/>
+              <LastYearsAnswer
+                client_id={@client.id}
+                year={@client.year}
+                value={copy file.earlier.get(item.question.id)}
+              />
             }
           </Topics>
         </tabs.Panel>

@@ -15,7 +15,9 @@ pub view YearLinks(years: List<Year>, shown: Year, path: Href) {
   <nav class="row year-links" aria-label="Tax years">
     for year in years.reversed() key year {
       href: Href = if year == years.last() { path } else { "{path}/{year}" }
-      <a class="button small" href={href} aria-current={if year == shown { "page" }}>"{year}"</a>
+      <a class="button small" href={href} aria-current={if year == shown { "page" }}>
+        "{year}"
+      </a>
     }
   </nav>
 }

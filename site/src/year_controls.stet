@@ -33,14 +33,20 @@ fn closing_detail(progress: Progress) -> Text {
   "Of its answers, {owed} owed and {unchecked} unchecked, so the year will be marked unfinished. {effect}"
 }
 
-fn how_many(count: Int) -> Text { if count == 0 { "none is" } else { count.with_noun("is", "are") } }
+fn how_many(count: Int) -> Text {
+  if count == 0 { "none is" } else { count.with_noun("is", "are") }
+}
 
 pub view ClosedNotice(client: Client, stamp: Stamp, is_past: Bool) {
   live decision = calls.deciding_on(stamp)
 
   fn start(next: Year) {
     (id, year) = (client.id, client.year)
-    if await dialog.confirm("Start {next} for {client.name}?", starting_detail(next), accept: "Start the year") {
+    if await dialog.confirm(
+      "Start {next} for {client.name}?",
+      starting_detail(next),
+      accept: "Start the year",
+    ) {
       await Server.tax_years.start_next(id, year, @decision.seen)
     }
   }
@@ -55,7 +61,9 @@ pub view ClosedNotice(client: Client, stamp: Stamp, is_past: Bool) {
         <Icon name={icons.lock_open}/>"Reopen {client.year}"
       </button>
       if Year.of(client.year + 1) is some(next) {
-        <button on.click={await start(next)}><Icon name={icons.calendar_plus}/>"Start {next}"</button>
+        <button on.click={await start(next)}>
+          <Icon name={icons.calendar_plus}/>"Start {next}"
+        </button>
       }
     }
   </div>
@@ -70,6 +78,7 @@ pub view StartYearDialog(on.close) {
 
     whom = "{year} for {ids.size.with_noun("client", "clients")}"
     if await dialog.confirm("Start {whom}?", starting_detail(year), accept: "Start the year") {
+      // allow(unchecked-edit): `ids` was fetched for this question, and no refresh changes it.
       await Server.tax_years.start_for_all(year, calls.Seen.of(ids))
       toasts.show("You've started {whom}.", kind: :success)
       await on.close()
@@ -80,7 +89,9 @@ pub view StartYearDialog(on.close) {
     <form on.submit={await start(form)}>
       <hgroup>
         <h2>"Start a year"</h2>
-        <p>"It starts for every client whose year before it is closed, unless their account is disabled."</p>
+        <p>
+          "It starts for every client whose year before it is closed, unless their account is disabled."
+        </p>
       </hgroup>
       <YearField label="Tax year to start"/>
       <footer>
