@@ -24,7 +24,7 @@ pub fn open<T>(user: User, stored: Private<T>) -> read T? {
 pub fn folder_of(db: State, _: Staff, client_id: Str, year: Year) -> Folder {
   claim identical(result, db.saved_folder(client_id, year))
 
-  stored = db.folders.get((client_id, year)) else return Folder {}
+  stored = db.folders.get((client_id, year)) else return Folder { year }
   stored.read(private_rows.read_as(client_id)) else panic("a folder is kept under its owner's id")
 }
 
@@ -38,7 +38,7 @@ pub fn owes_anything(db: State, client_id: Str) -> Bool {
   year = db.year_of(client_id)
   if not db.is_open(client_id, year) { return false }
   stored = db.folders.get((client_id, year))
-  folder = stored?.read(private_rows.read_as(client_id)) else Folder {}
+  folder = stored?.read(private_rows.read_as(client_id)) else Folder { year }
   tally.progress(db.checklist, folder).owed() > 0
 }
 
@@ -60,7 +60,7 @@ pub fn own_folder(db: State, user: User, year: Year) -> Folder {
     fail calls.forbidden("Only clients have a checklist to answer.")
   }
 
-  stored = db.folders.get((user.id, year)) else return Folder {}
+  stored = db.folders.get((user.id, year)) else return Folder { year }
   open(user, stored) else panic("a folder is kept under its owner's id")
 }
 

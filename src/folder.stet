@@ -1,14 +1,15 @@
-// One client's answers: which questions they open, and what a change or a review does to them.
+// One client's answers for a year: which questions they open, and what a change or a review does to them.
 import calls
 import ../share/answer { Answer, Event, Exchange, Happening, Note, Review, Value }
 import ../share/question { Condition, Question }
+import ../share/year { Year, original_year }
 import ./checklist { Checklist }
 import ./folder_rules
 
 const history_size = 30
 
 // The answers are by question id, and include those on retired branches.
-pub data Folder { answers: Map<Text, Answer> = Map() }
+pub data Folder { answers: Map<Text, Answer> = Map(), year: Year = original_year }
 
 // A question that was never answered has a blank Answer.
 pub fn Folder.answer(self, id: Str) -> Answer { @answers.get(id) else Answer {} }
@@ -221,6 +222,7 @@ pub fn Folder.review(edit self, checklist: Checklist, id: Str, verdict: Verdict)
       and was.answer(id).value is not none
       and was.answer(id).revision == verdict.revision)
   claim folder_rules.is_allowed(checklist, :preparer, was, self)
+  claim folder_rules.new_years_are_likely(was, self)
   claim if fails { identical(self, was) } else { @answer(id).review == verdict.review }
   claim if succeeds { @answer(id).awaiting() is none }
   claim @answer(id).value == was.answer(id).value

@@ -7,7 +7,7 @@ import server/members
 import server/private_rows { Private }
 import server/saved_state
 import server/store
-import ../share/year { Year, Years }
+import ../share/year { Year, Years, original_year }
 import ./checklist { Checklist }
 import ./closing { Closing }
 import ./folder { Folder }
@@ -43,9 +43,6 @@ pub State is store.Tables {
   folders as store.key_version(2, by: folder_key_with_year)
   files as store.key_version(2, by: file_key_with_year)
 }
-
-// All that was saved before there were years is for this one.
-const original_year: Year = 2026
 
 fn folder_key_with_year(client_id: Text) -> (Text, Year)? { (client_id, original_year) }
 
@@ -113,7 +110,7 @@ pub fn State.add_own_file(edit self, user: User, year: Year, id: Str, take file:
 
 // A client's answers, for claims. Code gets them from src/access.stet.
 pub spec fn State.saved_folder(self, client_id: Str, year: Year) -> Folder {
-  @folders.row((client_id, year))?.read(private_rows.read_as(client_id)) else Folder {}
+  @folders.row((client_id, year))?.read(private_rows.read_as(client_id)) else Folder { year }
 }
 
 pub const database = saved_state.Database<State>.new()
@@ -218,10 +215,20 @@ pub State is saved_state.Stored {
     kept_owners = tx.keeps_rule("a client's answers stay theirs", stay_with_owners)
     proved require kept_owners
 
-    all_allowed = folders.all_changes(before.folders, ((client_id, _), old_row, new_row) => {
+    // Otherwise a call could put last year's row, with its checks, over the same answers this year.
+    stay_in_years = folders.all_changes(before.folders, ((client_id, year), old_row, new_row) => {
       reader = private_rows.read_as(client_id)
-      old_folder = old_row?.read(reader) else Folder {}
-      new_folder = new_row?.read(reader) else Folder {}
+      (new_row?.read(reader)?.year else year) == (old_row?.read(reader)?.year else year)
+    })
+
+    kept_in_years =
+      tx.keeps_rule("answers stay in the year that they were given for", stay_in_years)
+    proved require kept_in_years
+
+    all_allowed = folders.all_changes(before.folders, ((client_id, year), old_row, new_row) => {
+      reader = private_rows.read_as(client_id)
+      old_folder = old_row?.read(reader) else Folder { year }
+      new_folder = new_row?.read(reader) else Folder { year }
       author = folder_rules.author_of(tx, client_id)
       rule = folder_rules.broken_rule(checklist, author, old_folder, new_folder) else return true
       tx.guard_rule(rule, false)  // so that the log says which one
@@ -231,13 +238,16 @@ pub State is saved_state.Stored {
     kept_answers = tx.keeps_rule("answers change only as their rules allow", all_allowed)
     proved require kept_answers
 
-    years_are_likely = folders.all_changes(before.folders, ((client_id, _), old_row, new_row) => {
-      reader = private_rows.read_as(client_id)
-      folder_rules.new_years_are_likely(
-        old_row?.read(reader) else Folder {},
-        new_row?.read(reader) else Folder {},
-      )
-    })
+    years_are_likely = folders.all_changes(
+      before.folders,
+      ((client_id, year), old_row, new_row) => {
+        reader = private_rows.read_as(client_id)
+        folder_rules.new_years_are_likely(
+          old_row?.read(reader) else Folder { year },
+          new_row?.read(reader) else Folder { year },
+        )
+      },
+    )
 
     kept_years = tx.keeps_rule("a new date is in the years 1900 to 2100", years_are_likely)
     proved require kept_years

@@ -142,8 +142,21 @@ test "a past year never changes, and blocks no edit to the questions" {
 test "no check is carried into a new year" {
   var past = closed_year()
   move_ann_to(edit past, 2027)
-  expect refusal_from(past, each("ann", "pat"), db => db.put_folder("ann", 2027, anns_folder()))
+  carried = Folder { ..anns_folder(), year: 2027 }
+  expect refusal_from(past, each("ann", "pat"), db => db.put_folder("ann", 2027, carried))
     is not none
+}
+
+test "last year's checks can't be moved onto the same answers this year" {
+  var past = closed_year(), same_again = Folder { year: 2027 }
+  move_ann_to(edit past, 2027)
+  for id in ["rental", "let", "agent", "fees", "gifts"] { pick(edit same_again, id, "Yes") }
+  past.put_folder("ann", 2027, same_again)
+
+  // This makes no new row, so the claims in src/main.stet don't stop it.
+  last_years = past.folders.get(("ann", 2026)) else panic("closed_year saves it")
+  expect refusal_from(past, "pat", db => db.folders.put(("ann", 2027), last_years))
+    == "answers stay in the year that they were given for"
 }
 
 test "a closed year keeps the questions that it had, and who closed it" {
