@@ -101,6 +101,8 @@ export mutation save(
   seen: Seen<Question>,
   entry: Edit<Entry>,
 ) -> Entry {
+  claim if succeeds { (old db).is_open(user.id, year) }
+
   // What's saved is what the client entered, as it's read for the question that they saw.
   claim if succeeds {
     any Edit<Entry>.over returned typed {

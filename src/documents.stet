@@ -28,6 +28,8 @@ export mutation add(
 
 NewDocument is backend_uploads.Change {
   fn save(self, user: User, edit db: State, edit tx: Tx, saved: SavedFile) {
+    claim if succeeds { (old db).is_open(user.id, @year) }
+
     var folder = access.own_open_folder(db, user, @year)
     question = answers.question_as_seen(db, folder, Seen.of(@question))
     if question.kind is not :document { fail calls.invalid("That question doesn't take a file.") }
@@ -66,6 +68,7 @@ export mutation remove(
   file_id: Text,
 ) {
   spec was = (old db).saved_folder(user.id, year)
+  claim if succeeds { (old db).is_open(user.id, year) }
 
   // The client is asked the same questions, no note is hidden, and no answer stops being owed.
   claim every question in db.checklist.questions {

@@ -1,4 +1,4 @@
-// One client's answers for a year: which questions they open, and what a change or a review does to them.
+// A client's answers for one year: which questions they open, and what a change or a review does.
 import calls
 import ../share/answer { Answer, Event, Exchange, Happening, Note, Review, Value }
 import ../share/question { Condition, Question }

@@ -19,6 +19,8 @@ export mutation decide(
   seen: Seen<Version>,
   review: Review,
 ) {
+  claim if succeeds { (old db).is_open(client_id, year) }
+
   // A decision is saved only on the very answer that the preparer names, as it's saved now.
   spec id = seen.value.question_id
   claim if succeeds {
@@ -60,6 +62,7 @@ export mutation reply(
   seen: Seen<Version>,
   text: Note,
 ) {
+  claim if succeeds { (old db).is_open(user.id, year) }
   claim if succeeds {
     (old db).saved_folder(user.id, year).answer(seen.value.question_id).review == seen.value.review
       and db.saved_folder(user.id, year).answer(seen.value.question_id).history.last()?.what

@@ -19,6 +19,7 @@ export mutation close(
   seen: Seen<Map<Text, Mark>>,
 ) {
   claim keeps_answers(old db, db)
+  claim changes_only_closing(client_id, year, old db, db)
   claim if succeeds {
     db.closings.row((client_id, year))?.checklist == (old db).checklist
   }
@@ -56,6 +57,7 @@ export mutation reopen(
   seen: Seen<Stamp>,
 ) {
   claim keeps_answers(old db, db)
+  claim changes_only_closing(client_id, year, old db, db)
   claim if succeeds { db.is_open(client_id, year) }
 
   _ = clients.as_client(tx.members.get(client_id))
@@ -73,6 +75,7 @@ export mutation start_next(
   seen: Seen<Stamp>,
 ) {
   claim keeps_answers(old db, db)
+  claim db.years.differs_only_at(old db.years, client_id)
   claim if succeeds {
     (old db).year_of(client_id) == year and db.year_of(client_id) == year + 1
   }
@@ -145,4 +148,9 @@ fn check_closed_as_seen(db: State, client_id: Str, year: Year, seen: Seen<Stamp>
 // Whether every answer, check, note and file is just as it was, for every client and year.
 spec fn keeps_answers(before: State, after: State) -> Bool {
   identical(after.folders, before.folders) and identical(after.files, before.files)
+}
+
+spec fn changes_only_closing(client_id: Text, year: Year, before: State, after: State) -> Bool {
+  after.closings.differs_only_at(before.closings, (client_id, year))
+    and identical(after.years, before.years)
 }
