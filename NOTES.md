@@ -43,7 +43,7 @@ Tax years:
 - Closing is also refused if a note, a reply or a retired answer has changed, or a check was taken back and made again. Rewording or moving a question doesn't stop it.
 - A client is told when their year was closed, but not by whom, since they see no preparer's name while it's open.
 - Until the next year is started, a closed one can be reopened, under today's questions. So its answers block the same edits as an open year's. A past year's block none.
-- Starting a year can't be undone, and sends no mail. Starting it for everyone leaves out disabled accounts, and is refused if those clients are no longer the ones that the preparer was told of. A disabled client's year can still be started from their own page.
+- Starting a year can't be undone, and sends no mail. Starting it for everyone leaves out disabled accounts, and is refused if those clients are no longer the ones that the preparer was told of. Their closed year goes on blocking edits until it's started for them alone, or once they're enabled.
 - A closed or past year also shows the answers from the year before it. "Same as last year" is only for a text question that's unanswered, and not for a document that was answered in words.
 - Rewording a question keeps its answers and checks. To ask something different, add a new question.
 - A choice shows as picked as soon as it's tapped. If it can't be saved, it goes back, and the client is told.
