@@ -1,7 +1,7 @@
 # Notes
 
 ## Open questions for the owner
-None.
+- Should "Mark all checked" take in an answer that the client changed after the page was opened? Its ticket says that it checks the answers that are waiting, but SPEC.md says that such an answer can't be checked. SPEC.md wins for now, so that answer is left out until the preparer presses "I've read it".
 
 ## Rules that must always hold
 Who may see and do what:
@@ -19,6 +19,7 @@ Questions and answers:
 - Changing an answer clears no other check, and changes no other answer.
 - An answer on a retired branch is kept. It's never counted, and can't be changed or checked until its branch opens again.
 - A preparer can't check an answer that the client has changed since the screen was loaded, even if they changed it back. No call does so, including any that's added later.
+- "Mark all checked" checks only answers that are waiting, for one client's open year. It changes no answer, note, file or earlier check, and its checks are saved together or not at all.
 - An answer's revision never goes down, and a saved file is never replaced.
 - An answer that's sent back has a note, and is owed until the client gives a new answer, adds a file or replies, or a preparer decides otherwise.
 - Removing a file never makes a client owe less, and never hides a note that they still have to deal with.
@@ -51,6 +52,9 @@ Tax years:
 - A client is asked to confirm before they pick another choice that would clear a check. They're told how many it would clear on the questions that they can see. Those on retired answers are cleared with no warning. Changing back doesn't restore them.
 - A client is told how many of their answers are retired, and only a preparer can read those, or the notes on them.
 - If an answer changes while a preparer has it on screen, they press "I've read it" before they can check it or send it back.
+- "Mark all checked" is on the All and To check tabs while an open year has answers to check. Its confirmation names the client, the year and how many, and the page then says how many it checked. Each is an ordinary check. It sends no mail, and doesn't close the year.
+- It leaves out any answer that still needs "I've read it", and its confirmation says how many. If that's all of them, it only asks the preparer to read them.
+- It checks no more than the answers that were confirmed. If the client changes one of those first, or one above it, it checks none and says why. One that a preparer has since decided on or paused is left as it is, and the rest are checked.
 - A reply to a note isn't a change, so the checks beneath that answer stay. A note stays if only an answer above it changes.
 - Sending an answer back sends no mail. A preparer can email a reminder to a client who owes something, at most once an hour. It names the year, and no question or answer. If mail is held up, they get just one, and none if they've finished or left by then. Closing their year cancels it, even if that's then reopened. The hour between reminders runs on into a new year.
 - Only a yes-or-no question, or one with choices, can have follow-ups. A follow-up has one parent, and any of several answers can open it.
