@@ -9,8 +9,8 @@ limits src/main.stet
   may edit ($DATA or data) including $MORE_DATA
   // So no change is left out of the proofs in src/state.stet.
   nobody may use saved_state.Tx.skip_proof
-  // So the revision that it compares comes from a preparer's screen, and never from the server.
-  nobody may use src/reviews.decide
+  // So the revisions that they compare come from a preparer's screen, and never from the server.
+  nobody may use src/reviews.decide, src/reviews.check_all
   // An account takes an invitation.
   nobody may use backend.sign_up, members.sign_up, members.sign_up_and_log_in
   nobody may use members.sign_up_as_guest, members.sign_up_by_name, members.sign_up_with_identity

@@ -4,6 +4,7 @@ import server/scenarios { TestClient, anonymous }
 import server/two_worlds
 import ./account { joined, signed_in }
 import ./answers { answering, give, own_item, own_year }
+import ./check_all { checking_all }
 import ./checklist { after }
 import ./documents { landlord, upload }
 import ./main { play }
@@ -80,7 +81,7 @@ fn set_up_users(name: Str) -> Customer {
     staff: [copy admin, copy clerk],  // They may see every user's data.
     staff_only: [
       "/_calls/people/*", "/_calls/questions/*", "/_calls/clients/*", "/_calls/reviews/decide",
-      "/_calls/reminders/*", "/_calls/tax_years/*",
+      "/_calls/reviews/check_all", "/_calls/reminders/*", "/_calls/tax_years/*",
     ],
     refused: [(signed_out, "/_calls/account/my_name"), (clerk, only_for_admins)],
     leavers: [(leaver, admin.new_call(Server.people.set_disabled(leaver_id, true)))],
@@ -97,6 +98,7 @@ pub fn use_every_feature(preparer: TestClient, client: TestClient, client_id: St
 
   give(client, id, "{name} has lost it")
   judge(preparer, client_id, id, :checked)
+  _ = preparer.send(checking_all(preparer, client_id))
   judge(preparer, client_id, id, :sent_back("Look again, {name}"))
   client.send(
     Server.reviews.reply(

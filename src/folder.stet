@@ -247,6 +247,13 @@ pub fn Folder.review(edit self, checklist: Checklist, id: Str, verdict: Verdict)
   @answers[id] = answer
 }
 
+// The caller has to see that the preparer has read these answers as they are now.
+pub fn Folder.check_each(edit self, checklist: Checklist, ids: [Text], preparer: Str, at: Moment) {
+  for id in ids {
+    @review(checklist, id, Verdict { review: :checked, revision: @answer(id).revision, preparer, at })
+  }
+}
+
 // ## Helpers
 
 pub fn Folder.check_applies(self, checklist: Checklist, id: Str) {

@@ -35,10 +35,15 @@ claim never uses private_rows.read_as except [
 claim never uses access.owes_anything except [reminders.Reminder.save, reminders.deliver]
 
 // No call checks an answer that has changed since the preparer read it. The store's rules let
-// nobody check their own, and only `reviews.decide`, which compares revisions, can save anyone
-// else's. Nor can a saved row be moved to another client or year. A function that's added to these
-// lists is free to break that, so it needs decide's claims.
-claim never uses state.State.put_folder except [reviews.decide, state.State.put_own_folder]
+// nobody check their own, and only `reviews.decide` and `reviews.check_all`, which compare
+// revisions, can save anyone else's. Nor can a saved row be moved to another client or year. A
+// function that's added to these lists is free to break that, so it needs claims like theirs.
+claim never uses state.State.put_folder except [
+  reviews.decide,
+  reviews.check_all,
+  state.State.put_own_folder,
+]
+
 claim never uses private_rows.Private.new except [state.State.put_folder, state.State.add_own_file]
 
 // Nobody gets a new account without an invitation, apart from an admin named in the settings.

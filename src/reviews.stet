@@ -6,6 +6,7 @@ import ../share/year { Year }
 import ./access
 import ./account
 import ./clients
+import ./closing { Mark }
 import ./folder { Verdict }
 import ./state { State }
 
@@ -52,6 +53,41 @@ export mutation decide(
   // That has refused any change of the client's, so what differs now is a preparer's doing.
   seen.check_unchanged(current, "Someone has reviewed that answer since you saw it.")
   db.put_folder(client_id, year, folder)
+}
+
+// Checks the answers that the preparer confirmed, which `seen` has by question id. Returns how many
+// it checked.
+export mutation check_all(
+  staff: Staff,
+  edit db: State,
+  edit tx: Tx,
+  client_id: Text,
+  year: Year,
+  seen: Seen<Map<Text, Mark>>,
+) -> Int {
+  _ = clients.as_client(tx.members.get(client_id))
+  access.check_not_own(tx, client_id)
+  db.check_open(client_id, year)
+  var folder = access.folder_of(db, staff, client_id, year)
+  if seen.value.any((id, mark) => folder.answer(id).revision != mark.revision) {
+    fail calls.invalid(
+      "The client has changed an answer since you saw it, so none was checked. Please read it again."
+    ).with_code("changed_elsewhere")
+  }
+
+  // Any other difference is a preparer's doing, such as a note, and that's left to stand.
+  current = closing.marks(db.checklist, folder)
+  ids = seen.value.keys().filter(id => {
+    current.get(id) is some(mark)
+      and mark.applies
+      and mark.status is :to_check
+      and seen.value.get(id) == mark
+  })
+
+  if ids.is_empty() { return 0 }
+  folder.check_each(db.checklist, ids, account.name_of(db, staff.id), tx.now)
+  db.put_folder(client_id, year, folder)
+  ids.size
 }
 
 export mutation reply(

@@ -95,7 +95,8 @@ pub fn State.check_open(self, client_id: Str, year: Year) {
   }
 }
 
-// Only `reviews.decide` may save someone else's answers, as src/main.stet claims.
+// Only `reviews.decide` and `reviews.check_all` may save someone else's answers, as src/main.stet
+// claims.
 pub fn State.put_folder(edit self, client_id: Str, year: Year, take folder: Folder) {
   @folders.put((client_id, year), Private(client_id, folder))
 }

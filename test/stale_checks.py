@@ -32,6 +32,10 @@ BY_DECIDE = """
   saved = access.folder_of(db, staff, client_id, year).answer(id).version(id)
   decide(staff, edit db, edit tx, client_id, year, Seen.of(saved), :checked)"""
 
+BY_CHECK_ALL = """
+  saved = closing.marks(db.checklist, access.folder_of(db, staff, client_id, year))
+  _ = check_all(staff, edit db, edit tx, client_id, year, Seen.of(saved))"""
+
 
 def check():
     done = subprocess.run(["stet", "check"], cwd=COPY, capture_output=True, text=True)
@@ -60,3 +64,4 @@ expect_refusal(
     imports="import server/private_rows { Private }\n",
 )
 expect_refusal("which nobody may use", "src/reviews.stet", BY_DECIDE)
+expect_refusal("which nobody may use", "src/reviews.stet", BY_CHECK_ALL)

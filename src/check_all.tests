@@ -1,0 +1,228 @@
+// The call behind "Mark all checked".
+import calls { ExportCall, Seen }
+import tasks
+import server/scenarios { TestClient, anonymous, checkpoint, kill, start, wait }
+import ../share/answer { Answer, Review }
+import ../share/entry { Entry }
+import ../share/progress { Progress }
+import ./account { signed_in }
+import ./answers { answering, give, own_item }
+import ./documents { remove_file, upload }
+import ./main { play }
+import ./people { invited }
+import ./reviews { deciding, judge, send_reply }
+import ./tax_years { Season, close_year, move_on }
+import ./clients
+import ./questions
+
+with scenarios
+
+// Ann has given all 14 of her answers for 2026, and none is checked.
+pub fn unchecked_season() -> Season {
+  signed_in("admin").send(Server.questions.add_standard())
+  ((pat, _), (ann, ann_id)) = (invited("pat", :preparer), invited("ann"))
+  given: [(Str, Entry)] = [
+    ("status", "Married"), ("spouse", "Sam Lee"), ("employed", "Yes"), ("rental", "Yes"),
+    ("rent", "18400"),
+  ]
+
+  for (id, entry) in given { give(ann, id, entry) }
+  upload(ann, "w2", "acme.pdf")
+  for id in [
+    "moved", "dependents", "freelance", "invested", "mortgage", "repairs", "charity", "estimated",
+  ] {
+    give(ann, id, "No")
+  }
+
+  Season { pat, ann, ann_id }
+}
+
+// The call that a preparer's screen would make, if it were loaded now.
+pub fn checking_all(preparer: TestClient, client_id: Str) -> ExportCall<Int> {
+  file = preparer.send(Server.clients.file(client_id))
+  var waiting = copy file.marks
+  waiting.retain((_, mark) => mark.applies and mark.status is :to_check)
+  Server.reviews.check_all(client_id, file.client.year, Seen.of(waiting))
+}
+
+pub fn saved_answer(season: Season, id: Str) -> Answer {
+  sheet = season.file().sheet
+  (sheet.applying + sheet.retired).first_where(it => it.question.id == id)?.answer
+    else panic("it isn't on the sheet")
+}
+
+// Who has checked each answer that applies, as its history tells.
+pub fn checkers(season: Season) -> List<Text> {
+  season.file().sheet.applying.map(item => {
+    item.answer.history
+      .filter_map(it => if it.what is :reviewed(name, :checked) { some(copy name) } else { none })
+      .join(" ")
+  })
+}
+
+fn Season.progress(self) -> Progress { @file().client.progress }
+
+test "one call checks every waiting answer for good, and sends no mail" {
+  play(() => {
+    season = unchecked_season()
+    (before, since) = (season.file().sheet.applying, checkpoint())
+    expect season.pat.send(checking_all(season.pat, season.ann_id)) == 14
+    wait(10m)
+    expect since.outgoing_calls("MAIL").is_empty()
+
+    kill()
+    start([])
+    file = season.file()
+    expect file.client.progress == Progress { checked: 14 } and file.client.stage == :ready
+    expect checkers(season) == List.filled(14, Text("pat"))
+    expect file.sheet.applying.map(it => it.answer.value) == before.map(it => it.answer.value)
+    expect season.ann.get(season.w2_path()).contains("%PDF-1.7 acme.pdf")
+  })
+}
+
+test "a call that names a checked, sent back, blank or retired answer leaves it as it is" {
+  play(() => {
+    season = unchecked_season()
+    Season { pat, ann, ann_id } = season
+    judge(invited("quinn", :preparer).0, ann_id, "status", :checked)
+    judge(pat, ann_id, "rent", :sent_back("With the deposit?"))
+    judge(pat, ann_id, "w2", :sent_back("That's last year's."))
+    remove_file(ann, "w2", "acme.pdf")
+    give(ann, "repairs", "Yes")
+    season.set_paused("moved", true)
+    others = ["status", "rent", "w2", "repair-cost", "moved"]
+    before = others.map(id => saved_answer(season, id))
+    expect pat.send(Server.reviews.check_all(ann_id, 2026, Seen.of(season.file().marks))) == 10
+    expect others.map(id => saved_answer(season, id)) == before
+    expect season.progress() == Progress { unanswered: 2, sent_back: 1, checked: 11 }
+  })
+}
+
+test "a request that arrives twice checks each answer once, and doesn't undo an uncheck" {
+  play(() => {
+    season = unchecked_season()
+    Season { pat, ann_id, .. } = season
+    call = checking_all(pat, ann_id)
+    expect pat.send(call) == 14
+    expect pat.send(call) == 0
+    expect checkers(season) == List.filled(14, Text("pat"))
+
+    judge(pat, ann_id, "spouse", :waiting)
+    expect pat.send(call) == 0 and season.progress() == Progress { to_check: 1, checked: 13 }
+  })
+}
+
+test "the same request from its client, another client or a visitor is refused" {
+  play(() => {
+    (season, (bo, _)) = (unchecked_season(), invited("bo"))
+    (call, before) = (checking_all(season.pat, season.ann_id), season.file())
+    for client in [season.ann, bo] { expect client.send(call) fails e and e.kind is :forbidden }
+    expect anonymous().post_call(call).status() == 401
+    expect season.file() == before
+
+    signed_in("admin").send(Server.people.set_role(season.ann_id, :preparer))
+    expect season.ann.send(call) fails e and e.message == "There's no such client."
+  })
+}
+
+type Change = amount | changed_back | above | new_file | removed_file | reply
+
+test "nothing is checked if the client has changed one of the answers since" {
+  change = each(Change.all)
+  play(() => {
+    season = unchecked_season()
+    Season { pat, ann, ann_id } = season
+    call = checking_all(pat, ann_id)
+    match change {
+      :amount => give(ann, "rent", "1840")
+      :changed_back => for entry in ["1840", "18400"] { give(ann, "rent", entry) }
+      :above => give(ann, "rental", "No")
+      :new_file => upload(ann, "w2", "other.pdf")
+      :removed_file => remove_file(ann, "w2", "acme.pdf")
+      :reply => {
+        judge(pat, ann_id, "rent", :sent_back("With the deposit?"))
+        send_reply(ann, "rent", "Without.")
+      }
+    }
+
+    before = season.file()
+    expect pat.send(call) fails e and e.code == "changed_elsewhere"
+    expect season.file() == before
+  })
+}
+
+test "what a colleague has done since stands, a new answer waits, and the rest are checked" {
+  play(() => {
+    (season, (quinn, _)) = (unchecked_season(), invited("quinn", :preparer))
+    Season { pat, ann, ann_id } = season
+    give(ann, "repairs", "Yes")
+    call = checking_all(pat, ann_id)
+    give(ann, "repair-cost", "900")
+    judge(quinn, ann_id, "status", :checked)
+    judge(quinn, ann_id, "rent", :sent_back("With the deposit?"))
+    for review in [Review.checked, Review.waiting] { judge(quinn, ann_id, "spouse", review) }
+    season.set_paused("moved", true)
+    others = ["repair-cost", "status", "rent", "spouse", "moved"]
+    before = others.map(id => saved_answer(season, id))
+    expect pat.send(call) == 10
+    expect others.map(id => saved_answer(season, id)) == before
+    expect season.progress() == Progress { sent_back: 1, to_check: 2, checked: 11 }
+  })
+}
+
+test "a call for a closed or past year checks nothing, there or in the next" {
+  is_past = each(false, true)
+  play(() => {
+    season = unchecked_season()
+    Season { pat, ann, ann_id } = season
+    call = checking_all(pat, ann_id)
+    if is_past {
+      move_on(pat, ann_id)
+      give(ann, "status", "Married")
+    } else {
+      close_year(pat, ann_id)
+    }
+
+    expect pat.send(call) fails e
+      and e.message == "The tax year 2026 is closed, so nothing was saved."
+    expect season.progress().checked == 0
+    expect pat.send(Server.clients.file(ann_id, 2026)).client.progress == Progress { to_check: 14 }
+  })
+}
+
+test "two presses, a note and a change at the same time check nothing twice or unread" {
+  play(() => {
+    (season, (quinn, _)) = (unchecked_season(), invited("quinn", :preparer))
+    Season { pat, ann, ann_id } = season
+    (call, change) = (checking_all(pat, ann_id), answering(own_item(ann, "rent"), "1840"))
+    note = deciding(quinn, ann_id, "spouse", :sent_back("Not Samuel?"))
+    replies = simulate(only: [], () => {
+      tasks.map_index(4, i => match i {
+        0 => pat.post_call(call)
+        1 => quinn.post_call(call)
+        2 => quinn.post_call(note)
+        else => ann.post_call(change)
+      })
+    })
+
+    told = replies[..2].filter(it => it.status() == 200).sum(it => it.int_at(""))
+    is_noted = saved_answer(season, "spouse").review is :sent_back(_)
+    expect is_noted == (replies[2].status() < 300)
+    expect told == 0 or told == if is_noted { 13 } else { 14 }
+    expect checkers(season).count(it => it is "pat" | "quinn") == told
+    expect checkers(season).count(it => it == "") == 14 - told
+    expect saved_answer(season, "rent").review is :waiting
+  })
+}
+
+test "all of the checks are saved or none is, even if the server crashes or its disk fails" {
+  play(() => {
+    season = unchecked_season()
+    same_key = season.pat.with_header("idempotency-key", "k1")
+    call = checking_all(season.pat, season.ann_id)
+    _ = simulate(() => same_key.post_call(call))
+    progress = season.progress()
+    expect progress == Progress { to_check: 14 } or progress == Progress { checked: 14 }
+    expect same_key.send(call) == 14 and checkers(season) == List.filled(14, Text("pat"))
+  })
+}
