@@ -7,6 +7,7 @@ import ../../share/year { Year }
 import ../../src/clients { Client, ClientFile }
 import ../../src/reminders
 import ../../src/sheet { Item, Sheet }
+import ./check_all_button { CheckAllButton }
 import ./layout { Shell }
 import ./marks { StageBadge }
 import ./review_row { ClosedRow, RetiredRow, ReviewRow }
@@ -60,6 +61,14 @@ view ClientYear(file: ClientFile, edit show: Showing) {
   var revisions_read =
     Map.of(file.sheet.applying, item => ((@client.year, item.question.id), item.answer.revision))
 
+  fn revision_read(item: Item) -> Int {
+    @revisions_read.get((@client.year, item.question.id)) else 0
+  }
+
+  live read_ids = Showing.to_check.items(file.sheet)
+    .filter(item => item.answer.revision == revision_read(item))
+    .map(item => item.question.id)
+
   <title>"{@client.name}, {@client.year}"</title>
   <main class="flow">
     <header>
@@ -112,6 +121,9 @@ view ClientYear(file: ClientFile, edit show: Showing) {
               "These questions no longer apply. Their answers are kept, and never counted."
             </p>
           }
+          if @is_open and @client.progress.to_check > 0 and @showing is :everything | :to_check {
+            <CheckAllButton client={@client} marks={file.marks} read_ids={@read_ids}/>
+          }
           <Topics items={@items}>
             view row(item) {
               if @showing is :retired {
@@ -123,7 +135,7 @@ view ClientYear(file: ClientFile, edit show: Showing) {
                   client_id={@client.id}
                   year={@client.year}
                   item={item}
-                  revision_read={@revisions_read.get((@client.year, item.question.id)) else 0}
+                  revision_read={revision_read(item)}
                   on.read={@revisions_read[(@client.year, item.question.id)] = item.answer.revision}
                 />
               }
