@@ -9,7 +9,6 @@ import ./main { play }
 import ./people { invited }
 import ./reviews { judge, send_reply }
 import ./tax_years { Season, close_year, move_on }
-import ./clients
 
 with scenarios, test_tabs
 

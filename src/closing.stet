@@ -35,7 +35,7 @@ pub fn marks(checklist: Checklist, folder: Folder) -> Map<Text, Mark> {
   found
 }
 
-fn mark_of(answer: Answer, applies: Bool) -> Mark {
+pub fn mark_of(answer: Answer, applies: Bool) -> Mark {
   Mark {
     applies,
     revision: answer.revision,

@@ -238,20 +238,47 @@ pub fn Folder.review(edit self, checklist: Checklist, id: Str, verdict: Verdict)
   }
 
   check_answered(answer)
-  answer.review = verdict.review
-  record(edit answer.history, Event {
-    at: verdict.at,
-    what: :reviewed(verdict.preparer, verdict.review),
-  })
-
+  give_review(edit answer, verdict.review, verdict.preparer, verdict.at)
   @answers[id] = answer
 }
 
 // The caller has to see that the preparer has read these answers as they are now.
 pub fn Folder.check_each(edit self, checklist: Checklist, ids: [Text], preparer: Str, at: Moment) {
-  for id in ids {
-    @review(checklist, id, Verdict { review: :checked, revision: @answer(id).revision, preparer, at })
+  proved require every id in ids {
+    @applying(checklist).has(id) and @answer(id).value is not none
   }
+
+  spec was = old self
+  claim folder_rules.is_allowed(checklist, :preparer, was, self)
+  claim folder_rules.new_years_are_likely(was, self)
+  claim every id: Text {
+    if ids.has(id) {
+      is_checked_copy(@answer(id), was.answer(id))
+    } else {
+      identical(@answer(id), was.answer(id))
+    }
+  }
+
+  for id, edit answer in @answers {
+    invariant every other: Text {
+      if ids.has(other) and not _rest.has(other) {
+        is_checked_copy(@answer(other), was.answer(other))
+      } else {
+        identical(@answer(other), was.answer(other))
+      }
+    }
+
+    if ids.has(id) { give_review(edit answer, :checked, preparer, at) }
+  }
+}
+
+fn give_review(edit answer: Answer, review: Review, preparer: Str, at: Moment) {
+  answer.review = review
+  record(edit answer.history, Event { at, what: :reviewed(preparer, review) })
+}
+
+pub spec fn is_checked_copy(after: Answer, before: Answer) -> Bool {
+  after.review is :checked and after.value == before.value and after.revision == before.revision
 }
 
 // ## Helpers

@@ -7,7 +7,7 @@ import ./access
 import ./account
 import ./clients
 import ./closing { Mark }
-import ./folder { Verdict }
+import ./folder { Verdict, is_checked_copy }
 import ./state { State }
 
 // With `:waiting`, this takes back a check or a note.
@@ -65,6 +65,39 @@ export mutation check_all(
   year: Year,
   seen: Seen<Map<Text, Mark>>,
 ) -> Int {
+  spec was = (old db).saved_folder(client_id, year)
+  claim if succeeds { (old db).is_open(client_id, year) }
+  claim if succeeds {
+    every id, mark in seen.value { was.answer(id).revision == mark.revision }
+  }
+
+  // It checks and counts just the named answers that are still waiting as the preparer saw them.
+  spec due = seen.value.keys().filter(id => {
+    was.applying((old db).checklist).has(id)
+      and was.answer(id).status() is :to_check
+      and seen.value.get(id) == closing.mark_of(was.answer(id), true)
+  })
+
+  claim if succeeds {
+    result == due.size and every id in due {
+      is_checked_copy(db.saved_folder(client_id, year).answer(id), was.answer(id))
+    }
+  }
+
+  // Nothing changes, for any client or year, but a named answer that was waiting and is unchanged.
+  claim identical(db.files, old db.files) and identical(db.closings, old db.closings)
+  claim every key: (Text, Year) {
+    every id: Text {
+      before = (old db).saved_folder(key.0, key.1).answer(id)
+      identical(db.saved_folder(key.0, key.1).answer(id), before)
+        or (key.0 == client_id
+          and key.1 == year
+          and due.has(id)
+          and before.review is :waiting
+          and seen.value.get(id)?.revision == before.revision)
+    }
+  }
+
   _ = clients.as_client(tx.members.get(client_id))
   access.check_not_own(tx, client_id)
   db.check_open(client_id, year)
@@ -76,17 +109,20 @@ export mutation check_all(
   }
 
   // Any other difference is a preparer's doing, such as a note, and that's left to stand.
-  current = closing.marks(db.checklist, folder)
+  applying = folder.applying(db.checklist)
   ids = seen.value.keys().filter(id => {
-    current.get(id) is some(mark)
-      and mark.applies
-      and mark.status is :to_check
-      and seen.value.get(id) == mark
+    answer = folder.answer(id)
+    applying.has(id)
+      and answer.status() is :to_check
+      and seen.value.get(id) == closing.mark_of(answer, true)
   })
 
+  prove ids == due
   if ids.is_empty() { return 0 }
   folder.check_each(db.checklist, ids, account.name_of(db, staff.id), tx.now)
+  spec checked = folder
   db.put_folder(client_id, year, folder)
+  prove identical(db.saved_folder(client_id, year), checked)
   ids.size
 }
 

@@ -15,7 +15,9 @@ pub view CheckAllButton(client: Client, marks: Map<Text, Mark>, read_ids: List<T
     var confirmed = copy marks
     confirmed.retain((question_id, _) => read_ids.has(question_id))
     unread = client.progress.to_check - confirmed.size
-    if confirmed.is_empty() { fail calls.invalid("Nothing was checked. {unread_notice(unread)}") }
+    if confirmed.is_empty() {
+      fail calls.invalid("Nothing was checked. {unread_notice(unread)}")
+    }
 
     effect = "Each check is under your name, and can be taken back on its own."
     if await dialog.confirm(
@@ -23,6 +25,7 @@ pub view CheckAllButton(client: Client, marks: Map<Text, Mark>, read_ids: List<T
       if unread == 0 { effect } else { "{effect} {unread_notice(unread)}" },
       accept: "Check {answers(confirmed.size)}",
     ) {
+      // allow(unchecked-edit): `confirmed` has only answers that were read, and no refresh changes it.
       checked = await Server.reviews.check_all(id, year, calls.Seen.of(confirmed))
       toasts.show(outcome(checked, confirmed.size - checked), kind: :success)
     }
