@@ -2,11 +2,14 @@
 import test_tabs { BrowserTab, css }
 import server/scenarios { becomes_true, wait }
 import ../share/progress { Progress }
-import ./answers { give, own_item }
+import ./account { signed_in }
+import ./answers { answering, give, own_item }
 import ./check_all { checkers, saved_answer, unchecked_season }
 import ./checklist_page { figures, press }
 import ./main { play }
 import ./people { invited }
+import ./question_details { Details }
+import ./questions
 import ./reviews { judge, send_reply }
 import ./tax_years { Season, close_year, move_on }
 
@@ -194,5 +197,20 @@ test "a confirmation that outlasts its year checks nothing in the next" {
     tab.click(button)
     expect tab.count(css("dialog")) == 0 and tab.has_text(css("body"), "Nothing was checked.")
     expect season.file().client.progress == Progress { unanswered: 10, to_check: 1 }
+  })
+}
+
+test "one press checks 300 answers" {
+  set_time_limit(3m)
+  play(() => {
+    (pat, (ann, ann_id)) = (signed_in("admin"), invited("ann"))
+    for _ in 0..300 {
+      _ = pat.send(Server.questions.add(Details { prompt: "Any tips?" }))
+    }
+
+    for item in ann.send(Server.answers.mine()).items { _ = ann.send(answering(item, "No")) }
+    tab = pat.open_tab("/clients/{ann_id}")
+    check_all(tab, "300 answers")
+    expect tab.is_visible("300 of 300 checked")
   })
 }
