@@ -1,6 +1,6 @@
 # What We Still Need
 
-A tax preparer's branching checklist, written in Stet. The office writes its questions once, or starts from a standard set. Each client sees only those that apply to them, and answers with a choice, text, an amount, a date or files. A date has to be in the years 1900 to 2100, though one that an earlier release saved stays as it is. A preparer checks each answer or sends it back with a note, and their list shows who is ready to start.
+A tax preparer's branching checklist, written in Stet. The office writes its questions once, or starts from a standard set. Each client sees only those that apply to them, and answers with a choice, text, an amount, a date or files. A date has to be in the years 1900 to 2100, though one that an earlier release saved stays as it is. A preparer checks each answer or sends it back with a note, or marks all that are waiting checked in one go. Their list shows who is ready to start.
 
 A client works on one tax year at a time. A preparer closes it, which makes it a record that both sides can read, and can reopen it until they start the next, for that client or from the list for everyone. The new year starts blank, with last year's checked answers beside its questions. NOTES.md has the rules.
 
@@ -24,15 +24,16 @@ The proofs cover every checklist and every set of answers, for calls that return
 
 **Of the calls themselves** (src/answers.stet, documents.stet, reviews.stet, questions.stet, tax_years.stet and privacy.stet):
 - The checklist that a client is sent has just the questions that apply to them, with their own saved answers and counts, and of an answer's history, just a reply that awaits a preparer and its note. Finding the note for a reply that an earlier release saved is only tested. The same holds of a closed or past year, under the questions that it was closed with. Any earlier answer in it is their own, from the year before, and is for a question that applies.
-- An answer, a file, a removal, a reply or a decision is accepted only if the year that its call names is open. That the page names the year on its screen is only tested.
+- An answer, a file, a removal, a reply, a decision or "Mark all checked" is accepted only if the year that its call names is open. That the page names the year on its screen is only tested.
 - Removing a file leaves the same questions applying, keeps every note word for word, and leaves every answer owed that was. It leaves no check on that answer, and raises its revision.
 - An answer, a reply or a decision that's accepted is saved for the right client, year and question. The answer is what was read from the client's entry, though that reading is only tested. A decision touches no other answer of any client's, in any year, and is accepted only if the saved answer has the revision, and the check or note, that the call names. That the page names the revision which the preparer read is only tested.
+- "Mark all checked" is accepted only if every answer that it names has the revision that it names. It then checks just those of them that apply and are still waiting as the call describes them, and returns how many. It keeps their values, touches no other answer, check or note of any client's in any year, changes no file, and closes no year. That the page names just the waiting answers which the preparer has read is only tested, and so are the entry in each history, and noticing a check that was made and taken back.
 - Adding, editing, moving, pausing or deleting one question leaves every other question as it was, and every answer, check and note. The order that they end up in is only tested.
 - A year is closed only if the questions that apply are those that the call names, and each answer that it names has that revision and is as checked, unchecked, sent back or unanswered as it says. That the page names what the preparer saw is only tested, and so is noticing a new note, or a check that was taken back and made again.
 - Closing, reopening and starting a year leave every answer, check, note and file as it was. Closing and reopening touch only the year that's named, and a start moves only the clients that are named. That disabled accounts are left out, and nobody else is, is only tested.
 - What a client is told when they read their checklist for any year, answer, reply or remove a file doesn't depend on anyone else's answers or files. Nor does which files they may open. That covers refusals. It leaves out adding a file and the calls for accounts, which are only tested, and how long a reply takes.
 
-That these calls accept a valid answer, removal, reply, decision, edit, closing, reopening or start is only tested.
+That these calls accept a valid answer, removal, reply, decision, "Mark all checked", edit, closing, reopening or start is only tested.
 
 **Of every call and job, including any that's added later** (src/state.stet and folder_rules.stet). The store checks these again on every save. The proof and the store share one statement of the rules for an answer, `broken_by_answer`, and that it says what's below is only tested.
 - Only a preparer or an admin changes the questions, or someone else's name.
@@ -46,8 +47,8 @@ That these calls accept a valid answer, removal, reply, decision, edit, closing,
 - A date that's new is in the years 1900 to 2100.
 - A change raises the revision of each answer on its branch, and no revision ever goes down.
 
-**Of the whole server,** by a proof about one call, and the compiler's check that there's no way round it (src/main.stet and package.stet):
-- No call checks an answer that has changed since the preparer read it. `reviews.decide` is proved to compare revisions. No other call can save someone else's answers or move them between years, and no code on the server can call that one, so the revision comes from the preparer's browser. test/stale_checks.py adds such calls, to see that they don't compile.
+**Of the whole server,** by proofs about the calls concerned, and the compiler's check that there's no way round them (src/main.stet and package.stet):
+- No call checks an answer that has changed since the preparer read it. `reviews.decide` and `reviews.check_all` are proved to compare revisions. No other call can save someone else's answers or move them between years, and no code on the server can call those two, so the revision comes from the preparer's browser. test/stale_checks.py adds such calls, to see that they don't compile.
 - Nobody gets a new account without an invitation, apart from the admin named in the settings. The call to join is proved to refuse everyone before it mails a code. The library's other ways to add an account are ruled out by name, so look for new ones after upgrading Stet.
 
 The compiler also checks that only src/access.stet and the store's rules can look inside saved answers and files, though that doesn't cover what's done with a copy.
@@ -65,6 +66,7 @@ These aren't proved of the code that makes the change.
 - That a closed client is listed last, owes nothing and gets no reminder, and that "Same as last year" saves an ordinary answer.
 - That nothing typed or read on one year's screen carries over when that screen moves on to the next.
 - That a preparer has to read a change before they check it: a new amount, a change and a change back, a change above, a file added or removed, and a reply, whichever tabs they go through.
+- That "Mark all checked" leaves out an answer that still has to be read, sends no mail, and checks 300 answers in one press. And that its checks are saved once, and together or not at all, through a repeated request, a lost reply, a race or a crash.
 - That no route tells a client of a question that doesn't apply, how a retired answer was judged, or what a note said once it has been taken back, or who closed their year. The same kind of test hides another client's amount, branches, file and note from every route.
 - Which edits to the questions are accepted, and their order, against a plain model.
 - That the files which an answer lists are the ones that are saved, and the limit of 300 for each year. The limit of 500 MB is tested by slow/full_quota.py, which is run by hand.
