@@ -11,45 +11,53 @@ Open http://127.0.0.1:8081, sign in with those, and go to Questions. Then invite
 An admin adds other preparers at People. Admins can demote or disable each other.
 
 ## What's proved
-The proofs cover every checklist and every set of answers, for calls that return. They trust Stet's store, and that sign-in finds the right user. None is about the page.
+The proofs cover every checklist and every set of answers, for calls that return. They trust Stet's store, and that sign-in finds the right user. These gaps are shared by many of the rules below, and are only tested:
+- **The page.** Each call names the year on the screen, and what the person saw there. The proofs start from what a call names, and not from what was really shown or read.
+- **Whether a year is open, and which questions a closed or past year is read under.** The proofs take the code's word for both.
+- **Telling a removed file from a new answer or an added file.** That decides whether a note stays.
+- **Who may give out roles.**
 
-**Of the functions that decide them** (src/checklist.stet, folder.stet, tally.stet, sheet.stet and last_year.stet):
+An answer's *revision* is a number that goes up when the client changes it, changes one above it, or replies. That's how the server knows that a preparer saw an older answer.
+
+**The rules for one client's answers** (src/checklist.stet, folder.stet, tally.stet, sheet.stet and last_year.stet). That a preparer's screens apply these to the right client and year is only tested.
 - A question applies exactly when it isn't paused, and is either for everyone or opened by the answer to a question that applies.
-- Changing an answer returns it to the preparer, unless it was sent back and has only lost files, when it keeps its note. That adding a file never counts as a loss is only tested. A change clears every check beneath it, and alters no other answer, check or note.
-- A reply is accepted exactly when the question applies, and has an answer that was sent back. It returns that same answer to the preparer, and touches no other. The reply and its note then count as awaiting a preparer, and no longer do after a change to that answer or a decision on it.
-- A check or a note is accepted exactly when the question applies, has an answer, and is at the revision that the preparer names. A change to an answer, a change above it and a reply each raise that revision.
+- Changing an answer returns it to the preparer. But one that was sent back, and has only lost files, keeps its note.
+- A change clears the check on that answer and every check beneath it, and alters no other answer, check or note.
+- A reply is accepted exactly when the question applies, and has an answer that was sent back. It returns that same answer to the preparer, and touches no other. The reply and its note then show until that answer is changed or decided on.
+- A check or a note is accepted exactly when the question applies, has an answer, and is at the revision that the preparer names. A change, a change above and a reply each raise that revision.
 - The counts take in just the questions that apply. A client is ready exactly when there's at least one, and all are answered and checked.
-- A sheet lists just the questions that apply, in order, and as retired just the others that have an answer. Its count of the checks beneath an answer is how many others a change then clears on the questions that apply. That a preparer's screens get the right client's sheet and counts is only tested.
-- Last year's answer is shown beside a question exactly when, in the questions that the year was closed with, it applied, was checked, and was of the same kind. That a preparer's screen gets these from the right year is only tested.
+- A checklist lists just the questions that apply, in order, and as retired just the others that have an answer. The number of checks beneath an answer, which a client is warned of, is how many a change then clears on other questions that apply.
+- Last year's answer is offered exactly when it applied and was checked at closing, and its question is still of the same kind.
 
-**Of the calls themselves** (src/answers.stet, documents.stet, reviews.stet, questions.stet, tax_years.stet and privacy.stet):
-- The checklist that a client is sent has just the questions that apply to them, with their own saved answers and counts, and of an answer's history, just a reply that awaits a preparer and its note. Finding the note for a reply that an earlier release saved is only tested. The same holds of a closed or past year, under the questions that it was closed with. Any earlier answer in it is their own, from the year before, and is for a question that applies.
-- An answer, a file, a removal, a reply, a decision or "Mark all checked" is accepted only if the year that its call names is open. That the page names the year on its screen is only tested.
+**What each call does** (src/answers.stet, documents.stet, reviews.stet, questions.stet, tax_years.stet and privacy.stet). That a valid answer, file, removal, reply, decision, "Mark all checked", edit, closing, reopening or start is accepted is only tested.
+- A client is sent just the questions that apply to them in that year, with their own saved answers and counts. Of an answer's history, they get just a reply that awaits a preparer, and its note. Finding the note for a reply that an earlier release saved is only tested.
+- Any earlier answer that a client is sent is their own, from the year before, and is for a question that applies. That they're sent all of those is only tested.
+- An answer, a file, a removal, a reply, a decision or "Mark all checked" is accepted only if the year that it names is open.
+- An answer, a reply or a decision is saved for the right client, year and question. Reading an answer from what was typed is only tested.
 - Removing a file leaves the same questions applying, keeps every note word for word, and leaves every answer owed that was. It leaves no check on that answer, and raises its revision.
-- An answer, a reply or a decision that's accepted is saved for the right client, year and question. The answer is what was read from the client's entry, though that reading is only tested. A decision touches no other answer of any client's, in any year, and is accepted only if the saved answer has the revision, and the check or note, that the call names. That the page names the revision which the preparer read is only tested.
-- "Mark all checked" is accepted only if every answer that it names has the revision that it names. It then checks just those of them that apply and are still waiting as the call describes them, and returns how many. It keeps their values, touches no other answer, check or note of any client's in any year, changes no file, and closes no year. That the page names just the waiting answers which the preparer has read is only tested, and so are the entry in each history, and noticing a check that was made and taken back.
+- A decision is accepted only if the answer still has the revision, and the check or note, that it names. It touches no other answer of any client's, in any year.
+- "Mark all checked" is accepted only if every answer that it names still has the revision that it names. It checks just those of them that apply and are still waiting, and returns how many. It changes no answer's value, no other check, no note and no file, and closes no year. Its entry in each history, which also hides a client's reply, is only tested. So is leaving out an answer that a colleague has meanwhile checked and unchecked.
 - Adding, editing, moving, pausing or deleting one question leaves every other question as it was, and every answer, check and note. The order that they end up in is only tested.
-- A year is closed only if the questions that apply are those that the call names, and each answer that it names has that revision and is as checked, unchecked, sent back or unanswered as it says. That the page names what the preparer saw is only tested, and so is noticing a new note, or a check that was taken back and made again.
+- A year is closed only if the same questions apply as the call names, and each answer that it names still has that revision and status. Noticing a new note, or a check that was taken back and made again, is only tested.
 - Closing, reopening and starting a year leave every answer, check, note and file as it was. Closing and reopening touch only the year that's named, and a start moves only the clients that are named. That disabled accounts are left out, and nobody else is, is only tested.
-- What a client is told when they read their checklist for any year, answer, reply or remove a file doesn't depend on anyone else's answers or files. Nor does which files they may open. That covers refusals. It leaves out adding a file and the calls for accounts, which are only tested, and how long a reply takes.
+- Nobody else's answers or files affect which files a client may open, or what they're told when they read any year's checklist, answer, reply or remove a file. That covers refusals, but not how long a call takes. For adding a file and the calls for accounts, it's only tested.
 
-That these calls accept a valid answer, removal, reply, decision, "Mark all checked", edit, closing, reopening or start is only tested.
-
-**Of every call and job, including any that's added later** (src/state.stet and folder_rules.stet). The store checks these again on every save. The proof and the store share one statement of the rules for an answer, `broken_by_answer`, and that it says what's below is only tested.
+**What holds of every call and job, including any that's added later** (src/state.stet and folder_rules.stet). The store checks these again on every save. The last five are proved against one function, `broken_by_answer`. That it says what's written here is only tested.
 - Only a preparer or an admin changes the questions, or someone else's name.
 - Only a preparer sets a client's first year, or closes, reopens or starts one. A client leaves a year only once it's closed, and only for the next.
 - Answers and files are saved only to a client's current year, and only while it's open, so a new year starts blank. A year's saved answers are never moved to another.
 - A year is closed with the questions as they then stand, and that record is never edited. A past year is never reopened.
-- Only a client changes their answers, or adds or removes their files. No answer is thrown away, and no saved file is replaced.
-- Only a preparer checks an answer or sends it back, and never their own. A retired answer isn't changed, checked or sent back.
+- Only a client adds or removes their files, and no saved file is replaced.
+- A date that's new is in the years 1900 to 2100.
+- Only a client changes or blanks their answers, and nobody does so to a retired one. That a client's call loses none of their other answers, and no file but the one that they remove, is only tested.
+- Only a preparer checks an answer or sends it back, and never their own or a retired one.
 - A changed answer goes back to the preparer, unless it keeps its note, and clears every check beneath it and no other.
 - A client's change drops a note only if it gives a new answer, adds a file, or replies while there's an answer. Removing a file never does.
-- A date that's new is in the years 1900 to 2100.
 - A change raises the revision of each answer on its branch, and no revision ever goes down.
 
-**Of the whole server,** by proofs about the calls concerned, and the compiler's check that there's no way round them (src/main.stet and package.stet):
-- No call checks an answer that has changed since the preparer read it. `reviews.decide` and `reviews.check_all` are proved to compare revisions. No other call can save someone else's answers or move them between years, and no code on the server can call those two, so the revision comes from the preparer's browser. test/stale_checks.py adds such calls, to see that they don't compile.
-- Nobody gets a new account without an invitation, apart from the admin named in the settings. The call to join is proved to refuse everyone before it mails a code. The library's other ways to add an account are ruled out by name, so look for new ones after upgrading Stet.
+**What holds of the whole server** (src/main.stet and package.stet). The calls concerned are proved, and the compiler checks that there's no way round them.
+- No call checks an answer unless the preparer's browser names its latest revision. Only `reviews.decide` and `reviews.check_all` can save someone else's answers, and no code on the server can call them. test/stale_checks.py adds calls that try, to see that they don't compile.
+- Nobody gets a new account without an invitation, apart from the admin named in the settings. The call to join refuses everyone before it mails a code. The library's other ways to add an account are ruled out by name, so look for new ones after upgrading Stet.
 
 The compiler also checks that only src/access.stet and the store's rules can look inside saved answers and files, though that doesn't cover what's done with a copy.
 
