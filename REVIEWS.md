@@ -30,3 +30,42 @@ On a copy, `stet prove` still passed with each of these slips, so README.md now 
 - A new amount counts as a removed file, and so stays sent back.
 - A client is sent none of last year's answers.
 - The call that gives out roles doesn't ask for an admin.
+
+## 2027-01-08, a second review, of 48189d0
+**One bug was found.** This review looked where the one above didn't.
+
+### The bug: a year can be closed over a change that the preparer never saw
+**Input.** With the standard questions, all of Ann's answers for 2026 are checked, including rent of $18,400, except for the one on charity.
+1. Pat opens Ann's page, and goes to the To check tab.
+2. Ann changes the rent to $1,840, and Quinn, another preparer, checks it.
+3. Eleven minutes later, without reloading, Pat presses "Mark checked" on charity. The rent isn't on that tab.
+4. Pat presses "Close 2026", and confirms.
+
+**The right answer** is to refuse, and tell Pat to look again. NOTES.md has this among the rules that must always hold: "Closing is refused if an answer, a check, or which questions apply has changed since the preparer saw them." Case 2 of the ticket for tax years (291e54a) says so even when another preparer has checked the change.
+
+**What it did.** The confirmation said "Every answer is checked", and the year was "Closed" under Pat's name with rent of $1,840. Nothing told Pat of a change. The year can be reopened until the next one is started, but Pat has no reason to do that.
+
+That was on the built server, in Chromium. So were these:
+- With nine minutes in step 3, the closing is rightly refused.
+- It takes no wait if step 2 comes a moment before Pat's "Mark checked", or while that press is held up by an outage of four seconds.
+- It takes no second preparer. Without Quinn, the year closes as "Closed unfinished" on the first try. The confirmation does then say that one answer is unchecked.
+
+In a scene, it also closed with Pat on the Owed tab, and "Take back note" in step 3. With no press at all in step 3, it was refused.
+
+### What else was tried
+- **Against a model written from NOTES.md:** about 20,000 random answers, files, replies, decisions, edits to the questions and changes of year, with kills. Nothing differed, no call got a 500, and past years and their files stayed as they were.
+- **The editor and the list, in Chromium:** odd choices, moves by keyboard, a colleague's edit in the middle of one's own, and searching and sorting. With 3,000 clients and then 1,000 questions, each screen opened in under three seconds.
+- **A client's page:** the largest amounts, dates in far-apart time zones, and typing during a slow save. Two clients on one browser, where neither got the other's typing or saves. A client's live updates showed nothing when another saved.
+- **Files:** 60 at once among bad ones, an upload of over four minutes, HTML and SVG, and the same file from two clients. Removed and refused files left the disk.
+- **Accounts:** inviting again across roles, expired and disabled invitations, odd addresses, two admins removing each other at once, and restarting with a disabled admin in the settings.
+- **Running it:** plain HTTP under a local name, the links in real mail, a second server on the same data, and a missing data folder. On a store that's cut short, it starts without the lost part and says so in its log, which is the library's way.
+- **Not tried:** `stet deploy docker`, out/backup and a release's verification, whose tools aren't in this copy of Stet. `stet release` otherwise passed.
+
+### For the owner to decide
+Each of these was seen, and could have been meant. The likeliest to hurt comes first.
+1. **Passing through "Depends on" changes who is asked.** Pat rewords the question on a spouse's name, and presses Down and then Up in that list. It's back on the same question, but the tick has moved from Married to Single. Save doesn't ask, though a drag that changes who is asked does. Bo, who is married and owed that name, becomes "Ready to start".
+2. **A file hides what a client wrote in its place.** Di writes under the W-2 that a second employer paid her $9,000 and sent no form, and then adds the first employer's. Her words go with no warning. Pat sees just the file, unless Pat opens the history. NOTES.md says that a file replaces words, but should she be asked first?
+3. **A question that's moved under a paused one is put to nobody, and Pat is told otherwise.** The confirmation says that it will be asked "if the answer … is Yes", but Ann, whose answer is Yes, isn't asked. Only the paused question itself has a badge and a warning.
+4. **A client's warning can count too few checks.** Cy is told that a new choice clears one. Pat presses "Mark all checked" while that's on his screen. It still says one, and confirming clears four.
+5. **While a file uploads, every other answer asks "A file is still uploading, so it may not be included. Continue anyway?"** That's even for a No about charity, which has nothing to do with the file.
+6. **A follow-up's form can hold a tick that it doesn't show.** Pat ticks "Divorced or separated", and a colleague renames that to "Divorced". Pat ticks the new one, and is refused because the old one "has to be a choice", though it has no box to untick.
