@@ -1,16 +1,17 @@
 // What stops a closing, on a preparer's screen that has been open while things changed.
 import test_tabs { BrowserTab, css }
-import server/scenarios { becomes_true, wait }
+import server/scenarios { TestClient, becomes_true, wait }
+import ../share/answer { Review }
+import ../share/entry { Entry }
 import ./answers { give }
+import ./check_all { saved_answer }
 import ./checklist_page { press }
 import ./main { play }
 import ./people { invited }
-import ./reviews { judge }
+import ./reviews { judge, send_reply }
 import ./tax_years { Season, ready_season }
 
 with scenarios, test_tabs
-
-const rent_prompt = "How much rent did you receive?"
 
 fn Season.review_tab(self) -> BrowserTab { @pat.open_tab("/clients/{@ann_id}") }
 
@@ -37,7 +38,7 @@ test "a change on another tab stops a closing once, however long ago it came" {
     press(tab, "charity", "Mark checked")
     refusal = try_closing(tab)
     expect season.file().client.closed is none
-    expect refusal.contains(rent_prompt) and not refusal.contains("charity")
+    expect refusal.contains(Subject.rent.prompt) and not refusal.contains("charity")
 
     expect try_closing(tab) == ""
     expect stage(tab) == if is_checked_by_quinn { "Closed" } else { "Closed unfinished" }
@@ -57,4 +58,124 @@ test "a change that the preparer has read and decided on doesn't stop a closing"
     wait(delay)
     expect try_closing(tab) == "" and stage(tab) == "Closed"
   })
+}
+
+// ## Whatever happens while the screen is open
+
+table Subject | prompt: Str {
+  rent        | "How much rent did you receive?"
+  spouse      | "What is your spouse's full name?"
+}
+
+type Step =
+  | ann_answers(Subject)
+  | ann_replies(Subject)
+  | quinn_decides(Subject, is_note: Bool)
+  | quinn_pauses_or_resumes(Subject)
+  | pat_only_reads(Subject)
+  | pat_decides(Subject)
+  | pat_decides_on_another_screen(Subject)
+  | pat_decides_on_charity
+  | pat_checks_all
+  | pat_reloads
+  | time_passes
+
+// The model's view of an answer. `changes` counts all that anyone has done to it.
+data Standing { changes: Int = 0, is_paused: Bool = false }
+
+data Desk {
+  season: Season,
+  quinn: TestClient,
+  tab: BrowserTab,
+  saved: List<Standing> = [Standing {}, Standing {}],
+  seen_by_pat: List<Standing> = [Standing {}, Standing {}],
+}
+
+test "a closing is refused exactly when there's a change that the preparer hasn't dealt with" (
+  steps: [Step; 6],
+) {
+  set_time_limit(5m)
+  play(() => {
+    (season, (quinn, _)) = (ready_season(), invited("quinn", :preparer))
+    var desk = Desk { season, quinn, tab: season.review_tab() }
+    for step in steps { desk.take_step(step) }
+
+    unseen = Subject.all.filter(it => desk.saved[Int(it)] != desk.seen_by_pat[Int(it)])
+    refusal = try_closing(desk.tab)
+    expect (season.file().client.closed is none) == not unseen.is_empty()
+    expect Subject.all.filter(it => refusal.contains(it.prompt)) == unseen
+    if not unseen.is_empty() { expect try_closing(desk.tab) == "" }
+    expect season.file().client.closed is not none
+  })
+}
+
+fn Desk.take_step(edit self, step: Step) {
+  Season { pat, ann, ann_id } = copy @season
+  match step {
+    :ann_answers(subject) if @is_asked(subject) => {
+      @count_change(subject)
+      give(ann, subject.name, Entry.of("{@saved[Int(subject)].changes}") else never)
+    }
+    :ann_replies(subject) if @is_asked(subject) and @review(subject) is :sent_back(_) => {
+      send_reply(ann, subject.name, "It's right.")
+      @count_change(subject)
+    }
+    :quinn_decides(subject, is_note) if @is_asked(subject) => {
+      judge(@quinn, ann_id, subject.name, if is_note { :sent_back("Sure?") } else { :checked })
+      @count_change(subject)
+    }
+    :quinn_pauses_or_resumes(subject) => {
+      is_paused = @is_asked(subject)
+      Season { ..@season, pat: @quinn }.set_paused(subject.name, is_paused)
+      @saved[Int(subject)].is_paused = is_paused
+    }
+    :pat_only_reads(subject) => @read(subject)
+    :pat_decides(subject) if @is_asked(subject) => {
+      @read(subject)
+      @tab.click(css("#q-{subject.name} .decisions button:last-child"))
+      @count_own_decision(subject)
+    }
+    :pat_decides_on_another_screen(subject) if @is_asked(subject) => {
+      judge(pat, ann_id, subject.name, :checked)
+      @count_own_decision(subject)
+    }
+    :pat_decides_on_charity => {
+      wait(1s)  // Otherwise it could be taken for half of a double click.
+      @tab.click(css("#q-charity .decisions button:last-child"))
+    }
+    :pat_checks_all => @check_all()
+    :pat_reloads => {
+      @tab.reload()
+      @seen_by_pat = @saved
+    }
+    :time_passes => wait(11m)
+    else => {}
+  }
+}
+
+fn Desk.is_asked(self, subject: Subject) -> Bool { not @saved[Int(subject)].is_paused }
+
+fn Desk.review(self, subject: Subject) -> Review { saved_answer(@season, subject.name).review }
+
+fn Desk.count_change(edit self, subject: Subject) { @saved[Int(subject)].changes += 1 }
+
+fn Desk.count_own_decision(edit self, subject: Subject) {
+  @count_change(subject)
+  @seen_by_pat[Int(subject)] = @saved[Int(subject)]
+}
+
+fn Desk.read(self, subject: Subject) {
+  wait(5s)
+  if @tab.count(css("#q-{subject.name} .changed")) > 0 { press(@tab, subject.name, "I've read it") }
+}
+
+fn Desk.check_all(edit self) {
+  wait(5s)
+  if not @tab.is_visible("Mark all checked") { return }
+  waiting = Subject.all.filter(it => @review(it) is :waiting)
+  @tab.click("Mark all checked")
+  if @tab.count(css("dialog")) > 0 { @tab.click(css("dialog button.primary")) }
+  for subject in waiting {
+    if @review(subject) is :checked { @count_own_decision(subject) }
+  }
 }
