@@ -1,7 +1,7 @@
 # Notes
 
 ## Open questions for the owner
-- Should "Mark all checked" take in an answer that the client changed after the page was opened? Its ticket says that it checks the answers that are waiting, but SPEC.md says that such an answer can't be checked. SPEC.md wins for now, so that answer is left out until the preparer presses "I've read it".
+- Should deciding on a changed answer also count for the follow-ups that the change opened or retired? A change that a preparer has read and decided on doesn't stop a closing, but a change in which questions apply does. On the To check tab they wouldn't see that a rent had been retired, so for now the closing is refused once, and names those follow-ups.
 
 ## Rules that must always hold
 Who may see and do what:
@@ -31,7 +31,7 @@ Tax years:
 - A client works on one year at a time, from 2000 to 2100. They leave it only for the next, and only once it's closed. It's then a past year.
 - A closed year never changes unless a preparer reopens it, and a past year never changes at all. That covers its questions, answers, checks, notes, history and files.
 - A client sees no more of a closed or past year than they could while it was open.
-- Closing is refused if an answer, a check, or which questions apply has changed since the preparer saw them.
+- Whoever closes a year has seen its changes, or has been told to look again. Closing is refused if an answer, a check, or which questions apply has changed since their page was loaded, however long ago that was and whatever else they've pressed. Their own decisions don't stop it, and nor does a change to an answer that they've since read and decided on.
 - A client whose year is closed owes nothing, and gets no reminder.
 - Nothing from one year counts as answered or checked in another, and nothing done on one year's screen is saved to another.
 - Closing, reopening and starting a year never answer for a client or check an answer.
@@ -42,6 +42,7 @@ Tax years:
 - An account's first invitation sets its year, by default last calendar year. Inviting them again keeps it, whatever the form says, so to mend a wrong year, delete the invitation at People and send another. An account from before there were years is in 2026.
 - A year that's closed before its client is ready is "Closed unfinished". The list has closed clients last, with one count for both kinds, and nothing owed or to check.
 - Closing is also refused if a note, a reply or a retired answer has changed, or a check was taken back and made again. Rewording or moving a question doesn't stop it.
+- That refusal names up to three of the questions, and counts the rest. After it, or a reload, only later changes stop a closing. "I've read it" alone isn't a decision, but "Mark all checked" is, and so is one that the same preparer makes on another screen.
 - A client is told when their year was closed, but not by whom, since they see no preparer's name while it's open.
 - Until the next year is started, a closed one can be reopened, under today's questions. So its answers block the same edits as an open year's. A past year's block none.
 - Starting a year can't be undone, and sends no mail. Starting it for everyone leaves out disabled accounts, and is refused if those clients are no longer the ones that the preparer was told of. Their closed year goes on blocking edits until it's started for them alone, or once they're enabled.

@@ -34,6 +34,9 @@ pub fn Happening.is_by_client(self) -> Bool {
 
 pub data Event { at: Moment, what: Happening }
 
+// A check, a note, or the taking back of either, on the answer as it was at this revision.
+pub data Decision { preparer_id: Text, revision: Int }
+
 pub data Answer {
   // This is none before the first answer, and once the last file has been removed.
   value: Value? = none,
@@ -50,6 +53,18 @@ pub data Answer {
 
   // The note that the latest reply was to. Removals in between can push it out of the history.
   replied_to: Note? = none,
+
+  last_decision: Decision? = none,
+}
+
+// Leaves out all that only a preparer may read.
+pub fn Answer.for_client(self) -> Answer {
+  Answer { ..self, history: [], replied_to: none, last_decision: none }
+}
+
+// Whether this preparer has had the last word, with no change, reply or other decision since.
+pub fn Answer.is_decided_by(self, preparer_id: Str) -> Bool {
+  @last_decision == Decision { preparer_id, revision: @revision }
 }
 
 pub fn Answer.files(self) -> List<Attachment> {

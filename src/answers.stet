@@ -46,7 +46,7 @@ export query mine(user: User, db: State, year: Year? = none) -> OwnChecklist {
   claim if succeeds {
     every item in result.items {
       whole = saved.answer(item.question.id)
-      item.answer == Answer { ..whole, history: [], replied_to: none }
+      item.answer == Answer { ..whole, history: [], replied_to: none, last_decision: none }
         and sheet.is_true_to(Item { ..item, answer: whole }, questions, saved)
     }
   }
@@ -76,10 +76,7 @@ export query mine(user: User, db: State, year: Year? = none) -> OwnChecklist {
     years: db.years_of(user.id).all(),
     year: shown,
     closed_at: db.closings.get((user.id, shown))?.stamp.at,
-    items: applying.map(item => Item {
-      ..item,
-      answer: Answer { ..item.answer, history: [], replied_to: none },
-    }),
+    items: applying.map(item => Item { ..item, answer: item.answer.for_client() }),
     progress: tally.progress(checklist, folder),
     retired_count: retired.size,
     earlier: match Year.of(shown - 1) {

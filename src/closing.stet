@@ -35,6 +35,51 @@ pub fn marks(checklist: Checklist, folder: Folder) -> Map<Text, Mark> {
   found
 }
 
+// Returns the ids of the questions that don't stand as they do in `seen`, apart from those that
+// this preparer has since had the last word on.
+pub fn unseen_ids(
+  checklist: Checklist,
+  folder: Folder,
+  seen: Map<Text, Mark>,
+  preparer_id: Str,
+) -> List<Text> {
+  spec applying = folder.applying(checklist)
+  claim if result.is_empty() {
+    every id in applying { seen.has(id) or folder.answer(id).is_decided_by(preparer_id) }
+  }
+
+  claim if result.is_empty() {
+    every id, mark in seen {
+      mark == mark_of(folder.answer(id), applying.has(id))
+        or (applying.has(id) and folder.answer(id).is_decided_by(preparer_id))
+    }
+  }
+
+  current = marks(checklist, folder)
+  ids = current.keys() + seen.keys().filter(id => not current.has(id))
+  prove every id, _ in seen { ids.has(id) }
+  prove every id in applying { current.has(id) and ids.has(id) }
+  unseen =
+    ids.filter(id => not is_seen(seen.get(id), current.get(id), folder.answer(id), preparer_id))
+  prove if unseen.is_empty() {
+    every id in ids {
+      is_seen(seen.get(id), current.get(id), folder.answer(id), preparer_id)
+    }
+  }
+
+  unseen
+}
+
+fn is_seen(was: read Mark?, now: read Mark?, answer: Answer, preparer_id: Str) -> Bool {
+  mark = now else return false
+
+  // A decision from before a pause doesn't show that they know of the resuming.
+  was == mark
+    or (mark.applies
+      and was?.last_event_at != mark.last_event_at
+      and answer.is_decided_by(preparer_id))
+}
+
 pub fn mark_of(answer: Answer, applies: Bool) -> Mark {
   Mark {
     applies,

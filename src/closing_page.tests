@@ -8,8 +8,9 @@ import ./check_all { saved_answer }
 import ./checklist_page { press }
 import ./main { play }
 import ./people { invited }
+import ./questions { seen_question }
 import ./reviews { judge, send_reply }
-import ./tax_years { Season, ready_season }
+import ./tax_years { Season, close_year, ready_season, reopening, starting_next }
 
 with scenarios, test_tabs
 
@@ -47,6 +48,7 @@ test "a change on another tab stops a closing once, however long ago it came" {
 }
 
 test "a change that the preparer has read and decided on doesn't stop a closing" {
+  set_time_limit(2m)
   delay = each(0s, 1h)
   play(() => {
     season = ready_season()
@@ -57,6 +59,76 @@ test "a change that the preparer has read and decided on doesn't stop a closing"
     for label in ["Uncheck", "Mark checked"] { press(tab, "charity", label) }
     wait(delay)
     expect try_closing(tab) == "" and stage(tab) == "Closed"
+  })
+}
+
+test "a check that's still on its way doesn't stop its preparer's closing" {
+  play(() => {
+    season = ready_season()
+    judge(season.pat, season.ann_id, "charity", :waiting)
+    tab = season.review_tab()
+    tab.set_network(:late_request(2s))
+    press(tab, "charity", "Mark checked")
+    _ = try_closing(tab)
+    expect becomes_true(15s, () => stage(tab) == "Closed")
+  })
+}
+
+test "a closing that's lost in an outage doesn't count as being told of a change" {
+  play(() => {
+    season = ready_season()
+    tab = season.review_tab()
+    give(season.ann, "rent", "1840")
+    wait(15s)
+    tab.set_network(:offline)
+    _ = try_closing(tab)
+    wait(1m)
+    tab.set_network(:ok)
+    wait(1m)
+    expect try_closing(tab).contains(Subject.rent.prompt) and season.file().client.closed is none
+  })
+}
+
+test "a screen that has followed a reopening or a new year still stops at a change in it" {
+  (year, is_changed) = (each(2026, 2027), each(false, true))
+  play(() => {
+    (season, (quinn, _)) = (ready_season(), invited("quinn", :preparer))
+    close_year(quinn, season.ann_id)
+    tab = season.review_tab()
+    tab.set_network(:offline)
+    quinn.send(
+      if year == 2026 {
+        reopening(quinn, season.ann_id)
+      } else {
+        starting_next(quinn, season.ann_id)
+      }
+    )
+    if is_changed { give(season.ann, "estimated", "Yes") }
+    tab.set_network(:ok)
+    expect becomes_true(60s, () => tab.is_visible("Close {year}"))
+    wait(1s)
+    expect try_closing(tab, year).contains("Did you make estimated tax payments?") == is_changed
+    expect (season.file().client.closed is none) == is_changed
+  })
+}
+
+test "a refusal names a few questions, including those that a change has retired" {
+  play(() => {
+    season = ready_season()
+    tab = season.review_tab()
+    for id in ["moved", "estimated"] { give(season.ann, id, "Yes") }
+    expect try_closing(tab)
+      .contains("“When did you move?”, “What is your new address?” and 2 more.")
+
+    give(season.ann, "status", "Single")
+    expect becomes_true(15s, () => tab.is_visible("Retired (2)"))
+    wait(1s)
+    for label in ["I've read it", "Mark checked"] { press(tab, "status", label) }
+    expect try_closing(tab).contains("since you saw it: “{Subject.spouse.prompt}”.")
+
+    season.pat.send(Server.questions.delete(seen_question(season.pat, "paid")))
+    expect try_closing(tab).contains("since you saw it: a deleted question.")
+    expect try_closing(tab) == "" and stage(tab) == "Closed unfinished"
   })
 }
 
@@ -132,8 +204,11 @@ fn Desk.take_step(edit self, step: Step) {
     :pat_only_reads(subject) => @read(subject)
     :pat_decides(subject) if @is_asked(subject) => {
       @read(subject)
+      before = saved_answer(@season, subject.name)
       @tab.click(css("#q-{subject.name} .decisions button:last-child"))
-      @count_own_decision(subject)
+
+      // A row may stop one press, to point out a colleague's decision.
+      if saved_answer(@season, subject.name) != before { @count_own_decision(subject) }
     }
     :pat_decides_on_another_screen(subject) if @is_asked(subject) => {
       judge(pat, ann_id, subject.name, :checked)

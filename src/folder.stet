@@ -1,6 +1,6 @@
 // A client's answers for one year: which questions they open, and what a change or a review does.
 import calls
-import ../share/answer { Answer, Event, Exchange, Happening, Note, Review, Value }
+import ../share/answer { Answer, Decision, Event, Exchange, Happening, Note, Review, Value }
 import ../share/question { Condition, Question }
 import ../share/year { Year, original_year }
 import ./checklist { Checklist }
@@ -212,8 +212,10 @@ fn reopen(edit answer: Answer, changed_prompt: Str, now: Moment) {
 
 // ## What the preparer does
 
+pub data Preparer { id: Text, name: Text }
+
 // `revision` is that of the answer which the preparer read.
-pub data Verdict { review: Review, revision: Int, preparer: Text, at: Moment }
+pub data Verdict { review: Review, revision: Int, preparer: Preparer, at: Moment }
 
 pub fn Folder.review(edit self, checklist: Checklist, id: Str, verdict: Verdict) {
   spec was = old self
@@ -225,6 +227,7 @@ pub fn Folder.review(edit self, checklist: Checklist, id: Str, verdict: Verdict)
   claim folder_rules.new_years_are_likely(was, self)
   claim if fails { identical(self, was) } else { @answer(id).review == verdict.review }
   claim if succeeds { @answer(id).awaiting() is none }
+  claim if succeeds { @answer(id).is_decided_by(verdict.preparer.id) }
   claim @answer(id).value == was.answer(id).value
     and @answer(id).revision == was.answer(id).revision
   claim every other: Text { other == id or identical(@answer(other), was.answer(other)) }
@@ -243,7 +246,13 @@ pub fn Folder.review(edit self, checklist: Checklist, id: Str, verdict: Verdict)
 }
 
 // The caller has to see that the preparer has read these answers as they are now.
-pub fn Folder.check_each(edit self, checklist: Checklist, ids: [Text], preparer: Str, at: Moment) {
+pub fn Folder.check_each(
+  edit self,
+  checklist: Checklist,
+  ids: [Text],
+  preparer: Preparer,
+  at: Moment,
+) {
   proved require every id in ids {
     @applying(checklist).has(id) and @answer(id).value is not none
   }
@@ -272,9 +281,10 @@ pub fn Folder.check_each(edit self, checklist: Checklist, ids: [Text], preparer:
   }
 }
 
-fn give_review(edit answer: Answer, review: Review, preparer: Str, at: Moment) {
+fn give_review(edit answer: Answer, review: Review, preparer: Preparer, at: Moment) {
   answer.review = review
-  record(edit answer.history, Event { at, what: :reviewed(preparer, review) })
+  answer.last_decision = Decision { preparer_id: preparer.id, revision: answer.revision }
+  record(edit answer.history, Event { at, what: :reviewed(preparer.name, review) })
 }
 
 pub spec fn is_checked_copy(after: Answer, before: Answer) -> Bool {

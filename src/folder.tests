@@ -11,7 +11,7 @@ pub fn mark(edit folder: Folder, id: Str, review: Review, seen: Int? = none) {
   verdict = Verdict {
     review,
     revision: seen else folder.answer(id).revision,
-    preparer: "Pat",
+    preparer: Preparer { id: "pat", name: "Pat" },
     at: Moment.epoch(),
   }
 

@@ -7,7 +7,7 @@ import ./access
 import ./account
 import ./clients
 import ./closing { Mark }
-import ./folder { Verdict, is_checked_copy }
+import ./folder { Preparer, Verdict, is_checked_copy }
 import ./state { State }
 
 // With `:waiting`, this takes back a check or a note.
@@ -47,7 +47,7 @@ export mutation decide(
   var folder = access.folder_of(db, staff, client_id, year)
   Version { question_id, revision, .. } = seen.value
   current = folder.answer(question_id).version(question_id)
-  verdict = Verdict { review, revision, preparer: account.name_of(db, staff.id), at: tx.now }
+  verdict = Verdict { review, revision, preparer: as_preparer(db, staff), at: tx.now }
   folder.review(db.checklist, question_id, verdict)
 
   // That has refused any change of the client's, so what differs now is a preparer's doing.
@@ -119,11 +119,15 @@ export mutation check_all(
 
   prove ids == due
   if ids.is_empty() { return 0 }
-  folder.check_each(db.checklist, ids, account.name_of(db, staff.id), tx.now)
+  folder.check_each(db.checklist, ids, as_preparer(db, staff), tx.now)
   spec checked = folder
   db.put_folder(client_id, year, folder)
   prove identical(db.saved_folder(client_id, year), checked)
   ids.size
+}
+
+fn as_preparer(db: State, staff: Staff) -> Preparer {
+  Preparer { id: staff.id, name: account.name_of(db, staff.id) }
 }
 
 export mutation reply(

@@ -5,11 +5,13 @@ import server/members { Members }
 import ../share/year { Year, Years }
 import ./access
 import ./account
+import ./checklist { Checklist }
 import ./clients
 import ./closing { Closing, Mark, Stamp }
 import ./reminders
 import ./state { database, State }
 
+// `seen` is from when the preparer's screen was loaded, or from when they were last refused.
 export mutation close(
   staff: Staff,
   edit db: State,
@@ -24,27 +26,48 @@ export mutation close(
     db.closings.row((client_id, year))?.checklist == (old db).checklist
   }
 
-  // The same questions apply as the preparer saw, and no answer or check differs from theirs.
+  // The same questions apply as the preparer saw, and no answer or check differs from theirs, but
+  // for an answer that applies and that they've decided on as it is now.
   spec saved = (old db).saved_folder(client_id, year)
   spec applying = saved.applying((old db).checklist)
   claim if succeeds {
-    (every id in applying { seen.value.has(id) }) and every id, mark in seen.value {
-      mark.applies == applying.has(id)
-        and mark.revision == saved.answer(id).revision
-        and mark.status == saved.answer(id).status()
+    every id in applying {
+      seen.value.has(id) or saved.answer(id).is_decided_by(staff.id)
+    }
+  }
+
+  claim if succeeds {
+    every id, mark in seen.value {
+      (applying.has(id) and saved.answer(id).is_decided_by(staff.id))
+        or (mark.applies == applying.has(id)
+          and mark.revision == saved.answer(id).revision
+          and mark.status == saved.answer(id).status())
     }
   }
 
   _ = clients.as_client(tx.members.get(client_id))
   db.check_open(client_id, year)
-  seen.check_unchanged(
-    closing.marks(db.checklist, access.folder_of(db, staff, client_id, year)),
-    "An answer, a check or the questions have changed since you saw them. Please look again.",
-  )
+  folder = access.folder_of(db, staff, client_id, year)
+  unseen = closing.unseen_ids(db.checklist, folder, seen.value, staff.id)
+  if not unseen.is_empty() {
+    fail calls.invalid(
+      "{year} wasn't closed. Please look again at what has changed since you saw it: {name_some(db.checklist, unseen)}."
+    ).with_code("changed_elsewhere")
+  }
 
   stamp = Stamp { id: tx.new_id(), preparer: account.name_of(db, staff.id), at: tx.now }
   db.closings.insert((client_id, year), Closing { stamp, checklist: db.checklist })
   reminders.cancel(edit tx, client_id)
+}
+
+// A notice has room for only a few.
+fn name_some(checklist: Checklist, ids: [Text]) -> Text {
+  names = ids[..min(ids.size, 3)].map(id => {
+    checklist.get(id).map(question => "“{question.prompt}”") else "a deleted question"
+  })
+
+  more = ids.size - names.size
+  if more == 0 { names.join(", ") } else { "{names.join(", ")} and {more} more" }
 }
 
 // The year's answers never left their rows, so they're now read under today's questions.

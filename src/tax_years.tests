@@ -128,6 +128,9 @@ type Meanwhile =
   | changed_back_and_checked
   | unchecked
   | checked_again
+  | own_decision
+  | changed_above_own_note
+  | resumed
   | new_question
   | paused
   | retired_answer_changed
@@ -143,7 +146,7 @@ test "closing is refused if an answer, a check or what applies has changed, and 
     season.set_paused("spouse", true)
     from_old_screen = closing_now(pat, ann_id)
     season.make(meanwhile)
-    if meanwhile is :reworded | :moved | :new_follow_up_for_others {
+    if meanwhile is :own_decision | :reworded | :moved | :new_follow_up_for_others {
       pat.send(from_old_screen)
     } else {
       expect pat.send(from_old_screen) fails e and e.code == "changed_elsewhere"
@@ -160,10 +163,18 @@ fn Season.make(self, change: Meanwhile) {
       give(@ann, "rent", "18400")
       judge(invited("sam", :preparer).0, @ann_id, "rent", :checked)
     }
-    :unchecked => judge(@pat, @ann_id, "rent", :waiting)
-    :checked_again => for review in [Review.waiting, Review.checked] {
-      judge(@pat, @ann_id, "rent", review)
+    :unchecked => judge(invited("sam", :preparer).0, @ann_id, "rent", :waiting)
+    :checked_again => {
+      (sam, _) = invited("sam", :preparer)
+      for review in [Review.waiting, Review.checked] { judge(sam, @ann_id, "rent", review) }
     }
+    :own_decision => judge(@pat, @ann_id, "rent", :waiting)
+    :changed_above_own_note => {
+      judge(@pat, @ann_id, "rent", :sent_back("With the deposit?"))
+      for entry in ["No", "Yes"] { give(@ann, "rental", entry) }
+      for id in ["rental", "repairs"] { judge(@pat, @ann_id, id, :checked) }
+    }
+    :resumed => @set_paused("spouse", false)
     :new_question => _ = @pat.send(Server.questions.add(Details { prompt: "Any tips?" }))
     :paused => @set_paused("rent", true)
     :retired_answer_changed => {

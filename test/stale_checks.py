@@ -19,7 +19,8 @@ export mutation check_now(staff: Staff, edit db: State, edit tx: Tx, client_id: 
 BY_REVIEW = """
   var theirs = access.folder_of(db, staff, client_id, year)
   revision = theirs.answer(id).revision
-  theirs.review(db.checklist, id, Verdict { review: :checked, revision, preparer: "", at: tx.now })
+  preparer = as_preparer(db, staff)
+  theirs.review(db.checklist, id, Verdict { review: :checked, revision, preparer, at: tx.now })
   db.put_folder(client_id, year, theirs)"""
 
 BY_HAND = """

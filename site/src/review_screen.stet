@@ -12,7 +12,7 @@ import ./layout { Shell }
 import ./marks { StageBadge }
 import ./review_row { ClosedRow, RetiredRow, ReviewRow }
 import ./sheet_parts { LastYearsAnswer, OwedCard, ProgressCard, Topics, YearLinks }
-import ./year_controls { CloseButton, ClosedNotice }
+import ./year_controls { CloseButton, ClosedNotice, watching_year }
 
 table Showing | title: Str | if_empty: Str {
   everything  | "All"      | "No questions apply to this client."
@@ -49,6 +49,7 @@ view PastYearScreen(
 view ClientYear(file: ClientFile, edit show: Showing) {
   live client = file.client
   live is_open = @client.closed is none
+  live watch = watching_year(@client.year, file.marks)
 
   // In a closed year, nothing is owed or waiting to be checked.
   live offered = Showing.all.filter(it => @is_open or it is :everything | :retired)
@@ -78,7 +79,7 @@ view ClientYear(file: ClientFile, edit show: Showing) {
       <div class="row">
         <StageBadge stage={@client.stage}/>
         if @is_open {
-          <CloseButton key={@client.year} client={@client} marks={file.marks}/>
+          <CloseButton key={@client.year} client={@client} watch={@watch}/>
         }
       </div>
     </header>

@@ -11,15 +11,38 @@ import ../../src/closing { Mark, Stamp }
 import ../../src/tax_years
 import ./layout { YearField }
 
-pub view CloseButton(client: Client, marks: Map<Text, Mark>) {
-  live decision = calls.deciding_on(marks)
+// What a preparer is taken to have seen of a year. The screen follows changes that they may not
+// notice, so this keeps the marks that it was loaded with, until they're told to look again.
+pub helper watching_year(year: Year, marks: Map<Text, Mark>) {
+  var kept = marks
+  var kept_year = year
+  var is_warned = false
+  pub live marks_seen = @kept
 
+  pub fn note_warning() { @is_warned = true }
+
+  // This is a task, since a handler has only the marks from before it waited.
+  task catch_up {
+    run while @is_warned or year != @kept_year
+
+    @kept = marks
+
+    // If the screen moves on to a new year, all that they know of it is that it starts blank.
+    if year != @kept_year { @kept.retain((_, mark) => mark.revision == 0) }
+    (@kept_year, @is_warned) = (year, false)
+  }
+}
+
+pub view CloseButton(client: Client, watch: watching_year) {
   fn close() {
-    // The figures in the question stay as they are, so it's about the answers as they are now.
-    (year, seen) = (client.year, @decision.seen)
+    // allow(unchecked-edit): no refresh changes `marks_seen`.
+    (year, seen) = (client.year, calls.Seen.of(watch.marks_seen))
     title = "Close {year} for {client.name}?"
     if await dialog.confirm(title, closing_detail(client.progress), accept: "Close the year") {
-      await Server.tax_years.close(client.id, year, seen)
+      await Server.tax_years.close(client.id, year, seen) catch refusal {
+        if refusal.code == "changed_elsewhere" { watch.note_warning() }
+        fail refusal
+      }
     }
   }
 
