@@ -1,10 +1,16 @@
 // What a client's screen says while a field holds typing that isn't saved.
 import test_tabs { BrowserTab, css }
-import server/scenarios
-import ../share/entry { entry_for }
-import ./answers { own_item }
+import server/scenarios { TestClient, wait }
+import ../share/answer { Review }
+import ../share/entry { Entry, entry_for }
+import ../share/question { Kind }
+import ./account { signed_in }
+import ./answers { give, own_item }
 import ./checklist_page { figures, press }
 import ./main { play }
+import ./people { invited }
+import ./question_details { Details }
+import ./questions
 import ./reviews { judge }
 import ./tax_years { ready_season }
 
@@ -42,4 +48,106 @@ test "typing over a checked answer isn't shown as checked, until it's put back" 
     tab.type(field, "18,400.00")
     expect badge(tab, "rent") == "Checked" and tab.is_visible("You're all set")
   })
+}
+
+// ## Whatever a client does with a field
+
+table Typed | kind: Kind | first: Entry | second: Entry      | refused: Entry {
+  text      | :text      | "Sam Lee"    | "Sam Li"           | ""
+  amount    | :amount    | "18,400.00"  | "19,000.00"        | "12,50"
+  date      | :date      | "2026-06-01" | "2026-07-01"       | "1899-07-01"
+  words     | :document  | "It's lost"  | "It's in the mail" | ""
+}
+
+type Step =
+  | types(is_first: Bool)
+  | types_what_is_refused
+  | saves
+  | saves_offline
+  | replies
+  | reloads
+  | saves_on_another_screen(is_first: Bool)
+  | is_checked
+  | is_sent_back
+
+// Ann has answered the only question.
+data Form {
+  pat: TestClient,
+  ann: TestClient,
+  ann_id: Text,
+  id: Text,
+  typed: Typed,
+  tab: BrowserTab,
+}
+
+fn Form.new(typed: Typed) -> Form {
+  (pat, (ann, ann_id)) = (signed_in("admin"), invited("ann"))
+  id = pat.send(Server.questions.add(Details { prompt: "Tell us", kind: typed.kind }))
+  give(ann, id, typed.first)
+  Form { pat, ann, ann_id, id, typed, tab: ann.open_tab("/") }
+}
+
+test "the screen says that an answer isn't saved exactly while its field differs from what is" (
+  typed: Typed,
+  steps: [Step; 6],
+) {
+  set_time_limit(2m)
+  play(() => {
+    form = Form(typed)
+    for step in [Step.is_checked, :types(false)][..] + steps[..] {
+      form.take_step(step)
+      wait(3s)
+      form.expect_the_truth()
+    }
+  })
+}
+
+fn Form.entry(self, is_first: Bool) -> Entry {
+  if is_first { @typed.first } else { @typed.second }
+}
+
+fn Form.is_unsaved(self) -> Bool {
+  @tab.value("Tell us") != entry_for(own_item(@ann, @id).answer.value)
+}
+
+fn Form.take_step(self, step: Step) {
+  match step {
+    :types(is_first) => @tab.type("Tell us", @entry(is_first))
+    :types_what_is_refused => @tab.type("Tell us", @typed.refused)
+    :saves => if @tab.is_visible("Save") { @tab.click("Save") }
+    :saves_offline => if @tab.is_visible("Save") {
+      @tab.set_network(:offline, optional: true)
+      @tab.click("Save")
+      wait(40s)
+      @expect_the_truth()
+      @tab.set_network(:ok)
+      wait(30s)
+    }
+    :replies => if @tab.is_visible("Reply") {
+      was_unsaved = @is_unsaved()
+      @tab.type("Your reply", "See above")
+      @tab.click("Reply")
+      expect own_item(@ann, @id).answer.status().is_owed() == was_unsaved
+    }
+    :reloads => @tab.reload()
+    :saves_on_another_screen(is_first) => give(@ann, @id, @entry(is_first))
+    :is_checked => judge(@pat, @ann_id, @id, :checked)
+    :is_sent_back => judge(@pat, @ann_id, @id, :sent_back("Sure?"))
+  }
+}
+
+fn Form.expect_the_truth(self) {
+  (label, heading, counts) = match own_item(@ann, @id).answer.review {
+    :checked => ("Checked", "You're all set", "1 0 0 0")
+    :waiting => ("Received", "That's everything for now", "0 1 0 0")
+    :sent_back(_) => ("Sent back", "We still need 1 answer from you", "0 0 1 0")
+  }
+
+  expect figures(@tab) == counts
+  if @is_unsaved() {
+    expect badge(@tab, @id) == "Not saved"
+    expect @tab.is_visible(heading) == (label == "Sent back")
+  } else {
+    expect badge(@tab, @id) == label and @tab.is_visible(heading)
+  }
 }
