@@ -23,6 +23,7 @@ Questions and answers:
 - An answer's revision never goes down, and a saved file is never replaced.
 - An answer that's sent back has a note, and is owed until the client gives a new answer, adds a file or replies, or a preparer decides otherwise.
 - Removing a file never makes a client owe less, and never hides a note that they still have to deal with.
+- A client never sees "Checked" or "Received" beside typing that isn't saved.
 - A client is ready to start when their year is open, at least one question applies to them, and every one that does is answered and checked.
 - No edit to the questions loses an answer, or leaves one that doesn't fit its question. A past year's answers fit the questions that it was closed with.
 - A question can't change from text to a document, or back, while any client has an answer to it in their current year, even a retired or closed one.
@@ -49,6 +50,7 @@ Tax years:
 - A closed or past year also shows the answers from the year before it. "Same as last year" is only for a text question that's unanswered, and not for a document that was answered in words.
 - Rewording a question keeps its answers and checks. To ask something different, add a new question.
 - A choice shows as picked as soon as it's tapped. If it can't be saved, it goes back, and the client is told.
+- While a field differs from its saved answer, its badge says "Not saved", and the heading doesn't say that the client is done. Reply on that question asks them to save or undo first, and sends nothing. "Undo" puts the saved answer back. The counts follow what's saved.
 - Saving the same answer again isn't a change, and clears nothing.
 - A client is asked to confirm before they pick another choice that would clear a check. They're told how many it would clear on the questions that they can see. Those on retired answers are cleared with no warning. Changing back doesn't restore them.
 - A client is told how many of their answers are retired, and only a preparer can read those, or the notes on them.

@@ -1,7 +1,6 @@
 // What a client's screen says while a field holds typing that isn't saved.
 import test_tabs { BrowserTab, css }
-import server/scenarios { TestClient, wait }
-import ../share/answer { Review }
+import server/scenarios { TestClient, becomes_true, wait }
 import ../share/entry { Entry, entry_for }
 import ../share/question { Kind }
 import ./account { signed_in }
@@ -47,6 +46,60 @@ test "typing over a checked answer isn't shown as checked, until it's put back" 
     expect not tab.is_visible("You're all set") and tab.is_visible("14 of 14 checked")
     tab.type(field, "18,400.00")
     expect badge(tab, "rent") == "Checked" and tab.is_visible("You're all set")
+  })
+}
+
+test "typing that comes back after a reload or a link is still not saved, and Undo takes it out" {
+  by_reload = each(true, false)
+  play(() => {
+    (tab, field) = (ready_season().ann.open_tab("/checklist"), css("#q-rent input"))
+    tab.type(field, "1900")
+    tab.type(field, "19000")
+    if by_reload {
+      tab.reload()
+    } else {
+      tab.click("Your account")
+      tab.back()
+    }
+
+    expect tab.value(field) == "19000" and badge(tab, "rent") == "Not saved"
+    expect tab.is_visible("Save or undo it, under “How much rent did you receive?”")
+    press(tab, "rent", "Undo")
+    expect tab.value(field) == "18,400.00" and badge(tab, "rent") == "Checked"
+    expect tab.is_visible("You're all set")
+  })
+}
+
+test "typing stops only its own question's reply, and doesn't count once its field has gone" {
+  play(() => {
+    season = ready_season()
+    judge(season.pat, season.ann_id, "rent", :sent_back("With the deposit?"))
+    tab = season.ann.open_tab("/")
+    tab.type(css("#q-spouse textarea"), "Sam Li")
+    tab.type("Your reply", "Without.")
+    tab.click("Reply")
+    expect badge(tab, "rent") == "Received" and badge(tab, "spouse") == "Not saved"
+    expect tab.texts(css("h1")) == ["You have a change that isn't saved"]
+
+    season.set_paused("spouse", true)
+    expect becomes_true(15s, () => tab.is_visible("That's everything for now"))
+    season.set_paused("spouse", false)
+    expect becomes_true(15s, () => badge(tab, "spouse") == "Checked")
+    expect tab.value(css("#q-spouse textarea")) == "Sam Lee"
+  })
+}
+
+test "an answer that's typed back as it was isn't saved if another screen has since changed it" {
+  play(() => {
+    season = ready_season()
+    (tab, field) = (season.ann.open_tab("/"), css("#q-rent input"))
+    tab.type(field, "19000")
+    give(season.ann, "rent", "1840")
+    wait(3s)
+    tab.type(field, "18,400.00")
+    expect badge(tab, "rent") == "Not saved"
+    press(tab, "rent", "Undo")
+    expect tab.value(field) == "1,840.00" and badge(tab, "rent") == "Received"
   })
 }
 
@@ -102,18 +155,20 @@ test "the screen says that an answer isn't saved exactly while its field differs
   })
 }
 
+const only_field = "[aria-label='Tell us']"
+
 fn Form.entry(self, is_first: Bool) -> Entry {
   if is_first { @typed.first } else { @typed.second }
 }
 
 fn Form.is_unsaved(self) -> Bool {
-  @tab.value("Tell us") != entry_for(own_item(@ann, @id).answer.value)
+  @tab.value(css(only_field)) != entry_for(own_item(@ann, @id).answer.value)
 }
 
 fn Form.take_step(self, step: Step) {
   match step {
-    :types(is_first) => @tab.type("Tell us", @entry(is_first))
-    :types_what_is_refused => @tab.type("Tell us", @typed.refused)
+    :types(is_first) => @tab.type(css(only_field), @entry(is_first))
+    :types_what_is_refused => @tab.type(css(only_field), @typed.refused)
     :saves => if @tab.is_visible("Save") { @tab.click("Save") }
     :saves_offline => if @tab.is_visible("Save") {
       @tab.set_network(:offline, optional: true)
@@ -130,7 +185,11 @@ fn Form.take_step(self, step: Step) {
       expect own_item(@ann, @id).answer.status().is_owed() == was_unsaved
     }
     :reloads => @tab.reload()
-    :saves_on_another_screen(is_first) => give(@ann, @id, @entry(is_first))
+    :saves_on_another_screen(is_first) => {
+      // A date field takes no new value until she has left it.
+      @tab.click(css("h1"))
+      give(@ann, @id, @entry(is_first))
+    }
     :is_checked => judge(@pat, @ann_id, @id, :checked)
     :is_sent_back => judge(@pat, @ann_id, @id, :sent_back("Sure?"))
   }

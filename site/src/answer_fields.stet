@@ -5,7 +5,7 @@ import form_state
 import icons { Icon }
 import uploads
 import widgets/dialog
-import ../../share/answer { Exchange, Value }
+import ../../share/answer { Exchange, Note, Value }
 import ../../share/entry { Entry, entry_for }
 import ../../share/question { Question }
 import ../../share/year { Year }
@@ -14,6 +14,12 @@ import ../../src/documents
 import ../../src/reviews
 import ../../src/sheet { Item }
 import ./sheet_parts { AnswerValue, FileLink }
+
+// The questions whose fields hold something other than their saved answers. `form_state.is_dirty`
+// wouldn't do, since it misses an answer that's saved from another screen during the typing.
+var unsaved_ids = Set<Text>()
+
+pub fn is_unsaved(question: Question) -> Bool { @unsaved_ids.has(question.id) }
 
 pub view AnswerField(client_id: Str, year: Year, item: Item, earlier: Value?) {
   match item.question.kind {
@@ -70,6 +76,17 @@ view EntryForm(year: Year, item: Item, earlier: Value? = none) {
   live saved: Entry = entry_for(item.answer.value)
   live prompt = item.question.prompt
   var draft = Draft.of(@saved)
+  live is_edited = @draft.text() != @saved
+
+  task report_unsaved {
+    run while @is_edited
+    restart on item.question.id
+
+    id = copy item.question.id
+    @unsaved_ids.add(id)
+    on_exit(() => _ = @unsaved_ids.swap_remove(id))
+    await sleep(forever)
+  }
 
   <form
     class="entry"
@@ -86,10 +103,13 @@ view EntryForm(year: Year, item: Item, earlier: Value? = none) {
         else => <textarea aria-label={@prompt} rows="1" value={edit @draft}></textarea>
       }
     </div>
-    is_edited = @draft.text() != @saved
-    <button class.primary={is_edited} class.ghost={not is_edited and not @saved.is_empty()}>
-      if is_edited or @saved.is_empty() { "Save" } else { "Saved" }
+    <button class.primary={@is_edited} class.ghost={not @is_edited and not @saved.is_empty()}>
+      if @is_edited or @saved.is_empty() { "Save" } else { "Saved" }
     </button>
+
+    if @is_edited {
+      <button type="button" class="ghost" on.click={@draft.set(@saved)}>"Undo"</button>
+    }
 
     // This fills in the field and sends the form, so it's saved as if it had been typed.
     if item.answer.value is none and earlier is some(:text(text)) {
@@ -149,11 +169,20 @@ view Documents(client_id: Str, year: Year, item: Item) {
 view SentBack(year: Year, item: Item, note: Str) {
   live decision = calls.deciding_on(item.answer.version(item.question.id))
 
+  // A reply returns the saved answer to the preparer, which has to be the one on the screen.
+  fn reply(text: Note) {
+    if is_unsaved(item.question) {
+      fail calls.invalid("Save or undo your change above first. Your reply hasn't been sent.")
+    }
+
+    await Server.reviews.reply(year, @decision.seen, text)
+  }
+
   <div class="note">
     <p class="written"><strong>"Your preparer: "</strong>{note}</p>
     <small>{next_step(item.answer.value)}</small>
     if item.answer.value is not none {
-      <form class="entry" on.submit={await Server.reviews.reply(year, @decision.seen, form)}>
+      <form class="entry" on.submit={await reply(form)}>
         <div>
           <input name="text" aria-label="Your reply" placeholder="Your reply" required/>
         </div>

@@ -3,9 +3,10 @@ import icons { Icon }
 import locale
 import ../../share/answer { Status }
 import ../../share/progress { Progress }
+import ../../share/question { Question }
 import ../../share/year { Year }
 import ../../src/answers { OwnChecklist }
-import ./answer_fields { AnswerField, ClosedAnswer }
+import ./answer_fields { AnswerField, ClosedAnswer, is_unsaved }
 import ./layout { Shell }
 import ./sheet_parts { ItemHeading, LastYearsAnswer, OwedCard, ProgressCard, Topics, YearLinks }
 
@@ -23,11 +24,12 @@ view PastChecklistScreen(year: Year) at "/checklist/{year}" in Shell {
 
 view YearChecklist(checklist: OwnChecklist) {
   live is_open = checklist.closed_at is none
+  live unsaved = checklist.items.first_where(item => is_unsaved(item.question))?.question
 
   <title>"Your {checklist.year} checklist"</title>
   <main class="flow">
     (headline, advice) = match checklist.closed_at {
-      none => summary(checklist.progress)
+      none => summary(checklist.progress, @unsaved)
       some(at) => closed_summary(at)
     }
     <header>
@@ -59,7 +61,11 @@ view YearChecklist(checklist: OwnChecklist) {
         <div class="topics" key={checklist.year}>
           <Topics items={checklist.items}>
             view row(item) {
-              <ItemHeading item={item} status_label={label(item.answer.status(), @is_open)}/>
+              <ItemHeading
+                item={item}
+                status_label={label(item.answer.status(), @is_open)}
+                is_unsaved={is_unsaved(item.question)}
+              />
               earlier = copy checklist.earlier.get(item.question.id)
               <LastYearsAnswer
                 client_id={checklist.client_id}
@@ -99,7 +105,7 @@ fn closed_summary(at: Moment) -> (Text, Text) {
   )
 }
 
-fn summary(progress: Progress) -> (Text, Text) {
+fn summary(progress: Progress, unsaved: Question?) -> (Text, Text) {
   if progress.total() == 0 {
     ("Nothing to answer yet", "Your preparer's questions will appear here.")
   } else if progress.owed() > 0 {
@@ -107,6 +113,8 @@ fn summary(progress: Progress) -> (Text, Text) {
       "We still need {progress.owed().with_noun("answer", "answers")} from you",
       "Go at your own pace, in any order. Some answers open a question or two more.",
     )
+  } else if unsaved is some(question) {
+    ("You have a change that isn't saved", "Save or undo it, under “{question.prompt}”")
   } else if progress.to_check > 0 {
     ("That's everything for now", "Your preparer will check your answers, and may send some back.")
   } else {

@@ -39,17 +39,21 @@ pub view Topics(items: List<Item>, row: view(Item)) {
   }
 }
 
-pub view ItemHeading(item: Item, status_label: Str) {
+pub view ItemHeading(item: Item, status_label: Str, is_unsaved: Bool = false) {
   <div class="item-heading">
     <div>
       <h3>{item.question.prompt}</h3>
       if not item.question.help.is_blank() { <p class="muted written">{item.question.help}</p> }
     </div>
     status = item.answer.status()
-    <span class="badge {tone(status)}">
-      if status is :checked { <Icon name={icons.check}/> }
-      {status_label}
-    </span>
+    if is_unsaved {
+      <span class="badge warning">"Not saved"</span>
+    } else {
+      <span class="badge {tone(status)}">
+        if status is :checked { <Icon name={icons.check}/> }
+        {status_label}
+      </span>
+    }
   </div>
 }
 
