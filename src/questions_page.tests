@@ -2,9 +2,10 @@
 import test_tabs { BrowserTab, css }
 import server/scenarios
 import ./account { joined, signed_in }
-import ./answers { give }
+import ./answers { give, own_item }
 import ./main { play }
-import ./questions { open_office }
+import ./questions { open_office, seen_question }
+import ./tax_years { ready_season }
 
 with scenarios, test_tabs
 
@@ -114,5 +115,37 @@ test "the outline says that more follows, for just as long as some does" {
     expect tab.is_visible(hint)
     tab.resize(1280, 1400)
     expect not tab.is_visible(hint)
+  })
+}
+
+// ## Who is asked
+
+fn ticks(tab: BrowserTab) -> List<Text> {
+  tab.texts(css("#editor fieldset label")).filter(option => tab.is_checked(option))
+}
+
+test "passing through “Depends on” changes nothing, and changing who is asked is confirmed" {
+  play(() => {
+    (season, bo) = (ready_season(), joined("bo"))
+    give(bo, "status", "Married")
+    tab = season.pat.open_tab("/questions?selected=spouse")
+    tab.type("Question", "Who is your spouse?")
+    for key in ["down", "up"] { tab.press_in("Depends on", key) }
+    expect ticks(tab) == ["Married"]
+    tab.click("Save question")
+    expect tab.count(css("dialog")) == 0
+    owed = own_item(bo, "spouse")
+    expect owed.question.prompt == "Who is your spouse?" and owed.answer.status().is_owed()
+
+    for option in ["Single", "Married"] { tab.click(option) }
+    tab.click("Save question")
+    expect tab.has_text(css("dialog"), "marital status on December 31?” is “Single”.")
+    tab.click("Cancel")
+    expect seen_question(season.pat, "spouse").value == owed.question and ticks(tab) == ["Single"]
+
+    tab.click("Save question")
+    tab.click("Save the change")
+    expect season.file().sheet.retired.map(it => it.question.id) == ["spouse", "given"]
+    expect season.ann.open_tab("/").is_visible("13 of 13 checked")
   })
 }
