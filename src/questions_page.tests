@@ -1,10 +1,10 @@
 // The Questions screen.
 import test_tabs { BrowserTab, css }
-import server/scenarios
+import server/scenarios { wait }
 import ./account { joined, signed_in }
 import ./answers { give, own_item }
 import ./main { play }
-import ./questions { open_office, seen_question }
+import ./questions { open_office, rewrite_question, seen_question }
 import ./tax_years { ready_season }
 
 with scenarios, test_tabs
@@ -147,5 +147,59 @@ test "passing through “Depends on” changes nothing, and changing who is aske
     tab.click("Save the change")
     expect season.file().sheet.retired.map(it => it.question.id) == ["spouse", "given"]
     expect season.ann.open_tab("/").is_visible("13 of 13 checked")
+  })
+}
+
+table Parent | label: Str {
+  nothing    | "Nothing: ask every client"
+  status     | "What was your marital status on December 31?"
+  rental     | "Do you own a rental property?"
+}
+
+test "a save is confirmed exactly when it changes who is asked, and says who will be" {
+  set_time_limit(2m)
+  (id, passed, last) = (each("spouse", "charity"), each(Parent.all), each(Parent.all))
+  retick = each(false, true)
+  play(() => {
+    pat = signed_in("admin")
+    pat.send(Server.questions.add_standard())
+    rewrite_question(pat, "spouse", it => { it.opens_on = ["Married", "Widowed"] })
+    saved = seen_question(pat, id).value
+    tab = pat.open_tab("/questions?selected={id}")
+    for parent in [passed, last] { tab.type("Depends on", parent.label) }
+    is_back = last == if id == "spouse" { Parent.status } else { Parent.nothing }
+    if is_back and last is :status {
+      expect ticks(tab) == ["Married", "Widowed"]
+
+      // The same ticks in another order open it for the same clients.
+      if retick {
+        for _ in 0..2 {
+          tab.click("Married")
+          wait(1s)
+        }
+      }
+    } else if retick and last is not :nothing {
+      tab.click(if last is :status { "Widowed" } else { "No" })
+    }
+
+    ticked = ticks(tab)
+    tab.click("Save question")
+    expect tab.count(css("dialog")) == if is_back { 0 } else { 1 }
+    if not is_back {
+      who = if last is :nothing {
+        "Every client"
+      } else {
+        "“{last.label}” is “{ticked.join("” or “")}”."
+      }
+
+      expect tab.has_text(css("dialog"), who) and seen_question(pat, id).value == saved
+      tab.click("Save the change")
+    }
+
+    match seen_question(pat, id).value.place {
+      :topic(_) => expect last is :nothing
+      :follow_up(condition) =>
+        expect condition.parent_id == last.name and condition.answers.sorted() == ticked.sorted()
+    }
   })
 }
