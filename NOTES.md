@@ -61,6 +61,7 @@ Tax years:
 - A reply to a note isn't a change, so the checks beneath that answer stay. A note stays if only an answer above it changes.
 - Sending an answer back sends no mail. A preparer can email a reminder to a client who owes something, at most once an hour. It names the year, and no question or answer. If mail is held up, they get just one, and none if they've finished or left by then. Closing their year cancels it, even if that's then reopened. The hour between reminders runs on into a new year.
 - Only a yes-or-no question, or one with choices, can have follow-ups. A follow-up has one parent, and any of several answers can open it.
+- A save that changes what a question depends on, or which answers open it, is confirmed first, and says who will be asked. Coming back to the saved question in "Depends on" brings back its saved ticks, and any other keeps the ticks that it was given.
 - A new question goes to every client that it applies to, so those who were ready no longer are. Moving a question keeps its answers and checks.
 - A question can be deleted only while it has no follow-ups, and no answers but in past years. Otherwise it can be paused, which retires its branch until it's resumed.
 - A choice can't be removed or renamed while it's some client's answer in their current year, or opens a follow-up.

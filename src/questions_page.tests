@@ -137,6 +137,7 @@ test "passing through “Depends on” changes nothing, and changing who is aske
     owed = own_item(bo, "spouse")
     expect owed.question.prompt == "Who is your spouse?" and owed.answer.status().is_owed()
 
+    tab.click("Dismiss")  // The toast is over the button.
     for option in ["Single", "Married"] { tab.click(option) }
     tab.click("Save question")
     expect tab.has_text(css("dialog"), "marital status on December 31?” is “Single”.")
@@ -147,6 +148,31 @@ test "passing through “Depends on” changes nothing, and changing who is aske
     tab.click("Save the change")
     expect season.file().sheet.retired.map(it => it.question.id) == ["spouse", "given"]
     expect season.ann.open_tab("/").is_visible("13 of 13 checked")
+  })
+}
+
+test "passing through “Depends on” keeps the ticks of a follow-up that's being added" {
+  play(() => {
+    tab = signed_in("admin").open_tab("/questions")
+    for label in ["Use the standard questions", "Add follow-up", "Widowed", "Single"] {
+      tab.click(label)
+    }
+
+    for key in ["down", "up"] { tab.press_in("Depends on", key) }
+    expect ticks(tab) == ["Widowed"]
+  })
+}
+
+test "a colleague's edit while the question about who is asked is open isn't undone" {
+  play(() => {
+    office = open_office()
+    tab = office.pat.open_tab("/questions?selected={office.rent}")
+    for label in ["No", "Save question"] { tab.click(label) }
+    office.rewrite(office.rent, it => { it.prompt = "Gross rent?" })
+    edited = office.question(office.rent).value
+    wait(5s)
+    tab.click("Save the change")
+    expect office.question(office.rent).value == edited and not tab.is_visible("Question saved")
   })
 }
 

@@ -1,6 +1,7 @@
 // The forms that add a question and edit one.
-import calls
+import calls { Edit }
 import editing { Draft }
+import form_state
 import icons { Icon }
 import widgets/dialog
 import widgets/toasts
@@ -40,6 +41,16 @@ pub view NewQuestion(all: List<Listed>, parent_id: Text, on.close: Text?) {
 pub view QuestionEditor(all: List<Listed>, listed: Listed, on.follow_up) {
   var draft = Draft.of(listed.details)
 
+  fn save(change: Edit<Details>) {
+    if new_audience(all, listed, form_state.typed(change)) is some(detail)
+        and not await dialog.confirm("Change who is asked?", detail, accept: "Save the change") {
+      return
+    }
+
+    await Server.questions.update(listed.question.id, change)
+    toasts.show("Question saved", kind: :success)
+  }
+
   <div class="row editor-title">
     <h2>"Edit question"</h2>
     <QuestionButtons listed={listed} on.follow_up={on.follow_up()}/>
@@ -53,21 +64,32 @@ pub view QuestionEditor(all: List<Listed>, listed: Listed, on.follow_up) {
       "Answered by {listed.answer_count.with_noun("client", "clients")}. Rewording keeps their answers and checks, so to ask something different, add a new question."
     </p>
   }
-  <form
-    edits={edit @draft}
-    key={listed.question.id}
-    on.submit={
-      await Server.questions.update(listed.question.id, form)
-      toasts.show("Question saved", kind: :success)
-    }
-  >
+  <form edits={edit @draft} key={listed.question.id} on.submit={await save(form)}>
     <WordingFields draft={edit @draft} is_new={false}/>
     <PlaceFields
       draft={edit @draft}
       parents={all.filter(it => not listed.branch.has(it.question.id))}
+      saved={listed.details}
     />
     <footer><button class="primary">"Save question"</button></footer>
   </form>
+}
+
+// Says who will be asked, unless that's as it was. The server refuses a follow-up that has no
+// ticks.
+fn new_audience(all: [Listed], listed: Listed, typed: Details) -> Text? {
+  saved = listed.details
+  pause = if listed.question.is_paused { " It stays paused until it's resumed." } else { "" }
+  if typed.parent_id.is_empty() {
+    return if saved.parent_id.is_empty() { none } else { "Every client will be asked.{pause}" }
+  }
+
+  is_same =
+    typed.parent_id == saved.parent_id and typed.opens_on.sorted() == saved.opens_on.sorted()
+  if is_same or typed.opens_on.is_empty() { return none }
+  parent = try find(all, typed.parent_id)
+  answers = typed.opens_on.map(answer => "“{answer}”").join(" or ")
+  "It will only be asked if the answer to “{parent.prompt}” is {answers}.{pause}"
 }
 
 view QuestionButtons(listed: Listed, on.follow_up) {
@@ -131,12 +153,20 @@ view WordingFields(edit draft: Draft<Details>, is_new: Bool) {
   }
 }
 
-view PlaceFields(edit draft: Draft<Details>, parents: List<Listed>) {
+view PlaceFields(edit draft: Draft<Details>, parents: List<Listed>, saved: read Details? = none) {
+  // By parent id. The arrow keys pick each question that they pass, which mustn't lose its ticks.
+  var ticked = Map<Text, List<Text>>()
+
+  fn ticks_under(parent_id: Str) -> List<Text> {
+    if saved is some(details) and details.parent_id == parent_id { return details.opens_on }
+    @ticked.get(parent_id) else first_option(parents, parent_id)
+  }
+
   <label>
     "Depends on"
     <select
       value={edit @draft.parent_id}
-      on.change={@draft.opens_on.set(first_option(parents, @draft.parent_id.text()))}
+      on.change={@draft.opens_on.set(ticks_under(@draft.parent_id.text()))}
     >
       <option value="">"Nothing: ask every client"</option>
       for parent in parents.map(it => it.question) if not parent.options.is_empty() {
@@ -150,7 +180,13 @@ view PlaceFields(edit draft: Draft<Details>, parents: List<Listed>) {
       <div class="row">
         for option in parent.options {
           <label>
-            <input type="checkbox" value={option} checked={edit @draft.opens_on}/>{option}
+            <input
+              type="checkbox"
+              value={option}
+              checked={edit @draft.opens_on}
+              on.change={@ticked[parent.id] = @draft.opens_on.value() else []}
+            />
+            {option}
           </label>
         }
       </div>
