@@ -1,0 +1,46 @@
+// What a client wrote in place of a document, once they've added a file.
+import test_tabs { BrowserTab, css }
+import server/scenarios { kill, start }
+import ./account { signed_in }
+import ./answers { give }
+import ./documents { upload }
+import ./main { play }
+import ./people { invited }
+import ./questions
+import ./tax_years { close_year }
+import ./checklist_page { press }
+
+with scenarios, test_tabs
+
+const words = "A second employer paid me $9,000 and sent no form"
+
+fn shows_both(tab: BrowserTab) -> Bool {
+  tab.count(css("#q-w2 .file")) == 2
+    and tab.texts(css("#q-w2 .replaced")) == ["Replaced by a file: {words}"]
+}
+
+test "a preparer sees the words that a file replaced, and the client sees just the files" {
+  play(() => {
+    (pat, (di, di_id)) = (signed_in("admin"), invited("di"))
+    pat.send(Server.questions.add_standard())
+    give(di, "employed", "Yes")
+    give(di, "w2", words)
+    for name in ["acme.pdf", "other.pdf"] { upload(di, "w2", name) }
+    tab = pat.open_tab("/clients/{di_id}?show=to_check")
+    expect shows_both(tab)
+    tab.click("All (11)")
+    expect shows_both(tab)
+    press(tab, "w2", "Mark checked")
+    expect shows_both(tab)
+
+    kill()
+    start([])
+    tab.reload()
+    expect shows_both(tab)
+    close_year(pat, di_id)
+    tab.reload()
+    expect tab.is_visible("Closed unfinished") and shows_both(tab)
+    expect di.open_tab("/").count(css("#q-w2 .file")) == 2
+    expect not di.post_call(Server.answers.mine()).contains("second employer")
+  })
+}
