@@ -55,11 +55,15 @@ pub data Answer {
   replied_to: Note? = none,
 
   last_decision: Decision? = none,
+
+  // What the client last wrote in place of a document, before a file replaced it. It outlasts the
+  // removal of files, so that swapping one for another doesn't lose it.
+  replaced_words: Text? = none,
 }
 
 // Leaves out all that only a preparer may read.
 pub fn Answer.for_client(self) -> Answer {
-  Answer { ..self, history: [], replied_to: none, last_decision: none }
+  Answer { ..self, history: [], replied_to: none, last_decision: none, replaced_words: none }
 }
 
 // Whether this preparer has had the last word, with no change, reply or other decision since.

@@ -46,7 +46,7 @@ export query mine(user: User, db: State, year: Year? = none) -> OwnChecklist {
   claim if succeeds {
     every item in result.items {
       whole = saved.answer(item.question.id)
-      item.answer == Answer { ..whole, history: [], replied_to: none, last_decision: none }
+      item.answer == Answer { ..whole, history: [], replied_to: none, last_decision: none, replaced_words: none }
         and sheet.is_true_to(Item { ..item, answer: whole }, questions, saved)
     }
   }

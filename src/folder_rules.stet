@@ -103,6 +103,8 @@ fn broken_by_answer(author: Author, standing: Standing, before: Answer, after: A
     "a changed answer goes back to the preparer"
   } else if is_client and drops_note(before, after) {
     "a client can only deal with a note by changing that answer or replying"
+  } else if not keeps_words(before, after) {
+    "words that a file replaces are kept"
   } else if after.revision < before.revision {
     // Otherwise an answer could come back to a revision that an old screen names.
     "a revision never goes down"
@@ -119,6 +121,13 @@ fn is_reopened(before: Answer, after: Answer) -> Bool {
 pub fn is_removal(answer: Answer, value: Value?) -> Bool {
   had = answer.files()
   value is none or (value is some(:files(left)) and left.all(file => had.has(file)))
+}
+
+fn keeps_words(before: Answer, after: Answer) -> Bool {
+  match (before.value, after.value) {
+    (some(:text(words)), some(:files(_))) => after.replaced_words == words
+    else => after.replaced_words == before.replaced_words
+  }
 }
 
 fn drops_note(before: Answer, after: Answer) -> Bool {

@@ -274,6 +274,18 @@ test "a note stays word for word when files are removed, and a blank takes no re
   expect (clients_refusal(checklist, removed, replied) == note_rule) == (left is none)
 }
 
+test "words that a file replaces are kept, whatever then happens to the files" {
+  (checklist, rule) = (only_question(:document), "words that a file replaces are kept")
+  written = Answer { value: Value.text("Paid in cash") }
+  files = Value.files([Attachment { id: "acme", name: "acme", size: 1 }])
+  filed = Answer { value: files, revision: 1, replaced_words: "Paid in cash" }
+  removed = Answer { ..filed, value: none, revision: 2 }
+  (before, after) = each((written, filed), (filed, removed))
+  expect clients_refusal(checklist, before, after) is none
+  replaced_words = each(none, some(Text("Paid by check")))
+  expect clients_refusal(checklist, before, Answer { ..after, replaced_words }) == rule
+}
+
 fn clients_refusal(checklist: Checklist, before: Answer, after: Answer) -> Literal? {
   var was = Folder {}, now = Folder {}
   was.answers["w2"] = before
