@@ -70,6 +70,6 @@ Tax years:
 - With no file left, a question counts as not answered, and takes no reply or decision. Both sides see any note on it until the client answers again. Such a note doesn't stop a preparer from deleting the question, or changing its kind.
 - There's no total quota, and no limit on text beyond that on each field, since an office invites its clients.
 - Timing may show a client that theirs was the server's first upload. The owner accepts that.
-- A client who can't upload a document can say so in words, which a file later replaces.
+- A client who can't upload a document can say so in words, which a file later replaces. While that answer has a file, a preparer sees the latest such words beside it, marked as replaced, even if the files were swapped in between. The client doesn't, and they aren't part of "last year's answer". Words that an earlier release replaced are only in the history.
 - Each answer keeps its last 30 events, such as earlier answers and notes. Only a preparer can read those. But a client who has replied sees the note and their reply, until that answer is changed or a preparer decides on it. A change to an answer above it doesn't hide them.
 - A client whose account is disabled leaves the preparer's list, and their answers are kept.

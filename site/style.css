@@ -110,6 +110,7 @@ hgroup > .year { color: var(--primary-text); font-weight: 600 }
 .given { min-width: 0; display: grid; gap: .125rem }
 .review-line > :is(form, .changed) { flex-basis: 100% }
 .changed { display: flex; flex-wrap: wrap; gap: .5rem; align-items: center }
+.replaced { margin-block: .25rem; padding: .5rem .75rem; border-radius: var(--radius); background: color-mix(in srgb, var(--warning) 12%, transparent) }
 .check-all { justify-self: end }
 .history { margin: 0; padding: 0; border: 0; font-size: .93em; color: var(--muted-foreground) }
 .history summary { width: fit-content; min-height: 0; padding: 0; font-weight: inherit }

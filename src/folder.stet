@@ -131,6 +131,7 @@ pub fn Folder.set_value(
           and not _rest.has(other) {
         @answer(other).review == without_check(was.answer(other).review)
           and @answer(other).revision > was.answer(other).revision
+          and @answer(other).replaced_words == was.answer(other).replaced_words
       } else {
         identical(@answer(other), was.answer(other))
       }
@@ -141,6 +142,7 @@ pub fn Folder.set_value(
 
   saved = @answer(question.id)
   var changed = Answer { ..saved, value }
+  if saved.value is some(:text(words)) and value is some(:files(_)) { changed.replaced_words = words }
   resubmit(edit changed, Event { at: now, what: what_changed(saved, changed) })
   if saved.review is :sent_back(_) and folder_rules.is_removal(saved, value) {
     changed.review = saved.review
@@ -288,7 +290,7 @@ fn give_review(edit answer: Answer, review: Review, preparer: Preparer, at: Mome
 }
 
 pub spec fn is_checked_copy(after: Answer, before: Answer) -> Bool {
-  after.review is :checked and after.value == before.value and after.revision == before.revision
+  after.review is :checked and after.value == before.value and after.revision == before.revision and after.replaced_words == before.replaced_words
 }
 
 // ## Helpers

@@ -3,11 +3,11 @@ import test_tabs { BrowserTab, css }
 import server/scenarios { kill, start }
 import ./account { signed_in }
 import ./answers { give }
-import ./documents { upload }
+import ./documents { remove_file, upload }
 import ./main { play }
 import ./people { invited }
 import ./questions
-import ./tax_years { close_year }
+import ./tax_years { close_year, ready_season }
 import ./checklist_page { press }
 
 with scenarios, test_tabs
@@ -43,4 +43,32 @@ test "a preparer sees the words that a file replaced, and the client sees just t
     expect di.open_tab("/").count(css("#q-w2 .file")) == 2
     expect not di.post_call(Server.answers.mine()).contains("second employer")
   })
+}
+
+test "the latest words show whenever there's a file, even after a swap or on a retired answer" {
+  play(() => {
+    season = ready_season()
+    (ann, tab) = (season.ann, season.pat.open_tab("/clients/{season.ann_id}"))
+    expect replaced(tab) == ""
+    remove_file(ann, "w2", "acme.pdf")
+    give(ann, "w2", "It's lost")
+    upload(ann, "w2", "wrong.pdf")
+    remove_file(ann, "w2", "wrong.pdf")
+    expect replaced(tab) == ""
+    upload(ann, "w2", "right.pdf")
+    expect replaced(tab) == "Replaced by a file: It's lost"
+
+    remove_file(ann, "w2", "right.pdf")
+    give(ann, "w2", words)
+    expect replaced(tab) == ""
+    for name in ["acme.pdf", "other.pdf"] { upload(ann, "w2", name) }
+    give(ann, "employed", "No")
+    tab.visit("/clients/{season.ann_id}?show=retired")
+    expect shows_both(tab)
+  })
+}
+
+fn replaced(tab: BrowserTab) -> Text {
+  tab.reload()
+  tab.texts(css(".replaced")).join(" ")
 }

@@ -99,6 +99,9 @@ view Decisions(client_id: Text, year: Year, item: Item) {
 view GivenAnswer(client_id: Str, answer: Answer) {
   <div class="given">
     <AnswerValue client_id={client_id} value={answer.value}/>
+    if answer.value is some(:files(_)) and answer.replaced_words is some(words) {
+      <p class="replaced written"><strong>"Replaced by a file: "</strong>{words}</p>
+    }
     <History events={answer.history}/>
 
     // Once a file has been removed, the note is no longer the event that shows.
