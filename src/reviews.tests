@@ -1,8 +1,12 @@
 import calls { ExportCall }
 import tasks
 import server/scenarios { TestClient }
+import ../share/entry { Entry, entry_for }
 import ../share/progress { Progress }
+import ../share/question { Kind }
+import ./account { signed_in }
 import ./answers { answering, give, own_item, own_year }
+import ./documents { upload }
 import ./main { play }
 import ./people { invited }
 import ./question_details { Details }
@@ -106,6 +110,35 @@ test "an answer that's sent back is owed until the client replies to the latest 
     latest = Seen.of(own_item(ann, office.gifts).answer.version(office.gifts))
     ann.send(Server.reviews.reply(2026, latest, "None at all."))
     expect only_progress(office.pat) == Progress { unanswered: 1, to_check: 1 }
+  })
+}
+
+// What a client first answers to each kind of question, and what they correct it to.
+table entries(kind: Kind) -> (Entry, Entry) {
+  :yes_no   => ("No", "Yes")
+  :choice   => ("Cash", "Check")
+  :text     => ("Sam Lee", "Samuel Lee")
+  :amount   => ("18,400.00", "19,000.00")
+  :date     => ("2026-06-01", "2026-07-01")
+  :document => ("It's lost", "It's in the mail")
+}
+
+test "a new answer of any kind returns one that was sent back, and is no longer owed" {
+  kind = each(Kind.all)
+  is_file = kind is :document and each(false, true)
+  play(() => {
+    (pat, (ann, ann_id), (first, second)) = (signed_in("admin"), invited("ann"), entries(kind))
+    id = pat.send(Server.questions.add(Details { prompt: "Well?", kind, choices: "Cash\nCheck" }))
+    give(ann, id, first)
+    judge(pat, ann_id, id, :sent_back("Are you sure?"))
+    give(ann, id, first)
+    expect only_progress(pat) == Progress { sent_back: 1 }
+
+    if is_file { upload(ann, id, "found.pdf") } else { give(ann, id, second) }
+    answer = own_item(ann, id).answer
+    expect answer.review is :waiting and (is_file or entry_for(answer.value) == second)
+    expect only_progress(pat) == Progress { to_check: 1 }
+    expect not ann.post_call(Server.answers.mine()).contains("Are you sure?")
   })
 }
 
