@@ -23,6 +23,7 @@ Questions and answers:
 - An answer's revision never goes down, and a saved file is never replaced.
 - An answer that's sent back has a note, and is owed until the client gives a new answer, adds a file or replies, or a preparer decides otherwise.
 - Removing a file never makes a client owe less, and never hides a note that they still have to deal with.
+- A new answer of any kind returns a sent-back question to the preparer, and is no longer owed.
 - A client never sees "Checked" or "Received" beside typing that isn't saved.
 - A client is ready to start when their year is open, at least one question applies to them, and every one that does is answered and checked.
 - No edit to the questions loses an answer, or leaves one that doesn't fit its question. A past year's answers fit the questions that it was closed with.

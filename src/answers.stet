@@ -46,8 +46,13 @@ export query mine(user: User, db: State, year: Year? = none) -> OwnChecklist {
   claim if succeeds {
     every item in result.items {
       whole = saved.answer(item.question.id)
-      item.answer == Answer { ..whole, history: [], replied_to: none, last_decision: none, replaced_words: none }
-        and sheet.is_true_to(Item { ..item, answer: whole }, questions, saved)
+      item.answer == Answer {
+        ..whole,
+        history: [],
+        replied_to: none,
+        last_decision: none,
+        replaced_words: none,
+      } and sheet.is_true_to(Item { ..item, answer: whole }, questions, saved)
     }
   }
 
@@ -110,6 +115,13 @@ export mutation save(
           and entry_for(kept) == result
       }
     }
+  }
+
+  // A correction goes to the preparer, with no note, and isn't owed.
+  claim if succeeds {
+    after = db.saved_folder(user.id, year).answer(seen.value.id)
+    after.value == (old db).saved_folder(user.id, year).answer(seen.value.id).value
+      or after.status() == :to_check
   }
 
   var folder = access.own_open_folder(db, user, year)

@@ -104,6 +104,11 @@ pub fn Folder.set_value(
       }
   }
 
+  // A client who has given a new answer, of any kind, never still owes it.
+  claim if succeeds and folder_rules.is_new_answer(was.answer(question.id), value) {
+    @answer(question.id).status() == :to_check
+  }
+
   claim if is_change { @answer(question.id).awaiting() is none }
 
   // Beneath it, a check becomes one to do again, and a note stays word for word.
@@ -142,7 +147,10 @@ pub fn Folder.set_value(
 
   saved = @answer(question.id)
   var changed = Answer { ..saved, value }
-  if saved.value is some(:text(words)) and value is some(:files(_)) { changed.replaced_words = words }
+  if saved.value is some(:text(words)) and value is some(:files(_)) {
+    changed.replaced_words = words
+  }
+
   resubmit(edit changed, Event { at: now, what: what_changed(saved, changed) })
   if saved.review is :sent_back(_) and folder_rules.is_removal(saved, value) {
     changed.review = saved.review
@@ -290,7 +298,10 @@ fn give_review(edit answer: Answer, review: Review, preparer: Preparer, at: Mome
 }
 
 pub spec fn is_checked_copy(after: Answer, before: Answer) -> Bool {
-  after.review is :checked and after.value == before.value and after.revision == before.revision and after.replaced_words == before.replaced_words
+  after.review is :checked
+    and after.value == before.value
+    and after.revision == before.revision
+    and after.replaced_words == before.replaced_words
 }
 
 // ## Helpers

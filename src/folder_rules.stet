@@ -81,6 +81,8 @@ fn changed_branches(checklist: Checklist, before: Folder, after: Folder) -> Set<
 data Standing { applies: Bool, is_on_changed_branch: Bool }
 
 fn broken_by_answer(author: Author, standing: Standing, before: Answer, after: Answer) -> Literal? {
+  claim if result is none and is_new_answer(before, after.value) { after.status() == :to_check }
+
   is_changed = after.value != before.value
   is_decided = after.review != before.review and after.review is not :waiting
   is_client = author is :client
@@ -121,6 +123,16 @@ fn is_reopened(before: Answer, after: Answer) -> Bool {
 pub fn is_removal(answer: Answer, value: Value?) -> Bool {
   had = answer.files()
   value is none or (value is some(:files(left)) and left.all(file => had.has(file)))
+}
+
+// Any other choice, text, amount or date, or a file that wasn't there. This is what the claims hold
+// `is_removal` to, so it mustn't call that.
+pub spec fn is_new_answer(answer: Answer, value: Value?) -> Bool {
+  match value {
+    none => false
+    some(:files(files)) => any file in files { not answer.files().has(file) }
+    some(_) => value != answer.value
+  }
 }
 
 fn keeps_words(before: Answer, after: Answer) -> Bool {
