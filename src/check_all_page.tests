@@ -11,7 +11,7 @@ import ./people { invited }
 import ./question_details { Details }
 import ./questions
 import ./reviews { judge, send_reply }
-import ./tax_years { Season, close_year, move_on }
+import ./tax_years { Season, close_year, move_on, ready_season }
 
 with scenarios, test_tabs
 
@@ -145,6 +145,29 @@ test "an answer that changed after the page was opened is left out until it's be
     press(tab, "rent", "I've read it")
     check_all(tab, "1 answer")
     expect figures(tab) == "14 0 0 0"
+  })
+}
+
+test "an answer that's resumed after the page was opened needs reading only if it has changed" {
+  is_changed_back = each(false, true)
+  play(() => {
+    (season, (quinn, _)) = (ready_season(), invited("quinn", :preparer))
+    judge(season.pat, season.ann_id, "moved", :waiting)
+    season.set_paused("moved", true)
+    tab = season.review_tab()
+    Season { ..season, pat: quinn }.set_paused("moved", false)
+    if is_changed_back {
+      for entry in ["Yes", "No"] { give(season.ann, "moved", entry) }
+    }
+
+    wait(15s)
+    if is_changed_back {
+      expect tab.texts(css("#q-moved button")) == ["I've read it"]
+      press(tab, "moved", "I've read it")
+    }
+
+    expect tab.texts(css("#q-moved button")) == ["Send back", "Mark checked"]
+    check_all(tab, "1 answer")
   })
 }
 
