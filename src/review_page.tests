@@ -217,6 +217,39 @@ test "an answer that was blank or retired when the screen loaded has to be read 
   })
 }
 
+type Retiring = paused | paused_above | other_ticks
+
+fn Case.set_retired(self, how: Retiring, is_retired: Bool) {
+  if how is :other_ticks {
+    @office.rewrite(@id, it => {
+      it.opens_on = if is_retired { ["No"] } else { ["Yes"] }
+    })
+  } else {
+    question = @office.question(if how is :paused { @id } else { @office.rental })
+    @office.pat.send(Server.questions.set_paused(question, is_retired))
+  }
+}
+
+test "an answer that the office retires and brings back needs reading exactly if its client changed it" {
+  set_time_limit(2m)
+  (how, is_opened_first) = (each(Retiring.all), each(false, true))
+  change = each(none, some(Change.changed_back), some(Change.new_file))
+  play(() => {
+    case = Case(change else :amount)
+    if not is_opened_first { case.set_retired(how, true) }
+    tab = case.office.pat.open_tab("/clients/{case.ann_id}")
+    if is_opened_first { case.set_retired(how, true) }
+    wait(5s)
+    case.set_retired(how, false)
+    if change is not none { case.make_change() }
+    wait(5s)
+    expect tab.is_visible("To check (4)")
+    expect tab.count(css(".changed")) == if change is none { 0 } else { 1 }
+    expect buttons(tab, case.id)
+      == if change is none { "Send back, Mark checked" } else { "I've read it" }
+  })
+}
+
 test "a note that was begun before a change can't be sent until that's been read" {
   play(() => {
     case = Case(:changed_back)
