@@ -55,7 +55,7 @@ Tax years:
 - Saving the same answer again isn't a change, and clears nothing.
 - A client is asked to confirm before they pick another choice that would clear a check. They're told how many it would clear on the questions that they can see. Those on retired answers are cleared with no warning. Changing back doesn't restore them.
 - A client is told how many of their answers are retired, and only a preparer can read those, or the notes on them.
-- If an answer changes while a preparer has it on screen, they press "I've read it" before they can check it or send it back.
+- If an answer changes while a preparer has it on screen, they press "I've read it" before they can check it or send it back. Pausing and resuming a question isn't a change to its answer.
 - "Mark all checked" is on the All and To check tabs while an open year has answers to check. Its confirmation names the client, the year and how many, and the page then says how many it checked. Each is an ordinary check. It sends no mail, and doesn't close the year.
 - It leaves out any answer that still needs "I've read it", and its confirmation says how many. If that's all of them, it only asks the preparer to read them.
 - It checks no more than the answers that were confirmed. If the client changes one of those first, or one above it, it checks none and says why. One that a preparer has since decided on or paused is left as it is, and the rest are checked.
