@@ -20,6 +20,12 @@ test "an amount that could be misread is refused" {
   expect read_amount(text) is none
 }
 
+test "an amount needs no dollars before its point, and may have a space after its dollar sign" {
+  (text, read) = each((".50", "0.50"), ("$.50", "0.50"), ("-.5", "-0.50"), ("$ 5", "5.00"))
+  expect read_as(:amount, text) == read
+  expect read_as(:amount, each(".", "$", ".500", "1 250", "18.400", "12,50")) fails _
+}
+
 test "every amount reads back as it's shown" (cents: Int) {
   amount = Dollars.units(cents)
   expect read_amount(amount_text(amount, each("", "$"))) == amount
