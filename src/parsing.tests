@@ -43,22 +43,35 @@ fn spellings(cents: Int) -> List<Text> {
   if rest == 0 { endings.append(["", "."]) }
 
   wholes = List.filled_by(13, width => dollars.zero_pad(width)) + [dollars.with_commas()]
-  wholes.flat_map(whole => endings.map(ending => whole + ending))
+  written = wholes.flat_map(whole => endings.map(ending => whole + ending))
+  if dollars == 0 { written + endings.filter(ending => ending.size > 1) } else { written }
 }
 
-test "every way of writing an amount is read as that amount" (cents: u32) {
-  for text in spellings(cents) { expect read_amount(text) == Dollars.units(cents) }
+test "every way of writing an amount is read as that amount" (drawn: u32) {
+  for cents in [Int(drawn), drawn % 100] {
+    for symbol in ["", "$", "$ ", "$\u{a0}"] {
+      for text in spellings(cents) {
+        expect read_amount("{symbol}{text}") == Dollars.units(cents)
+        expect read_amount("-{symbol}{text}") == Dollars.units(-cents)
+      }
+    }
+  }
 }
 
 test "nothing else is read as that amount" {
   digits: [Str] = ["", "0", "5", "00", "18", "50", "000", "005", "400", "1250"]
   marks: [Str] = ["", ".", ",", "e", "-", " "]
   parts = marks.flat_map(mark => digits.map(run => Text("{mark}{run}")))
-  first = each(digits[1..])
+  (symbol, first) = (each("", "$", "$ "), each(digits))
   for second in parts {
     for third in parts {
       text: Text = "{first}{second}{third}"
-      if read_amount(text) is some(amount) { expect spellings(amount.units).has(text) }
+      amount = read_amount("{symbol}{text}") else continue
+
+      // With nothing in front of it, a minus is a sign. After a dollar sign, a space is padding.
+      number = if symbol == "" { text.strip_prefix("-") else text } else { text.trim_start() }
+      expect spellings(amount.units.abs()).has(number)
+      expect (amount.units < 0) == (text.starts_with("-") and amount.units != 0)
     }
   }
 }
