@@ -34,13 +34,18 @@ fn read_date(text: Str) -> time.Date {
   fail calls.invalid("Enter a date in the years 1900 to 2100.")
 }
 
-// Reads an amount such as "1250", "$1,250.5" or, for a loss, "-$80".
+// Reads an amount such as "1250", "$1,250.5", "$ .50" or, for a loss, "-$80".
 fn read_amount(text: Str) -> Dollars? {
   sign = if text.starts_with("-") { "-" } else { "" }
   unsigned = text.strip_prefix("-") else text
-  number = unsigned.strip_prefix("$") else unsigned
-  (dollars, after_point) = number.cut('.')
+  number = match unsigned.strip_prefix("$") {
+    some(rest) => unicode.split_prefix_where(rest, character => character.is_space()).1
+    none => unsigned
+  }
+
+  (before_point, after_point) = number.cut('.')
   cents = after_point else ""
+  dollars = if before_point.is_empty() and not cents.is_empty() { "0" } else { before_point }
   if not is_grouped_in_threes(dollars) or not is_cents(cents) { return none }
   Dollars.read("{sign}{dollars.replace(",", "")}.{cents}")
 }
