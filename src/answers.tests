@@ -5,6 +5,7 @@ import ./people { id_of, invited }
 import ./question_details { Details }
 import ./questions { open_office }
 import ./reviews { judge }
+import ./tax_years { ready_season }
 import ./clients
 
 with scenarios
@@ -142,5 +143,20 @@ test "a date outside the years 1900 to 2100 is refused, and the earlier one stay
       give(ann, id, day)
       expect entry_for(own_item(ann, id).answer.value) == day
     }
+  })
+}
+
+test "text that shows nothing is refused as an empty answer is, and the earlier one stays checked" {
+  play(() => {
+    ann = ready_season().ann
+    checked = own_item(ann, "spouse")
+    refused: [Entry] = ["", "\u{200b}", "\u{0}", "\u{200b} \u{0}"]
+    for text in refused {
+      expect give(ann, "spouse", text) fails e and e.message == "Write an answer first."
+      expect own_item(ann, "spouse") == checked
+    }
+
+    give(ann, "spouse", "李")
+    expect entry_for(own_item(ann, "spouse").answer.value) == "李"
   })
 }
