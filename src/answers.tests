@@ -3,9 +3,9 @@ import ./account { joined }
 import ./main { play }
 import ./people { id_of, invited }
 import ./question_details { Details }
-import ./questions { open_office }
-import ./reviews { judge }
-import ./tax_years { ready_season }
+import ./questions { open_office, rewrite_question }
+import ./reviews { judge, send_reply }
+import ./tax_years { Season, ready_season }
 import ./clients
 
 with scenarios
@@ -158,5 +158,24 @@ test "text that shows nothing is refused as an empty answer is, and the earlier 
 
     give(ann, "spouse", "李")
     expect entry_for(own_item(ann, "spouse").answer.value) == "李"
+  })
+}
+
+test "nor is such text taken as a note, a reply, a question, a choice or a name" {
+  play(() => {
+    season = ready_season()
+    Season { pat, ann, ann_id } = season
+    judge(pat, ann_id, "rent", :sent_back("With the deposit?"))
+    before = season.file()
+    expect send_reply(ann, "rent", "\u{0}") fails e and e.kind is :invalid
+    expect judge(pat, ann_id, "spouse", :sent_back("\u{0}")) fails e and e.kind is :invalid
+    expect rewrite_question(pat, "rent", it => { it.prompt = "\u{0}" }) fails e
+      and e.kind is :invalid
+    one_choice = Details { prompt: "Which?", kind: :choice, choices: "Cash\n\u{0}" }
+    expect pat.send(Server.questions.add(one_choice)) fails e and e.field == "choices"
+    expect ann.send(Server.account.rename(Edit.of("ann", "\u{0}"))) fails e and e.kind is :invalid
+    expect pat.send(Server.people.invite("\u{0}", "bo@example.com", :client)) fails e
+      and e.kind is :invalid
+    expect season.file() == before
   })
 }

@@ -88,3 +88,21 @@ test "a date is read exactly when its year is from 1900 to 2100" {
     }
   }
 }
+
+test "one character is an answer exactly when it shows, and any may come with a letter" {
+  set_time_limit(2m)
+  question = Question { ..yes_no("a"), kind: each(Kind.text, Kind.document) }
+  hidden = ["Z", "Cc", "Cf", "Default_Ignorable_Code_Point"]
+    .flat_map(name => unicode.property_ranges(name) else panic("Unicode has no {name}"))
+    .chunks(2)
+    .map(range => (range[0], range[1]))
+  for code in 0..=0xe_0fff {
+    character = Char.of(u32(code)) else continue
+    if hidden.any(((first, last)) => first <= code <= last) {
+      expect read_value(question, "{character} {character}") fails _
+      expect read_value(question, "S{character}m") == Value.text("S{character}m")
+    } else {
+      expect read_value(question, "{character}") == Value.text("{character}")
+    }
+  }
+}
