@@ -67,6 +67,7 @@ Tax years:
 - A question can be deleted only while it has no follow-ups, and no answers but in past years. Otherwise it can be paused, which retires its branch until it's resumed.
 - A choice can't be removed or renamed while it's some client's answer in their current year, or opens a follow-up.
 - The seven topics and their order are fixed. Amounts are in US dollars, and may be negative. They may start at the point, as .50 does, or have a space after the dollar sign. One that could be misread, such as 18.400 or 12,50, is refused.
+- Text of only spaces, control characters and formatting characters counts as empty, as an answer, a note, a reply, a question, a choice or a name. That includes others that Unicode calls invisible, such as a variation selector. Any that's already saved stays.
 - Adding or removing a file changes that answer, and a removed file is deleted. A file may have 20 MB, and a client may keep 300 files or 500 MB for each year, including those on retired answers.
 - With no file left, a question counts as not answered, and takes no reply or decision. Both sides see any note on it until the client answers again. Such a note doesn't stop a preparer from deleting the question, or changing its kind.
 - There's no total quota, and no limit on text beyond that on each field, since an office invites its clients.

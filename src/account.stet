@@ -3,6 +3,7 @@ import calls { Edit }
 import server/backend { Password, Session, User }
 import ../share/joining { anyone_may_join }
 import ./account_mail
+import ./parsing
 import ./roles { Role }
 import ./state { database, State }
 
@@ -18,6 +19,7 @@ export query my_name(user: User, db: State) -> UserName { own_name(db, user) }
 
 export mutation rename(user: User, edit db: State, change: Edit<UserName>) -> UserName {
   name = change.over(own_name(db, user))
+  parsing.check_shows(name, "name")
   db.names.put(user.id, name)
   name
 }

@@ -13,6 +13,7 @@ import ../share/year { Year, Years }
 import ./account
 import ./account { UserName }
 import ./account_mail
+import ./parsing
 import ./roles
 import ./roles { Role }
 import ./state { database, State }
@@ -62,6 +63,7 @@ export mutation invite(
   role: Role,
   year: Year? = none,
 ) -> After<Invitation, ()> {
+  parsing.check_shows(name, "name")
   account_mail.check_can_send()
   After(Invitation { name, email, role, year })
 }
