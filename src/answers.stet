@@ -8,6 +8,7 @@ import ../share/question { Question }
 import ../share/year { Year }
 import ./access
 import ./folder { Folder }
+import ./folder_rules
 import ./last_year
 import ./parsing
 import ./roles { Role }
@@ -122,6 +123,15 @@ export mutation save(
     after = db.saved_folder(user.id, year).answer(seen.value.id)
     after.value == (old db).saved_folder(user.id, year).answer(seen.value.id).value
       or after.status() == :to_check
+  }
+
+  // The proofs of the store's rules need this.
+  claim if succeeds {
+    db.folders.differs_only_at(old db.folders, (user.id, year))
+      and folder_rules.new_years_are_likely(
+        (old db).saved_folder(user.id, year),
+        db.saved_folder(user.id, year),
+      )
   }
 
   var folder = access.own_open_folder(db, user, year)

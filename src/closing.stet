@@ -57,17 +57,8 @@ pub fn unseen_ids(
 
   current = marks(checklist, folder)
   ids = current.keys() + seen.keys().filter(id => not current.has(id))
-  prove every id, _ in seen { ids.has(id) }
   prove every id in applying { current.has(id) and ids.has(id) }
-  unseen =
-    ids.filter(id => not is_seen(seen.get(id), current.get(id), folder.answer(id), preparer_id))
-  prove if unseen.is_empty() {
-    every id in ids {
-      is_seen(seen.get(id), current.get(id), folder.answer(id), preparer_id)
-    }
-  }
-
-  unseen
+  ids.filter(id => not is_seen(seen.get(id), current.get(id), folder.answer(id), preparer_id))
 }
 
 fn is_seen(was: read Mark?, now: read Mark?, answer: Answer, preparer_id: Str) -> Bool {

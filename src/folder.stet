@@ -80,6 +80,8 @@ pub fn Folder.set_value(
   claim if succeeds { @answer(question.id).value == value }
   claim if not is_change { identical(self, was) }
   claim folder_rules.is_allowed(checklist, :client, was, self)
+  claim folder_rules.new_years_are_likely(was, self)
+    or (value is some(:date(day)) and not (1900 <= day.year <= 2100))
 
   // A change leaves no check on the question or beneath it, and outdates what a preparer has read.
   claim every id: Text {
@@ -179,6 +181,7 @@ pub fn Folder.reply(edit self, checklist: Checklist, id: Str, reply: Note, now: 
       and was.answer(id).value is not none
       and was.answer(id).review is :sent_back(_))
   claim folder_rules.is_allowed(checklist, :client, was, self)
+  claim folder_rules.new_years_are_likely(was, self)
 
   // The preparer gets the same answer back with the reply, and can't decide until they've read it.
   claim if fails {

@@ -8,6 +8,7 @@ import ./folder_rules
 
 pub fn read_value(question: Question, entry: Str) -> Value {
   claim if succeeds { folder_rules.fits(result, question) }
+  claim if succeeds and result is :date(day) { 1900 <= day.year <= 2100 }
 
   text = unicode.trim(entry)
   match question.kind {

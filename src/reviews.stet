@@ -29,6 +29,7 @@ export mutation decide(
     (old db).saved_folder(client_id, year).answer(id).revision == seen.value.revision
       and (old db).saved_folder(client_id, year).answer(id).review == seen.value.review
       and db.saved_folder(client_id, year).answer(id).review == review
+      and db.saved_folder(client_id, year).answer(id).is_decided_by(staff.id)
   }
 
   // Nothing that the preparer didn't name is checked along with it, for any client or year.

@@ -59,8 +59,10 @@ view ClientYear(file: ClientFile, edit show: Showing) {
   // The screen follows the client's changes, which the preparer may not notice. So it remembers
   // each answer's revision from when it was loaded, until they say that they've read a later one.
   // That includes retired answers, which may come back unchanged. Revisions start again each year.
-  var revisions_read =
-    Map.of(file.sheet.applying + file.sheet.retired, item => ((@client.year, item.question.id), item.answer.revision))
+  var revisions_read = Map.of(
+    file.sheet.applying + file.sheet.retired,
+    item => ((@client.year, item.question.id), item.answer.revision),
+  )
 
   fn revision_read(item: Item) -> Int {
     @revisions_read.get((@client.year, item.question.id)) else 0
