@@ -14,6 +14,7 @@ YEAR = 2026
 DEPTH = 300
 LARGEST_FILE = 20_000_000
 MOST_FILES = 300
+LONGEST_ANSWER = "𝄞" * 2_000
 
 
 class Person:
@@ -87,6 +88,7 @@ def refusal_of_upload(client, question, content, year=YEAR):
 def check_the_largest_file(preparer, client):
     preparer.call("questions/add", details={"prompt": "Scans", "kind": "document", "topic": "other"})
     question = client.call("answers/mine")["items"][-1]["question"]
+    client.call("answers/save", year=YEAR, seen=question, entry={"was": "", "now": LONGEST_ANSWER})
     content = b"%PDF-".ljust(LARGEST_FILE, b"x")
     upload(client, question, content)
 
@@ -112,6 +114,7 @@ def check_the_most_files(preparer, client):
     sheet = preparer.call("clients/file", id=client.call("answers/mine")["client_id"])["sheet"]
     history_size = len(json.dumps(sheet["applying"][-1]["answer"]["history"]))
     assert history_size < 5_000, history_size
+    assert sheet["applying"][-1]["answer"]["replaced_words"] == LONGEST_ANSWER
 
 
 def check_a_note_outlasts_the_most_files(preparer, client):
