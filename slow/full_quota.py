@@ -7,7 +7,7 @@ import pathlib
 import sys
 
 sys.path.insert(0, str(pathlib.Path(__file__).resolve().parent.parent / "test"))
-from large_checklist import LARGEST_FILE, YEAR, move_on, refusal_of_upload, run, upload
+from harness import LARGEST_FILE, YEAR, move_on, refusal_of, run, upload
 
 MOST_BYTES = 500_000_000
 
@@ -22,7 +22,7 @@ def check_the_most_bytes(preparer, client):
     for page in range(MOST_BYTES // LARGEST_FILE):
         upload(client, question, scan(page))
 
-    assert "You don't have enough storage left" in refusal_of_upload(client, question, b"x")
+    assert "You don't have enough storage left" in refusal_of(upload, client, question, b"x")
     files = client.call("answers/mine")["items"][0]["answer"]["value"]["files"]
     assert sum(file["size"] for file in files) == MOST_BYTES
     client.call("documents/remove", year=YEAR, seen=question, file_id=files[0]["id"])
@@ -36,7 +36,7 @@ def check_the_next_year_has_as_much(preparer, client):
     for page in range(MOST_BYTES // LARGEST_FILE):
         upload(client, question, scan(100 + page), YEAR + 1)
 
-    assert "You don't have enough storage left" in refusal_of_upload(client, question, b"x", YEAR + 1)
+    assert "You don't have enough storage left" in refusal_of(upload, client, question, b"x", YEAR + 1)
 
 
 run(check_the_most_bytes, check_the_next_year_has_as_much)

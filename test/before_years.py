@@ -5,17 +5,8 @@ In before_years.zip, Ann has 13 answers checked, one of them acme.pdf, a note on
 retired gift. sheet.json is what that release showed her preparer. Bo has only been invited.
 """
 import json
-import os
-import pathlib
-import zipfile
 
-from large_checklist import Person, move_on, run
-
-
-def sign_in(_preparer):
-    client = Person()
-    client.call("account/sign_in", email="ann@example.com", password="a-long-password")
-    return client
+from harness import move_on, run, use_saved_data
 
 
 def check_everyone_is_in_2026(preparer, _client):
@@ -41,10 +32,8 @@ def check_it_becomes_a_past_year(preparer, client):
     check_nothing_has_changed(preparer, client)
 
 
-os.umask(0o077)
-zipfile.ZipFile(pathlib.Path(__file__).with_suffix(".zip")).extractall("earlier")
-os.environ |= {"DATA": "earlier/data", "DATA_THERE": "1"}
+use_saved_data("before_years.zip")
 
 # The first start converts the data, and the second reads what that wrote.
-run(check_everyone_is_in_2026, check_nothing_has_changed, get_client=sign_in)
-run(check_nothing_has_changed, check_it_becomes_a_past_year, get_client=sign_in)
+run(check_everyone_is_in_2026, check_nothing_has_changed, ann_has_account=True)
+run(check_nothing_has_changed, check_it_becomes_a_past_year, ann_has_account=True)

@@ -1,16 +1,8 @@
 #!/usr/bin/env python3
 """Has the built server check 300 answers of the greatest length in one call, and close their year."""
-from large_checklist import YEAR, run
+from harness import YEAR, refusal_of, run
 
 QUESTIONS = 300
-
-
-def refusal_of_closing(preparer, client_id, marks):
-    try:
-        preparer.call("tax_years/close", client_id=client_id, year=YEAR, seen=marks)
-    except AssertionError as refusal:
-        return str(refusal)
-    raise AssertionError("the year was closed")
 
 
 def check_them_all(preparer, client):
@@ -22,7 +14,7 @@ def check_them_all(preparer, client):
     for listed in preparer.call("questions/list"):
         client.call("answers/save", year=YEAR, seen=listed["question"], entry={"was": "", "now": "𝄞" * 2_000})
 
-    refusal = refusal_of_closing(preparer, client_id, blank_marks)
+    refusal = refusal_of(preparer.call, "tax_years/close", client_id=client_id, year=YEAR, seen=blank_marks)
     assert "and 297 more." in refusal, refusal
 
     marks = preparer.call("clients/file", id=client_id)["marks"]

@@ -4,17 +4,7 @@
 In earlier_data.zip, Ann has created her own account, saved the date 0026-06-01, and replied to a
 note about her rent. She hasn't answered the third question.
 """
-import os
-import pathlib
-import zipfile
-
-from large_checklist import YEAR, Person, run
-
-
-def sign_in(_preparer):
-    client = Person()
-    client.call("account/sign_in", email="ann@example.com", password="a-long-password")
-    return client
+from harness import YEAR, run, use_saved_data
 
 
 def check_the_reply_shows(_preparer, client):
@@ -35,7 +25,5 @@ def check_the_date_blocks_nothing(preparer, client):
     assert client.call("answers/mine")["items"][0]["answer"]["value"] == {"date": "2026-06-01"}
 
 
-os.umask(0o077)
-zipfile.ZipFile(pathlib.Path(__file__).with_suffix(".zip")).extractall("earlier")
-os.environ |= {"DATA": "earlier/data", "DATA_THERE": "1"}
-run(check_the_reply_shows, check_the_date_blocks_nothing, get_client=sign_in)
+use_saved_data("earlier_data.zip")
+run(check_the_reply_shows, check_the_date_blocks_nothing, ann_has_account=True)

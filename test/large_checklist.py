@@ -1,53 +1,12 @@
 #!/usr/bin/env python3
 """Runs the built server on a chain of 300 follow-ups, the largest file, and the most files."""
-import fcntl
 import json
-import os
-import re
-import subprocess
-import time
-import urllib.error
-import urllib.request
 
-URL = os.environ["URL"]
-YEAR = 2026
+from harness import LARGEST_FILE, YEAR, move_on, refusal_of, run, upload
+
 DEPTH = 300
-LARGEST_FILE = 20_000_000
 MOST_FILES = 300
 LONGEST_ANSWER = "𝄞" * 2_000
-
-
-class Person:
-    def __init__(self):
-        self.browser = urllib.request.build_opener(urllib.request.HTTPCookieProcessor())
-
-    def send(self, path, body=None, content_type="application/json"):
-        headers = {"content-type": content_type, "origin": URL}
-        try:
-            return self.browser.open(urllib.request.Request(URL + path, body, headers), timeout=30).read()
-        except urllib.error.HTTPError as refusal:
-            raise AssertionError(f"{path}: {refusal.code} {refusal.read().decode()}") from None
-
-    def call(self, export, **arguments):
-        return json.loads(self.send(f"/_calls/{export}", json.dumps(arguments).encode()))
-
-
-def wait_for(find):
-    for _ in range(200):
-        try:
-            return find()
-        except (OSError, IndexError):
-            time.sleep(0.1)
-    raise TimeoutError(open("server.log").read())
-
-
-def invite(preparer):
-    preparer.call("people/invite", name="Ann", email="ann@example.com", role="client", year=YEAR)
-    code = wait_for(lambda: re.findall(r"/reset#(\w+)", open("server.log").read())[0])
-    client = Person()
-    client.call("reset/set_password", code=code, password="a-long-password")
-    client.call("account/sign_in", email="ann@example.com", password="a-long-password")
-    return client
 
 
 def check_a_deep_branch(preparer, client):
@@ -70,21 +29,6 @@ def check_a_deep_branch(preparer, client):
     assert progress == {"unanswered": 0, "sent_back": 0, "to_check": 200, "checked": 100}
 
 
-def upload(client, question, content, year=YEAR):
-    arguments = json.dumps({"year": year, "question": question, "upload": 1}).encode()
-    part = b"--edge\r\nContent-Disposition: form-data; name=%s\r\n\r\n%s\r\n"
-    body = part % (b'"arguments"', arguments) + part % (b'"upload"; filename="a.pdf"', content)
-    client.send("/_calls/documents/add", body + b"--edge--\r\n", "multipart/form-data; boundary=edge")
-
-
-def refusal_of_upload(client, question, content, year=YEAR):
-    try:
-        upload(client, question, content, year)
-    except AssertionError as refusal:
-        return str(refusal)
-    raise AssertionError("the file was accepted")
-
-
 def check_the_largest_file(preparer, client):
     preparer.call("questions/add", details={"prompt": "Scans", "kind": "document", "topic": "other"})
     question = client.call("answers/mine")["items"][-1]["question"]
@@ -100,11 +44,11 @@ def check_the_largest_file(preparer, client):
 def check_the_most_files(preparer, client):
     item = client.call("answers/mine")["items"][-1]
     question, [first] = item["question"], item["answer"]["value"]["files"]
-    assert "That file is empty." in refusal_of_upload(client, question, b"")
+    assert "That file is empty." in refusal_of(upload, client, question, b"")
     for page in range(1, MOST_FILES):
         upload(client, question, b"%%PDF-%d" % page)
 
-    refusal = refusal_of_upload(client, question, b"%PDF-extra")
+    refusal = refusal_of(upload, client, question, b"%PDF-extra")
     assert "You can keep up to 300 files for each year." in refusal, refusal
     client.call("documents/remove", year=YEAR, seen=question, file_id=first["id"])
     upload(client, question, b"%PDF-extra")
@@ -131,14 +75,6 @@ def check_a_note_outlasts_the_most_files(preparer, client):
     assert checklist["progress"] == {"unanswered": 1, "sent_back": 0, "to_check": 200, "checked": 100}
 
 
-def move_on(preparer, client_id):
-    file = preparer.call("clients/file", id=client_id)
-    year = file["client"]["year"]
-    preparer.call("tax_years/close", client_id=client_id, year=year, seen=file["marks"])
-    stamp = preparer.call("clients/file", id=client_id)["client"]["closed"]
-    preparer.call("tax_years/start_next", client_id=client_id, year=year, seen=stamp)
-
-
 def check_the_most_files_each_year(preparer, client):
     checklist = client.call("answers/mine")
     client_id, question = checklist["client_id"], checklist["items"][-1]["question"]
@@ -146,7 +82,7 @@ def check_the_most_files_each_year(preparer, client):
         for page in range(MOST_FILES):
             upload(client, question, b"%%PDF-%d-%d" % (year, page), year)
 
-        assert "You can keep up to 300 files" in refusal_of_upload(client, question, b"%PDF-extra", year)
+        assert "You can keep up to 300 files" in refusal_of(upload, client, question, b"%PDF-extra", year)
         move_on(preparer, client_id)
 
     past = client.call("answers/mine", year=YEAR)
@@ -155,33 +91,10 @@ def check_the_most_files_each_year(preparer, client):
     assert client.send(f"/files/{client_id}/{file['id']}") == b"%PDF-2026-0"
 
 
-def keep_clear_of_chromium():
-    """Takes a share of the lock that play.sh explains, until this script ends."""
-    fcntl.flock(os.open(os.path.dirname(__file__), os.O_RDONLY), fcntl.LOCK_SH)
-
-
-def run(*checks, get_client=invite):
-    keep_clear_of_chromium()
-    settings = {"ADMIN_EMAIL": "pat@example.com", "ADMIN_PASSWORD": "a-long-password", "SMTP": "log"}
-    with open("server.log", "w") as log:
-        server = subprocess.Popen([os.environ["PROGRAM"]], env=os.environ | settings, stdout=log, stderr=log)
-    try:
-        preparer = Person()
-        wait_for(lambda: preparer.send("/healthz"))
-        preparer.call("account/sign_in", email="pat@example.com", password="a-long-password")
-        client = get_client(preparer)
-        for check in checks:
-            check(preparer, client)
-    finally:
-        server.terminate()
-        server.wait()
-
-
-if __name__ == "__main__":
-    run(
-        check_a_deep_branch,
-        check_the_largest_file,
-        check_the_most_files,
-        check_a_note_outlasts_the_most_files,
-        check_the_most_files_each_year,
-    )
+run(
+    check_a_deep_branch,
+    check_the_largest_file,
+    check_the_most_files,
+    check_a_note_outlasts_the_most_files,
+    check_the_most_files_each_year,
+)

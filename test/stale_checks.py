@@ -4,7 +4,7 @@ import pathlib
 import shutil
 import subprocess
 
-from large_checklist import keep_clear_of_chromium
+from harness import keep_clear_of_chromium
 
 PROJECT = pathlib.Path(__file__).resolve().parent.parent
 COPY = pathlib.Path("copy")
