@@ -2,18 +2,19 @@ import calls { Edit, Seen }
 import server/access_test { Customer }
 import server/scenarios { TestClient, anonymous }
 import server/two_worlds
-import ./account { joined, signed_in }
+import ./account
 import ./answers { answering, give, own_item, own_year }
 import ./check_all { checking_all }
-import ./checklist { after }
 import ./documents { landlord, upload }
 import ./main { play }
-import ./people { id_of, invited }
+import ./people
 import ./question_details { Details }
 import ./questions { open_office }
 import ./reviews { judge }
 import ./state { UserName }
 import ./tax_years { close_year, move_on, reopening, starting_for_all }
+import ./helpers/accounts { id_of, invited, new_client, signed_in }
+import ./helpers/samples { after }
 
 // This fails if a user can see or change what's another's, or use what's only for staff. It finds
 // each export by itself.
@@ -68,7 +69,7 @@ const only_for_admins = """
 // This is called for each of two users, on one server. If the test can't make an export work, it
 // prints a line to add here, and a release waits for that.
 fn set_up_users(name: Str) -> Customer {
-  (user, signed_out, admin) = (joined(name), joined("old-{name}"), signed_in("admin"))
+  (user, signed_out, admin) = (new_client(name), new_client("old-{name}"), signed_in("admin"))
   expect signed_out.post("/_calls/sign_out", "").status() == 204
   ((clerk, _), (leaver, leaver_id)) =
     (invited("clerk-{name}", :preparer, 2026), invited("left-{name}", :preparer))

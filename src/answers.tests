@@ -1,12 +1,13 @@
 import server/scenarios { TestClient, kill, start }
-import ./account { joined }
+import ./account
+import ./clients
 import ./main { play }
-import ./people { id_of, invited }
+import ./people
 import ./question_details { Details }
 import ./questions { open_office, rewrite_question }
 import ./reviews { judge, send_reply }
 import ./tax_years { Season, ready_season }
-import ./clients
+import ./helpers/accounts { id_of, invited, new_client }
 
 with scenarios
 
@@ -41,7 +42,7 @@ fn asked(client: TestClient) -> Text {
 
 test "each client is sent only the questions that apply to them" {
   play(() => {
-    (office, ann, bo) = (open_office(), joined("ann"), joined("bo"))
+    (office, ann, bo) = (open_office(), new_client("ann"), new_client("bo"))
     give(ann, office.rental, "Yes")
     give(ann, office.let_out, "Yes")
     expect asked(ann) == "0:Own a rental? 1:Let it out? 2:Rent received? 2:The lease 0:Any gifts?"
@@ -51,7 +52,7 @@ test "each client is sent only the questions that apply to them" {
 
 test "a retired answer is kept through a restart, and can't be changed from an old screen" {
   play(() => {
-    (office, ann) = (open_office(), joined("ann"))
+    (office, ann) = (open_office(), new_client("ann"))
     for id in [office.rental, office.let_out] { give(ann, id, "Yes") }
     give(ann, office.rent, "$18400")
     old_screen = own_item(ann, office.rent)
@@ -70,7 +71,7 @@ test "a retired answer is kept through a restart, and can't be changed from an o
 
 test "an answer from an old screen doesn't replace a newer one, or answer a reworded question" {
   play(() => {
-    (office, ann) = (open_office(), joined("ann"))
+    (office, ann) = (open_office(), new_client("ann"))
     (rental, gifts) = (own_item(ann, office.rental), own_item(ann, office.gifts))
     give(ann, office.rental, "Yes")
     expect ann.send(answering(rental, "No")) fails e and e.code == "changed_elsewhere"
@@ -81,7 +82,7 @@ test "an answer from an old screen doesn't replace a newer one, or answer a rewo
 
 test "a preparer can't answer" {
   play(() => {
-    (office, ann) = (open_office(), joined("ann"))
+    (office, ann) = (open_office(), new_client("ann"))
     expect office.pat.send(answering(own_item(ann, office.gifts), "No")) fails e
       and e.kind is :forbidden
   })
@@ -89,7 +90,7 @@ test "a preparer can't answer" {
 
 test "an answer is saved once, even if the server crashes or its disk fails" {
   play(() => {
-    (office, ann) = (open_office(), joined("ann"))
+    (office, ann) = (open_office(), new_client("ann"))
     (same_key, call) =
       (ann.with_header("idempotency-key", "k1"), answering(own_item(ann, office.gifts), "No"))
     _ = simulate(() => same_key.post_call(call))
@@ -100,7 +101,7 @@ test "an answer is saved once, even if the server crashes or its disk fails" {
 
 test "no edit to a question strands an answer" {
   play(() => {
-    (office, ann) = (open_office(), joined("ann"))
+    (office, ann) = (open_office(), new_client("ann"))
     give(ann, office.gifts, "No")
     expect office.rewrite(office.gifts, it => { it.kind = :amount }) fails e and e.field == "kind"
     expect office.rewrite(office.gifts, it => {
@@ -115,7 +116,7 @@ test "no edit to a question strands an answer" {
 
 test "pausing a question retires its whole branch, until it's asked again" {
   play(() => {
-    (office, ann) = (open_office(), joined("ann"))
+    (office, ann) = (open_office(), new_client("ann"))
     give(ann, office.rental, "Yes")
     office.pat.send(Server.questions.set_paused(office.question(office.rental), true))
     office.rewrite(office.rental, it => { it.help = "A room counts." })

@@ -1,5 +1,5 @@
 // The claims say what an edit keeps. This tests which edits are accepted, and the order they give.
-import ./checklist { after, rental_checklist, yes_no }
+import ./helpers/samples { after, rental_checklist, yes_no }
 
 type Id = rental | let | agent | fees | sold | gifts | tips
 type Where = topic(Topic) | under(Id)

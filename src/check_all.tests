@@ -5,15 +5,15 @@ import server/scenarios { TestClient, anonymous, checkpoint, kill, start, wait }
 import ../share/answer { Answer, Review }
 import ../share/entry { Entry }
 import ../share/progress { Progress }
-import ./account { signed_in }
 import ./answers { answering, give, own_item }
+import ./clients
 import ./documents { remove_file, upload }
 import ./main { play }
-import ./people { invited }
+import ./people
+import ./questions
 import ./reviews { deciding, judge, send_reply }
 import ./tax_years { Season, close_year, move_on }
-import ./clients
-import ./questions
+import ./helpers/accounts { invited, new_client, new_preparer, signed_in }
 
 with scenarios
 
@@ -84,7 +84,7 @@ test "a call that names a checked, sent back, blank or retired answer leaves it 
   play(() => {
     season = unchecked_season()
     Season { pat, ann, ann_id } = season
-    judge(invited("quinn", :preparer).0, ann_id, "status", :checked)
+    judge(new_preparer("quinn"), ann_id, "status", :checked)
     judge(pat, ann_id, "rent", :sent_back("With the deposit?"))
     judge(pat, ann_id, "w2", :sent_back("That's last year's."))
     remove_file(ann, "w2", "acme.pdf")
@@ -114,7 +114,7 @@ test "a request that arrives twice checks each answer once, and doesn't undo an 
 
 test "the same request from its client, another client or a visitor is refused" {
   play(() => {
-    (season, (bo, _)) = (unchecked_season(), invited("bo"))
+    (season, bo) = (unchecked_season(), new_client("bo"))
     (call, before) = (checking_all(season.pat, season.ann_id), season.file())
     for client in [season.ann, bo] { expect client.send(call) fails e and e.kind is :forbidden }
     expect anonymous().post_call(call).status() == 401
@@ -153,7 +153,7 @@ test "nothing is checked if the client has changed one of the answers since" {
 
 test "what a colleague has done since stands, a new answer waits, and the rest are checked" {
   play(() => {
-    (season, (quinn, _)) = (unchecked_season(), invited("quinn", :preparer))
+    (season, quinn) = (unchecked_season(), new_preparer("quinn"))
     Season { pat, ann, ann_id } = season
     give(ann, "repairs", "Yes")
     call = checking_all(pat, ann_id)
@@ -192,7 +192,7 @@ test "a call for a closed or past year checks nothing, there or in the next" {
 
 test "two presses, a note and a change at the same time check nothing twice or unread" {
   play(() => {
-    (season, (quinn, _)) = (unchecked_season(), invited("quinn", :preparer))
+    (season, quinn) = (unchecked_season(), new_preparer("quinn"))
     Season { pat, ann, ann_id } = season
     (call, change) = (checking_all(pat, ann_id), answering(own_item(ann, "rent"), "1840"))
     note = deciding(quinn, ann_id, "spouse", :sent_back("Not Samuel?"))

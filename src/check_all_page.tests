@@ -2,16 +2,15 @@
 import test_tabs { BrowserTab, css }
 import server/scenarios { becomes_true, wait }
 import ../share/progress { Progress }
-import ./account { signed_in }
 import ./answers { answering, give, own_item }
 import ./check_all { checkers, saved_answer, unchecked_season }
-import ./checklist_page { figures, press }
 import ./main { play }
-import ./people { invited }
 import ./question_details { Details }
 import ./questions
 import ./reviews { judge, send_reply }
 import ./tax_years { Season, close_year, move_on, ready_season }
+import ./helpers/accounts { invited, new_preparer, signed_in }
+import ./helpers/pages { figures, press }
 
 with scenarios, test_tabs
 
@@ -53,7 +52,7 @@ test "a preparer checks all 14 answers from the All or To check tab, once they'v
 test "a colleague's check and a note stay as they are, and aren't counted" {
   play(() => {
     season = unchecked_season()
-    judge(invited("quinn", :preparer).0, season.ann_id, "status", :checked)
+    judge(new_preparer("quinn"), season.ann_id, "status", :checked)
     (quinns, tab) = (saved_answer(season, "status"), season.review_tab())
     press(tab, "rent", "Send back")
     tab.type("Note for the client", "With the deposit?")
@@ -70,7 +69,7 @@ test "a colleague's check and a note stay as they are, and aren't counted" {
 test "an answer with a reply is checked like any other, and the client no longer sees the note" {
   play(() => {
     season = unchecked_season()
-    judge(invited("quinn", :preparer).0, season.ann_id, "rent", :sent_back("With the deposit?"))
+    judge(new_preparer("quinn"), season.ann_id, "rent", :sent_back("With the deposit?"))
     send_reply(season.ann, "rent", "Yes, it's included")
     anns = season.ann.open_tab("/")
     expect anns.screen().contains("With the deposit?") and anns.screen().contains("it's included")
@@ -151,7 +150,7 @@ test "an answer that changed after the page was opened is left out until it's be
 test "an answer that's resumed after the page was opened needs reading only if it has changed" {
   is_changed_back = each(false, true)
   play(() => {
-    (season, (quinn, _)) = (ready_season(), invited("quinn", :preparer))
+    (season, quinn) = (ready_season(), new_preparer("quinn"))
     judge(season.pat, season.ann_id, "moved", :waiting)
     season.set_paused("moved", true)
     tab = season.review_tab()
@@ -192,7 +191,7 @@ test "a change while the confirmation is open or on its way stops every check" {
 
 test "what a colleague does while the confirmation is open stands, and the page says so" {
   play(() => {
-    (season, (quinn, _)) = (unchecked_season(), invited("quinn", :preparer))
+    (season, quinn) = (unchecked_season(), new_preparer("quinn"))
     judge(quinn, season.ann_id, "moved", :checked)
     tab = season.review_tab()
     tab.click(button)

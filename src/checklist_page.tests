@@ -1,34 +1,27 @@
 // A client's screen.
-import test_tabs { BrowserTab, css, open_tab }
+import test_tabs { css, open_tab }
 import server/scenarios { wait }
-import ./account { join_by_form, joined }
 import ./answers { event_count, give, own_item }
 import ./documents { landlord }
 import ./main { play }
 import ./questions { open_office }
 import ./reviews { judge }
+import ./helpers/accounts { new_client, sign_in_by_form }
+import ./helpers/pages { badges, figures, press }
 
 with scenarios, test_tabs
 
-// Presses a button in one question's row.
-pub fn press(tab: BrowserTab, id: Str, label: Str) { tab.click(css("#q-{id} button", text: label)) }
-
-// How many are checked, to be checked, sent back and not answered.
-pub fn figures(tab: BrowserTab) -> Text { tab.texts(css(".legend dd")).join(" ") }
-
-pub fn badges(tab: BrowserTab) -> Text { tab.texts(css(".item .badge")).join(", ") }
-
 test "a client who comes before any questions isn't told that they're done" {
   play(() => {
-    tab = open_tab("/")
-    join_by_form(tab, "ann")
+    (_, tab) = (new_client("ann"), open_tab("/"))
+    sign_in_by_form(tab, "ann", "a-password")
     expect tab.texts(css("h1")) == ["Nothing to answer yet"]
   })
 }
 
 test "answers open follow-ups and retire them, and what's owed follows" {
   play(() => {
-    (office, tab) = (open_office(), joined("ann").open_tab("/"))
+    (office, tab) = (open_office(), new_client("ann").open_tab("/"))
     expect tab.texts(css(".item h3")) == ["Own a rental?", "Any gifts?"]
     press(tab, office.rental, "Yes")
     press(tab, office.let_out, "Yes")
@@ -155,7 +148,7 @@ test "a client explains a missing file, then adds it, then removes it" {
 
 test "a stray tap can be taken back before it has been saved" {
   play(() => {
-    (office, ann) = (open_office(), joined("ann"))
+    (office, ann) = (open_office(), new_client("ann"))
     give(ann, office.gifts, "Yes")
     tab = ann.open_tab("/")
     tab.set_network(:late_request(2s))
@@ -170,7 +163,7 @@ test "the last choice that's tapped is the answer, however slow the connection" 
   (saved, gap) = (each("", "Yes"), each(0s, 1.5s))
   taps = [each("Yes", "No"), each("Yes", "No"), each("Yes", "No")]
   play(() => {
-    (office, ann) = (open_office(), joined("ann"))
+    (office, ann) = (open_office(), new_client("ann"))
     if saved != "" { give(ann, office.gifts, saved) }
     tab = ann.open_tab("/")
     for option in taps {
@@ -188,7 +181,7 @@ test "the last choice that's tapped is the answer, however slow the connection" 
 
 test "a choice that isn't saved doesn't stay picked, and the client is told" {
   play(() => {
-    (office, tab) = (open_office(), joined("ann").open_tab("/"))
+    (office, tab) = (open_office(), new_client("ann").open_tab("/"))
     tab.set_network(:late_request(2s))
     press(tab, office.gifts, "Yes")
     expect tab.texts(css("[aria-pressed=true]")) == ["Yes"] and badges(tab) == "Needed, Needed"

@@ -1,13 +1,12 @@
 // The preparer's list of clients.
 import test_tabs { BrowserTab, css }
 import server/scenarios { TestClient, becomes_true, wait }
-import ./account { signed_in }
 import ./answers { give }
 import ./documents { upload }
 import ./main { play }
-import ./people { invited }
-import ./reviews { judge }
 import ./questions
+import ./reviews { judge }
+import ./helpers/accounts { invited, new_preparer, signed_in }
 
 with scenarios, test_tabs
 
@@ -75,7 +74,7 @@ test "the list puts those who are ready first, and follows a change" {
 
 test "a preparer invites a client, who is listed at once" {
   play(() => {
-    tab = invited("sam", :preparer).0.open_tab("/")
+    tab = new_preparer("sam").open_tab("/")
     expect tab.is_visible("No clients yet")
     tab.click("Invite a client")
     tab.type("Their name", "Ann Lee")

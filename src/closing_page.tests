@@ -5,12 +5,12 @@ import ../share/answer { Review }
 import ../share/entry { Entry }
 import ./answers { give }
 import ./check_all { saved_answer }
-import ./checklist_page { press }
 import ./main { play }
-import ./people { invited }
 import ./questions { seen_question }
 import ./reviews { judge, send_reply }
 import ./tax_years { Season, close_year, ready_season, reopening, starting_next }
+import ./helpers/accounts { new_preparer }
+import ./helpers/pages { press }
 
 with scenarios, test_tabs
 
@@ -29,7 +29,7 @@ test "a change on another tab stops a closing once, however long ago it came" {
   set_time_limit(2m)
   (delay, is_checked_by_quinn) = (each(0s, 9m, 11m), each(true, false))
   play(() => {
-    (season, (quinn, _)) = (ready_season(), invited("quinn", :preparer))
+    (season, quinn) = (ready_season(), new_preparer("quinn"))
     judge(season.pat, season.ann_id, "charity", :waiting)
     tab = season.review_tab()
     tab.click("To check (1)")
@@ -92,7 +92,7 @@ test "a closing that's lost in an outage doesn't count as being told of a change
 test "a screen that has followed a reopening or a new year still stops at a change in it" {
   (year, is_changed) = (each(2026, 2027), each(false, true))
   play(() => {
-    (season, (quinn, _)) = (ready_season(), invited("quinn", :preparer))
+    (season, quinn) = (ready_season(), new_preparer("quinn"))
     close_year(quinn, season.ann_id)
     tab = season.review_tab()
     tab.set_network(:offline)
@@ -168,7 +168,7 @@ test "a closing is refused exactly when there's a change that the preparer hasn'
 ) {
   set_time_limit(5m)
   play(() => {
-    (season, (quinn, _)) = (ready_season(), invited("quinn", :preparer))
+    (season, quinn) = (ready_season(), new_preparer("quinn"))
     var desk = Desk { season, quinn, tab: season.review_tab() }
     for step in steps { desk.take_step(step) }
 

@@ -1,9 +1,9 @@
 import server/scenarios { TestClient, anonymous, kill, start, stored_rows }
 import ./answers { give, own_item, own_year }
 import ./main { play }
-import ./people { invited }
 import ./questions { Office, open_office }
 import ./reviews { judge }
+import ./helpers/accounts { invited }
 
 with scenarios
 

@@ -1,33 +1,5 @@
 import ../share/answer { Status }
-import ./checklist { rental_checklist }
-
-pub fn pick(edit folder: Folder, id: Str, option: Str) {
-  checklist = rental_checklist()
-  question = checklist.get(id) else panic("no such question")
-  folder.set_value(checklist, question, Value.option(option), Moment.epoch())
-}
-
-pub fn mark(edit folder: Folder, id: Str, review: Review, seen: Int? = none) {
-  verdict = Verdict {
-    review,
-    revision: seen else folder.answer(id).revision,
-    preparer: Preparer { id: "pat", name: "Pat" },
-    at: Moment.epoch(),
-  }
-
-  folder.review(rental_checklist(), id, verdict)
-}
-
-// Every question that applies has "Yes", and is checked.
-pub fn checked_folder() -> Folder {
-  var folder = Folder {}
-  for id in ["rental", "let", "agent", "fees", "gifts"] {
-    pick(edit folder, id, "Yes")
-    mark(edit folder, id, :checked)
-  }
-
-  folder
-}
+import ./helpers/samples { checked_folder, mark, pick, rental_checklist }
 
 fn Folder.open_ids(self) -> Text { @applying(rental_checklist()).keys().join(" ") }
 

@@ -1,13 +1,13 @@
 import test_tabs { BrowserTab, css }
 import server/scenarios { wait }
+import ../share/year { Year }
 import ./answers { give, own_item }
-import ./checklist_page { figures, press }
 import ./main { play }
-import ./people { invited }
 import ./questions { rewrite_question }
 import ./reviews { judge }
 import ./tax_years { Season, move_on, ready_season }
-import ../share/year { Year }
+import ./helpers/accounts { invited }
+import ./helpers/pages { figures, press }
 
 with scenarios
 

@@ -2,16 +2,15 @@
 import test_tabs { css }
 import server/scenarios { TestClient }
 import ../share/answer { Review }
-import ./account { signed_in }
 import ./answers { give, own_item }
-import ./checklist_page { badges, figures, press }
 import ./documents { landlord, remove_file, upload }
 import ./main { play }
-import ./people { invited }
 import ./question_details { Details }
 import ./questions { open_office }
-import ./reviews { deciding, judge, send_reply }
 import ./reminders
+import ./reviews { deciding, judge, send_reply }
+import ./helpers/accounts { invited, signed_in }
+import ./helpers/pages { badges, figures, press }
 
 with scenarios, test_tabs
 

@@ -1,6 +1,6 @@
 import ../share/entry { amount_text, entry_for }
 import ../share/question { Kind }
-import ./checklist { yes_no }
+import ./helpers/samples { yes_no }
 
 fn read_as(kind: Kind, text: Str) -> Text {
   entry_for(read_value(Question { ..yes_no("a"), kind }, text))

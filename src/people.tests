@@ -1,25 +1,10 @@
 import test_tabs { css, open_tab }
 import server/scenarios { TestClient, anonymous, checkpoint, last_as_reply, wait }
-import ./account { mailed_code, sign_in_by_form, signed_in }
 import ./clients
 import ./main { play }
-import ./people
 import ./questions { open_office }
 import ./reset
-import ./roles { Role }
-
-// Returns someone whom the admin has invited, and their account's id.
-pub fn invited(name: Str, role: Role = :client, year: Year? = none) -> (TestClient, Text) {
-  (admin, since) = (signed_in("admin"), checkpoint())
-  admin.send(Server.people.invite(name, "{name}@example.com", role, year))
-  anonymous().send(Server.reset.set_password(mailed_code(name, since), "a-password"))
-  (signed_in(name), id_of(admin, name))
-}
-
-pub fn id_of(staff: TestClient, name: Str) -> Text {
-  everyone = staff.send(Server.people.list())
-  copy (everyone.first_where(it => it.email == "{name}@example.com") else panic("not listed")).id
-}
+import ./helpers/accounts { id_of, invited, mailed_code, sign_in_by_form, signed_in }
 
 test "an invitation says where it's from, and its link leads a client to their checklist"
     with scenarios, test_tabs {

@@ -1,20 +1,18 @@
 // Each test plays a scene twice, changing only a secret, and fails if any route then sends an
 // outsider something different.
-import calls { Edit, Seen }
 import server/scenarios { Reply, TestClient, anonymous }
 import server/two_worlds
-import ../share/answer { Note, Review, Version }
-import ../share/entry { Entry }
-import ../share/question { Prompt, Question }
+import ../share/answer { Review }
+import ../share/question { Prompt }
 import ./access { use_every_feature }
 import ./answers { answering, give, own_item }
 import ./documents { landlord, pdf, upload }
 import ./main { play }
-import ./people { invited }
 import ./question_details { Details }
 import ./questions { Office, open_office }
 import ./reviews { deciding, judge, send_reply }
 import ./tax_years { closing_now, starting_next }
+import ./helpers/accounts { invited, new_preparer }
 
 with scenarios
 
@@ -135,7 +133,7 @@ test "a client can't tell what a note said once it has been taken back" {
 test "a client can't tell from a past year how a retired answer was judged, or who closed it" {
   set_time_limit(5m)
   two_worlds.run(play, worlds => {
-    (office, (bo, bo_id), (sam, _)) = (open_office(), invited("bo"), invited("sam", :preparer))
+    (office, (bo, bo_id), sam) = (open_office(), invited("bo"), new_preparer("sam"))
     give(bo, office.gifts, "No")
     _ = worlds.secretly_either(
       owner: office.pat,

@@ -1,13 +1,12 @@
 import server/scenarios { TestClient, anonymous }
 import ../share/entry { Entry }
-import ../share/question { Condition, Kind, Prompt }
-import ./account { joined, signed_in }
+import ../share/question { Kind, Prompt }
 import ./answers { give }
-import ./checklist { after }
-import ./main { play }
-import ./people { invited }
-import ./reviews { judge }
 import ./clients
+import ./main { play }
+import ./reviews { judge }
+import ./helpers/accounts { invited, new_client, signed_in }
+import ./helpers/samples { after }
 
 with scenarios
 
@@ -68,7 +67,7 @@ pub fn Office.prompts(self) -> Text {
 
 test "only a preparer can list or change the questions" {
   play(() => {
-    (office, ann) = (open_office(), joined("ann"))
+    (office, ann) = (open_office(), new_client("ann"))
     gifts = office.question(office.gifts)
     expect anonymous().send(Server.questions.list()) fails e and e.kind is :signed_out
     expect ann.send(Server.questions.list()) fails e and e.kind is :forbidden
@@ -186,7 +185,7 @@ type Use = unanswered | answered | retired
 test "any kind can become any other until it's answered, and then only one list another" {
   (first, use) = (each(Kind.all), each(Use.all))
   play(() => {
-    (office, ann, bo) = (open_office(), joined("ann"), joined("bo"))
+    (office, ann, bo) = (open_office(), new_client("ann"), new_client("bo"))
     give(ann, office.gifts, "Yes")
     for second in Kind.all {
       details = Details {

@@ -1,11 +1,11 @@
 // The Questions screen.
 import test_tabs { BrowserTab, css }
 import server/scenarios { wait }
-import ./account { joined, signed_in }
 import ./answers { give, own_item }
 import ./main { play }
 import ./questions { open_office, rewrite_question, seen_question }
 import ./tax_years { ready_season }
+import ./helpers/accounts { new_client, signed_in }
 
 with scenarios, test_tabs
 
@@ -42,8 +42,8 @@ test "a preparer writes a question, and a follow-up for two of its answers" {
 test "a question that has been answered can be reworded or paused, but not deleted" {
   play(() => {
     office = open_office()
-    for name in ["ann", "bo"] { give(joined(name), office.gifts, "No") }
-    give(joined("cy"), office.rental, "No")
+    for name in ["ann", "bo"] { give(new_client(name), office.gifts, "No") }
+    give(new_client("cy"), office.rental, "No")
     tab = office.pat.open_tab("/questions")
     select(tab, "Any gifts?")
     expect tab.has_text(css("#editor"), "Answered by 2 clients.") and not tab.is_visible("Delete")
@@ -93,7 +93,7 @@ test "a preparer is told to add a new question, in place of making an answered o
   play(() => {
     office = open_office()
     office.rewrite(office.gifts, it => { it.kind = :text })
-    give(joined("ann"), office.gifts, "About 9,000")
+    give(new_client("ann"), office.gifts, "About 9,000")
     tab = office.pat.open_tab("/questions?selected={office.gifts}")
     tab.type("Kind of answer", "Document")
     tab.click("Save question")
@@ -126,7 +126,7 @@ fn ticks(tab: BrowserTab) -> List<Text> {
 
 test "passing through “Depends on” changes nothing, and changing who is asked is confirmed" {
   play(() => {
-    (season, bo) = (ready_season(), joined("bo"))
+    (season, bo) = (ready_season(), new_client("bo"))
     give(bo, "status", "Married")
     tab = season.pat.open_tab("/questions?selected=spouse")
     tab.type("Question", "Who is your spouse?")

@@ -2,9 +2,10 @@ import test_tabs { css }
 import server/scenarios { checkpoint, last_as_reply, set_peer, wait }
 import ./answers { give }
 import ./main { play }
-import ./people { id_of, invited }
+import ./people
 import ./questions { open_office }
 import ./tax_years { close_year, reopening, starting_next }
+import ./helpers/accounts { id_of, invited }
 
 with scenarios
 

@@ -1,14 +1,13 @@
 // What a client wrote in place of a document, once they've added a file.
 import test_tabs { BrowserTab, css }
 import server/scenarios { kill, start }
-import ./account { signed_in }
 import ./answers { give }
 import ./documents { remove_file, upload }
 import ./main { play }
-import ./people { invited }
 import ./questions
 import ./tax_years { close_year, ready_season }
-import ./checklist_page { press }
+import ./helpers/accounts { invited, signed_in }
+import ./helpers/pages { press }
 
 with scenarios, test_tabs
 

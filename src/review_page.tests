@@ -3,12 +3,12 @@ import calls { Seen }
 import test_tabs { BrowserTab, css }
 import server/scenarios { TestClient, becomes_true, wait }
 import ./answers { give, own_item }
-import ./checklist_page { badges, figures, press }
+import ./clients
 import ./documents { landlord, upload }
 import ./main { play }
 import ./questions { Office, open_office }
 import ./reviews { judge }
-import ./clients
+import ./helpers/pages { badges, figures, press }
 
 with scenarios, test_tabs
 

@@ -4,13 +4,13 @@ import server/scenarios { TestClient }
 import ../share/entry { Entry, entry_for }
 import ../share/progress { Progress }
 import ../share/question { Kind }
-import ./account { signed_in }
 import ./answers { answering, give, own_item, own_year }
 import ./documents { upload }
 import ./main { play }
-import ./people { invited }
+import ./people
 import ./question_details { Details }
 import ./questions { open_office }
+import ./helpers/accounts { invited, new_preparer, signed_in }
 
 with scenarios
 
@@ -88,7 +88,7 @@ test "whichever of a check and a change comes first, the new answer isn't checke
 
 test "a check doesn't undo a colleague's note unseen" {
   play(() => {
-    (office, (ann, ann_id), (sam, _)) = (open_office(), invited("ann"), invited("sam", :preparer))
+    (office, (ann, ann_id), sam) = (open_office(), invited("ann"), new_preparer("sam"))
     give(ann, office.gifts, "No")
     check = deciding(office.pat, ann_id, office.gifts, :checked)
     judge(sam, ann_id, office.gifts, :sent_back("You had some last year."))

@@ -1,6 +1,5 @@
 import ../share/answer { Review }
-import ./checklist { after, rental_checklist, yes_no }
-import ./folder { checked_folder, mark, pick }
+import ./helpers/samples { after, checked_folder, mark, pick, rental_checklist, yes_no }
 
 fn ids(items: [Item]) -> Text { items.map(item => item.question.id).join(" ") }
 

@@ -4,9 +4,8 @@ import time
 import server/attachments
 import ../share/answer { Answer, Attachment, Event, Review, Value }
 import ../share/question { Kind, Question }
-import ./checklist { rental_checklist, yes_no }
 import ./closing { Stamp }
-import ./folder { checked_folder, mark, pick }
+import ./helpers/samples { checked_folder, mark, pick, rental_checklist, yes_no }
 
 // All of Ann's answers are checked but "gifts", which is waiting, and "fees", which was sent back.
 fn anns_folder() -> Folder {

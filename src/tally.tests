@@ -1,5 +1,4 @@
-import ./checklist { rental_checklist }
-import ./folder { checked_folder, mark, pick }
+import ./helpers/samples { checked_folder, mark, pick, rental_checklist }
 
 test "each question that applies is counted once" {
   var folder = Folder {}

@@ -4,15 +4,15 @@ import server/scenarios { TestClient, checkpoint, kill, last_as_reply, start, wa
 import ../share/answer { Review }
 import ../share/entry { Entry }
 import ../share/progress { Progress }
-import ./account { signed_in }
 import ./answers { answering, give, own_item }
 import ./clients { ClientFile }
 import ./documents { pdf, remove_file, upload }
 import ./main { play }
-import ./people { id_of, invited }
+import ./people
 import ./question_details { Details }
 import ./questions { rewrite_question, seen_question }
 import ./reviews { deciding, judge, send_reply }
+import ./helpers/accounts { id_of, invited, new_preparer, signed_in }
 
 with scenarios
 
@@ -161,11 +161,11 @@ fn Season.make(self, change: Meanwhile) {
     :changed_back_and_checked => {
       give(@ann, "rent", "1840")
       give(@ann, "rent", "18400")
-      judge(invited("sam", :preparer).0, @ann_id, "rent", :checked)
+      judge(new_preparer("sam"), @ann_id, "rent", :checked)
     }
-    :unchecked => judge(invited("sam", :preparer).0, @ann_id, "rent", :waiting)
+    :unchecked => judge(new_preparer("sam"), @ann_id, "rent", :waiting)
     :checked_again => {
-      (sam, _) = invited("sam", :preparer)
+      sam = new_preparer("sam")
       for review in [Review.waiting, Review.checked] { judge(sam, @ann_id, "rent", review) }
     }
     :own_decision => judge(@pat, @ann_id, "rent", :waiting)

@@ -3,15 +3,14 @@ import test_tabs { BrowserTab, css }
 import server/scenarios { TestClient, becomes_true, wait }
 import ../share/entry { Entry, entry_for }
 import ../share/question { Kind }
-import ./account { signed_in }
 import ./answers { give, own_item }
-import ./checklist_page { figures, press }
 import ./main { play }
-import ./people { invited }
 import ./question_details { Details }
 import ./questions
 import ./reviews { judge }
 import ./tax_years { ready_season }
+import ./helpers/accounts { invited, signed_in }
+import ./helpers/pages { figures, press }
 
 with scenarios, test_tabs
 

@@ -1,14 +1,13 @@
 // The screens for closing a year and starting the next.
 import test_tabs { BrowserTab, css }
 import server/scenarios { becomes_true, wait }
-import ./account { signed_in }
 import ./answers { give, own_item }
-import ./checklist_page { badges, figures, press }
 import ./main { play }
-import ./people { invited }
+import ./questions
 import ./reviews { judge, send_reply }
 import ./tax_years { Season, close_year, late_season, move_on, ready_season }
-import ./questions
+import ./helpers/accounts { invited, signed_in }
+import ./helpers/pages { badges, figures, press }
 
 with scenarios, test_tabs
 
