@@ -3,17 +3,18 @@ import server/access_test { Customer }
 import server/scenarios { TestClient, anonymous }
 import server/two_worlds
 import ./account
-import ./answers { answering, give, own_item, own_year }
-import ./check_all { checking_all }
-import ./documents { landlord, upload }
+import ./documents { landlord }
 import ./main { play }
 import ./people
 import ./question_details { Details }
 import ./questions { open_office }
-import ./reviews { judge }
+import ./reviews
 import ./state { UserName }
-import ./tax_years { close_year, move_on, reopening, starting_for_all }
 import ./helpers/accounts { id_of, invited, new_client, signed_in }
+import ./helpers/client_calls { answering, give, own_item, own_year, upload }
+import ./helpers/preparer_calls {
+  checking_all, close_year, judge, move_on, reopening, starting_for_all,
+}
 import ./helpers/samples { after }
 
 // This fails if a user can see or change what's another's, or use what's only for staff. It finds

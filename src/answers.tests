@@ -1,40 +1,15 @@
 import server/scenarios { TestClient, kill, start }
 import ./account
-import ./clients
 import ./main { play }
 import ./people
 import ./question_details { Details }
-import ./questions { open_office, rewrite_question }
-import ./reviews { judge, send_reply }
+import ./questions { open_office }
 import ./tax_years { Season, ready_season }
-import ./helpers/accounts { id_of, invited, new_client }
+import ./helpers/accounts { invited, new_client }
+import ./helpers/client_calls { answering, give, own_item, send_reply }
+import ./helpers/preparer_calls { event_count, judge, rewrite_question, set_paused }
 
 with scenarios
-
-pub fn own_item(client: TestClient, id: Str) -> Item {
-  client.send(Server.answers.mine()).items.first_where(it => it.question.id == id)
-    else panic("it doesn't apply")
-}
-
-pub fn own_year(client: TestClient) -> Year { client.send(Server.answers.mine()).year }
-
-// The call that a screen which shows `item` would make.
-pub fn answering(item: Item, entry: Entry, year: Year = 2026) -> calls.ExportCall<Entry> {
-  Server.answers.save(
-    year,
-    Seen.of(item.question),
-    Edit<Entry>.of(entry_for(item.answer.value), entry),
-  )
-}
-
-pub fn give(client: TestClient, id: Str, entry: Entry) {
-  _ = client.send(answering(own_item(client, id), entry, own_year(client)))
-}
-
-pub fn event_count(preparer: TestClient, client_name: Str, id: Str) -> Int {
-  items = preparer.send(Server.clients.file(id_of(preparer, client_name))).sheet.applying
-  items.first_where(it => it.question.id == id)?.answer.history.size else panic("it doesn't apply")
-}
 
 fn asked(client: TestClient) -> Text {
   client.send(Server.answers.mine()).items.map(it => "{it.depth}:{it.question.prompt}").join(" ")
@@ -118,10 +93,10 @@ test "pausing a question retires its whole branch, until it's asked again" {
   play(() => {
     (office, ann) = (open_office(), new_client("ann"))
     give(ann, office.rental, "Yes")
-    office.pat.send(Server.questions.set_paused(office.question(office.rental), true))
+    set_paused(office.pat, office.rental, true)
     office.rewrite(office.rental, it => { it.help = "A room counts." })
     expect asked(ann) == "0:Any gifts?"
-    office.pat.send(Server.questions.set_paused(office.question(office.rental), false))
+    set_paused(office.pat, office.rental, false)
     expect asked(ann) == "0:Own a rental? 1:Let it out? 0:Any gifts?"
   })
 }

@@ -1,19 +1,19 @@
 // The call behind "Mark all checked".
-import calls { ExportCall, Seen }
+import calls { Seen }
 import tasks
-import server/scenarios { TestClient, anonymous, checkpoint, kill, start, wait }
+import server/scenarios { anonymous, checkpoint, kill, start, wait }
 import ../share/answer { Answer, Review }
 import ../share/entry { Entry }
 import ../share/progress { Progress }
-import ./answers { answering, give, own_item }
 import ./clients
-import ./documents { remove_file, upload }
 import ./main { play }
 import ./people
 import ./questions
-import ./reviews { deciding, judge, send_reply }
-import ./tax_years { Season, close_year, move_on }
+import ./reviews
+import ./tax_years { Season }
 import ./helpers/accounts { invited, new_client, new_preparer, signed_in }
+import ./helpers/client_calls { answering, give, own_item, remove_file, send_reply, upload }
+import ./helpers/preparer_calls { checking_all, close_year, deciding, judge, move_on, set_paused }
 
 with scenarios
 
@@ -35,14 +35,6 @@ pub fn unchecked_season() -> Season {
   }
 
   Season { pat, ann, ann_id }
-}
-
-// The call that a preparer's screen would make, if it were loaded now.
-pub fn checking_all(preparer: TestClient, client_id: Str) -> ExportCall<Int> {
-  file = preparer.send(Server.clients.file(client_id))
-  var waiting = copy file.marks
-  waiting.retain((_, mark) => mark.applies and mark.status is :to_check)
-  Server.reviews.check_all(client_id, file.client.year, Seen.of(waiting))
 }
 
 pub fn saved_answer(season: Season, id: Str) -> Answer {
@@ -89,7 +81,7 @@ test "a call that names a checked, sent back, blank or retired answer leaves it 
     judge(pat, ann_id, "w2", :sent_back("That's last year's."))
     remove_file(ann, "w2", "acme.pdf")
     give(ann, "repairs", "Yes")
-    season.set_paused("moved", true)
+    set_paused(season.pat, "moved", true)
     others = ["status", "rent", "w2", "repair-cost", "moved"]
     before = others.map(id => saved_answer(season, id))
     expect pat.send(Server.reviews.check_all(ann_id, 2026, Seen.of(season.file().marks))) == 10
@@ -161,7 +153,7 @@ test "what a colleague has done since stands, a new answer waits, and the rest a
     judge(quinn, ann_id, "status", :checked)
     judge(quinn, ann_id, "rent", :sent_back("With the deposit?"))
     for review in [Review.checked, Review.waiting] { judge(quinn, ann_id, "spouse", review) }
-    season.set_paused("moved", true)
+    set_paused(season.pat, "moved", true)
     others = ["repair-cost", "status", "rent", "spouse", "moved"]
     before = others.map(id => saved_answer(season, id))
     expect pat.send(call) == 10

@@ -2,15 +2,16 @@
 import test_tabs { BrowserTab, css }
 import server/scenarios { becomes_true, wait }
 import ../share/progress { Progress }
-import ./answers { answering, give, own_item }
+import ./answers
 import ./check_all { checkers, saved_answer, unchecked_season }
 import ./main { play }
 import ./question_details { Details }
 import ./questions
-import ./reviews { judge, send_reply }
-import ./tax_years { Season, close_year, move_on, ready_season }
+import ./tax_years { Season, ready_season }
 import ./helpers/accounts { invited, new_preparer, signed_in }
+import ./helpers/client_calls { answering, give, own_item, send_reply }
 import ./helpers/pages { figures, press }
+import ./helpers/preparer_calls { close_year, judge, move_on, set_paused }
 
 with scenarios, test_tabs
 
@@ -152,9 +153,9 @@ test "an answer that's resumed after the page was opened needs reading only if i
   play(() => {
     (season, quinn) = (ready_season(), new_preparer("quinn"))
     judge(season.pat, season.ann_id, "moved", :waiting)
-    season.set_paused("moved", true)
+    set_paused(season.pat, "moved", true)
     tab = season.review_tab()
-    Season { ..season, pat: quinn }.set_paused("moved", false)
+    set_paused(quinn, "moved", false)
     if is_changed_back {
       for entry in ["Yes", "No"] { give(season.ann, "moved", entry) }
     }

@@ -1,13 +1,13 @@
 // A client's screen.
 import test_tabs { css, open_tab }
 import server/scenarios { wait }
-import ./answers { event_count, give, own_item }
 import ./documents { landlord }
 import ./main { play }
 import ./questions { open_office }
-import ./reviews { judge }
 import ./helpers/accounts { new_client, sign_in_by_form }
+import ./helpers/client_calls { give, own_item }
 import ./helpers/pages { badges, figures, press }
+import ./helpers/preparer_calls { event_count, judge }
 
 with scenarios, test_tabs
 

@@ -1,12 +1,11 @@
 // The preparer's list of clients.
 import test_tabs { BrowserTab, css }
 import server/scenarios { TestClient, becomes_true, wait }
-import ./answers { give }
-import ./documents { upload }
 import ./main { play }
 import ./questions
-import ./reviews { judge }
 import ./helpers/accounts { invited, new_preparer, signed_in }
+import ./helpers/client_calls { give, upload }
+import ./helpers/preparer_calls { judge }
 
 with scenarios, test_tabs
 

@@ -3,14 +3,16 @@ import test_tabs { BrowserTab, css }
 import server/scenarios { TestClient, becomes_true, wait }
 import ../share/answer { Review }
 import ../share/entry { Entry }
-import ./answers { give }
 import ./check_all { saved_answer }
 import ./main { play }
-import ./questions { seen_question }
-import ./reviews { judge, send_reply }
-import ./tax_years { Season, close_year, ready_season, reopening, starting_next }
+import ./questions
+import ./tax_years { Season, ready_season }
 import ./helpers/accounts { new_preparer }
+import ./helpers/client_calls { give, send_reply }
 import ./helpers/pages { press }
+import ./helpers/preparer_calls {
+  close_year, judge, reopening, seen_question, set_paused, starting_next,
+}
 
 with scenarios, test_tabs
 
@@ -198,7 +200,7 @@ fn Desk.take_step(edit self, step: Step) {
     }
     :quinn_pauses_or_resumes(subject) => {
       is_paused = @is_asked(subject)
-      Season { ..@season, pat: @quinn }.set_paused(subject.name, is_paused)
+      set_paused(@quinn, subject.name, is_paused)
       @saved[Int(subject)].is_paused = is_paused
     }
     :pat_only_reads(subject) => @read(subject)

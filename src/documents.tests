@@ -1,29 +1,11 @@
 import server/scenarios { TestClient, anonymous, kill, start, stored_rows }
-import ./answers { give, own_item, own_year }
 import ./main { play }
 import ./questions { Office, open_office }
-import ./reviews { judge }
 import ./helpers/accounts { invited }
+import ./helpers/client_calls { give, own_item, remove_file, upload }
+import ./helpers/preparer_calls { judge }
 
 with scenarios
-
-pub fn pdf(name: Str) -> calls.Upload<20_000_000> {
-  calls.Upload<20_000_000> {
-    client_file_name: name,
-    client_content_type: "application/pdf",
-    bytes: concat(["%PDF-1.7 {name}"]),
-  }
-}
-
-pub fn upload(client: TestClient, id: Str, name: Str) {
-  client.send(Server.documents.add(own_year(client), own_item(client, id).question, pdf(name)))
-}
-
-pub fn remove_file(client: TestClient, id: Str, name: Str) {
-  item = own_item(client, id)
-  file = item.answer.files().first_where(it => it.name == name) else panic("no such file")
-  client.send(Server.documents.remove(own_year(client), Seen.of(item.question), file.id))
-}
 
 // Returns a client to whom every question applies, and their id.
 pub fn landlord(office: Office, name: Str) -> (TestClient, Text) {

@@ -1,13 +1,13 @@
 import test_tabs { BrowserTab, css }
 import server/scenarios { wait }
 import ../share/year { Year }
-import ./answers { give, own_item }
+import ./answers
 import ./main { play }
-import ./questions { rewrite_question }
-import ./reviews { judge }
-import ./tax_years { Season, move_on, ready_season }
+import ./tax_years { Season, ready_season }
 import ./helpers/accounts { invited }
+import ./helpers/client_calls { give, own_item }
 import ./helpers/pages { figures, press }
+import ./helpers/preparer_calls { judge, move_on, rewrite_question, set_paused }
 
 with scenarios
 
@@ -85,9 +85,9 @@ test "an answer isn't shown if it was unchecked, sent back or paused, or its kin
     Season { pat, ann, ann_id } = season
     judge(pat, ann_id, "moved", :waiting)
     judge(pat, ann_id, "dependents", :sent_back("Sure?"))
-    season.set_paused("freelance", true)
+    set_paused(season.pat, "freelance", true)
     move_on(pat, ann_id)
-    season.set_paused("freelance", false)
+    set_paused(season.pat, "freelance", false)
     rewrite_question(pat, "spouse", it => { it.kind = :document })
     rewrite_question(pat, "invested", it => { (it.kind, it.choices) = (:choice, "Yes\nA little") })
     give(ann, "status", "Married")

@@ -2,15 +2,16 @@
 import test_tabs { css }
 import server/scenarios { TestClient }
 import ../share/answer { Review }
-import ./answers { give, own_item }
-import ./documents { landlord, remove_file, upload }
+import ./answers
+import ./documents { landlord }
 import ./main { play }
 import ./question_details { Details }
 import ./questions { open_office }
 import ./reminders
-import ./reviews { deciding, judge, send_reply }
 import ./helpers/accounts { invited, signed_in }
+import ./helpers/client_calls { give, own_item, remove_file, send_reply, upload }
 import ./helpers/pages { badges, figures, press }
+import ./helpers/preparer_calls { deciding, judge }
 
 with scenarios, test_tabs
 

@@ -5,14 +5,13 @@ import server/two_worlds
 import ../share/answer { Review }
 import ../share/question { Prompt }
 import ./access { use_every_feature }
-import ./answers { answering, give, own_item }
-import ./documents { landlord, pdf, upload }
+import ./documents { landlord }
 import ./main { play }
 import ./question_details { Details }
 import ./questions { Office, open_office }
-import ./reviews { deciding, judge, send_reply }
-import ./tax_years { closing_now, starting_next }
 import ./helpers/accounts { invited, new_preparer }
+import ./helpers/client_calls { answering, give, own_item, pdf, send_reply, upload }
+import ./helpers/preparer_calls { closing_now, deciding, judge, set_paused, starting_next }
 
 with scenarios
 
@@ -144,7 +143,7 @@ test "a client can't tell from a past year how a retired answer was judged, or w
 
     _ = bo.send(Server.answers.mine())
     office.pat.send(starting_next(office.pat, bo_id))
-    office.pat.send(Server.questions.set_paused(office.question(office.gifts), false))
+    set_paused(office.pat, office.gifts, false)
     office.rewrite(office.gifts, it => { it.prompt = "Any presents?" })
     _ = bo.send(Server.answers.mine(2026))
     use_every_feature(office.pat, bo, bo_id, "bo")

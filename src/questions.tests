@@ -1,11 +1,11 @@
 import server/scenarios { TestClient, anonymous }
 import ../share/entry { Entry }
 import ../share/question { Kind, Prompt }
-import ./answers { give }
 import ./clients
 import ./main { play }
-import ./reviews { judge }
 import ./helpers/accounts { invited, new_client, signed_in }
+import ./helpers/client_calls { give }
+import ./helpers/preparer_calls { judge, rewrite_question, seen_question }
 import ./helpers/samples { after }
 
 with scenarios
@@ -37,22 +37,6 @@ pub fn open_office() -> Office {
 
 fn add_follow_up(preparer: TestClient, parent_id: Str, prompt: Prompt, kind: Kind) -> Text {
   preparer.send(Server.questions.add(Details { prompt, kind, parent_id, opens_on: ["Yes"] }))
-}
-
-fn listed_question(preparer: TestClient, id: Str) -> Listed {
-  preparer.send(Server.questions.list()).first_where(it => it.question.id == id)
-    else panic("not listed")
-}
-
-pub fn seen_question(preparer: TestClient, id: Str) -> Seen<Question> {
-  Seen.of(listed_question(preparer, id).question)
-}
-
-pub fn rewrite_question(preparer: TestClient, id: Str, change: fn(edit Details)) {
-  saved = listed_question(preparer, id).details
-  var edited = copy saved
-  change(edit edited)
-  _ = preparer.send(Server.questions.update(id, Edit.of(saved, edited)))
 }
 
 pub fn Office.question(self, id: Str) -> Seen<Question> { seen_question(@pat, id) }

@@ -1,11 +1,12 @@
 // The Questions screen.
 import test_tabs { BrowserTab, css }
 import server/scenarios { wait }
-import ./answers { give, own_item }
 import ./main { play }
-import ./questions { open_office, rewrite_question, seen_question }
+import ./questions { open_office }
 import ./tax_years { ready_season }
 import ./helpers/accounts { new_client, signed_in }
+import ./helpers/client_calls { give, own_item }
+import ./helpers/preparer_calls { rewrite_question, seen_question }
 
 with scenarios, test_tabs
 

@@ -1,13 +1,14 @@
 // What a client wrote in place of a document, once they've added a file.
 import test_tabs { BrowserTab, css }
 import server/scenarios { kill, start }
-import ./answers { give }
-import ./documents { remove_file, upload }
+import ./answers
 import ./main { play }
 import ./questions
-import ./tax_years { close_year, ready_season }
+import ./tax_years { ready_season }
 import ./helpers/accounts { invited, signed_in }
+import ./helpers/client_calls { give, remove_file, upload }
 import ./helpers/pages { press }
+import ./helpers/preparer_calls { close_year }
 
 with scenarios, test_tabs
 

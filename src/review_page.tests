@@ -2,13 +2,14 @@
 import calls { Seen }
 import test_tabs { BrowserTab, css }
 import server/scenarios { TestClient, becomes_true, wait }
-import ./answers { give, own_item }
 import ./clients
-import ./documents { landlord, upload }
+import ./documents { landlord }
 import ./main { play }
 import ./questions { Office, open_office }
-import ./reviews { judge }
+import ./reviews
+import ./helpers/client_calls { give, own_item, upload }
 import ./helpers/pages { badges, figures, press }
+import ./helpers/preparer_calls { judge, set_paused }
 
 with scenarios, test_tabs
 
@@ -225,8 +226,7 @@ fn Case.set_retired(self, how: Retiring, is_retired: Bool) {
       it.opens_on = if is_retired { ["No"] } else { ["Yes"] }
     })
   } else {
-    question = @office.question(if how is :paused { @id } else { @office.rental })
-    @office.pat.send(Server.questions.set_paused(question, is_retired))
+    set_paused(@office.pat, if how is :paused { @id } else { @office.rental }, is_retired)
   }
 }
 

@@ -1,35 +1,18 @@
-import calls { ExportCall }
 import tasks
 import server/scenarios { TestClient }
 import ../share/entry { Entry, entry_for }
 import ../share/progress { Progress }
 import ../share/question { Kind }
-import ./answers { answering, give, own_item, own_year }
-import ./documents { upload }
+import ./answers
 import ./main { play }
 import ./people
 import ./question_details { Details }
 import ./questions { open_office }
 import ./helpers/accounts { invited, new_preparer, signed_in }
+import ./helpers/client_calls { answering, give, own_item, upload }
+import ./helpers/preparer_calls { deciding, judge }
 
 with scenarios
-
-// The call that a preparer's screen would make, if it were loaded now.
-pub fn deciding(preparer: TestClient, client_id: Str, id: Str, review: Review) -> ExportCall<()> {
-  file = preparer.send(Server.clients.file(client_id))
-  item = file.sheet.applying.first_where(it => it.question.id == id) else panic("it doesn't apply")
-  Server.reviews.decide(client_id, file.client.year, Seen.of(item.answer.version(id)), review)
-}
-
-pub fn judge(preparer: TestClient, client_id: Str, id: Str, review: Review) {
-  preparer.send(deciding(preparer, client_id, id, review))
-}
-
-pub fn send_reply(client: TestClient, id: Str, text: Note) {
-  client.send(
-    Server.reviews.reply(own_year(client), Seen.of(own_item(client, id).answer.version(id)), text)
-  )
-}
 
 fn only_progress(preparer: TestClient) -> Progress {
   [client] = preparer.send(Server.clients.list()) else panic("there should be one client")

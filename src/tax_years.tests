@@ -1,18 +1,22 @@
-import calls { ExportCall }
 import tasks
 import server/scenarios { TestClient, checkpoint, kill, last_as_reply, start, wait }
 import ../share/answer { Review }
 import ../share/entry { Entry }
 import ../share/progress { Progress }
-import ./answers { answering, give, own_item }
+import ./answers
 import ./clients { ClientFile }
-import ./documents { pdf, remove_file, upload }
+import ./documents
 import ./main { play }
 import ./people
 import ./question_details { Details }
-import ./questions { rewrite_question, seen_question }
-import ./reviews { deciding, judge, send_reply }
+import ./questions
+import ./reviews
 import ./helpers/accounts { id_of, invited, new_preparer, signed_in }
+import ./helpers/client_calls { answering, give, own_item, pdf, remove_file, send_reply, upload }
+import ./helpers/preparer_calls {
+  close_year, closing_now, deciding, judge, move_on, reopening, rewrite_question, seen_question,
+  set_paused, starting_for_all, starting_next,
+}
 
 with scenarios
 
@@ -47,40 +51,6 @@ pub fn Season.file(self) -> ClientFile { @pat.send(Server.clients.file(@ann_id))
 
 pub fn Season.w2_path(self) -> Text {
   "/files/{@ann_id}/{own_item(@ann, "w2").answer.files()[0].id}"
-}
-
-pub fn Season.set_paused(self, id: Str, is_paused: Bool) {
-  @pat.send(Server.questions.set_paused(seen_question(@pat, id), is_paused))
-}
-
-// The call that a preparer's screen would make, if it were loaded now.
-pub fn closing_now(preparer: TestClient, client_id: Str) -> ExportCall<()> {
-  file = preparer.send(Server.clients.file(client_id))
-  Server.tax_years.close(client_id, file.client.year, Seen.of(file.marks))
-}
-
-pub fn close_year(preparer: TestClient, client_id: Str) {
-  preparer.send(closing_now(preparer, client_id))
-}
-
-fn stamp_of(preparer: TestClient, client_id: Str) -> (Year, Seen<Stamp>) {
-  client = preparer.send(Server.clients.file(client_id)).client
-  (client.year, Seen.of(client.closed else panic("it isn't closed")))
-}
-
-pub fn reopening(preparer: TestClient, client_id: Str) -> ExportCall<()> {
-  (year, seen) = stamp_of(preparer, client_id)
-  Server.tax_years.reopen(client_id, year, seen)
-}
-
-pub fn starting_next(preparer: TestClient, client_id: Str) -> ExportCall<()> {
-  (year, seen) = stamp_of(preparer, client_id)
-  Server.tax_years.start_next(client_id, year, seen)
-}
-
-pub fn move_on(preparer: TestClient, client_id: Str) {
-  close_year(preparer, client_id)
-  preparer.send(starting_next(preparer, client_id))
 }
 
 test "a closed year takes no answer, file, removal, decision or reminder, and can still be read" {
@@ -143,7 +113,7 @@ test "closing is refused if an answer, a check or what applies has changed, and 
   play(() => {
     season = ready_season()
     Season { pat, ann, ann_id } = season
-    season.set_paused("spouse", true)
+    set_paused(season.pat, "spouse", true)
     from_old_screen = closing_now(pat, ann_id)
     season.make(meanwhile)
     if meanwhile is :own_decision | :reworded | :moved | :new_follow_up_for_others {
@@ -174,13 +144,13 @@ fn Season.make(self, change: Meanwhile) {
       for entry in ["No", "Yes"] { give(@ann, "rental", entry) }
       for id in ["rental", "repairs"] { judge(@pat, @ann_id, id, :checked) }
     }
-    :resumed => @set_paused("spouse", false)
+    :resumed => set_paused(@pat, "spouse", false)
     :new_question => _ = @pat.send(Server.questions.add(Details { prompt: "Any tips?" }))
-    :paused => @set_paused("rent", true)
+    :paused => set_paused(@pat, "rent", true)
     :retired_answer_changed => {
-      @set_paused("spouse", false)
+      set_paused(@pat, "spouse", false)
       give(@ann, "spouse", "Sam Li")
-      @set_paused("spouse", true)
+      set_paused(@pat, "spouse", true)
     }
     :reworded => rewrite_question(@pat, "rent", it => { it.prompt = "Rent received?" })
     :moved => @pat.send(Server.questions.move(seen_question(@pat, "moved"), :topic(:other), none))
@@ -218,7 +188,7 @@ test "edits to the questions don't alter a closed year, until it's reopened unde
     (closed, own) = (season.file(), ann.send(Server.answers.mine()))
     rewrite_question(pat, "rent", it => { it.prompt = "Rent received?" })
     _ = pat.send(Server.questions.add(Details { prompt: "Any tips?" }))
-    season.set_paused("employed", true)
+    set_paused(season.pat, "employed", true)
     pat.send(Server.questions.move(seen_question(pat, "moved"), :topic(:other), none))
     expect season.file() == closed and ann.send(Server.answers.mine()) == own
     expect pat.send(Server.clients.list()).map(it => it.progress) == [Progress { checked: 14 }]
@@ -381,10 +351,6 @@ pub fn late_season() -> Season {
   for id in [season.ann_id, bo_id, di_id] { close_year(season.pat, id) }
   season.pat.send(Server.people.set_disabled(di_id, true))
   season
-}
-
-pub fn starting_for_all(preparer: TestClient, year: Year) -> ExportCall<()> {
-  Server.tax_years.start_for_all(year, Seen.of(preparer.send(Server.tax_years.due_to_start(year))))
 }
 
 fn files_of(preparer: TestClient, names: [Str]) -> List<ClientFile> {

@@ -3,14 +3,14 @@ import test_tabs { BrowserTab, css }
 import server/scenarios { TestClient, becomes_true, wait }
 import ../share/entry { Entry, entry_for }
 import ../share/question { Kind }
-import ./answers { give, own_item }
 import ./main { play }
 import ./question_details { Details }
 import ./questions
-import ./reviews { judge }
 import ./tax_years { ready_season }
 import ./helpers/accounts { invited, signed_in }
+import ./helpers/client_calls { give, own_item }
 import ./helpers/pages { figures, press }
+import ./helpers/preparer_calls { judge, set_paused }
 
 with scenarios, test_tabs
 
@@ -80,9 +80,9 @@ test "typing stops only its own question's reply, and doesn't count once its fie
     expect badge(tab, "rent") == "Received" and badge(tab, "spouse") == "Not saved"
     expect tab.texts(css("h1")) == ["You have a change that isn't saved"]
 
-    season.set_paused("spouse", true)
+    set_paused(season.pat, "spouse", true)
     expect becomes_true(15s, () => tab.is_visible("That's everything for now"))
-    season.set_paused("spouse", false)
+    set_paused(season.pat, "spouse", false)
     expect becomes_true(15s, () => badge(tab, "spouse") == "Checked")
     expect tab.value(css("#q-spouse textarea")) == "Sam Lee"
   })

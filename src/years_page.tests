@@ -1,13 +1,13 @@
 // The screens for closing a year and starting the next.
 import test_tabs { BrowserTab, css }
 import server/scenarios { becomes_true, wait }
-import ./answers { give, own_item }
 import ./main { play }
 import ./questions
-import ./reviews { judge, send_reply }
-import ./tax_years { Season, close_year, late_season, move_on, ready_season }
+import ./tax_years { Season, late_season, ready_season }
 import ./helpers/accounts { invited, signed_in }
+import ./helpers/client_calls { give, own_item, send_reply }
 import ./helpers/pages { badges, figures, press }
+import ./helpers/preparer_calls { close_year, judge, move_on }
 
 with scenarios, test_tabs
 
