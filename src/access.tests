@@ -1,20 +1,15 @@
-import calls { Edit, Seen }
+import calls { Seen }
 import server/access_test { Customer }
 import server/scenarios { TestClient, anonymous }
 import server/two_worlds
-import ./account
-import ./documents { landlord }
 import ./main { play }
 import ./people
 import ./question_details { Details }
-import ./questions { open_office }
-import ./reviews
-import ./state { UserName }
+import ./questions
 import ./helpers/accounts { id_of, invited, new_client, signed_in }
-import ./helpers/client_calls { answering, give, own_item, own_year, upload }
-import ./helpers/preparer_calls {
-  checking_all, close_year, judge, move_on, reopening, starting_for_all,
-}
+import ./helpers/client_calls { answering, own_item }
+import ./helpers/office { landlord, open_office, use_every_feature }
+import ./helpers/preparer_calls { close_year, move_on, reopening, starting_for_all }
 import ./helpers/samples { after }
 
 // This fails if a user can see or change what's another's, or use what's only for staff. It finds
@@ -88,33 +83,6 @@ fn set_up_users(name: Str) -> Customer {
     refused: [(signed_out, "/_calls/account/my_name"), (clerk, only_for_admins)],
     leavers: [(leaver, admin.new_call(Server.people.set_disabled(leaver_id, true)))],
   }
-}
-
-// Sends an example of each call, and leaves the client with an answer, a note and a file that have
-// their name in them.
-pub fn use_every_feature(preparer: TestClient, client: TestClient, client_id: Str, name: Str) {
-  [rental, let_out, _, id, ..] = preparer.send(Server.questions.list()).map(it => it.question.id)
-    else panic("open_office writes those")
-  for parent_id in [rental, let_out] { give(client, parent_id, "Yes") }
-  question = Seen.of(own_item(client, id).question)
-
-  give(client, id, "{name} has lost it")
-  judge(preparer, client_id, id, :checked)
-  _ = preparer.send(checking_all(preparer, client_id))
-  judge(preparer, client_id, id, :sent_back("Look again, {name}"))
-  client.send(
-    Server.reviews.reply(
-      own_year(client),
-      Seen.of(own_item(client, id).answer.version(id)),
-      "{name} will",
-    )
-  )
-  for page in 1..=2 { upload(client, id, "{name}-{page}.pdf") }
-  client.send(
-    Server.documents.remove(own_year(client), question, own_item(client, id).answer.files()[0].id)
-  )
-  new_name = UserName.of("{name} Lee") else panic("that's short enough")
-  _ = client.send(Server.account.rename(Edit.of(client.send(Server.account.my_name()), new_name)))
 }
 
 fn go_through_two_years(preparer: TestClient, client_id: Str) {

@@ -3,11 +3,12 @@ import ./account
 import ./main { play }
 import ./people
 import ./question_details { Details }
-import ./questions { open_office }
-import ./tax_years { Season, ready_season }
+import ./questions
 import ./helpers/accounts { invited, new_client }
 import ./helpers/client_calls { answering, give, own_item, send_reply }
+import ./helpers/office { open_office }
 import ./helpers/preparer_calls { event_count, judge, rewrite_question, set_paused }
+import ./helpers/season { Season, ready_season }
 
 with scenarios
 

@@ -2,55 +2,18 @@
 import calls { Seen }
 import tasks
 import server/scenarios { anonymous, checkpoint, kill, start, wait }
-import ../share/answer { Answer, Review }
-import ../share/entry { Entry }
+import ../share/answer { Review }
 import ../share/progress { Progress }
 import ./clients
 import ./main { play }
 import ./people
-import ./questions
 import ./reviews
-import ./tax_years { Season }
-import ./helpers/accounts { invited, new_client, new_preparer, signed_in }
+import ./helpers/accounts { new_client, new_preparer, signed_in }
 import ./helpers/client_calls { answering, give, own_item, remove_file, send_reply, upload }
 import ./helpers/preparer_calls { checking_all, close_year, deciding, judge, move_on, set_paused }
+import ./helpers/season { Season, unchecked_season }
 
 with scenarios
-
-// Ann has given all 14 of her answers for 2026, and none is checked.
-pub fn unchecked_season() -> Season {
-  signed_in("admin").send(Server.questions.add_standard())
-  ((pat, _), (ann, ann_id)) = (invited("pat", :preparer), invited("ann"))
-  given: [(Str, Entry)] = [
-    ("status", "Married"), ("spouse", "Sam Lee"), ("employed", "Yes"), ("rental", "Yes"),
-    ("rent", "18400"),
-  ]
-
-  for (id, entry) in given { give(ann, id, entry) }
-  upload(ann, "w2", "acme.pdf")
-  for id in [
-    "moved", "dependents", "freelance", "invested", "mortgage", "repairs", "charity", "estimated",
-  ] {
-    give(ann, id, "No")
-  }
-
-  Season { pat, ann, ann_id }
-}
-
-pub fn saved_answer(season: Season, id: Str) -> Answer {
-  sheet = season.file().sheet
-  (sheet.applying + sheet.retired).first_where(it => it.question.id == id)?.answer
-    else panic("it isn't on the sheet")
-}
-
-// Who has checked each answer that applies, as its history tells.
-pub fn checkers(season: Season) -> List<Text> {
-  season.file().sheet.applying.map(item => {
-    item.answer.history
-      .filter_map(it => if it.what is :reviewed(name, :checked) { some(copy name) } else { none })
-      .join(" ")
-  })
-}
 
 fn Season.progress(self) -> Progress { @file().client.progress }
 
@@ -66,7 +29,7 @@ test "one call checks every waiting answer for good, and sends no mail" {
     start([])
     file = season.file()
     expect file.client.progress == Progress { checked: 14 } and file.client.stage == :ready
-    expect checkers(season) == List.filled(14, Text("pat"))
+    expect season.checkers() == List.filled(14, Text("pat"))
     expect file.sheet.applying.map(it => it.answer.value) == before.map(it => it.answer.value)
     expect season.ann.get(season.w2_path()).contains("%PDF-1.7 acme.pdf")
   })
@@ -83,9 +46,9 @@ test "a call that names a checked, sent back, blank or retired answer leaves it 
     give(ann, "repairs", "Yes")
     set_paused(season.pat, "moved", true)
     others = ["status", "rent", "w2", "repair-cost", "moved"]
-    before = others.map(id => saved_answer(season, id))
+    before = others.map(id => season.saved_answer(id))
     expect pat.send(Server.reviews.check_all(ann_id, 2026, Seen.of(season.file().marks))) == 10
-    expect others.map(id => saved_answer(season, id)) == before
+    expect others.map(id => season.saved_answer(id)) == before
     expect season.progress() == Progress { unanswered: 2, sent_back: 1, checked: 11 }
   })
 }
@@ -97,7 +60,7 @@ test "a request that arrives twice checks each answer once, and doesn't undo an 
     call = checking_all(pat, ann_id)
     expect pat.send(call) == 14
     expect pat.send(call) == 0
-    expect checkers(season) == List.filled(14, Text("pat"))
+    expect season.checkers() == List.filled(14, Text("pat"))
 
     judge(pat, ann_id, "spouse", :waiting)
     expect pat.send(call) == 0 and season.progress() == Progress { to_check: 1, checked: 13 }
@@ -155,9 +118,9 @@ test "what a colleague has done since stands, a new answer waits, and the rest a
     for review in [Review.checked, Review.waiting] { judge(quinn, ann_id, "spouse", review) }
     set_paused(season.pat, "moved", true)
     others = ["repair-cost", "status", "rent", "spouse", "moved"]
-    before = others.map(id => saved_answer(season, id))
+    before = others.map(id => season.saved_answer(id))
     expect pat.send(call) == 10
-    expect others.map(id => saved_answer(season, id)) == before
+    expect others.map(id => season.saved_answer(id)) == before
     expect season.progress() == Progress { sent_back: 1, to_check: 2, checked: 11 }
   })
 }
@@ -198,12 +161,12 @@ test "two presses, a note and a change at the same time check nothing twice or u
     })
 
     told = replies[..2].filter(it => it.status() == 200).sum(it => it.int_at(""))
-    is_noted = saved_answer(season, "spouse").review is :sent_back(_)
+    is_noted = season.saved_answer("spouse").review is :sent_back(_)
     expect is_noted == (replies[2].status() < 300)
     expect told == 0 or told == if is_noted { 13 } else { 14 }
-    expect checkers(season).count(it => it is "pat" | "quinn") == told
-    expect checkers(season).count(it => it == "") == 14 - told
-    expect saved_answer(season, "rent").review is :waiting
+    expect season.checkers().count(it => it is "pat" | "quinn") == told
+    expect season.checkers().count(it => it == "") == 14 - told
+    expect season.saved_answer("rent").review is :waiting
   })
 }
 
@@ -215,6 +178,6 @@ test "all of the checks are saved or none is, even if the server crashes or its 
     _ = simulate(() => same_key.post_call(call))
     progress = season.progress()
     expect progress == Progress { to_check: 14 } or progress == Progress { checked: 14 }
-    expect same_key.send(call) == 14 and checkers(season) == List.filled(14, Text("pat"))
+    expect same_key.send(call) == 14 and season.checkers() == List.filled(14, Text("pat"))
   })
 }

@@ -3,21 +3,18 @@ import test_tabs { BrowserTab, css }
 import server/scenarios { becomes_true, wait }
 import ../share/progress { Progress }
 import ./answers
-import ./check_all { checkers, saved_answer, unchecked_season }
 import ./main { play }
 import ./question_details { Details }
 import ./questions
-import ./tax_years { Season, ready_season }
 import ./helpers/accounts { invited, new_preparer, signed_in }
 import ./helpers/client_calls { answering, give, own_item, send_reply }
 import ./helpers/pages { figures, press }
 import ./helpers/preparer_calls { close_year, judge, move_on, set_paused }
+import ./helpers/season { ready_season, unchecked_season }
 
 with scenarios, test_tabs
 
 const button = "Mark all checked"
-
-fn Season.review_tab(self) -> BrowserTab { @pat.open_tab("/clients/{@ann_id}") }
 
 // `count` is what the confirmation has to say, and then the page.
 fn check_all(tab: BrowserTab, count: Str) {
@@ -54,7 +51,7 @@ test "a colleague's check and a note stay as they are, and aren't counted" {
   play(() => {
     season = unchecked_season()
     judge(new_preparer("quinn"), season.ann_id, "status", :checked)
-    (quinns, tab) = (saved_answer(season, "status"), season.review_tab())
+    (quinns, tab) = (season.saved_answer("status"), season.review_tab())
     press(tab, "rent", "Send back")
     tab.type("Note for the client", "With the deposit?")
     tab.click("Send note")
@@ -62,7 +59,7 @@ test "a colleague's check and a note stay as they are, and aren't counted" {
     expect tab.is_visible("13 of 14 checked") and tab.texts(css(".stage")) == ["Waiting on client"]
     expect tab.texts(css(".owed a")) == ["How much rent did you receive?"]
     expect own_item(season.ann, "rent").answer.review == :sent_back("With the deposit?")
-    expect saved_answer(season, "status") == quinns and tab.is_visible("Checked by quinn")
+    expect season.saved_answer("status") == quinns and tab.is_visible("Checked by quinn")
     expect tab.count(css(".happening", text: "Checked by pat")) == 12
   })
 }
@@ -124,7 +121,7 @@ test "a press whose reply is lost checks each answer once, and still says how ma
     tab.set_network(:lost_reply(1))
     tab.click("Check 14 answers")
     expect becomes_true(30s, () => tab.is_visible("You've checked 14 answers."))
-    expect checkers(season) == List.filled(14, Text("pat"))
+    expect season.checkers() == List.filled(14, Text("pat"))
   })
 }
 
@@ -141,7 +138,7 @@ test "an answer that changed after the page was opened is left out until it's be
 
     tab.click(button)
     expect tab.count(css("dialog")) == 0 and tab.has_text(css("body"), "Nothing was checked.")
-    expect saved_answer(season, "rent").review is :waiting
+    expect season.saved_answer("rent").review is :waiting
     press(tab, "rent", "I've read it")
     check_all(tab, "1 answer")
     expect figures(tab) == "14 0 0 0"
@@ -226,13 +223,13 @@ test "a confirmation that outlasts its year checks nothing in the next" {
 test "one press checks 300 answers" {
   set_time_limit(3m)
   play(() => {
-    (pat, (ann, ann_id)) = (signed_in("admin"), invited("ann"))
+    (admin, (ann, ann_id)) = (signed_in("admin"), invited("ann"))
     for _ in 0..300 {
-      _ = pat.send(Server.questions.add(Details { prompt: "Any tips?" }))
+      _ = admin.send(Server.questions.add(Details { prompt: "Any tips?" }))
     }
 
     for item in ann.send(Server.answers.mine()).items { _ = ann.send(answering(item, "No")) }
-    tab = pat.open_tab("/clients/{ann_id}")
+    tab = admin.open_tab("/clients/{ann_id}")
     check_all(tab, "300 answers")
     expect tab.is_visible("300 of 300 checked")
   })

@@ -1,11 +1,10 @@
 // A client's screen.
 import test_tabs { css, open_tab }
 import server/scenarios { wait }
-import ./documents { landlord }
 import ./main { play }
-import ./questions { open_office }
 import ./helpers/accounts { new_client, sign_in_by_form }
 import ./helpers/client_calls { give, own_item }
+import ./helpers/office { landlord, open_office }
 import ./helpers/pages { badges, figures, press }
 import ./helpers/preparer_calls { event_count, judge }
 

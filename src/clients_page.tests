@@ -16,8 +16,8 @@ const for_everyone = [
 ]
 
 // Gives the office a client at each stage, and returns its preparer.
-pub fn busy_office() -> TestClient {
-  pat = signed_in("admin")
+fn busy_office() -> TestClient {
+  pat = new_preparer("pat")
   pat.send(Server.questions.add_standard())
   _ = invited("amara")
 

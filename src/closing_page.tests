@@ -3,20 +3,17 @@ import test_tabs { BrowserTab, css }
 import server/scenarios { TestClient, becomes_true, wait }
 import ../share/answer { Review }
 import ../share/entry { Entry }
-import ./check_all { saved_answer }
 import ./main { play }
 import ./questions
-import ./tax_years { Season, ready_season }
 import ./helpers/accounts { new_preparer }
 import ./helpers/client_calls { give, send_reply }
 import ./helpers/pages { press }
 import ./helpers/preparer_calls {
   close_year, judge, reopening, seen_question, set_paused, starting_next,
 }
+import ./helpers/season { Season, ready_season }
 
 with scenarios, test_tabs
-
-fn Season.review_tab(self) -> BrowserTab { @pat.open_tab("/clients/{@ann_id}") }
 
 // Returns the refusal, or "" if there's none.
 fn try_closing(tab: BrowserTab, year: Int = 2026) -> Text {
@@ -206,11 +203,11 @@ fn Desk.take_step(edit self, step: Step) {
     :pat_only_reads(subject) => @read(subject)
     :pat_decides(subject) if @is_asked(subject) => {
       @read(subject)
-      before = saved_answer(@season, subject.name)
+      before = @season.saved_answer(subject.name)
       @tab.click(css("#q-{subject.name} .decisions button:last-child"))
 
       // A row may stop one press, to point out a colleague's decision.
-      if saved_answer(@season, subject.name) != before { @count_own_decision(subject) }
+      if @season.saved_answer(subject.name) != before { @count_own_decision(subject) }
     }
     :pat_decides_on_another_screen(subject) if @is_asked(subject) => {
       judge(pat, ann_id, subject.name, :checked)
@@ -232,7 +229,7 @@ fn Desk.take_step(edit self, step: Step) {
 
 fn Desk.is_asked(self, subject: Subject) -> Bool { not @saved[Int(subject)].is_paused }
 
-fn Desk.review(self, subject: Subject) -> Review { saved_answer(@season, subject.name).review }
+fn Desk.review(self, subject: Subject) -> Review { @season.saved_answer(subject.name).review }
 
 fn Desk.count_change(edit self, subject: Subject) { @saved[Int(subject)].changes += 1 }
 

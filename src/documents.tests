@@ -1,18 +1,10 @@
-import server/scenarios { TestClient, anonymous, kill, start, stored_rows }
+import server/scenarios { anonymous, kill, start, stored_rows }
 import ./main { play }
-import ./questions { Office, open_office }
-import ./helpers/accounts { invited }
 import ./helpers/client_calls { give, own_item, remove_file, upload }
+import ./helpers/office { landlord, open_office }
 import ./helpers/preparer_calls { judge }
 
 with scenarios
-
-// Returns a client to whom every question applies, and their id.
-pub fn landlord(office: Office, name: Str) -> (TestClient, Text) {
-  (client, id) = invited(name)
-  for question_id in [office.rental, office.let_out] { give(client, question_id, "Yes") }
-  (client, id)
-}
 
 test "a file outlasts a restart, and only its owner and preparers can open it" {
   play(() => {

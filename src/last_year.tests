@@ -3,11 +3,11 @@ import server/scenarios { wait }
 import ../share/year { Year }
 import ./answers
 import ./main { play }
-import ./tax_years { Season, ready_season }
 import ./helpers/accounts { invited }
 import ./helpers/client_calls { give, own_item }
 import ./helpers/pages { figures, press }
 import ./helpers/preparer_calls { judge, move_on, rewrite_question, set_paused }
+import ./helpers/season { Season, ready_season }
 
 with scenarios
 

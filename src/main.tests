@@ -1,7 +1,7 @@
 // Scenes run the real main on a simulated network, disk and clock.
 import server/scenarios
-import ./helpers/accounts { new_client, signed_in }  // so that stet eval has them
-import ./clients_page { busy_office }                // so that stet eval has it
+import ./helpers/accounts { new_client, signed_in }    // so that stet eval has them
+import ./helpers/season { late_season, ready_season }  // so that stet eval has them
 
 // Starts the server and runs a scene. Put any settings that the server needs here, as in "LIMIT=5".
 pub fn play(scene: fn()) {

@@ -3,13 +3,13 @@ import test_tabs { css }
 import server/scenarios { TestClient }
 import ../share/answer { Review }
 import ./answers
-import ./documents { landlord }
 import ./main { play }
 import ./question_details { Details }
-import ./questions { open_office }
+import ./questions
 import ./reminders
-import ./helpers/accounts { invited, signed_in }
+import ./helpers/accounts { invited, new_preparer }
 import ./helpers/client_calls { give, own_item, remove_file, send_reply, upload }
+import ./helpers/office { landlord, open_office }
 import ./helpers/pages { badges, figures, press }
 import ./helpers/preparer_calls { deciding, judge }
 
@@ -19,7 +19,7 @@ data WrongYear { pat: TestClient, ann: TestClient, ann_id: Text, id: Text }
 
 // The only question is a document. Ann has added two files, and Pat has sent them back.
 fn WrongYear.new() -> WrongYear {
-  (pat, (ann, ann_id)) = (signed_in("admin"), invited("ann"))
+  (pat, (ann, ann_id)) = (new_preparer("pat"), invited("ann"))
   id = pat.send(Server.questions.add(Details { prompt: "Your W-2s", kind: :document }))
   for name in ["acme.pdf", "old.pdf"] { upload(ann, id, name) }
   judge(pat, ann_id, id, :sent_back("Wrong year"))

@@ -2,9 +2,9 @@ import test_tabs { css, open_tab }
 import server/scenarios { TestClient, anonymous, checkpoint, last_as_reply, wait }
 import ./clients
 import ./main { play }
-import ./questions { open_office }
 import ./reset
 import ./helpers/accounts { id_of, invited, mailed_code, sign_in_by_form, signed_in }
+import ./helpers/office { open_office }
 
 test "an invitation says where it's from, and its link leads a client to their checklist"
     with scenarios, test_tabs {
@@ -87,8 +87,8 @@ test "an invitation offers last calendar year, and takes any from 2000 to 2100"
   )
 
   play(() => {
-    pat = signed_in("admin")
-    tab = pat.open_tab(if path == "/people" { "/people" } else { "/clients" })
+    admin = signed_in("admin")
+    tab = admin.open_tab(if path == "/people" { "/people" } else { "/clients" })
     if path == "/clients" { tab.click("Invite a client") }
     expect tab.value(label) == "2026"
     tab.type("Their name", "Ann")
@@ -96,22 +96,22 @@ test "an invitation offers last calendar year, and takes any from 2000 to 2100"
     for year in ["1999", "2101"] {
       tab.type(label, year)
       tab.click(button)
-      expect tab.is_visible("Enter a year from 2000 to 2100.") and listed_years(pat) == ""
+      expect tab.is_visible("Enter a year from 2000 to 2100.") and listed_years(admin) == ""
     }
 
     tab.type(label, "2027")
     tab.click(button)
     _ = (invited("bo"), invited("cy", year: 2000), invited("di", year: 2100))
-    expect listed_years(pat) == "Ann 2027, bo 2026, cy 2000, di 2100"
+    expect listed_years(admin) == "Ann 2027, bo 2026, cy 2000, di 2100"
   })
 }
 
 test "a direct call can't invite someone for 1999 or 2101" with scenarios {
   play(() => {
-    pat = signed_in("admin")
+    admin = signed_in("admin")
     for (year, status) in [(1999, 400), (2101, 400), (2100, 200)] {
       body = `{"name": "Ann", "email": "ann@example.com", "role": "client", "year": ` + "{year}}"
-      expect pat.post("/_calls/people/invite", body).status() == status
+      expect admin.post("/_calls/people/invite", body).status() == status
     }
   })
 }
@@ -119,15 +119,15 @@ test "a direct call can't invite someone for 1999 or 2101" with scenarios {
 test "inviting someone again keeps their year, unless the first invitation was deleted"
     with scenarios {
   play(() => {
-    pat = signed_in("admin")
+    admin = signed_in("admin")
     for year in [some(Year(2024)), none, some(Year(2027))] {
-      pat.send(Server.people.invite("Ann", "ann@example.com", :client, year))
-      expect listed_years(pat) == "Ann 2024"
+      admin.send(Server.people.invite("Ann", "ann@example.com", :client, year))
+      expect listed_years(admin) == "Ann 2024"
     }
 
-    pat.send(Server.people.withdraw(id_of(pat, "ann")))
-    pat.send(Server.people.invite("Ann", "ann@example.com", :client, 2027))
-    expect listed_years(pat) == "Ann 2027"
+    admin.send(Server.people.withdraw(id_of(admin, "ann")))
+    admin.send(Server.people.invite("Ann", "ann@example.com", :client, 2027))
+    expect listed_years(admin) == "Ann 2027"
   })
 }
 

@@ -4,13 +4,12 @@ import server/scenarios { Reply, TestClient, anonymous }
 import server/two_worlds
 import ../share/answer { Review }
 import ../share/question { Prompt }
-import ./access { use_every_feature }
-import ./documents { landlord }
 import ./main { play }
 import ./question_details { Details }
-import ./questions { Office, open_office }
+import ./questions
 import ./helpers/accounts { invited, new_preparer }
 import ./helpers/client_calls { answering, give, own_item, pdf, send_reply, upload }
+import ./helpers/office { Office, landlord, open_office, use_every_feature }
 import ./helpers/preparer_calls { closing_now, deciding, judge, set_paused, starting_next }
 
 with scenarios

@@ -1,53 +1,15 @@
-import server/scenarios { TestClient, anonymous }
+import server/scenarios { anonymous }
 import ../share/entry { Entry }
-import ../share/question { Kind, Prompt }
+import ../share/question { Kind }
 import ./clients
 import ./main { play }
 import ./helpers/accounts { invited, new_client, signed_in }
 import ./helpers/client_calls { give }
-import ./helpers/preparer_calls { judge, rewrite_question, seen_question }
+import ./helpers/office { open_office }
+import ./helpers/preparer_calls { judge }
 import ./helpers/samples { after }
 
 with scenarios
-
-// A preparer, and the ids of the questions that they've written.
-pub data Office {
-  pat: TestClient,
-  rental: Text,
-  let_out: Text,
-  rent: Text,
-  lease: Text,
-  gifts: Text,
-}
-
-// Own a rental?
-//   Yes: Let it out?
-//     Yes: Rent received?
-//     Yes: The lease
-// Any gifts?
-pub fn open_office() -> Office {
-  pat = signed_in("admin")
-  rental = pat.send(Server.questions.add(Details { prompt: "Own a rental?", topic: :property }))
-  gifts = pat.send(Server.questions.add(Details { prompt: "Any gifts?", topic: :deductions }))
-  let_out = add_follow_up(pat, rental, "Let it out?", :yes_no)
-  rent = add_follow_up(pat, let_out, "Rent received?", :amount)
-  lease = add_follow_up(pat, let_out, "The lease", :document)
-  Office { pat, rental, let_out, rent, lease, gifts }
-}
-
-fn add_follow_up(preparer: TestClient, parent_id: Str, prompt: Prompt, kind: Kind) -> Text {
-  preparer.send(Server.questions.add(Details { prompt, kind, parent_id, opens_on: ["Yes"] }))
-}
-
-pub fn Office.question(self, id: Str) -> Seen<Question> { seen_question(@pat, id) }
-
-pub fn Office.rewrite(self, id: Str, change: fn(edit Details)) {
-  rewrite_question(@pat, id, change)
-}
-
-pub fn Office.prompts(self) -> Text {
-  @pat.send(Server.questions.list()).map(it => Text(it.question.prompt)).join(" ")
-}
 
 test "only a preparer can list or change the questions" {
   play(() => {
@@ -132,10 +94,10 @@ test "a question isn't deleted from a screen that's behind" {
 
 test "the standard questions never replace any that are there" {
   play(() => {
-    pat = signed_in("admin")
-    pat.send(Server.questions.add_standard())
-    expect pat.send(Server.questions.list()).size == 26
-    expect pat.send(Server.questions.add_standard()) fails e
+    admin = signed_in("admin")
+    admin.send(Server.questions.add_standard())
+    expect admin.send(Server.questions.list()).size == 26
+    expect admin.send(Server.questions.add_standard()) fails e
       and e.message.contains("empty checklist")
   })
 }

@@ -2,11 +2,12 @@
 import test_tabs { BrowserTab, css }
 import server/scenarios { wait }
 import ./main { play }
-import ./questions { open_office }
-import ./tax_years { ready_season }
+import ./questions
 import ./helpers/accounts { new_client, signed_in }
 import ./helpers/client_calls { give, own_item }
+import ./helpers/office { open_office }
 import ./helpers/preparer_calls { rewrite_question, seen_question }
+import ./helpers/season { ready_season }
 
 with scenarios, test_tabs
 
@@ -188,11 +189,11 @@ test "a save is confirmed exactly when it changes who is asked, and says who wil
   (id, passed, last) = (each("spouse", "charity"), each(Parent.all), each(Parent.all))
   retick = each(false, true)
   play(() => {
-    pat = signed_in("admin")
-    pat.send(Server.questions.add_standard())
-    rewrite_question(pat, "spouse", it => { it.opens_on = ["Married", "Widowed"] })
-    saved = seen_question(pat, id).value
-    tab = pat.open_tab("/questions?selected={id}")
+    admin = signed_in("admin")
+    admin.send(Server.questions.add_standard())
+    rewrite_question(admin, "spouse", it => { it.opens_on = ["Married", "Widowed"] })
+    saved = seen_question(admin, id).value
+    tab = admin.open_tab("/questions?selected={id}")
     for parent in [passed, last] { tab.type("Depends on", parent.label) }
     is_back = last == if id == "spouse" { Parent.status } else { Parent.nothing }
     if is_back and last is :status {
@@ -219,11 +220,11 @@ test "a save is confirmed exactly when it changes who is asked, and says who wil
         "“{last.label}” is “{ticked.join("” or “")}”."
       }
 
-      expect tab.has_text(css("dialog"), who) and seen_question(pat, id).value == saved
+      expect tab.has_text(css("dialog"), who) and seen_question(admin, id).value == saved
       tab.click("Save the change")
     }
 
-    match seen_question(pat, id).value.place {
+    match seen_question(admin, id).value.place {
       :topic(_) => expect last is :nothing
       :follow_up(condition) =>
         expect condition.parent_id == last.name and condition.answers.sorted() == ticked.sorted()

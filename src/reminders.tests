@@ -2,9 +2,9 @@ import test_tabs { css }
 import server/scenarios { checkpoint, last_as_reply, set_peer, wait }
 import ./main { play }
 import ./people
-import ./questions { open_office }
-import ./helpers/accounts { id_of, invited }
+import ./helpers/accounts { id_of, invited, signed_in }
 import ./helpers/client_calls { give }
+import ./helpers/office { open_office }
 import ./helpers/preparer_calls { close_year, reopening, set_paused, starting_next }
 
 with scenarios
@@ -83,7 +83,7 @@ test "after an outage, whoever is still a client who owes gets one reminder, and
       :answered_one => give(ann, office.gifts, "No")
       :paused_all => for id in [office.rental, office.gifts] { set_paused(office.pat, id, true) }
       :disabled => office.pat.send(Server.people.set_disabled(ann_id, true))
-      :promoted => office.pat.send(Server.people.set_role(ann_id, :preparer))
+      :promoted => signed_in("admin").send(Server.people.set_role(ann_id, :preparer))
       :reminded_again => office.pat.send(Server.reminders.send(ann_id, 2026))
     }
 

@@ -4,11 +4,11 @@ import server/scenarios { kill, start }
 import ./answers
 import ./main { play }
 import ./questions
-import ./tax_years { ready_season }
 import ./helpers/accounts { invited, signed_in }
 import ./helpers/client_calls { give, remove_file, upload }
 import ./helpers/pages { press }
 import ./helpers/preparer_calls { close_year }
+import ./helpers/season { ready_season }
 
 with scenarios, test_tabs
 
@@ -21,12 +21,12 @@ fn shows_both(tab: BrowserTab) -> Bool {
 
 test "a preparer sees the words that a file replaced, and the client sees just the files" {
   play(() => {
-    (pat, (di, di_id)) = (signed_in("admin"), invited("di"))
-    pat.send(Server.questions.add_standard())
+    (admin, (di, di_id)) = (signed_in("admin"), invited("di"))
+    admin.send(Server.questions.add_standard())
     give(di, "employed", "Yes")
     give(di, "w2", words)
     for name in ["acme.pdf", "other.pdf"] { upload(di, "w2", name) }
-    tab = pat.open_tab("/clients/{di_id}?show=to_check")
+    tab = admin.open_tab("/clients/{di_id}?show=to_check")
     expect shows_both(tab)
     tab.click("All (11)")
     expect shows_both(tab)
@@ -37,7 +37,7 @@ test "a preparer sees the words that a file replaced, and the client sees just t
     start([])
     tab.reload()
     expect shows_both(tab)
-    close_year(pat, di_id)
+    close_year(admin, di_id)
     tab.reload()
     expect tab.is_visible("Closed unfinished") and shows_both(tab)
     expect di.open_tab("/").count(css("#q-w2 .file")) == 2

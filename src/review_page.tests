@@ -3,11 +3,11 @@ import calls { Seen }
 import test_tabs { BrowserTab, css }
 import server/scenarios { TestClient, becomes_true, wait }
 import ./clients
-import ./documents { landlord }
+import ./documents
 import ./main { play }
-import ./questions { Office, open_office }
 import ./reviews
 import ./helpers/client_calls { give, own_item, upload }
+import ./helpers/office { Office, landlord, open_office }
 import ./helpers/pages { badges, figures, press }
 import ./helpers/preparer_calls { judge, set_paused }
 
@@ -33,7 +33,7 @@ test "a preparer reads each answer, checks one and sends one back" {
     expect badges(tab) == "Checked, To check, Sent back, To check, Not answered"
     expect tab.texts(css("[role=tab]")) == ["All (5)", "To check (2)", "Owed (2)", "Retired (0)"]
     expect tab.texts(css(".owed a")) == ["Rent received?", "Any gifts?"]
-    expect figures(tab) == "1 2 1 1" and tab.is_visible("Admin wrote “With the deposit?”")
+    expect figures(tab) == "1 2 1 1" and tab.is_visible("pat wrote “With the deposit?”")
 
     tab.click("To check (2)")
     expect tab.texts(css(".item h3")) == ["Let it out?", "The lease"]

@@ -7,9 +7,10 @@ import ./answers
 import ./main { play }
 import ./people
 import ./question_details { Details }
-import ./questions { open_office }
+import ./questions
 import ./helpers/accounts { invited, new_preparer, signed_in }
 import ./helpers/client_calls { answering, give, own_item, upload }
+import ./helpers/office { open_office }
 import ./helpers/preparer_calls { deciding, judge }
 
 with scenarios
@@ -110,17 +111,17 @@ test "a new answer of any kind returns one that was sent back, and is no longer 
   kind = each(Kind.all)
   is_file = kind is :document and each(false, true)
   play(() => {
-    (pat, (ann, ann_id), (first, second)) = (signed_in("admin"), invited("ann"), entries(kind))
-    id = pat.send(Server.questions.add(Details { prompt: "Well?", kind, choices: "Cash\nCheck" }))
+    (admin, (ann, ann_id), (first, second)) = (signed_in("admin"), invited("ann"), entries(kind))
+    id = admin.send(Server.questions.add(Details { prompt: "Well?", kind, choices: "Cash\nCheck" }))
     give(ann, id, first)
-    judge(pat, ann_id, id, :sent_back("Are you sure?"))
+    judge(admin, ann_id, id, :sent_back("Are you sure?"))
     give(ann, id, first)
-    expect only_progress(pat) == Progress { sent_back: 1 }
+    expect only_progress(admin) == Progress { sent_back: 1 }
 
     if is_file { upload(ann, id, "found.pdf") } else { give(ann, id, second) }
     answer = own_item(ann, id).answer
     expect answer.review is :waiting and (is_file or entry_for(answer.value) == second)
-    expect only_progress(pat) == Progress { to_check: 1 }
+    expect only_progress(admin) == Progress { to_check: 1 }
     expect not ann.post_call(Server.answers.mine()).contains("Are you sure?")
   })
 }
@@ -145,7 +146,7 @@ test "nobody checks a blank, or their own answer, even once they're a preparer" 
     give(ann, office.gifts, "No")
     check = deciding(office.pat, ann_id, office.gifts, :checked)
     expect ann.send(check) fails e and e.kind is :forbidden
-    office.pat.send(Server.people.set_role(ann_id, :preparer))
+    signed_in("admin").send(Server.people.set_role(ann_id, :preparer))
     expect ann.send(check) fails e and e.message == "There's no such client."
   })
 }

@@ -1,13 +1,11 @@
 import tasks
 import server/scenarios { TestClient, checkpoint, kill, last_as_reply, start, wait }
 import ../share/answer { Review }
-import ../share/entry { Entry }
 import ../share/progress { Progress }
 import ./answers
 import ./clients { ClientFile }
 import ./documents
 import ./main { play }
-import ./people
 import ./question_details { Details }
 import ./questions
 import ./reviews
@@ -17,41 +15,9 @@ import ./helpers/preparer_calls {
   close_year, closing_now, deciding, judge, move_on, reopening, rewrite_question, seen_question,
   set_paused, starting_for_all, starting_next,
 }
+import ./helpers/season { Season, late_season, ready_season }
 
 with scenarios
-
-pub data Season { pat: TestClient, ann: TestClient, ann_id: Text }
-
-// Pat has checked all 14 of Ann's answers that apply in 2026, and her gift of $50 is retired.
-pub fn ready_season() -> Season {
-  (pat, (ann, ann_id)) = (signed_in("admin"), invited("ann"))
-  pat.send(Server.questions.add_standard())
-  given: [(Str, Entry)] = [
-    ("status", "Married"), ("spouse", "Sam Lee"), ("employed", "Yes"), ("rental", "Yes"),
-    ("rent", "18400"), ("charity", "Yes"), ("given", "50"),
-  ]
-
-  for (id, entry) in given { give(ann, id, entry) }
-  upload(ann, "w2", "acme.pdf")
-  judge(pat, ann_id, "given", :checked)
-  for id in [
-    "moved", "dependents", "freelance", "invested", "mortgage", "repairs", "charity", "estimated",
-  ] {
-    give(ann, id, "No")
-  }
-
-  for item in ann.send(Server.answers.mine()).items {
-    judge(pat, ann_id, item.question.id, :checked)
-  }
-
-  Season { pat, ann, ann_id }
-}
-
-pub fn Season.file(self) -> ClientFile { @pat.send(Server.clients.file(@ann_id)) }
-
-pub fn Season.w2_path(self) -> Text {
-  "/files/{@ann_id}/{own_item(@ann, "w2").answer.files()[0].id}"
-}
 
 test "a closed year takes no answer, file, removal, decision or reminder, and can still be read" {
   play(() => {
@@ -73,7 +39,7 @@ test "a closed year takes no answer, file, removal, decision or reminder, and ca
     start([])
     closed = season.file()
     expect closed.sheet == open.sheet and closed.client.stage == :closed
-    expect closed.client.closed?.preparer == "Admin"
+    expect closed.client.closed?.preparer == "pat"
     for reader in [ann, pat] {
       expect reader.get(season.w2_path()).contains("%PDF-1.7 acme.pdf")
     }
@@ -164,12 +130,12 @@ fn Season.make(self, change: Meanwhile) {
 
 test "of a closing and a change at the same time, exactly one is saved" {
   play(() => {
-    (pat, (ann, ann_id)) = (signed_in("admin"), invited("ann"))
-    id = pat.send(Server.questions.add(Details { prompt: "Any tips?" }))
-    (closing_it, change) = (closing_now(pat, ann_id), answering(own_item(ann, id), "Yes"))
+    (admin, (ann, ann_id)) = (signed_in("admin"), invited("ann"))
+    id = admin.send(Server.questions.add(Details { prompt: "Any tips?" }))
+    (closing_it, change) = (closing_now(admin, ann_id), answering(own_item(ann, id), "Yes"))
     simulate(only: [], () => {
       _ = tasks.map_index(2, i => if i == 0 {
-        pat.post_call(closing_it)
+        admin.post_call(closing_it)
       } else {
         ann.post_call(change)
       })
@@ -252,34 +218,34 @@ test "the next year starts blank and sends no mail, and the past one can't be re
 
 test "no year is started after one that's open, or after 2100" {
   play(() => {
-    (pat, (_, id)) = (signed_in("admin"), invited("ann", year: 2099))
-    close_year(pat, id)
-    start_it = starting_next(pat, id)
-    pat.send(reopening(pat, id))
-    expect pat.send(start_it) fails e and e.message == "The tax year 2099 isn't closed."
-    move_on(pat, id)
-    expect move_on(pat, id) fails e and e.message == "2100 is the last year that can be started."
+    (admin, (_, id)) = (signed_in("admin"), invited("ann", year: 2099))
+    close_year(admin, id)
+    start_it = starting_next(admin, id)
+    admin.send(reopening(admin, id))
+    expect admin.send(start_it) fails e and e.message == "The tax year 2099 isn't closed."
+    move_on(admin, id)
+    expect move_on(admin, id) fails e and e.message == "2100 is the last year that can be started."
   })
 }
 
 test "of a reopening and a start at the same time, exactly one is saved" {
   play(() => {
-    (pat, (_, id)) = (signed_in("admin"), invited("ann"))
-    close_year(pat, id)
-    both = [reopening(pat, id), starting_next(pat, id)]
-    simulate(only: [], () => { _ = tasks.map_index(2, i => pat.post_call(both[i])) })
-    file = pat.send(Server.clients.file(id, 2026))
+    (admin, (_, id)) = (signed_in("admin"), invited("ann"))
+    close_year(admin, id)
+    both = [reopening(admin, id), starting_next(admin, id)]
+    simulate(only: [], () => { _ = tasks.map_index(2, i => admin.post_call(both[i])) })
+    file = admin.send(Server.clients.file(id, 2026))
     expect (file.client.closed is none) == (file.years == [2026])
   })
 }
 
 test "nothing from last year's screens is saved, though the answers look the same this year" {
   play(() => {
-    (pat, (ann, ann_id)) = (signed_in("admin"), invited("ann"))
-    pat.send(Server.questions.add_standard())
-    answer_alike(pat, ann, ann_id)
+    (admin, (ann, ann_id)) = (signed_in("admin"), invited("ann"))
+    admin.send(Server.questions.add_standard())
+    answer_alike(admin, ann, ann_id)
     w2 = own_item(ann, "w2").question
-    pats = [deciding(pat, ann_id, "status", :checked), Server.reminders.send(ann_id, 2026)]
+    pats = [deciding(admin, ann_id, "status", :checked), Server.reminders.send(ann_id, 2026)]
     answer = answering(own_item(ann, "spouse"), "Sam Lee")
     employed = Seen.of(own_item(ann, "employed").answer.version("employed"))
     upload(ann, "w2", "acme.pdf")
@@ -289,12 +255,12 @@ test "nothing from last year's screens is saved, though the answers look the sam
       Server.reviews.reply(2026, employed, "Yes."),
     ]
 
-    close_it = closing_now(pat, ann_id)
-    move_on(pat, ann_id)
-    answer_alike(pat, ann, ann_id)
-    before = both_years(pat, ann_id)
+    close_it = closing_now(admin, ann_id)
+    move_on(admin, ann_id)
+    answer_alike(admin, ann, ann_id)
+    before = both_years(admin, ann_id)
     for call in pats[..] + [close_it] {
-      expect pat.send(call) fails e and e.message.contains("2026 is closed")
+      expect admin.send(call) fails e and e.message.contains("2026 is closed")
     }
 
     for call in anns {
@@ -307,7 +273,7 @@ test "nothing from last year's screens is saved, though the answers look the sam
     file_id = before[0].sheet.applying.flat_map(it => it.answer.files())[0].id
     expect ann.send(Server.documents.remove(2027, Seen.of(w2), file_id)) fails e
       and e.kind is :not_found
-    expect both_years(pat, ann_id) == before
+    expect both_years(admin, ann_id) == before
   })
 }
 
@@ -341,16 +307,6 @@ test "a past year blocks no edit, reads the same after a restart, and is hidden 
     expect bo.send(Server.clients.file(ann_id, 2026)) fails e and e.kind is :forbidden
     expect bo.send(Server.answers.mine(2026)).progress == Progress { unanswered: 10 }
   })
-}
-
-// For 2026, Ann is closed, Bo is closed unfinished, Cy is open, and Di is closed and disabled.
-pub fn late_season() -> Season {
-  season = ready_season()
-  ((_, bo_id), (cy, _), (_, di_id)) = (invited("bo"), invited("cy"), invited("di"))
-  give(cy, "moved", "No")
-  for id in [season.ann_id, bo_id, di_id] { close_year(season.pat, id) }
-  season.pat.send(Server.people.set_disabled(di_id, true))
-  season
 }
 
 fn files_of(preparer: TestClient, names: [Str]) -> List<ClientFile> {
@@ -396,11 +352,11 @@ test "a year isn't started for more clients than the preparer was told of, or fo
 
 test "a year starts for all or for none, even if the server crashes or its disk fails" {
   play(() => {
-    pat = signed_in("admin")
-    for name in ["ann", "bo"] { close_year(pat, invited(name).1) }
-    start_it = starting_for_all(pat, 2027)
-    _ = simulate(() => pat.post_call(start_it))
-    years = pat.send(Server.clients.list()).map(it => it.year)
+    admin = signed_in("admin")
+    for name in ["ann", "bo"] { close_year(admin, invited(name).1) }
+    start_it = starting_for_all(admin, 2027)
+    _ = simulate(() => admin.post_call(start_it))
+    years = admin.send(Server.clients.list()).map(it => it.year)
     expect years == [2026, 2026] or years == [2027, 2027]
   })
 }

@@ -6,11 +6,11 @@ import ../share/question { Kind }
 import ./main { play }
 import ./question_details { Details }
 import ./questions
-import ./tax_years { ready_season }
-import ./helpers/accounts { invited, signed_in }
+import ./helpers/accounts { invited, new_preparer }
 import ./helpers/client_calls { give, own_item }
 import ./helpers/pages { figures, press }
 import ./helpers/preparer_calls { judge, set_paused }
+import ./helpers/season { ready_season }
 
 with scenarios, test_tabs
 
@@ -133,7 +133,7 @@ data Form {
 }
 
 fn Form.new(typed: Typed) -> Form {
-  (pat, (ann, ann_id)) = (signed_in("admin"), invited("ann"))
+  (pat, (ann, ann_id)) = (new_preparer("pat"), invited("ann"))
   id = pat.send(Server.questions.add(Details { prompt: "Tell us", kind: typed.kind }))
   give(ann, id, typed.first)
   Form { pat, ann, ann_id, id, typed, tab: ann.open_tab("/") }

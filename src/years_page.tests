@@ -2,16 +2,13 @@
 import test_tabs { BrowserTab, css }
 import server/scenarios { becomes_true, wait }
 import ./main { play }
-import ./questions
-import ./tax_years { Season, late_season, ready_season }
-import ./helpers/accounts { invited, signed_in }
+import ./helpers/accounts { invited }
 import ./helpers/client_calls { give, own_item, send_reply }
 import ./helpers/pages { badges, figures, press }
 import ./helpers/preparer_calls { close_year, judge, move_on }
+import ./helpers/season { Season, early_season, late_season, ready_season }
 
 with scenarios, test_tabs
-
-fn Season.review_tab(self) -> BrowserTab { @pat.open_tab("/clients/{@ann_id}") }
 
 fn row_text(tab: BrowserTab, id: Str) -> Text { tab.texts(css("#q-{id}")).join(" ") }
 
@@ -27,7 +24,7 @@ test "a preparer closes a year after confirming, and both sides can then only re
     tab.click("Close 2026")
     tab.click("Close the year")
     expect tab.texts(css(".stage")) == ["Closed"] and tab.is_visible("14 of 14 checked")
-    expect tab.has_text(css(".closed-notice"), "Closed by Admin on Mar 1, 2027")
+    expect tab.has_text(css(".closed-notice"), "Closed by pat on Mar 1, 2027")
     expect tab.count(css(".item button")) == 0 and row_text(tab, "w2").contains("acme.pdf")
     tab.click("Retired (1)")
     expect tab.texts(css(".answer")) == ["$50.00"]
@@ -141,14 +138,6 @@ test "a preparer starts the next year after confirming, and both sides can read 
       expect page.is_visible("Tax year 2027")
     }
   })
-}
-
-// Returns a client who is married in 2026.
-fn early_season() -> Season {
-  (pat, (ann, ann_id)) = (signed_in("admin"), invited("ann"))
-  pat.send(Server.questions.add_standard())
-  give(ann, "status", "Married")
-  Season { pat, ann, ann_id }
 }
 
 fn Season.marry_again_in_2027(self) {
