@@ -1,7 +1,7 @@
 // The call behind "Mark all checked".
 import calls { Seen }
 import tasks
-import server/scenarios { anonymous, checkpoint, kill, start, wait }
+import server/scenarios { TestClient, anonymous, checkpoint, kill, start, wait }
 import ../share/answer { Review }
 import ../share/progress { Progress }
 import ./clients
@@ -9,7 +9,8 @@ import ./main { play }
 import ./people
 import ./reviews
 import ./helpers/accounts { new_client, new_preparer, signed_in }
-import ./helpers/client_calls { answering, give, own_item, remove_file, send_reply, upload }
+import ./helpers/changes { Case, Change }
+import ./helpers/client_calls { answering, give, own_item, remove_file }
 import ./helpers/preparer_calls { checking_all, close_year, deciding, judge, move_on, set_paused }
 import ./helpers/season { Season, unchecked_season }
 
@@ -80,30 +81,30 @@ test "the same request from its client, another client or a visitor is refused" 
   })
 }
 
-type Change = amount | changed_back | above | new_file | removed_file | reply
-
 test "nothing is checked if the client has changed one of the answers since" {
   change = each(Change.all)
   play(() => {
-    season = unchecked_season()
-    Season { pat, ann, ann_id } = season
-    call = checking_all(pat, ann_id)
-    match change {
-      :amount => give(ann, "rent", "1840")
-      :changed_back => for entry in ["1840", "18400"] { give(ann, "rent", entry) }
-      :above => give(ann, "rental", "No")
-      :new_file => upload(ann, "w2", "other.pdf")
-      :removed_file => remove_file(ann, "w2", "acme.pdf")
-      :reply => {
-        judge(pat, ann_id, "rent", :sent_back("With the deposit?"))
-        send_reply(ann, "rent", "Without.")
-      }
-    }
-
-    before = season.file()
-    expect pat.send(call) fails e and e.code == "changed_elsewhere"
-    expect season.file() == before
+    case = Case(change)
+    expect_no_check_after(case.office.pat, case.ann_id, () => case.make_change())
   })
+}
+
+test "nor is anything checked if the client has retired one of them, or removed its only file" {
+  is_retired = each(true, false)
+  play(() => {
+    Season { pat, ann, ann_id } = unchecked_season()
+    expect_no_check_after(pat, ann_id, () => {
+      if is_retired { give(ann, "rental", "No") } else { remove_file(ann, "w2", "acme.pdf") }
+    })
+  })
+}
+
+fn expect_no_check_after(preparer: TestClient, client_id: Str, make_change: fn()) {
+  call = checking_all(preparer, client_id)
+  make_change()
+  before = preparer.send(Server.clients.file(client_id))
+  expect preparer.send(call) fails e and e.code == "changed_elsewhere"
+  expect preparer.send(Server.clients.file(client_id)) == before
 }
 
 test "what a colleague has done since stands, a new answer waits, and the rest are checked" {

@@ -7,7 +7,7 @@ import ./main { play }
 import ./questions
 import ./helpers/accounts { new_preparer }
 import ./helpers/client_calls { give, send_reply }
-import ./helpers/pages { press }
+import ./helpers/pages { press, row_text }
 import ./helpers/preparer_calls {
   close_year, judge, reopening, seen_question, set_paused, starting_next,
 }
@@ -23,6 +23,36 @@ fn try_closing(tab: BrowserTab, year: Int = 2026) -> Text {
 }
 
 fn stage(tab: BrowserTab) -> Text { tab.texts(css(".stage")).join(" ") }
+
+test "a change that comes while the screen or the question is open stops a closing" {
+  is_asking = each(false, true)
+  play(() => {
+    season = ready_season()
+    tab = season.review_tab()
+    if is_asking { tab.click("Close 2026") }
+    give(season.ann, "rent", "1840")
+    wait(15s)
+    if not is_asking { tab.click("Close 2026") }
+    tab.click("Close the year")
+    expect season.file().client.closed is none and tab.has_text(css("#notices"), "changed")
+
+    tab.click("Close 2026")
+    expect tab.has_text(css("dialog"), "none is owed and 1 is unchecked")
+    tab.click("Close the year")
+    expect stage(tab) == "Closed unfinished"
+    expect row_text(tab, "rent").contains("Not checked")
+  })
+}
+
+test "a preparer's own check doesn't stop them from closing" {
+  play(() => {
+    season = ready_season()
+    give(season.ann, "rent", "1840")
+    tab = season.review_tab()
+    press(tab, "rent", "Mark checked")
+    expect try_closing(tab) == "" and stage(tab) == "Closed"
+  })
+}
 
 test "a change on another tab stops a closing once, however long ago it came" {
   set_time_limit(2m)

@@ -1,14 +1,12 @@
 // A preparer's screen for one client.
-import calls { Seen }
-import test_tabs { BrowserTab, css }
-import server/scenarios { TestClient, becomes_true, wait }
+import test_tabs { css }
+import server/scenarios { becomes_true, wait }
 import ./clients
-import ./documents
 import ./main { play }
-import ./reviews
-import ./helpers/client_calls { give, own_item, upload }
-import ./helpers/office { Office, landlord, open_office }
-import ./helpers/pages { badges, figures, press }
+import ./helpers/changes { Case, Change }
+import ./helpers/client_calls { give, own_item, remove_file, upload }
+import ./helpers/office { landlord, open_office }
+import ./helpers/pages { badges, buttons, figures, press }
 import ./helpers/preparer_calls { judge, set_paused }
 
 with scenarios, test_tabs
@@ -97,8 +95,7 @@ test "a history names each file that came or went, and that counts as hearing fr
     for name in ["one.pdf", "two.pdf"] { upload(ann, office.lease, name) }
     expect office.pat.send(Server.clients.list())[0].last_heard != last_heard
 
-    item = own_item(ann, office.lease)
-    ann.send(Server.documents.remove(2026, Seen.of(item.question), item.answer.files()[0].id))
+    remove_file(ann, office.lease, "one.pdf")
     tab = office.pat.open_tab("/clients/{ann_id}")
     tab.click(css("#q-{office.lease} summary"))
     expect tab.texts(css("#q-{office.lease} .happening"))
@@ -116,43 +113,7 @@ test "a client can't open the preparer's screen, even for themselves" {
 
 // ## Each way that an answer can change under a preparer's eyes
 
-type Change = amount | changed_back | above | new_file | removed_file | reply
-
-// `id` is the question whose answer the change outdates.
-data Case { office: Office, ann: TestClient, ann_id: Text, id: Text, change: Change }
-
-// Ann has four answers, and each is waiting to be checked.
-fn Case.new(change: Change) -> Case {
-  office = open_office()
-  (ann, ann_id) = landlord(office, "ann")
-  give(ann, office.rent, "80")
-  for name in ["one.pdf", "two.pdf"] { upload(ann, office.lease, name) }
-  id = if change is :new_file | :removed_file { office.lease } else { office.rent }
-  Case { office, ann, ann_id, id, change }
-}
-
-fn Case.make_change(self) {
-  match @change {
-    :amount => give(@ann, @id, "8000")
-    :changed_back => for entry in ["8000", "80"] { give(@ann, @id, entry) }
-    :above => for entry in ["No", "Yes"] { give(@ann, @office.rental, entry) }
-    :new_file => upload(@ann, @id, "three.pdf")
-    :removed_file => {
-      item = own_item(@ann, @id)
-      @ann.send(Server.documents.remove(2026, Seen.of(item.question), item.answer.files()[0].id))
-    }
-    :reply => {
-      judge(@office.pat, @ann_id, @id, :sent_back("Only 80?"))
-      @ann.send(
-        Server.reviews.reply(2026, Seen.of(own_item(@ann, @id).answer.version(@id)), "Yes.")
-      )
-    }
-  }
-}
-
 fn Case.is_checked(self) -> Bool { own_item(@ann, @id).answer.review is :checked }
-
-fn buttons(tab: BrowserTab, id: Str) -> Text { tab.texts(css("#q-{id} button")).join(", ") }
 
 test "each kind of change has to be read before a check, whichever tabs the preparer goes through" {
   set_time_limit(2m)

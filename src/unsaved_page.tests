@@ -8,13 +8,11 @@ import ./question_details { Details }
 import ./questions
 import ./helpers/accounts { invited, new_preparer }
 import ./helpers/client_calls { give, own_item }
-import ./helpers/pages { figures, press }
+import ./helpers/pages { badge, figures, press }
 import ./helpers/preparer_calls { judge, set_paused }
 import ./helpers/season { ready_season }
 
 with scenarios, test_tabs
-
-fn badge(tab: BrowserTab, id: Str) -> Text { tab.texts(css("#q-{id} .badge")).join(" ") }
 
 test "a reply isn't sent over a correction that isn't saved" {
   play(() => {

@@ -1,16 +1,14 @@
 // The screens for closing a year and starting the next.
-import test_tabs { BrowserTab, css }
+import test_tabs { css }
 import server/scenarios { becomes_true, wait }
 import ./main { play }
 import ./helpers/accounts { invited }
 import ./helpers/client_calls { give, own_item, send_reply }
-import ./helpers/pages { badges, figures, press }
+import ./helpers/pages { badges, figures, press, row_text }
 import ./helpers/preparer_calls { close_year, judge, move_on }
 import ./helpers/season { Season, early_season, late_season, ready_season }
 
 with scenarios, test_tabs
-
-fn row_text(tab: BrowserTab, id: Str) -> Text { tab.texts(css("#q-{id}")).join(" ") }
 
 test "a preparer closes a year after confirming, and both sides can then only read it" {
   play(() => {
@@ -39,38 +37,6 @@ test "a preparer closes a year after confirming, and both sides can then only re
     expect tab.texts(css(".client strong")) == ["zoe", "ann"]
     expect tab.texts(css(".stage")) == ["Not started", "Closed"]
     expect tab.texts(css(".stats dd")) == ["0", "0", "0", "1", "1"]
-  })
-}
-
-test "a change that comes while the screen or the question is open stops a closing" {
-  is_asking = each(false, true)
-  play(() => {
-    season = ready_season()
-    tab = season.review_tab()
-    if is_asking { tab.click("Close 2026") }
-    give(season.ann, "rent", "1840")
-    wait(15s)
-    if not is_asking { tab.click("Close 2026") }
-    tab.click("Close the year")
-    expect season.file().client.closed is none and tab.has_text(css("#notices"), "changed")
-
-    tab.click("Close 2026")
-    expect tab.has_text(css("dialog"), "none is owed and 1 is unchecked")
-    tab.click("Close the year")
-    expect tab.texts(css(".stage")) == ["Closed unfinished"]
-    expect row_text(tab, "rent").contains("Not checked")
-  })
-}
-
-test "a preparer's own check doesn't stop them from closing" {
-  play(() => {
-    season = ready_season()
-    give(season.ann, "rent", "1840")
-    tab = season.review_tab()
-    press(tab, "rent", "Mark checked")
-    tab.click("Close 2026")
-    tab.click("Close the year")
-    expect tab.texts(css(".stage")) == ["Closed"]
   })
 }
 

@@ -6,10 +6,9 @@ import ../account
 import ../documents
 import ../question_details { Details }
 import ../questions
-import ../reviews
 import ../state { UserName }
 import ./accounts { invited, new_preparer }
-import ./client_calls { give, own_item, own_year, upload }
+import ./client_calls { give, own_item, own_year, send_reply, upload }
 import ./preparer_calls { checking_all, judge, rewrite_question, seen_question }
 
 // A preparer, and the ids of the questions that they've written.
@@ -70,13 +69,7 @@ pub fn use_every_feature(preparer: TestClient, client: TestClient, client_id: St
   judge(preparer, client_id, id, :checked)
   _ = preparer.send(checking_all(preparer, client_id))
   judge(preparer, client_id, id, :sent_back("Look again, {name}"))
-  client.send(
-    Server.reviews.reply(
-      own_year(client),
-      Seen.of(own_item(client, id).answer.version(id)),
-      "{name} will",
-    )
-  )
+  send_reply(client, id, "{name} will")
   for page in 1..=2 { upload(client, id, "{name}-{page}.pdf") }
   client.send(
     Server.documents.remove(own_year(client), question, own_item(client, id).answer.files()[0].id)
