@@ -7,6 +7,7 @@ import ./helpers/client_calls { give, own_item }
 import ./helpers/office { landlord, open_office }
 import ./helpers/pages { badges, figures, press }
 import ./helpers/preparer_calls { event_count, judge }
+import ./helpers/season { ready_season }
 
 with scenarios, test_tabs
 
@@ -142,6 +143,19 @@ test "a client explains a missing file, then adds it, then removes it" {
     tab.click("Remove lease.pdf")
     tab.click("Remove")
     expect figures(tab) == "0 2 0 3"
+  })
+}
+
+test "a retired file isn't on its client's page, and still opens at its address" {
+  play(() => {
+    (season, bo) = (ready_season(has_retired_gift: false), new_client("bo"))
+    (tab, path) = (season.ann.open_tab("/"), season.w2_path())
+    press(tab, "employed", "No")
+    tab.click("Change it")
+    expect tab.has_text(css("aside"), "We've kept 1 answer that no longer applies")
+    expect not tab.screen().contains("acme.pdf")
+    for reader in [season.ann, season.pat] { expect reader.get(path).contains("%PDF-1.7 acme.pdf") }
+    expect bo.get(path).status() == 404
   })
 }
 

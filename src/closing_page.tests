@@ -7,7 +7,7 @@ import ./main { play }
 import ./questions
 import ./helpers/accounts { new_preparer }
 import ./helpers/client_calls { give, send_reply }
-import ./helpers/pages { press, row_text }
+import ./helpers/pages { buttons, figures, press, row_text }
 import ./helpers/preparer_calls {
   close_year, judge, reopening, seen_question, set_paused, starting_next,
 }
@@ -158,6 +158,40 @@ test "a refusal names a few questions, including those that a change has retired
     season.pat.send(Server.questions.delete(seen_question(season.pat, "paid")))
     expect try_closing(tab).contains("since you saw it: a deleted question.")
     expect try_closing(tab) == "" and stage(tab) == "Closed unfinished"
+  })
+}
+
+test "follow-ups that a change has retired stop a closing once, though the change was checked" {
+  play(() => {
+    season = ready_season(has_retired_gift: false)
+    tab = season.review_tab()
+    give(season.ann, "rental", "No")
+    wait(15s)
+    for label in ["I've read it", "Mark checked"] { press(tab, "rental", label) }
+    expect try_closing(tab).contains(
+      "since you saw it: “{Subject.rent.prompt}”, “Did you pay for repairs to the rental?”."
+    )
+    expect season.file().client.closed is none
+    expect try_closing(tab) == "" and stage(tab) == "Closed" and tab.is_visible("12 of 12 checked")
+  })
+}
+
+test "reading a change doesn't count for a closing, and a refusal doesn't count as reading" {
+  play(() => {
+    season = ready_season(has_retired_gift: false)
+    tab = season.review_tab()
+    give(season.ann, "rent", "1840")
+    wait(15s)
+    press(tab, "rent", "I've read it")
+    expect try_closing(tab).contains("since you saw it: “{Subject.rent.prompt}”.")
+
+    give(season.ann, "spouse", "Sam Li")
+    wait(15s)
+    refusal = try_closing(tab)
+    expect refusal.contains("since you saw it: “{Subject.spouse.prompt}”.")
+    expect not refusal.contains(Subject.rent.prompt) and buttons(tab, "spouse") == "I've read it"
+    expect try_closing(tab) == "" and stage(tab) == "Closed unfinished"
+    expect figures(tab) == "12 2 0 0"
   })
 }
 

@@ -11,7 +11,10 @@ import ./questions
 import ./reviews
 import ./helpers/accounts { id_of, invited, new_preparer, signed_in }
 import ./helpers/client_calls { answering, give, own_item, pdf, remove_file, send_reply, upload }
-import ./helpers/preparer_calls { close_year, closing_now, deciding, judge, move_on, reopening, rewrite_question, seen_question, set_paused, starting_for_all, starting_next }
+import ./helpers/preparer_calls {
+  close_year, closing_now, deciding, judge, move_on, reopening, rewrite_question, seen_question,
+  set_paused, starting_for_all, starting_next,
+}
 import ./helpers/season { Season, late_season, ready_season }
 
 with scenarios

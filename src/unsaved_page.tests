@@ -9,7 +9,7 @@ import ./questions
 import ./helpers/accounts { invited, new_preparer }
 import ./helpers/client_calls { give, own_item }
 import ./helpers/pages { badge, figures, press }
-import ./helpers/preparer_calls { judge, set_paused }
+import ./helpers/preparer_calls { close_year, judge, set_paused }
 import ./helpers/season { ready_season }
 
 with scenarios, test_tabs
@@ -97,6 +97,29 @@ test "an answer that's typed back as it was isn't saved if another screen has si
     expect badge(tab, "rent") == "Not saved"
     press(tab, "rent", "Undo")
     expect tab.value(field) == "1,840.00" and badge(tab, "rent") == "Received"
+  })
+}
+
+test "the same amount in another spelling is saved as no change, and keeps its check" {
+  play(() => {
+    (tab, field) = (ready_season(has_retired_gift: false).ann.open_tab("/"), css("#q-rent input"))
+    tab.type(field, "$18400")
+    expect badge(tab, "rent") == "Not saved"
+    press(tab, "rent", "Save")
+    expect tab.value(field) == "18,400.00" and badge(tab, "rent") == "Checked"
+    expect tab.is_visible("You're all set")
+  })
+}
+
+test "when a year closes over typing, the page shows what's saved, and a notice what was typed" {
+  play(() => {
+    season = ready_season(has_retired_gift: false)
+    tab = season.ann.open_tab("/")
+    tab.type(css("#q-rent input"), "19000")
+    close_year(season.pat, season.ann_id)
+    expect becomes_true(15s, () => tab.is_visible("This year is closed"))
+    expect tab.texts(css("#q-rent .answer")) == ["$18,400.00"] and badge(tab, "rent") == "Checked"
+    expect tab.has_text(css("#notices"), "19000")
   })
 }
 
