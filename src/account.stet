@@ -1,8 +1,6 @@
-// Joining, signing in, and a user's own account.
+// Signing in, and a user's own account.
 import calls { Edit }
 import server/backend { Password, Session, User }
-import ../share/joining { anyone_may_join }
-import ./account_mail
 import ./parsing
 import ./roles { Role }
 import ./state { database, State }
@@ -27,12 +25,10 @@ export mutation rename(user: User, edit db: State, change: Edit<UserName>) -> Us
 export query is_preparer(user: User) -> Bool { user.role >= Role.preparer.rank() }
 export query is_admin(user: User) -> Bool { user.role >= Role.admin.rank() }
 
-// The page calls this twice: the first call mails a code, and the second brings it. Without that, a
-// stranger could take someone's address, and be given their records by staff who go by it. The
-// function that's passed last runs in the transaction that adds the user. It can refuse them or
-// save rows.
+// An account takes an invitation, so the page never calls this. It's kept, with the parameters that
+// it had, to tell anyone who does why they're refused.
 export mutation join(
-  edit session: Session,
+  edit _session: Session,
   name: UserName,
   email: Text,
   password: Password,
@@ -40,14 +36,10 @@ export mutation join(
 ) by anyone {
   safe to repeat
 
-  // An office knows its clients, so a visitor gets neither a code nor an account.
-  claim fails and backend.sign_up_with_code never called
+  claim fails
 
-  if not anyone_may_join { fail calls.forbidden("You need an invitation to join.") }
-  account_mail.check_can_send()
-  backend.sign_up_with_code(edit session, email, password, code, database, (draft, user) => {
-    draft.state.names.insert(user.id, name)
-  })
+  _ = (name, email, password, code)
+  fail calls.forbidden("You need an invitation to join.")
 }
 
 export mutation sign_in(edit session: Session, email: Text, password: Password) by anyone {

@@ -1,13 +1,9 @@
 import test_tabs { css, open_tab }
-import server/scenarios { Reply, anonymous, checkpoint, wait }
+import server/scenarios { anonymous, checkpoint, wait }
 import ./main { play }
 import ./people
 import ./reset
-import ./helpers/accounts { mailed_code, new_client, sign_in_by_form, signed_in }
-
-fn post_join(name: Str, code: Text?) -> Reply {
-  anonymous().post_call(Server.account.join(name, "{name}@example.com", "a-password", code))
-}
+import ./helpers/accounts { new_client, sign_in_by_form, signed_in }
 
 test "signing in takes the right password, which its owner can change" with scenarios, test_tabs {
   play(() => {
@@ -23,25 +19,17 @@ test "signing in takes the right password, which its owner can change" with scen
   })
 }
 
-test "nobody joins without the code that was mailed to their address" with scenarios {
-  play(() => {
-    since = checkpoint()
-    _ = post_join("ann", none)
-    code = if anyone_may_join { mailed_code("ann", since) } else { "" }
-    refusal = if anyone_may_join { "That code is wrong" } else { "You need an invitation" }
-    expect post_join("bo", code).contains(refusal)
-    expect anonymous().send(Server.account.sign_in("bo@example.com", "a-password")) fails _
-  })
-}
-
 test "a stranger is told to ask for an invitation, and gets no account and no mail"
     with scenarios, test_tabs {
   play(() => {
     (tab, since) = (open_tab("/"), checkpoint())
-    for code in [none, some(Text("12345678"))] {
-      reply = post_join("eve", code)
-      expect reply.status() == 403 and reply.contains("You need an invitation")
+    for code in [none, some(Text("")), some(Text("12345678"))] {
+      joining = Server.account.join("eve", "eve@example.com", "a-password", code)
+      reply = anonymous().post_call(joining)
+      expect reply.status() == 403 and reply.text_at("message") == "You need an invitation to join."
     }
+
+    expect anonymous().send(Server.account.sign_in("eve@example.com", "a-password")) fails _
 
     anonymous().send(Server.reset.send_link("eve@example.com"))
     wait(10m)

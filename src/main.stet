@@ -20,7 +20,6 @@ import ./privacy
 import ./reminders
 import ./routes
 import ./state { database }
-import ./account
 import ./reviews
 
 // Only these can look inside a client's saved rows. This doesn't cover what's done with a copy.
@@ -48,7 +47,7 @@ claim never uses private_rows.Private.new except [state.State.put_folder, state.
 
 // Nobody gets a new account without an invitation, apart from an admin named in the settings.
 // package.stet rules out the other ways to add one.
-claim never uses backend.sign_up_with_code except [account.join]
+claim never uses backend.sign_up_with_code
 claim never uses password_reset.invite except [people.Invitation.save]
 claim never uses members.add_admin_from_env_with except [people.add_first_admin]
 

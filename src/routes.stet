@@ -36,7 +36,6 @@ pub fn add(edit router: backend.Router) {
   tax_years.add_routes(edit router)
   router.stream("GET /files/:client_id/:id", documents.send)
   backend.add_sign_out(edit router, database)
-  router.background(() => account_mail.send_codes(database))
   router.background(() => account_mail.send_links(database))
   router.background(() => reminders.deliver())
 }

@@ -137,7 +137,7 @@ pub State is saved_state.Stored {
   keeps_files = true
   staff_role = Role.preparer.rank()  // The lowest rank for an export that takes `Staff`.
 
-  // This runs after every change, whichever mutation, job or sign-up made it. If a rule is broken,
+  // This runs after every change, whichever mutation or job made it. If a rule is broken,
   // nothing is saved.
   fn rules(before: State, after: State, edit tx: saved_state.Tx) {
     State { names, checklist, years, folders, files, closings, reminded: _ } = after
