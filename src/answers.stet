@@ -128,7 +128,7 @@ export mutation save(
   // The proofs of the store's rules need this.
   claim if succeeds {
     db.folders.differs_only_at(old db.folders, (user.id, year))
-      and folder_rules.new_years_are_likely(
+      and folder_rules.new_dates_are_in_range(
         (old db).saved_folder(user.id, year),
         db.saved_folder(user.id, year),
       )

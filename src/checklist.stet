@@ -41,3 +41,12 @@ pub fn Checklist.branch(self, id: Str) -> Set<Text> {
 spec fn follows_one_of(question: Question, ids: Set<Text>) -> Bool {
   question.place is :follow_up(condition) and ids.has(condition.parent_id)
 }
+
+// Returns the questions that now ask for another kind of thing.
+pub fn recast_ids(before: Checklist, after: Checklist) -> List<Text> {
+  if after == before { return [] }
+  after.questions.filter_map(question => {
+    was = try before.get(question.id)
+    if was.kind.is_like(question.kind) { none } else { some(question.id) }
+  })
+}

@@ -92,7 +92,7 @@ export mutation remove(
   claim if succeeds {
     db.folders.differs_only_at(old db.folders, (user.id, year))
       and folder_rules.is_allowed(db.checklist, :client, was, db.saved_folder(user.id, year))
-      and folder_rules.new_years_are_likely(was, db.saved_folder(user.id, year))
+      and folder_rules.new_dates_are_in_range(was, db.saved_folder(user.id, year))
   }
 
   var folder = access.own_open_folder(db, user, year)

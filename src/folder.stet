@@ -80,7 +80,7 @@ pub fn Folder.set_value(
   claim if succeeds { @answer(question.id).value == value }
   claim if not is_change { identical(self, was) }
   claim folder_rules.is_allowed(checklist, :client, was, self)
-  claim folder_rules.new_years_are_likely(was, self)
+  claim folder_rules.new_dates_are_in_range(was, self)
     or (value is some(:date(day)) and not (1900 <= day.year <= 2100))
 
   // A change leaves no check on the question or beneath it, and outdates what a preparer has read.
@@ -181,7 +181,7 @@ pub fn Folder.reply(edit self, checklist: Checklist, id: Str, reply: Note, now: 
       and was.answer(id).value is not none
       and was.answer(id).review is :sent_back(_))
   claim folder_rules.is_allowed(checklist, :client, was, self)
-  claim folder_rules.new_years_are_likely(was, self)
+  claim folder_rules.new_dates_are_in_range(was, self)
 
   // The preparer gets the same answer back with the reply, and can't decide until they've read it.
   claim if fails {
@@ -237,7 +237,7 @@ pub fn Folder.review(edit self, checklist: Checklist, id: Str, verdict: Verdict)
       and was.answer(id).value is not none
       and was.answer(id).revision == verdict.revision)
   claim folder_rules.is_allowed(checklist, :preparer, was, self)
-  claim folder_rules.new_years_are_likely(was, self)
+  claim folder_rules.new_dates_are_in_range(was, self)
   claim if fails { identical(self, was) } else { @answer(id).review == verdict.review }
   claim if succeeds { @answer(id).awaiting() is none }
   claim if succeeds { @answer(id).is_decided_by(verdict.preparer.id) }
@@ -272,7 +272,7 @@ pub fn Folder.check_each(
 
   spec was = old self
   claim folder_rules.is_allowed(checklist, :preparer, was, self)
-  claim folder_rules.new_years_are_likely(was, self)
+  claim folder_rules.new_dates_are_in_range(was, self)
   claim every id: Text {
     if ids.has(id) {
       is_checked_copy(@answer(id), was.answer(id))

@@ -1,4 +1,4 @@
-// The rules for any change to a client's answers, whichever mutation makes it.
+// The rules for one client's answers, which the store tests whichever mutation changes them.
 import server/saved_state { Tx }
 import ../share/answer { Answer, Value }
 import ../share/question { Question }
@@ -75,7 +75,7 @@ fn changed_branches(checklist: Checklist, before: Folder, after: Folder) -> Set<
   found
 }
 
-// ## The rules for each answer
+// ## The rules for how each answer changes
 
 // Whether its question applied before the change, and whether it or one above it got a new value.
 data Standing { applies: Bool, is_on_changed_branch: Bool }
@@ -152,8 +152,10 @@ fn drops_note(before: Answer, after: Answer) -> Bool {
     and not is_reply
 }
 
-// An earlier release saved any year, so a date that hasn't changed is let be.
-pub fn new_years_are_likely(before: Folder, after: Folder) -> Bool {
+// ## The rules for what an answer holds
+
+// An earlier release saved any date, so one that hasn't changed is let be.
+pub fn new_dates_are_in_range(before: Folder, after: Folder) -> Bool {
   after.answers.all((id, answer) => {
     some(:date(day)) = answer.value else return true
     1900 <= day.year <= 2100 or answer.value == before.answer(id).value
@@ -177,13 +179,4 @@ pub fn fits(value: Value, question: Question) -> Bool {
     :date(_) => question.kind is :date
     :files(_) => question.kind is :document
   }
-}
-
-// Returns the questions that now ask for another kind of thing.
-pub fn recast_ids(before: Checklist, after: Checklist) -> List<Text> {
-  if after == before { return [] }
-  after.questions.filter_map(question => {
-    was = try before.get(question.id)
-    if was.kind.is_like(question.kind) { none } else { some(question.id) }
-  })
 }

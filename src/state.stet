@@ -11,8 +11,8 @@ import ../share/year { Year, Years, original_year }
 import ./checklist { Checklist }
 import ./closing { Closing }
 import ./folder { Folder }
-import ./folder_rules
 import ./roles { Role }
+import ./store_rules
 
 // A form shows the message that follows each `where`.
 pub type UserName = Text
@@ -137,160 +137,114 @@ pub State is saved_state.Stored {
   keeps_files = true
   staff_role = Role.preparer.rank()  // The lowest rank for an export that takes `Staff`.
 
-  // This runs after every change, whichever mutation or job made it. If a rule is broken,
-  // nothing is saved.
+  // This runs after every change, whichever mutation or job made it. If a rule is broken, nothing
+  // is saved. src/store_rules.stet has what each one tests.
+  //
+  // A `keeps_rule` is also proved of every call, by the line after it. A `guard_rule` is only
+  // tested as each change is saved. Those depend on rows that the change doesn't touch, such as
+  // every client's answers or all of a year's files, and a proof starts from any saved rows at all.
+  // So the calls refuse such changes themselves, and the guard is there in case one forgets.
   fn rules(before: State, after: State, edit tx: saved_state.Tx) {
-    State { names, checklist, years, folders, files, closings, reminded: _ } = after
-    is_preparer = tx.role >= Role.preparer.rank()
+    // A new table won't compile until it's listed here, so give it its rules.
+    State { names: _, checklist: _, years: _, folders: _, files: _, closings: _, reminded: _ } =
+      after
 
-    only_own_name = names.all_changes(before.names, (member_id, _, _) => member_id == tx.user_id)
-    kept_names =
-      tx.keeps_rule("only a preparer can set someone else's name", only_own_name or is_preparer)
+    // ## Names and questions
+
+    kept_names = tx.keeps_rule(
+      "only a preparer can set someone else's name",
+      store_rules.names_are_own_or_by_preparer(before, after, tx),
+    )
     proved require kept_names
 
     kept_questions = tx.keeps_rule(
       "only a preparer can change the questions",
-      is_preparer or checklist == before.checklist,
+      store_rules.questions_are_by_preparer(before, after, tx),
     )
     proved require kept_questions
 
-    years_in_order = years.all_changes(before.years, (client_id, _, _) => {
-      (was, now) = (before.years_of(client_id), after.years_of(client_id))
-      is_first = before.is_newcomer(client_id) and now.first == now.current
-      is_next = before.closings.has((client_id, was.current))
-        and now.first == was.first
-        and now.current == was.current + 1
-      is_preparer and (is_first or is_next)
-    })
-
-    kept_order = tx.keeps_rule(
-      "a preparer sets a client's first year, and starts the next once that's closed",
-      years_in_order,
+    tx.guard_rule(
+      "an answered question asks for the same kind of thing",
+      store_rules.answered_kinds_stay(before, after),
     )
-    proved require kept_order
 
-    closed_by_preparers = closings.all_changes(before.closings, ((client_id, year), _, _) => {
-      is_preparer and year == before.year_of(client_id) and year == after.year_of(client_id)
-    })
+    // ## Tax years
+
+    kept_year_order = tx.keeps_rule(
+      "a preparer sets a client's first year, and starts the next once that's closed",
+      store_rules.years_go_in_order(before, after, tx),
+    )
+    proved require kept_year_order
 
     kept_past_years = tx.keeps_rule(
       "only a preparer closes or reopens a year, and only the current one",
-      closed_by_preparers,
+      store_rules.closings_are_current_and_by_preparer(before, after, tx),
     )
     proved require kept_past_years
 
-    closed_as_they_stand = closings.all_changes(before.closings, (_, old_row, new_row) => {
-      new_row is none or (old_row is none and new_row?.checklist == before.checklist)
-    })
-
-    kept_records =
-      tx.keeps_rule("a closed year keeps the questions that it had", closed_as_they_stand)
-    proved require kept_records
-
-    answers_in_open_years = folders.all_changes(before.folders, ((client_id, year), _, _) => {
-      before.is_open(client_id, year) and after.is_open(client_id, year)
-    })
-
-    kept_other_answers = tx.keeps_rule("only an open year's answers change", answers_in_open_years)
-    proved require kept_other_answers
-
-    files_in_open_years = files.all_changes(before.files, ((client_id, year, _), _, _) => {
-      before.is_open(client_id, year) and after.is_open(client_id, year)
-    })
-
-    kept_other_files = tx.keeps_rule("only an open year's files change", files_in_open_years)
-    proved require kept_other_files
-
-    recast_ids = folder_rules.recast_ids(before.checklist, checklist)
-    none_is_answered = recast_ids.is_empty() or after.current_keys().all(key => {
-      folder = folders.get(key)?.read(private_rows.read_as(key.0)) else return true
-      recast_ids.all(id => folder.answer(id).value is none)
-    })
-
-    tx.guard_rule("an answered question asks for the same kind of thing", none_is_answered)
-
-    stay_with_owners = folders.all_changes(
-      before.folders,
-      ((client_id, _), _, new_row) => new_row?.owner == client_id,
+    kept_closings = tx.keeps_rule(
+      "a closed year keeps the questions that it had",
+      store_rules.closings_keep_their_questions(before, after),
     )
-    kept_owners = tx.keeps_rule("a client's answers stay theirs", stay_with_owners)
+    proved require kept_closings
+
+    // ## Answers
+
+    kept_closed_answers = tx.keeps_rule(
+      "only an open year's answers change",
+      store_rules.answers_are_in_open_years(before, after),
+    )
+    proved require kept_closed_answers
+
+    kept_owners = tx.keeps_rule(
+      "a client's answers stay theirs",
+      store_rules.answers_keep_their_owner(before, after),
+    )
     proved require kept_owners
 
-    // Otherwise a call could put last year's row, with its checks, over the same answers this year.
-    stay_in_years = folders.all_changes(before.folders, ((client_id, year), old_row, new_row) => {
-      reader = private_rows.read_as(client_id)
-      (new_row?.read(reader)?.year else year) == (old_row?.read(reader)?.year else year)
-    })
+    kept_answer_years = tx.keeps_rule(
+      "answers stay in the year that they were given for",
+      store_rules.answers_keep_their_year(before, after),
+    )
+    proved require kept_answer_years
 
-    kept_in_years =
-      tx.keeps_rule("answers stay in the year that they were given for", stay_in_years)
-    proved require kept_in_years
-
-    all_allowed = folders.all_changes(before.folders, ((client_id, year), old_row, new_row) => {
-      reader = private_rows.read_as(client_id)
-      old_folder = old_row?.read(reader) else Folder { year }
-      new_folder = new_row?.read(reader) else Folder { year }
-      author = folder_rules.author_of(tx, client_id)
-      rule = folder_rules.broken_rule(checklist, author, old_folder, new_folder) else return true
-      tx.guard_rule(rule, false)  // so that the log says which one
-      false
-    })
-
-    kept_answers = tx.keeps_rule("answers change only as their rules allow", all_allowed)
+    are_allowed = store_rules.answers_change_as_allowed(before, after, edit tx)
+    kept_answers = tx.keeps_rule("answers change only as their rules allow", are_allowed)
     proved require kept_answers
 
-    years_are_likely = folders.all_changes(
-      before.folders,
-      ((client_id, year), old_row, new_row) => {
-        reader = private_rows.read_as(client_id)
-        folder_rules.new_years_are_likely(
-          old_row?.read(reader) else Folder { year },
-          new_row?.read(reader) else Folder { year },
-        )
-      },
+    kept_dates = tx.keeps_rule(
+      "a new date is in the years 1900 to 2100",
+      store_rules.new_dates_are_in_range(before, after),
     )
+    proved require kept_dates
 
-    kept_years = tx.keeps_rule("a new date is in the years 1900 to 2100", years_are_likely)
-    proved require kept_years
+    // ## Files
 
-    only_own_files = files.all_changes(before.files, ((client_id, _, _), _, new_row) => {
-      client_id == tx.user_id and (new_row is none or new_row?.owner == client_id)
-    })
+    kept_closed_files = tx.keeps_rule(
+      "only an open year's files change",
+      store_rules.files_are_in_open_years(before, after),
+    )
+    proved require kept_closed_files
 
-    kept_own_files = tx.keeps_rule("only a client can add or remove their files", only_own_files)
+    kept_own_files = tx.keeps_rule(
+      "only a client can add or remove their files",
+      store_rules.files_are_own(before, after, tx),
+    )
     proved require kept_own_files
 
-    within_limits = files.all_changes(before.files, ((client_id, year, _), _, new_row) => {
-      if new_row is none { return true }
-      reader = private_rows.read_as(client_id)
-      kept = files.all().under((client_id, year)).values()
-      kept.size <= max_files
-        and kept.sum(row => i128(row.read(reader)?.file.blob.size else 0)) <= max_file_bytes
-    })
+    tx.guard_rule(
+      "a year's files stay within their limits",
+      store_rules.files_are_within_limits(before, after),
+    )
 
-    tx.guard_rule("a year's files stay within their limits", within_limits)
-
-    // That would change what a preparer has checked, and leave the check.
-    none_replaced =
-      files.all_changes(before.files, (_, old_row, new_row) => old_row is none or new_row is none)
-    kept_saved_files = tx.keeps_rule("a saved file is never replaced", none_replaced)
+    kept_saved_files = tx.keeps_rule(
+      "a saved file is never replaced",
+      store_rules.no_file_is_replaced(before, after),
+    )
     proved require kept_saved_files
   }
 
   fn invariants(before: State, after: State, edit checks: saved_state.Checks) {
-    // An edit to the questions bears on every client's answers, so all of them then count as new.
-    already_fit = if after.checklist == before.checklist {
-      before.folders
-    } else {
-      State {}.folders
-    }
-
-    answers_fit = after.folders.all_changes(already_fit, ((client_id, year), _, row) => {
-      if year != after.year_of(client_id) { return true }
-      folder = row?.read(private_rows.read_as(client_id)) else return true
-      folder_rules.all_fit(after.checklist, folder)
-    })
-
-    checks.guard_rule("every answer fits its question", answers_fit)
+    checks.guard_rule("every answer fits its question", store_rules.answers_fit(before, after))
   }
 }

@@ -4,6 +4,7 @@ import time
 import server/attachments
 import ../share/answer { Answer, Attachment, Event, Review, Value }
 import ../share/question { Kind, Question }
+import ./folder_rules
 import ./closing { Stamp }
 import ./helpers/samples { checked_folder, mark, pick, rental_checklist, yes_no }
 
