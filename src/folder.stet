@@ -76,14 +76,40 @@ pub fn Folder.set_value(
 ) {
   spec was = old self
   spec is_change = succeeds and was.answer(question.id).value != value
+
+  // It's accepted just for a question that applies, and the same answer again changes nothing.
   claim succeeds == was.applying(checklist).has(question.id)
   claim if succeeds { @answer(question.id).value == value }
   claim if not is_change { identical(self, was) }
-  claim folder_rules.is_allowed(checklist, :client, was, self)
-  claim folder_rules.new_dates_are_in_range(was, self)
-    or (value is some(:date(day)) and not (1900 <= day.year <= 2100))
 
-  // A change leaves no check on the question or beneath it, and outdates what a preparer has read.
+  // The changed answer goes back to the preparer, unless it was sent back and has only lost files.
+  // Any reply on it is then out of date.
+  claim if is_change {
+    before = was.answer(question.id)
+    @answer(question.id).review
+      == if folder_rules.is_removal(before, value) {
+        without_check(before.review)
+      } else {
+        :waiting
+      }
+  }
+
+  claim if is_change { @answer(question.id).awaiting() is none }
+
+  // So a client who has given a new answer, of any kind, never still owes it.
+  claim if succeeds and folder_rules.is_new_answer(was.answer(question.id), value) {
+    @answer(question.id).status() == :to_check
+  }
+
+  // Beneath it, a check becomes one to do again, and a note stays word for word.
+  claim every id: Text {
+    if is_change and id != question.id and checklist.branch(question.id).has(id) {
+      @answer(id).review == without_check(was.answer(id).review)
+    }
+  }
+
+  // Its whole branch is left with no check, and outdates what a preparer has read. Nothing outside
+  // the branch is touched.
   claim every id: Text {
     if is_change and checklist.branch(question.id).has(id) {
       @answer(id).review is not :checked
@@ -95,36 +121,16 @@ pub fn Folder.set_value(
     }
   }
 
-  // The changed answer goes back to the preparer, unless it was sent back and has only lost files.
-  claim if is_change {
-    before = was.answer(question.id)
-    @answer(question.id).review
-      == if folder_rules.is_removal(before, value) {
-        without_check(before.review)
-      } else {
-        :waiting
-      }
-  }
-
-  // A client who has given a new answer, of any kind, never still owes it.
-  claim if succeeds and folder_rules.is_new_answer(was.answer(question.id), value) {
-    @answer(question.id).status() == :to_check
-  }
-
-  claim if is_change { @answer(question.id).awaiting() is none }
-
-  // Beneath it, a check becomes one to do again, and a note stays word for word.
-  claim every id: Text {
-    if is_change and id != question.id and checklist.branch(question.id).has(id) {
-      @answer(id).review == without_check(was.answer(id).review)
-    }
-  }
-
   // No other answer is lost or altered, even if its branch retires.
   claim every id: Text {
     id == question.id
       or (@answer(id).value == was.answer(id).value and @answers.has(id) == was.answers.has(id))
   }
+
+  // The proofs of the store's rules need these.
+  claim folder_rules.is_allowed(checklist, :client, was, self)
+  claim folder_rules.new_dates_are_in_range(was, self)
+    or (value is some(:date(day)) and not (1900 <= day.year <= 2100))
 
   @check_applies(checklist, question.id)
   if @answer(question.id).value == value { return }
@@ -147,18 +153,32 @@ pub fn Folder.set_value(
     if id != question.id and branch.has(id) { reopen(edit answer, question.prompt, now) }
   }
 
-  saved = @answer(question.id)
-  var changed = Answer { ..saved, value }
-  if saved.value is some(:text(words)) and value is some(:files(_)) {
-    changed.replaced_words = words
+  @answers[question.id] = with_value(@answer(question.id), value, now)
+}
+
+// All that a change does to the answer itself.
+fn with_value(saved: Answer, value: Value?, now: Moment) -> Answer {
+  var changed = Answer {
+    ..saved,
+    value,
+    revision: saved.revision + 1,
+    review: review_after(saved, value),
+    replaced_words: replaced_words_after(saved, value),
   }
 
-  resubmit(edit changed, Event { at: now, what: what_changed(saved, changed) })
-  if saved.review is :sent_back(_) and folder_rules.is_removal(saved, value) {
-    changed.review = saved.review
-  }
+  record(edit changed.history, Event { at: now, what: what_changed(saved, changed) })
+  changed
+}
 
-  @answers[question.id] = changed
+// Removing a file gives the preparer nothing new, so it doesn't deal with a note.
+fn review_after(saved: Answer, value: Value?) -> Review {
+  keeps_note = saved.review is :sent_back(_) and folder_rules.is_removal(saved, value)
+  if keeps_note { saved.review } else { :waiting }
+}
+
+fn replaced_words_after(saved: Answer, value: Value?) -> Text? {
+  if saved.value is some(:text(words)) and value is some(:files(_)) { return words }
+  saved.replaced_words
 }
 
 // An event names just the one file, or a history would hold the whole list many times over.
@@ -167,6 +187,15 @@ fn what_changed(before: Answer, after: Answer) -> Happening {
   if kept.first_where(it => not had.has(it)) is some(file) { return :added_file(file.name) }
   if had.first_where(it => not kept.has(it)) is some(file) { return :removed_file(file.name) }
   :answered(after.value)
+}
+
+// An answer that was sent back stays so, since its note hasn't been dealt with.
+fn reopen(edit answer: Answer, changed_prompt: Str, now: Moment) {
+  answer.revision += 1
+  if answer.review is :checked {
+    answer.review = :waiting
+    record(edit answer.history, Event { at: now, what: :reopened(changed_prompt) })
+  }
 }
 
 spec fn without_check(review: Review) -> Review {
@@ -204,23 +233,10 @@ pub fn Folder.reply(edit self, checklist: Checklist, id: Str, reply: Note, now: 
   :sent_back(note) = answer.review else fail calls.invalid("That answer no longer needs a reply.")
   check_answered(answer)
   answer.replied_to = note
-  resubmit(edit answer, Event { at: now, what: :replied(reply) })
-  @answers[id] = answer
-}
-
-fn resubmit(edit answer: Answer, event: Event) {
   answer.revision += 1
   answer.review = :waiting
-  record(edit answer.history, event)
-}
-
-// An answer that was sent back stays so, since its note hasn't been dealt with.
-fn reopen(edit answer: Answer, changed_prompt: Str, now: Moment) {
-  answer.revision += 1
-  if answer.review is :checked {
-    answer.review = :waiting
-    record(edit answer.history, Event { at: now, what: :reopened(changed_prompt) })
-  }
+  record(edit answer.history, Event { at: now, what: :replied(reply) })
+  @answers[id] = answer
 }
 
 // ## What the preparer does
