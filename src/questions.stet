@@ -49,17 +49,7 @@ export mutation update(staff: Staff, edit db: State, id: Text, change: Edit<Deta
   saved = existing(db, id)
   var edited = change.over(Details(saved)).to_question(id)
   edited.is_paused = saved.is_paused
-  given = answers_to(id, access.current_folders(db, staff))
-  check_answers_fit(edited, given)
-
-  // Words fit both of these kinds, but an answer to one isn't an answer to the other.
-  if not given.is_empty() and (saved.kind, edited.kind) is (:text, :document) | (:document, :text) {
-    fail calls.invalid(
-      "A client has already answered this, so it can't change between text and a document. Add a new question instead.",
-      field: "kind",
-    )
-  }
-
+  check_answers_still_hold(saved, edited, answers_to(id, access.current_folders(db, staff)))
   db.checklist = arranging.with_question(db.checklist, edited)
   Details(edited)
 }
@@ -121,17 +111,27 @@ fn answers_to(id: Str, folders: [Folder]) -> List<Value> {
   folders.filter_map(folder => folder.answers.get(id)?.value)
 }
 
-fn check_answers_fit(edited: Question, given: [Value]) {
-  misfit = given.first_where(value => not folder_rules.fits(value, edited)) else return
-  if misfit is :option(picked) and edited.kind is :choice {
-    fail calls.invalid(
+// Refuses an edit that would leave any of `given` as the answer to another kind of question, or as
+// a choice that isn't offered.
+fn check_answers_still_hold(saved: Question, edited: Question, given: [Value]) {
+  if given.is_empty() { return }
+  misfit: read Value? = given.first_where(value => not folder_rules.fits(value, edited))
+  match misfit {
+    some(:option(picked)) if edited.kind is :choice => fail calls.invalid(
       "A client has answered “{picked}”, so that has to stay a choice.",
       field: "choices",
     )
-  }
+    some(_) => fail kind_refusal("A client has already answered this another way.")
 
-  fail calls.invalid(
-    "A client has already answered this another way. Add a new question instead.",
-    field: "kind",
-  )
+    // Words fit both of these kinds, but an answer to one isn't an answer to the other.
+    none if (saved.kind, edited.kind) is (:text, :document) | (:document, :text) =>
+      fail kind_refusal(
+        "A client has already answered this, so it can't change between text and a document."
+      )
+    none => {}
+  }
+}
+
+fn kind_refusal(reason: Str) -> calls.CallError {
+  calls.invalid("{reason} Add a new question instead.", field: "kind")
 }
