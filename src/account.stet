@@ -1,9 +1,9 @@
 // Signing in, and a user's own account.
 import calls { Edit }
 import server/backend { Password, Session, User }
-import ./parsing
 import ./roles { Role }
 import ./state { database, State }
+import ./visible_text
 
 pub type UserName = state.UserName
 
@@ -17,7 +17,7 @@ export query my_name(user: User, db: State) -> UserName { own_name(db, user) }
 
 export mutation rename(user: User, edit db: State, change: Edit<UserName>) -> UserName {
   name = change.over(own_name(db, user))
-  parsing.check_shows(name, "name")
+  visible_text.check_shows(name, "name")
   db.names.put(user.id, name)
   name
 }

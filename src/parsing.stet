@@ -5,6 +5,7 @@ import unicode
 import ../share/answer { Dollars, Value }
 import ../share/question { Question }
 import ./folder_rules
+import ./visible_text
 
 pub fn read_value(question: Question, entry: Str) -> Value {
   claim if succeeds { folder_rules.fits(result, question) }
@@ -14,31 +15,12 @@ pub fn read_value(question: Question, entry: Str) -> Value {
   match question.kind {
     :yes_no | :choice if question.options.has(text) => :option(text)
     :yes_no | :choice => fail calls.invalid("Pick one of the choices.")
-    :text | :document if not shows_nothing(text) => :text(text)
+    :text | :document if not visible_text.shows_nothing(text) => :text(text)
     :text | :document => fail calls.invalid("Write an answer first.")
     :amount => :amount(
       read_amount(text) else fail calls.invalid("Enter dollars and cents, such as 1,250.00.")
     )
     :date => :date(read_date(text))
-  }
-}
-
-// `is_blank` misses control characters, and most formatting ones.
-pub fn shows_nothing(text: Str) -> Bool {
-  for character in text.chars {
-    is_hidden = character.is_space()
-      or unicode.category(character) is :control | :format
-      or unicode.is_default_ignorable(character)
-    if not is_hidden { return false }
-  }
-
-  true
-}
-
-// This isn't in a saved type's `where`, since what an earlier release saved still has to be read.
-pub fn check_shows(text: Str, field: Str) {
-  if shows_nothing(text) {
-    fail calls.invalid("Write something here first.", field: field)
   }
 }
 

@@ -13,10 +13,10 @@ import ../share/year { Year, Years }
 import ./account
 import ./account { UserName }
 import ./account_mail
-import ./parsing
 import ./roles
 import ./roles { Role }
 import ./state { database, State }
+import ./visible_text
 
 // A new server has nobody to invite its first admin, so they're named in the settings. If no admin
 // can sign in, a new ADMIN_EMAIL adds another, who can then disable the old ones.
@@ -63,7 +63,7 @@ export mutation invite(
   role: Role,
   year: Year? = none,
 ) -> After<Invitation, ()> {
-  parsing.check_shows(name, "name")
+  visible_text.check_shows(name, "name")
   account_mail.check_can_send()
   After(Invitation { name, email, role, year })
 }

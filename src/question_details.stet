@@ -2,7 +2,7 @@
 import calls
 import unicode
 import ../share/question { Condition, Help, Kind, Prompt, Question, Topic, yes_or_no }
-import ./parsing
+import ./visible_text
 
 pub type ChoiceLines = Text where it.char_count() <= 2_000, "Keep the choices to 2,000 characters."
 
@@ -32,7 +32,7 @@ pub fn Details.new(question: Question) -> Details {
 }
 
 pub fn Details.to_question(self, id: Str) -> Question {
-  parsing.check_shows(@prompt, "prompt")
+  visible_text.check_shows(@prompt, "prompt")
   Question {
     id,
     prompt: @prompt,
@@ -53,7 +53,7 @@ pub fn Details.to_question(self, id: Str) -> Question {
 
 fn read_choices(lines: Str) -> List<Text> {
   choices =
-    lines.lines().map(line => Text(unicode.trim(line))).filter(it => not parsing.shows_nothing(it))
+    lines.lines().map(line => Text(unicode.trim(line))).filter(it => not visible_text.shows_nothing(it))
   if choices.size < 2 {
     fail calls.invalid("Give at least two choices, one on each line.", field: "choices")
   }

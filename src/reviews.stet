@@ -8,8 +8,8 @@ import ./account
 import ./clients
 import ./closing { Mark }
 import ./folder { Preparer, Verdict, is_checked_copy }
-import ./parsing
 import ./state { State }
+import ./visible_text
 
 // With `:waiting`, this takes back a check or a note.
 export mutation decide(
@@ -46,7 +46,7 @@ export mutation decide(
   _ = clients.as_client(tx.members.get(client_id))
   access.check_not_own(tx, client_id)
   db.check_open(client_id, year)
-  if review is :sent_back(note) { parsing.check_shows(note, "note") }
+  if review is :sent_back(note) { visible_text.check_shows(note, "note") }
   var folder = access.folder_of(db, staff, client_id, year)
   Version { question_id, revision, .. } = seen.value
   current = folder.answer(question_id).version(question_id)
@@ -148,7 +148,7 @@ export mutation reply(
         == :replied(text)
   }
 
-  parsing.check_shows(text, "text")
+  visible_text.check_shows(text, "text")
   var folder = access.own_open_folder(db, user, year)
   id = seen.value.question_id
 
