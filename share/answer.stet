@@ -15,6 +15,7 @@ pub type Value =
   | date(time.Date)
   | files(List<Attachment>)
 
+// Where an answer stands with the preparers. To "decide on" an answer is to set this.
 pub type Review = waiting | checked | sent_back(Note)
 
 pub type Happening =
@@ -34,8 +35,8 @@ pub fn Happening.is_by_client(self) -> Bool {
 
 pub data Event { at: Moment, what: Happening }
 
-// A check, a note, or the taking back of either, on the answer as it was at this revision.
-pub data Decision { preparer_id: Text, revision: Int }
+// The preparer who set an answer's review, and the revision that the answer then had.
+pub data DecidedBy { preparer_id: Text, revision: Int }
 
 pub data Answer {
   // This is none before the first answer, and once the last file has been removed.
@@ -54,7 +55,9 @@ pub data Answer {
   // The note that the latest reply was to. Removals in between can push it out of the history.
   replied_to: Note? = none,
 
-  last_decision: Decision? = none,
+  // Who last checked it, sent it back, or took back either. It lets them close the year over their
+  // own decision. A later change leaves this as it is, so read it with `is_decided_by`.
+  last_decision: DecidedBy? = none,
 
   // What the client last wrote in place of a document, before a file replaced it. It outlasts the
   // removal of files, so that swapping one for another doesn't lose it.
@@ -68,7 +71,7 @@ pub fn Answer.for_client(self) -> Answer {
 
 // Whether this preparer has had the last word, with no change, reply or other decision since.
 pub fn Answer.is_decided_by(self, preparer_id: Str) -> Bool {
-  @last_decision == Decision { preparer_id, revision: @revision }
+  @last_decision == DecidedBy { preparer_id, revision: @revision }
 }
 
 pub fn Answer.files(self) -> List<Attachment> {

@@ -1,6 +1,6 @@
 // A client's answers for one year: which questions they open, and what a change or a review does.
 import calls
-import ../share/answer { Answer, Decision, Event, Exchange, Happening, Note, Review, Value }
+import ../share/answer { Answer, DecidedBy, Event, Exchange, Happening, Note, Review, Value }
 import ../share/question { Condition, Question }
 import ../share/year { Year, original_year }
 import ./checklist { Checklist }
@@ -243,34 +243,40 @@ pub fn Folder.reply(edit self, checklist: Checklist, id: Str, reply: Note, now: 
 
 pub data Preparer { id: Text, name: Text }
 
-// `revision` is that of the answer which the preparer read.
-pub data Verdict { review: Review, revision: Int, preparer: Preparer, at: Moment }
-
-pub fn Folder.review(edit self, checklist: Checklist, id: Str, verdict: Verdict) {
+// Sets the review of an answer, if it's still at the revision that the preparer read.
+pub fn Folder.review(
+  edit self,
+  checklist: Checklist,
+  id: Str,
+  review: Review,
+  revision_read: Int,
+  preparer: Preparer,
+  at: Moment,
+) {
   spec was = old self
   claim succeeds
     == (was.applying(checklist).has(id)
       and was.answer(id).value is not none
-      and was.answer(id).revision == verdict.revision)
+      and was.answer(id).revision == revision_read)
   claim folder_rules.is_allowed(checklist, :preparer, was, self)
   claim folder_rules.new_dates_are_in_range(was, self)
-  claim if fails { identical(self, was) } else { @answer(id).review == verdict.review }
+  claim if fails { identical(self, was) } else { @answer(id).review == review }
   claim if succeeds { @answer(id).awaiting() is none }
-  claim if succeeds { @answer(id).is_decided_by(verdict.preparer.id) }
+  claim if succeeds { @answer(id).is_decided_by(preparer.id) }
   claim @answer(id).value == was.answer(id).value
     and @answer(id).revision == was.answer(id).revision
   claim every other: Text { other == id or identical(@answer(other), was.answer(other)) }
 
   @check_applies(checklist, id)
   var answer = @answer(id)
-  if answer.revision != verdict.revision {
+  if answer.revision != revision_read {
     fail calls.invalid(
       "The client has changed this answer, or one above it, since you saw it. Please read it again."
     ).with_code("changed_elsewhere")
   }
 
   check_answered(answer)
-  give_review(edit answer, verdict.review, verdict.preparer, verdict.at)
+  give_review(edit answer, review, preparer, at)
   @answers[id] = answer
 }
 
@@ -312,7 +318,7 @@ pub fn Folder.check_each(
 
 fn give_review(edit answer: Answer, review: Review, preparer: Preparer, at: Moment) {
   answer.review = review
-  answer.last_decision = Decision { preparer_id: preparer.id, revision: answer.revision }
+  answer.last_decision = DecidedBy { preparer_id: preparer.id, revision: answer.revision }
   record(edit answer.history, Event { at, what: :reviewed(preparer.name, review) })
 }
 

@@ -52,8 +52,9 @@ pub fn Details.to_question(self, id: Str) -> Question {
 }
 
 fn read_choices(lines: Str) -> List<Text> {
-  choices =
-    lines.lines().map(line => Text(unicode.trim(line))).filter(it => not visible_text.shows_nothing(it))
+  choices = lines.lines()
+    .map(line => Text(unicode.trim(line)))
+    .filter(it => not visible_text.shows_nothing(it))
   if choices.size < 2 {
     fail calls.invalid("Give at least two choices, one on each line.", field: "choices")
   }

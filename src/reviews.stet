@@ -7,7 +7,7 @@ import ./access
 import ./account
 import ./clients
 import ./closing { Mark }
-import ./folder { Preparer, Verdict, is_checked_copy }
+import ./folder { Preparer, is_checked_copy }
 import ./state { State }
 import ./visible_text
 
@@ -50,8 +50,7 @@ export mutation decide(
   var folder = access.folder_of(db, staff, client_id, year)
   Version { question_id, revision, .. } = seen.value
   current = folder.answer(question_id).version(question_id)
-  verdict = Verdict { review, revision, preparer: as_preparer(db, staff), at: tx.now }
-  folder.review(db.checklist, question_id, verdict)
+  folder.review(db.checklist, question_id, review, revision, as_preparer(db, staff), tx.now)
 
   // That has refused any change of the client's, so what differs now is a preparer's doing.
   seen.check_unchanged(current, "Someone has reviewed that answer since you saw it.")

@@ -20,7 +20,7 @@ BY_REVIEW = """
   var theirs = access.folder_of(db, staff, client_id, year)
   revision = theirs.answer(id).revision
   preparer = as_preparer(db, staff)
-  theirs.review(db.checklist, id, Verdict { review: :checked, revision, preparer, at: tx.now })
+  theirs.review(db.checklist, id, :checked, revision, preparer, tx.now)
   db.put_folder(client_id, year, theirs)"""
 
 BY_HAND = """

@@ -2,7 +2,7 @@
 import ../../share/answer { Review, Value }
 import ../../share/question { Condition, Place, Question, yes_or_no }
 import ../checklist { Checklist }
-import ../folder { Folder, Preparer, Verdict }
+import ../folder { Folder, Preparer }
 
 pub fn after(parent_id: Str, answer: Str = "Yes") -> Place {
   :follow_up(Condition { parent_id, answers: [Text(answer)] })
@@ -33,14 +33,8 @@ pub fn pick(edit folder: Folder, id: Str, option: Str) {
 }
 
 pub fn mark(edit folder: Folder, id: Str, review: Review, seen: Int? = none) {
-  verdict = Verdict {
-    review,
-    revision: seen else folder.answer(id).revision,
-    preparer: Preparer { id: "pat", name: "Pat" },
-    at: Moment.epoch(),
-  }
-
-  folder.review(rental_checklist(), id, verdict)
+  (revision, pat) = (seen else folder.answer(id).revision, Preparer { id: "pat", name: "Pat" })
+  folder.review(rental_checklist(), id, review, revision, pat, Moment.epoch())
 }
 
 // Every question that applies has "Yes", and is checked.
