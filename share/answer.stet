@@ -107,7 +107,8 @@ pub fn Answer.status(self) -> Status {
 
 pub fn Status.is_owed(self) -> Bool { self is :unanswered | :sent_back }
 
-// What someone saw of an answer when they reviewed it, or replied.
+// What a preparer saw of an answer when they decided on it, or a client when they replied.
+// src/marks.stet says how it differs from a Mark.
 pub data Version { question_id: Text, revision: Int, review: Review }
 
 pub fn Answer.version(self, question_id: Str) -> Version {

@@ -7,9 +7,10 @@ import ../share/progress { Progress, Stage }
 import ../share/year { Year }
 import ./access
 import ./account
-import ./closing { Mark, Stamp }
+import ./closing { Stamp }
 import ./folder { Folder }
 import ./last_year
+import ./marks { Mark }
 import ./roles
 import ./sheet { Sheet }
 import ./state { database, State }
@@ -34,8 +35,10 @@ pub data ClientFile {
   years: List<Year>,
   sheet: Sheet,
 
-  // What the year is closed on, and the answers from the year before. Both are by question id.
+  // By question id. The screen sends these back with "Mark all checked" and with a closing.
   marks: Map<Text, Mark>,
+
+  // The answers from the year before, by question id.
   earlier: Map<Text, Value>,
 }
 
@@ -56,7 +59,7 @@ export query file(staff: Staff, id: Text, year: Year? = none) -> ClientFile {
     client: describe(db, member, shown, folder),
     years: db.years_of(id).all(),
     sheet: whole,
-    marks: closing.marks(checklist, folder),
+    marks: marks.all(checklist, folder),
     earlier: match Year.of(shown - 1) {
       none => Map()
       some(last) => last_year.answers(

@@ -6,8 +6,8 @@ import ../share/year { Year }
 import ./access
 import ./account
 import ./clients
-import ./closing { Mark }
 import ./folder { Preparer, is_checked_copy }
+import ./marks { Mark, mark_of }
 import ./state { State }
 import ./visible_text
 
@@ -77,7 +77,7 @@ export mutation check_all(
   spec due = seen.value.keys().filter(id => {
     was.applying((old db).checklist).has(id)
       and was.answer(id).status() is :to_check
-      and seen.value.get(id) == closing.mark_of(was.answer(id), true)
+      and seen.value.get(id) == mark_of(was.answer(id), true)
   })
 
   claim if succeeds {
@@ -116,7 +116,7 @@ export mutation check_all(
     answer = folder.answer(id)
     applying.has(id)
       and answer.status() is :to_check
-      and seen.value.get(id) == closing.mark_of(answer, true)
+      and seen.value.get(id) == mark_of(answer, true)
   })
 
   prove ids == due

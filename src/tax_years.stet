@@ -7,7 +7,8 @@ import ./access
 import ./account
 import ./checklist { Checklist }
 import ./clients
-import ./closing { Closing, Mark, Stamp }
+import ./closing { Closing, Stamp }
+import ./marks { Mark }
 import ./reminders
 import ./state { database, State }
 

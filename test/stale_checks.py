@@ -34,7 +34,7 @@ BY_DECIDE = """
   decide(staff, edit db, edit tx, client_id, year, Seen.of(saved), :checked)"""
 
 BY_CHECK_ALL = """
-  saved = closing.marks(db.checklist, access.folder_of(db, staff, client_id, year))
+  saved = marks.all(db.checklist, access.folder_of(db, staff, client_id, year))
   _ = check_all(staff, edit db, edit tx, client_id, year, Seen.of(saved))"""
 
 

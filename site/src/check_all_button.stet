@@ -4,7 +4,7 @@ import icons { Icon }
 import widgets/dialog
 import widgets/toasts
 import ../../src/clients { Client }
-import ../../src/closing { Mark }
+import ../../src/marks { Mark }
 import ../../src/reviews
 
 // `read_ids` has the waiting answers that don't need "I've read it". Only those are checked.

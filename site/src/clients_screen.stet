@@ -9,8 +9,8 @@ import widgets/toasts
 import ../../share/progress { Stage }
 import ../../src/clients { Client }
 import ../../src/people
+import ./badges { StageBadge }
 import ./layout { Field, Shell, YearField }
-import ./marks { StageBadge }
 import ./sheet_parts { ProgressBar }
 import ./year_controls { StartYearDialog }
 

@@ -9,7 +9,7 @@ import widgets/dialog
 import widgets/toasts
 import ../../share/question { Condition, Place, Question, Topic }
 import ../../src/questions { Listed }
-import ./marks { KindIcon, TopicIcon }
+import ./badges { KindIcon, TopicIcon }
 
 pub view QuestionOutline(all: List<Listed>, selected: Str, on.select: Text) {
   var closed = List<Text>()

@@ -15,13 +15,13 @@ table label(status: Status) -> Str {
   :checked    => "Checked"
 }
 
-pub view ReviewRow(client_id: Text, year: Year, item: Item, revision_read: Int, on.read) {
+pub view ReviewRow(client_id: Text, year: Year, item: Item, is_read: Bool, on.read) {
   <ItemHeading item={item} status_label={label(item.answer.status())}/>
   if item.answer.history.is_empty() { return }
   <div class="review-line">
     <GivenAnswer client_id={client_id} answer={item.answer}/>
     if item.answer.value is not none {
-      if item.answer.revision == revision_read {
+      if is_read {
         <Decisions key={year} client_id={client_id} year={year} item={item}/>
       } else {
         <div class="alert warning changed" role="status">

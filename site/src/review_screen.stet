@@ -7,12 +7,13 @@ import ../../share/year { Year }
 import ../../src/clients { Client, ClientFile }
 import ../../src/reminders
 import ../../src/sheet { Item, Sheet }
+import ./badges { StageBadge }
 import ./check_all_button { CheckAllButton }
 import ./layout { Shell }
-import ./marks { StageBadge }
 import ./review_row { ClosedRow, RetiredRow, ReviewRow }
+import ./seen { tracking_marks, tracking_reads }
 import ./sheet_parts { LastYearsAnswer, OwedCard, ProgressCard, Topics, YearLinks }
-import ./year_controls { CloseButton, ClosedNotice, watching_year }
+import ./year_controls { CloseButton, ClosedNotice }
 
 table Showing | title: Str | if_empty: Str {
   everything  | "All"      | "No questions apply to this client."
@@ -49,27 +50,15 @@ view PastYearScreen(
 view ClientYear(file: ClientFile, edit show: Showing) {
   live client = file.client
   live is_open = @client.closed is none
-  live watch = watching_year(@client.year, file.marks)
+  live reads = tracking_reads(@client.year, file.sheet)
+  live mark_tracker = tracking_marks(@client.year, file.marks)
 
   // In a closed year, nothing is owed or waiting to be checked.
   live offered = Showing.all.filter(it => @is_open or it is :everything | :retired)
   live showing = if @offered.has(@show) { @show } else { Showing.everything }
   live items = @showing.items(file.sheet)
-
-  // The screen follows the client's changes, which the preparer may not notice. So it remembers
-  // each answer's revision from when it was loaded, until they say that they've read a later one.
-  // That includes retired answers, which may come back unchanged. Revisions start again each year.
-  var revisions_read = Map.of(
-    file.sheet.applying + file.sheet.retired,
-    item => ((@client.year, item.question.id), item.answer.revision),
-  )
-
-  fn revision_read(item: Item) -> Int {
-    @revisions_read.get((@client.year, item.question.id)) else 0
-  }
-
   live read_ids = Showing.to_check.items(file.sheet)
-    .filter(item => item.answer.revision == revision_read(item))
+    .filter(item => @reads.is_read(item))
     .map(item => item.question.id)
 
   <title>"{@client.name}, {@client.year}"</title>
@@ -81,7 +70,7 @@ view ClientYear(file: ClientFile, edit show: Showing) {
       <div class="row">
         <StageBadge stage={@client.stage}/>
         if @is_open {
-          <CloseButton key={@client.year} client={@client} watch={@watch}/>
+          <CloseButton key={@client.year} client={@client} tracker={@mark_tracker}/>
         }
       </div>
     </header>
@@ -138,8 +127,8 @@ view ClientYear(file: ClientFile, edit show: Showing) {
                   client_id={@client.id}
                   year={@client.year}
                   item={item}
-                  revision_read={revision_read(item)}
-                  on.read={@revisions_read[(@client.year, item.question.id)] = item.answer.revision}
+                  is_read={@reads.is_read(item)}
+                  on.read={@reads.note_read(item)}
                 />
               }
               <LastYearsAnswer

@@ -7,7 +7,7 @@ import ../../share/progress { Progress }
 import ../../share/question { Topic }
 import ../../share/year { Year }
 import ../../src/sheet { Item }
-import ./marks { TopicIcon }
+import ./badges { TopicIcon }
 
 // Links to each of a client's years. The current one, which is last in `years`, is at `path`.
 pub view YearLinks(years: List<Year>, shown: Year, path: Href) {

@@ -7,40 +7,19 @@ import widgets/toasts
 import ../../share/progress { Progress }
 import ../../share/year { Year }
 import ../../src/clients { Client }
-import ../../src/closing { Mark, Stamp }
+import ../../src/closing { Stamp }
 import ../../src/tax_years
 import ./layout { YearField }
+import ./seen { tracking_marks }
 
-// What a preparer is taken to have seen of a year. The screen follows changes that they may not
-// notice, so this keeps the marks that it was loaded with, until they're told to look again.
-pub helper watching_year(year: Year, marks: Map<Text, Mark>) {
-  var kept = marks
-  var kept_year = year
-  var is_warned = false
-  pub live marks_seen = @kept
-
-  pub fn note_warning() { @is_warned = true }
-
-  // This is a task, since a handler has only the marks from before it waited.
-  task catch_up {
-    run while @is_warned or year != @kept_year
-
-    @kept = marks
-
-    // If the screen moves on to a new year, all that they know of it is that it starts blank.
-    if year != @kept_year { @kept.retain((_, mark) => mark.revision == 0) }
-    (@kept_year, @is_warned) = (year, false)
-  }
-}
-
-pub view CloseButton(client: Client, watch: watching_year) {
+pub view CloseButton(client: Client, tracker: tracking_marks) {
   fn close() {
     // allow(unchecked-edit): no refresh changes `marks_seen`.
-    (year, seen) = (client.year, calls.Seen.of(watch.marks_seen))
+    (year, seen) = (client.year, calls.Seen.of(tracker.marks_seen))
     title = "Close {year} for {client.name}?"
     if await dialog.confirm(title, closing_detail(client.progress), accept: "Close the year") {
       await Server.tax_years.close(client.id, year, seen) catch refusal {
-        if refusal.code == "changed_elsewhere" { watch.note_warning() }
+        if refusal.code == "changed_elsewhere" { tracker.note_warning() }
         fail refusal
       }
     }
