@@ -45,7 +45,7 @@ Writing questions:
 Answering:
 - A choice shows as picked as soon as it's tapped. If it can't be saved, it goes back, and the client is told.
 - A client is asked to confirm before they pick another choice that would clear a check. They're told how many it would clear on the questions that they can see. Those on retired answers are cleared with no warning. Changing back doesn't restore them.
-- While a field differs from its saved answer, its badge says "Not saved", and the heading doesn't say that the client is done. Reply on that question asks them to save or undo first, and sends nothing. "Undo" puts the saved answer back. If the year is closed meanwhile, a notice tells them what they had typed.
+- While a field differs from its saved answer, its badge says "Not saved", and the heading doesn't say that the client is done, though the counts follow what's saved. Reply on that question asks them to save or undo first, and sends nothing. "Undo" puts the saved answer back. If the year is closed meanwhile, a notice tells them what they had typed.
 - Saving the same answer again isn't a change, even if it's spelled another way. Nor is a reply, so the checks beneath that answer stay. A note stays if only an answer above it changes.
 - A client's pages show no retired answer or note on one, and say only how many are kept. They can still open their own retired file by its address.
 - Amounts are in US dollars, and may be negative. They may start at the point, as .50 does, or have a space after the dollar sign. One that could be misread, such as 18.400 or 12,50, is refused.
@@ -57,7 +57,7 @@ Answering:
 
 Checking:
 - If an answer changes while a preparer has it on screen, they press "I've read it" before they can check it or send it back. Pausing and resuming a question isn't a change to its answer.
-- "Mark all checked" is on the All and To check tabs while an open year has answers to check. It makes ordinary checks, and the page then says how many.
+- "Mark all checked" is on the All and To check tabs while an open year has answers to check. It makes ordinary checks, says how many, and leaves the year open.
   - Its confirmation names the client, the year and how many. It leaves out any answer that still needs "I've read it", and says how many. If that's all of them, it only asks the preparer to read them.
   - If the client first changes a confirmed answer, or one above it, it checks none and says why. One that a preparer has since decided on or paused is left as it is, and the rest are checked.
 - Each answer keeps its last 30 events, such as earlier answers and notes. Only a preparer can read those. But a client who has replied sees the note and their reply, until that answer itself is changed or a preparer decides on it.
