@@ -7,9 +7,9 @@ One server is one office. It has one list of questions, and every preparer sees 
 ## From the first question to a client who is ready
 You need Stet, and Node 22.15 or later. Run this in the project's folder:
 
-    ADMIN_EMAIL=you@example.com ADMIN_PASSWORD=a-long-password stet run --watch
+    ADMIN_EMAIL=you@example.com ADMIN_PASSWORD=a-long-password stet run
 
-1. Open http://127.0.0.1:8081, and sign in with that address and password. You're the admin, who is also a preparer.
+1. Open http://127.0.0.1:8080, and sign in with that address and password. You're the admin, who is also a preparer.
 2. Go to Questions, and press "New question". Write "Do you own a rental?", and press "Add question".
 3. Press "Add follow-up", and write "How much rent did you receive?". Set "Kind of answer" to "Dollar amount", leave "Yes" ticked, and press "Add question".
 4. Go to Clients, and press "Invite a client". Enter Ann and ann@example.com, and press "Send invitation".
